@@ -1,0 +1,37 @@
+// Founding and listing bands.
+import json { Json }
+import server/http { Created, Reply, Request, Response, SignedIn }
+import server/private_rows { Private }
+import server/verbs { Verbs }
+import ./access
+import ./music { Title }
+import ./state { Band, database }
+
+pub fn add_routes(edit router: http.Router<Text>) {
+  router.read("GET /bands", list)
+  router.write("POST /bands", create)
+}
+
+data BandView is Json { id: Text, title: Text }
+data BandList is Json { bands: List<BandView> }
+
+fn list(caller: SignedIn<Text>, request: Request) -> BandList {
+  database.read(request, state => {
+    bands = state.roles.keys_in(:under(caller.id)).map(((_, id)) => {
+      BandView { id, title: access.band_title(state, caller.id, id) }
+    })
+
+    BandList { bands }
+  })
+}
+
+data NewBand is Json { title: Title }
+
+fn create(caller: SignedIn<Text>, request: Request, new: NewBand) -> Response {
+  database.write(request, caller, (state, tx) => {
+    id = tx.new_id()
+    state.bands.insert(id, Private(id, Band { title: new.title }))
+    state.roles.insert((tx.user_id, id), :arranger)
+    Created(BandView { id, title: new.title }).respond()
+  })
+}

@@ -1,0 +1,57 @@
+// These tests run the real server on a simulated network, disk and clock.
+import server/access_test { Customer }
+import server/request_search
+import server/scenarios { anonymous, day, kill, start, wait }
+import server/two_worlds
+import ./clients { log_in, new_band, sign_up }
+
+fn with_server(scenario: fn()) { scenarios.run(main, scenario) }
+
+test "a band is founded once for each idempotency key, and survives a crash" with scenarios {
+  with_server(() => {
+    ann = sign_up("ann")
+    for _ in 0..2 {
+      expect ann.with_header("idempotency-key", "k").post("/bands", `{"title":"a"}`).status() == 201
+    }
+
+    kill()
+    start([])
+    expect ann.get("/bands").int_at("bands.size") == 1
+  })
+}
+
+// The next tests find each route by themselves. If they can't make one work, call it here.
+fn set_up_customer(name: Str) -> Customer {
+  band = new_band(name)
+  spare = log_in(name)
+  Customer { people: [band.arranger], leavers: [(spare, spare.new_request("POST", "/logout", ""))] }
+}
+
+test "each route keeps bands apart" with scenarios {
+  set_time_limit(5m)
+  access_test.run(with_server, set_up_customer)
+}
+
+test "no sequence of requests breaks a rule" (seed: request_search.Seed) with scenarios {
+  request_search.run(with_server, seed, set_up_customer)
+}
+
+test "nobody else can tell that Ann has another band" with scenarios {
+  two_worlds.run(with_server, worlds => {
+    (ann, bo) = (set_up_customer("ann").people[0], set_up_customer("bo").people[0])
+    _ = worlds.secretly(
+      owner: ann,
+      outsiders: [bo, anonymous()],
+      () => ann.post("/bands", `{"title":"Jazz band"}`),
+    )
+  })
+}
+
+test "an old session needs the password to delete the account" with scenarios {
+  with_server(() => {
+    ann = sign_up("ann")
+    wait(day)
+    expect ann.delete("/me").status() == 403
+    expect ann.call("DELETE", "/me", `{"password":"ann password"}`).status() == 204
+  })
+}

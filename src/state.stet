@@ -1,0 +1,68 @@
+// The stored data, and the rules that it follows. Rows are kept in memory, and each change is
+// synced to a log on disk before its response is sent.
+import server/private_rows { Private }
+import server/saved_state { Tx }
+import server/store
+import ./music { Title }
+
+pub data Band { title: Title }
+
+// A `Private` row's owner is its band, and only access.stet can look inside it.
+pub type State {
+  pub bands: store.Table<Text, Private<Band>> = store.Table(),
+  pub roles: store.Table<(Text, Text), Role> = store.Table(),  // by account and band
+}
+
+pub State is store.Tables
+
+// What an account is to a band.
+pub type Role = | arranger
+
+pub const database = saved_state.Database<State>.new()
+
+pub fn State.is_arranger(self, account: Str, band: Str) -> Bool {
+  @roles.get((account, band)) is some(:arranger)
+}
+
+pub fn State.remove_band(edit self, arranger: Str, band: Str) {
+  State { bands: _, roles: _ } = self  // A new table won't compile until it's listed here.
+  @bands.remove(band)
+  @roles.remove((arranger, band))
+}
+
+// Deletes the bands of an account that was closed. The library calls it as that account.
+pub fn State.remove_member(edit self, edit tx: Tx, _member_id: Str) {
+  for (account, band) in @roles.keys_in(:under(tx.user_id)) { @remove_band(account, band) }
+}
+
+pub State is saved_state.Stored {
+  keeps_members = true
+
+  // This runs after every change, whichever route made it. If a rule is broken, nothing is saved.
+  fn rules(before: State, after: State, edit tx: Tx) {
+    // A new table won't compile until it's listed here. Give it a rule, or write `name: _`.
+    State { bands, roles } = after
+
+    by_arranger = bands.all_changes(before.bands, (band, _, _) => {
+      is_run_by(tx.user_id, band, before, after)
+    })
+
+    tx.guard_rule("only its arranger changes a band", by_arranger)
+
+    band_count = roles.count_under(tx.user_id)
+    tx.guard_rule(
+      "an account is in at most 10 bands",
+      band_count <= 10,
+      message: "An account can be in at most 10 bands.",
+    )
+  }
+}
+
+// Whether the account was the band's arranger as the change began, or has just founded the band.
+fn is_run_by(account: Str, band: Str, before: State, after: State) -> Bool {
+  if before.bands.has(band) {
+    before.is_arranger(account, band)
+  } else {
+    after.is_arranger(account, band)
+  }
+}

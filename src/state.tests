@@ -1,0 +1,41 @@
+// These tests break each rule in `State.rules` on purpose. The routes never do, so nothing else
+// would notice if a rule were weakened or removed.
+
+fn add_band(edit state: State, arranger: Str, band: Str) {
+  state.bands.put(band, Private(band, Band { title: "Band" }))
+  state.roles.put((arranger, band), :arranger)
+}
+
+// Ann arranges for the band "winds".
+fn winds() -> State {
+  var state = State {}
+  add_band(edit state, "ann", "winds")
+  state
+}
+
+// Returns whether the rules let the account make this edit to `winds()`.
+fn is_allowed(account: Str, make_edit: fn(edit State)) -> Bool {
+  before = winds()
+  var after = copy before, tx = saved_state.fake_tx(account, Moment.epoch())
+  make_edit(edit after)
+  saved_state.run_rules(before, after, edit tx)
+  tx.broken_rule is none
+}
+
+test "only its arranger changes a band" {
+  expect is_allowed("ann", state => state.remove_band("ann", "winds"))
+  expect not is_allowed("eve", state => state.remove_band("ann", "winds"))
+  expect not is_allowed("eve", state => add_band(edit state, "ann", "jazz"))
+}
+
+test "an account is in at most 10 bands" {
+  expect is_allowed("ann", state => for i in 1..10 { add_band(edit state, "ann", "{i}") })
+  expect not is_allowed("ann", state => for i in 1..11 { add_band(edit state, "ann", "{i}") })
+}
+
+test "a closed account's bands are deleted, and nobody else's are" {
+  var state = winds(), tx = saved_state.fake_tx("ann", Moment.epoch())
+  add_band(edit state, "eve", "jazz")
+  state.remove_member(edit tx, "ann")
+  expect state.bands.all().keys() == ["jazz"] and state.roles.size() == 1
+}
