@@ -1,8 +1,8 @@
 // Who may do what. Handlers look inside rows only through these functions, and don't test the
 // caller themselves. Someone who isn't in a band gets 404, as if it didn't exist.
 import error
-import server/private_rows
-import ./music { Title }
+import server/private_rows { Private, Reader }
+import ./music { Name, Roster, Student, Title }
 import ./state { State }
 
 // The one thing that everyone in a band may read.
@@ -12,4 +12,36 @@ pub fn band_title(state: State, account: Str, band: Str) -> Title {
   _ = error.found(state.roles.get((account, band)))
   stored = error.found(state.bands.get(band))
   error.found(stored.read(private_rows.read_as(band))).title
+}
+
+// A band's arranger, who may read and change all of it.
+pub check Arranger { reader: Reader }
+
+// Inside a change, `account` is `tx.user_id`.
+pub fn arranger(state: State, account: Str, band: Str) -> Arranger {
+  claim if succeeds {
+    state.roles.row((account, result.reader.owner)) is some(:arranger)
+  }
+
+  _ = error.found(state.roles.get((account, band)))
+  Arranger { reader: private_rows.read_as(band) }
+}
+
+pub fn Arranger.band(self) -> Str { @reader.owner }
+
+pub fn Arranger.student(self, state: State, name: Str) -> Student? {
+  open(try state.students.get((@band(), name)), @reader)
+}
+
+pub fn Arranger.roster(self, state: State) -> Roster {
+  var roster = Roster()
+  for row in state.students.all().under(@band()) {
+    roster[row.key().1] = open(row.value(), @reader)
+  }
+
+  roster
+}
+
+fn open<T: Copy + Owned>(stored: Private<T>, reader: Reader) -> T {
+  stored.read(reader) else panic("a row is filed under another band")
 }

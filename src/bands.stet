@@ -1,4 +1,4 @@
-// Founding and listing bands.
+// Founding, listing and deleting bands.
 import json { Json }
 import server/http { Created, Reply, Request, Response, SignedIn }
 import server/private_rows { Private }
@@ -10,6 +10,7 @@ import ./state { Band, database }
 pub fn add_routes(edit router: http.Router<Text>) {
   router.read("GET /bands", list)
   router.write("POST /bands", create)
+  router.write("DELETE /bands/:band", delete)
 }
 
 data BandView is Json { id: Text, title: Text }
@@ -33,5 +34,13 @@ fn create(caller: SignedIn<Text>, request: Request, new: NewBand) -> Response {
     state.bands.insert(id, Private(id, Band { title: new.title }))
     state.roles.insert((tx.user_id, id), :arranger)
     Created(BandView { id, title: new.title }).respond()
+  })
+}
+
+fn delete(caller: SignedIn<Text>, request: Request, band: Str) -> Response {
+  database.write(request, caller, (state, tx) => {
+    _ = access.arranger(state, tx.user_id, band)
+    state.remove_band(tx.user_id, band)
+    http.empty(204)
   })
 }

@@ -1,5 +1,6 @@
 // Helpers for the tests that call the server.
-import server/scenarios { TestClient, anonymous, as_user }
+import json
+import server/scenarios { Reply, TestClient, anonymous, as_user }
 
 pub fn sign_up(name: Str) -> TestClient {
   as_user(name).with_login(anonymous().post("/join", "name={name}&password={name}+password", :form))
@@ -17,4 +18,19 @@ pub fn new_band(arranger_name: Str) -> TestBand {
   arranger = sign_up(arranger_name)
   id = arranger.post("/bands", "\{\"title\":\"{arranger_name} band\"}").text_at("id")
   TestBand { arranger, path: "/bands/{id}" }
+}
+
+pub fn TestBand.get(self, path: Str) -> Reply { @arranger.get("{@path}{path}") }
+pub fn TestBand.put(self, path: Str, body: Str) -> Reply { @arranger.put("{@path}{path}", body) }
+pub fn TestBand.delete(self, path: Str) -> Reply { @arranger.delete("{@path}{path}") }
+
+pub fn TestBand.put_student(self, name: Str, levels: [(Str, Int)]) {
+  instruments = Map.of(levels, ((instrument, level)) => ("{instrument}", level))
+  body = json.object().put("full_name", name).put("instruments", instruments).finish()
+  expect @put("/students/{name}", body).status() == 204
+}
+
+pub fn TestBand.set_absent(self, names: [Str]) {
+  body = json.object().put("students", names.map(name => "{name}")).finish()
+  expect @put("/absences", body).status() == 204
 }

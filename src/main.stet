@@ -13,14 +13,16 @@ import server/saved_state
 import ./access
 import ./accounts
 import ./bands
+import ./roster
 import ./state { database }
 
 // A band's rows can only be read through these functions, each of which claims whom it lets in.
-claim never uses private_rows.read_as except [access.band_title]
+claim never uses private_rows.read_as except [access.band_title, access.arranger]
 
 fn add_routes(edit router: http.Router<Text>) {
   accounts.add_routes(edit router)
   bands.add_routes(edit router)
+  roster.add_routes(edit router)
   router.health("/healthz", () => true)
 }
 

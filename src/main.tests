@@ -23,6 +23,8 @@ test "a band is founded once for each idempotency key, and survives a crash" wit
 // The next tests find each route by themselves. If they can't make one work, call it here.
 fn set_up_customer(name: Str) -> Customer {
   band = new_band(name)
+  band.put_student("{name}-kid", [("tuba", 3)])
+  band.set_absent(["{name}-kid"])
   spare = log_in(name)
   Customer { people: [band.arranger], leavers: [(spare, spare.new_request("POST", "/logout", ""))] }
 }

@@ -3,14 +3,15 @@
 import server/private_rows { Private }
 import server/saved_state { Tx }
 import server/store
-import ./music { Title }
+import ./music { Name, Student, Title }
 
 pub data Band { title: Title }
 
 // A `Private` row's owner is its band, and only access.stet can look inside it.
 pub type State {
   pub bands: store.Table<Text, Private<Band>> = store.Table(),
-  pub roles: store.Table<(Text, Text), Role> = store.Table(),  // by account and band
+  pub roles: store.Table<(Text, Text), Role> = store.Table(),                 // by account and band
+  pub students: store.Table<(Text, Text), Private<Student>> = store.Table(),  // by band and name
 }
 
 pub State is store.Tables
@@ -25,9 +26,11 @@ pub fn State.is_arranger(self, account: Str, band: Str) -> Bool {
 }
 
 pub fn State.remove_band(edit self, arranger: Str, band: Str) {
-  State { bands: _, roles: _ } = self  // A new table won't compile until it's listed here.
+  // A new table won't compile until it's listed here.
+  State { bands: _, roles: _, students: _ } = self
   @bands.remove(band)
   @roles.remove((arranger, band))
+  _ = @students.remove_range(:under(band))
 }
 
 // Deletes the bands of an account that was closed. The library calls it as that account.
@@ -41,13 +44,29 @@ pub State is saved_state.Stored {
   // This runs after every change, whichever route made it. If a rule is broken, nothing is saved.
   fn rules(before: State, after: State, edit tx: Tx) {
     // A new table won't compile until it's listed here. Give it a rule, or write `name: _`.
-    State { bands, roles } = after
+    State { bands, roles, students } = after
 
-    by_arranger = bands.all_changes(before.bands, (band, _, _) => {
-      is_run_by(tx.user_id, band, before, after)
-    })
-
+    account = copy tx.user_id
+    by_arranger = bands.all_changes(
+      before.bands,
+      (band, _, _) => is_run_by(account, band, before, after),
+    )
+      and students.all_changes(
+        before.students,
+        ((band, _), _, _) => before.is_arranger(account, band),
+      )
     tx.guard_rule("only its arranger changes a band", by_arranger)
+
+    // A row's owner decides who can read it.
+    has_true_owner = bands.all_changes(before.bands, (band, _, row) => is_owned_by(row, band))
+      and students.all_changes(before.students, ((band, _), _, row) => is_owned_by(row, band))
+    tx.guard_rule("a row belongs to the band that it's filed under", has_true_owner)
+
+    tx.guard_rule(
+      "a band has at most 300 students",
+      students.all_changes(before.students, ((band, _), _, _) => students.count_under(band) <= 300),
+      message: "A band can have at most 300 students.",
+    )
 
     band_count = roles.count_under(tx.user_id)
     tx.guard_rule(
@@ -65,4 +84,8 @@ fn is_run_by(account: Str, band: Str, before: State, after: State) -> Bool {
   } else {
     after.is_arranger(account, band)
   }
+}
+
+fn is_owned_by<T>(row: Private<T>?, band: Str) -> Bool {
+  if row is some(stored) { stored.owner == band } else { true }
 }

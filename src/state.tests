@@ -6,10 +6,16 @@ fn add_band(edit state: State, arranger: Str, band: Str) {
   state.roles.put((arranger, band), :arranger)
 }
 
-// Ann arranges for the band "winds".
+fn add_student(edit state: State, band: Str, name: Str) {
+  student = Student { full_name: name, instruments: Map.of_pairs([("tuba", 3)]), is_absent: false }
+  state.students.put((band, name), Private(band, student))
+}
+
+// Ann arranges for the band "winds", in which Bo plays the tuba.
 fn winds() -> State {
   var state = State {}
   add_band(edit state, "ann", "winds")
+  add_student(edit state, "winds", "bo")
   state
 }
 
@@ -26,6 +32,19 @@ test "only its arranger changes a band" {
   expect is_allowed("ann", state => state.remove_band("ann", "winds"))
   expect not is_allowed("eve", state => state.remove_band("ann", "winds"))
   expect not is_allowed("eve", state => add_band(edit state, "ann", "jazz"))
+  expect is_allowed("ann", state => add_student(edit state, "winds", "cy"))
+  expect not is_allowed("eve", state => add_student(edit state, "winds", "cy"))
+}
+
+test "a row belongs to the band that it's filed under" {
+  expect not is_allowed("ann", state => state.bands.put("winds", Private("jazz", Band {
+    title: "a",
+  })))
+}
+
+test "a band has at most 300 students" {
+  expect is_allowed("ann", state => for i in 1..300 { add_student(edit state, "winds", "{i}") })
+  expect not is_allowed("ann", state => for i in 1..301 { add_student(edit state, "winds", "{i}") })
 }
 
 test "an account is in at most 10 bands" {
@@ -38,4 +57,5 @@ test "a closed account's bands are deleted, and nobody else's are" {
   add_band(edit state, "eve", "jazz")
   state.remove_member(edit tx, "ann")
   expect state.bands.all().keys() == ["jazz"] and state.roles.size() == 1
+  expect state.students.size() == 0
 }

@@ -1,0 +1,84 @@
+// The arranger's routes for who is in the band, and who is away.
+import error
+import json { Json }
+import server/http { Request, Response, SignedIn }
+import server/private_rows { Private }
+import server/verbs { Verbs }
+import ./access
+import ./music { Levels, Name, Student, Title }
+import ./state { database }
+
+pub fn add_routes(edit router: http.Router<Text>) {
+  router.read("GET /bands/:band/students", list)
+  router.write("PUT /bands/:band/students/:student", put)
+  router.write("DELETE /bands/:band/students/:student", delete)
+  router.write("PUT /bands/:band/absences", set_absences)
+}
+
+data StudentView is Json { student: Text, full_name: Text, instruments: Levels, is_absent: Bool }
+data StudentList is Json { students: List<StudentView> }
+
+fn list(caller: SignedIn<Text>, request: Request, band: Str) -> StudentList {
+  database.read(request, state => {
+    roster = access.arranger(state, caller.id, band).roster(state)
+    students = roster.map((student, Student { full_name, instruments, is_absent }) => {
+      StudentView { student, full_name, instruments, is_absent }
+    })
+
+    StudentList { students }
+  })
+}
+
+data StudentDetails is Json { full_name: Title, instruments: Levels }
+
+fn put(
+  caller: SignedIn<Text>,
+  request: Request,
+  band: Str,
+  student: Name,
+  details: StudentDetails,
+) -> Response {
+  database.write(request, caller, (state, tx) => {
+    arranger = access.arranger(state, tx.user_id, band)
+    is_absent = arranger.student(state, student)?.is_absent else false
+    row = Student { full_name: details.full_name, instruments: details.instruments, is_absent }
+    state.students.put((band, student), Private(band, row))
+    http.empty(204)
+  })
+}
+
+fn delete(caller: SignedIn<Text>, request: Request, band: Str, student: Name) -> Response {
+  database.write(request, caller, (state, tx) => {
+    arranger = access.arranger(state, tx.user_id, band)
+    _ = error.found(arranger.student(state, student))
+    state.students.remove((band, student))
+    http.empty(204)
+  })
+}
+
+data Absences is Json { students: List<Name> }
+
+// Takes the whole list, so that everyone who isn't on it is back.
+fn set_absences(
+  caller: SignedIn<Text>,
+  request: Request,
+  band: Str,
+  absences: Absences,
+) -> Response {
+  database.write(request, caller, (state, tx) => {
+    roster = access.arranger(state, tx.user_id, band).roster(state)
+    if not absences.students.all(name => roster.has(name)) {
+      fail error.bad_request("Someone on that list isn't on the roster.", code: "unknown_student")
+    }
+
+    absent = Set.of(absences.students)
+    for name, student in roster {
+      is_absent = absent.has(name)
+      if is_absent != student.is_absent {
+        state.students.put((band, name), Private(band, Student { ..student, is_absent }))
+      }
+    }
+
+    http.empty(204)
+  })
+}
