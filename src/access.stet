@@ -23,7 +23,10 @@ pub fn arranger(state: State, account: Str, band: Str) -> Arranger {
     state.roles.row((account, result.reader.owner)) is some(:arranger)
   }
 
-  _ = error.found(state.roles.get((account, band)))
+  if error.found(state.roles.get((account, band))) is not :arranger {
+    fail error.forbidden("Only the band's arranger can do that.", code: "not_arranger")
+  }
+
   Arranger { reader: private_rows.read_as(band) }
 }
 

@@ -13,13 +13,15 @@ pub fn add_routes(edit router: http.Router<Text>) {
   router.write("DELETE /bands/:band", delete)
 }
 
-data BandView is Json { id: Text, title: Text }
+// `student` is the caller's name on the roster, unless they're the arranger.
+data BandView is Json { id: Text, title: Text, student: Text? = none }
 data BandList is Json { bands: List<BandView> }
 
 fn list(caller: SignedIn<Text>, request: Request) -> BandList {
   database.read(request, state => {
-    bands = state.roles.keys_in(:under(caller.id)).map(((_, id)) => {
-      BandView { id, title: access.band_title(state, caller.id, id) }
+    bands = state.roles.all().under(caller.id).to_list().map((((_, id), role)) => {
+      student: Text? = if role is :student(name) { name } else { none }
+      BandView { id, title: access.band_title(state, caller.id, id), student }
     })
 
     BandList { bands }
@@ -40,7 +42,7 @@ fn create(caller: SignedIn<Text>, request: Request, new: NewBand) -> Response {
 fn delete(caller: SignedIn<Text>, request: Request, band: Str) -> Response {
   database.write(request, caller, (state, tx) => {
     _ = access.arranger(state, tx.user_id, band)
-    state.remove_band(tx.user_id, band)
+    state.remove_band(band)
     http.empty(204)
   })
 }

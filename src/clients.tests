@@ -34,3 +34,18 @@ pub fn TestBand.set_absent(self, names: [Str]) {
   body = json.object().put("students", names.map(name => "{name}")).finish()
   expect @put("/absences", body).status() == 204
 }
+
+pub fn TestBand.invite(self, student: Str) -> Text {
+  @arranger.post("{@path}/students/{student}/invitation", "").text_at("code")
+}
+
+pub fn accept_code(client: TestClient, code: Str) -> Reply {
+  client.post("/memberships", json.object().put("code", code).finish())
+}
+
+// Gives a student who's on the roster an account of the same name.
+pub fn TestBand.enroll(self, student: Str) -> TestClient {
+  client = sign_up(student)
+  expect accept_code(client, @invite(student)).status() == 201
+  client
+}

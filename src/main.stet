@@ -13,6 +13,7 @@ import server/saved_state
 import ./access
 import ./accounts
 import ./bands
+import ./invitations
 import ./roster
 import ./state { database }
 
@@ -23,6 +24,7 @@ fn add_routes(edit router: http.Router<Text>) {
   accounts.add_routes(edit router)
   bands.add_routes(edit router)
   roster.add_routes(edit router)
+  invitations.add_routes(edit router)
   router.health("/healthz", () => true)
 }
 

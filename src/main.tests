@@ -23,15 +23,27 @@ test "a band is founded once for each idempotency key, and survives a crash" wit
 // The next tests find each route by themselves. If they can't make one work, call it here.
 fn set_up_customer(name: Str) -> Customer {
   band = new_band(name)
-  band.put_student("{name}-kid", [("tuba", 3)])
-  band.set_absent(["{name}-kid"])
+  (kid, leaver) = ("{name}-kid", "{name}-leaver")
+  for student in [kid, leaver] { band.put_student(student, [("tuba", 3)]) }
+  band.set_absent([kid])
+
+  (player, leaving) = (band.enroll(kid), band.enroll(leaver))
   spare = log_in(name)
-  Customer { people: [band.arranger], leavers: [(spare, spare.new_request("POST", "/logout", ""))] }
+  Customer {
+    people: [band.arranger, player],
+    refused: [(player, "/bands/:band/*")],
+    leavers: [
+      (spare, spare.new_request("POST", "/logout", "")),
+      (leaving, band.arranger.new_request("DELETE", "{band.path}/students/{leaver}", "")),
+    ],
+  }
 }
 
 test "each route keeps bands apart" with scenarios {
   set_time_limit(5m)
-  access_test.run(with_server, set_up_customer)
+
+  // An invitation's code is meant to work for whoever is handed it.
+  access_test.run(with_server, set_up_customer, [:shared_input("POST /memberships", "code")])
 }
 
 test "no sequence of requests breaks a rule" (seed: request_search.Seed) with scenarios {

@@ -51,6 +51,7 @@ fn delete(caller: SignedIn<Text>, request: Request, band: Str, student: Name) ->
   database.write(request, caller, (state, tx) => {
     arranger = access.arranger(state, tx.user_id, band)
     _ = error.found(arranger.student(state, student))
+    state.end_access(band, student)
     state.students.remove((band, student))
     http.empty(204)
   })

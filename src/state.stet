@@ -10,14 +10,37 @@ pub data Band { title: Title }
 // A `Private` row's owner is its band, and only access.stet can look inside it.
 pub type State {
   pub bands: store.Table<Text, Private<Band>> = store.Table(),
-  pub roles: store.Table<(Text, Text), Role> = store.Table(),                 // by account and band
+  // by account and band
+  pub roles: store.Table<(Text, Text), Role, store.InMemory, RoleIndexes> = store.Table(),
   pub students: store.Table<(Text, Text), Private<Student>> = store.Table(),  // by band and name
+
+  // The hash of each unused code, by band and student.
+  pub invitations: store.Table<(Text, Text), CodeHash, store.InMemory, InvitationIndexes> =
+    store.Table(),
 }
 
 pub State is store.Tables
 
 // What an account is to a band.
-pub type Role = | arranger
+pub type Role = arranger | student(Text)
+
+// `student` finds the one account that a band's student uses.
+pub data RoleIndexes { band: store.Index<Text>, student: store.Index<(Text, Text)> }
+
+pub RoleIndexes is store.Indexes<(Text, Text), Role> {
+  fn add_keys(edit self, key: (Text, Text), role: Role) {
+    (_, band) = key
+    @band.add(band)
+    if role is :student(name) { @student.add_unique((band, name)) }
+  }
+}
+
+pub type CodeHash = [u8; 32]
+pub data InvitationIndexes { hash: store.Index<CodeHash> }
+
+pub InvitationIndexes is store.Indexes<(Text, Text), CodeHash> {
+  fn add_keys(edit self, _key: (Text, Text), hash: CodeHash) { @hash.add_unique(hash) }
+}
 
 pub const database = saved_state.Database<State>.new()
 
@@ -25,17 +48,27 @@ pub fn State.is_arranger(self, account: Str, band: Str) -> Bool {
   @roles.get((account, band)) is some(:arranger)
 }
 
-pub fn State.remove_band(edit self, arranger: Str, band: Str) {
-  // A new table won't compile until it's listed here.
-  State { bands: _, roles: _, students: _ } = self
-  @bands.remove(band)
-  @roles.remove((arranger, band))
-  _ = @students.remove_range(:under(band))
+// Withdraws a student's code, and shuts out the account that they used.
+pub fn State.end_access(edit self, band: Str, student: Str) {
+  @invitations.remove((band, student))
+  if @roles.find(it => it.student, (band, student)) is some((key, _)) { @roles.remove(key) }
 }
 
-// Deletes the bands of an account that was closed. The library calls it as that account.
+pub fn State.remove_band(edit self, band: Str) {
+  // A new table won't compile until it's listed here.
+  State { bands: _, roles: _, students: _, invitations: _ } = self
+  @bands.remove(band)
+  for key in @roles.all_with_key(it => it.band, band).keys() { @roles.remove(key) }
+  _ = @students.remove_range(:under(band))
+  _ = @invitations.remove_range(:under(band))
+}
+
+// Deletes the bands that a closed account arranged for, and takes it out of the others. The library
+// calls it as that account.
 pub fn State.remove_member(edit self, edit tx: Tx, _member_id: Str) {
-  for (account, band) in @roles.keys_in(:under(tx.user_id)) { @remove_band(account, band) }
+  for (account, band) in @roles.keys_in(:under(tx.user_id)) {
+    if @is_arranger(account, band) { @remove_band(band) } else { @roles.remove((account, band)) }
+  }
 }
 
 pub State is saved_state.Stored {
@@ -44,7 +77,7 @@ pub State is saved_state.Stored {
   // This runs after every change, whichever route made it. If a rule is broken, nothing is saved.
   fn rules(before: State, after: State, edit tx: Tx) {
     // A new table won't compile until it's listed here. Give it a rule, or write `name: _`.
-    State { bands, roles, students } = after
+    State { bands, roles, students, invitations } = after
 
     account = copy tx.user_id
     by_arranger = bands.all_changes(
@@ -56,6 +89,25 @@ pub State is saved_state.Stored {
         ((band, _), _, _) => before.is_arranger(account, band),
       )
     tx.guard_rule("only its arranger changes a band", by_arranger)
+
+    by_invitation = roles.all_changes(before.roles, ((holder, band), _, role) => match role {
+      some(:arranger) => holder == account and not before.bands.has(band)
+      some(:student(name)) => holder == account
+        and before.invitations.has((band, name))
+        and not invitations.has((band, name))
+      none => holder == account or before.is_arranger(account, band)
+    })
+
+    tx.guard_rule(
+      "an account gets into a band only by founding it or by using up a code",
+      by_invitation,
+    )
+
+    invited_by_arranger = invitations.all_changes(before.invitations, ((band, _), _, hash) => {
+      hash is none or before.is_arranger(account, band)
+    })
+
+    tx.guard_rule("only its arranger invites someone to a band", invited_by_arranger)
 
     // A row's owner decides who can read it.
     has_true_owner = bands.all_changes(before.bands, (band, _, row) => is_owned_by(row, band))

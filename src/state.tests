@@ -11,11 +11,12 @@ fn add_student(edit state: State, band: Str, name: Str) {
   state.students.put((band, name), Private(band, student))
 }
 
-// Ann arranges for the band "winds", in which Bo plays the tuba.
+// Ann arranges for the band "winds", in which Bo plays the tuba and has been invited.
 fn winds() -> State {
   var state = State {}
   add_band(edit state, "ann", "winds")
   add_student(edit state, "winds", "bo")
+  state.invitations.put(("winds", "bo"), [0; 32])
   state
 }
 
@@ -29,11 +30,30 @@ fn is_allowed(account: Str, make_edit: fn(edit State)) -> Bool {
 }
 
 test "only its arranger changes a band" {
-  expect is_allowed("ann", state => state.remove_band("ann", "winds"))
-  expect not is_allowed("eve", state => state.remove_band("ann", "winds"))
+  expect is_allowed("ann", state => state.remove_band("winds"))
+  expect not is_allowed("eve", state => state.remove_band("winds"))
   expect not is_allowed("eve", state => add_band(edit state, "ann", "jazz"))
   expect is_allowed("ann", state => add_student(edit state, "winds", "cy"))
   expect not is_allowed("eve", state => add_student(edit state, "winds", "cy"))
+}
+
+fn join(edit state: State, account: Str, student: Str) {
+  state.invitations.remove(("winds", student))
+  state.roles.put((account, "winds"), :student(student))
+}
+
+test "an account gets into a band only by founding it or by using up a code" {
+  expect is_allowed("bo", state => join(edit state, "bo", "bo"))
+  expect not is_allowed("bo", state => join(edit state, "bo", "cy"))
+  expect not is_allowed("bo", state => join(edit state, "eve", "bo"))
+  expect not is_allowed("bo", state => state.roles.put(("bo", "winds"), :student("bo")))
+  expect not is_allowed("bo", state => state.roles.put(("bo", "winds"), :arranger))
+  expect not is_allowed("bo", state => state.roles.remove(("ann", "winds")))
+}
+
+test "only its arranger invites someone to a band" {
+  expect is_allowed("ann", state => state.invitations.put(("winds", "bo"), [1; 32]))
+  expect not is_allowed("eve", state => state.invitations.put(("winds", "bo"), [1; 32]))
 }
 
 test "a row belongs to the band that it's filed under" {
@@ -58,4 +78,11 @@ test "a closed account's bands are deleted, and nobody else's are" {
   state.remove_member(edit tx, "ann")
   expect state.bands.all().keys() == ["jazz"] and state.roles.size() == 1
   expect state.students.size() == 0
+}
+
+test "a student who closes their account stays on the roster" {
+  var state = winds(), tx = saved_state.fake_tx("bo", Moment.epoch())
+  join(edit state, "bo", "bo")
+  state.remove_member(edit tx, "bo")
+  expect state.roles.all().keys() == [("ann", "winds")] and state.students.size() == 1
 }
