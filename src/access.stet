@@ -2,7 +2,7 @@
 // caller themselves. Someone who isn't in a band gets 404, as if it didn't exist.
 import error
 import server/private_rows { Private, Reader }
-import ./music { Name, Roster, Student, Title }
+import ./music { Name, Piece, Roster, Student, Title }
 import ./state { State }
 
 // The one thing that everyone in a band may read.
@@ -43,6 +43,17 @@ pub fn Arranger.roster(self, state: State) -> Roster {
   }
 
   roster
+}
+
+pub fn Arranger.piece(self, state: State, name: Str) -> Piece? {
+  open(try state.pieces.get((@band(), name)), @reader)
+}
+
+pub fn Arranger.pieces(self, state: State) -> Map<Name, Piece> {
+  var pieces = Map<Name, Piece>()
+  for row in state.pieces.all().under(@band()) { pieces[row.key().1] = open(row.value(), @reader) }
+
+  pieces
 }
 
 fn open<T: Copy + Owned>(stored: Private<T>, reader: Reader) -> T {

@@ -49,3 +49,19 @@ pub fn TestBand.enroll(self, student: Str) -> TestClient {
   expect accept_code(client, @invite(student)).status() == 201
   client
 }
+
+pub fn TestBand.put_piece(self, name: Str, essential_lines: [Str], other_lines: [Str] = []) {
+  body = json.object()
+    .put("title", name)
+    .put("essential_lines", essential_lines.map(line => "{line}"))
+    .put("other_lines", other_lines.map(line => "{line}"))
+  expect @put("/pieces/{name}", body.finish()).status() == 204
+}
+
+pub fn TestBand.upload(self, piece: Str, part: Str, query: Str, contents: Str) -> Reply {
+  @arranger.call_with_bytes("PUT", "{@path}/pieces/{piece}/parts/{part}?{query}", contents)
+}
+
+pub fn TestBand.put_part(self, piece: Str, part: Str, query: Str, contents: Str = "notes") {
+  expect @upload(piece, part, query, contents).status() == 204
+}

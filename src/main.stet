@@ -14,6 +14,7 @@ import ./access
 import ./accounts
 import ./bands
 import ./invitations
+import ./pieces
 import ./roster
 import ./state { database }
 
@@ -25,6 +26,7 @@ fn add_routes(edit router: http.Router<Text>) {
   bands.add_routes(edit router)
   roster.add_routes(edit router)
   invitations.add_routes(edit router)
+  pieces.add_routes(edit router)
   router.health("/healthz", () => true)
 }
 

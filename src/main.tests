@@ -27,6 +27,13 @@ fn set_up_customer(name: Str) -> Customer {
   for student in [kid, leaver] { band.put_student(student, [("tuba", 3)]) }
   band.set_absent([kid])
 
+  piece = "{name}-march"
+  band.put_piece(piece, ["bass", "melody"])
+
+  // The file doesn't have the customer's name in it. The access test has the other customer upload
+  // the same bytes to their own band, and would then take them for a leak.
+  band.put_part(piece, "{name}-tuba", "instrument=tuba&difficulty=2&line=bass")
+
   (player, leaving) = (band.enroll(kid), band.enroll(leaver))
   spare = log_in(name)
   Customer {
@@ -52,7 +59,9 @@ test "no sequence of requests breaks a rule" (seed: request_search.Seed) with sc
 
 test "nobody else can tell that Ann has another band" with scenarios {
   two_worlds.run(with_server, worlds => {
-    (ann, bo) = (set_up_customer("ann").people[0], set_up_customer("bo").people[0])
+    // Every word in the scene is tried in each part of each path, so a full set-up would take too
+    // long.
+    (ann, bo) = (new_band("ann").arranger, new_band("bo").arranger)
     _ = worlds.secretly(
       owner: ann,
       outsiders: [bo, anonymous()],

@@ -1,4 +1,5 @@
 // The things that a band is made of.
+import server/attachments
 
 // What people call a band, a piece or a student.
 pub type Title = Text where 1 <= it.size <= 200
@@ -34,3 +35,20 @@ pub type Levels = Map<Name, Level> where it.size <= 20, "can have at most 20 ins
 pub data Student { full_name: Title, instruments: Levels, is_absent: Bool }
 
 pub type Roster = Map<Name, Student>
+
+// Musical lines, such as "melody" or "bass".
+pub type Lines = List<Name> where is_line_list(it), "must be at most 64 different lines"
+
+pub fn is_line_list(lines: [Name]) -> Bool { lines.size <= 64 and Set.of(lines).size == lines.size }
+
+// One file of a piece. An alternate lets one instrument cover another's line.
+pub data Part {
+  instrument: Name,
+  difficulty: Level,
+  lines: Lines,
+  is_alternate: Bool,
+  file: attachments.File,
+}
+
+pub data Piece { title: Title, essential_lines: Lines, other_lines: Lines, parts: Map<Name, Part> }
+  where essential_lines.size + other_lines.size <= 64

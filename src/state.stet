@@ -3,7 +3,7 @@
 import server/private_rows { Private }
 import server/saved_state { Tx }
 import server/store
-import ./music { Name, Student, Title }
+import ./music { Name, Piece, Student, Title }
 
 pub data Band { title: Title }
 
@@ -13,6 +13,9 @@ pub type State {
   // by account and band
   pub roles: store.Table<(Text, Text), Role, store.InMemory, RoleIndexes> = store.Table(),
   pub students: store.Table<(Text, Text), Private<Student>> = store.Table(),  // by band and name
+
+  // by band and name
+  pub pieces: store.Table<(Text, Text), Private<Piece>> = store.Table(),
 
   // The hash of each unused code, by band and student.
   pub invitations: store.Table<(Text, Text), CodeHash, store.InMemory, InvitationIndexes> =
@@ -56,10 +59,11 @@ pub fn State.end_access(edit self, band: Str, student: Str) {
 
 pub fn State.remove_band(edit self, band: Str) {
   // A new table won't compile until it's listed here.
-  State { bands: _, roles: _, students: _, invitations: _ } = self
+  State { bands: _, roles: _, students: _, pieces: _, invitations: _ } = self
   @bands.remove(band)
   for key in @roles.all_with_key(it => it.band, band).keys() { @roles.remove(key) }
   _ = @students.remove_range(:under(band))
+  _ = @pieces.remove_range(:under(band))
   _ = @invitations.remove_range(:under(band))
 }
 
@@ -73,11 +77,12 @@ pub fn State.remove_member(edit self, edit tx: Tx, _member_id: Str) {
 
 pub State is saved_state.Stored {
   keeps_members = true
+  keeps_files = true
 
   // This runs after every change, whichever route made it. If a rule is broken, nothing is saved.
   fn rules(before: State, after: State, edit tx: Tx) {
     // A new table won't compile until it's listed here. Give it a rule, or write `name: _`.
-    State { bands, roles, students, invitations } = after
+    State { bands, roles, students, pieces, invitations } = after
 
     account = copy tx.user_id
     by_arranger = bands.all_changes(
@@ -88,6 +93,7 @@ pub State is saved_state.Stored {
         before.students,
         ((band, _), _, _) => before.is_arranger(account, band),
       )
+      and pieces.all_changes(before.pieces, ((band, _), _, _) => before.is_arranger(account, band))
     tx.guard_rule("only its arranger changes a band", by_arranger)
 
     by_invitation = roles.all_changes(before.roles, ((holder, band), _, role) => match role {
@@ -112,12 +118,19 @@ pub State is saved_state.Stored {
     // A row's owner decides who can read it.
     has_true_owner = bands.all_changes(before.bands, (band, _, row) => is_owned_by(row, band))
       and students.all_changes(before.students, ((band, _), _, row) => is_owned_by(row, band))
+      and pieces.all_changes(before.pieces, ((band, _), _, row) => is_owned_by(row, band))
     tx.guard_rule("a row belongs to the band that it's filed under", has_true_owner)
 
     tx.guard_rule(
       "a band has at most 300 students",
       students.all_changes(before.students, ((band, _), _, _) => students.count_under(band) <= 300),
       message: "A band can have at most 300 students.",
+    )
+
+    tx.guard_rule(
+      "a band has at most 100 pieces",
+      pieces.all_changes(before.pieces, ((band, _), _, _) => pieces.count_under(band) <= 100),
+      message: "A band can have at most 100 pieces.",
     )
 
     band_count = roles.count_under(tx.user_id)

@@ -11,6 +11,11 @@ fn add_student(edit state: State, band: Str, name: Str) {
   state.students.put((band, name), Private(band, student))
 }
 
+fn add_piece(edit state: State, band: Str, name: Str) {
+  piece = Piece { title: name, essential_lines: [], other_lines: [], parts: Map() }
+  state.pieces.put((band, name), Private(band, piece))
+}
+
 // Ann arranges for the band "winds", in which Bo plays the tuba and has been invited.
 fn winds() -> State {
   var state = State {}
@@ -35,6 +40,7 @@ test "only its arranger changes a band" {
   expect not is_allowed("eve", state => add_band(edit state, "ann", "jazz"))
   expect is_allowed("ann", state => add_student(edit state, "winds", "cy"))
   expect not is_allowed("eve", state => add_student(edit state, "winds", "cy"))
+  expect not is_allowed("eve", state => add_piece(edit state, "winds", "waltz"))
 }
 
 fn join(edit state: State, account: Str, student: Str) {
@@ -65,6 +71,11 @@ test "a row belongs to the band that it's filed under" {
 test "a band has at most 300 students" {
   expect is_allowed("ann", state => for i in 1..300 { add_student(edit state, "winds", "{i}") })
   expect not is_allowed("ann", state => for i in 1..301 { add_student(edit state, "winds", "{i}") })
+}
+
+test "a band has at most 100 pieces" {
+  expect is_allowed("ann", state => for i in 0..100 { add_piece(edit state, "winds", "{i}") })
+  expect not is_allowed("ann", state => for i in 0..101 { add_piece(edit state, "winds", "{i}") })
 }
 
 test "an account is in at most 10 bands" {

@@ -1,0 +1,206 @@
+// The arranger's routes for pieces, and for the file of each part.
+import error
+import json { Json }
+import server/attachments
+import server/http { Request, Response, SignedIn }
+import server/private_rows { Private }
+import server/rules
+import server/verbs { Verbs }
+import ./access
+import ./music { Level, Lines, Name, Part, Piece, Title }
+import ./state { database }
+
+const max_file_bytes = 50 << 20
+const max_parts = 200
+
+pub fn add_routes(edit router: http.Router<Text>) {
+  router.read("GET /bands/:band/pieces", list)
+  router.read("GET /bands/:band/pieces/:piece", show)
+  router.write("PUT /bands/:band/pieces/:piece", put)
+  router.write("DELETE /bands/:band/pieces/:piece", delete)
+  router.stream("GET /bands/:band/pieces/:piece/parts/:part", download_part)
+  router.write("DELETE /bands/:band/pieces/:piece/parts/:part", delete_part)
+  router.with(http.Options { max_body: max_file_bytes, stream_body: true }, group => {
+    group.write_stream("PUT /bands/:band/pieces/:piece/parts/:part", upload_part)
+  })
+}
+
+data PieceSummary is Json { piece: Text, title: Text }
+data PieceList is Json { pieces: List<PieceSummary> }
+
+fn list(caller: SignedIn<Text>, request: Request, band: Str) -> PieceList {
+  database.read(request, state => {
+    pieces = access.arranger(state, caller.id, band).pieces(state)
+    PieceList {
+      pieces: pieces.map((name, piece) => PieceSummary { piece: name, title: piece.title }),
+    }
+  })
+}
+
+data PartView is Json {
+  part: Text,
+  instrument: Text,
+  difficulty: Int,
+  lines: Lines,
+  is_alternate: Bool,
+  sha256: Text,
+}
+
+data PieceView is Json {
+  title: Text,
+  essential_lines: Lines,
+  other_lines: Lines,
+  parts: List<PartView>,
+}
+
+fn show(caller: SignedIn<Text>, request: Request, band: Str, piece: Name) -> PieceView {
+  database.read(request, state => {
+    found = error.found(access.arranger(state, caller.id, band).piece(state, piece))
+    parts = found.parts.map((part, Part { instrument, difficulty, lines, is_alternate, file }) => {
+      PartView { part, instrument, difficulty, lines, is_alternate, sha256: file.sha256 }
+    })
+
+    PieceView {
+      title: found.title,
+      essential_lines: found.essential_lines,
+      other_lines: found.other_lines,
+      parts,
+    }
+  })
+}
+
+data PieceDetails is Json { title: Title, essential_lines: Lines, other_lines: Lines = [] }
+
+// Adds a piece, or changes one and keeps its parts.
+fn put(
+  caller: SignedIn<Text>,
+  request: Request,
+  band: Str,
+  piece: Name,
+  details: PieceDetails,
+) -> Response {
+  PieceDetails { title, essential_lines, other_lines } = details
+  if not music.is_line_list(essential_lines + other_lines) {
+    fail error.bad_request("A piece has at most 64 lines, each listed once.", code: "bad_lines")
+  }
+
+  database.write(request, caller, (state, tx) => {
+    arranger = access.arranger(state, tx.user_id, band)
+    parts = arranger.piece(state, piece)?.parts else Map<Name, Part>()
+    state.pieces.put((band, piece), Private(band, Piece {
+      title,
+      essential_lines,
+      other_lines,
+      parts,
+    }))
+
+    http.empty(204)
+  })
+}
+
+fn delete(caller: SignedIn<Text>, request: Request, band: Str, piece: Name) -> Response {
+  database.write(request, caller, (state, tx) => {
+    arranger = access.arranger(state, tx.user_id, band)
+    _ = error.found(arranger.piece(state, piece))
+    state.pieces.remove((band, piece))
+    http.empty(204)
+  })
+}
+
+// As in ?instrument=tuba&difficulty=2&line=bass&line=drone.
+data PartDetails is http.Query {
+  instrument: Name,
+  difficulty: Level,
+  line: List<Name> = [],
+  alternate: Bool = false,
+}
+
+// Adds or replaces a part. The body is its file.
+fn upload_part(
+  caller: SignedIn<Text>,
+  edit out: http.Stream,
+  request: Request,
+  band: Str,
+  piece: Name,
+  part: Name,
+  details: PartDetails,
+) {
+  lines = error.check_field("line", Lines.of(details.line), "must be at most 64 different lines")
+  attachments.receive(
+    request,
+    rules.caller(caller),
+    database.upload_folder(),
+    max_file_bytes,
+    edit out,
+    database,
+    (state, tx) => {
+      check_fits(
+        error.found(access.arranger(state, tx.user_id, band).piece(state, piece)),
+        part,
+        lines,
+      )
+      tx.user_id
+    },
+    (state, tx, file) => {
+      arranger = access.arranger(state, tx.user_id, band)
+      var changed = error.found(arranger.piece(state, piece))
+      if file.blob.size == 0 {
+        fail error.bad_request("The file is empty.", code: "empty_file")
+      }
+
+      PartDetails { instrument, difficulty, alternate, .. } = details
+      changed.parts[part] = Part { instrument, difficulty, lines, is_alternate: alternate, file }
+      state.pieces.put((band, piece), Private(band, changed))
+      http.empty(204)
+    },
+  )
+}
+
+fn check_fits(piece: Piece, part: Str, lines: Lines) {
+  if not lines.all(line => piece.essential_lines.has(line) or piece.other_lines.has(line)) {
+    fail error.bad_request("The piece doesn't have one of those lines.", code: "unknown_line")
+  }
+
+  if piece.parts.size >= max_parts and not piece.parts.has(part) {
+    fail error.conflict("A piece can have at most {max_parts} parts.", code: "too_many_parts")
+  }
+}
+
+fn download_part(
+  caller: SignedIn<Text>,
+  edit out: http.Stream,
+  request: Request,
+  band: Str,
+  piece: Name,
+  part: Name,
+) {
+  file = database.read(request, state => {
+    found = error.found(access.arranger(state, caller.id, band).piece(state, piece))
+    error.found(found.parts.get(part)).file
+  })
+
+  attachments.send(
+    request,
+    database.upload_folder(),
+    file,
+    "application/octet-stream",
+    "{piece}-{part}",
+    edit out,
+  )
+}
+
+fn delete_part(
+  caller: SignedIn<Text>,
+  request: Request,
+  band: Str,
+  piece: Name,
+  part: Name,
+) -> Response {
+  database.write(request, caller, (state, tx) => {
+    arranger = access.arranger(state, tx.user_id, band)
+    var changed = error.found(arranger.piece(state, piece))
+    _ = error.found(changed.parts.swap_remove(part))
+    state.pieces.put((band, piece), Private(band, changed))
+    http.empty(204)
+  })
+}

@@ -1,0 +1,85 @@
+import server/scenarios { count_files_containing, becomes_true, power_loss, start }
+import ./clients { new_band }
+import ./main
+
+with scenarios
+
+test "a part's file and details outlast a power loss and a change to its piece" {
+  scenarios.run(main.main, () => {
+    band = new_band("ann")
+    band.put_piece("march", ["melody", "bass"])
+    band.put_part(
+      "march",
+      "tuba.pdf",
+      "instrument=tuba&difficulty=2&line=bass&alternate=true",
+      "oom",
+    )
+    band.put_piece("march", ["bass"], other_lines: ["melody"])
+    power_loss()
+    start([])
+
+    expect band.get("/pieces").text_at("pieces.0.piece") == "march"
+    expect band.get("/pieces/march/parts/tuba.pdf").body == "oom"
+    piece = band.get("/pieces/march")
+    expect piece.json_at("essential_lines") == `["bass"]`
+    expect piece.json_at("parts.0.lines") == `["bass"]` and piece.int_at("parts.0.difficulty") == 2
+    expect piece.json_at("parts.0.is_alternate") == "true"
+  })
+}
+
+test "a file is freed when it's replaced, or its part, piece or band is deleted" {
+  scenarios.run(main.main, () => {
+    band = new_band("ann")
+    band.put_piece("march", [])
+    for contents in ["first draft", "second draft"] {
+      band.put_part("march", "tuba.pdf", "instrument=tuba&difficulty=2", contents)
+    }
+
+    expect count_files_containing("second draft") == 1
+    expect band.delete(each("/pieces/march/parts/tuba.pdf", "/pieces/march", "")).status() == 204
+    expect band.get("/pieces/march/parts/tuba.pdf").status() == 404
+    expect becomes_true(1m, () => count_files_containing(" draft") == 0)
+  })
+}
+
+test "a piece's lines are each listed once" {
+  scenarios.run(main.main, () => {
+    band = new_band("ann")
+    for lines in [`["a","a"]`, `["a"],"other_lines":["a"]`] {
+      expect band.put("/pieces/march", "\{\"title\":\"March\",\"essential_lines\":{lines}}")
+          .status()
+        == 400
+    }
+  })
+}
+
+test "an upload that doesn't fit its piece is refused" {
+  scenarios.run(main.main, () => {
+    band = new_band("ann")
+    band.put_piece("march", ["bass"])
+    tuba = "instrument=tuba&difficulty=2"
+    expect band.upload("waltz", "tuba.pdf", tuba, "oom").status() == 404
+    expect band.upload("march", "tuba.pdf", "{tuba}&line=base", "oom").text_at("error")
+      == "unknown_line"
+    expect band.upload("march", "tuba.pdf", "{tuba}&line=bass&line=bass", "oom").status() == 400
+    expect band.upload("march", "tuba.pdf", "instrument=tuba", "oom").status() == 400
+    expect band.upload("march", "tuba.pdf", tuba, "").text_at("error") == "empty_file"
+    expect band.get("/pieces/march").int_at("parts.size") == 0
+  })
+}
+
+test "two bands can use the same names, and neither gets the other's file" {
+  scenarios.run(main.main, () => {
+    (winds, jazz) = (new_band("ann"), new_band("eve"))
+    for band in [winds, jazz] {
+      band.put_piece("march", [])
+      band.put_part("march", "tuba.pdf", "instrument=tuba&difficulty=2", band.path)
+    }
+
+    for band in [winds, jazz] {
+      expect band.get("/pieces/march/parts/tuba.pdf").body == band.path
+    }
+
+    expect jazz.arranger.get("{winds.path}/pieces/march/parts/tuba.pdf").status() == 404
+  })
+}
