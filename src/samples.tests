@@ -1,0 +1,131 @@
+// Pieces and rosters for the tests that don't need a server, and a slow model of the best seating.
+import random
+import server/attachments { fake_file }
+import ./music { Name, Part, Piece, Roster, Student }
+
+pub fn new_part(
+  instrument: Str,
+  difficulty: Int,
+  lines: [Str],
+  is_alternate: Bool = false,
+) -> Part {
+  Part { instrument, difficulty, lines: names(lines), is_alternate, file: fake_file() }
+}
+
+pub fn new_piece(essential_lines: [Str], parts: [(Str, Part)], other_lines: [Str] = []) -> Piece {
+  var piece = Piece {
+    title: "Piece",
+    essential_lines: names(essential_lines),
+    other_lines: names(other_lines),
+    parts: Map(),
+  }
+
+  for (name, part) in parts { piece.parts[name] = part }
+
+  piece
+}
+
+// Each entry is a student, an instrument and a level.
+pub fn new_roster(entries: [(Str, Str, Int)], absent: [Str] = []) -> Roster {
+  var roster = Roster()
+  for (name, instrument, level) in entries {
+    new = Student { full_name: name, instruments: Map(), is_absent: absent.has(name) }
+    var student = roster.get(name) else new
+    var instruments: Map<Name, music.Level> = student.instruments
+    instruments[instrument] = level
+    roster[name] = Student { ..student, instruments }
+  }
+
+  roster
+}
+
+// Each pair is a student and a part.
+pub fn seats(pairs: [(Str, Str)]) -> Map<Name, Name> {
+  var map = Map<Name, Name>()
+  for (student, part) in pairs { map[student] = part }
+
+  map
+}
+
+fn names(words: [Str]) -> List<Name> { words.map(word => word) }
+
+const all_instruments: [Str; 3] = ["flute", "horn", "tuba"]
+const all_lines: [Str; 5] = ["a", "b", "c", "d", "e"]
+
+pub fn random_piece(edit rng: random.Rng) -> Piece {
+  essential_count = rng.below(6)
+  var piece = new_piece(all_lines[..essential_count], [], other_lines: all_lines[essential_count..])
+  for number in 0..rng.below(8) {
+    carried = all_lines.filter(_ => rng.below(4) == 0)
+    piece.parts["p{number}"] =
+      new_part(all_instruments[rng.below(3)], 1 + rng.below(3), carried, rng.below(3) == 0)
+  }
+
+  piece
+}
+
+pub fn random_roster(edit rng: random.Rng) -> Roster {
+  var entries = List<(Str, Str, Int)>()
+  students: [Str; 5] = ["ann", "bo", "cy", "di", "ed"]
+  for _ in 0..rng.below(9) {
+    entries.push((students[rng.below(5)], all_instruments[rng.below(3)], 1 + rng.below(4)))
+  }
+
+  new_roster(entries, absent: students.filter(_ => rng.below(5) == 0))
+}
+
+// Some of these parts don't exist, or can't be played by their students.
+pub fn random_seats(edit rng: random.Rng, roster: Roster) -> Map<Name, Name> {
+  Map.of(roster.keys(), name => (name, "p{rng.below(7)}"))
+}
+
+// The model. It's written from the spec's words, and calls none of the program's functions.
+
+pub fn suits(piece: Piece, student: Student, part_name: Name) -> Bool {
+  part = piece.parts.get(part_name) else return false
+  student.instruments.any(
+    (instrument, level) => instrument == part.instrument and level >= part.difficulty
+  )
+}
+
+pub fn missing_lines(piece: Piece, roster: Roster, parts: Map<Name, Name>) -> List<Name> {
+  var played = List<Name>()
+  for name, part in parts {
+    if not roster[name].is_absent { played.extend(piece.parts[part].lines) }
+  }
+
+  piece.essential_lines.filter(line => not played.has(line))
+}
+
+// The essential lines that are missing, and the students who are off their familiar parts.
+pub fn harm(
+  piece: Piece,
+  roster: Roster,
+  familiar: Map<Name, Name>,
+  parts: Map<Name, Name>,
+) -> (Int, Int) {
+  disturbed =
+    familiar.count((name, part) => suits(piece, roster[name], part) and parts.get(name) != part)
+  (missing_lines(piece, roster, parts).size, disturbed)
+}
+
+// Tries every part, and no part, for each student from `next` on.
+pub fn least_harm(
+  piece: Piece,
+  roster: Roster,
+  familiar: Map<Name, Name>,
+  parts: Map<Name, Name> = Map(),
+  next: Size = 0,
+) -> (Int, Int) {
+  if next == roster.size { return harm(piece, roster, familiar, parts) }
+  var least = least_harm(piece, roster, familiar, parts, next + 1)
+  for part, _ in piece.parts {
+    if not suits(piece, roster.value_at(next), part) { continue }
+    var tried = copy parts
+    tried[roster.key_at(next)] = part
+    found = least_harm(piece, roster, familiar, tried, next + 1)
+    if found < least { least = found }
+  }
+
+  least
+}
