@@ -3,6 +3,7 @@
 import error
 import server/private_rows { Private, Reader }
 import ./music { Name, Piece, Roster, Student, Title }
+import ./seating { Seating }
 import ./state { State }
 
 // The one thing that everyone in a band may read.
@@ -49,11 +50,12 @@ pub fn Arranger.piece(self, state: State, name: Str) -> Piece? {
   open(try state.pieces.get((@band(), name)), @reader)
 }
 
-pub fn Arranger.pieces(self, state: State) -> Map<Name, Piece> {
-  var pieces = Map<Name, Piece>()
-  for row in state.pieces.all().under(@band()) { pieces[row.key().1] = open(row.value(), @reader) }
+pub fn Arranger.piece_names(self, state: State) -> List<Name> {
+  state.pieces.keys_in(:under(@band())).map(((_, name)) => name)
+}
 
-  pieces
+pub fn Arranger.seating(self, state: State, piece: Str) -> Seating {
+  open(state.seatings.get((@band(), piece)) else return Seating {}, @reader)
 }
 
 fn open<T: Copy + Owned>(stored: Private<T>, reader: Reader) -> T {

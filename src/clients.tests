@@ -65,3 +65,19 @@ pub fn TestBand.upload(self, piece: Str, part: Str, query: Str, contents: Str) -
 pub fn TestBand.put_part(self, piece: Str, part: Str, query: Str, contents: Str = "notes") {
   expect @upload(piece, part, query, contents).status() == 204
 }
+
+pub fn TestBand.set_familiar(self, piece: Str, student: Str, part: Str) -> Reply {
+  @put("/pieces/{piece}/familiar/{student}", json.object().put("part", part).finish())
+}
+
+// Al and Bo have the march's melody on trumpets, and Cy has its bass on the tuba.
+pub fn brass_band() -> TestBand {
+  band = new_band("ann")
+  band.put_student("al", [("trumpet", 2)])
+  band.put_student("bo", [("trumpet", 3)])
+  band.put_student("cy", [("tuba", 2)])
+  band.put_piece("march", ["melody", "bass"])
+  band.put_part("march", "trumpet", "instrument=trumpet&difficulty=2&line=melody", "toot")
+  band.put_part("march", "tuba", "instrument=tuba&difficulty=2&line=bass", "oom")
+  band
+}

@@ -12,14 +12,16 @@ import server/private_rows
 import server/saved_state
 import ./access
 import ./accounts
+import ./assignments
 import ./bands
 import ./invitations
 import ./pieces
 import ./roster
 import ./state { database }
 
-// A band's rows can only be read through these functions, each of which claims whom it lets in.
-claim never uses private_rows.read_as except [access.band_title, access.arranger]
+// A band's rows can only be read by the store's rules, and through functions that claim whom they
+// let in.
+claim never uses private_rows.read_as except [access.band_title, access.arranger, state.State.rules]
 
 fn add_routes(edit router: http.Router<Text>) {
   accounts.add_routes(edit router)
@@ -27,6 +29,7 @@ fn add_routes(edit router: http.Router<Text>) {
   roster.add_routes(edit router)
   invitations.add_routes(edit router)
   pieces.add_routes(edit router)
+  assignments.add_routes(edit router)
   router.health("/healthz", () => true)
 }
 

@@ -33,6 +33,7 @@ fn set_up_customer(name: Str) -> Customer {
   // The file doesn't have the customer's name in it. The access test has the other customer upload
   // the same bytes to their own band, and would then take them for a leak.
   band.put_part(piece, "{name}-tuba", "instrument=tuba&difficulty=2&line=bass")
+  _ = band.set_familiar(piece, kid, "{name}-tuba")
 
   (player, leaving) = (band.enroll(kid), band.enroll(leaver))
   spare = log_in(name)

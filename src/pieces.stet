@@ -6,9 +6,10 @@ import server/http { Request, Response, SignedIn }
 import server/private_rows { Private }
 import server/rules
 import server/verbs { Verbs }
-import ./access
+import ./access { Arranger }
+import ./assignments
 import ./music { Level, Lines, Name, Part, Piece, Title }
-import ./state { database }
+import ./state { database, State }
 
 const max_file_bytes = 50 << 20
 const max_parts = 200
@@ -30,10 +31,12 @@ data PieceList is Json { pieces: List<PieceSummary> }
 
 fn list(caller: SignedIn<Text>, request: Request, band: Str) -> PieceList {
   database.read(request, state => {
-    pieces = access.arranger(state, caller.id, band).pieces(state)
-    PieceList {
-      pieces: pieces.map((name, piece) => PieceSummary { piece: name, title: piece.title }),
-    }
+    arranger = access.arranger(state, caller.id, band)
+    pieces = arranger.piece_names(state).map(piece => {
+      PieceSummary { piece, title: error.found(arranger.piece(state, piece)).title }
+    })
+
+    PieceList { pieces }
   })
 }
 
@@ -87,12 +90,7 @@ fn put(
   database.write(request, caller, (state, tx) => {
     arranger = access.arranger(state, tx.user_id, band)
     parts = arranger.piece(state, piece)?.parts else Map<Name, Part>()
-    state.pieces.put((band, piece), Private(band, Piece {
-      title,
-      essential_lines,
-      other_lines,
-      parts,
-    }))
+    save(edit state, arranger, piece, Piece { title, essential_lines, other_lines, parts })
 
     http.empty(204)
   })
@@ -103,6 +101,7 @@ fn delete(caller: SignedIn<Text>, request: Request, band: Str, piece: Name) -> R
     arranger = access.arranger(state, tx.user_id, band)
     _ = error.found(arranger.piece(state, piece))
     state.pieces.remove((band, piece))
+    state.seatings.remove((band, piece))
     http.empty(204)
   })
 }
@@ -150,7 +149,7 @@ fn upload_part(
 
       PartDetails { instrument, difficulty, alternate, .. } = details
       changed.parts[part] = Part { instrument, difficulty, lines, is_alternate: alternate, file }
-      state.pieces.put((band, piece), Private(band, changed))
+      save(edit state, arranger, piece, changed)
       http.empty(204)
     },
   )
@@ -200,7 +199,12 @@ fn delete_part(
     arranger = access.arranger(state, tx.user_id, band)
     var changed = error.found(arranger.piece(state, piece))
     _ = error.found(changed.parts.swap_remove(part))
-    state.pieces.put((band, piece), Private(band, changed))
+    save(edit state, arranger, piece, changed)
     http.empty(204)
   })
+}
+
+fn save(edit state: State, arranger: Arranger, name: Name, take piece: Piece) {
+  state.pieces.put((arranger.band(), name), Private(arranger.band(), piece))
+  assignments.reseat_piece(edit state, arranger, name)
 }

@@ -5,6 +5,7 @@ import server/http { Request, Response, SignedIn }
 import server/private_rows { Private }
 import server/verbs { Verbs }
 import ./access
+import ./assignments
 import ./music { Levels, Name, Student, Title }
 import ./state { database }
 
@@ -43,6 +44,7 @@ fn put(
     is_absent = arranger.student(state, student)?.is_absent else false
     row = Student { full_name: details.full_name, instruments: details.instruments, is_absent }
     state.students.put((band, student), Private(band, row))
+    assignments.reseat_band(edit state, arranger)
     http.empty(204)
   })
 }
@@ -53,6 +55,7 @@ fn delete(caller: SignedIn<Text>, request: Request, band: Str, student: Name) ->
     _ = error.found(arranger.student(state, student))
     state.end_access(band, student)
     state.students.remove((band, student))
+    assignments.reseat_band(edit state, arranger)
     http.empty(204)
   })
 }
@@ -67,7 +70,8 @@ fn set_absences(
   absences: Absences,
 ) -> Response {
   database.write(request, caller, (state, tx) => {
-    roster = access.arranger(state, tx.user_id, band).roster(state)
+    arranger = access.arranger(state, tx.user_id, band)
+    roster = arranger.roster(state)
     if not absences.students.all(name => roster.has(name)) {
       fail error.bad_request("Someone on that list isn't on the roster.", code: "unknown_student")
     }
@@ -80,6 +84,7 @@ fn set_absences(
       }
     }
 
+    assignments.reseat_band(edit state, arranger)
     http.empty(204)
   })
 }

@@ -1,9 +1,10 @@
 // The stored data, and the rules that it follows. Rows are kept in memory, and each change is
 // synced to a log on disk before its response is sent.
-import server/private_rows { Private }
+import server/private_rows { Private, Reader }
 import server/saved_state { Tx }
 import server/store
 import ./music { Name, Piece, Student, Title }
+import ./seating { Seating }
 
 pub data Band { title: Title }
 
@@ -16,6 +17,9 @@ pub type State {
 
   // by band and name
   pub pieces: store.Table<(Text, Text), Private<Piece>> = store.Table(),
+
+  // by band and piece. A piece that has no row has nobody seated.
+  pub seatings: store.Table<(Text, Text), Private<Seating>> = store.Table(),
 
   // The hash of each unused code, by band and student.
   pub invitations: store.Table<(Text, Text), CodeHash, store.InMemory, InvitationIndexes> =
@@ -59,11 +63,12 @@ pub fn State.end_access(edit self, band: Str, student: Str) {
 
 pub fn State.remove_band(edit self, band: Str) {
   // A new table won't compile until it's listed here.
-  State { bands: _, roles: _, students: _, pieces: _, invitations: _ } = self
+  State { bands: _, roles: _, students: _, pieces: _, seatings: _, invitations: _ } = self
   @bands.remove(band)
   for key in @roles.all_with_key(it => it.band, band).keys() { @roles.remove(key) }
   _ = @students.remove_range(:under(band))
   _ = @pieces.remove_range(:under(band))
+  _ = @seatings.remove_range(:under(band))
   _ = @invitations.remove_range(:under(band))
 }
 
@@ -82,7 +87,7 @@ pub State is saved_state.Stored {
   // This runs after every change, whichever route made it. If a rule is broken, nothing is saved.
   fn rules(before: State, after: State, edit tx: Tx) {
     // A new table won't compile until it's listed here. Give it a rule, or write `name: _`.
-    State { bands, roles, students, pieces, invitations } = after
+    State { bands, roles, students, pieces, seatings, invitations } = after
 
     account = copy tx.user_id
     by_arranger = bands.all_changes(
@@ -94,6 +99,10 @@ pub State is saved_state.Stored {
         ((band, _), _, _) => before.is_arranger(account, band),
       )
       and pieces.all_changes(before.pieces, ((band, _), _, _) => before.is_arranger(account, band))
+      and seatings.all_changes(
+        before.seatings,
+        ((band, _), _, _) => before.is_arranger(account, band),
+      )
     tx.guard_rule("only its arranger changes a band", by_arranger)
 
     by_invitation = roles.all_changes(before.roles, ((holder, band), _, role) => match role {
@@ -119,7 +128,12 @@ pub State is saved_state.Stored {
     has_true_owner = bands.all_changes(before.bands, (band, _, row) => is_owned_by(row, band))
       and students.all_changes(before.students, ((band, _), _, row) => is_owned_by(row, band))
       and pieces.all_changes(before.pieces, ((band, _), _, row) => is_owned_by(row, band))
+      and seatings.all_changes(before.seatings, ((band, _), _, row) => is_owned_by(row, band))
     tx.guard_rule("a row belongs to the band that it's filed under", has_true_owner)
+
+    is_playable = seatings_to_check(before, after)
+      .all(((band, piece)) => { after.is_seating_playable(private_rows.read_as(band), piece) })
+    tx.guard_rule("a student's part is for their instrument and within their level", is_playable)
 
     tx.guard_rule(
       "a band has at most 300 students",
@@ -153,4 +167,41 @@ fn is_run_by(account: Str, band: Str, before: State, after: State) -> Bool {
 
 fn is_owned_by<T>(row: Private<T>?, band: Str) -> Bool {
   if row is some(stored) { stored.owner == band } else { true }
+}
+
+// The band and piece of each seating that the change touched, or whose piece or roster it touched.
+fn seatings_to_check(before: State, after: State) -> Set<(Text, Text)> {
+  var keys = Set<(Text, Text)>(), bands = Set<Text>()
+  _ = after.seatings.all_changes(before.seatings, (key, _, _) => {
+    keys.add(key)
+    true
+  })
+
+  _ = after.pieces.all_changes(before.pieces, (key, _, _) => {
+    keys.add(key)
+    true
+  })
+
+  _ = after.students.all_changes(before.students, ((band, _), _, _) => {
+    bands.add(band)
+    true
+  })
+
+  for band in bands { keys.extend(after.seatings.keys_in(:under(band))) }
+
+  keys
+}
+
+fn State.is_seating_playable(self, reader: Reader, piece_name: Str) -> Bool {
+  key = (reader.owner, piece_name)
+  stored_seating = @seatings.get(key) else return true
+  stored_piece = @pieces.get(key) else return false
+  seated = stored_seating.read(reader) else return false
+  piece = stored_piece.read(reader) else return false
+  seated.parts.all((name, part_name) => {
+    @students.get((reader.owner, name)) is some(stored)
+      and stored.read(reader) is some(student)
+      and piece.parts.get(part_name) is some(part)
+      and seating.can_play(student, part)
+  })
 }

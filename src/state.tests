@@ -1,5 +1,6 @@
 // These tests break each rule in `State.rules` on purpose. The routes never do, so nothing else
 // would notice if a rule were weakened or removed.
+import ./samples { new_part, new_piece, seats }
 
 fn add_band(edit state: State, arranger: Str, band: Str) {
   state.bands.put(band, Private(band, Band { title: "Band" }))
@@ -12,8 +13,21 @@ fn add_student(edit state: State, band: Str, name: Str) {
 }
 
 fn add_piece(edit state: State, band: Str, name: Str) {
-  piece = Piece { title: name, essential_lines: [], other_lines: [], parts: Map() }
+  piece = new_piece(
+    [],
+    [
+      ("easy", new_part("tuba", 3, [])),
+      ("hard", new_part("tuba", 4, [])),
+      ("flute", new_part("flute", 1, [])),
+    ],
+  )
   state.pieces.put((band, name), Private(band, piece))
+}
+
+fn seat(edit state: State, student: Str, part: Str) {
+  state.seatings.put(("winds", "march"), Private("winds", Seating {
+    parts: seats([(student, part)]),
+  }))
 }
 
 // Ann arranges for the band "winds", in which Bo plays the tuba and has been invited.
@@ -21,6 +35,8 @@ fn winds() -> State {
   var state = State {}
   add_band(edit state, "ann", "winds")
   add_student(edit state, "winds", "bo")
+  add_piece(edit state, "winds", "march")
+  seat(edit state, "bo", "easy")
   state.invitations.put(("winds", "bo"), [0; 32])
   state
 }
@@ -68,14 +84,28 @@ test "a row belongs to the band that it's filed under" {
   })))
 }
 
+test "a student's part is for their instrument and within their level" {
+  expect not is_allowed("ann", state => seat(edit state, "bo", each("hard", "flute", "missing")))
+  expect not is_allowed("ann", state => seat(edit state, "nobody", "easy"))
+  expect not is_allowed("ann", state => state.students.remove(("winds", "bo")))
+  expect not is_allowed(
+    "ann",
+    state => state.pieces.put(("winds", "march"), Private("winds", new_piece([], []))),
+  )
+  expect is_allowed("ann", state => {
+    add_student(edit state, "winds", "cy")
+    seat(edit state, "cy", "easy")
+  })
+}
+
 test "a band has at most 300 students" {
   expect is_allowed("ann", state => for i in 1..300 { add_student(edit state, "winds", "{i}") })
   expect not is_allowed("ann", state => for i in 1..301 { add_student(edit state, "winds", "{i}") })
 }
 
 test "a band has at most 100 pieces" {
-  expect is_allowed("ann", state => for i in 0..100 { add_piece(edit state, "winds", "{i}") })
-  expect not is_allowed("ann", state => for i in 0..101 { add_piece(edit state, "winds", "{i}") })
+  expect is_allowed("ann", state => for i in 1..100 { add_piece(edit state, "winds", "{i}") })
+  expect not is_allowed("ann", state => for i in 1..101 { add_piece(edit state, "winds", "{i}") })
 }
 
 test "an account is in at most 10 bands" {
@@ -88,7 +118,8 @@ test "a closed account's bands are deleted, and nobody else's are" {
   add_band(edit state, "eve", "jazz")
   state.remove_member(edit tx, "ann")
   expect state.bands.all().keys() == ["jazz"] and state.roles.size() == 1
-  expect state.students.size() == 0
+  expect state.students.size() == 0 and state.pieces.size() == 0
+  expect state.seatings.size() == 0 and state.invitations.size() == 0
 }
 
 test "a student who closes their account stays on the roster" {

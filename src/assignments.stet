@@ -1,0 +1,121 @@
+// Keeps each piece's saved seating up to date, and shows it to the arranger.
+//
+// A seating is worked out in the same change as whatever affects it. So it's never stale, and a
+// folder only changes when the arranger has changed something.
+import error
+import json { Json }
+import server/http { Request, Response, SignedIn }
+import server/private_rows { Private }
+import server/verbs { Verbs }
+import ./access { Arranger }
+import ./coverage
+import ./music { Name, Piece, Roster }
+import ./seating
+import ./state { database, State }
+
+pub fn add_routes(edit router: http.Router<Text>) {
+  router.read("GET /bands/:band/pieces/:piece/assignments", show)
+  router.write("PUT /bands/:band/pieces/:piece/familiar/:student", set_familiar)
+}
+
+// How much searching one change may do. Other writers wait for it.
+const steps_per_change = 8_000_000
+
+// Call this after a change to one piece.
+pub fn reseat_piece(edit state: State, arranger: Arranger, piece: Name) {
+  _ = reseat(edit state, arranger, arranger.roster(state), piece, steps_per_change)
+}
+
+// Call this after a change to the roster. The pieces share half of the steps, and those that
+// needed more then share the other half.
+pub fn reseat_band(edit state: State, arranger: Arranger) {
+  roster = arranger.roster(state)
+  var unsettled = arranger.piece_names(state)
+  for _ in 0..2 {
+    if unsettled.is_empty() { return }
+    steps = steps_per_change / 2 / unsettled.size
+    unsettled.retain(piece => not reseat(edit state, arranger, roster, piece, steps))
+  }
+}
+
+// Returns whether the new seating is known to be the best.
+fn reseat(
+  edit state: State,
+  arranger: Arranger,
+  roster: Roster,
+  name: Name,
+  max_steps: Int,
+) -> Bool {
+  piece = arranger.piece(state, name) else panic("only a saved piece is seated")
+  last = arranger.seating(state, name)
+  next = seating.assign(piece, roster, last, max_steps)
+  if next != last {
+    state.seatings.put((arranger.band(), name), Private(arranger.band(), next))
+  }
+
+  next.is_best
+}
+
+// `part` is null if the student can't play any.
+data Assignment {
+  student: Text,
+  is_absent: Bool,
+  part: Text?,
+  familiar_part: Text?,
+  is_moved: Bool,
+}
+
+Assignment is Json { writes_null = true }
+
+data Uncovered is Json { line: Text }
+data Report is Json { assignments: List<Assignment>, uncovered: List<Uncovered>, is_best: Bool }
+
+fn show(caller: SignedIn<Text>, request: Request, band: Str, piece: Name) -> Report {
+  database.read(request, state => {
+    arranger = access.arranger(state, caller.id, band)
+    found = error.found(arranger.piece(state, piece))
+    report(found, arranger.roster(state), arranger.seating(state, piece))
+  })
+}
+
+fn report(piece: Piece, roster: Roster, seated: seating.Seating) -> Report {
+  assignments = roster.map((name, student) => {
+    part: Text? = seated.parts.get(name)
+    familiar_part: Text? = seated.familiar_part(piece, name, student)
+    is_moved = familiar_part is not none and familiar_part != part
+    Assignment { student: name, is_absent: student.is_absent, part, familiar_part, is_moved }
+  })
+
+  uncovered = coverage.uncovered_lines(piece, roster, seated.parts).map(line => Uncovered { line })
+  Report { assignments, uncovered, is_best: seated.is_best }
+}
+
+data FamiliarPart is Json { part: Name }
+
+fn set_familiar(
+  caller: SignedIn<Text>,
+  request: Request,
+  band: Str,
+  piece: Name,
+  student: Name,
+  familiar: FamiliarPart,
+) -> Response {
+  database.write(request, caller, (state, tx) => {
+    arranger = access.arranger(state, tx.user_id, band)
+    player = error.found(arranger.student(state, student))
+    found = error.found(arranger.piece(state, piece))
+    part = error.check_field("part", found.parts.get(familiar.part), "isn't a part of this piece")
+    if not seating.can_play(player, part) {
+      fail error.conflict(
+        "That part isn't for this student's instrument and level.",
+        code: "cannot_play",
+      )
+    }
+
+    var seated = arranger.seating(state, piece)
+    seated.familiar[student] = familiar.part
+    state.seatings.put((band, piece), Private(band, seated))
+    reseat_piece(edit state, arranger, piece)
+    http.empty(204)
+  })
+}
