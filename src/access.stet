@@ -2,7 +2,8 @@
 // caller themselves. Someone who isn't in a band gets 404, as if it didn't exist.
 import error
 import server/private_rows { Private, Reader }
-import ./music { Name, Piece, Roster, Student, Title }
+import ./flags { Downloads, Version }
+import ./music { Name, Part, Piece, Roster, Student, Title }
 import ./seating { Seating }
 import ./state { State }
 
@@ -50,12 +51,77 @@ pub fn Arranger.piece(self, state: State, name: Str) -> Piece? {
   open(try state.pieces.get((@band(), name)), @reader)
 }
 
-pub fn Arranger.piece_names(self, state: State) -> List<Name> {
-  state.pieces.keys_in(:under(@band())).map(((_, name)) => name)
-}
+pub fn Arranger.piece_names(self, state: State) -> List<Name> { piece_names_in(state, @reader) }
 
 pub fn Arranger.seating(self, state: State, piece: Str) -> Seating {
-  open(state.seatings.get((@band(), piece)) else return Seating {}, @reader)
+  seating_of(state, @reader, piece)
+}
+
+pub fn Arranger.forget_downloads(self, edit state: State, piece: Name) {
+  for (key, stored) in state.downloads.all().under(@band()).to_list() {
+    var downloads = open(stored, @reader)
+    if downloads.swap_remove(piece) is not none {
+      state.downloads.put(key, Private(@band(), downloads))
+    }
+  }
+}
+
+// A student in a band, who may see only their own part of each piece.
+pub check Player { reader: Reader, name: Name }
+
+// Inside a change, `account` is `tx.user_id`.
+pub fn player(state: State, account: Str, band: Str) -> Player {
+  claim if succeeds {
+    state.roles.row((account, result.reader.owner)) is some(:student(name)) and name == result.name
+  }
+
+  :student(name) = error.found(state.roles.get((account, band)))
+    else fail error.forbidden("Only a student has a folder.", code: "not_student")
+
+  Player { reader: private_rows.read_as(band), name }
+}
+
+pub fn Player.piece_names(self, state: State) -> List<Name> { piece_names_in(state, @reader) }
+
+// `title` is the piece's.
+pub data OwnPart { title: Title, name: Name, part: Part }
+
+pub fn OwnPart.version(self) -> Version { Version { part: @name, sha256: @part.file.sha256 } }
+
+// Returns none if there's no such piece, or the student has no part in it.
+pub fn Player.own_part(self, state: State, piece_name: Str) -> OwnPart? {
+  piece = open(try state.pieces.get((@reader.owner, piece_name)), @reader)
+  seated = seating_of(state, @reader, piece_name)
+  name = try seated.parts.get(@name)
+  OwnPart { title: piece.title, name, part: piece.parts[name] }
+}
+
+pub fn Player.downloads(self, state: State) -> Downloads {
+  open(state.downloads.get((@reader.owner, @name)) else return Downloads(), @reader)
+}
+
+pub fn Player.record_download(self, edit state: State, piece_name: Name, version: Version) {
+  band = @reader.owner
+
+  // The piece may have been deleted while its file was being sent.
+  piece = open(state.pieces.get((band, piece_name)) else return, @reader)
+  var downloads = @downloads(state)
+  downloads[piece_name] = version
+  state.downloads.put((band, @name), Private(band, downloads))
+
+  student = open(state.students.get((band, @name)) else panic("a player is on the roster"), @reader)
+  var seated = seating_of(state, @reader, piece_name)
+  if seated.learn(piece, @name, student, version.part) {
+    state.seatings.put((band, piece_name), Private(band, seated))
+  }
+}
+
+fn piece_names_in(state: State, reader: Reader) -> List<Name> {
+  state.pieces.keys_in(:under(reader.owner)).map(((_, name)) => name)
+}
+
+fn seating_of(state: State, reader: Reader, piece: Str) -> Seating {
+  open(state.seatings.get((reader.owner, piece)) else return Seating {}, reader)
 }
 
 fn open<T: Copy + Owned>(stored: Private<T>, reader: Reader) -> T {

@@ -14,6 +14,7 @@ import ./access
 import ./accounts
 import ./assignments
 import ./bands
+import ./folders
 import ./invitations
 import ./pieces
 import ./roster
@@ -21,7 +22,12 @@ import ./state { database }
 
 // A band's rows can only be read by the store's rules, and through functions that claim whom they
 // let in.
-claim never uses private_rows.read_as except [access.band_title, access.arranger, state.State.rules]
+claim never uses private_rows.read_as except [
+  access.band_title,
+  access.arranger,
+  access.player,
+  state.State.rules,
+]
 
 fn add_routes(edit router: http.Router<Text>) {
   accounts.add_routes(edit router)
@@ -30,6 +36,7 @@ fn add_routes(edit router: http.Router<Text>) {
   invitations.add_routes(edit router)
   pieces.add_routes(edit router)
   assignments.add_routes(edit router)
+  folders.add_routes(edit router)
   router.health("/healthz", () => true)
 }
 

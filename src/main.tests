@@ -36,10 +36,11 @@ fn set_up_customer(name: Str) -> Customer {
   _ = band.set_familiar(piece, kid, "{name}-tuba")
 
   (player, leaving) = (band.enroll(kid), band.enroll(leaver))
+  _ = player.post("{band.path}/folder/{piece}/download", "")
   spare = log_in(name)
   Customer {
     people: [band.arranger, player],
-    refused: [(player, "/bands/:band/*")],
+    refused: [(player, "/bands/:band/* except /bands/:band/folder/*")],
     leavers: [
       (spare, spare.new_request("POST", "/logout", "")),
       (leaving, band.arranger.new_request("DELETE", "{band.path}/students/{leaver}", "")),

@@ -102,6 +102,7 @@ fn delete(caller: SignedIn<Text>, request: Request, band: Str, piece: Name) -> R
     _ = error.found(arranger.piece(state, piece))
     state.pieces.remove((band, piece))
     state.seatings.remove((band, piece))
+    arranger.forget_downloads(edit state, piece)
     http.empty(204)
   })
 }

@@ -26,6 +26,15 @@ pub fn Seating.familiar_part(self, piece: Piece, name: Name, student: Student) -
   if can_play(student, try piece.parts.get(part)) { part } else { none }
 }
 
+// Makes a downloaded part the student's familiar one, if they have none and it's still their part,
+// and returns whether it did. The best seating is then still the best, so nobody has to be
+// reseated.
+pub fn Seating.learn(edit self, piece: Piece, name: Name, student: Student, part: Name) -> Bool {
+  if @parts.get(name) != part or @familiar_part(piece, name, student) is not none { return false }
+  @familiar[name] = part
+  true
+}
+
 // A student who can play some part. Parts are known by their positions in the piece.
 data Player { name: Name, is_absent: Bool, playable: List<Size>, familiar: Size?, last: Size? }
 

@@ -3,6 +3,7 @@
 import server/private_rows { Private, Reader }
 import server/saved_state { Tx }
 import server/store
+import ./flags { Downloads }
 import ./music { Name, Piece, Student, Title }
 import ./seating { Seating }
 
@@ -20,6 +21,9 @@ pub type State {
 
   // by band and piece. A piece that has no row has nobody seated.
   pub seatings: store.Table<(Text, Text), Private<Seating>> = store.Table(),
+
+  // by band and student
+  pub downloads: store.Table<(Text, Text), Private<Downloads>> = store.Table(),
 
   // The hash of each unused code, by band and student.
   pub invitations: store.Table<(Text, Text), CodeHash, store.InMemory, InvitationIndexes> =
@@ -55,20 +59,24 @@ pub fn State.is_arranger(self, account: Str, band: Str) -> Bool {
   @roles.get((account, band)) is some(:arranger)
 }
 
-// Withdraws a student's code, and shuts out the account that they used.
+// Withdraws a student's code, and shuts out the account that they used. That may have been the
+// wrong person's, so its downloads are forgotten.
 pub fn State.end_access(edit self, band: Str, student: Str) {
   @invitations.remove((band, student))
+  @downloads.remove((band, student))
   if @roles.find(it => it.student, (band, student)) is some((key, _)) { @roles.remove(key) }
 }
 
 pub fn State.remove_band(edit self, band: Str) {
   // A new table won't compile until it's listed here.
-  State { bands: _, roles: _, students: _, pieces: _, seatings: _, invitations: _ } = self
+  State { bands: _, roles: _, students: _, pieces: _, seatings: _, downloads: _, invitations: _ } =
+    self
   @bands.remove(band)
   for key in @roles.all_with_key(it => it.band, band).keys() { @roles.remove(key) }
   _ = @students.remove_range(:under(band))
   _ = @pieces.remove_range(:under(band))
   _ = @seatings.remove_range(:under(band))
+  _ = @downloads.remove_range(:under(band))
   _ = @invitations.remove_range(:under(band))
 }
 
@@ -87,7 +95,7 @@ pub State is saved_state.Stored {
   // This runs after every change, whichever route made it. If a rule is broken, nothing is saved.
   fn rules(before: State, after: State, edit tx: Tx) {
     // A new table won't compile until it's listed here. Give it a rule, or write `name: _`.
-    State { bands, roles, students, pieces, seatings, invitations } = after
+    State { bands, roles, students, pieces, seatings, downloads, invitations } = after
 
     account = copy tx.user_id
     by_arranger = bands.all_changes(
@@ -99,11 +107,22 @@ pub State is saved_state.Stored {
         ((band, _), _, _) => before.is_arranger(account, band),
       )
       and pieces.all_changes(before.pieces, ((band, _), _, _) => before.is_arranger(account, band))
-      and seatings.all_changes(
-        before.seatings,
-        ((band, _), _, _) => before.is_arranger(account, band),
-      )
     tx.guard_rule("only its arranger changes a band", by_arranger)
+
+    // A student's download can make a part familiar.
+    keeps_seats = seatings.all_changes(before.seatings, ((band, _), was, now) => {
+      before.is_arranger(account, band)
+        or (before.roles.has((account, band))
+          and has_same_seats(was, now, private_rows.read_as(band)))
+    })
+
+    tx.guard_rule("only the arranger's changes move a student to another part", keeps_seats)
+
+    own_downloads = downloads.all_changes(before.downloads, ((band, name), _, _) => {
+      before.is_arranger(account, band) or before.roles.get((account, band)) == Role.student(name)
+    })
+
+    tx.guard_rule("a student can't change another's downloads", own_downloads)
 
     by_invitation = roles.all_changes(before.roles, ((holder, band), _, role) => match role {
       some(:arranger) => holder == account and not before.bands.has(band)
@@ -129,6 +148,7 @@ pub State is saved_state.Stored {
       and students.all_changes(before.students, ((band, _), _, row) => is_owned_by(row, band))
       and pieces.all_changes(before.pieces, ((band, _), _, row) => is_owned_by(row, band))
       and seatings.all_changes(before.seatings, ((band, _), _, row) => is_owned_by(row, band))
+      and downloads.all_changes(before.downloads, ((band, _), _, row) => is_owned_by(row, band))
     tx.guard_rule("a row belongs to the band that it's filed under", has_true_owner)
 
     is_playable = seatings_to_check(before, after)
@@ -167,6 +187,11 @@ fn is_run_by(account: Str, band: Str, before: State, after: State) -> Bool {
 
 fn is_owned_by<T>(row: Private<T>?, band: Str) -> Bool {
   if row is some(stored) { stored.owner == band } else { true }
+}
+
+fn has_same_seats(was: Private<Seating>?, now: Private<Seating>?, reader: Reader) -> Bool {
+  (some(before), some(after)) = (was, now) else return false
+  before.read(reader)?.parts == after.read(reader)?.parts
 }
 
 // The band and piece of each seating that the change touched, or whose piece or roster it touched.

@@ -30,13 +30,15 @@ fn seat(edit state: State, student: Str, part: Str) {
   }))
 }
 
-// Ann arranges for the band "winds", in which Bo plays the tuba and has been invited.
+// Ann arranges for the band "winds", in which Bo plays the tuba and has been invited. Flo
+// has joined it.
 fn winds() -> State {
   var state = State {}
   add_band(edit state, "ann", "winds")
   add_student(edit state, "winds", "bo")
   add_piece(edit state, "winds", "march")
   seat(edit state, "bo", "easy")
+  state.roles.put(("flo", "winds"), :student("flo"))
   state.invitations.put(("winds", "bo"), [0; 32])
   state
 }
@@ -98,6 +100,33 @@ test "a student's part is for their instrument and within their level" {
   })
 }
 
+test "only the arranger's changes move a student to another part" {
+  learned = Seating { parts: seats([("bo", "easy")]), familiar: seats([("flo", "easy")]) }
+  expect is_allowed(
+    "flo",
+    state => state.seatings.put(("winds", "march"), Private("winds", learned)),
+  )
+  expect not is_allowed(
+    "eve",
+    state => state.seatings.put(("winds", "march"), Private("winds", learned)),
+  )
+  expect not is_allowed(
+    "flo",
+    state => state.seatings.put(("winds", "march"), Private("winds", Seating {})),
+  )
+}
+
+test "a student can't change another's downloads" {
+  expect is_allowed(
+    "flo",
+    state => state.downloads.put(("winds", "flo"), Private("winds", Downloads())),
+  )
+  expect not is_allowed(
+    "flo",
+    state => state.downloads.put(("winds", "bo"), Private("winds", Downloads())),
+  )
+}
+
 test "a band has at most 300 students" {
   expect is_allowed("ann", state => for i in 1..300 { add_student(edit state, "winds", "{i}") })
   expect not is_allowed("ann", state => for i in 1..301 { add_student(edit state, "winds", "{i}") })
@@ -126,5 +155,6 @@ test "a student who closes their account stays on the roster" {
   var state = winds(), tx = saved_state.fake_tx("bo", Moment.epoch())
   join(edit state, "bo", "bo")
   state.remove_member(edit tx, "bo")
-  expect state.roles.all().keys() == [("ann", "winds")] and state.students.size() == 1
+  expect state.roles.all().keys() == [("ann", "winds"), ("flo", "winds")]
+    and state.students.size() == 1
 }

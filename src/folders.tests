@@ -1,0 +1,135 @@
+import tasks
+import server/scenarios { Reply, TestClient, close, power_loss, start, wait, write }
+import ./clients { TestBand, brass_band }
+import ./main
+
+with scenarios
+
+const tuba = "instrument=tuba&difficulty=2&line=bass"
+
+fn fetch(band: TestBand, student: TestClient, piece: Str = "march") -> Reply {
+  student.post("{band.path}/folder/{piece}/download", "")
+}
+
+// The pieces whose files are flagged.
+fn flagged(band: TestBand, student: TestClient) -> List<Text> {
+  folder = student.get("{band.path}/folder")
+  List
+    .filled_by(folder.int_at("files.size"), at => at)
+    .filter(at => folder.json_at("files.{at}.is_changed") == "true")
+    .map(at => folder.text_at("files.{at}.piece"))
+}
+
+test "a file is flagged until its own student downloads it, and again when its bytes change" {
+  scenarios.run(main.main, () => {
+    band = brass_band()
+    band.put_piece("waltz", ["bass"])
+    band.put_part("waltz", "tuba", tuba, "pah pah")
+    band.put_student("di", [("tuba", 2)])
+    (cy, di) = (band.enroll("cy"), band.enroll("di"))
+    expect flagged(band, cy) == ["march", "waltz"]
+
+    expect fetch(band, cy).body == "oom"
+    expect flagged(band, cy) == ["waltz"] and flagged(band, di) == ["march", "waltz"]
+
+    power_loss()
+    start([])
+    band.put_part("march", "tuba", "instrument=tuba&difficulty=1&line=bass", "oom")
+    band.put_part("march", "trumpet", "instrument=trumpet&difficulty=2&line=melody", "tootle")
+    expect flagged(band, cy) == ["waltz"]
+    band.put_part("march", "tuba", tuba, "oompah")
+    expect flagged(band, cy) == ["march", "waltz"]
+    band.put_part("march", "tuba", tuba, "oom")
+    expect flagged(band, cy) == ["waltz"]
+  })
+}
+
+test "the first part that a student downloads becomes their familiar one" {
+  scenarios.run(main.main, () => {
+    band = brass_band()
+    band.put_part("march", "cue", "instrument=trumpet&difficulty=3&line=bass&alternate=true", "low")
+    bo = band.enroll("bo")
+    expect fetch(band, bo).body == "toot"
+
+    band.set_absent(["cy"])
+    expect flagged(band, bo) == ["march"] and fetch(band, bo).body == "low"
+    expect band.get("/pieces/march/assignments").text_at("assignments.1.familiar_part") == "trumpet"
+
+    band.set_absent([])
+    expect flagged(band, bo) == ["march"] and fetch(band, bo).body == "toot"
+  })
+}
+
+test "a student gets no file but their own" {
+  scenarios.run(main.main, () => {
+    band = brass_band()
+    cy = band.enroll("cy")
+    expect cy.get("{band.path}/pieces/march/parts/trumpet").status() == 403
+    expect band.get("/folder").status() == 403
+
+    band.put_student("cy", [("tuba", 1)])
+    expect fetch(band, cy).status() == 404
+    expect cy.get("{band.path}/folder").body == `{"files":[],"pieces_without_part":["march"]}`
+  })
+}
+
+test "a new account, or a piece that's added again, starts with no downloads" {
+  scenarios.run(main.main, () => {
+    band = brass_band()
+    cy = band.enroll("cy")
+    _ = fetch(band, cy)
+    if each(true, false) {
+      expect clients.accept_code(cy, band.invite("cy")).status() == 201
+    } else {
+      expect band.delete("/pieces/march").status() == 204
+      band.put_piece("march", ["bass"])
+      band.put_part("march", "tuba", tuba, "oom")
+    }
+
+    expect flagged(band, cy) == ["march"]
+  })
+}
+
+test "a download that breaks off stays flagged" {
+  scenarios.run(main.main, () => {
+    band = brass_band()
+    band.put_part("march", "tuba", tuba, "oom ".repeat(250_000))
+    cy = band.enroll("cy")
+    headers = cy.headers.map(((name, value)) => "{name}: {value}\r\n").join("")
+    since = scenarios.checkpoint()
+    _ = write(
+      "phone",
+      "POST {band.path}/folder/march/download HTTP/1.1\r\nhost: localhost\r\n{headers}\r\n",
+      0s,
+    )
+    wait(5s)
+    if each(true, false) { close("phone") }  // It hangs up, or it just stops reading.
+    wait(5m)
+    expect since.was_logged("download")
+    expect flagged(band, cy) == ["march"]
+  })
+}
+
+test "a file that's replaced during its download is flagged unless the new one was sent" {
+  scenarios.run(main.main, () => {
+    band = brass_band()
+    cy = band.enroll("cy")
+    (reply, is_flagged) = simulate(only: [], () => {
+      (sent, _) =
+        tasks.all(() => fetch(band, cy), () => band.put_part("march", "tuba", tuba, "new"))
+      (sent, flagged(band, cy) == ["march"])
+    })
+
+    expect is_flagged == (reply.body != "new")
+  })
+}
+
+test "a flag is clear as soon as its download ends, even on a slow disk" {
+  scenarios.run(main.main, () => {
+    band = brass_band()
+    cy = band.enroll("cy")
+    scenarios.set_disk_fault(:slow(200ms))
+    expect fetch(band, cy).body == "oom"
+    expect flagged(band, cy).is_empty()
+  })
+}
