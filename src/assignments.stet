@@ -12,6 +12,7 @@ import ./coverage
 import ./music { Name, Piece, Roster }
 import ./seating
 import ./state { database, State }
+import ./suggestions { StandIn }
 
 pub fn add_routes(edit router: http.Router<Text>) {
   router.read("GET /bands/:band/pieces/:piece/assignments", show)
@@ -20,6 +21,9 @@ pub fn add_routes(edit router: http.Router<Text>) {
 
 // How much searching one change may do. Other writers wait for it.
 const steps_per_change = 8_000_000
+
+const steps_per_report = 8_000_000
+const max_suggestions = 20
 
 // Call this after a change to one piece.
 pub fn reseat_piece(edit state: State, arranger: Arranger, piece: Name) {
@@ -67,7 +71,10 @@ data Assignment {
 
 Assignment is Json { writes_null = true }
 
-data Uncovered is Json { line: Text }
+// A part to write. Its fields are those of an upload, and `student` is someone who could take it.
+data Suggestion is Json { instrument: Text, max_difficulty: Int, lines: List<Name>, student: Text }
+
+data Uncovered is Json { line: Text, suggestions: List<Suggestion> }
 data Report is Json { assignments: List<Assignment>, uncovered: List<Uncovered>, is_best: Bool }
 
 fn show(caller: SignedIn<Text>, request: Request, band: Str, piece: Name) -> Report {
@@ -86,8 +93,20 @@ fn report(piece: Piece, roster: Roster, seated: seating.Seating) -> Report {
     Assignment { student: name, is_absent: student.is_absent, part, familiar_part, is_moved }
   })
 
-  uncovered = coverage.uncovered_lines(piece, roster, seated.parts).map(line => Uncovered { line })
+  stand_ins = suggestions.stand_ins(piece, roster, seated, steps_per_report)
+  uncovered = coverage.uncovered_lines(piece, roster, seated.parts).map(line => {
+    Uncovered {
+      line,
+      suggestions: stand_ins.first_items(max_suggestions).map(stand_in => suggest(line, stand_in)),
+    }
+  })
+
   Report { assignments, uncovered, is_best: seated.is_best }
+}
+
+fn suggest(line: Name, stand_in: StandIn) -> Suggestion {
+  StandIn { student, instrument, level, kept_lines, .. } = stand_in
+  Suggestion { instrument, max_difficulty: level, lines: [line] + kept_lines, student }
 }
 
 data FamiliarPart is Json { part: Name }

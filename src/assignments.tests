@@ -26,6 +26,8 @@ test "an absent player's line is reported until an alternate covers it" {
 
     band.set_absent(["cy"])
     expect uncovered(band) == ["bass"]
+    expect band.get("/pieces/march/assignments").json_at("uncovered.0.suggestions")
+      == `[{"instrument":"trumpet","max_difficulty":2,"lines":["bass"],"student":"al"}]`
 
     band.put_part("march", "cue", "instrument=trumpet&difficulty=3&line=bass&alternate=true")
     expect parts(band) == ["trumpet", "cue", "tuba"] and uncovered(band).is_empty()

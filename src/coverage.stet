@@ -4,14 +4,13 @@ import ./music { Name, Piece, Roster }
 // `parts` goes from a student to their part.
 pub fn uncovered_lines(piece: Piece, roster: Roster, parts: Map<Name, Name>) -> List<Name> {
   piece.essential_lines.filter(line => {
-    not parts.any((student, part) => is_here(roster, student) and carries(piece, part, line))
+    not parts.any((student, part) => plays(piece, roster, student, part, line))
   })
 }
 
-fn is_here(roster: Roster, name: Name) -> Bool {
-  roster.get(name) is some(student) and not student.is_absent
-}
-
-fn carries(piece: Piece, name: Name, line: Name) -> Bool {
-  piece.parts.get(name) is some(part) and part.lines.has(line)
+// Whether the line is heard if this student is on this part.
+pub fn plays(piece: Piece, roster: Roster, student: Name, part: Name, line: Name) -> Bool {
+  roster.get(student)?.is_absent == false
+    and piece.parts.get(part) is some(found)
+    and found.lines.has(line)
 }

@@ -1,0 +1,69 @@
+import random
+import ./samples { least_harm, missing_lines, new_part, new_piece, new_roster }
+
+const plenty = 1_000_000
+
+fn with_version(piece: Piece, instrument: Name, difficulty: Int, lines: [Name]) -> Piece {
+  var extended = copy piece
+  extended.parts["new"] = new_part(instrument, difficulty, lines.map(line => line[..]), true)
+  extended
+}
+
+test "each suggestion fills its line, and asks for no more lines than it has to" (seed: u64) {
+  var rng = random.new(seed)
+  for _ in 0..5 {
+    piece = samples.random_piece(edit rng)
+    roster = samples.random_roster(edit rng)
+    seated = seating.assign(
+      piece,
+      roster,
+      Seating { familiar: samples.random_seats(edit rng, roster) },
+      plenty,
+    )
+    missing = missing_lines(piece, roster, seated.parts)
+    found = stand_ins(piece, roster, seated, plenty)
+    for line in missing {
+      for stand_in in found {
+        extended =
+          with_version(piece, stand_in.instrument, stand_in.level, [line] + stand_in.kept_lines)
+        left =
+          missing_lines(extended, roster, seating.assign(extended, roster, seated, plenty).parts)
+        expect not left.has(line) and left.size < missing.size
+      }
+
+      // Every instrument that's here is offered, and for the line alone if that would do.
+      others = Piece {
+        ..piece,
+        essential_lines: piece.essential_lines.filter(
+          each_line => each_line == line or not missing.has(each_line)
+        ),
+      }
+
+      for _, student in roster.filter((_, student) => not student.is_absent) {
+        for instrument, _ in student.instruments {
+          offered = found.first_where(stand_in => stand_in.instrument == instrument)
+            else panic("none offered")
+          if least_harm(with_version(others, instrument, 1, [line]), roster, Map()).0 == 0 {
+            expect offered.kept_lines.is_empty()
+          }
+        }
+      }
+    }
+  }
+}
+
+test "a spare player comes before one who'd have to keep their own line too" {
+  piece = new_piece(
+    ["melody", "counter", "bass"],
+    [("flute", new_part("flute", 1, ["melody"])), ("horn", new_part("horn", 1, ["counter"]))],
+  )
+  roster = new_roster(
+    [("al", "flute", 5), ("bo", "horn", 2), ("cy", "horn", 3), ("di", "tuba", 3)],
+    absent: ["di"],
+  )
+  found = stand_ins(piece, roster, seating.assign(piece, roster, Seating {}, plenty), plenty)
+  expect found == [
+    StandIn { student: "cy", instrument: "horn", level: 3, kept_lines: [], moved: 0 },
+    StandIn { student: "al", instrument: "flute", level: 5, kept_lines: ["melody"], moved: 0 },
+  ]
+}
