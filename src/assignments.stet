@@ -19,10 +19,11 @@ pub fn add_routes(edit router: http.Router<Text>) {
   router.write("PUT /bands/:band/pieces/:piece/familiar/:student", set_familiar)
 }
 
-// How much searching one change may do. Other writers wait for it.
-const steps_per_change = 8_000_000
+// How much searching one change may do. Other writers wait for it, and the store stops a change
+// after about a second. This much takes a few tenths.
+const steps_per_change = 5_000_000
 
-const steps_per_report = 8_000_000
+const steps_per_report = 5_000_000
 const max_suggestions = 20
 
 // Call this after a change to one piece.

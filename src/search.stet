@@ -76,6 +76,9 @@ fn Search.new(players: [Choices], start: [Size], max_steps: Int) -> Search {
 // has already counted. `previous` is an index among the last turn's paths.
 data Path { covered: LineSet, score: Int, previous: Size, pick: Size }
 
+// Each step may add a path, so this limits the memory that a turn takes.
+const max_steps_per_turn = 250_000
+
 type PassEnd = complete | too_narrow | out_of_steps
 
 fn Search.run_pass(edit self, players: [Choices], width: Int) -> PassEnd {
@@ -83,13 +86,14 @@ fn Search.run_pass(edit self, players: [Choices], width: Int) -> PassEnd {
   var end = PassEnd.complete
   for turn in 0..@order.size {
     choices = players[@order[turn]]
-    @steps_left -= turns[turn].size * choices.size
-    if @steps_left < 0 and width > 1 { return :out_of_steps }
+    steps = turns[turn].size * choices.size
+    @steps_left -= steps
+    if width > 1 and (@steps_left < 0 or steps > max_steps_per_turn) { return :out_of_steps }
 
     var paths = @extend(turns[turn], choices, turn)
     if paths.size > width {
       paths.sort_by_int(path => @likely_score(path, @outlooks[turn + 1]))
-      paths.truncate(width)
+      paths = copy paths[..width]  // `truncate` would hold on to the memory.
       end = :too_narrow
     }
 

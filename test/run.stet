@@ -1,42 +1,29 @@
-// A short check of the built server, on real sockets and files. It runs in an empty folder, with
-// the program's path in PROGRAM, a free port in PORT, and its address in URL.
+// Sends the largest file through the built server, on real sockets and a real disk.
 import exec
-import json { Json }
-import settings
-import unix
 import web
+import ./served { Band }
 
-data Login is Json { name: Text, password: Text }
-data Joined is Json { token: Text }
-data NewBand is Json { title: Text }
-data Band is Json { id: Text, title: Text }
-data Bands is Json { bands: List<Band> }
-
-// Starts the server, and waits until it says that it's ready.
-fn start() -> exec.Child {
-  program = settings.program("PROGRAM") else panic("PROGRAM isn't set")
-  options = exec.Start { output: :pipe, error: :inherit, overrides: exec.any_environment() }
-  :started(server) = exec.start(program, options) else panic("the server didn't start")
-  if Exec.stream(server, :output)?.next() is none { panic("the server didn't start") }
-  server
-}
+const largest_file = 50 << 20
 
 fn main() {
-  url = settings.url("URL") else panic("URL isn't set")
-  var api = web.Client { site: web.site(url) }, server = start()
-  login = Login { name: "ann", password: "a long password" }
-  token = api.post_json<Joined>("/join", json.encode(login)).token
-  api.auth = web.bearer_from_secret(copy token, url)
-  band = api.post_json<Band>("/bands", json.encode(NewBand { title: "Winds" }))
+  var server = served.start()
+  band = Band()
+  lines: List<Text> = ["melody", "counter", "bass"]
+  file = List.filled_by(largest_file, at => u8(at % 251))
+  band.put_student("cy", ["piano"])
+  band.put_piece("march", lines)
+  band.put_part("march", "piano.pdf", "piano", lines, file)
+  cy = band.enroll("cy")
 
-  // The band is really on the disk.
   _ = exec.stop(server, :kill, 0s)
-  server = start()
-  if api.get_json<Bands>("/bands").bands != [band] { panic("the band is lost") }
+  server = served.start()
+  if not band.folder(cy)[0].is_changed { panic("a new file isn't flagged") }
 
-  // On Windows, :term is a kill.
-  stopped = exec.stop(server, :term, 10s)
-  if stopped is not :exited(0) and Process.system() is not :windows {
-    panic("the server didn't stop cleanly")
+  request = web.Request { method: "POST", max_body: largest_file }
+  if cy.request("/bands/{band.id}/folder/march/download", request).body != file {
+    panic("the file came back different")
   }
+
+  if band.folder(cy)[0].is_changed { panic("a downloaded file is still flagged") }
+  served.stop(server)
 }
