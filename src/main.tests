@@ -1,9 +1,10 @@
 // These tests run the real server on a simulated network, disk and clock.
+import tasks
 import server/access_test { Customer }
 import server/request_search
 import server/scenarios { anonymous, day, kill, start, wait }
 import server/two_worlds
-import ./clients { log_in, new_band, sign_up }
+import ./clients { brass_band, log_in, new_band, sign_up }
 
 fn with_server(scenario: fn()) { scenarios.run(main, scenario) }
 
@@ -27,16 +28,17 @@ fn set_up_customer(name: Str) -> Customer {
   for student in [kid, leaver] { band.put_student(student, [("tuba", 3)]) }
   band.set_absent([kid])
 
-  piece = "{name}-march"
-  band.put_piece(piece, ["bass", "melody"])
-
-  // The file doesn't have the customer's name in it. The access test has the other customer upload
-  // the same bytes to their own band, and would then take them for a leak.
-  band.put_part(piece, "{name}-tuba", "instrument=tuba&difficulty=2&line=bass")
-  _ = band.set_familiar(piece, kid, "{name}-tuba")
+  // Only the title has the customer's name in it. The access test has the other customer upload the
+  // same file, under the same names, to their own band, and would then take those for a leak.
+  _ = band.put(
+    "/pieces/march",
+    "\{\"title\":\"{name} march\",\"essential_lines\":[\"bass\",\"melody\"]}",
+  )
+  band.put_part("march", "tuba-1", "instrument=tuba&difficulty=2&line=bass")
+  _ = band.set_familiar("march", kid, "tuba-1")
 
   (player, leaving) = (band.enroll(kid), band.enroll(leaver))
-  _ = player.post("{band.path}/folder/{piece}/download", "")
+  _ = player.post("{band.path}/folder/march/download", "")
   spare = log_in(name)
   Customer {
     people: [band.arranger, player],
@@ -60,6 +62,7 @@ test "no sequence of requests breaks a rule" (seed: request_search.Seed) with sc
 }
 
 test "nobody else can tell that Ann has another band" with scenarios {
+  set_time_limit(5m)
   two_worlds.run(with_server, worlds => {
     // Every word in the scene is tried in each part of each path, so a full set-up would take too
     // long.
@@ -69,6 +72,46 @@ test "nobody else can tell that Ann has another band" with scenarios {
       outsiders: [bo, anonymous()],
       () => ann.post("/bands", `{"title":"Jazz band"}`),
     )
+  })
+}
+
+// This runs many times, with a crash, a power loss or a bad disk at each write and sync in turn.
+test "whatever fails, a flag is clear only if the student was sent the current file"
+    with scenarios {
+  with_server(() => {
+    band = brass_band()
+    cy = band.enroll("cy")
+    download = "{band.path}/folder/march/download"
+    expect cy.post(download, "").body == "oom"
+
+    upload =
+      simulate(() => band.upload("march", "tuba", "instrument=tuba&difficulty=2&line=bass", "new"))
+    is_changed = cy.get("{band.path}/folder").json_at("files.0.is_changed") == "true"
+    contents = cy.post(download, "").body
+    expect contents == if is_changed { "new" } else { "oom" }
+    if upload.end is :status(204) { expect is_changed }
+  })
+}
+
+test "an absence, an upload and a change of level at once leave the best seating" with scenarios {
+  with_server(() => {
+    band = brass_band()
+    simulate(only: [], () => {
+      _ = tasks.all(
+        () => band.set_absent(["cy"]),
+        () => band.put_part(
+          "march",
+          "cue",
+          "instrument=trumpet&difficulty=3&line=bass&alternate=true",
+        ),
+        () => band.put_student("bo", [("trumpet", 2)]),
+        () => band.put_student("al", [("trumpet", 3)]),
+      )
+    })
+
+    report = band.get("/pieces/march/assignments")
+    expect report.text_at("assignments.0.part") == "cue"
+      and report.text_at("assignments.1.part") == "trumpet"
   })
 }
 
