@@ -106,7 +106,7 @@ pub fn Player.record_download(self, edit state: State, piece_name: Name, version
   // The piece may have been deleted while its file was being sent.
   piece = open(state.pieces.get((band, piece_name)) else return, @reader)
   var downloads = @downloads(state)
-  downloads[piece_name] = version
+  flags.record(edit downloads, piece_name, version)
   state.downloads.put((band, @name), Private(band, downloads))
 
   student = open(state.students.get((band, @name)) else panic("a player is on the roster"), @reader)

@@ -38,22 +38,54 @@ pub fn Seating.learn(edit self, piece: Piece, name: Name, student: Student, part
 // A student who can play some part. Parts are known by their positions in the piece.
 data Player { name: Name, is_absent: Bool, playable: List<Size>, familiar: Size?, last: Size? }
 
+spec fn is_suitable(piece: Piece, roster: Roster, name: Name, part_name: Name) -> Bool {
+  roster.get(name) is some(student)
+    and piece.parts.get(part_name) is some(part)
+    and student.instruments.get(part.instrument) is some(level)
+    and level >= part.difficulty
+}
+
 pub fn assign(piece: Piece, roster: Roster, last: Seating, max_steps: Int) -> Seating {
+  // Every part that's handed out is for the student's instrument, and within their level.
+  claim every name, part in result.parts { is_suitable(piece, roster, name, part) }
+
+  // Nobody is left without a part if there's one that they could play.
+  claim every name, _ in roster {
+    every part, _ in piece.parts {
+      if is_suitable(piece, roster, name, part) { result.parts.has(name) }
+    }
+  }
+
   players = players_for(piece, roster, last)
-  picks = choose(piece, players, max_steps)
+  answer = choose(piece, players, max_steps)
   var parts = Map<Name, Name>()
   for at, player in players {
-    parts[player.name] = piece.parts.key_at(player.playable[picks.picks[at]])
+    invariant every name, part in parts { is_suitable(piece, roster, name, part) }
+    invariant every done in players[..at] { parts.has(done.name) }
+
+    parts[player.name] = piece.parts.key_at(player.playable[answer.picks[at]])
   }
 
   Seating {
     parts,
     familiar: last.familiar.filter((name, _) => roster.has(name)),
-    is_best: picks.is_best,
+    is_best: answer.is_best,
   }
 }
 
 fn players_for(piece: Piece, roster: Roster, last: Seating) -> List<Player> {
+  claim every player in result {
+    every position in player.playable {
+      position < piece.parts.size
+        and is_suitable(piece, roster, player.name, piece.parts.key_at(position))
+    }
+  }
+
+  claim every name, student in roster {
+    result.any(player => player.name == name)
+      or every _, part in piece.parts { not can_play(student, part) }
+  }
+
   var players = List<Player>()
   for name, student in roster {
     playable = playable_parts(piece, student)
@@ -72,6 +104,14 @@ fn players_for(piece: Piece, roster: Roster, last: Seating) -> List<Player> {
 }
 
 fn playable_parts(piece: Piece, student: Student) -> List<Size> {
+  claim every position in result {
+    position < piece.parts.size and can_play(student, piece.parts.value_at(position))
+  }
+
+  claim if result.is_empty() {
+    every _, part in piece.parts { not can_play(student, part) }
+  }
+
   var playable = List<Size>()
   for position in 0..piece.parts.size {
     if can_play(student, piece.parts.value_at(position)) { playable.push(position) }
