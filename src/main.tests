@@ -2,7 +2,7 @@
 import tasks
 import server/access_test { Customer }
 import server/request_search
-import server/scenarios { anonymous, day, kill, start, wait }
+import server/scenarios { anonymous, becomes_true, count_files_containing, day, kill, start, wait }
 import server/two_worlds
 import ./clients { brass_band, log_in, new_band, sign_up }
 
@@ -121,5 +121,16 @@ test "an old session needs the password to delete the account" with scenarios {
     wait(day)
     expect ann.delete("/me").status() == 403
     expect ann.call("DELETE", "/me", `{"password":"ann password"}`).status() == 204
+  })
+}
+
+test "when an arranger closes their account, the band and its files go too" with scenarios {
+  with_server(() => {
+    band = brass_band()
+    band.put_part("march", "tuba", "instrument=tuba&difficulty=2", "a private draft")
+    cy = band.enroll("cy")
+    expect band.arranger.delete("/me").status() == 204
+    expect becomes_true(5m, () => count_files_containing("a private draft") == 0)
+    expect cy.get("/bands").int_at("bands.size") == 0
   })
 }

@@ -80,12 +80,13 @@ pub fn State.remove_band(edit self, band: Str) {
   _ = @invitations.remove_range(:under(band))
 }
 
-// Deletes the bands that a closed account arranged for, and takes it out of the others. The library
-// calls it as that account.
-pub fn State.remove_member(edit self, edit tx: Tx, _member_id: Str) {
-  for (account, band) in @roles.keys_in(:under(tx.user_id)) {
-    if @is_arranger(account, band) { @remove_band(band) } else { @roles.remove((account, band)) }
-  }
+// Takes a closed account out of one band, and deletes the band if the account was its arranger. The
+// library calls it as that account, until it returns false. Several full bands would be too much
+// for one change.
+pub fn State.leave_one_band(edit self, edit tx: Tx, _member_id: Str) -> Bool {
+  [(account, band), ..] = @roles.keys_in(:under(tx.user_id)) else return false
+  if @is_arranger(account, band) { @remove_band(band) } else { @roles.remove((account, band)) }
+  true
 }
 
 pub State is saved_state.Stored {

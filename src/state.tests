@@ -145,7 +145,8 @@ test "an account is in at most 10 bands" {
 test "a closed account's bands are deleted, and nobody else's are" {
   var state = winds(), tx = saved_state.fake_tx("ann", Moment.epoch())
   add_band(edit state, "eve", "jazz")
-  state.remove_member(edit tx, "ann")
+  add_band(edit state, "ann", "strings")
+  while state.leave_one_band(edit tx, "ann") {}
   expect state.bands.all().keys() == ["jazz"] and state.roles.size() == 1
   expect state.students.size() == 0 and state.pieces.size() == 0
   expect state.seatings.size() == 0 and state.invitations.size() == 0
@@ -154,7 +155,7 @@ test "a closed account's bands are deleted, and nobody else's are" {
 test "a student who closes their account stays on the roster" {
   var state = winds(), tx = saved_state.fake_tx("bo", Moment.epoch())
   join(edit state, "bo", "bo")
-  state.remove_member(edit tx, "bo")
+  while state.leave_one_band(edit tx, "bo") {}
   expect state.roles.all().keys() == [("ann", "winds"), ("flo", "winds")]
     and state.students.size() == 1
 }
