@@ -85,3 +85,59 @@ test "new players spread over the parts, but nobody is disturbed for a line that
   familiar = seats([("al", "first"), ("bo", "first"), ("cy", "first"), ("di", "first")])
   expect assign(piece, roster, Seating { familiar }, plenty).parts == familiar
 }
+
+// Fifteen sections, each with its number of players and of lines.
+const sections = [
+  (1, 1),
+  (8, 2),
+  (2, 2),
+  (2, 1),
+  (12, 3),
+  (2, 1),
+  (6, 2),
+  (2, 1),
+  (1, 1),
+  (9, 3),
+  (4, 4),
+  (6, 3),
+  (2, 1),
+  (3, 1),
+  (6, 5),
+]
+
+// 66 players and 33 essential lines, with a part for each line and 25 alternates.
+fn concert_band(edit rng: random.Rng) -> (Piece, Roster) {
+  var lines = List<Text>(), piece = new_piece([], []), roster = Roster()
+  for section, (player_count, line_count) in sections {
+    for number in 0..line_count {
+      line = "{section}-{number}"
+      piece.parts[line] = new_part("{section}", 2, [line])
+      lines.push(line)
+    }
+
+    for number in 0..player_count {
+      instruments: music.Levels = Map.of_pairs([("{section}", 2 + rng.below(3))])
+      roster["{section}-{number}"] = Student { full_name: "Student", instruments, is_absent: false }
+    }
+  }
+
+  for number in 0..25 {
+    line = lines[rng.below(lines.size)]
+    piece.parts["cue-{number}"] = new_part("{rng.below(15)}", 2 + rng.below(3), [line], true)
+  }
+
+  (Piece { ..piece, essential_lines: lines.map(line => line) }, roster)
+}
+
+// 100,000 steps is a piece's share when a band has 25 of them.
+test "a concert band with a fifth of its players away gets a seating that's known to be the best" {
+  var rng = random.new(each(1, 2, 3, 4, 5, 6, 7, 8))
+  (piece, everyone) = concert_band(edit rng)
+  familiar = assign(piece, everyone, Seating {}, plenty).parts
+  expect samples.missing_lines(piece, everyone, familiar).is_empty()
+
+  var roster = copy everyone
+  for name in everyone.keys() { roster[name].is_absent = rng.below(5) == 0 }
+
+  expect assign(piece, roster, Seating { parts: familiar, familiar }, 100_000).is_best
+}
