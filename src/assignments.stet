@@ -33,12 +33,12 @@ pub fn reseat_piece(edit state: State, arranger: Arranger, piece: Name) {
 
 // Call this after a change to the roster. The pieces share half of the steps, and those that
 // needed more then share the other half.
-pub fn reseat_band(edit state: State, arranger: Arranger) {
+pub fn reseat_band(edit state: State, arranger: Arranger, max_steps: Int = steps_per_change) {
   roster = arranger.roster(state)
   var unsettled = arranger.piece_names(state)
   for _ in 0..2 {
     if unsettled.is_empty() { return }
-    steps = steps_per_change / 2 / unsettled.size
+    steps = max_steps / 2 / unsettled.size
     unsettled.retain(piece => not reseat(edit state, arranger, roster, piece, steps))
   }
 }

@@ -1,6 +1,7 @@
 import server/scenarios
 import ./clients { TestBand, brass_band }
 import ./main
+import ./samples { new_piece }
 
 with scenarios
 
@@ -71,4 +72,70 @@ test "a familiar part has to be one that the student can play" {
     expect band.set_familiar("march", "al", "kazoo").status() == 400
     expect band.set_familiar("march", "zed", "tuba").status() == 404
   })
+}
+
+test "a suggestion lists the line that its player has to keep, and then fills both" {
+  scenarios.run(main.main, () => {
+    band = brass_band()
+    band.set_absent(["bo", "cy"])
+    expect band.get("/pieces/march/assignments").json_at("uncovered.0.suggestions")
+      == `[{"instrument":"trumpet","max_difficulty":2,"lines":["bass","melody"],"student":"al"}]`
+
+    band.put_part("march", "both", "instrument=trumpet&difficulty=2&line=bass&line=melody")
+    expect uncovered(band).is_empty()
+  })
+}
+
+test "a new student doesn't inherit the familiar part of one who had the same name" {
+  scenarios.run(main.main, () => {
+    band = brass_band()
+    expect band.set_familiar("march", "bo", "trumpet").status() == 204
+    expect band.delete("/students/bo").status() == 204
+    band.put_student("bo", [("trumpet", 3)])
+    expect band.get("/pieces/march/assignments").json_at("assignments.1.familiar_part") == "null"
+  })
+}
+
+// Ann's band has a piece called "tangle" and 49 empty ones, and nobody is seated yet.
+fn unseated_band() -> (State, Arranger) {
+  (piece, roster) = samples.tangled_band()
+  var state = State {}
+  state.roles.put(("ann", "winds"), :arranger)
+  for name, student in roster {
+    state.students.put(("winds", name), Private("winds", student))
+  }
+
+  state.pieces.put(("winds", "tangle"), Private("winds", piece))
+  for number in 0..49 {
+    state.pieces.put(("winds", "empty-{number}"), Private("winds", new_piece([], [])))
+  }
+
+  arranger = access.arranger(state, "ann", "winds")
+  (state, arranger)
+}
+
+fn is_reported_best(state: State, arranger: Arranger, name: Name) -> Bool {
+  piece = arranger.piece(state, name) else panic("no such piece")
+  report(piece, arranger.roster(state), arranger.seating(state, name)).is_best
+}
+
+test "a report warns of a search that was cut short, until the piece gets a longer one" {
+  var (state, arranger) = unseated_band()
+  reseat_band(edit state, arranger, max_steps: 100)
+  expect not is_reported_best(state, arranger, "tangle")
+  expect is_reported_best(state, arranger, "empty-0")
+
+  reseat_piece(edit state, arranger, "tangle")
+  expect is_reported_best(state, arranger, "tangle")
+}
+
+test "a piece that needs more than its share of steps gets those that the others left" {
+  // Two searches with its own share, of 200 steps, wouldn't settle it.
+  (piece, roster) = samples.tangled_band()
+  hurried = seating.assign(piece, roster, seating.Seating {}, 200)
+  expect not seating.assign(piece, roster, hurried, 200).is_best
+
+  var (state, arranger) = unseated_band()
+  reseat_band(edit state, arranger, max_steps: 2 * 50 * 200)
+  expect arranger.seating(state, "tangle").is_best
 }

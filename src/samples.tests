@@ -74,6 +74,23 @@ pub fn random_roster(edit rng: random.Rng) -> Roster {
   new_roster(entries, absent: students.filter(_ => rng.below(5) == 0))
 }
 
+// Six flutes for twenty lines that are scattered over their parts, which takes a long search.
+pub fn tangled_band() -> (Piece, Roster) {
+  var rng = random.new(1), lines = List.filled_by(20, number => "line-{number}")
+  var piece = new_piece(lines.map(line => line[..]), []), roster = Roster()
+  for number in 0..12 {
+    rng.shuffle(edit lines)
+    piece.parts["p{number}"] = new_part("flute", 1, lines[..3].map(line => line[..]))
+  }
+
+  for number in 0..6 {
+    instruments: music.Levels = Map.of_pairs([("flute", 1)])
+    roster["s{number}"] = Student { full_name: "Student", instruments, is_absent: false }
+  }
+
+  (piece, roster)
+}
+
 // Some of these parts don't exist, or can't be played by their students.
 pub fn random_seats(edit rng: random.Rng, roster: Roster) -> Map<Name, Name> {
   Map.of(roster.keys(), name => (name, "p{rng.below(7)}"))

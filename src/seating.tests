@@ -141,3 +141,30 @@ test "a concert band with a fifth of its players away gets a seating that's know
 
   expect assign(piece, roster, Seating { parts: familiar, familiar }, 100_000).is_best
 }
+
+test "a part doesn't become familiar if the student was moved off it during the download" {
+  roster = brass(["cy"])
+  var seated = assign(march(), roster, Seating { parts: usual() }, plenty)
+  expect seated.parts["bo"] == "trumpet-counter"
+  expect not seated.learn(march(), "bo", roster["bo"], "trumpet") and seated.familiar.is_empty()
+  expect seated.learn(march(), "bo", roster["bo"], "trumpet-counter")
+  expect seated.familiar == seats([("bo", "trumpet-counter")])
+}
+
+test "the best seating is still the best after any downloads" (seed: u64) {
+  var rng = random.new(seed)
+  for _ in 0..10 {
+    piece = samples.random_piece(edit rng)
+    roster = samples.random_roster(edit rng)
+    last = Seating { familiar: samples.random_seats(edit rng, roster) }
+    var seated = assign(piece, roster, last, plenty)
+    for name, student in roster {
+      for part, _ in piece.parts {
+        if rng.below(2) == 0 { _ = seated.learn(piece, name, student, part) }
+      }
+    }
+
+    expect samples.harm(piece, roster, seated.familiar, seated.parts)
+      == samples.least_harm(piece, roster, seated.familiar)
+  }
+}

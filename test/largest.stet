@@ -33,6 +33,8 @@ pub fn try_band(piece_count: Size) {
     )
     if report.uncovered.size < 64 - 3 * here { panic("a line is missing from the report") }
     if report.uncovered.size > max(64 - 2 * here, 0) { panic("too few lines are covered") }
+    if here == 22 and report.is_best { panic("a search that ran out of steps isn't reported") }
+    if here == 300 and not report.is_best { panic("an easy seating isn't known to be the best") }
   }
 
   if band.folder(band.enroll(students[0])).size != piece_count { panic("the folder lacks a file") }
@@ -41,7 +43,7 @@ pub fn try_band(piece_count: Size) {
 }
 
 data Uncovered is Json { line: Text }
-data Report is Json { uncovered: List<Uncovered> }
+data Report is Json { uncovered: List<Uncovered>, is_best: Bool }
 
 fn long_names(count: Size) -> List<Text> { List.filled_by(count, number => number.zero_pad(64)) }
 
