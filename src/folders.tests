@@ -133,3 +133,45 @@ test "a flag is clear as soon as its download ends, even on a slow disk" {
     expect flagged(band, cy).is_empty()
   })
 }
+
+test "a range or a condition can't clear a flag without the whole file being sent" {
+  scenarios.run(main.main, () => {
+    band = brass_band()
+    band.put_student("di", [("tuba", 2)])
+    (cy, di) = (band.enroll("cy"), band.enroll("di"))
+    etag = fetch(band, di).header("etag")
+    expect fetch(band, cy.with_header("if-none-match", etag)).status() == 412
+    expect flagged(band, cy) == ["march"]
+
+    // HTTP ignores the range of a POST.
+    expect fetch(band, cy.with_header("range", "bytes=1-").with_header("if-range", etag)).body
+      == "oom"
+    expect flagged(band, cy).is_empty()
+  })
+}
+
+test "a download that overlaps the end of its piece or its account leaves no trace" {
+  scenarios.run(main.main, () => {
+    band = brass_band()
+    cy = band.enroll("cy")
+    is_piece_deleted = each(true, false)
+    simulate(only: [], () => {
+      _ = tasks.all(
+        () => fetch(band, cy),
+        () => {
+          path = if is_piece_deleted { "/pieces/march" } else { "/students/cy" }
+          expect band.delete(path).status() == 204
+        },
+      )
+    })
+
+    band.put_student("cy", [("tuba", 2)])
+    band.put_piece("march", ["bass"])
+    band.put_part("march", "tuba", tuba, "oom")
+    if not is_piece_deleted {
+      expect clients.accept_code(cy, band.invite("cy")).status() == 201
+    }
+
+    expect flagged(band, cy) == ["march"]
+  })
+}

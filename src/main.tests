@@ -75,6 +75,22 @@ test "nobody else can tell that Ann has another band" with scenarios {
   })
 }
 
+test "a student can't tell what's in another's folder, or what they've downloaded" with scenarios {
+  set_time_limit(5m)
+  two_worlds.run(with_server, worlds => {
+    band = new_band("ann")
+    band.put_student("bo", [("horn", 1)])
+    band.put_student("cy", [("tuba", 1)])
+    band.put_piece("march", [])
+    band.put_part("march", "horn", "instrument=horn&difficulty=1")
+    (bo, cy) = (band.enroll("bo"), band.enroll("cy"))
+    _ = worlds.secretly(owner: cy, outsiders: [bo], () => {
+      band.put_part("march", "tuba", "instrument=tuba&difficulty=1", "oom")
+      cy.post("{band.path}/folder/march/download", "")
+    })
+  })
+}
+
 // This runs many times, with a crash, a power loss or a bad disk at each write and sync in turn.
 test "whatever fails, a flag is clear only if the student was sent the current file"
     with scenarios {

@@ -1,3 +1,4 @@
+import tasks
 import server/scenarios { count_files_containing, becomes_true, power_loss, start }
 import ./clients { new_band }
 import ./main
@@ -81,5 +82,18 @@ test "two bands can use the same names, and neither gets the other's file" {
     }
 
     expect jazz.arranger.get("{winds.path}/pieces/march/parts/tuba.pdf").status() == 404
+  })
+}
+
+test "when two uploads race for a piece's last place, only one gets it" {
+  scenarios.run(main.main, () => {
+    band = new_band("ann")
+    band.put_piece("march", [])
+    tuba = "instrument=tuba&difficulty=2"
+    for number in 1..200 { band.put_part("march", "{number}", tuba) }
+
+    statuses = tasks.map(["a", "b"], part => band.upload("march", part, tuba, "oom").status())
+    expect statuses.sorted() == [204, 409]
+    band.put_part("march", "1", tuba, "a part can still be replaced")
   })
 }
