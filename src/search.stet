@@ -8,6 +8,8 @@
 // A pass keeps only so many of those sets at a time. Each pass is wider than the last, until one
 // drops nothing, which shows that its answer is the best, or until the steps run out.
 
+part proofs/search
+
 // A set of lines, with a bit for each.
 pub type LineSet = u64
 
@@ -18,14 +20,71 @@ pub type Choices = List<Choice> where not it.is_empty()
 // steps before it could rule out a better answer.
 pub data Answer { picks: List<Size>, is_best: Bool }
 
-// The answer is never worse than `start`, and is `start` itself unless there's a better one. A step
-// is one try of one choice. The first pass always finishes, and tries each choice once at most.
-pub fn best_picks(players: [Choices], start: [Size], max_steps: Int) -> Answer {
-  require start.size == players.size
+pub spec fn are_picks(players: [Choices], picks: [Size]) -> Bool {
+  picks.size == players.size
+    and every player in 0..players.size { picks[player] < players[player].size }
+}
 
-  var search = Search(players, start, max_steps), width = 1
+pub spec fn picked(players: [Choices], picks: [Size], player: Int) -> Choice {
+  if 0 <= player < min(players.size, picks.size) and picks[player] < players[player].size {
+    players[player][picks[player]]
+  } else {
+    Choice { lines: 0, cost: 0 }
+  }
+}
+
+pub spec fn is_carried(players: [Choices], picks: [Size], line: Int) -> Bool {
+  any player in 0..players.size { has_bit(picked(players, picks, player).lines, line) }
+}
+
+pub spec fn line_count(players: [Choices], picks: [Size]) -> Int {
+  range_list(0, 64).count(line => is_carried(players, picks, line))
+}
+
+pub spec fn total_cost(players: [Choices], picks: [Size]) -> Int {
+  range_list(0, players.size).sum(player => picked(players, picks, player).cost)
+}
+
+pub spec fn is_no_worse(players: [Choices], picks: [Size], rival: [Size]) -> Bool {
+  line_count(players, picks) > line_count(players, rival)
+    or (line_count(players, picks) == line_count(players, rival)
+      and total_cost(players, picks) <= total_cost(players, rival))
+}
+
+// The answer is `start` itself unless there's a better one. A step is one try of one choice. The
+// first pass always finishes, and tries each choice once at most.
+pub fn best_picks(players: [Choices], start: [Size], max_steps: Int) -> Answer {
+  proved require are_picks(players, start)
+  claim are_picks(players, result.picks)
+  claim is_no_worse(players, result.picks, start)
+  claim if result.is_best {
+    every rival: List<Size> {
+      if are_picks(players, rival) { is_no_worse(players, result.picks, rival) }
+    }
+  }
+
+  plan = Plan(players, start)
+  var search = Search {
+    best: start,
+    best_score: plan.start_score(players, start),
+    steps_left: max_steps,
+  }
+
+  var width = 1
   loop {
-    match search.run_pass(players, width) {
+    invariant search.is_scored(plan, players) and search.best_score <= plan.score(players, start)
+
+    end = search.run_pass(plan, players, width)
+    prove every rival: List<Size> {
+      if are_picks(players, rival) and search.best_score <= plan.score(players, rival) {
+        is_no_worse(players, search.best, rival)
+      }
+    } by {
+      lower_score_is_no_worse(plan, players, search.best, rival)
+    }
+
+    proof lower_score_is_no_worse(plan, players, search.best, start)
+    match end {
       :complete => return Answer { picks: search.best, is_best: true }
       :out_of_steps => return Answer { picks: search.best, is_best: false }
       :too_narrow => width *= 8
@@ -41,81 +100,192 @@ data Outlook {
   least_cost: Int = 0,
 }
 
-// A score is a total cost, plus `line_penalty` for each line that could be covered and isn't.
-type Search {
+// What every pass shares. A score is a total cost, plus `line_penalty` for each line that could be
+// covered and isn't.
+type Plan {
   order: List<Size>,        // the player whose turn it is
   outlooks: List<Outlook>,  // one for each turn, and an empty one for the end
   line_penalty: Int,        // more than all of the costs together
-  best: List<Size>,
-  best_score: Int,
-  steps_left: Int,
 }
 
-fn Search.new(players: [Choices], start: [Size], max_steps: Int) -> Search {
+fn Plan.new(players: [Choices], start: [Size]) -> Plan {
+  require start.size == players.size
+  claim result.fits(players)
+  claim result.outlooks[0].start_lines == lines_from(players, result.order, start, 0)
+
   reaches = players.map(choices => union(choices.map(choice => choice.lines)))
   order = turn_order(reaches)
   var outlooks = List.filled(order.size + 1, Outlook {})
   for turn, player in reverse order {
-    (choices, later) = (players[player], outlooks[turn + 1])
-    outlooks[turn] = Outlook {
-      reachable: later.reachable | reaches[player],
-      start_lines: later.start_lines | choices[start[player]].lines,
-      most_lines: later.most_lines + highest(choices, choice => choice.lines.count_ones()),
-      least_cost: later.least_cost - highest(choices, choice => -Int(choice.cost)),
+    invariant outlooks.size == order.size + 1 and outlooks[order.size] == Outlook {}
+    invariant outlooks[turn].start_lines == lines_from(players, order, start, turn)
+    invariant every done in turn..order.size {
+      allows(outlooks[done], players[order[done]], outlooks[done + 1])
     }
+
+    outlooks[turn] = outlooks[turn + 1].with_player(players[player], start[player])
   }
 
-  line_penalty = 1 + players.sum(choices => highest(choices, choice => choice.cost))
-  var best_score = line_penalty * (outlooks[0].reachable & ~outlooks[0].start_lines).count_ones()
-  for player, pick in start { best_score += players[player][pick].cost }
-
-  Search { order, outlooks, line_penalty, best: start, best_score, steps_left: max_steps }
+  Plan { order, outlooks, line_penalty: 1 + highest_total_cost(players) }
 }
+
+fn highest_total_cost(players: [Choices]) -> Int {
+  claim result >= 0 and every picks: List<Size> { total_cost(players, picks) <= result }
+
+  var total = 0
+  for done, choices in players {
+    invariant total >= 0 and every picks: List<Size> {
+      range_list(0, done).sum(player => picked(players, picks, player).cost) <= total
+    }
+
+    total += highest(choices, choice => choice.cost)
+  }
+
+  total
+}
+
+fn Outlook.with_player(self, choices: Choices, start: Size) -> Outlook {
+  claim allows(result, choices, self)
+  claim start < choices.size and result.start_lines == @start_lines | choices[start].lines
+
+  Outlook {
+    reachable: @reachable | union(choices.map(choice => choice.lines)),
+    start_lines: @start_lines | choices[start].lines,
+    most_lines: @most_lines + highest(choices, choice => choice.lines.count_ones()),
+    least_cost: @least_cost - highest(choices, choice => -Int(choice.cost)),
+  }
+}
+
+fn Plan.start_score(self, players: [Choices], start: [Size]) -> Int {
+  proved require @fits(players) and are_picks(players, start)
+  proved require @outlooks[0].start_lines == lines_from(players, @order, start, 0)
+  claim result == @score(players, start)
+
+  var cost = 0
+  for turn, player in reverse @order {
+    invariant cost == cost_from(players, @order, start, turn)
+
+    cost += players[player][start[player]].cost
+  }
+
+  cost + @line_penalty * (@outlooks[0].reachable & ~@outlooks[0].start_lines).count_ones()
+}
+
+type Search { best: List<Size>, best_score: Int, steps_left: Int }
 
 // The picks so far. `covered` leaves out the lines that no later player can carry, which `score`
 // has already counted. `previous` is an index among the last turn's paths.
-data Path { covered: LineSet, score: Int, previous: Size, pick: Size }
+data Path { covered: LineSet = 0, score: Int = 0, previous: Size = 0, pick: Size = 0 }
 
 // Each step may add a path, so this limits the memory that a turn takes.
 const max_steps_per_turn = 250_000
 
 type PassEnd = complete | too_narrow | out_of_steps
 
-fn Search.run_pass(edit self, players: [Choices], width: Int) -> PassEnd {
-  var turns: List<List<Path>> = [[Path { covered: 0, score: 0, previous: 0, pick: 0 }]]
+fn Search.run_pass(edit self, plan: Plan, players: [Choices], width: Int) -> PassEnd {
+  proved require plan.fits(players) and @is_scored(plan, players)
+  claim @is_scored(plan, players) and @best_score <= old @best_score
+  claim if result is :complete {
+    every rival: List<Size> {
+      if are_picks(players, rival) { @best_score <= plan.score(players, rival) }
+    }
+  }
+
+  var turns: List<List<Path>> = [[Path {}]]
   var end = PassEnd.complete
-  for turn in 0..@order.size {
-    choices = players[@order[turn]]
+  for turn in 0..plan.order.size {
+    invariant turns.size == turn + 1 and turns[0] == [Path {}]
+    invariant every done in 0..turn {
+      plan.are_steps(players[plan.order[done]], done, turns[done], turns[done + 1])
+    }
+
+    invariant if end is :complete {
+      every done in 0..turn {
+        plan.misses_nothing(
+          players[plan.order[done]],
+          done,
+          turns[done],
+          turns[done + 1],
+          @best_score,
+        )
+      }
+    }
+
+    choices = players[plan.order[turn]]
     steps = turns[turn].size * choices.size
     @steps_left -= steps
     if width > 1 and (@steps_left < 0 or steps > max_steps_per_turn) { return :out_of_steps }
 
-    var paths = @extend(turns[turn], choices, turn)
+    var paths = plan.extend(turns[turn], choices, turn, @best_score)
     if paths.size > width {
-      paths.sort_by_int(path => @likely_score(path, @outlooks[turn + 1]))
-      paths = copy paths[..width]  // `truncate` would hold on to the memory.
+      paths = plan.most_likely(paths, turn + 1, width)
       end = :too_narrow
     }
 
     turns.push(paths)
   }
 
-  // After the last turn every line is forgotten, so there's one path at most.
-  if turns[@order.size].first() is some(winner) { @keep(winner, turns) }
+  if end is :complete {
+    prove every rival: List<Size> {
+      if are_picks(players, rival) {
+        plan.is_matched(players, rival, plan.order.size, turns[plan.order.size], @best_score)
+      }
+    } by {
+      rival_is_matched(plan, players, rival, turns, @best_score, plan.order.size)
+    }
+  }
+
+  // After the last turn every line is forgotten, so only a path's score is left.
+  if turns[plan.order.size].min_by(path => path.score) is some(winner)
+      and winner.score < @best_score {
+    @best = plan.picks_along(winner, turns, proof_only(players))
+    @best_score = winner.score
+  }
+
   end
 }
 
-// Adds each choice to each path, and returns those that might still beat the best answer.
-fn Search.extend(self, paths: [Path], choices: Choices, turn: Size) -> List<Path> {
+// Adds each choice to each path, and returns those that might still score less than `to_beat`.
+fn Plan.extend(self, paths: [Path], choices: Choices, turn: Size, to_beat: Int) -> List<Path> {
+  require turn + 1 < @outlooks.size
+  claim @are_steps(choices, turn, paths, result)
+  claim @misses_nothing(choices, turn, paths, result, to_beat)
+
   later = @outlooks[turn + 1]
   last_chance = @outlooks[turn].reachable & ~later.reachable
   var cheapest = Map<LineSet, Path>()
   for previous, path in paths {
+    invariant every covered, kept in cheapest {
+      kept.covered == covered and @is_step(choices, turn, paths, kept)
+    }
+
+    invariant every done in 0..previous {
+      every tried in 0..choices.size {
+        @is_dealt_with(paths[done], choices[tried], turn, cheapest, to_beat)
+      }
+    }
+
     for pick, choice in choices {
+      invariant every covered, kept in cheapest {
+        kept.covered == covered and @is_step(choices, turn, paths, kept)
+      }
+
+      invariant every done in 0..previous {
+        every tried in 0..choices.size {
+          @is_dealt_with(paths[done], choices[tried], turn, cheapest, to_beat)
+        }
+      }
+
+      invariant every tried in 0..pick {
+        @is_dealt_with(path, choices[tried], turn, cheapest, to_beat)
+      }
+
       covered = path.covered | choice.lines
       score = path.score + choice.cost + @line_penalty * (last_chance & ~covered).count_ones()
       next = Path { covered: covered & later.reachable, score, previous, pick }
-      if @lowest_score(next, later) >= @best_score { continue }
+      prove next.covered == @covered_after(path, choice, turn)
+        and score == @score_after(path, choice, turn)
+      if @lowest_score(next, later) >= to_beat { continue }
 
       edit known = cheapest.get_or_insert(next.covered, next)
       if score < known.score { known = next }
@@ -126,28 +296,70 @@ fn Search.extend(self, paths: [Path], choices: Choices, turn: Size) -> List<Path
 }
 
 // No way to finish the path scores less than this.
-fn Search.lowest_score(self, path: Path, later: Outlook) -> Int {
+fn Plan.lowest_score(self, path: Path, later: Outlook) -> Int {
   missing = (later.reachable & ~path.covered).count_ones()
   path.score + later.least_cost + @line_penalty * max(missing - later.most_lines, 0)
 }
 
-// Ranks paths by how they'd do if the later players stayed as they started.
-fn Search.likely_score(self, path: Path, later: Outlook) -> Int {
-  path.score + @line_penalty * (later.reachable & ~(path.covered | later.start_lines)).count_ones()
+// Ranks paths by how they'd do if the players from this turn on stayed as they started.
+fn Plan.most_likely(self, take paths: List<Path>, turn: Size, count: Int) -> List<Path> {
+  claim every path in result { (old paths).has(path) }
+
+  later = @outlooks[turn]
+  paths.sort_by_int(path => {
+    path.score
+      + @line_penalty * (later.reachable & ~(path.covered | later.start_lines)).count_ones()
+  })
+
+  copy paths[..count]  // `truncate` would hold on to the memory.
 }
 
-fn Search.keep(edit self, winner: Path, turns: [List<Path>]) {
-  @best_score = winner.score
-  var path = winner
-  for turn in reverse 0..@order.size {
-    @best[@order[turn]] = path.pick
-    path = turns[turn][path.previous]
+// Follows one of the last turn's paths back to the first turn.
+fn Plan.picks_along(
+  self,
+  winner: Path,
+  turns: [List<Path>],
+  players: ProofOnly<List<Choices>>,
+) -> List<Size> {
+  proved require @fits(players) and turns.size == @order.size + 1
+  proved require turns[0] == [Path {}] and turns[@order.size].has(winner)
+  proved require every turn in 0..@order.size {
+    @are_steps(players[@order[turn]], turn, turns[turn], turns[turn + 1])
   }
+
+  claim are_picks(players, result) and @score(players, result) == winner.score
+
+  var picks = List.filled(@order.size, Size(0)), path = winner
+  for turn in reverse 0..@order.size {
+    invariant are_picks(players, picks) and turns[turn].has(path)
+    invariant @final_score(players, picks, turn, path) == winner.score
+
+    spec (earlier_picks, next) = (picks, path)
+    picks[@order[turn]] = path.pick
+    path = turns[turn][path.previous]
+    proof later_turns_agree(players, @order, earlier_picks, picks, turn + 1)
+    proof step_keeps_final_score(self, players, picks, turn, path, next)
+  }
+
+  picks
 }
 
-// Orders the players so that few lines are in play at once. It repeatedly takes everyone who can
-// carry some line, and chooses the line whose players bring in the fewest new ones.
+// Orders the players so that few lines are in play at once. Everyone who can carry the first of
+// `line_order` comes first, and so on.
 fn turn_order(reaches: [LineSet]) -> List<Size> {
+  claim is_order(result, reaches.size)
+
+  lines = line_order(reaches)
+  ranks = reaches.map(reach => lines.find_where(line => (reach & line) != 0) else lines.size)
+  var order: List<Size> = List.filled_by(reaches.size, player => player)
+  spec in_order = order
+  order.sort_by_int(player => ranks[player])
+  proof shuffled_is_order(order, in_order)
+  order
+}
+
+// Repeatedly chooses the line whose players bring in the fewest new ones.
+fn line_order(reaches: [LineSet]) -> List<LineSet> {
   var lines = List<(LineSet, LineSet)>()  // each line, and all that its players can carry
   for bit in 0..64 {
     line = u64(1) << bit
@@ -155,25 +367,19 @@ fn turn_order(reaches: [LineSet]) -> List<Size> {
     if neighbors != 0 { lines.push((line, neighbors)) }
   }
 
-  var order = List<Size>(), done: LineSet = 0, in_play: LineSet = 0
+  var order = List<LineSet>(), in_play: LineSet = 0
   while lines.find_min_by(((_, neighbors)) => (neighbors & ~in_play).count_ones()) is some(at) {
     (line, neighbors) = lines.remove(at)
-    for player, reach in reaches {
-      if (reach & line) != 0 and (reach & done) == 0 { order.push(player) }
-    }
-
-    done |= line
+    order.push(line)
     in_play |= neighbors
-  }
-
-  for player, reach in reaches {
-    if reach == 0 { order.push(player) }
   }
 
   order
 }
 
 pub fn union(sets: [LineSet]) -> LineSet {
+  claim every set in sets { (set & ~result) == 0 }
+
   var all: LineSet = 0
   for set in sets { all |= set }
 
@@ -181,6 +387,8 @@ pub fn union(sets: [LineSet]) -> LineSet {
 }
 
 fn highest(choices: Choices, measure: fn(Choice) -> Int) -> Int {
+  claim every choice in choices { measure(choice) <= result }
+
   var most = measure(choices[0])
   for choice in choices { most = max(most, measure(choice)) }
 
