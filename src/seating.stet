@@ -6,15 +6,14 @@
 import ./music { Name, Part, Piece, Roster, Student }
 import ./search { Choice, Choices, LineSet }
 
+part proofs/seating
+
 // Both maps go from a student to a part, so nobody can have two.
 pub data Seating {
   parts: Map<Name, Name> = Map(),
   familiar: Map<Name, Name> = Map(),
   is_best: Bool = true,  // False if the search ran out of steps, so that 1 to 3 aren't certain.
 }
-
-// More than a change of seat for everyone in the largest band, each of which costs 1.
-const disturbance_cost = 1_000
 
 pub fn can_play(student: Student, part: Part) -> Bool {
   student.instruments.get(part.instrument) is some(level) and part.difficulty <= level
@@ -38,11 +37,61 @@ pub fn Seating.learn(edit self, piece: Piece, name: Name, student: Student, part
 // A student who can play some part. Parts are known by their positions in the piece.
 data Player { name: Name, is_absent: Bool, playable: List<Size>, familiar: Size?, last: Size? }
 
-spec fn is_suitable(piece: Piece, roster: Roster, name: Name, part_name: Name) -> Bool {
+pub spec fn is_suitable(piece: Piece, roster: Roster, name: Name, part_name: Name) -> Bool {
   roster.get(name) is some(student)
     and piece.parts.get(part_name) is some(part)
     and student.instruments.get(part.instrument) is some(level)
     and level >= part.difficulty
+}
+
+// Whether someone who's here has a part that they can play, and that carries the line.
+spec fn is_covered(piece: Piece, roster: Roster, parts: Map<Name, Name>, line: Name) -> Bool {
+  any name, part in parts {
+    is_suitable(piece, roster, name, part)
+      and not roster[name].is_absent
+      and piece.parts[part].lines.has(line)
+  }
+}
+
+spec fn covered_count(piece: Piece, roster: Roster, parts: Map<Name, Name>) -> Int {
+  piece.essential_lines.count(line => is_covered(piece, roster, parts, line))
+}
+
+spec fn is_moved(
+  piece: Piece,
+  roster: Roster,
+  familiar: Map<Name, Name>,
+  parts: Map<Name, Name>,
+  name: Name,
+) -> Bool {
+  familiar.get(name) is some(part)
+    and is_suitable(piece, roster, name, part)
+    and parts.get(name) != part
+}
+
+spec fn moved_count(
+  piece: Piece,
+  roster: Roster,
+  familiar: Map<Name, Name>,
+  parts: Map<Name, Name>,
+) -> Int {
+  roster.entry_list().count(entry => is_moved(piece, roster, familiar, parts, entry.key))
+}
+
+// The seating covers more essential lines than the rival does, or as many with no more students off
+// their familiar parts.
+pub spec fn Seating.is_no_worse(
+  self,
+  piece: Piece,
+  roster: Roster,
+  rival: Map<Name, Name>,
+) -> Bool {
+  (covered, rival_covered) =
+    (covered_count(piece, roster, @parts), covered_count(piece, roster, rival))
+  covered > rival_covered
+    or (covered == rival_covered
+      and moved_count(piece, roster, @familiar, @parts)
+        <= moved_count(piece, roster, @familiar, rival))
 }
 
 pub fn assign(piece: Piece, roster: Roster, last: Seating, max_steps: Int) -> Seating {
@@ -56,48 +105,81 @@ pub fn assign(piece: Piece, roster: Roster, last: Seating, max_steps: Int) -> Se
     }
   }
 
-  players = players_for(piece, roster, last)
-  answer = choose(piece, players, max_steps)
-  var parts = Map<Name, Name>()
-  for at, player in players {
-    invariant every name, part in parts { is_suitable(piece, roster, name, part) }
-    invariant every done in players[..at] { parts.has(done.name) }
-
-    parts[player.name] = piece.parts.key_at(player.playable[answer.picks[at]])
+  // Unless the search was cut short, no way to hand out the parts is better.
+  claim if result.is_best {
+    every rival: Map<Name, Name> { result.is_no_worse(piece, roster, rival) }
   }
 
-  Seating {
-    parts,
-    familiar: last.familiar.filter((name, _) => roster.has(name)),
-    is_best: answer.is_best,
+  // Even if it was, this is no worse than leaving everyone where they were.
+  claim result.is_no_worse(piece, roster, last.parts)
+
+  // A familiar part is kept for just as long as its student is on the roster.
+  claim every name: Name {
+    result.familiar.get(name) == if roster.has(name) { last.familiar.get(name) } else { none }
   }
+
+  familiar = last.familiar.filter((name, _) => roster.has(name))
+  prove every name: Name {
+    familiar.get(name) == if roster.has(name) { last.familiar.get(name) } else { none }
+  }
+
+  players = players_for(piece, roster, familiar, last.parts)
+  sheets = sheets_of(piece)
+  choices = choices_for(players, sheets)
+  spec setup = Setup { piece, roster, familiar, players, sheets, choices }
+  prove setup.is_true()
+
+  start = players.map(player => player.starting_pick())
+  answer = search.best_picks(choices, start, max_steps)
+  picks = spread_out(answer.picks, players, sheets, proof_only(choices))
+  seated = Seating { parts: parts_for(piece, players, picks), familiar, is_best: answer.is_best }
+
+  proof seats_are_suitable(setup, picks, seated.parts)
+  prove setup.follows(start, last.parts)
+  proof beats_what_picks_beat(setup, answer.picks, picks, seated, start, last.parts)
+  prove every rival: Map<Name, Name> {
+    if answer.is_best { seated.is_no_worse(piece, roster, rival) }
+  } by {
+    best_picks_beat_all(setup, answer.picks, picks, seated, rival)
+  }
+
+  seated
 }
 
-fn players_for(piece: Piece, roster: Roster, last: Seating) -> List<Player> {
-  claim every player in result {
-    every position in player.playable {
-      position < piece.parts.size
-        and is_suitable(piece, roster, player.name, piece.parts.key_at(position))
-    }
-  }
-
-  claim every name, student in roster {
-    result.any(player => player.name == name)
-      or every _, part in piece.parts { not can_play(student, part) }
-  }
+fn players_for(
+  piece: Piece,
+  roster: Roster,
+  familiar: Map<Name, Name>,
+  last: Map<Name, Name>,
+) -> List<Player> {
+  claim are_players(piece, roster, familiar, result)
+  claim every player in result { player.last == position_in(piece, last, player.name) }
 
   var players = List<Player>()
-  for name, student in roster {
+  for at in 0..roster.size {
+    invariant every player in players { is_player(piece, roster, familiar, player) }
+    invariant every player in players { player.last == position_in(piece, last, player.name) }
+    invariant players.map(player => player.name) == names_of_players(piece, roster, at)
+
+    (name, student) = (roster.key_at(at), roster.value_at(at))
     playable = playable_parts(piece, student)
+    prove playable.is_empty() != has_a_part(piece, student)
     if playable.is_empty() { continue }
 
-    players.push(Player {
+    player = Player {
       name,
       is_absent: student.is_absent,
+      familiar: if position_in(piece, familiar, name) is some(part) and playable.has(part) {
+        part
+      } else {
+        none
+      },
+      last: position_in(piece, last, name),
       playable,
-      familiar: position_of(piece, last.familiar_part(piece, name, student)),
-      last: position_of(piece, last.parts.get(name)),
-    })
+    }
+
+    prove is_player(piece, roster, familiar, player)
+    players.push(player)
   }
 
   players
@@ -108,8 +190,8 @@ fn playable_parts(piece: Piece, student: Student) -> List<Size> {
     position < piece.parts.size and can_play(student, piece.parts.value_at(position))
   }
 
-  claim if result.is_empty() {
-    every _, part in piece.parts { not can_play(student, part) }
+  claim every position in 0..piece.parts.size {
+    if can_play(student, piece.parts.value_at(position)) { result.has(position) }
   }
 
   var playable = List<Size>()
@@ -120,26 +202,76 @@ fn playable_parts(piece: Piece, student: Student) -> List<Size> {
   playable
 }
 
-fn position_of(piece: Piece, part: Name?) -> Size? { try piece.parts.position(try part) }
+// Where a student's part is in the piece.
+fn position_in(piece: Piece, parts: Map<Name, Name>, name: Name) -> Size? {
+  piece.parts.position(try parts.get(name))
+}
+
+fn parts_for(piece: Piece, players: [Player], picks: [Size]) -> Map<Name, Name> {
+  proved require have_different_names(players)
+  claim are_parts_for(piece, players, picks, result)
+
+  var parts = Map<Name, Name>()
+  for at, player in players {
+    invariant every done in 0..at { is_seated(piece, players, picks, parts, done) }
+    invariant every name, _ in parts {
+      any done in 0..at { players[done].name == name }
+    }
+
+    parts[player.name] = piece.parts.key_at(player.playable[picks[at]])
+  }
+
+  parts
+}
 
 // A part, as the search sees it.
 data Sheet { essential: LineSet, other: LineSet, is_alternate: Bool, difficulty: Int }
 
 fn sheets_of(piece: Piece) -> List<Sheet> {
-  var bits = Map<Name, LineSet>()
-  for at, line in piece.essential_lines + piece.other_lines { bits[line] = u64(1) << at }
+  claim are_sheets(piece, result)
 
-  essential = search.union(piece.essential_lines.map(line => bits[line]))
-  piece.parts.map((_, part) => {
-    // The part may list a line that has since been taken out of the piece.
-    lines = search.union(part.lines.filter_map(line => bits.get(line)))
-    Sheet {
-      essential: lines & essential,
-      other: lines & ~essential,
-      is_alternate: part.is_alternate,
-      difficulty: part.difficulty,
+  var bits = Map<Name, Size>()
+  essential = piece.essential_lines
+  for at, line in piece.other_lines {
+    invariant every _, bit in bits { essential.size <= bit < 64 }
+
+    bits[line] = essential.size + at
+  }
+
+  prove essential.all_distinct(line => line)
+  for at, line in essential {
+    invariant every name, bit in bits {
+      bit < 64 and (bit >= essential.size or essential[bit] == name)
     }
-  })
+
+    invariant every done in 0..at { bits.get(essential[done]) == done }
+
+    bits[line] = at
+  }
+
+  piece.parts.map((_, part) => sheet_of(part, essential, bits))
+}
+
+fn sheet_of(part: Part, essential_lines: [Name], bits: Map<Name, Size>) -> Sheet {
+  claim if are_bits(essential_lines, bits) { is_sheet(essential_lines, part, result) }
+
+  var essential: LineSet = 0, other: LineSet = 0
+  for at, line in part.lines {
+    invariant if are_bits(essential_lines, bits) {
+      every bit in 0..64 {
+        has_bit(essential, bit)
+          == (bit < essential_lines.size and part.lines[..at].has(essential_lines[bit]))
+      }
+    }
+
+    invariant every bit in 0..64 { not has_bit(other, bit) or bit >= essential_lines.size }
+
+    // The part may list a line that has since been taken out of the piece.
+    bit = bits.get(line) else continue
+    if bit < essential_lines.size { essential |= u64(1) << bit } else { other |= u64(1) << bit }
+  }
+
+  Sheet { essential, other, is_alternate: part.is_alternate, difficulty: part.difficulty }
 }
 
 // An absent student still gets a part to practice, but it covers nothing.
@@ -147,30 +279,44 @@ fn Player.lines_on(self, sheet: Sheet) -> LineSet {
   if @is_absent { 0 } else { sheet.essential | sheet.other }
 }
 
-fn Player.cost_of(self, part: Size) -> u16 {
+// A change of seat costs 1, and leaving a familiar part costs more than all of those together.
+fn Player.cost_of(self, part: Size, player_count: Size) -> u16 {
+  claim result == cost(self, part, player_count)
+
   if @familiar == part { return 0 }
-  disturbance: u16 = if @familiar is none { 0 } else { disturbance_cost }
-  disturbance + if @last == part { 0 } else { 1 }
+  disturbance = if @familiar is none { 0 } else { player_count + 1 }
+  u16(disturbance + if @last == part { 0 } else { 1 })
 }
 
-// Returns an index into each player's playable parts.
-fn choose(piece: Piece, players: [Player], max_steps: Int) -> search.Answer {
-  sheets = sheets_of(piece)
-  choices: List<Choices> = players.map(player => player.playable.map(part => {
-    Choice {
-      lines: player.lines_on(sheets[part]) & sheets[part].essential,
-      cost: player.cost_of(part),
-    }
-  }))
+fn choices_for(players: [Player], sheets: [Sheet]) -> List<Choices> {
+  claim are_choices(players, sheets, result)
 
-  start = players.map(player => player.starting_pick())
-  var answer = search.best_picks(choices, start, max_steps)
-  spread_out(edit answer.picks, players, sheets)
-  answer
+  players.map(player => player.choices(sheets, players.size))
+}
+
+fn Player.choices(self, sheets: [Sheet], player_count: Size) -> Choices {
+  claim are_choices_of(self, sheets, player_count, result)
+
+  var choices = List<Choice>()
+  choices.reserve(@playable.size)
+  for at, part in @playable {
+    invariant choices.size == at
+    invariant every done in 0..at {
+      is_choice(self, sheets, player_count, @playable[done], choices[done])
+    }
+
+    lines = @lines_on(sheets[part]) & sheets[part].essential
+    choices.push(Choice { lines, cost: @cost_of(part, player_count) })
+  }
+
+  choices
 }
 
 // Starting from the last seating means that a hurried search can't do worse than leaving it alone.
 fn Player.starting_pick(self) -> Size {
+  claim @playable.is_empty() or result < @playable.size
+  claim if @last is some(part) and @playable.has(part) { @playable[result] == part }
+
   for known in [@last, @familiar] {
     if known is some(part) and @playable.find(part) is some(pick) { return pick }
   }
@@ -182,6 +328,10 @@ fn Player.starting_pick(self) -> Size {
 type Tally { on_part: List<Int>, on_line: [Int; 64] = [0; 64] }
 
 fn Tally.add(edit self, part: Size, lines: LineSet, amount: Int) {
+  claim every bit in 0..64 {
+    @on_line[bit] == (old @on_line)[bit] + if has_bit(lines, bit) { amount } else { 0 }
+  }
+
   @on_part[part] += amount
   for bit in 0..64 {
     if ((lines >> bit) & 1) == 1 { @on_line[bit] += amount }
@@ -189,6 +339,8 @@ fn Tally.add(edit self, part: Size, lines: LineSet, amount: Int) {
 }
 
 fn Tally.unplayed_lines(self) -> LineSet {
+  claim every bit in 0..64 { has_bit(result, bit) == (@on_line[bit] == 0) }
+
   var lines: LineSet = 0
   for bit, players in @on_line {
     if players == 0 { lines |= u64(1) << bit }
@@ -198,35 +350,79 @@ fn Tally.unplayed_lines(self) -> LineSet {
 }
 
 // Moves each player who has no familiar part to where they're most use. Every move improves the
-// whole seating by the same measure, so this ends, and never covers fewer essential lines.
-fn spread_out(edit picks: List<Size>, players: [Player], sheets: [Sheet]) {
-  var tally = Tally { on_part: List.filled(sheets.size, 0) }
+// whole seating by the same measure, so this ends.
+fn spread_out(
+  start: [Size],
+  players: [Player],
+  sheets: [Sheet],
+  choices: ProofOnly<List<Choices>>,
+) -> List<Size> {
+  proved require are_choices(players, sheets, choices) and are_apart(sheets)
+  proved require search.are_picks(choices, start)
+  claim is_spread_from(players, choices, start, result)
+
+  var picks = copy start, tally = Tally { on_part: List.filled(sheets.size, 0) }
   for at, player in players {
+    invariant every bit in 0..64 {
+      tally.on_line[bit]
+        == range_list(0, at).count(each => sounds(players, sheets, picks, each, bit))
+    }
+
     part = player.playable[picks[at]]
     tally.add(part, player.lines_on(sheets[part]), 1)
   }
 
   var has_moved = true
   while has_moved {
+    invariant is_spread_from(players, choices, start, picks)
+      and tally.counts(players, sheets, picks)
+
     has_moved = false
     for at, player in players {
+      invariant is_spread_from(players, choices, start, picks)
+        and tally.counts(players, sheets, picks)
+
       if player.familiar is not none { continue }
 
+      spec earlier = picks
       from = player.playable[picks[at]]
       tally.add(from, player.lines_on(sheets[from]), -1)
-      picks[at] = player.most_useful_pick(picks[at], sheets, tally)
+      proof split_tally(players, sheets, earlier, earlier, at)
+      prove every bit in 0..64 {
+        tally.on_line[bit] == others_on(players, sheets, earlier, at, bit)
+      }
+
+      needed = if player.is_absent { 0 } else { tally.unplayed_lines() }
+      picks[at] = player.most_useful_pick(picks[at], needed, sheets, tally)
       to = player.playable[picks[at]]
       tally.add(to, player.lines_on(sheets[to]), 1)
+      proof split_tally(players, sheets, earlier, picks, at)
+      proof move_loses_no_lines(players, sheets, choices, earlier, picks, at, needed)
       if to != from { has_moved = true }
     }
   }
+
+  picks
 }
 
-// `others` leaves this player out. A tie goes to `current`.
-fn Player.most_useful_pick(self, current: Size, sheets: [Sheet], others: Tally) -> Size {
-  needed = if @is_absent { 0 } else { others.unplayed_lines() }
+// `others` leaves this player out, and `needed` is what they could add. A tie goes to `current`.
+fn Player.most_useful_pick(
+  self,
+  current: Size,
+  needed: LineSet,
+  sheets: [Sheet],
+  others: Tally,
+) -> Size {
+  claim result < @playable.size
+  claim (sheet_at(sheets, @playable[result]).essential & needed).count_ones()
+    >= (sheet_at(sheets, @playable[current]).essential & needed).count_ones()
+
   var best = current, best_use = usefulness(@playable[current], needed, sheets, others)
   for pick, part in @playable {
+    invariant best < @playable.size
+    invariant best_use.0 == (sheet_at(sheets, @playable[best]).essential & needed).count_ones()
+    invariant best_use.0 >= (sheet_at(sheets, @playable[current]).essential & needed).count_ones()
+
     use = usefulness(part, needed, sheets, others)
     if use > best_use {
       best = pick
