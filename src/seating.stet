@@ -29,8 +29,24 @@ pub fn Seating.familiar_part(self, piece: Piece, name: Name, student: Student) -
 // and returns whether it did. The best seating is then still the best, so nobody has to be
 // reseated.
 pub fn Seating.learn(edit self, piece: Piece, name: Name, student: Student, part: Name) -> Bool {
+  claim identical(@parts, old @parts) and @is_best == old @is_best
+  claim every roster: Roster {
+    if identical(roster.get(name), some(student)) and (old self).is_right_for(piece, roster) {
+      @is_right_for(piece, roster)
+    }
+  }
+
+  spec was = self
   if @parts.get(name) != part or @familiar_part(piece, name, student) is not none { return false }
   @familiar[name] = part
+  prove every roster: Roster {
+    if identical(roster.get(name), some(student)) and was.is_right_for(piece, roster) {
+      @is_right_for(piece, roster)
+    }
+  } by {
+    learning_keeps_it_right(was, self, piece, roster, name)
+  }
+
   true
 }
 
@@ -94,23 +110,37 @@ pub spec fn Seating.is_no_worse(
         <= moved_count(piece, roster, @familiar, rival))
 }
 
-pub fn assign(piece: Piece, roster: Roster, last: Seating, max_steps: Int) -> Seating {
+// Rules 1 and 2 of NOTES.md.
+pub spec fn Seating.is_right_for(self, piece: Piece, roster: Roster) -> Bool {
+  opaque
+
   // Every part that's handed out is for the student's instrument, and within their level.
-  claim every name, part in result.parts { is_suitable(piece, roster, name, part) }
+  are_suitable = every name, part in @parts { is_suitable(piece, roster, name, part) }
 
   // Nobody is left without a part if there's one that they could play.
-  claim every name, _ in roster {
+  are_all_seated = every name, _ in roster {
     every part, _ in piece.parts {
-      if is_suitable(piece, roster, name, part) { result.parts.has(name) }
+      if is_suitable(piece, roster, name, part) { @parts.has(name) }
     }
   }
 
   // Unless the search was cut short, no way to hand out the parts is better.
-  claim if result.is_best {
-    every rival: Map<Name, Name> { result.is_no_worse(piece, roster, rival) }
+  is_unbeaten = if @is_best {
+    every rival: Map<Name, Name> { @is_no_worse(piece, roster, rival) }
+  } else {
+    true
   }
 
-  // Even if it was, this is no worse than leaving everyone where they were.
+  // A student who has left has no familiar part for a namesake to inherit.
+  has_no_leavers = every name, _ in @familiar { roster.has(name) }
+
+  are_suitable and are_all_seated and is_unbeaten and has_no_leavers
+}
+
+pub fn assign(piece: Piece, roster: Roster, last: Seating, max_steps: Int) -> Seating {
+  claim result.is_right_for(piece, roster)
+
+  // Even a search that's cut short is no worse than leaving everyone where they were.
   claim result.is_no_worse(piece, roster, last.parts)
 
   // A familiar part is kept for just as long as its student is on the roster.

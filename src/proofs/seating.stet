@@ -614,3 +614,34 @@ proof fn best_picks_beat_all(
   prove setup.follows(rival_picks, rival)
   beats_what_picks_beat(setup, found, picks, seated, rival_picks, rival)
 }
+
+// The student is on their new familiar part, so this moves nobody, and no rival moves fewer than it
+// did.
+proof fn learning_keeps_it_right(
+  was: Seating,
+  now: Seating,
+  piece: Piece,
+  roster: Roster,
+  name: Name,
+) {
+  require was.is_right_for(piece, roster),
+    identical(now.parts, was.parts),
+    now.is_best == was.is_best
+  require roster.has(name), now.familiar.get(name) == now.parts.get(name)
+  require every other: Name {
+    other == name or now.familiar.get(other) == was.familiar.get(other)
+  }
+
+  require not (was.familiar.get(name) is some(part) and is_suitable(piece, roster, name, part))
+  claim now.is_right_for(piece, roster)
+
+  prove moved_count(piece, roster, now.familiar, now.parts)
+    <= moved_count(piece, roster, was.familiar, was.parts)
+  prove every rival: Map<Name, Name> {
+    if was.is_best { now.is_no_worse(piece, roster, rival) }
+  } by {
+    prove was.is_no_worse(piece, roster, rival)
+    prove moved_count(piece, roster, now.familiar, rival)
+      >= moved_count(piece, roster, was.familiar, rival)
+  }
+}
