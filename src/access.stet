@@ -5,7 +5,7 @@ import server/private_rows { Private, Reader }
 import ./flags { Downloads, Version }
 import ./music { Name, Part, Piece, Roster, Student, Title }
 import ./seating { Seating }
-import ./state { State }
+import ./state { seating_is_kept, State }
 
 // The one thing that everyone in a band may read.
 pub fn band_title(state: State, account: Str, band: Str) -> Title {
@@ -39,8 +39,18 @@ pub fn Arranger.student(self, state: State, name: Str) -> Student? {
 }
 
 pub fn Arranger.roster(self, state: State) -> Roster {
+  claim state.has_roster(@reader.owner, result)
+
   var roster = Roster()
   for row in state.students.all().under(@band()) {
+    invariant every name: Name {
+      if _rest.rows_left().has((@reader.owner, name)) {
+        not roster.has(name)
+      } else {
+        identical(roster.get(name), state.saved_student(@band(), name))
+      }
+    }
+
     roster[row.key().1] = open(row.value(), @reader)
   }
 
@@ -101,6 +111,9 @@ pub fn Player.downloads(self, state: State) -> Downloads {
 }
 
 pub fn Player.record_download(self, edit state: State, piece_name: Name, version: Version) {
+  claim if (old state).is_valid() { state.is_valid() }
+
+  spec was = state
   band = @reader.owner
 
   // The piece may have been deleted while its file was being sent.
@@ -113,6 +126,23 @@ pub fn Player.record_download(self, edit state: State, piece_name: Name, version
   var seated = seating_of(state, @reader, piece_name)
   if seated.learn(piece, @name, student, version.part) {
     state.seatings.put((band, piece_name), Private(band, seated))
+    prove every roster: Roster {
+      if was.has_roster(band, roster)
+          and was.saved_seating(band, piece_name).is_right_for(piece, roster) {
+        state.has_roster(band, roster)
+          and state.saved_seating(band, piece_name).is_right_for(piece, roster)
+      }
+    } by {
+      prove identical(roster.get(@name), some(student))
+    }
+
+    prove if was.is_seated(band, piece_name) { state.is_seated(band, piece_name) }
+  }
+
+  prove every other: Text, name: Text {
+    if was.is_seated(other, name) { state.is_seated(other, name) }
+  } by {
+    seating_is_kept(was, state, other, name)
   }
 }
 

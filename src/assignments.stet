@@ -11,7 +11,7 @@ import ./access { Arranger }
 import ./coverage
 import ./music { Name, Piece, Roster }
 import ./seating
-import ./state { database, State }
+import ./state { database, seating_is_kept, State }
 import ./suggestions { StandIn }
 
 pub fn add_routes(edit router: http.Router<Text>) {
@@ -28,19 +28,77 @@ const max_suggestions = 20
 
 // Call this after a change to one piece.
 pub fn reseat_piece(edit state: State, arranger: Arranger, piece: Name) {
+  claim state.is_seated(arranger.band(), piece)
+  claim has_only_reseated(old state, state, arranger.band(), [piece])
+
   _ = reseat(edit state, arranger, arranger.roster(state), piece, steps_per_change)
 }
 
 // Call this after a change to the roster. The pieces share half of the steps, and those that
 // needed more then share the other half.
 pub fn reseat_band(edit state: State, arranger: Arranger, max_steps: Int = steps_per_change) {
-  roster = arranger.roster(state)
-  var unsettled = arranger.piece_names(state)
-  for _ in 0..2 {
-    if unsettled.is_empty() { return }
-    steps = max_steps / 2 / unsettled.size
-    unsettled.retain(piece => not reseat(edit state, arranger, roster, piece, steps))
+  spec band = arranger.band()
+  claim if (old state).is_valid_but_for_roster(band) { state.is_valid() }
+  claim identical(state, State { ..old state, seatings: state.seatings })
+  claim every other: Text, piece: Text {
+    other == band
+      or identical(state.seatings.row((other, piece)), (old state).seatings.row((other, piece)))
   }
+
+  spec was = state
+  roster = arranger.roster(state)
+  pieces = arranger.piece_names(state)
+  unsettled = reseat_each(edit state, arranger, roster, pieces, max_steps / 2)
+  _ = reseat_each(edit state, arranger, roster, unsettled, max_steps / 2)
+  prove has_only_reseated(was, state, band, pieces)
+  prove every piece in pieces { is_right(state, band, piece, roster) }
+  prove state.has_roster(band, roster)
+  prove every other: Text, piece: Text {
+    if was.is_valid_but_for_roster(band) { state.is_seated(other, piece) }
+  } by {
+    if other != band { seating_is_kept(was, state, other, piece) }
+  }
+}
+
+spec fn is_right(state: State, band: Str, name: Str, roster: Roster) -> Bool {
+  state.saved_piece(band, name) is some(piece)
+    and state.saved_seating(band, name).is_right_for(piece, roster)
+}
+
+// Nothing has changed but the seatings of these pieces.
+pub spec fn has_only_reseated(before: State, after: State, band: Str, pieces: [Name]) -> Bool {
+  identical(after, State { ..before, seatings: after.seatings })
+    and every other: Text, piece: Text {
+      (other == band and any name in pieces { name == piece })
+        or identical(after.seatings.row((other, piece)), before.seatings.row((other, piece)))
+    }
+}
+
+// Returns the pieces whose new seatings aren't known to be the best.
+fn reseat_each(
+  edit state: State,
+  arranger: Arranger,
+  roster: Roster,
+  pieces: [Name],
+  max_steps: Int,
+) -> List<Name> {
+  spec band = arranger.band()
+  claim every piece in pieces { is_right(state, band, piece, roster) }
+  claim has_only_reseated(old state, state, band, pieces)
+  claim every piece in result { pieces.has(piece) }
+
+  var unsettled = List<Name>()
+  for at, piece in pieces {
+    invariant every done in pieces[..at] { is_right(state, band, done, roster) }
+    invariant has_only_reseated(old state, state, band, pieces)
+    invariant every left in unsettled { pieces.has(left) }
+
+    if not reseat(edit state, arranger, roster, piece, max_steps / pieces.size) {
+      unsettled.push(piece)
+    }
+  }
+
+  unsettled
 }
 
 // Returns whether the new seating is known to be the best.
@@ -51,9 +109,16 @@ fn reseat(
   name: Name,
   max_steps: Int,
 ) -> Bool {
+  claim is_right(state, arranger.band(), name, roster)
+  claim has_only_reseated(old state, state, arranger.band(), [name])
+
   piece = arranger.piece(state, name) else panic("only a saved piece is seated")
   last = arranger.seating(state, name)
   next = seating.assign(piece, roster, last, max_steps)
+  prove if next == last { last.is_right_for(piece, roster) } by {
+    seating.equal_seating_is_right(next, last, piece, roster)
+  }
+
   if next != last {
     state.seatings.put((arranger.band(), name), Private(arranger.band(), next))
   }

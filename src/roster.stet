@@ -6,8 +6,8 @@ import server/private_rows { Private }
 import server/verbs { Verbs }
 import ./access
 import ./assignments
-import ./music { Levels, Name, Student, Title }
-import ./state { database }
+import ./music { Levels, Name, Roster, Student, Title }
+import ./state { database, State }
 
 pub fn add_routes(edit router: http.Router<Text>) {
   router.read("GET /bands/:band/students", list)
@@ -76,15 +76,23 @@ fn set_absences(
       fail error.bad_request("Someone on that list isn't on the roster.", code: "unknown_student")
     }
 
-    absent = Set.of(absences.students)
-    for name, student in roster {
-      is_absent = absent.has(name)
-      if is_absent != student.is_absent {
-        state.students.put((band, name), Private(band, Student { ..student, is_absent }))
-      }
-    }
-
+    mark_absent(edit state, arranger.band(), roster, Set.of(absences.students))
     assignments.reseat_band(edit state, arranger)
     http.empty(204)
   })
+}
+
+fn mark_absent(edit state: State, band: Str, roster: Roster, absent: Set<Name>) {
+  claim identical(state, State { ..old state, students: state.students })
+  claim every other: Text, name: Text {
+    other == band
+      or identical(state.students.row((other, name)), (old state).students.row((other, name)))
+  }
+
+  for name, student in roster {
+    is_absent = absent.has(name)
+    if is_absent != student.is_absent {
+      state.students.put((band, name), Private(band, Student { ..student, is_absent }))
+    }
+  }
 }

@@ -4,8 +4,10 @@ import server/private_rows { Private, Reader }
 import server/saved_state { Tx }
 import server/store
 import ./flags { Downloads }
-import ./music { Name, Piece, Student, Title }
+import ./music { Name, Piece, Roster, Student, Title }
 import ./seating { Seating }
+
+part validity
 
 pub data Band { title: Title }
 
@@ -174,6 +176,11 @@ pub State is saved_state.Stored {
       band_count <= 10,
       message: "An account can be in at most 10 bands.",
     )
+
+    // A route that changes a roster, a piece or a seating can't prove this unless it reseats.
+    if not tx.skips_proof {
+      proved require if before.is_valid() { after.is_valid() }
+    }
   }
 }
 

@@ -645,3 +645,28 @@ proof fn learning_keeps_it_right(
       >= moved_count(piece, roster, was.familiar, rival)
   }
 }
+
+pub proof fn equal_seating_is_right(right: Seating, other: Seating, piece: Piece, roster: Roster) {
+  require right.is_right_for(piece, roster), other == right
+  claim other.is_right_for(piece, roster)
+
+  prove every name: Name {
+    other.parts.get(name) == right.parts.get(name)
+      and other.familiar.get(name) == right.familiar.get(name)
+  }
+
+  prove every line in piece.essential_lines {
+    is_covered(piece, roster, other.parts, line) == is_covered(piece, roster, right.parts, line)
+  }
+
+  prove covered_count(piece, roster, other.parts) == covered_count(piece, roster, right.parts)
+  prove moved_count(piece, roster, other.familiar, other.parts)
+    == moved_count(piece, roster, right.familiar, right.parts)
+  prove every rival: Map<Name, Name> {
+    if right.is_best { other.is_no_worse(piece, roster, rival) }
+  } by {
+    prove right.is_no_worse(piece, roster, rival)
+    prove moved_count(piece, roster, other.familiar, rival)
+      == moved_count(piece, roster, right.familiar, rival)
+  }
+}

@@ -1,0 +1,58 @@
+// What's saved, in the words that claims use, and what every change has to keep true of it.
+part of state
+
+// The contents of a row that's filed under a band.
+pub spec fn opened<T: Copy + Owned>(row: Private<T>?, band: Str) -> T? {
+  (try row).read(private_rows.read_as(band))
+}
+
+pub spec fn State.saved_piece(self, band: Str, name: Str) -> Piece? {
+  opened(@pieces.row((band, name)), band)
+}
+
+pub spec fn State.saved_seating(self, band: Str, piece: Str) -> Seating {
+  opened(@seatings.row((band, piece)), band) else Seating {}
+}
+
+pub spec fn State.saved_student(self, band: Str, name: Str) -> Student? {
+  opened(@students.row((band, name)), band)
+}
+
+pub spec fn State.has_roster(self, band: Str, roster: Roster) -> Bool {
+  every name: Name { identical(roster.get(name), @saved_student(band, name)) }
+}
+
+// A piece's seating is right for the piece and the roster as they are now. A piece that has been
+// deleted has none.
+pub spec fn State.is_seated(self, band: Str, name: Str) -> Bool {
+  piece = @saved_piece(band, name) else return @seatings.row((band, name)) is none
+  any roster: Roster {
+    @has_roster(band, roster) and @saved_seating(band, name).is_right_for(piece, roster)
+  }
+}
+
+pub spec fn State.is_valid(self) -> Bool {
+  every band: Text {
+    every piece: Text { @is_seated(band, piece) }
+  }
+}
+
+// The state is valid, except that one band's pieces may be seated for another roster.
+pub spec fn State.is_valid_but_for_roster(self, changed_band: Str) -> Bool {
+  every band: Text, piece: Text {
+    (band == changed_band and @pieces.row((band, piece)) is not none) or @is_seated(band, piece)
+  }
+}
+
+pub proof fn seating_is_kept(before: State, after: State, band: Str, piece: Str) {
+  claim if before.is_seated(band, piece)
+      and identical(after.pieces.row((band, piece)), before.pieces.row((band, piece)))
+      and identical(after.seatings.row((band, piece)), before.seatings.row((band, piece)))
+      and every name: Text {
+        identical(after.students.row((band, name)), before.students.row((band, name)))
+      } {
+    after.is_seated(band, piece)
+  }
+}
+
+pub proof fn new_state_is_valid() { claim State {}.is_valid() }
