@@ -1,4 +1,4 @@
-// Keeps each piece's saved seating up to date, and shows it to the arranger.
+// Keeps each piece's saved seating up to date.
 //
 // A seating is worked out in the same change as whatever affects it. So it's never stale, and a
 // folder only changes when the arranger has changed something.
@@ -8,23 +8,17 @@ import server/http { Request, Response, SignedIn }
 import server/private_rows { Private }
 import server/verbs { Verbs }
 import ./access { Arranger }
-import ./coverage
 import ./music { Name, Piece, Roster }
 import ./seating
 import ./state { database, seating_is_kept, State }
-import ./suggestions { StandIn }
 
 pub fn add_routes(edit router: http.Router<Text>) {
-  router.read("GET /bands/:band/pieces/:piece/assignments", show)
   router.write("PUT /bands/:band/pieces/:piece/familiar/:student", set_familiar)
 }
 
 // How much searching one change may do. Other writers wait for it, and the store stops a change
 // after about a second. This much takes a few tenths.
 const steps_per_change = 5_000_000
-
-const steps_per_report = 5_000_000
-const max_suggestions = 20
 
 // Call this after a change to one piece.
 pub fn reseat_piece(edit state: State, arranger: Arranger, piece: Name) {
@@ -124,55 +118,6 @@ fn reseat(
   }
 
   next.is_best
-}
-
-// `part` is null if the student can't play any.
-data Assignment {
-  student: Text,
-  is_absent: Bool,
-  part: Text?,
-  familiar_part: Text?,
-  is_moved: Bool,
-}
-
-Assignment is Json { writes_null = true }
-
-// A part to write. Its fields are those of an upload, and `student` is someone who could take it.
-data Suggestion is Json { instrument: Text, max_difficulty: Int, lines: List<Name>, student: Text }
-
-data Uncovered is Json { line: Text, suggestions: List<Suggestion> }
-data Report is Json { assignments: List<Assignment>, uncovered: List<Uncovered>, is_best: Bool }
-
-fn show(caller: SignedIn<Text>, request: Request, band: Str, piece: Name) -> Report {
-  database.read(request, state => {
-    arranger = access.arranger(state, caller.id, band)
-    found = error.found(arranger.piece(state, piece))
-    report(found, arranger.roster(state), arranger.seating(state, piece))
-  })
-}
-
-fn report(piece: Piece, roster: Roster, seated: seating.Seating) -> Report {
-  assignments = roster.map((name, student) => {
-    part: Text? = seated.parts.get(name)
-    familiar_part: Text? = seated.familiar_part(piece, name, student)
-    is_moved = familiar_part is not none and familiar_part != part
-    Assignment { student: name, is_absent: student.is_absent, part, familiar_part, is_moved }
-  })
-
-  stand_ins = suggestions.stand_ins(piece, roster, seated, steps_per_report)
-  uncovered = coverage.uncovered_lines(piece, roster, seated.parts).map(line => {
-    Uncovered {
-      line,
-      suggestions: stand_ins.first_items(max_suggestions).map(stand_in => suggest(line, stand_in)),
-    }
-  })
-
-  Report { assignments, uncovered, is_best: seated.is_best }
-}
-
-fn suggest(line: Name, stand_in: StandIn) -> Suggestion {
-  StandIn { student, instrument, level, kept_lines, .. } = stand_in
-  Suggestion { instrument, max_difficulty: level, lines: [line] + kept_lines, student }
 }
 
 data FamiliarPart is Json { part: Name }

@@ -1,6 +1,7 @@
 import server/scenarios
 import ./clients { TestBand, brass_band }
 import ./main
+import ./reports
 import ./samples { new_piece }
 
 with scenarios
@@ -114,19 +115,18 @@ fn unseated_band() -> (State, Arranger) {
   (state, arranger)
 }
 
-fn is_reported_best(state: State, arranger: Arranger, name: Name) -> Bool {
-  piece = arranger.piece(state, name) else panic("no such piece")
-  report(piece, arranger.roster(state), arranger.seating(state, name)).is_best
+fn is_reported_best(state: State, piece: Name) -> Bool {
+  reports.report_for(state, "ann", "winds", piece).is_best
 }
 
 test "a report warns of a search that was cut short, until the piece gets a longer one" {
   var (state, arranger) = unseated_band()
   reseat_band(edit state, arranger, max_steps: 100)
-  expect not is_reported_best(state, arranger, "tangle")
-  expect is_reported_best(state, arranger, "empty-0")
+  expect not is_reported_best(state, "tangle")
+  expect is_reported_best(state, "empty-0")
 
   reseat_piece(edit state, arranger, "tangle")
-  expect is_reported_best(state, arranger, "tangle")
+  expect is_reported_best(state, "tangle")
 }
 
 test "a piece that needs more than its share of steps gets those that the others left" {

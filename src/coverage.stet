@@ -23,7 +23,7 @@ pub fn plays(piece: Piece, roster: Roster, student: Name, part: Name, line: Name
     and found.lines.has(line)
 }
 
-spec fn is_heard(piece: Piece, roster: Roster, parts: Map<Name, Name>, line: Name) -> Bool {
+pub spec fn is_heard(piece: Piece, roster: Roster, parts: Map<Name, Name>, line: Name) -> Bool {
   any name, part in parts {
     roster.has(name)
       and not roster[name].is_absent

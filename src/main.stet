@@ -17,6 +17,7 @@ import ./bands
 import ./folders
 import ./invitations
 import ./pieces
+import ./reports
 import ./roster
 import ./state { database }
 
@@ -36,6 +37,7 @@ fn add_routes(edit router: http.Router<Text>) {
   invitations.add_routes(edit router)
   pieces.add_routes(edit router)
   assignments.add_routes(edit router)
+  reports.add_routes(edit router)
   folders.add_routes(edit router)
   router.health("/healthz", () => true)
 }

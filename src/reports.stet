@@ -1,0 +1,114 @@
+// Shows the arranger who plays what in a piece, and what would fill each uncovered line.
+import error
+import json { Json }
+import server/http { Request, SignedIn }
+import server/verbs { Verbs }
+import ./access
+import ./coverage
+import ./music { Name, Piece, Roster, Student }
+import ./seating { Seating }
+import ./state { database, State }
+import ./suggestions { StandIn }
+
+pub fn add_routes(edit router: http.Router<Text>) {
+  router.read("GET /bands/:band/pieces/:piece/assignments", show)
+}
+
+const steps_per_report = 5_000_000
+const max_suggestions = 20
+
+// `part` is null if the student can't play any.
+pub data Assignment {
+  student: Name,
+  is_absent: Bool,
+  part: Name?,
+  familiar_part: Name?,
+  is_moved: Bool,
+}
+
+pub Assignment is Json { writes_null = true }
+
+// A part to write. Its fields are those of an upload, and `student` is someone who could take it.
+pub data Suggestion is Json {
+  instrument: Name,
+  max_difficulty: Int,
+  lines: List<Name>,
+  student: Name,
+}
+
+pub data Uncovered is Json { line: Name, suggestions: List<Suggestion> }
+pub data Report is Json { assignments: List<Assignment>, uncovered: List<Uncovered>, is_best: Bool }
+
+// The report has the seating as it's saved, with its warning, and keeps rule 3 of NOTES.md.
+spec fn Report.shows(self, piece: Piece, roster: Roster, seated: Seating) -> Bool {
+  lists_everyone = @assignments.size == roster.size and every at, assignment in @assignments {
+    assignment.student == roster.key_at(at)
+      and assignment.is_absent == roster.value_at(at).is_absent
+      and assignment.part == seated.parts.get(assignment.student)
+  }
+
+  has_every_gap = every line in piece.essential_lines {
+    coverage.is_heard(piece, roster, seated.parts, line)
+      or any gap in @uncovered { gap.line == line }
+  }
+
+  has_no_others = every gap in @uncovered {
+    piece.essential_lines.has(gap.line)
+      and not coverage.is_heard(piece, roster, seated.parts, gap.line)
+  }
+
+  lists_everyone and has_every_gap and has_no_others and @is_best == seated.is_best
+}
+
+fn show(caller: SignedIn<Text>, request: Request, band: Str, piece: Name) -> Report {
+  claim if succeeds {
+    any report_for(_, account, asked_band, asked_piece) returned report {
+      account == caller.id and asked_band == band and asked_piece == piece and report == result
+    }
+  }
+
+  database.read(request, state => report_for(state, caller.id, band, piece))
+}
+
+pub fn report_for(state: State, account: Str, band: Str, name: Name) -> Report {
+  claim succeeds
+    == (state.roles.row((account, band)) is some(:arranger)
+      and state.pieces.row((band, name)) is not none)
+  claim if succeeds {
+    state.saved_piece(band, name) is some(piece) and any roster: Roster {
+      state.has_roster(band, roster)
+        and result.shows(piece, roster, state.saved_seating(band, name))
+    }
+  }
+
+  arranger = access.arranger(state, account, band)
+  piece = error.found(arranger.piece(state, name))
+  report(piece, arranger.roster(state), arranger.seating(state, name))
+}
+
+fn report(piece: Piece, roster: Roster, seated: Seating) -> Report {
+  claim result.shows(piece, roster, seated)
+
+  assignments = roster.map((name, student) => assignment(piece, seated, name, student))
+  stand_ins = suggestions.stand_ins(piece, roster, seated, steps_per_report)
+  uncovered = coverage.uncovered_lines(piece, roster, seated.parts).map(line => {
+    Uncovered {
+      line,
+      suggestions: stand_ins.first_items(max_suggestions).map(stand_in => suggest(line, stand_in)),
+    }
+  })
+
+  Report { assignments, uncovered, is_best: seated.is_best }
+}
+
+fn assignment(piece: Piece, seated: Seating, name: Name, student: Student) -> Assignment {
+  part: Name? = seated.parts.get(name)
+  familiar_part = seated.familiar_part(piece, name, student)
+  is_moved = familiar_part is not none and familiar_part != part
+  Assignment { student: name, is_absent: student.is_absent, part, familiar_part, is_moved }
+}
+
+fn suggest(line: Name, stand_in: StandIn) -> Suggestion {
+  StandIn { student, instrument, level, kept_lines, .. } = stand_in
+  Suggestion { instrument, max_difficulty: level, lines: [line] + kept_lines, student }
+}
