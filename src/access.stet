@@ -77,7 +77,7 @@ pub fn Arranger.forget_downloads(self, edit state: State, piece: Name) {
 }
 
 // A student in a band, who may see only their own part of each piece.
-pub check Player { reader: Reader, name: Name }
+pub check Player { reader: Reader, pub readonly name: Name }
 
 // Inside a change, `account` is `tx.user_id`.
 pub fn player(state: State, account: Str, band: Str) -> Player {
@@ -91,6 +91,8 @@ pub fn player(state: State, account: Str, band: Str) -> Player {
   Player { reader: private_rows.read_as(band), name }
 }
 
+pub fn Player.band(self) -> Str { @reader.owner }
+
 pub fn Player.piece_names(self, state: State) -> List<Name> { piece_names_in(state, @reader) }
 
 // `title` is the piece's.
@@ -98,8 +100,23 @@ pub data OwnPart { title: Title, name: Name, part: Part }
 
 pub fn OwnPart.version(self) -> Version { Version { part: @name, sha256: @part.file.sha256 } }
 
+// This is the part that the saved seating gives the student.
+pub spec fn OwnPart.is_for(self, state: State, band: Str, student: Name, piece_name: Str) -> Bool {
+  state.saved_piece(band, piece_name) is some(piece)
+    and state.saved_seating(band, piece_name).parts.get(student) == @name
+    and identical(piece.parts.get(@name), some(@part))
+    and @title == piece.title
+}
+
 // Returns none if there's no such piece, or the student has no part in it.
 pub fn Player.own_part(self, state: State, piece_name: Str) -> OwnPart? {
+  claim if result is some(own) {
+    own.is_for(state, @band(), @name, piece_name)
+  } else {
+    state.saved_piece(@band(), piece_name) is none
+      or not state.saved_seating(@band(), piece_name).parts.has(@name)
+  }
+
   piece = open(try state.pieces.get((@reader.owner, piece_name)), @reader)
   seated = seating_of(state, @reader, piece_name)
   name = try seated.parts.get(@name)
@@ -112,6 +129,17 @@ pub fn Player.downloads(self, state: State) -> Downloads {
 
 pub fn Player.record_download(self, edit state: State, piece_name: Name, version: Version) {
   claim if (old state).is_valid() { state.is_valid() }
+
+  // This records the version, and changes no other download of this student's or of anyone else's.
+  claim every any_band: Text, student: Text, piece: Name {
+    is_this_one = any_band == @band() and student == @name and piece == piece_name
+    state.saved_download(any_band, student, piece)
+      == if is_this_one and state.saved_piece(any_band, piece) is not none {
+        some(version)
+      } else {
+        (old state).saved_download(any_band, student, piece)
+      }
+  }
 
   spec was = state
   band = @reader.owner

@@ -9,7 +9,7 @@ import server/verbs { Verbs }
 import ./access { OwnPart }
 import ./flags { Downloads }
 import ./music { Lines, Name }
-import ./state { database }
+import ./state { database, State }
 
 pub fn add_routes(edit router: http.Router<Text>) {
   router.read("GET /bands/:band/folder", list)
@@ -19,9 +19,9 @@ pub fn add_routes(edit router: http.Router<Text>) {
 }
 
 data FileView is Json {
-  piece: Text,
+  piece: Name,
   title: Text,
-  part: Text,
+  part: Name,
   instrument: Text,
   lines: Lines,
   sha256: Text,
@@ -30,20 +30,72 @@ data FileView is Json {
 
 data Folder is Json { files: List<FileView>, pieces_without_part: List<Name> }
 
-fn list(caller: SignedIn<Text>, request: Request, band: Str) -> Folder {
-  database.read(request, state => {
-    player = access.player(state, caller.id, band)
-    downloads = player.downloads(state)
-    var folder = Folder { files: [], pieces_without_part: [] }
-    for piece in player.piece_names(state) {
-      match player.own_part(state, piece) {
-        some(own) => folder.files.push(file_view(piece, own, downloads))
-        none => folder.pieces_without_part.push(piece)
-      }
-    }
+// The file is the student's own part, and keeps rule 5 of NOTES.md.
+spec fn FileView.is_true_for(self, state: State, band: Str, student: Name) -> Bool {
+  piece = state.saved_piece(band, @piece) else return false
+  part = piece.parts.get(@part) else return false
+  is_own = state.saved_seating(band, @piece).parts.get(student) == @part
+  is_described = @title == piece.title
+    and @instrument == part.instrument
+    and @lines == part.lines
+    and @sha256 == part.file.sha256
+  is_downloaded = state.saved_download(band, student, @piece) is some(last)
+    and last.part == @part
+    and last.sha256 == part.file.sha256
+  is_own and is_described and @is_changed == not is_downloaded
+}
 
-    folder
-  })
+spec fn Folder.is_true_for(self, state: State, band: Str, student: Name) -> Bool {
+  (every file in @files { file.is_true_for(state, band, student) })
+    and every piece in @pieces_without_part { not has_part(state, band, student, piece) }
+}
+
+spec fn has_part(state: State, band: Str, student: Name, piece: Name) -> Bool {
+  state.saved_piece(band, piece) is not none and state.saved_seating(band, piece).parts.has(student)
+}
+
+spec fn Folder.lists(self, piece: Name) -> Bool {
+  @pieces_without_part.has(piece) or any file in @files { file.piece == piece }
+}
+
+fn list(caller: SignedIn<Text>, request: Request, band: Str) -> Folder {
+  claim if succeeds {
+    any folder_for(_, account, asked_band) returned folder {
+      account == caller.id and asked_band == band and folder == result
+    }
+  }
+
+  database.read(request, state => folder_for(state, caller.id, band))
+}
+
+fn folder_for(state: State, account: Str, band: Str) -> Folder {
+  claim if state.roles.row((account, band)) is some(:student(name)) {
+    succeeds and result.is_true_for(state, band, name)
+  } else {
+    fails
+  }
+
+  claim if succeeds {
+    every piece: Name {
+      result.lists(piece) == (state.pieces.row((band, piece)) is not none)
+    }
+  }
+
+  player = access.player(state, account, band)
+  downloads = player.downloads(state)
+  pieces = player.piece_names(state)
+  var folder = Folder { files: [], pieces_without_part: [] }
+  for at, piece in pieces {
+    invariant folder.is_true_for(state, band, player.name)
+    invariant every name: Name { folder.lists(name) == pieces[..at].has(name) }
+
+    match player.own_part(state, piece) {
+      some(own) => folder.files.push(file_view(piece, own, downloads))
+      none => folder.pieces_without_part.push(piece)
+    }
+  }
+
+  folder
 }
 
 fn file_view(piece: Name, own: OwnPart, downloads: Downloads) -> FileView {
@@ -67,10 +119,28 @@ fn download(
   band: Str,
   piece: Name,
 ) {
-  own = database.read(request, state => {
-    error.found(access.player(state, caller.id, band).own_part(state, piece))
-  })
+  // The file that's sent is the caller's own.
+  claim before attachments.send(_, _, file, _, _, _) {
+    any part_to_send(_, account, asked_band, asked_piece) returned own {
+      account == caller.id
+        and asked_band == band
+        and asked_piece == piece
+        and identical(file, own.part.file)
+    }
+  }
 
+  // Nothing is recorded but what has been sent.
+  claim before access.Player.record_download(player, _, recorded_piece, version) {
+    player.band() == band
+      and recorded_piece == piece
+      and http.Stream.status returned 200
+      and any part_to_send(_, _, _, _) returned own {
+        version.part == own.name and version.sha256 == own.part.file.sha256
+      }
+      and any attachments.send(_, _, file, _, _, _) returned _ { file.sha256 == version.sha256 }
+  }
+
+  own = database.read(request, state => part_to_send(state, caller.id, band, piece))
   name = "{piece}-{own.name}"
   attachments.send(
     request,
@@ -87,4 +157,15 @@ fn download(
     tx.allow_when_full()
     access.player(state, tx.user_id, band).record_download(edit state, piece, own.version())
   }))
+}
+
+fn part_to_send(state: State, account: Str, band: Str, piece: Name) -> OwnPart {
+  claim if state.roles.row((account, band)) is some(:student(name))
+      and has_part(state, band, name, piece) {
+    succeeds and result.is_for(state, band, name, piece)
+  } else {
+    fails
+  }
+
+  error.found(access.player(state, account, band).own_part(state, piece))
 }

@@ -30,6 +30,9 @@ claim never uses private_rows.read_as except [
   state.State.rules,
 ]
 
+// Only a download clears a flag.
+claim never uses access.Player.record_download except [folders.download]
+
 fn add_routes(edit router: http.Router<Text>) {
   accounts.add_routes(edit router)
   bands.add_routes(edit router)

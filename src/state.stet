@@ -3,7 +3,7 @@
 import server/private_rows { Private, Reader }
 import server/saved_state { Tx }
 import server/store
-import ./flags { Downloads }
+import ./flags { Downloads, Version }
 import ./music { Name, Piece, Roster, Student, Title }
 import ./seating { Seating }
 

@@ -18,6 +18,11 @@ pub spec fn State.saved_student(self, band: Str, name: Str) -> Student? {
   opened(@students.row((band, name)), band)
 }
 
+// What a student last downloaded of a piece.
+pub spec fn State.saved_download(self, band: Str, student: Str, piece: Name) -> Version? {
+  (try opened(@downloads.row((band, student)), band)).get(piece)
+}
+
 pub spec fn State.has_roster(self, band: Str, roster: Roster) -> Bool {
   every name: Name { identical(roster.get(name), @saved_student(band, name)) }
 }
