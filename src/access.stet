@@ -10,6 +10,7 @@ import ./state { seating_is_kept, State }
 // The one thing that everyone in a band may read.
 pub fn band_title(state: State, account: Str, band: Str) -> Title {
   claim if succeeds { state.roles.row((account, band)) is not none }
+  claim if state.roles.row((account, band)) is none { fails error.Error { status: 404, .. } }
 
   _ = error.found(state.roles.get((account, band)))
   stored = error.found(state.bands.get(band))
@@ -24,6 +25,8 @@ pub fn arranger(state: State, account: Str, band: Str) -> Arranger {
   claim if succeeds {
     state.roles.row((account, result.reader.owner)) is some(:arranger)
   }
+
+  claim if state.roles.row((account, band)) is none { fails error.Error { status: 404, .. } }
 
   if error.found(state.roles.get((account, band))) is not :arranger {
     fail error.forbidden("Only the band's arranger can do that.", code: "not_arranger")
@@ -84,6 +87,8 @@ pub fn player(state: State, account: Str, band: Str) -> Player {
   claim if succeeds {
     state.roles.row((account, result.reader.owner)) is some(:student(name)) and name == result.name
   }
+
+  claim if state.roles.row((account, band)) is none { fails error.Error { status: 404, .. } }
 
   :student(name) = error.found(state.roles.get((account, band)))
     else fail error.forbidden("Only a student has a folder.", code: "not_student")

@@ -110,7 +110,8 @@ pub State is saved_state.Stored {
         ((band, _), _, _) => before.is_arranger(account, band),
       )
       and pieces.all_changes(before.pieces, ((band, _), _, _) => before.is_arranger(account, band))
-    tx.guard_rule("only its arranger changes a band", by_arranger)
+    kept_by_arranger = tx.keeps_rule("only its arranger changes a band", by_arranger)
+    proved require kept_by_arranger
 
     // A student's download can make a part familiar.
     keeps_seats = seatings.all_changes(before.seatings, ((band, _), was, now) => {
@@ -119,13 +120,16 @@ pub State is saved_state.Stored {
           and has_same_seats(was, now, private_rows.read_as(band)))
     })
 
-    tx.guard_rule("only the arranger's changes move a student to another part", keeps_seats)
+    kept_seats =
+      tx.keeps_rule("only the arranger's changes move a student to another part", keeps_seats)
+    proved require kept_seats
 
     own_downloads = downloads.all_changes(before.downloads, ((band, name), _, _) => {
       before.is_arranger(account, band) or before.roles.get((account, band)) == Role.student(name)
     })
 
-    tx.guard_rule("a student can't change another's downloads", own_downloads)
+    kept_own_downloads = tx.keeps_rule("a student can't change another's downloads", own_downloads)
+    proved require kept_own_downloads
 
     by_invitation = roles.all_changes(before.roles, ((holder, band), _, role) => match role {
       some(:arranger) => holder == account and not before.bands.has(band)
@@ -135,16 +139,19 @@ pub State is saved_state.Stored {
       none => holder == account or before.is_arranger(account, band)
     })
 
-    tx.guard_rule(
+    kept_by_invitation = tx.keeps_rule(
       "an account gets into a band only by founding it or by using up a code",
       by_invitation,
     )
+    proved require kept_by_invitation
 
     invited_by_arranger = invitations.all_changes(before.invitations, ((band, _), _, hash) => {
       hash is none or before.is_arranger(account, band)
     })
 
-    tx.guard_rule("only its arranger invites someone to a band", invited_by_arranger)
+    kept_invited_by_arranger =
+      tx.keeps_rule("only its arranger invites someone to a band", invited_by_arranger)
+    proved require kept_invited_by_arranger
 
     // A row's owner decides who can read it.
     has_true_owner = bands.all_changes(before.bands, (band, _, row) => is_owned_by(row, band))
@@ -152,7 +159,9 @@ pub State is saved_state.Stored {
       and pieces.all_changes(before.pieces, ((band, _), _, row) => is_owned_by(row, band))
       and seatings.all_changes(before.seatings, ((band, _), _, row) => is_owned_by(row, band))
       and downloads.all_changes(before.downloads, ((band, _), _, row) => is_owned_by(row, band))
-    tx.guard_rule("a row belongs to the band that it's filed under", has_true_owner)
+    kept_true_owner =
+      tx.keeps_rule("a row belongs to the band that it's filed under", has_true_owner)
+    proved require kept_true_owner
 
     is_playable = seatings_to_check(before, after)
       .all(((band, piece)) => { after.is_seating_playable(private_rows.read_as(band), piece) })
