@@ -8,7 +8,7 @@ import ./coverage
 import ./music { Name, Piece, Roster, Student }
 import ./seating { Seating }
 import ./state { database, State }
-import ./suggestions { StandIn }
+import ./suggestions { Suggestion }
 
 pub fn add_routes(edit router: http.Router<Text>) {
   router.read("GET /bands/:band/pieces/:piece/assignments", show)
@@ -28,18 +28,10 @@ pub data Assignment {
 
 pub Assignment is Json { writes_null = true }
 
-// A part to write. Its fields are those of an upload, and `student` is someone who could take it.
-pub data Suggestion is Json {
-  instrument: Name,
-  max_difficulty: Int,
-  lines: List<Name>,
-  student: Name,
-}
-
 pub data Uncovered is Json { line: Name, suggestions: List<Suggestion> }
 pub data Report is Json { assignments: List<Assignment>, uncovered: List<Uncovered>, is_best: Bool }
 
-// The report has the seating as it's saved, with its warning, and keeps rule 3 of NOTES.md.
+// The report has the seating as it's saved, with its warning, and keeps rules 3 and 4 of NOTES.md.
 spec fn Report.shows(self, piece: Piece, roster: Roster, seated: Seating) -> Bool {
   lists_everyone = @assignments.size == roster.size and every at, assignment in @assignments {
     assignment.student == roster.key_at(at)
@@ -57,7 +49,18 @@ spec fn Report.shows(self, piece: Piece, roster: Roster, seated: Seating) -> Boo
       and not coverage.is_heard(piece, roster, seated.parts, gap.line)
   }
 
-  lists_everyone and has_every_gap and has_no_others and @is_best == seated.is_best
+  has_true_suggestions = not (seated.is_best and seated.is_right_for(piece, roster))
+    or every gap in @uncovered {
+      every suggestion in gap.suggestions {
+        suggestion.fills(gap.line, piece, roster, seated.parts)
+      }
+    }
+
+  lists_everyone
+    and has_every_gap
+    and has_no_others
+    and has_true_suggestions
+    and @is_best == seated.is_best
 }
 
 fn show(caller: SignedIn<Text>, request: Request, band: Str, piece: Name) -> Report {
@@ -94,7 +97,8 @@ fn report(piece: Piece, roster: Roster, seated: Seating) -> Report {
   uncovered = coverage.uncovered_lines(piece, roster, seated.parts).map(line => {
     Uncovered {
       line,
-      suggestions: stand_ins.first_items(max_suggestions).map(stand_in => suggest(line, stand_in)),
+      suggestions: stand_ins.first_items(max_suggestions)
+        .map(stand_in => stand_in.suggestion(line)),
     }
   })
 
@@ -106,9 +110,4 @@ fn assignment(piece: Piece, seated: Seating, name: Name, student: Student) -> As
   familiar_part = seated.familiar_part(piece, name, student)
   is_moved = familiar_part is not none and familiar_part != part
   Assignment { student: name, is_absent: student.is_absent, part, familiar_part, is_moved }
-}
-
-fn suggest(line: Name, stand_in: StandIn) -> Suggestion {
-  StandIn { student, instrument, level, kept_lines, .. } = stand_in
-  Suggestion { instrument, max_difficulty: level, lines: [line] + kept_lines, student }
 }

@@ -61,7 +61,7 @@ pub spec fn is_suitable(piece: Piece, roster: Roster, name: Name, part_name: Nam
 }
 
 // Whether someone who's here has a part that they can play, and that carries the line.
-spec fn is_covered(piece: Piece, roster: Roster, parts: Map<Name, Name>, line: Name) -> Bool {
+pub spec fn is_covered(piece: Piece, roster: Roster, parts: Map<Name, Name>, line: Name) -> Bool {
   any name, part in parts {
     is_suitable(piece, roster, name, part)
       and not roster[name].is_absent
@@ -69,7 +69,7 @@ spec fn is_covered(piece: Piece, roster: Roster, parts: Map<Name, Name>, line: N
   }
 }
 
-spec fn covered_count(piece: Piece, roster: Roster, parts: Map<Name, Name>) -> Int {
+pub spec fn covered_count(piece: Piece, roster: Roster, parts: Map<Name, Name>) -> Int {
   piece.essential_lines.count(line => is_covered(piece, roster, parts, line))
 }
 

@@ -1,7 +1,10 @@
 // Works out which additional version of a part would fill an uncovered line.
+import json { Json }
 import ./coverage
 import ./music { Level, Name, Piece, Roster }
-import ./seating { Seating }
+import ./seating { covered_count, is_covered, is_suitable, Seating }
+
+part proofs/suggestions
 
 // A student who could take a new version, if it's for this instrument and no harder than their
 // level. It also has to carry `kept_lines`, which nobody else could take over from them. `moved` is
@@ -14,9 +17,76 @@ pub data StandIn {
   moved: Int,
 }
 
+// A part to write. Its fields are those of an upload, and `student` is someone who could take it.
+pub data Suggestion is Json {
+  instrument: Name,
+  max_difficulty: Int,
+  lines: List<Name>,
+  student: Name,
+}
+
+// `extended` is the piece with this version added, under a new name.
+spec fn Suggestion.is_uploaded(self, piece: Piece, extended: Piece, name: Name) -> Bool {
+  part = extended.parts.get(name) else return false
+  part.instrument == @instrument
+    and part.difficulty <= @max_difficulty
+    and (every line in @lines { part.lines.has(line) })
+    and not piece.parts.has(name)
+    and extended.essential_lines == piece.essential_lines
+    and every other: Name {
+      other == name or identical(extended.parts.get(other), piece.parts.get(other))
+    }
+}
+
+// Rule 4 of NOTES.md. Once the version is uploaded, every best seating covers the line, and more
+// lines in all than `parts` does.
+pub spec fn Suggestion.fills(
+  self,
+  line: Name,
+  piece: Piece,
+  roster: Roster,
+  parts: Map<Name, Name>,
+) -> Bool {
+  opaque
+
+  every extended: Piece, name: Name, reseated: Seating {
+    if @is_uploaded(piece, extended, name)
+        and reseated.is_right_for(extended, roster)
+        and reseated.is_best {
+      is_covered(extended, roster, reseated.parts, line)
+        and covered_count(extended, roster, reseated.parts) > covered_count(piece, roster, parts)
+    }
+  }
+}
+
+pub fn StandIn.suggestion(self, line: Name) -> Suggestion {
+  claim every piece: Piece, roster: Roster, seated: Seating {
+    if seated.is_right_for(piece, roster)
+        and seated.is_best
+        and @can_be_spared(piece, roster, seated.parts)
+        and piece.essential_lines.has(line)
+        and not coverage.is_heard(piece, roster, seated.parts, line) {
+      result.fills(line, piece, roster, seated.parts)
+    }
+  } by {
+    suggestion_fills(self, result, line, piece, roster, seated)
+  }
+
+  Suggestion {
+    instrument: @instrument,
+    max_difficulty: @level,
+    lines: [line] + @kept_lines,
+    student: @student,
+  }
+}
+
 // Returns the best stand-in on each instrument, with the least trouble first. Any of them can fill
 // any one uncovered line, and every line that's covered now stays covered.
 pub fn stand_ins(piece: Piece, roster: Roster, seated: Seating, max_steps: Int) -> List<StandIn> {
+  claim if seated.is_right_for(piece, roster) {
+    every stand_in in result { stand_in.can_be_spared(piece, roster, seated.parts) }
+  }
+
   uncovered = coverage.uncovered_lines(piece, roster, seated.parts)
   if uncovered.is_empty() { return [] }
 
@@ -26,8 +96,14 @@ pub fn stand_ins(piece: Piece, roster: Roster, seated: Seating, max_steps: Int) 
   }
 
   needed = sole_players(covered, roster, seated)
+  spec is_right = seated.is_right_for(piece, roster)
+  prove is_covered_part(piece, roster, seated.parts, covered)
   var found = List<StandIn>()
   for name, student in roster {
+    invariant if is_right {
+      every stand_in in found { stand_in.can_be_spared(piece, roster, seated.parts) }
+    }
+
     if student.is_absent { continue }
 
     (kept_lines, moved) = if needed.has(name) {
@@ -36,7 +112,22 @@ pub fn stand_ins(piece: Piece, roster: Roster, seated: Seating, max_steps: Int) 
       (List<Name>(), count_moved(name, piece, roster, seated))
     }
 
+    prove if is_right and not needed.has(name) {
+      are_taken_over(covered, roster, seated.parts, name, [])
+    } by {
+      spare_player_keeps_nothing(covered, roster, seated.parts, name)
+    }
+
+    prove if is_right { can_leave(covered, roster, name, kept_lines) }
+    prove if is_right { is_spared(piece, roster, seated.parts, name, kept_lines) } by {
+      leaving_spares(piece, roster, seated.parts, covered, name, kept_lines)
+    }
+
     for instrument, level in student.instruments {
+      invariant if is_right {
+        every stand_in in found { stand_in.can_be_spared(piece, roster, seated.parts) }
+      }
+
       found.push(StandIn { student: name, instrument, level, kept_lines, moved })
     }
   }
@@ -49,10 +140,29 @@ pub fn stand_ins(piece: Piece, roster: Roster, seated: Seating, max_steps: Int) 
 
 // The students who are alone on an essential line.
 fn sole_players(piece: Piece, roster: Roster, seated: Seating) -> Set<Name> {
+  claim every line in piece.essential_lines {
+    has_sole_player(piece, roster, seated.parts, line, result)
+  }
+
   var sole = Set<Name>()
-  for line in piece.essential_lines {
+  for at, line in piece.essential_lines {
+    invariant every done in piece.essential_lines[..at] {
+      has_sole_player(piece, roster, seated.parts, done, sole)
+    }
+
     players =
       seated.parts.filter((student, part) => coverage.plays(piece, roster, student, part, line))
+    prove every name, part in players {
+      seated.parts.get(name) == part and coverage.plays(piece, roster, name, part, line)
+    }
+
+    prove if coverage.is_heard(piece, roster, seated.parts, line) { players.size > 0 }
+    prove if players.size > 1 {
+      players.key_at(0) != players.key_at(1)
+        and players.has(players.key_at(0))
+        and players.has(players.key_at(1))
+    }
+
     if players.size == 1 { sole.add(players.key_at(0)) }
   }
 
@@ -68,13 +178,16 @@ fn without(
   seated: Seating,
   max_steps: Int,
 ) -> (List<Name>, Int) {
+  claim can_leave(piece, roster, name, result.0)
+
   var others = copy roster
   others[name].is_absent = true
   reseated = seating.assign(piece, others, seated, max_steps)
-  (
-    coverage.uncovered_lines(piece, others, reseated.parts),
-    count_moved(name, piece, roster, reseated),
-  )
+  lost = coverage.uncovered_lines(piece, others, reseated.parts)
+  prove every other, part in reseated.parts { is_suitable(piece, others, other, part) }
+  prove every other, part in reseated.parts { is_suitable(piece, roster, other, part) }
+  prove are_taken_over(piece, roster, reseated.parts, name, lost)
+  (lost, count_moved(name, piece, roster, reseated))
 }
 
 // How many students are off their familiar parts, once `stand_in` has left theirs.
