@@ -81,12 +81,26 @@ pub fn report_for(state: State, account: Str, band: Str, name: Name) -> Report {
     state.saved_piece(band, name) is some(piece) and any roster: Roster {
       state.has_roster(band, roster)
         and result.shows(piece, roster, state.saved_seating(band, name))
+        and (state.saved_seating(band, name).is_right_for(piece, roster) or not state.is_valid())
     }
   }
 
   arranger = access.arranger(state, account, band)
   piece = error.found(arranger.piece(state, name))
-  report(piece, arranger.roster(state), arranger.seating(state, name))
+  (roster, seated) = (arranger.roster(state), arranger.seating(state, name))
+  prove every saved: Roster {
+    if state.has_roster(band, saved) and seated.is_right_for(piece, saved) {
+      seated.is_right_for(piece, roster)
+    }
+  } by {
+    seating.roster_order_is_ignored(seated, piece, saved, roster)
+  }
+
+  prove if state.is_valid() {
+    state.is_seated(band, name) and seated.is_right_for(piece, roster)
+  }
+
+  report(piece, roster, seated)
 }
 
 fn report(piece: Piece, roster: Roster, seated: Seating) -> Report {

@@ -670,3 +670,53 @@ pub proof fn equal_seating_is_right(right: Seating, other: Seating, piece: Piece
       == moved_count(piece, roster, right.familiar, rival)
   }
 }
+
+pub proof fn roster_order_is_ignored(seated: Seating, piece: Piece, roster: Roster, other: Roster) {
+  require seated.is_right_for(piece, roster)
+  require every name: Name { identical(other.get(name), roster.get(name)) }
+  claim seated.is_right_for(piece, other)
+
+  prove every name: Name, part: Name {
+    is_suitable(piece, other, name, part) == is_suitable(piece, roster, name, part)
+  }
+
+  prove every rival: Map<Name, Name> {
+    if seated.is_best { seated.is_no_worse(piece, other, rival) }
+  } by {
+    prove seated.is_no_worse(piece, roster, rival)
+    counts_ignore_roster_order(piece, roster, other, seated.familiar, seated.parts)
+    counts_ignore_roster_order(piece, roster, other, seated.familiar, rival)
+  }
+}
+
+proof fn counts_ignore_roster_order(
+  piece: Piece,
+  roster: Roster,
+  other: Roster,
+  familiar: Map<Name, Name>,
+  parts: Map<Name, Name>,
+) {
+  require every name: Name { identical(other.get(name), roster.get(name)) }
+  claim covered_count(piece, other, parts) == covered_count(piece, roster, parts)
+  claim moved_count(piece, other, familiar, parts) == moved_count(piece, roster, familiar, parts)
+
+  prove every line in piece.essential_lines {
+    is_covered(piece, other, parts, line) == is_covered(piece, roster, parts, line)
+  }
+
+  (names, other_names) =
+    (roster.entry_list().map(entry => entry.key), other.entry_list().map(entry => entry.key))
+  prove names.all_distinct(name => name) and other_names.all_distinct(name => name)
+  prove every name in names { other.has(name) and other_names.has(name) }
+  prove every name in other_names { roster.has(name) and names.has(name) }
+  prove every name in names + other_names {
+    names.count_of(name) == 1 and other_names.count_of(name) == 1
+  }
+
+  prove is_permutation(names, other_names)
+  prove names.count(name => is_moved(piece, roster, familiar, parts, name))
+    == other_names.count(name => is_moved(piece, roster, familiar, parts, name))
+  prove every name in other_names {
+    is_moved(piece, roster, familiar, parts, name) == is_moved(piece, other, familiar, parts, name)
+  }
+}
