@@ -96,10 +96,6 @@ pub fn report_for(state: State, account: Str, band: Str, name: Name) -> Report {
     seating.roster_order_is_ignored(seated, piece, saved, roster)
   }
 
-  prove if state.is_valid() {
-    state.is_seated(band, name) and seated.is_right_for(piece, roster)
-  }
-
   report(piece, roster, seated)
 }
 

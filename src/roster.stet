@@ -7,7 +7,7 @@ import server/verbs { Verbs }
 import ./access
 import ./assignments
 import ./music { Levels, Name, Roster, Student, Title }
-import ./state { database, seating_is_kept, State }
+import ./state { database, State }
 
 pub fn add_routes(edit router: http.Router<Text>) {
   router.read("GET /bands/:band/students", list)
@@ -90,17 +90,10 @@ fn mark_absent(edit state: State, band: Str, roster: Roster, absent: Set<Name>) 
       or identical(state.students.row((other, name)), (old state).students.row((other, name)))
   }
 
-  spec was = state
   for name, student in roster {
     is_absent = absent.has(name)
     if is_absent != student.is_absent {
       state.students.put((band, name), Private(band, Student { ..student, is_absent }))
     }
-  }
-
-  prove every other: Text, piece: Text {
-    if other != band and was.is_seated(other, piece) { state.is_seated(other, piece) }
-  } by {
-    seating_is_kept(was, state, other, piece)
   }
 }

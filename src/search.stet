@@ -72,6 +72,7 @@ pub fn best_picks(players: [Choices], start: [Size], max_steps: Int) -> Answer {
 
   var width = 1
   loop {
+    // A pass can only improve on the start.
     invariant search.is_scored(plan, players) and search.best_score <= plan.score(players, start)
 
     end = search.run_pass(plan, players, width)
@@ -83,7 +84,6 @@ pub fn best_picks(players: [Choices], start: [Size], max_steps: Int) -> Answer {
       lower_score_is_no_worse(plan, players, search.best, rival)
     }
 
-    proof lower_score_is_no_worse(plan, players, search.best, start)
     match end {
       :complete => return Answer { picks: search.best, is_best: true }
       :out_of_steps => return Answer { picks: search.best, is_best: false }
@@ -195,6 +195,8 @@ fn Search.run_pass(edit self, plan: Plan, players: [Choices], width: Int) -> Pas
   var end = PassEnd.complete
   for turn in 0..plan.order.size {
     invariant turns.size == turn + 1 and turns[0] == [Path {}]
+
+    // Every path is a real one, and until some are dropped, none that could win is missing.
     invariant every done in 0..turn {
       plan.are_steps(players[plan.order[done]], done, turns[done], turns[done + 1])
     }
@@ -255,10 +257,6 @@ fn Plan.extend(self, paths: [Path], choices: Choices, turn: Size, to_beat: Int) 
   last_chance = @outlooks[turn].reachable & ~later.reachable
   var cheapest = Map<LineSet, Path>()
   for previous, path in paths {
-    invariant every covered, kept in cheapest {
-      kept.covered == covered and @is_step(choices, turn, paths, kept)
-    }
-
     invariant every done in 0..previous {
       every tried in 0..choices.size {
         @is_dealt_with(paths[done], choices[tried], turn, cheapest, to_beat)

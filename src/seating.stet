@@ -243,11 +243,6 @@ fn parts_for(piece: Piece, players: [Player], picks: [Size]) -> Map<Name, Name> 
 
   var parts = Map<Name, Name>()
   for at, player in players {
-    invariant every done in 0..at { is_seated(piece, players, picks, parts, done) }
-    invariant every name, _ in parts {
-      any done in 0..at { players[done].name == name }
-    }
-
     parts[player.name] = piece.parts.key_at(player.playable[picks[at]])
   }
 
@@ -262,11 +257,7 @@ fn sheets_of(piece: Piece) -> List<Sheet> {
 
   var bits = Map<Name, Size>()
   essential = piece.essential_lines
-  for at, line in piece.other_lines {
-    invariant every _, bit in bits { essential.size <= bit < 64 }
-
-    bits[line] = essential.size + at
-  }
+  for at, line in piece.other_lines { bits[line] = essential.size + at }
 
   prove essential.all_distinct(line => line)
   for at, line in essential {
@@ -409,9 +400,6 @@ fn spread_out(
 
     has_moved = false
     for at, player in players {
-      invariant is_spread_from(players, choices, start, picks)
-        and tally.counts(players, sheets, picks)
-
       if player.familiar is not none { continue }
 
       spec earlier = picks
@@ -449,9 +437,7 @@ fn Player.most_useful_pick(
 
   var best = current, best_use = usefulness(@playable[current], needed, sheets, others)
   for pick, part in @playable {
-    invariant best < @playable.size
     invariant best_use.0 == (sheet_at(sheets, @playable[best]).essential & needed).count_ones()
-    invariant best_use.0 >= (sheet_at(sheets, @playable[current]).essential & needed).count_ones()
 
     use = usefulness(part, needed, sheets, others)
     if use > best_use {

@@ -97,7 +97,6 @@ pub fn stand_ins(piece: Piece, roster: Roster, seated: Seating, max_steps: Int) 
 
   needed = sole_players(covered, roster, seated)
   spec is_right = seated.is_right_for(piece, roster)
-  prove is_covered_part(piece, roster, seated.parts, covered)
   var found = List<StandIn>()
   for name, student in roster {
     invariant if is_right {
@@ -118,7 +117,6 @@ pub fn stand_ins(piece: Piece, roster: Roster, seated: Seating, max_steps: Int) 
       spare_player_keeps_nothing(covered, roster, seated.parts, name)
     }
 
-    prove if is_right { can_leave(covered, roster, name, kept_lines) }
     prove if is_right { is_spared(piece, roster, seated.parts, name, kept_lines) } by {
       leaving_spares(piece, roster, seated.parts, covered, name, kept_lines)
     }
@@ -184,7 +182,6 @@ fn without(
   others[name].is_absent = true
   reseated = seating.assign(piece, others, seated, max_steps)
   lost = coverage.uncovered_lines(piece, others, reseated.parts)
-  prove every other, part in reseated.parts { is_suitable(piece, others, other, part) }
   prove every other, part in reseated.parts { is_suitable(piece, roster, other, part) }
   prove are_taken_over(piece, roster, reseated.parts, name, lost)
   (lost, count_moved(name, piece, roster, reseated))

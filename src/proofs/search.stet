@@ -23,11 +23,7 @@ proof fn shuffled_is_order(order: [Size], in_order: [Size]) {
   require every at, player in in_order { player == at }
   claim is_order(order, in_order.size)
 
-  permutation_map(order, in_order, player => Int(player))
   prove in_order.map(player => Int(player)) == range_list(0, in_order.size)
-  prove every player in 0..in_order.size {
-    in_order[player] == player and order.has(in_order[player])
-  }
 }
 
 // `now` is true to what a player can choose, given the outlook of those who come after them.
@@ -187,7 +183,6 @@ proof fn outlook_is_true(plan: Plan, players: [Choices], picks: [Size], turn: In
 
   if turn < players.size {
     outlook_is_true(plan, players, picks, turn + 1)
-    prove allows(plan.outlook(turn), players[plan.order[turn]], plan.outlook(turn + 1))
     union_is_within(
       lines_from(players, plan.order, picks, turn + 1),
       picked(players, picks, plan.order[turn]).lines,
@@ -234,7 +229,6 @@ proof fn step_keeps_final_score(
     == plan.final_score(players, picks, turn, path) - plan.score_after(path, choice, turn)
 
   outlook_is_true(plan, players, picks, turn + 1)
-  prove allows(plan.outlook(turn), players[plan.order[turn]], plan.outlook(turn + 1))
   losses_add_up(
     plan.outlook(turn).reachable,
     plan.outlook(turn + 1).reachable,
@@ -255,9 +249,6 @@ proof fn missing_lines_are_lost(
   require rest.count_ones() <= most, penalty > 0
   claim penalty * max((later & ~covered).count_ones() - most, 0)
     <= penalty * (later & ~(covered | rest)).count_ones()
-
-  prove (later & ~covered).count_ones()
-    <= (later & ~(covered | rest)).count_ones() + rest.count_ones()
 }
 
 proof fn hopeless_is_true(
@@ -306,15 +297,11 @@ proof fn rival_is_matched(
   decreases turn
   claim plan.is_matched(players, rival, turn, turns[turn], to_beat)
 
-  if turn == 0 {
-    prove turns[0][0] == Path {}
-    return
-  }
+  if turn == 0 { return }
 
   last = turn - 1
   rival_is_matched(plan, players, rival, turns, to_beat, last)
   choice = picked(players, rival, plan.order[last])
-  prove plan.misses_nothing(players[plan.order[last]], last, turns[last], turns[last + 1], to_beat)
   path = turns[last].first_where(
     path => plan.final_score(players, rival, last, path) <= plan.score(players, rival)
   ) else return
@@ -383,5 +370,4 @@ proof fn lower_score_is_no_worse(
 
   score_is_cost_and_lines(plan, players, picks)
   score_is_cost_and_lines(plan, players, rival)
-  prove 0 <= total_cost(players, picks) and total_cost(players, rival) < plan.line_penalty
 }

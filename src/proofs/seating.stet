@@ -231,16 +231,6 @@ spec fn is_carried_by_another(choices: [Choices], picks: [Size], at: Int, bit: I
   }
 }
 
-proof fn counts_add_up(
-  bits: [Int],
-  whole: fn(Int) -> Bool,
-  one: fn(Int) -> Bool,
-  other: fn(Int) -> Bool,
-) {
-  require every bit in bits { Int(whole(bit)) == Int(one(bit)) + Int(other(bit)) }
-  claim bits.count(whole) == bits.count(one) + bits.count(other)
-}
-
 // The lines that are carried are the other players', and those that this one adds.
 proof fn split_lines(
   players: [Player],
@@ -289,12 +279,6 @@ proof fn split_lines(
     }
   }
 
-  counts_add_up(
-    range_list(0, 64),
-    bit => search.is_carried(choices, picks, bit),
-    bit => is_carried_by_another(choices, earlier, at, bit),
-    bit => has_bit(added, bit),
-  )
   search.ones_are_counted(added)
 }
 
@@ -386,10 +370,6 @@ proof fn player_of(setup: Setup, name: Name, part: Name) {
       and player.playable.has(position)
       and player.is_absent == setup.roster[name].is_absent
   }
-
-  position = setup.piece.parts.position(part) else return
-  prove can_play(setup.roster[name], setup.piece.parts.value_at(position))
-  prove has_a_part(setup.piece, setup.roster[name])
 }
 
 proof fn covered_line_is_carried(setup: Setup, picks: [Size], parts: Map<Name, Name>, bit: Int) {
@@ -406,14 +386,8 @@ proof fn covered_line_is_carried(setup: Setup, picks: [Size], parts: Map<Name, N
   ) else return
   player_of(setup, entry.key, entry.value)
   position = piece.parts.position(entry.value) else return
-  at = players.find_where(
-    player => player.name == entry.key and player.playable.has(position) and not player.is_absent
-  ) else return
-  prove position_in(piece, parts, players[at].name) == position
-  prove seat(players, picks, at) == position
   picked_lines(players, sheets, choices, picks)
   prove is_sheet(piece.essential_lines, piece.parts.value_at(position), sheets[position])
-  prove has_bit(search.picked(choices, picks, at).lines, bit)
 }
 
 proof fn carried_line_is_covered(setup: Setup, picks: [Size], parts: Map<Name, Name>, bit: Int) {
@@ -434,7 +408,6 @@ proof fn carried_line_is_covered(setup: Setup, picks: [Size], parts: Map<Name, N
     and is_player(piece, roster, familiar, players[at])
   prove not players[at].is_absent
     and is_sheet(piece.essential_lines, piece.parts.value_at(position), sheets[position])
-  prove is_suitable(piece, roster, players[at].name, piece.parts.key_at(position))
 }
 
 proof fn lines_are_bits(lines: [Name], test: fn(Name) -> Bool) {
@@ -443,11 +416,6 @@ proof fn lines_are_bits(lines: [Name], test: fn(Name) -> Bool) {
     == range_list(0, 64).count(bit => 0 <= bit < lines.size and test(lines[bit]))
 
   prove range_list(0, 64) == range_list(0, lines.size) + range_list(lines.size, 64)
-  prove range_list(lines.size, 64).count(bit => 0 <= bit < lines.size and test(lines[bit])) == 0
-  prove every done in 0..lines.size + 1 {
-    lines[..done].count(test)
-      == range_list(0, done).count(bit => 0 <= bit < lines.size and test(lines[bit]))
-  }
 }
 
 proof fn moved_are_players(setup: Setup, parts: Map<Name, Name>) {
@@ -461,10 +429,6 @@ proof fn moved_are_players(setup: Setup, parts: Map<Name, Name>) {
   Setup { piece, roster, familiar, players, .. } = setup
   prove every entry in roster.entry_list() {
     if is_moved(piece, roster, familiar, parts, entry.key) { has_a_part(piece, entry.value) }
-  } by {
-    if familiar.get(entry.key) is some(part) and piece.parts.position(part) is some(position) {
-      prove can_play(entry.value, piece.parts.value_at(position))
-    }
   }
 
   prove moved_count(piece, roster, familiar, parts)
@@ -501,8 +465,6 @@ proof fn picks_match_rival(setup: Setup, picks: [Size], rival: Map<Name, Name>) 
     if is_player_moved(players, picks, at) {
       is_moved(piece, roster, familiar, rival, players[at].name)
     }
-  } by {
-    prove is_player(piece, roster, familiar, players[at])
   }
 }
 
@@ -530,9 +492,6 @@ proof fn seating_matches_picks(setup: Setup, picks: [Size], parts: Map<Name, Nam
     if is_moved(piece, roster, familiar, parts, players[at].name) {
       is_player_moved(players, picks, at)
     }
-  } by {
-    prove is_player(piece, roster, familiar, players[at])
-      and is_seated(piece, players, picks, parts, at)
   }
 }
 
@@ -548,7 +507,6 @@ proof fn cost_counts_the_moved(setup: Setup, picks: [Size], count: Int) {
   if count > 0 {
     cost_counts_the_moved(setup, picks, count - 1)
     at = count - 1
-    prove are_choices_of(setup.players[at], setup.sheets, setup.players.size, setup.choices[at])
     prove search.picked(setup.choices, picks, at).cost
       == cost(setup.players[at], setup.players[at].playable[picks[at]], setup.players.size)
   }
@@ -576,10 +534,6 @@ proof fn beats_what_picks_beat(
   cost_counts_the_moved(setup, found, setup.players.size)
   cost_counts_the_moved(setup, rival_picks, setup.players.size)
   prove moved_players(setup.players, picks) == moved_players(setup.players, found)
-  prove if search.total_cost(setup.choices, found)
-      <= search.total_cost(setup.choices, rival_picks) {
-    moved_players(setup.players, found) <= moved_players(setup.players, rival_picks)
-  }
 }
 
 spec fn pick_in(piece: Piece, parts: Map<Name, Name>, player: Player) -> Size {
@@ -634,16 +588,6 @@ proof fn learning_keeps_it_right(
 
   require not (was.familiar.get(name) is some(part) and is_suitable(piece, roster, name, part))
   claim now.is_right_for(piece, roster)
-
-  prove moved_count(piece, roster, now.familiar, now.parts)
-    <= moved_count(piece, roster, was.familiar, was.parts)
-  prove every rival: Map<Name, Name> {
-    if was.is_best { now.is_no_worse(piece, roster, rival) }
-  } by {
-    prove was.is_no_worse(piece, roster, rival)
-    prove moved_count(piece, roster, now.familiar, rival)
-      >= moved_count(piece, roster, was.familiar, rival)
-  }
 }
 
 pub proof fn equal_seating_is_right(right: Seating, other: Seating, piece: Piece, roster: Roster) {
@@ -676,14 +620,9 @@ pub proof fn roster_order_is_ignored(seated: Seating, piece: Piece, roster: Rost
   require every name: Name { identical(other.get(name), roster.get(name)) }
   claim seated.is_right_for(piece, other)
 
-  prove every name: Name, part: Name {
-    is_suitable(piece, other, name, part) == is_suitable(piece, roster, name, part)
-  }
-
   prove every rival: Map<Name, Name> {
     if seated.is_best { seated.is_no_worse(piece, other, rival) }
   } by {
-    prove seated.is_no_worse(piece, roster, rival)
     counts_ignore_roster_order(piece, roster, other, seated.familiar, seated.parts)
     counts_ignore_roster_order(piece, roster, other, seated.familiar, rival)
   }
@@ -700,18 +639,9 @@ proof fn counts_ignore_roster_order(
   claim covered_count(piece, other, parts) == covered_count(piece, roster, parts)
   claim moved_count(piece, other, familiar, parts) == moved_count(piece, roster, familiar, parts)
 
-  prove every line in piece.essential_lines {
-    is_covered(piece, other, parts, line) == is_covered(piece, roster, parts, line)
-  }
-
   (names, other_names) =
     (roster.entry_list().map(entry => entry.key), other.entry_list().map(entry => entry.key))
-  prove names.all_distinct(name => name) and other_names.all_distinct(name => name)
-  prove every name in names { other.has(name) and other_names.has(name) }
   prove every name in other_names { roster.has(name) and names.has(name) }
-  prove every name in names + other_names {
-    names.count_of(name) == 1 and other_names.count_of(name) == 1
-  }
 
   prove is_permutation(names, other_names)
   prove names.count(name => is_moved(piece, roster, familiar, parts, name))

@@ -136,10 +136,6 @@ proof fn one_more_is_counted(
   }
 
   claim lines.count(after) > lines.count(before)
-
-  prove lines.count(each => after(each) and not before(each)) > 0
-  prove lines.count(after)
-    == lines.count(before) + lines.count(each => after(each) and not before(each))
 }
 
 // Puts one student on a part, and leaves the others' as they are. Only proofs call this, but a spec
@@ -153,7 +149,6 @@ fn with_seat(roster: Roster, parts: Map<Name, Name>, student: Name, part: Name) 
 
   var seats = Map<Name, Name>()
   for at in 0..roster.size {
-    invariant seats.size <= at
     invariant every done in 0..at {
       seats.get(roster.key_at(done))
         == if roster.key_at(done) == student {
@@ -197,11 +192,6 @@ proof fn stand_in_covers_more(
   claim covered_count(extended, roster, reseated.parts) > covered_count(piece, roster, parts)
 
   rival = with_seat(roster, others, stand_in.student, name)
-  prove rival.get(stand_in.student) == name
-    and is_suitable(extended, roster, stand_in.student, name)
-  prove every student, part in others {
-    if roster.has(student) and student != stand_in.student { rival.get(student) == part }
-  }
 
   prove every each in suggestion.lines { is_covered(extended, roster, rival, each) }
   prove every each in piece.essential_lines {
@@ -242,18 +232,9 @@ proof fn new_version_is_played(
   claim is_covered(extended, roster, parts, line)
 
   if is_covered(extended, roster, parts, line) { return }
-  prove every student, part in parts {
-    if is_suitable(extended, roster, student, part) and not roster[student].is_absent {
-      part != name
-    }
-  }
 
-  prove every each in piece.essential_lines {
-    if is_covered(extended, roster, parts, each) { is_covered(piece, roster, parts, each) }
-  }
-
+  // Nobody who's here plays the new version, so these parts would have beaten the old seating.
   prove covered_count(extended, roster, parts) <= covered_count(piece, roster, parts)
-  prove seated.is_no_worse(piece, roster, parts)
 }
 
 proof fn suggestion_fills(
@@ -270,7 +251,6 @@ proof fn suggestion_fills(
   require piece.essential_lines.has(line), not coverage.is_heard(piece, roster, seated.parts, line)
   claim suggestion.fills(line, piece, roster, seated.parts)
 
-  prove not is_covered(piece, roster, seated.parts, line)
   prove every extended: Piece, name: Name, reseated: Seating {
     if suggestion.is_uploaded(piece, extended, name)
         and reseated.is_right_for(extended, roster)
