@@ -31,6 +31,8 @@ Rules 2 and 4 may fall short only for a piece whose report says `"is_best": fals
   regular parts. They get an alternate only if it adds a line or is all that they can play.
 - A familiar part is ignored while it's deleted or the student can't play it. The next part that they
   download then replaces it.
+- A student who is taken off the roster loses their familiar parts, so a new one of the same name
+  starts with none.
 - An absent student keeps a part to practice, but it covers nothing.
 - An upload may name only the piece's lines. If a line is later taken out of the piece, parts that
   list it stay as they are. An empty file is refused.

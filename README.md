@@ -74,25 +74,55 @@ An account can be in 10 bands and store 1 GiB. A band can have 300 students, wit
 each, and 100 pieces. A piece can have 64 lines and 200 parts, of 50 MiB each.
 
 ## What's proved
-- When parts are assigned, each student gets at most one, for an instrument that they play and within
-  their level, and gets one if there's any that they could play.
-- For given assignments, the uncovered lines are exactly the essential ones that nobody who's here
-  plays.
-- A file counts as changed exactly when it differs from the student's recorded download of that
-  piece. Recording a download clears the flag for just that version of that piece.
-- Apart from the store's own rules, a band's rows can be opened only by functions that refuse an
-  account without the right place in the band. Passing them the caller's account is only tested.
+The proofs are about calls that return, so they don't rule out a panic or a time limit, which fails
+that request and saves nothing. They trust the libraries for the store, sign-in, files and JSON.
+
+**Saved assignments.** After every change, by any route, these hold of each piece as it's saved:
+- Each student has at most one part, for an instrument that they play and within their level, and
+  has one if there's any that they could play.
+- Unless the piece is marked `"is_best": false`, no way to hand out its parts covers more essential
+  lines, or covers as many with fewer students off their familiar parts.
+- Nobody who has left the roster has a part or a familiar part.
+
+That's proved from an empty store onward. Data that an earlier version saved isn't read again to
+check it. It's also proved that a search which is cut short does no worse than the assignments that
+it was given to start from.
+
+**The arranger's report.**
+- It has the saved roster, parts and `is_best`, and its uncovered lines are exactly the essential
+  ones that nobody who's here plays.
+- If a report has `"is_best": true`, and one of its suggestions is uploaded under a new name with
+  nothing else changed, then any assignments that are marked best cover that line, and more lines
+  in all.
+
+**A student's folder.**
+- It lists each of the band's pieces, with the student's own saved part if they have one. A file is
+  flagged exactly when it differs from their recorded download of that piece.
+- A download sends only the caller's own part. It's recorded only after the library has sent it with
+  status 200, as the version that was sent, and that changes no other download.
+
+**Who may do what.**
+- Only its arranger changes a band's roster or pieces, moves a student to another part, or makes an
+  invitation. A student can't change another's downloads. An account gets into a band only by
+  founding it or by using up a code.
+- Apart from the store's own rules, a band's rows can be opened only through three functions, which
+  refuse an account without the right place in the band, and give an outsider 404. The report, the
+  folder and the sending of a download are proved to pass them the caller's account.
 
 ## What's checked as it runs
-No change is saved if it leaves a student on a part that doesn't suit them, lets anyone but the
-arranger change a band's roster, pieces or assignments, or lets one student change another's
-downloads.
+No change is saved if it goes over the limits on students, pieces or bands. Each change is also
+checked for a part that doesn't suit its student, and for who may make it, though those are proved.
 
 ## What's only tested
-- That as many essential lines are covered as can be, with the fewest students moved. This is
-  compared with trying every assignment, on small random bands.
-- That a suggested version fills its line.
-- That the routes pass the right data to the proved functions, and send what they return. That
-  includes reassigning after each change, and recording the version that was really sent.
-- That students see only their own files, and bands nothing of each other's.
+- That the search finishes on bands of ordinary size, and that a piece which needs more steps gets a
+  second search. The proofs would allow `"is_best": false` every time.
+- That valid changes are accepted and save what was asked for, that reassigning starts from the saved
+  assignments, which part becomes familiar, and the report's `familiar_part` and `is_moved`.
+  src/season.tests compares reports and folders with a plain model over random seasons.
+- The choice among equally good assignments, and that new students spread over the parts.
+- That each instrument that's here gets a suggestion, with no more lines than it needs.
+- That a finished download is recorded, and that downloads are forgotten only with their piece or
+  their student's account.
+- That the other routes pass the caller's account, and that no reply tells a student about another's
+  folder, or one band about another.
 - Crashes, disk faults, overlapping requests, and the largest band, piece and file.
