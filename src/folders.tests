@@ -1,5 +1,5 @@
 import tasks
-import server/scenarios { Reply, TestClient, close, power_loss, start, wait, write }
+import server/scenarios { Reply, TestClient, close, power_loss, start, wait, write, write_bytes }
 import ./clients { TestBand, brass_band }
 import ./main
 
@@ -9,6 +9,24 @@ const tuba = "instrument=tuba&difficulty=2&line=bass"
 
 fn fetch(band: TestBand, student: TestClient, piece: Str = "march") -> Reply {
   student.post("{band.path}/folder/{piece}/download", "")
+}
+
+// More than the network holds, so its download lasts until the student reads it.
+fn large_file() -> Text { "oom ".repeat(250_000) }
+
+// Asks for the march on the connection "phone", and reads none of it.
+fn start_download(band: TestBand, student: TestClient) {
+  headers = student.headers.map(((name, value)) => "{name}: {value}\r\n").join("")
+  _ = write(
+    "phone",
+    "POST {band.path}/folder/march/download HTTP/1.1\r\nhost: localhost\r\n{headers}\r\n",
+    0s,
+  )
+  wait(5s)
+}
+
+fn finish_download() {
+  expect write_bytes("phone", [], 5s).bytes().ends_with(large_file())
 }
 
 // The pieces whose files are flagged.
@@ -93,16 +111,10 @@ test "a new account, or a piece that's added again, starts with no downloads" {
 test "a download that breaks off stays flagged" {
   scenarios.run(main.main, () => {
     band = brass_band()
-    band.put_part("march", "tuba", tuba, "oom ".repeat(250_000))
+    band.put_part("march", "tuba", tuba, large_file())
     cy = band.enroll("cy")
-    headers = cy.headers.map(((name, value)) => "{name}: {value}\r\n").join("")
     since = scenarios.checkpoint()
-    _ = write(
-      "phone",
-      "POST {band.path}/folder/march/download HTTP/1.1\r\nhost: localhost\r\n{headers}\r\n",
-      0s,
-    )
-    wait(5s)
+    start_download(band, cy)
     if each(true, false) { close("phone") }  // It hangs up, or it just stops reading.
     wait(5m)
     expect since.was_logged("download")
@@ -173,5 +185,22 @@ test "a download that overlaps the end of its piece or its account leaves no tra
     }
 
     expect flagged(band, cy) == ["march"]
+  })
+}
+
+test "a download from one student's folder is never recorded as another's" {
+  scenarios.run(main.main, () => {
+    band = brass_band()
+    band.put_part("march", "tuba", tuba, large_file())
+
+    // Bo was handed Cy's code by mistake, and gets the right one while Cy's part is on its way.
+    bo = band.enroll("cy")
+    start_download(band, bo)
+    _ = band.invite("cy")
+    expect clients.accept_code(bo, band.invite("bo")).status() == 201
+    expect fetch(band, bo).body == "toot" and flagged(band, bo).is_empty()
+
+    finish_download()
+    expect flagged(band, bo).is_empty()
   })
 }
