@@ -101,13 +101,14 @@ pub fn Player.band(self) -> Str { @reader.owner }
 pub fn Player.piece_names(self, state: State) -> List<Name> { piece_names_in(state, @reader) }
 
 // `title` is the piece's.
-pub data OwnPart { title: Title, name: Name, part: Part }
+pub data OwnPart { student: Name, title: Title, name: Name, part: Part }
 
 pub fn OwnPart.version(self) -> Version { Version { part: @name, sha256: @part.file.sha256 } }
 
 // This is the part that the saved seating gives the student.
 pub spec fn OwnPart.is_for(self, state: State, band: Str, student: Name, piece_name: Str) -> Bool {
-  state.saved_piece(band, piece_name) is some(piece)
+  @student == student
+    and state.saved_piece(band, piece_name) is some(piece)
     and state.saved_seating(band, piece_name).parts.get(student) == @name
     and identical(piece.parts.get(@name), some(@part))
     and @title == piece.title
@@ -125,7 +126,7 @@ pub fn Player.own_part(self, state: State, piece_name: Str) -> OwnPart? {
   piece = open(try state.pieces.get((@reader.owner, piece_name)), @reader)
   seated = seating_of(state, @reader, piece_name)
   name = try seated.parts.get(@name)
-  OwnPart { title: piece.title, name, part: piece.parts[name] }
+  OwnPart { student: @name, title: piece.title, name, part: piece.parts[name] }
 }
 
 pub fn Player.downloads(self, state: State) -> Downloads {

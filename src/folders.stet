@@ -129,13 +129,15 @@ fn download(
     }
   }
 
-  // Nothing is recorded but what has been sent.
+  // Nothing is recorded but what has been sent, and only for the student whose part it was.
   claim before access.Player.record_download(player, _, recorded_piece, version) {
     player.band() == band
       and recorded_piece == piece
       and http.Stream.status returned 200
       and any part_to_send(_, _, _, _) returned own {
-        version.part == own.name and version.sha256 == own.part.file.sha256
+        player.name == own.student
+          and version.part == own.name
+          and version.sha256 == own.part.file.sha256
       }
       and any attachments.send(_, _, file, _, _, _) returned _ { file.sha256 == version.sha256 }
   }
