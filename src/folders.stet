@@ -157,7 +157,10 @@ fn download(
   // A client may hang up as soon as it has the last byte.
   tasks.uncanceled(10s, () => database.change(rules.caller(caller), (state, tx) => {
     tx.allow_when_full()
-    access.player(state, tx.user_id, band).record_download(edit state, piece, own.version())
+
+    // The account may have become another student's while the file was being sent.
+    player = access.player(state, tx.user_id, band)
+    if player.name == own.student { player.record_download(edit state, piece, own.version()) }
   }))
 }
 
