@@ -105,8 +105,8 @@ const sections = [
   (6, 5),
 ]
 
-// 66 players and 33 essential lines, with a part for each line and 25 alternates.
-fn concert_band(edit rng: random.Rng) -> (Piece, Roster) {
+// 66 players and 31 essential lines, with a part for each line and some alternates.
+fn concert_band(edit rng: random.Rng, alternate_count: Size = 25) -> (Piece, Roster) {
   var lines = List<Text>(), piece = new_piece([], []), roster = Roster()
   for section, (player_count, line_count) in sections {
     for number in 0..line_count {
@@ -121,7 +121,7 @@ fn concert_band(edit rng: random.Rng) -> (Piece, Roster) {
     }
   }
 
-  for number in 0..25 {
+  for number in 0..alternate_count {
     line = lines[rng.below(lines.size)]
     piece.parts["cue-{number}"] = new_part("{rng.below(15)}", 2 + rng.below(3), [line], true)
   }
@@ -140,6 +140,24 @@ test "a concert band with a fifth of its players away gets a seating that's know
   for name in everyone.keys() { roster[name].is_absent = rng.below(5) == 0 }
 
   expect assign(piece, roster, Seating { parts: familiar, familiar }, 100_000).is_best
+}
+
+// A piece gets two searches of 25,000 steps when a band has 100 that are like it. With these seeds,
+// that isn't enough for them to finish.
+test "a concert band with many alternates and a full library still gets the best seating" {
+  var rng = random.new(each(198, 204, 217))
+  (piece, everyone) = concert_band(edit rng, alternate_count: 60)
+  familiar = assign(piece, everyone, Seating {}, plenty).parts
+  var roster = copy everyone
+  for name in everyone.keys() { roster[name].is_absent = rng.below(3) == 0 }
+
+  last = Seating { parts: familiar, familiar }
+  best = assign(piece, roster, last, 5 * plenty)
+  expect best.is_best
+
+  hurried = assign(piece, roster, assign(piece, roster, last, 25_000), 25_000)
+  expect samples.harm(piece, roster, familiar, hurried.parts)
+    == samples.harm(piece, roster, familiar, best.parts)
 }
 
 test "a part doesn't become familiar if the student was moved off it during the download" {
