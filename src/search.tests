@@ -49,6 +49,25 @@ test "the search agrees with trying every combination" (seed: u64) {
   }
 }
 
+test "a search that's cut short is still the best if no choice has two lines" (seed: u64) {
+  var rng = random.new(seed)
+  for count in 0..16 {
+    line_count = 1 + rng.below(12)
+    players: List<Choices> = List.filled_by(count, _ => {
+      List.filled_by(1 + rng.below(4), _ => {
+        lines = if rng.below(6) == 0 { 0 } else { u64(1) << (63 - rng.below(line_count)) }
+        Choice { lines, cost: u16(rng.below(9)) }
+      })
+    })
+
+    start: List<Size> = players.map(choices => rng.below(choices.size))
+    best = best_picks(players, start, 10_000_000)
+    expect best.is_best
+    expect rank(players, best_picks(players, start, rng.below(60)).picks)
+      == rank(players, best.picks)
+  }
+}
+
 test "a search that runs out of steps says so" {
   var rng = random.new(1)
   players = random_players(edit rng, 40, 64)

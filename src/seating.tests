@@ -20,6 +20,24 @@ test "a seating is as good as the best of all seatings, and then stays as it is"
   }
 }
 
+test "if no part carries two essential lines, even a search with no steps finds the best seating" (
+  seed: u64,
+) {
+  var rng = random.new(seed)
+  for _ in 0..20 {
+    var piece = samples.random_piece(edit rng)
+    for _, edit part in piece.parts {
+      part.lines = rng.choice(piece.essential_lines).map(line => [line]) else []
+    }
+
+    roster = samples.random_roster(edit rng)
+    familiar = samples.random_seats(edit rng, roster)
+    last = Seating { familiar, parts: samples.random_seats(edit rng, roster) }
+    expect samples.harm(piece, roster, familiar, assign(piece, roster, last, 0).parts)
+      == samples.least_harm(piece, roster, familiar)
+  }
+}
+
 fn march() -> Piece {
   new_piece(
     ["melody", "counter", "bass"],
