@@ -6,7 +6,9 @@
 // after another instead of multiplying together.
 //
 // A pass keeps only so many of those sets at a time. Each pass is wider than the last, until one
-// drops nothing, which shows that its answer is the best, or until the steps run out.
+// drops nothing, which shows that its answer is the best, or until the steps run out. Then
+// matching.stet gets a last try.
+import ./matching
 
 part proofs/search
 
@@ -66,7 +68,7 @@ pub fn best_picks(players: [Choices], start: [Size], max_steps: Int) -> Answer {
   plan = Plan(players, start)
   var search = Search {
     best: start,
-    best_score: plan.start_score(players, start),
+    best_score: plan.score_of(players, start),
     steps_left: max_steps,
   }
 
@@ -76,6 +78,10 @@ pub fn best_picks(players: [Choices], start: [Size], max_steps: Int) -> Answer {
     invariant search.is_scored(plan, players) and search.best_score <= plan.score(players, start)
 
     end = search.run_pass(plan, players, width)
+    if end is :out_of_steps {
+      search.consider(plan, players, matching.rematch(players, search.best))
+    }
+
     prove every rival: List<Size> {
       if are_picks(players, rival) and search.best_score <= plan.score(players, rival) {
         is_no_worse(players, search.best, rival)
@@ -111,14 +117,12 @@ type Plan {
 fn Plan.new(players: [Choices], start: [Size]) -> Plan {
   require start.size == players.size
   claim result.fits(players)
-  claim result.outlooks[0].start_lines == lines_from(players, result.order, start, 0)
 
   reaches = players.map(choices => union(choices.map(choice => choice.lines)))
   order = turn_order(reaches)
   var outlooks = List.filled(order.size + 1, Outlook {})
   for turn, player in reverse order {
     invariant outlooks.size == order.size + 1 and outlooks[order.size] == Outlook {}
-    invariant outlooks[turn].start_lines == lines_from(players, order, start, turn)
     invariant every done in turn..order.size {
       allows(outlooks[done], players[order[done]], outlooks[done + 1])
     }
@@ -146,7 +150,6 @@ fn highest_total_cost(players: [Choices]) -> Int {
 
 fn Outlook.with_player(self, choices: Choices, start: Size) -> Outlook {
   claim allows(result, choices, self)
-  claim start < choices.size and result.start_lines == @start_lines | choices[start].lines
 
   Outlook {
     reachable: @reachable | union(choices.map(choice => choice.lines)),
@@ -156,22 +159,34 @@ fn Outlook.with_player(self, choices: Choices, start: Size) -> Outlook {
   }
 }
 
-fn Plan.start_score(self, players: [Choices], start: [Size]) -> Int {
-  proved require @fits(players) and are_picks(players, start)
-  proved require @outlooks[0].start_lines == lines_from(players, @order, start, 0)
-  claim result == @score(players, start)
+fn Plan.score_of(self, players: [Choices], picks: [Size]) -> Int {
+  proved require @fits(players) and are_picks(players, picks)
+  claim result == @score(players, picks)
 
-  var cost = 0
+  var cost = 0, lines: LineSet = 0
   for turn, player in reverse @order {
-    invariant cost == cost_from(players, @order, start, turn)
+    invariant cost == cost_from(players, @order, picks, turn)
+    invariant lines == lines_from(players, @order, picks, turn)
 
-    cost += players[player][start[player]].cost
+    cost += players[player][picks[player]].cost
+    lines |= players[player][picks[player]].lines
   }
 
-  cost + @line_penalty * (@outlooks[0].reachable & ~@outlooks[0].start_lines).count_ones()
+  cost + @line_penalty * (@outlooks[0].reachable & ~lines).count_ones()
 }
 
 type Search { best: List<Size>, best_score: Int, steps_left: Int }
+
+fn Search.consider(edit self, plan: Plan, players: [Choices], take picks: List<Size>) {
+  proved require plan.fits(players) and @is_scored(plan, players) and are_picks(players, picks)
+  claim @is_scored(plan, players) and @best_score <= old @best_score
+
+  score = plan.score_of(players, picks)
+  if score < @best_score {
+    @best = picks
+    @best_score = score
+  }
+}
 
 // The picks so far. `covered` leaves out the lines that no later player can carry, which `score`
 // has already counted. `previous` is an index among the last turn's paths.
