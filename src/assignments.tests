@@ -1,5 +1,5 @@
 import server/scenarios
-import ./clients { TestBand, brass_band }
+import ./clients { TestBand, brass_band, new_band }
 import ./main
 import ./reports
 import ./samples { new_piece }
@@ -94,6 +94,20 @@ test "a new student doesn't inherit the familiar part of one who had the same na
     expect band.delete("/students/bo").status() == 204
     band.put_student("bo", [("trumpet", 3)])
     expect band.get("/pieces/march/assignments").json_at("assignments.1.familiar_part") == "null"
+  })
+}
+
+test "with everyone here, two students aren't left covering for each other" {
+  scenarios.run(main.main, () => {
+    band = new_band("ann")
+    band.put_student("al", [("flute", 1)])
+    band.put_student("cy", [("tuba", 1)])
+    band.put_piece("march", ["melody", "bass"])
+    band.put_part("march", "flute-cue", "instrument=flute&difficulty=1&line=bass&alternate=true")
+    band.put_part("march", "flute", "instrument=flute&difficulty=1&line=melody")
+    band.put_part("march", "tuba-cue", "instrument=tuba&difficulty=1&line=melody&alternate=true")
+    band.put_part("march", "tuba", "instrument=tuba&difficulty=1&line=bass")
+    expect parts(band) == ["flute", "tuba"]
   })
 }
 
