@@ -105,12 +105,17 @@ pub fn suits(piece: Piece, student: Student, part_name: Name) -> Bool {
   )
 }
 
-pub fn missing_lines(piece: Piece, roster: Roster, parts: Map<Name, Name>) -> List<Name> {
-  var played = List<Name>()
+fn played_lines(piece: Piece, roster: Roster, parts: Map<Name, Name>) -> Set<Name> {
+  var played = Set<Name>()
   for name, part in parts {
     if not roster[name].is_absent { played.extend(piece.parts[part].lines) }
   }
 
+  played
+}
+
+pub fn missing_lines(piece: Piece, roster: Roster, parts: Map<Name, Name>) -> List<Name> {
+  played = played_lines(piece, roster, parts)
   piece.essential_lines.filter(line => not played.has(line))
 }
 
@@ -145,4 +150,27 @@ pub fn least_harm(
   }
 
   least
+}
+
+pub fn alternate_count(piece: Piece, parts: Map<Name, Name>) -> Int {
+  parts.count((_, part) => piece.parts[part].is_alternate)
+}
+
+// Tries every part for each of the `movable` students, in every way that loses no line.
+pub fn fewest_alternates(piece: Piece, roster: Roster, parts: Map<Name, Name>, movable: [Name]) -> Int {
+  var seatings: List<Map<Name, Name>> = [parts]
+  for name in movable {
+    playable = piece.parts.keys().filter(part => suits(piece, roster[name], part))
+    seatings = seatings.flat_map(earlier => playable.map(part => {
+      var tried = copy earlier
+      tried[name] = part
+      tried
+    }))
+  }
+
+  played = played_lines(piece, roster, parts)
+  seatings
+    .filter(tried => played_lines(piece, roster, tried).has_all(played))
+    .map(tried => alternate_count(piece, tried))
+    .min() else panic("the given parts lose no line")
 }

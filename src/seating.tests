@@ -38,6 +38,25 @@ test "if no part carries two essential lines, even a search with no steps finds 
   }
 }
 
+test "students with no familiar part get no more alternates than their lines take" (seed: u64) {
+  var rng = random.new(seed)
+  for _ in 0..200 {
+    piece = samples.random_piece(edit rng)
+    roster = samples.random_roster(edit rng)
+    familiar = samples.random_seats(edit rng, roster).filter((_, _) => rng.below(3) == 0)
+    last = Seating { familiar, parts: samples.random_seats(edit rng, roster) }
+    seated = assign(piece, roster, last, plenty)
+
+    newcomers = seated.parts.keys().filter(name => {
+      not (familiar.get(name) is some(part) and samples.suits(piece, roster[name], part))
+    })
+
+    expect samples.alternate_count(piece, seated.parts)
+      == samples.fewest_alternates(piece, roster, seated.parts, newcomers)
+    expect assign(piece, roster, seated, plenty) == seated
+  }
+}
+
 fn march() -> Piece {
   new_piece(
     ["melody", "counter", "bass"],
