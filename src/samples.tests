@@ -157,7 +157,12 @@ pub fn alternate_count(piece: Piece, parts: Map<Name, Name>) -> Int {
 }
 
 // Tries every part for each of the `movable` students, in every way that loses no line.
-pub fn fewest_alternates(piece: Piece, roster: Roster, parts: Map<Name, Name>, movable: [Name]) -> Int {
+pub fn fewest_alternates(
+  piece: Piece,
+  roster: Roster,
+  parts: Map<Name, Name>,
+  movable: [Name],
+) -> Int {
   var seatings: List<Map<Name, Name>> = [parts]
   for name in movable {
     playable = piece.parts.keys().filter(part => suits(piece, roster[name], part))
@@ -170,7 +175,8 @@ pub fn fewest_alternates(piece: Piece, roster: Roster, parts: Map<Name, Name>, m
 
   played = played_lines(piece, roster, parts)
   seatings
-    .filter(tried => played_lines(piece, roster, tried).has_all(played))
-    .map(tried => alternate_count(piece, tried))
-    .min() else panic("the given parts lose no line")
+      .filter(tried => played_lines(piece, roster, tried).has_all(played))
+      .map(tried => alternate_count(piece, tried))
+      .min()
+    else panic("the given parts lose no line")
 }

@@ -2,7 +2,7 @@
 // 1. covers as many essential lines as the students who are here can,
 // 2. moves as few students as it can from their familiar parts,
 // 3. changes as little as it can from the last seating, and then
-// 4. spreads out the students who have no familiar part yet.
+// 4. spreads out the students who have no familiar part yet, with as few alternates as it can.
 import ./music { Name, Part, Piece, Roster, Student }
 import ./search { Choice, Choices, LineSet }
 
@@ -161,7 +161,7 @@ pub fn assign(piece: Piece, roster: Roster, last: Seating, max_steps: Int) -> Se
 
   start = players.map(player => player.starting_pick())
   answer = search.best_picks(choices, start, max_steps)
-  picks = spread_out(answer.picks, players, sheets, proof_only(choices))
+  picks = place_newcomers(answer.picks, players, sheets, proof_only(choices), max_steps)
   seated = Seating { parts: parts_for(piece, players, picks), familiar, is_best: answer.is_best }
 
   proof seats_are_suitable(setup, picks, seated.parts)
@@ -343,6 +343,103 @@ fn Player.starting_pick(self) -> Size {
   }
 
   0
+}
+
+// Moves only the players who have no familiar part, and covers no fewer essential lines. Each round
+// gets a quarter of the last one's steps, so together they add at most a third to `max_steps`.
+fn place_newcomers(
+  start: [Size],
+  players: [Player],
+  sheets: [Sheet],
+  choices: ProofOnly<List<Choices>>,
+  max_steps: Int,
+) -> List<Size> {
+  proved require are_choices(players, sheets, choices) and are_apart(sheets)
+  proved require search.are_picks(choices, start)
+  claim is_spread_from(players, choices, start, result)
+
+  steps_per_pass = players.sum(player => player.playable.size)
+  var picks = spread_out(start, players, sheets, choices), steps = max_steps / 4
+  while steps >= steps_per_pass and has_newcomer_on_alternate(picks, players, sheets) {
+    invariant is_spread_from(players, choices, start, picks)
+
+    fewer = with_fewest_alternates(picks, players, sheets, choices, steps)
+    if fewer == picks { break }
+    picks = spread_out(fewer, players, sheets, choices)
+    steps /= 4
+  }
+
+  picks
+}
+
+fn has_newcomer_on_alternate(picks: [Size], players: [Player], sheets: [Sheet]) -> Bool {
+  for at, player in players {
+    if player.familiar is none and sheets[player.playable[picks[at]]].is_alternate { return true }
+  }
+
+  false
+}
+
+// `spread_out` moves one player at a time, so it can't part two who are covering each other's
+// lines. This moves any number at once, and keeps every line that's played, essential or not.
+fn with_fewest_alternates(
+  start: [Size],
+  players: [Player],
+  sheets: [Sheet],
+  choices: ProofOnly<List<Choices>>,
+  max_steps: Int,
+) -> List<Size> {
+  proved require are_choices(players, sheets, choices) and are_apart(sheets)
+  proved require search.are_picks(choices, start)
+  claim is_spread_from(players, choices, start, result)
+
+  played = played_lines(start, players, sheets)
+  options: List<Choices> =
+    List.filled_by(players.size, at => players[at].options(start[at], played, sheets, players.size))
+  prove are_options(players, sheets, start, played, options)
+
+  found = search.best_picks(options, start, max_steps).picks
+  picks: List<Size> = List.filled_by(players.size, at => if players[at].familiar is none {
+    found[at]
+  } else {
+    start[at]
+  })
+
+  proof options_lose_no_lines(players, sheets, choices, start, played, options, found, picks)
+  picks
+}
+
+fn played_lines(picks: [Size], players: [Player], sheets: [Sheet]) -> LineSet {
+  claim are_played(players, sheets, picks, result)
+
+  var played: LineSet = 0
+  for at, player in players {
+    invariant every bit in 0..64 {
+      has_bit(played, bit) == any done in 0..at { sounds(players, sheets, picks, done, bit) }
+    }
+
+    played |= player.lines_on(sheets[player.playable[picks[at]]])
+  }
+
+  played
+}
+
+// A change of seat costs 1, and an alternate costs more than all of those together. A player who
+// has a familiar part stays where they are, whichever of these is picked.
+fn Player.options(
+  self,
+  current: Size,
+  played: LineSet,
+  sheets: [Sheet],
+  player_count: Size,
+) -> Choices {
+  claim are_options_of(self, sheets, current, played, result)
+
+  List.filled_by(@playable.size, pick => {
+    sheet = sheets[@playable[if @familiar is none { pick } else { current }]]
+    surcharge = if sheet.is_alternate { player_count + 1 } else { 0 }
+    Choice { lines: @lines_on(sheet) & played, cost: u16(surcharge + Int(pick != current)) }
+  })
 }
 
 // How many players are on each part, and how many who are here play each line.

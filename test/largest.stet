@@ -52,6 +52,13 @@ fn add_piece(band: Band, piece: Str, instruments: [Text], lines: List<Text>, see
   band.put_piece(piece, lines)
   for at, part in long_names(200) {
     rng.shuffle(edit shuffled)
-    band.put_part(piece, part, instruments[at % instruments.size], shuffled[..3], "notes")
+    band.put_part(
+      piece,
+      part,
+      instruments[at % instruments.size],
+      shuffled[..3],
+      "notes",
+      is_alternate: at >= 40,
+    )
   }
 }

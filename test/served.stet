@@ -57,9 +57,17 @@ pub fn Band.put_piece(self, name: Str, lines: List<Text>) {
 }
 
 // The part carries three lines.
-pub fn Band.put_part(self, piece: Str, part: Str, instrument: Str, lines: [Text], file: [u8]) {
+pub fn Band.put_part(
+  self,
+  piece: Str,
+  part: Str,
+  instrument: Str,
+  lines: [Text],
+  file: [u8],
+  is_alternate: Bool = false,
+) {
   _ = @api.request(
-    "/bands/{@id}/pieces/{piece}/parts/{part}?instrument={instrument}&difficulty=1&line={lines[0]}&line={lines[1]}&line={lines[2]}",
+    "/bands/{@id}/pieces/{piece}/parts/{part}?instrument={instrument}&difficulty=1&line={lines[0]}&line={lines[1]}&line={lines[2]}&alternate={is_alternate}",
     web.Request { method: "PUT", body: :bytes("application/pdf", file) },
   )
 }
