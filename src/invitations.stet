@@ -8,7 +8,7 @@ import server/http { Created, Reply, Request, Response, SignedIn }
 import server/verbs { Verbs }
 import ./access
 import ./music { Name }
-import ./state { database }
+import ./state { CodeHash, database, State }
 
 pub fn add_routes(edit router: http.Router<Text>) {
   router.write("POST /bands/:band/students/:student/invitation", invite)
@@ -35,13 +35,25 @@ data Membership is Json { band: Text, student: Text }
 fn accept(caller: SignedIn<Text>, request: Request, invitation: Invitation) -> Response {
   hash = sha256.sha256(invitation.code)
   database.write(request, caller, (state, tx) => {
-    ((band, student), _) = error.found(state.invitations.find(it => it.hash, hash))
-    if state.roles.has((tx.user_id, band)) {
-      fail error.conflict("This account is already in that band.", code: "already_in_band")
-    }
-
-    state.invitations.remove((band, student))
-    state.roles.insert((tx.user_id, band), :student(student))
-    Created(Membership { band, student }).respond()
+    Created(use_code(edit state, tx.user_id, hash)).respond()
   })
+}
+
+fn use_code(edit state: State, account: Str, hash: CodeHash) -> Membership {
+  // The only place that's given out is the one that this code was made for.
+  claim every holder: Text, band: Text {
+    state.roles.row((holder, band)) == (old state).roles.row((holder, band))
+      or (holder == account
+        and state.roles.row((holder, band)) is some(:student(name))
+        and (old state).invitations.row((band, name)) == hash)
+  }
+
+  ((band, student), _) = error.found(state.invitations.find(it => it.hash, hash))
+  if state.roles.has((account, band)) {
+    fail error.conflict("This account is already in that band.", code: "already_in_band")
+  }
+
+  state.invitations.remove((band, student))
+  state.roles.insert((account, band), :student(student))
+  Membership { band, student }
 }
