@@ -17,10 +17,10 @@ pub data StandIn {
   moved: Int,
 }
 
-// A part to write. Its fields are those of an upload, and `student` is someone who could take it.
+// A part to write. `student` is someone who could take it.
 pub data Suggestion is Json {
   instrument: Name,
-  max_difficulty: Int,
+  max_difficulty: Level,
   lines: List<Name>,
   student: Name,
 }
