@@ -30,7 +30,7 @@ claim never uses private_rows.read_as except [
   state.State.rules,
 ]
 
-// Only a download clears a flag.
+// No other route may record a download. State.rules keeps the arranger's from writing one directly.
 claim never uses access.Player.record_download except [folders.download]
 
 fn add_routes(edit router: http.Router<Text>) {

@@ -131,6 +131,14 @@ pub State is saved_state.Stored {
     kept_own_downloads = tx.keeps_rule("a student can't change another's downloads", own_downloads)
     proved require kept_own_downloads
 
+    // The arranger's changes may forget downloads, which can only raise a flag.
+    by_student = downloads.all_changes(before.downloads, ((band, name), was, now) => {
+      before.roles.get((account, band)) == Role.student(name)
+        or only_forgets(was, now, private_rows.read_as(band))
+    })
+
+    tx.guard_rule("only a student records their own download", by_student)
+
     by_invitation = roles.all_changes(before.roles, ((holder, band), _, role) => match role {
       some(:arranger) => holder == account and not before.bands.has(band)
       some(:student(name)) => holder == account
@@ -209,6 +217,14 @@ fn is_owned_by<T>(row: Private<T>?, band: Str) -> Bool {
 fn has_same_seats(was: Private<Seating>?, now: Private<Seating>?, reader: Reader) -> Bool {
   (some(before), some(after)) = (was, now) else return false
   before.read(reader)?.parts == after.read(reader)?.parts
+}
+
+fn only_forgets(was: Private<Downloads>?, now: Private<Downloads>?, reader: Reader) -> Bool {
+  stored_now = now else return true
+  stored_before = was else return false
+  (some(before), some(after)) =
+    (stored_before.read(reader), stored_now.read(reader)) else return false
+  after.all((piece, version) => before.get(piece) == version)
 }
 
 // The band and piece of each seating that the change touched, or whose piece or roster it touched.

@@ -30,8 +30,13 @@ fn seat(edit state: State, student: Str, part: Str) {
   }))
 }
 
+fn put_download(edit state: State, student: Str, piece: Name, sha256: Text) {
+  downloads: Downloads = Map.of_pairs([(piece, Version { part: "easy", sha256 })])
+  state.downloads.put(("winds", student), Private("winds", downloads))
+}
+
 // Ann arranges for the band "winds", in which Bo plays the tuba and has been invited. Flo
-// has joined it.
+// has joined it, and downloaded the march.
 fn winds() -> State {
   var state = State {}
   add_band(edit state, "ann", "winds")
@@ -39,6 +44,7 @@ fn winds() -> State {
   add_piece(edit state, "winds", "march")
   seat(edit state, "bo", "easy")
   state.roles.put(("flo", "winds"), :student("flo"))
+  put_download(edit state, "flo", "march", "old")
   state.invitations.put(("winds", "bo"), [0; 32])
   state
 }
@@ -125,6 +131,18 @@ test "a student can't change another's downloads" {
     "flo",
     state => state.downloads.put(("winds", "bo"), Private("winds", Downloads())),
   )
+}
+
+test "only a student records their own download" {
+  expect is_allowed("flo", state => put_download(edit state, "flo", "march", "new"))
+  expect not is_allowed("ann", state => put_download(edit state, "flo", "march", "new"))
+  expect not is_allowed("ann", state => put_download(edit state, "flo", "waltz", "old"))
+  expect not is_allowed("ann", state => put_download(edit state, "bo", "march", "old"))
+  expect is_allowed(
+    "ann",
+    state => state.downloads.put(("winds", "flo"), Private("winds", Downloads())),
+  )
+  expect is_allowed("ann", state => state.end_access("winds", "flo"))
 }
 
 test "a band has at most 300 students" {
