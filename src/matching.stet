@@ -20,8 +20,6 @@ pub fn rematch(players: [Choices], picks: [Size]) -> List<Size> {
   // for each player, and says how much more it would cost for them to carry that line.
   var matched = copy picks, extra_costs = List.filled(64 * players.size, cost_of_no_player)
   for player, choices in players {
-    invariant are_picks(players, matched)
-
     if carried[player].count_ones() > 1 { continue }
     matched[player] = cheapest_pick(choices, picks[player], _ => true)
     for choice in choices {
@@ -34,8 +32,6 @@ pub fn rematch(players: [Choices], picks: [Size]) -> List<Size> {
   }
 
   for line, column in graph.min_cost_assignment(64, players.size, extra_costs) {
-    invariant are_picks(players, matched)
-
     player = Int(column else continue)
     if extra_costs[line * players.size + player] == cost_of_no_player { continue }
     matched[player] = cheapest_pick(

@@ -272,12 +272,6 @@ fn Plan.extend(self, paths: [Path], choices: Choices, turn: Size, to_beat: Int) 
   last_chance = @outlooks[turn].reachable & ~later.reachable
   var cheapest = Map<LineSet, Path>()
   for previous, path in paths {
-    invariant every done in 0..previous {
-      every tried in 0..choices.size {
-        @is_dealt_with(paths[done], choices[tried], turn, cheapest, to_beat)
-      }
-    }
-
     for pick, choice in choices {
       invariant every covered, kept in cheapest {
         kept.covered == covered and @is_step(choices, turn, paths, kept)

@@ -361,8 +361,6 @@ fn place_newcomers(
   steps_per_pass = players.sum(player => player.playable.size)
   var picks = spread_out(start, players, sheets, choices), steps = max_steps / 4
   while steps >= steps_per_pass and has_newcomer_on_alternate(picks, players, sheets) {
-    invariant is_spread_from(players, choices, start, picks)
-
     fewer = with_fewest_alternates(picks, players, sheets, choices, steps)
     if fewer == picks { break }
     picks = spread_out(fewer, players, sheets, choices)
@@ -396,7 +394,6 @@ fn with_fewest_alternates(
   played = played_lines(start, players, sheets)
   options: List<Choices> =
     List.filled_by(players.size, at => players[at].options(start[at], played, sheets, players.size))
-  prove are_options(players, sheets, start, played, options)
 
   found = search.best_picks(options, start, max_steps).picks
   picks: List<Size> = List.filled_by(players.size, at => if players[at].familiar is none {

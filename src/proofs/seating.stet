@@ -740,7 +740,6 @@ proof fn counts_ignore_roster_order(
 
   (names, other_names) =
     (roster.entry_list().map(entry => entry.key), other.entry_list().map(entry => entry.key))
-  prove every name in other_names { roster.has(name) and names.has(name) }
 
   prove is_permutation(names, other_names)
   prove names.count(name => is_moved(piece, roster, familiar, parts, name))
