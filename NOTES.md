@@ -2,8 +2,18 @@
 
 ## Open questions about the spec
 - **What makes a part familiar?** Here it's the first part that a student downloads for a piece,
-  unless the arranger names another. So a student who covers a line goes back to their own part
-  when the absent player returns.
+  unless the arranger names another. A student who covers a line goes back to that part when the
+  absent player returns. But one whose first download was the cover stays on it, as Bo does in
+  README.md's example. The alternative is that a download never makes an alternate familiar.
+- **When has a file been downloaded?** Here it's once the server has handed all of it to the
+  network. A small file, of 100 KB say, is handed over at once, so its flag is cleared even if the
+  phone never gets it. The alternative is a second request, in which the client confirms the file.
+- **May a hard piece get less than the best assignments?** Here it may, with `"is_best": false`, so
+  that every change is answered at once. The alternative is to go on searching in the background,
+  and then a folder could change some time after the arranger's change.
+- **Who may sign up?** Here anyone who can reach the server may, and each account can fill 1 GiB of
+  disk and several hundred MB of memory. So a stranger could fill the server, which would then
+  refuse everyone's changes. The alternative is that founding a band takes a code from the operator.
 - **Is a download one file or the whole folder?** Here it's one file, so a flag stays until that
   file has been fetched. The folder is a list of files, and there's no archive of it.
 - **Do absences have dates?** Here they don't. The arranger keeps one list of who is away now.
@@ -19,7 +29,8 @@
 6. A student sees only their own folder, only the arranger changes a band, and nobody outside a band
    sees any of it.
 
-Rules 2 and 4 may fall short only for a piece whose report says `"is_best": false`.
+Rules 2 and 4 may fall short only for a piece whose report says `"is_best": false`, and rule 2 only
+if one of its parts also carries several essential lines.
 
 ## Other rules
 - Essential lines all count the same. Nobody leaves a familiar part just to trade one for another,
@@ -28,22 +39,26 @@ Rules 2 and 4 may fall short only for a piece whose report says `"is_best": fals
 - Among equally good assignments, the one that changes least wins, so whoever is covering a line goes
   on doing so.
 - Students with no familiar part take lines that nobody else plays, and then spread evenly over the
-  regular parts. They get an alternate only if it adds a line or is all that they can play.
+  regular parts. Between them they get as few alternates as will keep those lines played, even if
+  that takes more changes. That choice is skipped or cut short if a piece has too few steps for it.
 - A familiar part is ignored while it's deleted or the student can't play it. The next part that they
   download then replaces it.
 - A student who is taken off the roster loses their familiar parts, so a new one of the same name
   starts with none.
 - An absent student keeps a part to practice, but it covers nothing.
 - An upload may name only the piece's lines. If a line is later taken out of the piece, parts that
-  list it stay as they are. An empty file is refused.
+  list it stay as they are. An empty file is refused. An unknown name in the query is ignored, so
+  `lines=bass` in place of `line=bass` uploads a part that carries nothing.
 - A line has up to 20 suggestions, one for each instrument that's here, with the least trouble first.
   One lists further lines if its player has to keep them too. With nobody here, there are none.
 - Each suggestion stands alone. Two lines may count on the same spare player, so look again after
-  each upload.
+  each upload. A piece that already has 200 parts still gets suggestions, though it has no room.
 - A file is flagged if it has never been downloaded, or if its bytes or its part's name differ from
   the last download of that piece. Uploading the same bytes again flags nothing.
-- A download counts once the server has handed the whole file to the network. One that breaks off
-  before that stays flagged. A file can be downloaded again at any time.
+- A download doesn't count if it breaks off before the server has sent it all, or if by then its
+  session has ended or its account is no longer that student's. Of two that overlap, the one that
+  ends last counts. A file can be downloaded again at any time.
+- A download that starts just as its file is replaced may get 503, and can be tried again.
 - An invitation's code doesn't expire. A new one ends the last, shuts out the account that used it,
   and forgets that student's downloads. That's also the cure for a student's forgotten password.
 - A band has one arranger, who can't also be one of its students, and whose password can't be reset.

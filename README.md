@@ -66,12 +66,13 @@ letters, digits, `-`, `_` and `.`. Levels and difficulties go from 1 to 100, on 
 | `POST /folder/:piece/download` | Their file for that piece. This clears its flag |
 
 Choosing parts is a set cover, so the search for the best choice has a limit. If it's reached, the
-assignments are the best that were found, and the report has `"is_best": false`. That takes dozens of
-essential lines with many alternates or absences. A change to the roster shares the limit among all
-pieces, so putting one piece again gives it a longer search.
+report has `"is_best": false`. That's common with 30 essential lines, dozens of alternates in each
+piece, and dozens of pieces. The assignments are then the best that were found, which is still the
+best of all unless some part carries several essential lines. A change to the roster shares the
+limit among all pieces, so putting one piece again gives it a longer search.
 
-An account can be in 10 bands and store 1 GiB. A band can have 300 students, with 20 instruments
-each, and 100 pieces. A piece can have 64 lines and 200 parts, of 50 MiB each.
+An account can be in 10 bands, and store 1 GiB in 100,000 files. A band can have 300 students, with
+20 instruments each, and 100 pieces. A piece can have 64 lines and 200 parts, of 50 MiB each.
 
 ## What's proved
 The proofs are about calls that return, so they don't rule out a panic or a time limit, which fails
@@ -99,30 +100,37 @@ it was given to start from.
 - It lists each of the band's pieces, with the student's own saved part if they have one. A file is
   flagged exactly when it differs from their recorded download of that piece.
 - A download sends only the caller's own part. It's recorded only after the library has sent it with
-  status 200, as the version that was sent, and that changes no other download.
+  status 200, as the version that was sent and for the student whose part it was. That changes no
+  other download.
 
 **Who may do what.**
 - Only its arranger changes a band's roster or pieces, moves a student to another part, or makes an
   invitation. A student can't change another's downloads. An account gets into a band only by
-  founding it or by using up a code.
-- Apart from the store's own rules, a band's rows can be opened only through three functions, which
-  refuse an account without the right place in the band, and give an outsider 404. The report, the
-  folder and the sending of a download are proved to pass them the caller's account.
+  founding it or by using up an invitation. Given a code's hash, the function that accepts it gives
+  out only the place that was saved with that hash.
+- Apart from the store's own rules, a band's title, students, pieces, assignments and downloads can
+  be opened only through three functions, which refuse an account without the right place in the
+  band, and give an outsider 404. The report, the folder and the sending of a download are proved to
+  pass them the caller's account. This doesn't cover the names that rows are filed under, or which
+  accounts are in a band.
 
 ## What's checked as it runs
-No change is saved if it goes over the limits on students, pieces or bands. Each change is also
-checked for a part that doesn't suit its student, and for who may make it, though those are proved.
+No change is saved if it goes over the limits on students, pieces or bands, or if it records a
+download for anyone but the student who makes it. Each change is also checked for a part that
+doesn't suit its student, and for who may make it, though those are proved.
 
 ## What's only tested
 - That the search finishes on bands of ordinary size, and that a piece which needs more steps gets a
   second search. The proofs would allow `"is_best": false` every time.
+- That a search which is cut short still finds the best, if no part has several essential lines.
 - That valid changes are accepted and save what was asked for, that reassigning starts from the saved
   assignments, which part becomes familiar, and the report's `familiar_part` and `is_moved`.
   src/season.tests compares reports and folders with a plain model over random seasons.
-- The choice among equally good assignments, and that new students spread over the parts.
+- The choice among equally good assignments, and that new students spread over the parts with as few
+  alternates as they can.
 - That each instrument that's here gets a suggestion, with no more lines than it needs.
 - That a finished download is recorded, and that downloads are forgotten only with their piece or
   their student's account.
-- That the other routes pass the caller's account, and that no reply tells a student about another's
-  folder, or one band about another.
+- That the other routes pass the caller's account, that joining passes the hash of the code that was
+  sent, and that no reply tells a student about another's folder, or one band about another.
 - Crashes, disk faults, overlapping requests, and the largest band, piece and file.
