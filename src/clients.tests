@@ -70,14 +70,34 @@ pub fn TestBand.set_familiar(self, piece: Str, student: Str, part: Str) -> Reply
   @put("/pieces/{piece}/familiar/{student}", json.object().put("part", part).finish())
 }
 
-// Al and Bo have the march's melody on trumpets, and Cy has its bass on the tuba.
-pub fn brass_band() -> TestBand {
+// Al, Bo and Cy, and a march that has no parts yet.
+fn brass_roster() -> TestBand {
   band = new_band("ann")
   band.put_student("al", [("trumpet", 2)])
   band.put_student("bo", [("trumpet", 3)])
   band.put_student("cy", [("tuba", 2)])
   band.put_piece("march", ["melody", "bass"])
+  band
+}
+
+// Al and Bo have the march's melody on trumpets, and Cy has its bass on the tuba.
+pub fn brass_band() -> TestBand {
+  band = brass_roster()
   band.put_part("march", "trumpet", "instrument=trumpet&difficulty=2&line=melody", "toot")
   band.put_part("march", "tuba", "instrument=tuba&difficulty=2&line=bass", "oom")
+  band
+}
+
+// The same band with file names for its parts, and a cue that lets Bo cover the bass.
+pub fn band_with_cue() -> TestBand {
+  band = brass_roster()
+  band.put_part("march", "trumpet.pdf", "instrument=trumpet&difficulty=2&line=melody", "toot")
+  band.put_part("march", "tuba.pdf", "instrument=tuba&difficulty=2&line=bass", "oom")
+  band.put_part(
+    "march",
+    "cue.pdf",
+    "instrument=trumpet&difficulty=3&line=bass&alternate=true",
+    "low",
+  )
   band
 }

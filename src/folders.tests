@@ -1,6 +1,6 @@
 import tasks
 import server/scenarios { Reply, TestClient, close, power_loss, start, wait, write, write_bytes }
-import ./clients { TestBand, brass_band }
+import ./clients { TestBand, band_with_cue, brass_band }
 import ./main
 
 with scenarios
@@ -75,6 +75,37 @@ test "the first part that a student downloads becomes their familiar one" {
 
     band.set_absent([])
     expect flagged(band, bo) == ["march"] and fetch(band, bo).body == "toot"
+  })
+}
+
+// A field of a student's row in the march's report. Al's is row 0, and Bo's is row 1.
+fn reported(band: TestBand, row: Int, field: Str) -> Text {
+  band.get("/pieces/march/assignments").json_at("assignments.{row}.{field}").trim_chars("\"")
+}
+
+test "a stand-in whose first download was an alternate goes back when the player returns" {
+  scenarios.run(main.main, () => {
+    band = band_with_cue()
+    bo = band.enroll("bo")
+    band.set_absent(["cy"])
+    expect fetch(band, bo).body == "low" and flagged(band, bo).is_empty()
+    expect reported(band, 1, "familiar_part") == "null"
+
+    band.set_absent([])
+    expect reported(band, 1, "part") == "trumpet.pdf" and flagged(band, bo) == ["march"]
+    expect fetch(band, bo).body == "toot" and reported(band, 1, "familiar_part") == "trumpet.pdf"
+
+    band.set_absent(["cy"])
+    expect reported(band, 1, "part") == "cue.pdf" and flagged(band, bo) == ["march"]
+    expect reported(band, 1, "is_moved") == "true"
+
+    // The arranger may still make an alternate familiar, and a download leaves it so.
+    band.set_absent([])
+    expect band.set_familiar("march", "bo", "cue.pdf").status() == 204
+    expect fetch(band, bo).body == "low"
+    expect reported(band, 1, "part") == "cue.pdf" and reported(band, 1, "is_moved") == "false"
+    expect reported(band, 1, "familiar_part") == "cue.pdf"
+    expect reported(band, 0, "part") == "trumpet.pdf"
   })
 }
 
