@@ -73,6 +73,7 @@ fn Season.take_step(edit self, edit rng: random.Rng) {
         instruments[rng.below(2)],
         1 + rng.below(2),
         lines.filter(_ => rng.below(3) == 0),
+        is_alternate: rng.below(3) == 0,
       )
       @put_part(piece, part, new, "draft {rng.below(2)}")
     }
@@ -133,7 +134,7 @@ fn Season.put_piece(edit self, edit rng: random.Rng, name: Name) {
 
 fn Season.put_part(edit self, piece: Name, name: Name, part: music.Part, contents: Str) {
   carried = part.lines.map(line => "&line={line}").join("")
-  query = "instrument={part.instrument}&difficulty={part.difficulty}{carried}"
+  query = "instrument={part.instrument}&difficulty={part.difficulty}{carried}&alternate={part.is_alternate}"
   @band.put_part(piece, name, query, contents)
   @scores[piece].piece.parts[name] = part
   @scores[piece].contents[name] = contents
@@ -160,7 +161,9 @@ fn Season.download(edit self, piece: Name, student: Name) {
 
   expect reply.body == score.contents[part]
   score.downloaded[student] = (part, score.contents[part])
-  if score.familiar_part(@roster, student) is none { score.familiar[student] = part }
+  if score.familiar_part(@roster, student) is none and not score.piece.parts[part].is_alternate {
+    score.familiar[student] = part
+  }
 }
 
 fn Season.follow_suggestion(edit self, edit rng: random.Rng, piece: Name) {
@@ -168,7 +171,7 @@ fn Season.follow_suggestion(edit self, edit rng: random.Rng, piece: Name) {
   uncovered = rng.choice(before) else return
   suggestion = rng.choice(uncovered.suggestions) else return
   carried = suggestion.lines.map(line => line[..])
-  version = new_part(suggestion.instrument, suggestion.max_difficulty, carried)
+  version = new_part(suggestion.instrument, suggestion.max_difficulty, carried, is_alternate: true)
   @put_part(piece, "cue{@scores[piece].contents.size}", version, "cue")
 
   after = @report(piece).uncovered.map(left => left.line)
@@ -202,6 +205,12 @@ fn Season.check_report(edit self, name: Name) {
   expect report.is_best
   expect harm(score.piece, @roster, score.familiar, score.seats)
     == least_harm(score.piece, @roster, score.familiar)
+
+  // Nobody is left on an alternate that no line needs, unless it's their familiar part.
+  movable = score.seats.keys().filter(student => score.familiar_part(@roster, student) is none)
+  expect samples.alternate_count(score.piece, score.seats)
+    == samples.fewest_alternates(score.piece, @roster, score.seats, movable)
+
   expect report.uncovered.map(uncovered => uncovered.line)
     == missing_lines(score.piece, @roster, score.seats)
   is_anyone_here = @roster.any((_, student) => not student.is_absent)

@@ -124,6 +124,18 @@ pub State is saved_state.Stored {
       tx.keeps_rule("only the arranger's changes move a student to another part", keeps_seats)
     proved require kept_seats
 
+    learns_own_part = seatings.all_changes(before.seatings, ((band, piece), was, now) => {
+      before.is_arranger(account, band)
+        or (before.roles.get((account, band)) is some(:student(name))
+          and before.only_learns(private_rows.read_as(band), piece, name, was, now))
+    })
+
+    kept_learns_own_part = tx.keeps_rule(
+      "a student changes only their own familiar part, and never to an alternate",
+      learns_own_part,
+    )
+    proved require kept_learns_own_part
+
     own_downloads = downloads.all_changes(before.downloads, ((band, name), _, _) => {
       before.is_arranger(account, band) or before.roles.get((account, band)) == Role.student(name)
     })
@@ -217,6 +229,27 @@ fn is_owned_by<T>(row: Private<T>?, band: Str) -> Bool {
 fn has_same_seats(was: Private<Seating>?, now: Private<Seating>?, reader: Reader) -> Bool {
   (some(before), some(after)) = (was, now) else return false
   before.read(reader)?.parts == after.read(reader)?.parts
+}
+
+// Whether every familiar part is as it was, except that this student's may now be a regular part.
+fn State.only_learns(
+  self,
+  reader: Reader,
+  piece_name: Str,
+  student: Str,
+  was: Private<Seating>?,
+  now: Private<Seating>?,
+) -> Bool {
+  (some(stored_before), some(stored_now)) = (was, now) else return false
+  (some(before), some(after)) =
+    (stored_before.read(reader), stored_now.read(reader)) else return false
+  stored_piece = @pieces.get((reader.owner, piece_name)) else return false
+  piece = stored_piece.read(reader) else return false
+  before.familiar.all((name, _) => after.familiar.has(name))
+    and after.familiar.all((name, part) => {
+      before.familiar.get(name) == part
+        or (name == student and piece.parts.get(part)?.is_alternate == false)
+    })
 }
 
 fn only_forgets(was: Private<Downloads>?, now: Private<Downloads>?, reader: Reader) -> Bool {

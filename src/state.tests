@@ -17,6 +17,7 @@ fn add_piece(edit state: State, band: Str, name: Str) {
     [],
     [
       ("easy", new_part("tuba", 3, [])),
+      ("cue", new_part("tuba", 3, [], is_alternate: true)),
       ("hard", new_part("tuba", 4, [])),
       ("flute", new_part("flute", 1, [])),
     ],
@@ -51,7 +52,10 @@ fn winds() -> State {
 
 // Returns whether the rules let the account make this edit to `winds()`.
 fn is_allowed(account: Str, make_edit: fn(edit State)) -> Bool {
-  before = winds()
+  is_allowed_from(winds(), account, make_edit)
+}
+
+fn is_allowed_from(before: State, account: Str, make_edit: fn(edit State)) -> Bool {
   var after = copy before, tx = saved_state.fake_tx(account, Moment.epoch())
   make_edit(edit after)
   saved_state.run_rules(before, after, edit tx)
@@ -120,6 +124,29 @@ test "only the arranger's changes move a student to another part" {
     "flo",
     state => state.seatings.put(("winds", "march"), Private("winds", Seating {})),
   )
+}
+
+fn put_familiar(edit state: State, familiar: [(Str, Str)]) {
+  seated = Seating { parts: seats([("bo", "easy")]), familiar: seats(familiar) }
+  state.seatings.put(("winds", "march"), Private("winds", seated))
+}
+
+test "a student changes only their own familiar part, and never to an alternate" {
+  var before = winds()
+  put_familiar(edit before, [("bo", "cue")])
+  expect is_allowed_from(before, "flo", state => put_familiar(edit state, [
+    ("bo", "cue"),
+    ("flo", "easy"),
+  ]))
+
+  familiar = each<List<(Str, Str)>>(
+    [("bo", "cue"), ("flo", "cue")],
+    [("bo", "cue"), ("cy", "easy")],
+    [("bo", "easy")],
+    [],
+  )
+  expect not is_allowed_from(before, "flo", state => put_familiar(edit state, familiar))
+  expect is_allowed_from(before, "ann", state => put_familiar(edit state, familiar))
 }
 
 test "a student can't change another's downloads" {
