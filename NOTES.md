@@ -1,10 +1,6 @@
 # Notes
 
 ## Open questions about the spec
-- **What makes a part familiar?** Here it's the first part that a student downloads for a piece,
-  unless the arranger names another. A student who covers a line goes back to that part when the
-  absent player returns. But one whose first download was the cover stays on it, as Bo does in
-  README.md's example. The alternative is that a download never makes an alternate familiar.
 - **When has a file been downloaded?** Here it's once the server has handed all of it to the
   network. A small file, of 100 KB say, is handed over at once, so its flag is cleared even if the
   phone never gets it. The alternative is a second request, in which the client confirms the file.
@@ -28,6 +24,8 @@
 5. A folder flags exactly the files that differ from what the student last downloaded.
 6. A student sees only their own folder, only the arranger changes a band, and nobody outside a band
    sees any of it.
+7. Nothing that a student sends makes an alternate familiar, moves anyone to another part, or changes
+   another student's flags or familiar parts.
 
 Rules 2 and 4 may fall short only for a piece whose report says `"is_best": false`, and rule 2 only
 if one of its parts also carries several essential lines.
@@ -41,8 +39,11 @@ if one of its parts also carries several essential lines.
 - Students with no familiar part take lines that nobody else plays, and then spread evenly over the
   regular parts. Between them they get as few alternates as will keep those lines played, even if
   that takes more changes. That choice is skipped or cut short if a piece has too few steps for it.
-- A familiar part is ignored while it's deleted or the student can't play it. The next part that they
-  download then replaces it.
+- A student's familiar part is the first regular part that they download for a piece while it's
+  theirs, unless the arranger names another. The arranger may name an alternate, and an alternate
+  that's already saved as familiar stays so.
+- A familiar part is ignored while it's deleted or the student can't play it. The next regular part
+  that they download then replaces it.
 - A student who is taken off the roster loses their familiar parts, so a new one of the same name
   starts with none.
 - An absent student keeps a part to practice, but it covers nothing.

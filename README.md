@@ -105,9 +105,9 @@ it was given to start from.
 
 **Who may do what.**
 - Only its arranger changes a band's roster or pieces, moves a student to another part, or makes an
-  invitation. A student can't change another's downloads. An account gets into a band only by
-  founding it or by using up an invitation. Given a code's hash, the function that accepts it gives
-  out only the place that was saved with that hash.
+  invitation. A student can't change another's downloads or familiar parts, or make an alternate
+  familiar. An account gets into a band only by founding it or by using up an invitation. Given a
+  code's hash, the function that accepts it gives out only the place that was saved with that hash.
 - Apart from the store's own rules, a band's title, students, pieces, assignments and downloads can
   be opened only through three functions, which refuse an account without the right place in the
   band, and give an outsider 404. The report, the folder and the sending of a download are proved to
@@ -124,7 +124,7 @@ doesn't suit its student, and for who may make it, though those are proved.
   second search. The proofs would allow `"is_best": false` every time.
 - That a search which is cut short still finds the best, if no part has several essential lines.
 - That valid changes are accepted and save what was asked for, that reassigning starts from the saved
-  assignments, which part becomes familiar, and the report's `familiar_part` and `is_moved`.
+  assignments, when a regular part becomes familiar, and the report's `familiar_part` and `is_moved`.
   src/season.tests compares reports and folders with a plain model over random seasons.
 - The choice among equally good assignments, and that new students spread over the parts with as few
   alternates as they can.

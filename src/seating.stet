@@ -25,11 +25,17 @@ pub fn Seating.familiar_part(self, piece: Piece, name: Name, student: Student) -
   if can_play(student, try piece.parts.get(part)) { part } else { none }
 }
 
-// Makes a downloaded part the student's familiar one, if they have none and it's still their part,
-// and returns whether it did. The best seating is then still the best, so nobody has to be
-// reseated.
+// Makes a downloaded part the student's familiar one, if they have none, it's still their part and
+// it's no alternate, and returns whether it did. The best seating is then still the best, so nobody
+// has to be reseated.
 pub fn Seating.learn(edit self, piece: Piece, name: Name, student: Student, part: Name) -> Bool {
   claim identical(@parts, old @parts) and @is_best == old @is_best
+  claim if result { piece.parts.get(part)?.is_alternate == false }
+  claim every other: Name {
+    @familiar.get(other)
+      == if result and other == name { some(part) } else { (old @familiar).get(other) }
+  }
+
   claim every roster: Roster {
     if identical(roster.get(name), some(student)) and (old self).is_right_for(piece, roster) {
       @is_right_for(piece, roster)
@@ -38,6 +44,7 @@ pub fn Seating.learn(edit self, piece: Piece, name: Name, student: Student, part
 
   spec was = self
   if @parts.get(name) != part or @familiar_part(piece, name, student) is not none { return false }
+  if piece.parts[part].is_alternate { return false }  // A stand-in has to be free to go back.
   @familiar[name] = part
   prove every roster: Roster {
     if identical(roster.get(name), some(student)) and was.is_right_for(piece, roster) {

@@ -197,13 +197,14 @@ test "a concert band with many alternates and a full library still gets the best
     == samples.harm(piece, roster, familiar, best.parts)
 }
 
-test "a part doesn't become familiar if the student was moved off it during the download" {
+test "a part doesn't become familiar if it's an alternate, or the student was moved off it" {
   roster = brass(["cy"])
   var seated = assign(march(), roster, Seating { parts: usual() }, plenty)
   expect seated.parts["bo"] == "trumpet-counter"
   expect not seated.learn(march(), "bo", roster["bo"], "trumpet") and seated.familiar.is_empty()
-  expect seated.learn(march(), "bo", roster["bo"], "trumpet-counter")
-  expect seated.familiar == seats([("bo", "trumpet-counter")])
+  expect not seated.learn(march(), "bo", roster["bo"], "trumpet-counter")
+  expect seated.learn(march(), "al", roster["al"], "trumpet")
+  expect seated.familiar == seats([("al", "trumpet")])
 }
 
 test "the best seating is still the best after any downloads" (seed: u64) {

@@ -231,7 +231,6 @@ fn has_same_seats(was: Private<Seating>?, now: Private<Seating>?, reader: Reader
   before.read(reader)?.parts == after.read(reader)?.parts
 }
 
-// Whether every familiar part is as it was, except that this student's may now be a regular part.
 fn State.only_learns(
   self,
   reader: Reader,
@@ -245,11 +244,26 @@ fn State.only_learns(
     (stored_before.read(reader), stored_now.read(reader)) else return false
   stored_piece = @pieces.get((reader.owner, piece_name)) else return false
   piece = stored_piece.read(reader) else return false
-  before.familiar.all((name, _) => after.familiar.has(name))
-    and after.familiar.all((name, part) => {
-      before.familiar.get(name) == part
-        or (name == student and piece.parts.get(part)?.is_alternate == false)
-    })
+  keeps_familiar_parts(before.familiar, after.familiar, piece, student)
+}
+
+// Whether every familiar part is as it was, except that this student's may now be a regular part.
+fn keeps_familiar_parts(
+  before: Map<Name, Name>,
+  after: Map<Name, Name>,
+  piece: Piece,
+  student: Str,
+) -> Bool {
+  claim result == every name: Name {
+    after.get(name) == before.get(name)
+      or (name == student
+        and after.get(name) is some(part)
+        and piece.parts.get(part)?.is_alternate == false)
+  }
+
+  before.all((name, _) => after.has(name)) and after.all((name, part) => {
+    before.get(name) == part or (name == student and piece.parts.get(part)?.is_alternate == false)
+  })
 }
 
 fn only_forgets(was: Private<Downloads>?, now: Private<Downloads>?, reader: Reader) -> Bool {
