@@ -1,5 +1,7 @@
 // Helpers for the tests that call the server.
+import codec
 import json
+import sha256
 import server/scenarios { Reply, TestClient, anonymous, as_user }
 
 pub fn sign_up(name: Str) -> TestClient {
@@ -68,6 +70,16 @@ pub fn TestBand.put_part(self, piece: Str, part: Str, query: Str, contents: Str 
 
 pub fn TestBand.set_familiar(self, piece: Str, student: Str, part: Str) -> Reply {
   @put("/pieces/{piece}/familiar/{student}", json.object().put("part", part).finish())
+}
+
+pub fn TestBand.get_file(self, student: TestClient, piece: Str) -> Reply {
+  student.get("{@path}/folder/{piece}/file")
+}
+
+// The student says that they hold these contents as this part.
+pub fn TestBand.confirm(self, student: TestClient, piece: Str, part: Str, contents: Str) -> Reply {
+  receipt = json.object().put("part", part).put("sha256", codec.hex(sha256.sha256(contents)))
+  student.post("{@path}/folder/{piece}/received", receipt.finish())
 }
 
 // Al, Bo and Cy, and a march that has no parts yet.

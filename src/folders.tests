@@ -15,11 +15,16 @@ fn fetch(band: TestBand, student: TestClient, piece: Str = "march") -> Reply {
 fn large_file() -> Text { "oom ".repeat(250_000) }
 
 // Asks for the march on the connection "phone", and reads none of it.
-fn start_download(band: TestBand, student: TestClient) {
+fn start_download(
+  band: TestBand,
+  student: TestClient,
+  method: Str = "POST",
+  route: Str = "download",
+) {
   headers = student.headers.map(((name, value)) => "{name}: {value}\r\n").join("")
   _ = write(
     "phone",
-    "POST {band.path}/folder/march/download HTTP/1.1\r\nhost: localhost\r\n{headers}\r\n",
+    "{method} {band.path}/folder/march/{route} HTTP/1.1\r\nhost: localhost\r\n{headers}\r\n",
     0s,
   )
   wait(5s)
@@ -233,5 +238,80 @@ test "a download from one student's folder is never recorded as another's" {
 
     finish_download()
     expect flagged(band, bo).is_empty()
+  })
+}
+
+test "a small file that never arrives stays flagged, until it's fetched again and confirmed" {
+  scenarios.run(main.main, () => {
+    band = brass_band()
+    file = "oom ".repeat(25_000)
+    band.put_part("march", "tuba", tuba, file)
+    cy = band.enroll("cy")
+    start_download(band, cy, "GET", "file")
+    close("phone")
+    wait(5m)
+    expect flagged(band, cy) == ["march"]
+
+    expect band.get_file(cy, "march").body == file
+    expect band.confirm(cy, "march", "tuba", file).status() == 204
+    expect flagged(band, cy).is_empty()
+  })
+}
+
+// The students' folders, and the march's report.
+fn views(band: TestBand, students: [TestClient]) -> List<Text> {
+  students.map(student => student.get("{band.path}/folder").body)
+    + [band.get("/pieces/march/assignments").body]
+}
+
+test "a file is flagged exactly when it differs from what its student says they hold" {
+  scenarios.run(main.main, () => {
+    band = band_with_cue()
+    al = band.enroll("al")
+    before = views(band, [al])
+    expect band.get_file(al, "march").body == "toot"
+    expect flagged(band, al) == ["march"] and reported(band, 0, "familiar_part") == "null"
+    expect band.confirm(al, "march", "tuba.pdf", "oom").status() == 204
+    expect views(band, [al]) == before
+
+    expect band.confirm(al, "march", "trumpet.pdf", "toot").status() == 204
+    expect flagged(band, al).is_empty() and reported(band, 0, "familiar_part") == "trumpet.pdf"
+    power_loss()
+    start([])
+    expect flagged(band, al).is_empty() and reported(band, 0, "familiar_part") == "trumpet.pdf"
+
+    trumpet = "instrument=trumpet&difficulty=2&line=melody"
+    band.put_part("march", "trumpet.pdf", trumpet, "tootle")
+    expect band.get_file(al, "march").body == "tootle"
+    band.put_part("march", "trumpet.pdf", trumpet, "toot")
+    expect flagged(band, al).is_empty()
+    expect band.confirm(al, "march", "trumpet.pdf", "tootle").status() == 204
+    expect flagged(band, al) == ["march"]
+  })
+}
+
+test "a bad receipt is refused, as are the arranger and an outsider, and no folder changes" {
+  scenarios.run(main.main, () => {
+    band = band_with_cue()
+    (al, bo, eve) = (band.enroll("al"), band.enroll("bo"), clients.sign_up("eve"))
+    expect band.confirm(al, "march", "trumpet.pdf", "toot").status() == 204
+    before = views(band, [al, bo])
+
+    for hash in ["abc", "", "a".repeat(63), "a".repeat(65), "A".repeat(64), "g".repeat(64)] {
+      body = "\{\"part\":\"trumpet.pdf\",\"sha256\":\"{hash}\"}"
+      expect al.post("{band.path}/folder/march/received", body).status() == 400
+    }
+
+    expect band.confirm(al, "march", "Trumpet 1.pdf", "toot").status() == 400
+    for (client, piece, status) in [
+      (al, "waltz", 404),
+      (band.arranger, "march", 403),
+      (eve, "march", 404),
+    ] {
+      expect band.get_file(client, piece).status() == status
+      expect band.confirm(client, piece, "trumpet.pdf", "toot").status() == status
+    }
+
+    expect views(band, [al, bo]) == before
   })
 }
