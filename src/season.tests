@@ -52,7 +52,7 @@ test "every report and folder agrees with a plain model" (seed: u64) with scenar
     var season = Season { band: new_band("ann"), accounts }
     for name in students { season.put_student(edit rng, name) }
 
-    for _ in 0..25 {
+    for _ in 0..30 {
       season.take_step(edit rng)
       for piece in season.scores.keys() { season.check_report(piece) }
 
@@ -67,7 +67,7 @@ fn Season.take_step(edit self, edit rng: random.Rng) {
   if not @roster.has(student) { return @put_student(edit rng, student) }
   if not @scores.has(piece) { return @put_piece(edit rng, piece) }
 
-  match rng.below(30) {
+  match rng.below(36) {
     0..=8 => {
       new = new_part(
         instruments[rng.below(2)],
@@ -89,6 +89,10 @@ fn Season.take_step(edit self, edit rng: random.Rng) {
       expect @band.delete("/pieces/{piece}").status() == 204
       _ = @scores.swap_remove(piece)
     }
+    29..=30 => @get_file(piece, student)
+    31..=32 => @confirm(piece, student, part, "draft {rng.below(2)}")
+    33..=34 =>
+      @confirm(piece, student, @scores[piece].seats.get(student) else part, "draft {rng.below(2)}")
     else => {
       power_loss()
       start([])
@@ -160,9 +164,30 @@ fn Season.download(edit self, piece: Name, student: Name) {
   }
 
   expect reply.body == score.contents[part]
-  score.downloaded[student] = (part, score.contents[part])
-  if score.familiar_part(@roster, student) is none and not score.piece.parts[part].is_alternate {
-    score.familiar[student] = part
+  score.hold(@roster, student, part, copy score.contents[part])
+}
+
+fn Season.get_file(self, piece: Name, student: Name) {
+  reply = @band.get_file(@accounts[student], piece)
+  if @scores[piece].seats.get(student) is some(part) {
+    expect reply.body == @scores[piece].contents[part]
+  } else {
+    expect reply.status() == 404
+  }
+}
+
+// The part needn't be the student's, or exist, and the contents needn't be the part's.
+fn Season.confirm(edit self, piece: Name, student: Name, part: Name, contents: Str) {
+  expect @band.confirm(@accounts[student], piece, part, contents).status() == 204
+  @scores[piece].hold(@roster, student, part, contents)
+}
+
+fn Score.hold(edit self, roster: Roster, student: Name, part: Name, contents: Str) {
+  @downloaded[student] = (part, contents)
+  if @seats.get(student) == part
+      and not @piece.parts[part].is_alternate
+      and @familiar_part(roster, student) is none {
+    @familiar[student] = part
   }
 }
 
