@@ -1,9 +1,6 @@
 # Notes
 
 ## Open questions about the spec
-- **When has a file been downloaded?** Here it's once the server has handed all of it to the
-  network. A small file, of 100 KB say, is handed over at once, so its flag is cleared even if the
-  phone never gets it. The alternative is a second request, in which the client confirms the file.
 - **May a hard piece get less than the best assignments?** Here it may, with `"is_best": false`, so
   that every change is answered at once. The alternative is to go on searching in the background,
   and then a folder could change some time after the arranger's change.
@@ -21,7 +18,8 @@
    more students leave a familiar part than that takes.
 3. Every essential line that nobody here plays is reported, and no other line is.
 4. A version that's suggested to the arranger really fills its line once it's uploaded.
-5. A folder flags exactly the files that differ from what the student last downloaded.
+5. A folder flags exactly the files that differ from what the student last downloaded or confirmed.
+   Fetching a file without confirming it changes nothing.
 6. A student sees only their own folder, only the arranger changes a band, and nobody outside a band
    sees any of it.
 7. Nothing that a student sends makes an alternate familiar, moves anyone to another part, or changes
@@ -56,10 +54,12 @@ if one of its parts also carries several essential lines.
   each upload. A piece that already has 200 parts still gets suggestions, though it has no room.
 - A file is flagged if it has never been downloaded, or if its bytes or its part's name differ from
   the last download of that piece. Uploading the same bytes again flags nothing.
+- A receipt counts as a download of the version that it names, even if that isn't the student's part
+  or the piece has no such file. Its hash has no bearing on which part becomes familiar.
 - A download doesn't count if it breaks off before the server has sent it all, or if by then its
   session has ended or its account is no longer that student's. Of two that overlap, the one that
   ends last counts. A file can be downloaded again at any time.
-- A download that starts just as its file is replaced may get 503, and can be tried again.
+- A download or a fetch that starts just as its file is replaced may get 503, and can be tried again.
 - An invitation's code doesn't expire. A new one ends the last, shuts out the account that used it,
   and forgets that student's downloads. That's also the cure for a student's forgotten password.
 - A band has one arranger, who can't also be one of its students, and whose password can't be reset.

@@ -31,11 +31,19 @@ put absences --json '{"students":["cy"]}'
 curl -s -H "$ANN" $B/pieces/march/assignments
 put 'pieces/march/parts/cue.pdf?instrument=trumpet&difficulty=3&line=bass&alternate=true' -T part.pdf
 
-# Bo joins with a code from the arranger, finds cue.pdf flagged, and downloads it.
+# Bo joins with a code from the arranger, and finds cue.pdf flagged.
 BO="Authorization: Bearer $(join bo)"
 curl -s -H "$BO" $S/memberships --json "$(curl -s -X POST -H "$ANN" $B/students/bo/invitation)"
 curl -s -H "$BO" $B/folder
-curl -s -X POST -H "$BO" -OJ $B/folder/march/download
+
+# He fetches it, and confirms the bytes that arrived, which clears the flag.
+curl -sf -H "$BO" -o cue.pdf $B/folder/march/file
+HASH=$(sha256sum cue.pdf | cut -c1-64)
+curl -s -H "$BO" $B/folder/march/received --json "{\"part\":\"cue.pdf\",\"sha256\":\"$HASH\"}"
+
+# Cy returns, and Bo's folder has trumpet.pdf, flagged.
+put absences --json '{"students":[]}'
+curl -s -H "$BO" $B/folder
 ```
 
 ## Routes
@@ -63,7 +71,13 @@ letters, digits, `-`, `_` and `.`. Levels and difficulties go from 1 to 100, on 
 | A student, under `/bands/:band` | |
 |-|-|
 | `GET /folder` | Their `files`, each with `is_changed`, and any `pieces_without_part` |
-| `POST /folder/:piece/download` | Their file for that piece. This clears its flag |
+| `GET /folder/:piece/file` | Their file for that piece. This records nothing |
+| `POST /folder/:piece/received` | Confirm the `part` and `sha256` that they hold. The file is then flagged exactly when it differs from that |
+| `POST /folder/:piece/download` | The same file, and its flag is cleared once it's sent |
+
+A download clears its flag when the server has handed the whole file to the network. A small one, of
+100 KB say, is handed over at once, so its flag clears even if the phone never gets it. The sure way
+is to fetch the file and then confirm it, with the hash of the bytes that arrived.
 
 Choosing parts is a set cover, so the search for the best choice has a limit. If it's reached, the
 report has `"is_best": false`. That's common with 30 essential lines, dozens of alternates in each
@@ -99,9 +113,11 @@ it was given to start from.
 **A student's folder.**
 - It lists each of the band's pieces, with the student's own saved part if they have one. A file is
   flagged exactly when it differs from their recorded download of that piece.
-- A download sends only the caller's own part. It's recorded only after the library has sent it with
-  status 200, as the version that was sent and for the student whose part it was. That changes no
-  other download.
+- A download or a fetch sends only the caller's own part, and a fetch saves nothing. A download is
+  recorded only after the library has sent it with status 200, as the version that was sent and for
+  the student whose part it was. That changes no other download.
+- Given a student's receipt for one of the band's pieces, the function that records it saves that
+  version as their download.
 
 **Who may do what.**
 - Only its arranger changes a band's roster or pieces, moves a student to another part, or makes an
@@ -129,8 +145,8 @@ doesn't suit its student, and for who may make it, though those are proved.
 - The choice among equally good assignments, and that new students spread over the parts with as few
   alternates as they can.
 - That each instrument that's here gets a suggestion, with no more lines than it needs.
-- That a finished download is recorded, and that downloads are forgotten only with their piece or
-  their student's account.
+- That a finished download or a receipt is recorded, which receipts are refused, and that downloads
+  are forgotten only with their piece or their student's account.
 - That the other routes pass the caller's account, that joining passes the hash of the code that was
   sent, and that no reply tells a student about another's folder, or one band about another.
 - Crashes, disk faults, overlapping requests, and the largest band, piece and file.

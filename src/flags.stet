@@ -4,7 +4,7 @@ import ./music { Name }
 // What tells one file from another. Uploading the same bytes again makes the same version.
 pub data Version { part: Name, sha256: Text }
 
-// What a student last downloaded, by piece.
+// What a student last downloaded or confirmed, by piece.
 pub type Downloads = Map<Name, Version>
 
 // A file that was never downloaded counts as changed.

@@ -1,18 +1,22 @@
-// A student's routes, for listing their own folder and downloading its files.
+// A student's routes, for listing their own folder, getting its files and saying which they hold.
 import error
 import json { Json }
 import tasks
 import server/attachments
-import server/http { Request, SignedIn }
+import server/http { Request, Response, SignedIn }
 import server/rules
 import server/verbs { Verbs }
 import ./access { OwnPart }
-import ./flags { Downloads }
+import ./flags { Downloads, Version }
 import ./music { Lines, Name }
 import ./state { database, State }
 
 pub fn add_routes(edit router: http.Router<Text>) {
+  claim never uses attachments.send except [send_own_part]
+
   router.read("GET /bands/:band/folder", list)
+  router.stream("GET /bands/:band/folder/:piece/file", get_file)
+  router.write("POST /bands/:band/folder/:piece/received", confirm)
 
   // This clears a flag, so it isn't a GET, which a link preview or a prefetch could send.
   router.write_stream("POST /bands/:band/folder/:piece/download", download)
@@ -111,7 +115,8 @@ fn file_view(piece: Name, own: OwnPart, downloads: Downloads) -> FileView {
 }
 
 // The download is recorded only after it's sent, so one that breaks off stays flagged. What's
-// recorded is the version that was sent, so an upload in the meantime is flagged too.
+// recorded is the version that was sent, so an upload in the meantime is flagged too. A file that's
+// sent may still never arrive, which only a receipt can rule out.
 fn download(
   caller: SignedIn<Text>,
   edit out: http.Stream,
@@ -119,16 +124,6 @@ fn download(
   band: Str,
   piece: Name,
 ) {
-  // The file that's sent is the caller's own.
-  claim before attachments.send(_, _, file, _, _, _) {
-    any part_to_send(_, account, asked_band, asked_piece) returned own {
-      account == caller.id
-        and asked_band == band
-        and asked_piece == piece
-        and identical(file, own.part.file)
-    }
-  }
-
   // Nothing is recorded but what has been sent, and only for the student whose part it was.
   claim before access.Player.record_download(player, _, recorded_piece, version) {
     player.band() == band
@@ -142,16 +137,7 @@ fn download(
       and any attachments.send(_, _, file, _, _, _) returned _ { file.sha256 == version.sha256 }
   }
 
-  own = database.read(request, state => part_to_send(state, caller.id, band, piece))
-  name = "{piece}-{own.name}"
-  attachments.send(
-    request,
-    database.upload_folder(),
-    own.part.file,
-    "application/octet-stream",
-    name,
-    edit out,
-  )
+  own = send_own_part(caller, edit out, request, band, piece)
   if out.status() != 200 { return }  // Only a range was sent, or nothing.
 
   // A client may hang up as soon as it has the last byte.
@@ -164,6 +150,46 @@ fn download(
   }))
 }
 
+fn get_file(
+  caller: SignedIn<Text>,
+  edit out: http.Stream,
+  request: Request,
+  band: Str,
+  piece: Name,
+) {
+  _ = send_own_part(caller, edit out, request, band, piece)
+}
+
+fn send_own_part(
+  caller: SignedIn<Text>,
+  edit out: http.Stream,
+  request: Request,
+  band: Str,
+  piece: Name,
+) -> OwnPart {
+  // The file that's sent is the caller's own.
+  claim before attachments.send(_, _, file, _, _, _) {
+    any part_to_send(_, account, asked_band, asked_piece) returned own {
+      account == caller.id
+        and asked_band == band
+        and asked_piece == piece
+        and identical(file, own.part.file)
+    }
+  }
+
+  own = database.read(request, state => part_to_send(state, caller.id, band, piece))
+  name = "{piece}-{own.name}"
+  attachments.send(
+    request,
+    database.upload_folder(),
+    own.part.file,
+    "application/octet-stream",
+    name,
+    edit out,
+  )
+  own
+}
+
 fn part_to_send(state: State, account: Str, band: Str, piece: Name) -> OwnPart {
   claim if state.roles.row((account, band)) is some(:student(name))
       and has_part(state, band, name, piece) {
@@ -173,4 +199,43 @@ fn part_to_send(state: State, account: Str, band: Str, piece: Name) -> OwnPart {
   }
 
   error.found(access.player(state, account, band).own_part(state, piece))
+}
+
+type Sha256 = Text
+  where it.size == 64 and it.bytes.all(byte => byte is '0'..='9' | 'a'..='f'),
+    "must be 64 lower-case hex digits"
+
+// What a student says they hold. It needn't be their current file, or one that the piece still has.
+data Receipt is Json { part: Name, sha256: Sha256 }
+
+fn confirm(
+  caller: SignedIn<Text>,
+  request: Request,
+  band: Str,
+  piece: Name,
+  receipt: Receipt,
+) -> Response {
+  claim before record_receipt(_, _, asked_band, asked_piece, recorded) {
+    asked_band == band and asked_piece == piece and recorded == receipt
+  }
+
+  database.write(request, caller, (state, tx) => {
+    tx.allow_when_full()
+    record_receipt(edit state, tx.user_id, band, piece, receipt)
+    http.empty(204)
+  })
+}
+
+fn record_receipt(edit state: State, account: Str, band: Str, piece: Name, receipt: Receipt) {
+  claim if (old state).roles.row((account, band)) is some(:student(name))
+      and (old state).saved_piece(band, piece) is not none {
+    succeeds
+      and state.saved_download(band, name, piece) is some(last)
+      and last.part == receipt.part
+      and last.sha256 == receipt.sha256
+  }
+
+  player = access.player(state, account, band)
+  if not state.pieces.has((band, piece)) { fail error.not_found() }
+  player.record_download(edit state, piece, Version { part: receipt.part, sha256: receipt.sha256 })
 }

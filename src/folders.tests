@@ -315,3 +315,28 @@ test "a bad receipt is refused, as are the arranger and an outsider, and no fold
     expect views(band, [al, bo]) == before
   })
 }
+
+test "receipts that overlap each other and an upload each count for their own student" {
+  scenarios.run(main.main, () => {
+    band = brass_band()
+    (al, bo, cy) = (band.enroll("al"), band.enroll("bo"), band.enroll("cy"))
+    simulate(only: [], () => {
+      _ = tasks.all(
+        () => expect band.confirm(al, "march", "trumpet", "toot").status() == 204,
+        () => expect band.confirm(bo, "march", "trumpet", "tootle").status() == 204,
+        () => expect band.confirm(cy, "march", "tuba", "oom").status() == 204,
+        () => band.put_part(
+          "march",
+          "trumpet",
+          "instrument=trumpet&difficulty=2&line=melody",
+          "tootle",
+        ),
+      )
+    })
+
+    expect flagged(band, al) == ["march"]
+    expect flagged(band, bo).is_empty() and flagged(band, cy).is_empty()
+    expect [0, 1, 2].map(row => reported(band, row, "familiar_part"))
+      == ["trumpet", "trumpet", "tuba"]
+  })
+}

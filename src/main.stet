@@ -30,8 +30,9 @@ claim never uses private_rows.read_as except [
   state.State.rules,
 ]
 
-// No other route may record a download. State.rules keeps the arranger's from writing one directly.
-claim never uses access.Player.record_download except [folders.download]
+// Only a download or a receipt is recorded as one. State.rules keeps the arranger's routes from
+// writing one directly.
+claim never uses access.Player.record_download except [folders.download, folders.confirm]
 
 fn add_routes(edit router: http.Router<Text>) {
   accounts.add_routes(edit router)

@@ -39,6 +39,7 @@ fn set_up_customer(name: Str) -> Customer {
 
   (player, leaving) = (band.enroll(kid), band.enroll(leaver))
   _ = player.post("{band.path}/folder/march/download", "")
+  _ = band.confirm(player, "march", "tuba-1", "an older draft")
   spare = log_in(name)
   Customer {
     people: [band.arranger, player],
@@ -67,11 +68,15 @@ test "nobody else can tell that Ann has another band" with scenarios {
     // Every word in the scene is tried in each part of each path, so a full set-up would take too
     // long.
     (ann, bo) = (new_band("ann").arranger, new_band("bo").arranger)
-    _ = worlds.secretly(
+    founded = worlds.secretly(
       owner: ann,
       outsiders: [bo, anonymous()],
       () => ann.post("/bands", `{"title":"Jazz band"}`),
     )
+
+    // The test can't make up a receipt's hash.
+    jazz = clients.TestBand { arranger: ann, path: "/bands/{founded.text_at("id")}" }
+    for outsider in [bo, anonymous()] { _ = jazz.confirm(outsider, "march", "tuba", "oom") }
   })
 }
 
@@ -88,6 +93,8 @@ test "a student can't tell what's in another's folder, or what they've downloade
       band.put_part("march", "tuba", "instrument=tuba&difficulty=1", "oom")
       cy.post("{band.path}/folder/march/download", "")
     })
+
+    _ = band.confirm(bo, "march", "tuba", "oom")  // This would be a right guess.
   })
 }
 
@@ -106,6 +113,18 @@ test "whatever fails, a flag is clear only if the student was sent the current f
     contents = cy.post(download, "").body
     expect contents == if is_changed { "new" } else { "oom" }
     if upload.end is :status(204) { expect is_changed }
+  })
+}
+
+test "whatever fails, a receipt that was answered is kept, with its familiar part" with scenarios {
+  with_server(() => {
+    band = brass_band()
+    cy = band.enroll("cy")
+    receipt = simulate(() => band.confirm(cy, "march", "tuba", "oom"))
+    is_clear = cy.get("{band.path}/folder").json_at("files.0.is_changed") == "false"
+    familiar = band.get("/pieces/march/assignments").json_at("assignments.2.familiar_part")
+    expect familiar == if is_clear { `"tuba"` } else { "null" }
+    if receipt.end is :status(204) { expect is_clear }
   })
 }
 

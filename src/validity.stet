@@ -18,7 +18,7 @@ pub spec fn State.saved_student(self, band: Str, name: Str) -> Student? {
   opened(@students.row((band, name)), band)
 }
 
-// What a student last downloaded of a piece.
+// What a student last downloaded or confirmed of a piece.
 pub spec fn State.saved_download(self, band: Str, student: Str, piece: Name) -> Version? {
   (try opened(@downloads.row((band, student)), band)).get(piece)
 }

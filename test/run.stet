@@ -1,5 +1,8 @@
 // Sends the largest file through the built server, on real sockets and a real disk.
+import codec
 import exec
+import json
+import sha256
 import web
 import ./served { Band }
 
@@ -18,6 +21,18 @@ fn main() {
   _ = exec.stop(server, :kill, 0s)
   server = served.start()
   if not band.folder(cy)[0].is_changed { panic("a new file isn't flagged") }
+
+  if cy.request("/bands/{band.id}/folder/march/file", web.Request { max_body: largest_file }).body
+      != file {
+    panic("the fetched file came back different")
+  }
+
+  if not band.folder(cy)[0].is_changed { panic("a fetch cleared a flag") }
+  for (held, is_changed) in [(file[..], false), (file[1..], true)] {
+    receipt = json.object().put("part", "piano.pdf").put("sha256", codec.hex(sha256.sha256(held)))
+    _ = cy.post("/bands/{band.id}/folder/march/received", :json(receipt.finish()))
+    if band.folder(cy)[0].is_changed != is_changed { panic("a flag doesn't follow its receipt") }
+  }
 
   request = web.Request { method: "POST", max_body: largest_file }
   if cy.request("/bands/{band.id}/folder/march/download", request).body != file {
