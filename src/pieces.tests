@@ -69,6 +69,22 @@ test "an upload that doesn't fit its piece is refused" {
   })
 }
 
+test "a mistyped upload is refused by name, and leaves its piece as it was" {
+  scenarios.run(main.main, () => {
+    band = clients.band_with_cue()
+    before = band.get("/pieces/march").body
+    for (part, query, mistyped) in [
+      ("tuba.pdf", "instrument=tuba&difficulty=2&lines=bass", "lines"),
+      ("x.pdf", "instrument=tuba&difficulty=2&line=bass&alternative=true", "alternative"),
+    ] {
+      reply = band.upload("march", part, query, "other bytes")
+      expect reply.status() == 400 and reply.text_at("message").contains(mistyped)
+    }
+
+    expect band.get("/pieces/march").body == before
+  })
+}
+
 test "two bands can use the same names, and neither gets the other's file" {
   scenarios.run(main.main, () => {
     (winds, jazz) = (new_band("ann"), new_band("eve"))
