@@ -1,3 +1,4 @@
+import random
 import tasks
 import server/scenarios { count_files_containing, becomes_true, power_loss, start }
 import ./clients { new_band }
@@ -82,6 +83,53 @@ test "a mistyped upload is refused by name, and leaves its piece as it was" {
     }
 
     expect band.get("/pieces/march").body == before
+  })
+}
+
+// Adds, drops or replaces one character.
+fn with_slip(edit rng: random.Rng, word: Str) -> Text {
+  slips: [Str; 8] = ["s", "E", "_", " ", "[]", "/", "é", ""]
+  at = rng.below(word.size + 1)
+  rest = min(at + rng.below(2), word.size)
+  "{word[..at]}{slips[rng.below(8)]}{word[rest..]}"
+}
+
+test "an upload saves all that its query says, or is refused with the names that it can't" (
+  seed: u64,
+) {
+  scenarios.run(main.main, () => {
+    var rng = random.new(seed)
+    band = new_band("ann")
+    band.put_piece("march", ["bass"])
+    var pairs: List<(Str, Str)> = [
+      ("instrument", "tuba"),
+      ("difficulty", "2"),
+      ("line", "bass"),
+      ("alternate", "true"),
+    ]
+    for number in 0..10 {
+      rng.shuffle(edit pairs)
+      names: List<Text> = pairs.map(((name, _)) => if rng.below(4) == 0 {
+        with_slip(edit rng, name)
+      } else {
+        "{name}"
+      })
+
+      query = List.filled_by(4, at => "{names[at].percent_encode()}={pairs[at].1}").join("&")
+      unknown = names.filter(name => not pairs.any(((known, _)) => known == name))
+      before = band.get("/pieces/march").body
+      reply = band.upload("march", "tuba.pdf", query, "draft {number}")
+      after = band.get("/pieces/march").body
+      if unknown.is_empty() {
+        expect reply.status() == 204 and after != before
+        expect after.contains(
+          `"instrument":"tuba","difficulty":2,"lines":["bass"],"is_alternate":true`
+        )
+      } else {
+        expect reply.status() == 400 and after == before
+        expect unknown.all(name => reply.text_at("message").contains(name))
+      }
+    }
   })
 }
 
