@@ -46,8 +46,7 @@ if one of its parts also carries several essential lines.
   starts with none.
 - An absent student keeps a part to practice, but it covers nothing.
 - An upload may name only the piece's lines. If a line is later taken out of the piece, parts that
-  list it stay as they are. An empty file is refused. An unknown name in the query is ignored, so
-  `lines=bass` in place of `line=bass` uploads a part that carries nothing.
+  list it stay as they are. An empty file is refused.
 - A line has up to 20 suggestions, one for each instrument that's here, with the least trouble first.
   One lists further lines if its player has to keep them too. With nobody here, there are none.
 - Each suggestion stands alone. Two lines may count on the same spare player, so look again after

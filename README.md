@@ -64,7 +64,7 @@ letters, digits, `-`, `_` and `.`. Levels and difficulties go from 1 to 100, on 
 | `POST /students/:student/invitation` | Make a `code` that works once |
 | `PUT /absences` | The `students` who are away. Everyone else is here |
 | `GET /pieces`; `GET`, `PUT`, `DELETE /pieces/:piece` | `title`, `essential_lines`, and any `other_lines` |
-| `GET`, `PUT`, `DELETE /pieces/:piece/parts/:part` | The file. An upload takes `instrument`, `difficulty`, each `line`, and `alternate` |
+| `GET`, `PUT`, `DELETE /pieces/:piece/parts/:part` | The file. An upload takes `instrument`, `difficulty`, each `line`, and `alternate`. Any other name in its query gets 400 |
 | `PUT /pieces/:piece/familiar/:student` | Name the `part` that a student knows |
 | `GET /pieces/:piece/assignments` | Who plays what, and the `uncovered` lines with `suggestions` |
 

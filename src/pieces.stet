@@ -1,6 +1,7 @@
 // The arranger's routes for pieces, and for the file of each part.
 import error
 import json { Json }
+import url
 import server/attachments
 import server/http { Request, Response, SignedIn }
 import server/private_rows { Private }
@@ -115,6 +116,21 @@ data PartDetails is http.Query {
   alternate: Bool = false,
 }
 
+const detail_names: [Str] = ["instrument", "difficulty", "line", "alternate"]
+
+// The library ignores a query's unknown names, so a slip would save a part that wasn't meant.
+// They're refused before the rest is read, since a slip may also be why a name is missing.
+fn read_details(request: Request, query: http.Later<PartDetails>) -> PartDetails {
+  params = url.parse_query(request.target().cut('?').1 else "")
+  unknown = params.map(param => param.name).filter(name => not detail_names.has(name))
+  if not unknown.is_empty() {
+    refusal = error.bad_request("an upload's query has no such name", code: "unknown_name")
+    fail error.with_field(refusal, unknown.join(", "))
+  }
+
+  query.read()
+}
+
 // Adds or replaces a part. The body is its file.
 fn upload_part(
   caller: SignedIn<Text>,
@@ -123,8 +139,9 @@ fn upload_part(
   band: Str,
   piece: Name,
   part: Name,
-  details: PartDetails,
+  query: http.Later<PartDetails>,
 ) {
+  details = read_details(request, query)
   lines = error.check_field("line", Lines.of(details.line), "must be at most 64 different lines")
   attachments.receive(
     request,
