@@ -1,4 +1,5 @@
 // What happens when something is put under a name that isn't allowed.
+import random
 import server/scenarios { Reply }
 import ./clients { TestBand, brass_band }
 import ./main
@@ -29,5 +30,54 @@ test "a name that isn't allowed gets the rule for names" {
     expect gives_rule(put_student(band, "Dee"))
     expect gives_rule(put_piece(band, "Waltz"))
     expect gives_rule(put_part(band, "Trumpet 1.pdf"))
+  })
+}
+
+// Mostly characters that are allowed, so that one bad one often decides.
+fn random_name(edit rng: random.Rng) -> Text {
+  (good, bad) = ("az09-_.".char_list(), "A /\\?#%+;é♯".char_list())
+  var name = ""
+  for _ in 0..1 + rng.below(4) {
+    name.push_char(
+      if rng.below(6) == 0 { bad[rng.below(bad.size)] } else { good[rng.below(good.size)] }
+    )
+  }
+
+  name + "x".repeat(if rng.below(4) == 0 { 60 + rng.below(4) } else { 1 })
+}
+
+// This is written from the rule's words.
+fn is_allowed(name: Str) -> Bool {
+  first = "abcdefghijklmnopqrstuvwxyz0123456789"
+  1 <= name.size <= 64
+    and first.bytes.has(name[0])
+    and name.bytes.all(byte => first.bytes.has(byte) or "-_.".bytes.has(byte))
+}
+
+fn put_each(band: TestBand, name: Str) -> List<Reply> {
+  [put_student(band, name), put_piece(band, name), put_part(band, name)]
+}
+
+fn contents(band: TestBand) -> List<Text> {
+  ["/students", "/pieces", "/pieces/march"].map(path => band.get(path).body)
+}
+
+test "any name is saved or gets the rule, and only the arranger learns which" (seed: u64) {
+  scenarios.run(main.main, () => {
+    var rng = random.new(seed)
+    band = brass_band()
+    student = TestBand { ..band, arranger: band.enroll("cy") }
+    outsider = TestBand { ..band, arranger: clients.sign_up("eve") }
+    for _ in 0..10 {
+      name = random_name(edit rng)
+      before = contents(band)
+      for reply in put_each(band, name) {
+        expect if is_allowed(name) { reply.status() == 204 } else { gives_rule(reply) }
+      }
+
+      if not is_allowed(name) { expect contents(band) == before }
+      expect put_each(student, name).all(reply => reply.status() == 403)
+      expect put_each(outsider, name).all(reply => reply.status() == 404)
+    }
   })
 }
