@@ -48,7 +48,8 @@ curl -s -H "$BO" $B/folder
 
 ## Routes
 Students, instruments, pieces, parts and lines have names that you choose, of up to 64 lower-case
-letters, digits, `-`, `_` and `.`. Levels and difficulties go from 1 to 100, on a scale of your own.
+letters, digits, `-`, `_` and `.`, starting with a letter or a digit. Levels and difficulties go from
+1 to 100, on a scale of your own.
 
 | Anyone | |
 |-|-|

@@ -1,4 +1,5 @@
 // The things that a band is made of.
+import error
 import server/attachments
 
 // What people call a band, a piece or a student.
@@ -10,6 +11,16 @@ pub type Title = Text where 1 <= it.size <= 200
 pub type Name = Text
   where is_name(it),
     "must be 1 to 64 lower-case letters, digits, dashes, underscores or dots, and start with a letter or a digit"
+
+// Reads the name that something is being put under, or fails with 400 and the rule. A handler that
+// took a `Name` from its path would give 404, which is only right for looking something up.
+pub fn chosen_name(field: Str, text: Str) -> Name {
+  error.check_field(
+    field,
+    Name.of(text),
+    "must be 1 to 64 lower-case letters, digits, dashes, underscores or dots, and start with a letter or a digit",
+  )
+}
 
 fn is_name(text: Str) -> Bool {
   text.size <= 64

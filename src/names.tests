@@ -30,6 +30,11 @@ test "a name that isn't allowed gets the rule for names" {
     expect gives_rule(put_student(band, "Dee"))
     expect gives_rule(put_piece(band, "Waltz"))
     expect gives_rule(put_part(band, "Trumpet 1.pdf"))
+
+    // A name in a body gets the same words, and one that's only looked up is missing.
+    expect gives_rule(band.set_familiar("march", "al", "Trumpet"))
+    expect band.get("/pieces/Waltz").status() == 404
+      and band.delete("/students/Dee").status() == 404
   })
 }
 

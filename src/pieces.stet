@@ -18,12 +18,12 @@ const max_parts = 200
 pub fn add_routes(edit router: http.Router<Text>) {
   router.read("GET /bands/:band/pieces", list)
   router.read("GET /bands/:band/pieces/:piece", show)
-  router.write("PUT /bands/:band/pieces/:piece", put)
+  router.write("PUT /bands/:band/pieces/:piece*", put)
   router.write("DELETE /bands/:band/pieces/:piece", delete)
   router.stream("GET /bands/:band/pieces/:piece/parts/:part", download_part)
   router.write("DELETE /bands/:band/pieces/:piece/parts/:part", delete_part)
   router.with(http.Options { max_body: max_file_bytes, stream_body: true }, group => {
-    group.write_stream("PUT /bands/:band/pieces/:piece/parts/:part", upload_part)
+    group.write_stream("PUT /bands/:band/pieces/:piece/parts/:part*", upload_part)
   })
 }
 
@@ -80,7 +80,7 @@ fn put(
   caller: SignedIn<Text>,
   request: Request,
   band: Str,
-  piece: Name,
+  piece: http.WithSlashes,
   details: PieceDetails,
 ) -> Response {
   PieceDetails { title, essential_lines, other_lines } = details
@@ -90,8 +90,9 @@ fn put(
 
   database.write(request, caller, (state, tx) => {
     arranger = access.arranger(state, tx.user_id, band)
-    parts = arranger.piece(state, piece)?.parts else Map<Name, Part>()
-    save(edit state, arranger, piece, Piece { title, essential_lines, other_lines, parts })
+    name = music.chosen_name("piece", piece.text)
+    parts = arranger.piece(state, name)?.parts else Map<Name, Part>()
+    save(edit state, arranger, name, Piece { title, essential_lines, other_lines, parts })
 
     http.empty(204)
   })
@@ -138,7 +139,7 @@ fn upload_part(
   request: Request,
   band: Str,
   piece: Name,
-  part: Name,
+  part: http.WithSlashes,
   query: http.Later<PartDetails>,
 ) {
   details = read_details(request, query)
@@ -153,7 +154,7 @@ fn upload_part(
     (state, tx) => {
       check_fits(
         error.found(access.arranger(state, tx.user_id, band).piece(state, piece)),
-        part,
+        music.chosen_name("part", part.text),
         lines,
       )
       tx.user_id
@@ -166,7 +167,14 @@ fn upload_part(
       }
 
       PartDetails { instrument, difficulty, alternate, .. } = details
-      changed.parts[part] = Part { instrument, difficulty, lines, is_alternate: alternate, file }
+      changed.parts[music.chosen_name("part", part.text)] = Part {
+        instrument,
+        difficulty,
+        lines,
+        is_alternate: alternate,
+        file,
+      }
+
       save(edit state, arranger, piece, changed)
       http.empty(204)
     },
