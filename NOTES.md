@@ -1,15 +1,7 @@
 # Notes
 
 ## Open questions about the spec
-- **May a hard piece get less than the best assignments?** Here it may, with `"is_best": false`, so
-  that every change is answered at once. The alternative is to go on searching in the background,
-  and then a folder could change some time after the arranger's change.
-- **Who may sign up?** Here anyone who can reach the server may, and each account can fill 1 GiB of
-  disk and several hundred MB of memory. So a stranger could fill the server, which would then
-  refuse everyone's changes. The alternative is that founding a band takes a code from the operator.
-- **Is a download one file or the whole folder?** Here it's one file, so a flag stays until that
-  file has been fetched. The folder is a list of files, and there's no archive of it.
-- **Do absences have dates?** Here they don't. The arranger keeps one list of who is away now.
+None.
 
 ## Rules that must always hold
 1. A student has at most one part in a piece, for an instrument that they play and within their
@@ -24,11 +16,16 @@
    sees any of it.
 7. Nothing that a student sends makes an alternate familiar, moves anyone to another part, or changes
    another student's flags or familiar parts.
+8. With a founding code set, no band is founded without it.
 
 Rules 2 and 4 may fall short only for a piece whose report says `"is_best": false`, and rule 2 only
 if one of its parts also carries several essential lines.
 
 ## Other rules
+- Every change is answered at once, so a hard piece may get `"is_best": false`. No search goes on in
+  the background.
+- A download is one file. There's no archive of a folder.
+- Absences have no dates. The arranger keeps one list of who is away now.
 - Essential lines all count the same. Nobody leaves a familiar part just to trade one for another,
   or for a line that isn't essential.
 - Several students may play the same part.
@@ -66,3 +63,5 @@ if one of its parts also carries several essential lines.
   and forgets that student's downloads. That's also the cure for a student's forgotten password.
 - A band has one arranger, who can't also be one of its students, and whose password can't be reset.
   Closing that account deletes the band. A student who closes theirs stays on the roster.
+- The founding code has to match exactly, is never used up, and never shows in a reply or a log.
+  Wrong guesses aren't limited.

@@ -7,7 +7,13 @@ write.
 
 ## Running it
 `stet build` writes the server to tmp/main. It listens on `HOST` (127.0.0.1) and `PORT` (8080), and
-keeps everything in the folder `DATA` (data). With it running:
+keeps everything in the folder `DATA` (data).
+
+If strangers can reach it, set `FOUNDING_CODE` to something long, or anyone can found a band and
+fill the disk. `POST /bands` then needs it as `code`, and gets 403 `wrong_code` without it. Signing
+up, invitations and existing bands need no code. If it's set but empty, the server won't start.
+
+With it running, and no code set:
 
 ```sh
 S=http://127.0.0.1:8080
@@ -55,7 +61,7 @@ letters, digits, `-`, `_` and `.`, starting with a letter or a digit. Levels and
 |-|-|
 | `POST /join`, `POST /login` | Take `name` and `password`, and return a bearer `token` |
 | `POST /logout`, `DELETE /me` | End the session, or close the account |
-| `GET /bands`, `POST /bands` | List your bands, or found one with a `title` and be its arranger |
+| `GET /bands`, `POST /bands` | List your bands, or found one with a `title` and any founding `code`, and be its arranger |
 | `POST /memberships` | Join a band with an invitation's `code` |
 
 | The arranger, under `/bands/:band` | |
@@ -121,6 +127,8 @@ it was given to start from.
   version as their download.
 
 **Who may do what.**
+- Outside src/state.stet, code can add a band only with a permission that one function gives. That
+  function gives it exactly when the server has no founding code, or is passed the same code.
 - Only its arranger changes a band's roster or pieces, moves a student to another part, or makes an
   invitation. A student can't change another's downloads or familiar parts, or make an alternate
   familiar. An account gets into a band only by founding it or by using up an invitation. Given a
@@ -150,4 +158,7 @@ doesn't suit its student, and for who may make it, though those are proved.
   are forgotten only with their piece or their student's account.
 - That the other routes pass the caller's account, that joining passes the hash of the code that was
   sent, and that no reply tells a student about another's folder, or one band about another.
+- That the founding code is read from its setting, that `POST /bands` passes the code that was sent,
+  and that the code is in no reply or log.
+- That an upload's unknown names are refused, and that a name which isn't allowed gets the rule.
 - Crashes, disk faults, overlapping requests, and the largest band, piece and file.

@@ -8,3 +8,5 @@ limits src/main.stet
   may edit ($DATA or data) including $MORE_DATA
   // A change that called this would be left out of the proofs about saved data.
   nobody may use saved_state.Tx.skip_proof
+  // The founding code is only compared, and never shown.
+  only src/access may use settings.Secret.expose

@@ -1,11 +1,51 @@
 // Who may do what. Handlers look inside rows only through these functions, and don't test the
 // caller themselves. Someone who isn't in a band gets 404, as if it didn't exist.
 import error
+import settings { Given, Secret }
+import sha256
 import server/private_rows { Private, Reader }
 import ./flags { Downloads, Version }
 import ./music { Name, Part, Piece, Roster, Student, Title }
 import ./seating { Seating }
 import ./state { seating_is_kept, State }
+
+// The operator's FOUNDING_CODE, if there is one.
+pub type FoundingCode { secret: Secret? }
+
+pub fn FoundingCode.from_settings() -> FoundingCode {
+  secret = settings.secret("FOUNDING_CODE")
+
+  // The settings module takes an empty variable for an unset one, which would let anyone in.
+  if secret is none and Env.names().has("FOUNDING_CODE") {
+    fail settings.invalid(
+      "FOUNDING_CODE",
+      "it's empty. Give it a value, or unset it to let anyone found a band",
+    )
+  }
+
+  FoundingCode { secret }
+}
+
+// Someone who may found a band.
+pub check Founder {}
+
+pub fn founder(sent_code: Str?) -> Founder {
+  claim any Given<FoundingCode>.get() returned needed {
+    succeeds
+      == if needed.secret is some(secret) {
+        sent_code is some(sent) and sent.bytes == secret.expose().bytes
+      } else {
+        true
+      }
+  }
+
+  if Given<FoundingCode>.get().secret is some(secret)
+      and not (sent_code is some(sent) and sha256.constant_time_eq(sent, secret.expose())) {
+    fail error.forbidden("Founding a band here takes the operator's code.", code: "wrong_code")
+  }
+
+  Founder {}
+}
 
 // The one thing that everyone in a band may read.
 pub fn band_title(state: State, account: Str, band: Str) -> Title {

@@ -33,7 +33,7 @@ pub fn reseat_piece(edit state: State, arranger: Arranger, piece: Name) {
 pub fn reseat_band(edit state: State, arranger: Arranger, max_steps: Int = steps_per_change) {
   spec band = arranger.band()
   claim if (old state).is_valid_but_for_roster(band) { state.is_valid() }
-  claim identical(state, State { ..old state, seatings: state.seatings })
+  claim state.differs_only_in_seatings(old state)
   claim every other: Text, piece: Text {
     other == band
       or identical(state.seatings.row((other, piece)), (old state).seatings.row((other, piece)))
@@ -61,11 +61,10 @@ spec fn is_right(state: State, band: Str, name: Str, roster: Roster) -> Bool {
 
 // Nothing has changed but the seatings of these pieces.
 pub spec fn has_only_reseated(before: State, after: State, band: Str, pieces: [Name]) -> Bool {
-  identical(after, State { ..before, seatings: after.seatings })
-    and every other: Text, piece: Text {
-      (other == band and any name in pieces { name == piece })
-        or identical(after.seatings.row((other, piece)), before.seatings.row((other, piece)))
-    }
+  after.differs_only_in_seatings(before) and every other: Text, piece: Text {
+    (other == band and any name in pieces { name == piece })
+      or identical(after.seatings.row((other, piece)), before.seatings.row((other, piece)))
+  }
 }
 
 // Returns the pieces whose new seatings aren't known to be the best.

@@ -114,7 +114,7 @@ test "with everyone here, two students aren't left covering for each other" {
 // Ann's band has a piece called "tangle" and 49 empty ones, and nobody is seated yet.
 fn unseated_band() -> (State, Arranger) {
   (piece, roster) = samples.tangled_band()
-  var state = State {}
+  var state = State()
   state.roles.put(("ann", "winds"), :arranger)
   for name, student in roster {
     state.students.put(("winds", name), Private("winds", student))

@@ -1,11 +1,10 @@
 // Founding, listing and deleting bands.
 import json { Json }
 import server/http { Created, Reply, Request, Response, SignedIn }
-import server/private_rows { Private }
 import server/verbs { Verbs }
 import ./access
 import ./music { Title }
-import ./state { Band, database }
+import ./state { database }
 
 pub fn add_routes(edit router: http.Router<Text>) {
   router.read("GET /bands", list)
@@ -28,13 +27,15 @@ fn list(caller: SignedIn<Text>, request: Request) -> BandList {
   })
 }
 
-data NewBand is Json { title: Title }
+// `code` may be any JSON, since it's ignored unless the server has a founding code.
+data NewBand is Json { title: Title, code: json.RawJson? = none }
 
 fn create(caller: SignedIn<Text>, request: Request, new: NewBand) -> Response {
+  code: Text? = if new.code is some(sent) { json.try_decode<Text>(sent.text()) } else { none }
+  founder = access.founder(code)
   database.write(request, caller, (state, tx) => {
     id = tx.new_id()
-    state.bands.insert(id, Private(id, Band { title: new.title }))
-    state.roles.insert((tx.user_id, id), :arranger)
+    state.found_band(founder, tx.user_id, id, new.title)
     Created(BandView { id, title: new.title }).respond()
   })
 }

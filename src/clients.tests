@@ -16,9 +16,11 @@ pub fn log_in(name: Str) -> TestClient {
 // A band as its arranger uses it. `path` is the start of its routes.
 pub data TestBand { arranger: TestClient, path: Text }
 
-pub fn new_band(arranger_name: Str) -> TestBand {
+pub fn new_band(arranger_name: Str, founding_code: Str? = none) -> TestBand {
   arranger = sign_up(arranger_name)
-  id = arranger.post("/bands", "\{\"title\":\"{arranger_name} band\"}").text_at("id")
+  var body = json.object().put("title", "{arranger_name} band")
+  if founding_code is some(code) { body = body.put("code", code) }
+  id = arranger.post("/bands", body.finish()).text_at("id")
   TestBand { arranger, path: "/bands/{id}" }
 }
 

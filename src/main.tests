@@ -23,7 +23,9 @@ test "a band is founded once for each idempotency key, and survives a crash" wit
 
 // The next tests find each route by themselves. If they can't make one work, call it here.
 fn set_up_customer(name: Str) -> Customer {
-  band = new_band(name)
+  // The server ignores this code. Without one to copy, the access test takes the field for an
+  // invitation's code, and then takes a band that the leaver founds with it for the customer's.
+  band = new_band(name, founding_code: "x")
   (kid, leaver) = ("{name}-kid", "{name}-leaver")
   for student in [kid, leaver] { band.put_student(student, [("tuba", 3)]) }
   band.set_absent([kid])

@@ -85,7 +85,7 @@ fn set_absences(
 
 fn mark_absent(edit state: State, band: Str, roster: Roster, absent: Set<Name>) {
   claim if (old state).is_valid() { state.is_valid_but_for_roster(band) }
-  claim identical(state, State { ..old state, students: state.students })
+  claim state.differs_only_in_students(old state)
   claim every other: Text, name: Text {
     other == band
       or identical(state.students.row((other, name)), (old state).students.row((other, name)))

@@ -3,6 +3,7 @@
 import server/private_rows { Private, Reader }
 import server/saved_state { Tx }
 import server/store
+import ./access { Founder }
 import ./flags { Downloads, Version }
 import ./music { Name, Piece, Roster, Student, Title }
 import ./seating { Seating }
@@ -13,7 +14,8 @@ pub data Band { title: Title }
 
 // A `Private` row's owner is its band, and only access.stet can look inside it.
 pub type State {
-  pub bands: store.Table<Text, Private<Band>> = store.Table(),
+  // Other modules can add a band only by `found_band`.
+  pub readonly bands: store.Table<Text, Private<Band>> = store.Table(),
   // by account and band
   pub roles: store.Table<(Text, Text), Role, store.InMemory, RoleIndexes> = store.Table(),
   pub students: store.Table<(Text, Text), Private<Student>> = store.Table(),  // by band and name
@@ -33,6 +35,8 @@ pub type State {
 }
 
 pub State is store.Tables
+
+pub fn State.new() -> State { State {} }
 
 // What an account is to a band.
 pub type Role = arranger | student(Text)
@@ -67,6 +71,11 @@ pub fn State.end_access(edit self, band: Str, student: Str) {
   @invitations.remove((band, student))
   @downloads.remove((band, student))
   if @roles.find(it => it.student, (band, student)) is some((key, _)) { @roles.remove(key) }
+}
+
+pub fn State.found_band(edit self, _founder: Founder, account: Str, id: Str, title: Title) {
+  @bands.insert(id, Private(id, Band { title }))
+  @roles.insert((account, id), :arranger)
 }
 
 pub fn State.remove_band(edit self, band: Str) {

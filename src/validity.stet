@@ -23,6 +23,14 @@ pub spec fn State.saved_download(self, band: Str, student: Str, piece: Name) -> 
   (try opened(@downloads.row((band, student)), band)).get(piece)
 }
 
+pub spec fn State.differs_only_in_students(self, before: State) -> Bool {
+  identical(self, State { ..before, students: @students })
+}
+
+pub spec fn State.differs_only_in_seatings(self, before: State) -> Bool {
+  identical(self, State { ..before, seatings: @seatings })
+}
+
 pub spec fn State.has_roster(self, band: Str, roster: Roster) -> Bool {
   every name: Name { identical(roster.get(name), @saved_student(band, name)) }
 }
