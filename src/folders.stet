@@ -12,8 +12,6 @@ import ./music { Lines, Name }
 import ./state { database, State }
 
 pub fn add_routes(edit router: http.Router<Text>) {
-  claim never uses attachments.send except [send_own_part]
-
   router.read("GET /bands/:band/folder", list)
   router.stream("GET /bands/:band/folder/:piece/file", get_file)
   router.write("POST /bands/:band/folder/:piece/received", confirm)
@@ -124,6 +122,16 @@ fn download(
   band: Str,
   piece: Name,
 ) {
+  // The file that's sent is the caller's own.
+  claim before attachments.send(_, _, file, _, _, _) {
+    any part_to_send(_, account, asked_band, asked_piece) returned own {
+      account == caller.id
+        and asked_band == band
+        and asked_piece == piece
+        and identical(file, own.part.file)
+    }
+  }
+
   // Nothing is recorded but what has been sent, and only for the student whose part it was.
   claim before access.Player.record_download(player, _, recorded_piece, version) {
     player.band() == band
@@ -157,16 +165,6 @@ fn get_file(
   band: Str,
   piece: Name,
 ) {
-  _ = send_own_part(caller, edit out, request, band, piece)
-}
-
-fn send_own_part(
-  caller: SignedIn<Text>,
-  edit out: http.Stream,
-  request: Request,
-  band: Str,
-  piece: Name,
-) -> OwnPart {
   // The file that's sent is the caller's own.
   claim before attachments.send(_, _, file, _, _, _) {
     any part_to_send(_, account, asked_band, asked_piece) returned own {
@@ -177,6 +175,16 @@ fn send_own_part(
     }
   }
 
+  _ = send_own_part(caller, edit out, request, band, piece)
+}
+
+fn send_own_part(
+  caller: SignedIn<Text>,
+  edit out: http.Stream,
+  request: Request,
+  band: Str,
+  piece: Name,
+) -> OwnPart {
   own = database.read(request, state => part_to_send(state, caller.id, band, piece))
   name = "{piece}-{own.name}"
   attachments.send(
