@@ -38,6 +38,15 @@ test "a name that isn't allowed gets the rule for names" {
   })
 }
 
+test "so does a name that the library won't route" {
+  scenarios.run(main.main, () => {
+    band = brass_band()
+    for name in [".;0.x", ".", "..", "AC/DC", "a/../b", "a\nb"] {
+      expect put_each(band, name).all(reply => gives_rule(reply))
+    }
+  })
+}
+
 // Mostly characters that are allowed, so that one bad one often decides.
 fn random_name(edit rng: random.Rng) -> Text {
   (good, bad) = ("az09-_.".char_list(), "A /\\?#%+;é♯".char_list())
