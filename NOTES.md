@@ -43,8 +43,8 @@ if one of its parts also carries several essential lines.
   starts with none.
 - An absent student keeps a part to practice, but it covers nothing.
 - Putting a student, a piece or a part under a name that isn't allowed gets 400 with the rule for
-  names. Looking one up gets 404. A path with a control byte, or with `.` or `..` as a name, gets 400
-  on any route, without the rule.
+  names. Looking one up gets 404, unless the path is ambiguous, as with `..` or `%2F`, which gets 400
+  whoever sends it.
 - An upload may name only the piece's lines. If a line is later taken out of the piece, parts that
   list it stay as they are. An empty file is refused.
 - A line has up to 20 suggestions, one for each instrument that's here, with the least trouble first.

@@ -2,6 +2,7 @@
 // the rules that must always hold, and README.md says what checks each of them.
 
 import cores
+import error
 import settings
 import system
 import server/auth
@@ -16,6 +17,7 @@ import ./assignments
 import ./bands
 import ./folders
 import ./invitations
+import ./music
 import ./pieces
 import ./reports
 import ./roster
@@ -50,6 +52,19 @@ fn sign_in(request: http.SignInRequest) -> auth.SignIn<Text> {
   members.identify_caller(request, database.members())
 }
 
+// The library refuses some paths before any handler sees them, such as one that ends in AC%2FDC. In
+// a PUT, what needs changing is a name.
+fn error_response(request: http.Request, failure: error.Error) -> http.Response {
+  if request.method == "PUT"
+      and failure.status == 400
+      and http.refusal_of(failure) is some(:bad_path) {
+    with_rule = error.bad_request("a name {music.name_rule}", code: "odd_path")
+    return http.coded_errors(request, with_rule)
+  }
+
+  http.coded_errors(request, failure)
+}
+
 // HOSTS lists the names that the server answers to, and DATA is the folder for its data. If
 // FOUNDING_CODE is set, founding a band takes it.
 fn main() {
@@ -69,7 +84,7 @@ fn main() {
         port,
         http_config,
         sign_in,
-        http.coded_errors,
+        error_response,
         add_routes,
         store: database.upkeep(),
       )

@@ -12,14 +12,13 @@ pub type Name = Text
   where is_name(it),
     "must be 1 to 64 lower-case letters, digits, dashes, underscores or dots, and start with a letter or a digit"
 
+// The same words, since a `where` can't take its message from a constant.
+pub const name_rule: Literal = "must be 1 to 64 lower-case letters, digits, dashes, underscores or dots, and start with a letter or a digit"
+
 // Reads the name that something is being put under, or fails with 400 and the rule. A handler that
 // took a `Name` from its path would give 404, which is only right for looking something up.
 pub fn chosen_name(field: Str, text: Str) -> Name {
-  error.check_field(
-    field,
-    Name.of(text),
-    "must be 1 to 64 lower-case letters, digits, dashes, underscores or dots, and start with a letter or a digit",
-  )
+  error.check_field(field, Name.of(text), name_rule)
 }
 
 fn is_name(text: Str) -> Bool {

@@ -76,7 +76,7 @@ fn contents(band: TestBand) -> List<Text> {
   ["/students", "/pieces", "/pieces/march"].map(path => band.get(path).body)
 }
 
-test "any name is saved or gets the rule, and only the arranger learns which" (seed: u64) {
+test "any name is saved or gets the rule, and anyone but the arranger is refused" (seed: u64) {
   scenarios.run(main.main, () => {
     var rng = random.new(seed)
     band = brass_band()
@@ -85,13 +85,19 @@ test "any name is saved or gets the rule, and only the arranger learns which" (s
     for _ in 0..10 {
       name = random_name(edit rng)
       before = contents(band)
-      for reply in put_each(band, name) {
+      replies = put_each(band, name)
+      for reply in replies {
         expect if is_allowed(name) { reply.status() == 204 } else { gives_rule(reply) }
       }
 
       if not is_allowed(name) { expect contents(band) == before }
-      expect put_each(student, name).all(reply => reply.status() == 403)
-      expect put_each(outsider, name).all(reply => reply.status() == 404)
+
+      // The library refuses an odd path without looking at the band or the caller.
+      is_odd_path = replies[0].contains("odd_path")
+      for (other, status) in [(student, 403), (outsider, 404)] {
+        expect put_each(other, name)
+          .all(reply => reply.status() == if is_odd_path { 400 } else { status })
+      }
     }
   })
 }

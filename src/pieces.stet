@@ -18,12 +18,12 @@ const max_parts = 200
 pub fn add_routes(edit router: http.Router<Text>) {
   router.read("GET /bands/:band/pieces", list)
   router.read("GET /bands/:band/pieces/:piece", show)
-  router.write("PUT /bands/:band/pieces/:piece*", put)
+  router.write("PUT /bands/:band/pieces/:piece", put)
   router.write("DELETE /bands/:band/pieces/:piece", delete)
   router.stream("GET /bands/:band/pieces/:piece/parts/:part", download_part)
   router.write("DELETE /bands/:band/pieces/:piece/parts/:part", delete_part)
   router.with(http.Options { max_body: max_file_bytes, stream_body: true }, group => {
-    group.write_stream("PUT /bands/:band/pieces/:piece/parts/:part*", upload_part)
+    group.write_stream("PUT /bands/:band/pieces/:piece/parts/:part", upload_part)
   })
 }
 
@@ -80,7 +80,7 @@ fn put(
   caller: SignedIn<Text>,
   request: Request,
   band: Str,
-  piece: http.WithSlashes,
+  piece: Str,
   details: PieceDetails,
 ) -> Response {
   PieceDetails { title, essential_lines, other_lines } = details
@@ -90,7 +90,7 @@ fn put(
 
   database.write(request, caller, (state, tx) => {
     arranger = access.arranger(state, tx.user_id, band)
-    name = music.chosen_name("piece", piece.text)
+    name = music.chosen_name("piece", piece)
     parts = arranger.piece(state, name)?.parts else Map<Name, Part>()
     save(edit state, arranger, name, Piece { title, essential_lines, other_lines, parts })
 
@@ -139,7 +139,7 @@ fn upload_part(
   request: Request,
   band: Str,
   piece: Name,
-  part: http.WithSlashes,
+  part: Str,
   query: http.Later<PartDetails>,
 ) {
   details = read_details(request, query)
@@ -154,7 +154,7 @@ fn upload_part(
     (state, tx) => {
       check_fits(
         error.found(access.arranger(state, tx.user_id, band).piece(state, piece)),
-        music.chosen_name("part", part.text),
+        music.chosen_name("part", part),
         lines,
       )
       tx.user_id
@@ -167,7 +167,7 @@ fn upload_part(
       }
 
       PartDetails { instrument, difficulty, alternate, .. } = details
-      changed.parts[music.chosen_name("part", part.text)] = Part {
+      changed.parts[music.chosen_name("part", part)] = Part {
         instrument,
         difficulty,
         lines,

@@ -11,7 +11,7 @@ import ./state { database, State }
 
 pub fn add_routes(edit router: http.Router<Text>) {
   router.read("GET /bands/:band/students", list)
-  router.write("PUT /bands/:band/students/:student*", put)
+  router.write("PUT /bands/:band/students/:student", put)
   router.write("DELETE /bands/:band/students/:student", delete)
   router.write("PUT /bands/:band/absences", set_absences)
 }
@@ -36,12 +36,12 @@ fn put(
   caller: SignedIn<Text>,
   request: Request,
   band: Str,
-  student: http.WithSlashes,
+  student: Str,
   details: StudentDetails,
 ) -> Response {
   database.write(request, caller, (state, tx) => {
     arranger = access.arranger(state, tx.user_id, band)
-    name = music.chosen_name("student", student.text)
+    name = music.chosen_name("student", student)
     is_absent = arranger.student(state, name)?.is_absent else false
     row = Student { full_name: details.full_name, instruments: details.instruments, is_absent }
     state.students.put((band, name), Private(band, row))
