@@ -10,13 +10,20 @@ None.
    more students leave a familiar part than that takes.
 3. Every essential line that nobody here plays is reported, and no other line is.
 4. A version that's suggested to the arranger really fills its line once it's uploaded.
-5. A folder flags exactly the files that differ from what the student last downloaded or confirmed.
-   Fetching a file without confirming it changes nothing.
-6. A student sees only their own folder, only the arranger changes a band, and nobody outside a band
-   sees any of it.
+5. The everyday folder flags exactly the files that differ from what the student last downloaded or
+   confirmed there. Fetching a file without confirming it changes nothing.
+6. A student sees only their own folders and each event's name, title and date. Only the arranger
+   changes a band, and nobody outside a band sees any of it.
 7. Nothing that a student sends makes an alternate familiar, moves anyone to another part, or changes
    another student's flags or familiar parts.
 8. With a founding code set, no band is founded without it.
+9. Rules 1 to 4 hold in each event too, as if exactly its `absent` were away, and by the familiar
+   parts as they were when the piece was last planned.
+10. Nothing done to or in an event changes today's assignments, flags or familiar parts, or another
+    event. Neither today's absences nor anything that a student sends changes an event's assignments.
+11. An event's folder flags exactly the files that match neither the student's last download or
+    receipt of that piece in the everyday folder, nor their last receipt for it in that event.
+    `waiting` agrees with the folders.
 
 Rules 2 and 4 may fall short only for a piece whose report says `"is_best": false`, and rule 2 only
 if one of its parts also carries several essential lines.
@@ -25,7 +32,8 @@ if one of its parts also carries several essential lines.
 - Every change is answered at once, so a hard piece may get `"is_best": false`. No search goes on in
   the background.
 - A download is one file. There's no archive of a folder.
-- Absences have no dates. The arranger keeps one list of who is away now.
+- Today's absences have no dates. The arranger keeps one list of who is away now, and one for each
+  event.
 - Essential lines all count the same. Nobody leaves a familiar part just to trade one for another,
   or for a line that isn't essential.
 - Several students may play the same part.
@@ -42,9 +50,9 @@ if one of its parts also carries several essential lines.
 - A student who is taken off the roster loses their familiar parts, so a new one of the same name
   starts with none.
 - An absent student keeps a part to practice, but it covers nothing.
-- Putting a student, a piece or a part under a name that isn't allowed gets 400 with the rule for
-  names. Looking one up gets 404, unless the path is ambiguous, as with `..` or `%2F`, which gets 400
-  whoever sends it.
+- Putting a student, a piece, a part or an event under a name that isn't allowed gets 400 with the
+  rule for names. Looking one up gets 404, unless the path is ambiguous, as with `..` or `%2F`, which
+  gets 400 whoever sends it.
 - An upload may name only the piece's lines. If a line is later taken out of the piece, parts that
   list it stay as they are. An empty file is refused.
 - A line has up to 20 suggestions, one for each instrument that's here, with the least trouble first.
@@ -63,5 +71,16 @@ if one of its parts also carries several essential lines.
   and forgets that student's downloads. That's also the cure for a student's forgotten password.
 - A band has one arranger, who can't also be one of its students, and whose password can't be reset.
   Closing that account deletes the band. A student who closes theirs stays on the roster.
+- Putting an event takes all four fields, even if a list is empty. A student who is listed twice as
+  absent is saved once. The 400 for unknown pieces or students names them all.
+- Nothing happens when an event's date passes, so it counts toward the limits until it's deleted.
+- A deleted piece leaves every event, and a student who is taken off the roster leaves every `absent`.
+- In a plan, ties go to what changes least from the last plan, or from today's assignments if the
+  piece is new to the event. A piece that left and came back is new.
+- A receipt in an event counts only there, and makes no part familiar. It outlasts putting the event
+  again. It's forgotten when its piece leaves the event, when the event is deleted, and whenever the
+  student's downloads are.
+- A student who'll be absent from an event still has a folder for it, but is never in its `covers` or
+  `waiting`.
 - The founding code has to match exactly, is never used up, and never shows in a reply or a log.
   Wrong guesses aren't limited.
