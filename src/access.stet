@@ -1,11 +1,13 @@
 // Who may do what. Handlers look inside rows only through these functions, and don't test the
 // caller themselves. Someone who isn't in a band gets 404, as if it didn't exist.
 import error
+import json { Json }
 import settings { Given, Secret }
 import sha256
+import time
 import server/private_rows { Private, Reader }
 import ./flags { Downloads, Version }
-import ./music { Name, Part, Piece, Roster, Student, Title }
+import ./music { Event, Name, Part, Piece, Roster, Student, Title }
 import ./seating { Seating }
 import ./state { seating_is_kept, State }
 
@@ -47,7 +49,7 @@ pub fn founder(sent_code: Str?) -> Founder {
   Founder {}
 }
 
-// The one thing that everyone in a band may read.
+// Everyone in a band may read its title and its calendar.
 pub fn band_title(state: State, account: Str, band: Str) -> Title {
   claim if succeeds { state.roles.row((account, band)) is not none }
   claim if state.roles.row((account, band)) is none { fails error.Error { status: 404, .. } }
@@ -55,6 +57,19 @@ pub fn band_title(state: State, account: Str, band: Str) -> Title {
   _ = error.found(state.roles.get((account, band)))
   stored = error.found(state.bands.get(band))
   error.found(stored.read(private_rows.read_as(band))).title
+}
+
+pub data CalendarEntry is Json { event: Name, title: Title, date: time.Date }
+
+pub fn calendar(state: State, account: Str, band: Str) -> List<CalendarEntry> {
+  claim if succeeds { state.roles.row((account, band)) is not none }
+  claim if state.roles.row((account, band)) is none { fails error.Error { status: 404, .. } }
+
+  _ = error.found(state.roles.get((account, band)))
+  state.events.all().under(band).to_list().map((((_, name), stored)) => {
+    event = open(stored, private_rows.read_as(band))
+    CalendarEntry { event: name, title: event.title, date: event.date }
+  })
 }
 
 // A band's arranger, who may read and change all of it.
@@ -108,6 +123,14 @@ pub fn Arranger.piece_names(self, state: State) -> List<Name> { piece_names_in(s
 
 pub fn Arranger.seating(self, state: State, piece: Str) -> Seating {
   seating_of(state, @reader, piece)
+}
+
+pub fn Arranger.event(self, state: State, name: Str) -> Event? {
+  open(try state.events.get((@band(), name)), @reader)
+}
+
+pub fn Arranger.event_names(self, state: State) -> List<Name> {
+  state.events.keys_in(:under(@band())).map(((_, name)) => name)
 }
 
 pub fn Arranger.forget_downloads(self, edit state: State, piece: Name) {

@@ -115,3 +115,41 @@ pub fn band_with_cue() -> TestBand {
   )
   band
 }
+
+pub fn TestBand.try_event(self, name: Str, date: Str, pieces: [Str], absent: [Str]) -> Reply {
+  body = json.object()
+    .put("title", "The {name}")
+    .put("date", date)
+    .put("pieces", pieces.map(piece => "{piece}"))
+    .put("absent", absent.map(student => "{student}"))
+  @put("/events/{name}", body.finish())
+}
+
+pub fn TestBand.put_event(
+  self,
+  name: Str,
+  pieces: [Str],
+  absent: [Str] = [],
+  date: Str = "2027-03-12",
+) {
+  expect @try_event(name, date, pieces, absent).status() == 204
+}
+
+// The band of the tests of events. Al, Bo and Cy have accounts, and have downloaded a march and a
+// waltz. Only the march has a cue.
+pub fn concert_band() -> (TestBand, TestClient, TestClient, TestClient) {
+  band = band_with_cue()
+  band.put_piece("waltz", ["melody", "bass"])
+  band.put_part("waltz", "trumpet.pdf", "instrument=trumpet&difficulty=2&line=melody", "tra la")
+  band.put_part("waltz", "tuba.pdf", "instrument=tuba&difficulty=2&line=bass", "pah pah")
+  (al, bo, cy) = (band.enroll("al"), band.enroll("bo"), band.enroll("cy"))
+  for student in [al, bo, cy] {
+    for piece in ["march", "waltz"] { band.download(student, piece) }
+  }
+
+  (band, al, bo, cy)
+}
+
+pub fn TestBand.download(self, student: TestClient, piece: Str) {
+  expect student.post("{@path}/folder/{piece}/download", "").status() == 200
+}

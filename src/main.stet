@@ -15,6 +15,7 @@ import ./access
 import ./accounts
 import ./assignments
 import ./bands
+import ./events
 import ./folders
 import ./invitations
 import ./music
@@ -27,6 +28,7 @@ import ./state { database }
 // let in.
 claim never uses private_rows.read_as except [
   access.band_title,
+  access.calendar,
   access.arranger,
   access.player,
   state.State.rules,
@@ -43,6 +45,7 @@ fn add_routes(edit router: http.Router<Text>) {
   invitations.add_routes(edit router)
   pieces.add_routes(edit router)
   assignments.add_routes(edit router)
+  events.add_routes(edit router)
   reports.add_routes(edit router)
   folders.add_routes(edit router)
   router.health("/healthz", () => true)

@@ -38,6 +38,8 @@ fn set_up_customer(name: Str) -> Customer {
   )
   band.put_part("march", "tuba-1", "instrument=tuba&difficulty=2&line=bass")
   _ = band.set_familiar("march", kid, "tuba-1")
+  band.put_piece("waltz", [])
+  band.put_event("spring", ["march", "waltz"], absent: [leaver])
 
   (player, leaving) = (band.enroll(kid), band.enroll(leaver))
   _ = player.post("{band.path}/folder/march/download", "")
@@ -45,7 +47,7 @@ fn set_up_customer(name: Str) -> Customer {
   spare = log_in(name)
   Customer {
     people: [band.arranger, player],
-    refused: [(player, "/bands/:band/* except /bands/:band/folder/*")],
+    refused: [(player, "/bands/:band/* except /bands/:band/folder/* /bands/:band/events")],
     leavers: [
       (spare, spare.new_request("POST", "/logout", "")),
       (leaving, band.arranger.new_request("DELETE", "{band.path}/students/{leaver}", "")),
@@ -76,9 +78,12 @@ test "nobody else can tell that Ann has another band" with scenarios {
       () => ann.post("/bands", `{"title":"Jazz band"}`),
     )
 
-    // The test can't make up a receipt's hash.
+    // The test can't make up a receipt's hash, or an event's date.
     jazz = clients.TestBand { arranger: ann, path: "/bands/{founded.text_at("id")}" }
-    for outsider in [bo, anonymous()] { _ = jazz.confirm(outsider, "march", "tuba", "oom") }
+    for outsider in [bo, anonymous()] {
+      _ = jazz.confirm(outsider, "march", "tuba", "oom")
+      _ = clients.TestBand { ..jazz, arranger: outsider }.try_event("march", "2027-03-12", [], [])
+    }
   })
 }
 

@@ -1,13 +1,14 @@
 // The things that a band is made of.
 import error
+import time
 import server/attachments
 
-// What people call a band, a piece or a student.
+// What people call a band, a piece, a student or an event.
 pub type Title = Text where 1 <= it.size <= 200
 
-// What identifies a student, an instrument, a piece, a part or a line. There's one spelling of
-// each, so "Tuba" is refused instead of silently failing to match "tuba". It's safe in a URL or as
-// a file's name.
+// What identifies a student, an instrument, a piece, a part, a line or an event. There's one
+// spelling of each, so "Tuba" is refused instead of silently failing to match "tuba". It's safe in
+// a URL or as a file's name.
 pub type Name = Text
   where is_name(it),
     "must be 1 to 64 lower-case letters, digits, dashes, underscores or dots, and start with a letter or a digit"
@@ -62,3 +63,6 @@ pub data Part {
 
 pub data Piece { title: Title, essential_lines: Lines, other_lines: Lines, parts: Map<Name, Part> }
   where essential_lines.size + other_lines.size <= 64
+
+// A concert or a rehearsal. Its pieces are in playing order.
+pub data Event { title: Title, date: time.Date, pieces: List<Name>, absent: List<Name> }

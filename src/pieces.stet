@@ -9,6 +9,7 @@ import server/rules
 import server/verbs { Verbs }
 import ./access { Arranger }
 import ./assignments
+import ./events
 import ./music { Level, Lines, Name, Part, Piece, Title }
 import ./state { database, State }
 
@@ -105,6 +106,7 @@ fn delete(caller: SignedIn<Text>, request: Request, band: Str, piece: Name) -> R
     state.pieces.remove((band, piece))
     state.seatings.remove((band, piece))
     arranger.forget_downloads(edit state, piece)
+    events.remove_piece(edit state, arranger, piece)
     http.empty(204)
   })
 }

@@ -6,6 +6,7 @@ import server/private_rows { Private }
 import server/verbs { Verbs }
 import ./access
 import ./assignments
+import ./events
 import ./music { Levels, Name, Roster, Student, Title }
 import ./state { database, State }
 
@@ -56,6 +57,7 @@ fn delete(caller: SignedIn<Text>, request: Request, band: Str, student: Name) ->
     _ = error.found(arranger.student(state, student))
     state.end_access(band, student)
     state.students.remove((band, student))
+    events.remove_student(edit state, arranger, student)
     assignments.reseat_band(edit state, arranger)
     http.empty(204)
   })

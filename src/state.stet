@@ -5,7 +5,7 @@ import server/saved_state { Tx }
 import server/store
 import ./access { Founder }
 import ./flags { Downloads, Version }
-import ./music { Name, Piece, Roster, Student, Title }
+import ./music { Event, Name, Piece, Roster, Student, Title }
 import ./seating { Seating }
 
 part validity
@@ -32,6 +32,9 @@ pub type State {
   // The hash of each unused code, by band and student.
   pub invitations: store.Table<(Text, Text), CodeHash, store.InMemory, InvitationIndexes> =
     store.Table(),
+
+  // by band and name
+  pub events: store.Table<(Text, Text), Private<Event>> = store.Table(),
 }
 
 pub State is store.Tables
@@ -80,8 +83,17 @@ pub fn State.found_band(edit self, _founder: Founder, account: Str, id: Str, tit
 
 pub fn State.remove_band(edit self, band: Str) {
   // A new table won't compile until it's listed here.
-  State { bands: _, roles: _, students: _, pieces: _, seatings: _, downloads: _, invitations: _ } =
-    self
+  State {
+    bands: _,
+    roles: _,
+    students: _,
+    pieces: _,
+    seatings: _,
+    downloads: _,
+    invitations: _,
+    events: _,
+  } = self
+
   @bands.remove(band)
   for key in @roles.all_with_key(it => it.band, band).keys() { @roles.remove(key) }
   _ = @students.remove_range(:under(band))
@@ -89,6 +101,7 @@ pub fn State.remove_band(edit self, band: Str) {
   _ = @seatings.remove_range(:under(band))
   _ = @downloads.remove_range(:under(band))
   _ = @invitations.remove_range(:under(band))
+  _ = @events.remove_range(:under(band))
 }
 
 // Takes a closed account out of one band, and deletes the band if the account was its arranger. The
@@ -107,7 +120,7 @@ pub State is saved_state.Stored {
   // This runs after every change, whichever route made it. If a rule is broken, nothing is saved.
   fn rules(before: State, after: State, edit tx: Tx) {
     // A new table won't compile until it's listed here. Give it a rule, or write `name: _`.
-    State { bands, roles, students, pieces, seatings, downloads, invitations } = after
+    State { bands, roles, students, pieces, seatings, downloads, invitations, events } = after
 
     account = copy tx.user_id
     by_arranger = bands.all_changes(
@@ -119,6 +132,7 @@ pub State is saved_state.Stored {
         ((band, _), _, _) => before.is_arranger(account, band),
       )
       and pieces.all_changes(before.pieces, ((band, _), _, _) => before.is_arranger(account, band))
+      and events.all_changes(before.events, ((band, _), _, _) => before.is_arranger(account, band))
     kept_by_arranger = tx.keeps_rule("only its arranger changes a band", by_arranger)
     proved require kept_by_arranger
 
@@ -188,6 +202,7 @@ pub State is saved_state.Stored {
       and pieces.all_changes(before.pieces, ((band, _), _, row) => is_owned_by(row, band))
       and seatings.all_changes(before.seatings, ((band, _), _, row) => is_owned_by(row, band))
       and downloads.all_changes(before.downloads, ((band, _), _, row) => is_owned_by(row, band))
+      and events.all_changes(before.events, ((band, _), _, row) => is_owned_by(row, band))
     kept_true_owner =
       tx.keeps_rule("a row belongs to the band that it's filed under", has_true_owner)
     proved require kept_true_owner
@@ -206,6 +221,20 @@ pub State is saved_state.Stored {
       "a band has at most 100 pieces",
       pieces.all_changes(before.pieces, ((band, _), _, _) => pieces.count_under(band) <= 100),
       message: "A band can have at most 100 pieces.",
+    )
+
+    tx.guard_rule(
+      "a band has at most 20 events",
+      events.all_changes(before.events, ((band, _), _, _) => events.count_under(band) <= 20),
+      message: "A band can have at most 20 events.",
+    )
+
+    tx.guard_rule(
+      "a band's events list at most 200 pieces",
+      events.all_changes(before.events, ((band, _), _, _) => {
+        after.listed_piece_count(private_rows.read_as(band)) <= 200
+      }),
+      message: "A band's events can list at most 200 pieces between them.",
     )
 
     band_count = roles.count_under(tx.user_id)
@@ -281,6 +310,13 @@ fn only_forgets(was: Private<Downloads>?, now: Private<Downloads>?, reader: Read
   (some(before), some(after)) =
     (stored_before.read(reader), stored_now.read(reader)) else return false
   after.all((piece, version) => before.get(piece) == version)
+}
+
+fn State.listed_piece_count(self, reader: Reader) -> Int {
+  @events.all()
+    .under(reader.owner)
+    .values()
+    .sum(stored => { (stored.read(reader) else return 0).pieces.size })
 }
 
 // The band and piece of each seating that the change touched, or whose piece or roster it touched.

@@ -1,5 +1,6 @@
 // These tests break each rule in `State.rules` on purpose. The routes never do, so nothing else
 // would notice if a rule were weakened or removed.
+import time
 import ./samples { new_part, new_piece, seats }
 
 fn add_band(edit state: State, arranger: Str, band: Str) {
@@ -23,6 +24,11 @@ fn add_piece(edit state: State, band: Str, name: Str) {
     ],
   )
   state.pieces.put((band, name), Private(band, piece))
+}
+
+fn add_event(edit state: State, name: Str, pieces: List<Name> = []) {
+  event = Event { title: name, date: time.date(Moment.epoch()), pieces, absent: [] }
+  state.events.put(("winds", name), Private("winds", event))
 }
 
 fn seat(edit state: State, student: Str, part: Str) {
@@ -69,6 +75,8 @@ test "only its arranger changes a band" {
   expect is_allowed("ann", state => add_student(edit state, "winds", "cy"))
   expect not is_allowed("eve", state => add_student(edit state, "winds", "cy"))
   expect not is_allowed("eve", state => add_piece(edit state, "winds", "waltz"))
+  expect is_allowed("ann", state => add_event(edit state, "spring"))
+  expect not is_allowed("flo", state => add_event(edit state, "spring"))
 }
 
 fn join(edit state: State, account: Str, student: Str) {
@@ -191,10 +199,12 @@ test "a closed account's bands are deleted, and nobody else's are" {
   var state = winds(), tx = saved_state.fake_tx("ann", Moment.epoch())
   add_band(edit state, "eve", "jazz")
   add_band(edit state, "ann", "strings")
+  add_event(edit state, "spring")
   while state.leave_one_band(edit tx, "ann") {}
   expect state.bands.all().keys() == ["jazz"] and state.roles.size() == 1
   expect state.students.size() == 0 and state.pieces.size() == 0
   expect state.seatings.size() == 0 and state.invitations.size() == 0
+  expect state.events.size() == 0
 }
 
 test "a student who closes their account stays on the roster" {

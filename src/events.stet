@@ -1,0 +1,108 @@
+// The routes for concerts and rehearsals. Everyone in a band may list them, and the rest is the
+// arranger's.
+import error
+import json { Json }
+import time
+import server/http { Request, Response, SignedIn }
+import server/private_rows { Private }
+import server/verbs { Verbs }
+import ./access { Arranger, CalendarEntry }
+import ./music { Event, Name, Title }
+import ./state { database, State }
+
+pub fn add_routes(edit router: http.Router<Text>) {
+  router.read("GET /bands/:band/events", list)
+  router.read("GET /bands/:band/events/:event", show)
+  router.write("PUT /bands/:band/events/:event", put)
+  router.write("DELETE /bands/:band/events/:event", delete)
+}
+
+data EventList is Json { events: List<CalendarEntry> }
+
+fn list(caller: SignedIn<Text>, request: Request, band: Str) -> EventList {
+  database.read(request, state => {
+    entries = access.calendar(state, caller.id, band)
+    EventList { events: entries.sorted_by(entry => (entry.date, entry.event[..])) }
+  })
+}
+
+data EventDetails is Json { title: Title, date: time.Date, pieces: List<Name>, absent: List<Name> }
+
+fn show(caller: SignedIn<Text>, request: Request, band: Str, event: Name) -> EventDetails {
+  database.read(request, state => {
+    Event { title, date, pieces, absent } =
+      error.found(access.arranger(state, caller.id, band).event(state, event))
+    EventDetails { title, date, pieces, absent }
+  })
+}
+
+// Anyone but the arranger is refused before the body is read.
+fn put(
+  caller: SignedIn<Text>,
+  request: Request,
+  band: Str,
+  event: Str,
+  body: http.Later<EventDetails>,
+) -> Response {
+  database.write(request, caller, (state, tx) => {
+    arranger = access.arranger(state, tx.user_id, band)
+    name = music.chosen_name("event", event)
+    save(edit state, arranger, name, checked_event(state, band, body.read()))
+    http.empty(204)
+  })
+}
+
+fn checked_event(state: State, band: Str, details: EventDetails) -> Event {
+  EventDetails { title, date, pieces, absent } = details
+  if Set.of(pieces).size != pieces.size {
+    fail error.bad_request("An event lists each piece once.", code: "repeated_piece")
+  }
+
+  unknown_pieces = pieces.filter(piece => not state.pieces.has((band, piece)))
+  if not unknown_pieces.is_empty() {
+    refusal = error.bad_request("the band has no such piece", code: "unknown_piece")
+    fail error.with_field(refusal, unknown_pieces.join(", "))
+  }
+
+  unknown_students = absent.filter(student => not state.students.has((band, student)))
+  if not unknown_students.is_empty() {
+    refusal = error.bad_request("the roster has no such student", code: "unknown_student")
+    fail error.with_field(refusal, unknown_students.join(", "))
+  }
+
+  Event { title, date, pieces, absent: Set.of(absent).keys() }
+}
+
+fn delete(caller: SignedIn<Text>, request: Request, band: Str, event: Name) -> Response {
+  database.write(request, caller, (state, tx) => {
+    _ = error.found(access.arranger(state, tx.user_id, band).event(state, event))
+    state.events.remove((band, event))
+    http.empty(204)
+  })
+}
+
+// Takes a deleted piece out of every event.
+pub fn remove_piece(edit state: State, arranger: Arranger, piece: Name) {
+  for name in arranger.event_names(state) {
+    event = arranger.event(state, name) else panic("a listed event is saved")
+    if event.pieces.has(piece) {
+      pieces = event.pieces.filter(listed => listed != piece)
+      save(edit state, arranger, name, Event { ..event, pieces })
+    }
+  }
+}
+
+// Takes a student who has left the roster out of every event's absences.
+pub fn remove_student(edit state: State, arranger: Arranger, student: Name) {
+  for name in arranger.event_names(state) {
+    event = arranger.event(state, name) else panic("a listed event is saved")
+    if event.absent.has(student) {
+      absent = event.absent.filter(listed => listed != student)
+      save(edit state, arranger, name, Event { ..event, absent })
+    }
+  }
+}
+
+fn save(edit state: State, arranger: Arranger, name: Name, take event: Event) {
+  state.events.put((arranger.band(), name), Private(arranger.band(), event))
+}
