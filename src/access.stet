@@ -133,6 +133,11 @@ pub fn Arranger.event_names(self, state: State) -> List<Name> {
   state.events.keys_in(:under(@band())).map(((_, name)) => name)
 }
 
+// Returns none if the piece isn't in the event, or is new to it and has yet to be planned.
+pub fn Arranger.plan(self, state: State, event: Str, piece: Str) -> Seating? {
+  open(try state.plans.get((@band(), event, piece)), @reader)
+}
+
 pub fn Arranger.forget_downloads(self, edit state: State, piece: Name) {
   for (key, stored) in state.downloads.all().under(@band()).to_list() {
     var downloads = open(stored, @reader)

@@ -9,6 +9,7 @@ import server/private_rows { Private }
 import server/verbs { Verbs }
 import ./access { Arranger }
 import ./music { Name, Piece, Roster }
+import ./plans
 import ./seating
 import ./state { database, seating_is_kept, State }
 
@@ -16,9 +17,9 @@ pub fn add_routes(edit router: http.Router<Text>) {
   router.write("PUT /bands/:band/pieces/:piece/familiar/:student", set_familiar)
 }
 
-// How much searching one change may do. Other writers wait for it, and the store stops a change
-// after about a second. This much takes a few tenths.
-const steps_per_change = 5_000_000
+// How much searching one change may do for today, and again for events. Other writers wait for it,
+// and the store stops a change after about a second. This much takes a few tenths.
+pub const steps_per_change = 5_000_000
 
 // Call this after a change to one piece.
 pub fn reseat_piece(edit state: State, arranger: Arranger, piece: Name) {
@@ -145,6 +146,7 @@ fn set_familiar(
     seated.familiar[student] = familiar.part
     state.seatings.put((band, piece), Private(band, seated))
     reseat_piece(edit state, arranger, piece)
+    plans.plan_piece(edit state, arranger, piece)
     http.empty(204)
   })
 }

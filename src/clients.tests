@@ -153,3 +153,7 @@ pub fn concert_band() -> (TestBand, TestClient, TestClient, TestClient) {
 pub fn TestBand.download(self, student: TestClient, piece: Str) {
   expect student.post("{@path}/folder/{piece}/download", "").status() == 200
 }
+
+pub fn TestBand.plan_report(self, event: Str, piece: Str) -> Reply {
+  @get("/events/{event}/pieces/{piece}/assignments")
+}

@@ -8,6 +8,7 @@ import server/private_rows { Private }
 import server/verbs { Verbs }
 import ./access { Arranger, CalendarEntry }
 import ./music { Event, Name, Title }
+import ./plans
 import ./state { database, State }
 
 pub fn add_routes(edit router: http.Router<Text>) {
@@ -48,6 +49,7 @@ fn put(
     arranger = access.arranger(state, tx.user_id, band)
     name = music.chosen_name("event", event)
     save(edit state, arranger, name, checked_event(state, band, body.read()))
+    plans.plan_event(edit state, arranger, name)
     http.empty(204)
   })
 }
@@ -77,6 +79,7 @@ fn delete(caller: SignedIn<Text>, request: Request, band: Str, event: Name) -> R
   database.write(request, caller, (state, tx) => {
     _ = error.found(access.arranger(state, tx.user_id, band).event(state, event))
     state.events.remove((band, event))
+    _ = state.plans.remove_range(:under((band, event)))
     http.empty(204)
   })
 }
@@ -103,6 +106,11 @@ pub fn remove_student(edit state: State, arranger: Arranger, student: Name) {
   }
 }
 
+// A piece that leaves the event takes its plan with it.
 fn save(edit state: State, arranger: Arranger, name: Name, take event: Event) {
+  for key in state.plans.keys_in(:under((arranger.band(), name))) {
+    if not event.pieces.has(key.2) { state.plans.remove(key) }
+  }
+
   state.events.put((arranger.band(), name), Private(arranger.band(), event))
 }

@@ -66,3 +66,12 @@ pub data Piece { title: Title, essential_lines: Lines, other_lines: Lines, parts
 
 // A concert or a rehearsal. Its pieces are in playing order.
 pub data Event { title: Title, date: time.Date, pieces: List<Name>, absent: List<Name> }
+
+// The roster, as if exactly the event's `absent` were away.
+pub fn Event.attendance(self, roster: Roster) -> Roster {
+  absent = Set.of(@absent)
+  var marked = copy roster
+  for name, edit student in marked { student.is_absent = absent.has(name) }
+
+  marked
+}

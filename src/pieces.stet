@@ -11,6 +11,7 @@ import ./access { Arranger }
 import ./assignments
 import ./events
 import ./music { Level, Lines, Name, Part, Piece, Title }
+import ./plans
 import ./state { database, State }
 
 const max_file_bytes = 50 << 20
@@ -235,4 +236,5 @@ fn delete_part(
 fn save(edit state: State, arranger: Arranger, name: Name, take piece: Piece) {
   state.pieces.put((arranger.band(), name), Private(arranger.band(), piece))
   assignments.reseat_piece(edit state, arranger, name)
+  plans.plan_piece(edit state, arranger, name)
 }

@@ -12,6 +12,7 @@ import ./suggestions { Suggestion }
 
 pub fn add_routes(edit router: http.Router<Text>) {
   router.read("GET /bands/:band/pieces/:piece/assignments", show)
+  router.read("GET /bands/:band/events/:event/pieces/:piece/assignments", show_plan)
 }
 
 const steps_per_report = 5_000_000
@@ -97,6 +98,26 @@ pub fn report_for(state: State, account: Str, band: Str, name: Name) -> Report {
   }
 
   report(piece, roster, seated)
+}
+
+fn show_plan(
+  caller: SignedIn<Text>,
+  request: Request,
+  band: Str,
+  event: Name,
+  piece: Name,
+) -> Report {
+  database.read(request, state => plan_report_for(state, caller.id, band, event, piece))
+}
+
+fn plan_report_for(state: State, account: Str, band: Str, event_name: Name, name: Name) -> Report {
+  arranger = access.arranger(state, account, band)
+  event = error.found(arranger.event(state, event_name))
+  if not event.pieces.has(name) { fail error.not_found() }
+
+  piece = arranger.piece(state, name) else panic("an event's pieces are saved")
+  plan = arranger.plan(state, event_name, name) else panic("an event's pieces are planned")
+  report(piece, event.attendance(arranger.roster(state)), plan)
 }
 
 fn report(piece: Piece, roster: Roster, seated: Seating) -> Report {

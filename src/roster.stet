@@ -8,6 +8,7 @@ import ./access
 import ./assignments
 import ./events
 import ./music { Levels, Name, Roster, Student, Title }
+import ./plans
 import ./state { database, State }
 
 pub fn add_routes(edit router: http.Router<Text>) {
@@ -47,6 +48,7 @@ fn put(
     row = Student { full_name: details.full_name, instruments: details.instruments, is_absent }
     state.students.put((band, name), Private(band, row))
     assignments.reseat_band(edit state, arranger)
+    plans.plan_band(edit state, arranger)
     http.empty(204)
   })
 }
@@ -59,6 +61,7 @@ fn delete(caller: SignedIn<Text>, request: Request, band: Str, student: Name) ->
     state.students.remove((band, student))
     events.remove_student(edit state, arranger, student)
     assignments.reseat_band(edit state, arranger)
+    plans.plan_band(edit state, arranger)
     http.empty(204)
   })
 }

@@ -35,6 +35,9 @@ pub type State {
 
   // by band and name
   pub events: store.Table<(Text, Text), Private<Event>> = store.Table(),
+
+  // by band, event and piece. Each of an event's pieces has a row.
+  pub plans: store.Table<(Text, Text, Text), Private<Seating>> = store.Table(),
 }
 
 pub State is store.Tables
@@ -92,6 +95,7 @@ pub fn State.remove_band(edit self, band: Str) {
     downloads: _,
     invitations: _,
     events: _,
+    plans: _,
   } = self
 
   @bands.remove(band)
@@ -102,6 +106,7 @@ pub fn State.remove_band(edit self, band: Str) {
   _ = @downloads.remove_range(:under(band))
   _ = @invitations.remove_range(:under(band))
   _ = @events.remove_range(:under(band))
+  _ = @plans.remove_range(:under(band))
 }
 
 // Takes a closed account out of one band, and deletes the band if the account was its arranger. The
@@ -120,7 +125,8 @@ pub State is saved_state.Stored {
   // This runs after every change, whichever route made it. If a rule is broken, nothing is saved.
   fn rules(before: State, after: State, edit tx: Tx) {
     // A new table won't compile until it's listed here. Give it a rule, or write `name: _`.
-    State { bands, roles, students, pieces, seatings, downloads, invitations, events } = after
+    State { bands, roles, students, pieces, seatings, downloads, invitations, events, plans } =
+      after
 
     account = copy tx.user_id
     by_arranger = bands.all_changes(
@@ -133,6 +139,7 @@ pub State is saved_state.Stored {
       )
       and pieces.all_changes(before.pieces, ((band, _), _, _) => before.is_arranger(account, band))
       and events.all_changes(before.events, ((band, _), _, _) => before.is_arranger(account, band))
+      and plans.all_changes(before.plans, ((band, _, _), _, _) => before.is_arranger(account, band))
     kept_by_arranger = tx.keeps_rule("only its arranger changes a band", by_arranger)
     proved require kept_by_arranger
 
@@ -203,6 +210,7 @@ pub State is saved_state.Stored {
       and seatings.all_changes(before.seatings, ((band, _), _, row) => is_owned_by(row, band))
       and downloads.all_changes(before.downloads, ((band, _), _, row) => is_owned_by(row, band))
       and events.all_changes(before.events, ((band, _), _, row) => is_owned_by(row, band))
+      and plans.all_changes(before.plans, ((band, _, _), _, row) => is_owned_by(row, band))
     kept_true_owner =
       tx.keeps_rule("a row belongs to the band that it's filed under", has_true_owner)
     proved require kept_true_owner

@@ -31,6 +31,10 @@ fn add_event(edit state: State, name: Str, pieces: List<Name> = []) {
   state.events.put(("winds", name), Private("winds", event))
 }
 
+fn add_plan(edit state: State, event: Str, piece: Str) {
+  state.plans.put(("winds", event, piece), Private("winds", Seating {}))
+}
+
 fn seat(edit state: State, student: Str, part: Str) {
   state.seatings.put(("winds", "march"), Private("winds", Seating {
     parts: seats([(student, part)]),
@@ -77,6 +81,8 @@ test "only its arranger changes a band" {
   expect not is_allowed("eve", state => add_piece(edit state, "winds", "waltz"))
   expect is_allowed("ann", state => add_event(edit state, "spring"))
   expect not is_allowed("flo", state => add_event(edit state, "spring"))
+  expect is_allowed("ann", state => add_plan(edit state, "spring", "march"))
+  expect not is_allowed("flo", state => add_plan(edit state, "spring", "march"))
 }
 
 fn join(edit state: State, account: Str, student: Str) {
@@ -200,11 +206,12 @@ test "a closed account's bands are deleted, and nobody else's are" {
   add_band(edit state, "eve", "jazz")
   add_band(edit state, "ann", "strings")
   add_event(edit state, "spring")
+  add_plan(edit state, "spring", "march")
   while state.leave_one_band(edit tx, "ann") {}
   expect state.bands.all().keys() == ["jazz"] and state.roles.size() == 1
   expect state.students.size() == 0 and state.pieces.size() == 0
   expect state.seatings.size() == 0 and state.invitations.size() == 0
-  expect state.events.size() == 0
+  expect state.events.size() == 0 and state.plans.size() == 0
 }
 
 test "a student who closes their account stays on the roster" {

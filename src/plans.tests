@@ -1,0 +1,137 @@
+import time
+import server/scenarios { Reply }
+import ./clients { TestBand, band_with_cue, concert_band }
+import ./main
+import ./music { Event }
+import ./samples
+
+with scenarios
+
+const cue = "instrument=trumpet&difficulty=3&line=bass&alternate=true"
+
+// One field of a report, for each student in turn.
+fn column(report: Reply, field: Str) -> List<Text> {
+  List.filled_by(
+    report.int_at("assignments.size"),
+    at => report.json_at("assignments.{at}.{field}").trim_chars("\""),
+  )
+}
+
+fn march(band: TestBand, event: Str = "spring") -> List<Text> {
+  column(band.plan_report(event, "march"), "part")
+}
+
+test "an event is planned as if exactly its absent were away, and today is as it was" {
+  scenarios.run(main.main, () => {
+    band = concert_band().0
+    band.set_absent(["bo"])
+    today = ["march", "waltz"].map(piece => band.get("/pieces/{piece}/assignments").body)
+    band.put_event("spring", ["waltz", "march"], absent: ["cy"])
+    expect march(band) == ["trumpet.pdf", "cue.pdf", "tuba.pdf"]
+
+    waltz = band.plan_report("spring", "waltz")
+    expect column(waltz, "is_absent") == ["false", "false", "true"]
+    expect column(waltz, "part") == ["trumpet.pdf", "trumpet.pdf", "tuba.pdf"]
+    expect waltz.json_at("uncovered")
+      == `[{"line":"bass","suggestions":[{"instrument":"trumpet","max_difficulty":3,"lines":["bass"],"student":"bo"}]}]`
+    expect ["march", "waltz"].map(piece => band.get("/pieces/{piece}/assignments").body) == today
+  })
+}
+
+test "only the arranger gets a report, and only for one of the event's pieces" {
+  scenarios.run(main.main, () => {
+    (band, _, bo, _) = concert_band()
+    band.put_event("spring", ["march"])
+    expect TestBand { ..band, arranger: bo }.plan_report("spring", "march").status() == 403
+    outsider = TestBand { ..band, arranger: clients.sign_up("eve") }
+    expect outsider.plan_report("spring", "march").status() == 404
+    expect band.plan_report("spring", "waltz").status() == 404
+    expect band.plan_report("tryout", "march").status() == 404
+  })
+}
+
+test "a plan keeps the familiar parts that it was made with, until its piece is planned again" {
+  scenarios.run(main.main, () => {
+    band = band_with_cue()
+    band.put_piece("waltz", [])
+    band.put_part("waltz", "cue.pdf", "instrument=trumpet&difficulty=1")
+    band.put_student("di", [("flute", 1)])
+    band.put_event("spring", ["march", "waltz"])
+    before = band.plan_report("spring", "march").body
+
+    band.download(band.enroll("cy"), "march")
+    band.set_absent(["al", "cy"])
+    band.put_event("tryout", ["march"])
+    expect band.set_familiar("waltz", "al", "cue.pdf").status() == 204
+    expect band.delete("/pieces/waltz").status() == 204
+    expect band.plan_report("spring", "march").body == before
+
+    match each(0..7) {
+      0 => band.put_event("spring", ["march"])
+      1 => band.put_student("di", [("flute", 1)])
+      2 => expect band.delete("/students/di").status() == 204
+      3 => band.put_piece("march", ["melody", "bass"])
+      4 => band.put_part("march", "cue.pdf", cue)
+      5 => expect band.delete("/pieces/march/parts/cue.pdf").status() == 204
+      else => expect band.set_familiar("march", "al", "trumpet.pdf").status() == 204
+    }
+
+    expect column(band.plan_report("spring", "march"), "familiar_part")[2] == "tuba.pdf"
+  })
+}
+
+test "a tie goes to the last plan, or to today's assignments if the piece is new to the event" {
+  scenarios.run(main.main, () => {
+    band = concert_band().0
+    band.put_student("al", [("trumpet", 3)])
+    band.put_student("di", [("trumpet", 2)])
+    al_covers: List<Text> = ["cue.pdf", "trumpet.pdf", "tuba.pdf", "trumpet.pdf"]
+    bo_covers: List<Text> = ["trumpet.pdf", "cue.pdf", "tuba.pdf", "trumpet.pdf"]
+
+    band.set_absent(["al", "cy"])
+    band.put_event("spring", ["march"], absent: ["cy"])
+    expect march(band) == bo_covers
+
+    band.set_absent(["bo", "cy"])
+    band.put_event("spring", ["march"], absent: ["cy"])
+    band.put_event("tryout", ["march"], absent: ["cy"])
+    band.put_student("di", [("trumpet", 2)])
+    expect march(band) == bo_covers and march(band, "tryout") == al_covers
+
+    if each(true, false) {
+      band.put_event("spring", [])
+    } else {
+      expect band.delete("/events/spring").status() == 204
+    }
+
+    band.put_event("spring", ["march"], absent: ["cy"])
+    expect march(band) == al_covers
+  })
+}
+
+test "a plan that needs more than its share of steps gets the rest, and warns if that's too few" {
+  (piece, roster) = samples.tangled_band()
+  var state = State(), pieces: List<Name> = ["tangle"]
+  state.roles.put(("ann", "winds"), :arranger)
+  for name, student in roster {
+    state.students.put(("winds", name), Private("winds", student))
+  }
+
+  state.pieces.put(("winds", "tangle"), Private("winds", piece))
+  for number in 0..49 {
+    pieces.push("empty-{number}")
+    state.pieces.put(("winds", "empty-{number}"), Private("winds", samples.new_piece([], [])))
+  }
+
+  event = Event { title: "Spring", date: time.date(Moment.epoch()), pieces, absent: [] }
+  state.events.put(("winds", "spring"), Private("winds", event))
+  arranger = access.arranger(state, "ann", "winds")
+  var hurried = copy state
+  plan_event(edit hurried, arranger, "spring", max_steps: 100)
+  expect arranger.plan(hurried, "spring", "tangle")?.is_best == false
+
+  // Its own share is 100 steps. The answer is that of one long search from the start.
+  plan_event(edit state, arranger, "spring", max_steps: 4 * 50 * 100)
+  best = seating.assign(piece, roster, Seating {}, steps_per_change)
+  expect best.is_best and arranger.plan(state, "spring", "tangle") == best
+}
