@@ -6,8 +6,8 @@ import settings { Given, Secret }
 import sha256
 import time
 import server/private_rows { Private, Reader }
-import ./flags { Downloads, Version }
-import ./music { Event, Name, Part, Piece, Roster, Student, Title }
+import ./flags { Downloads, Held, Version }
+import ./music { Event, Name, Occasion, Part, Piece, Roster, Student, Title }
 import ./seating { Seating }
 import ./state { seating_is_kept, State }
 
@@ -147,6 +147,17 @@ pub fn Arranger.forget_downloads(self, edit state: State, piece: Name) {
   }
 }
 
+// Forgets the event's receipts for all but these pieces.
+pub fn Arranger.keep_receipts(self, edit state: State, event: Str, pieces: [Name]) {
+  kept = Set.of(pieces)
+  for (key, stored) in state.receipts.all().under((@band(), event)).to_list() {
+    receipts = open(stored, @reader)
+    if not receipts.all((piece, _) => kept.has(piece)) {
+      state.receipts.put(key, Private(@band(), receipts.filter((piece, _) => kept.has(piece))))
+    }
+  }
+}
+
 // A student in a band, who may see only their own part of each piece.
 pub check Player { reader: Reader, pub readonly name: Name }
 
@@ -166,39 +177,71 @@ pub fn player(state: State, account: Str, band: Str) -> Player {
 
 pub fn Player.band(self) -> Str { @reader.owner }
 
-pub fn Player.piece_names(self, state: State) -> List<Name> { piece_names_in(state, @reader) }
+// An event's pieces are in playing order. Returns none if there's no such event.
+pub fn Player.piece_names(self, state: State, occasion: Occasion) -> List<Name>? {
+  match occasion {
+    :today => piece_names_in(state, @reader)
+    :event(event) => open(try state.events.get((@band(), event)), @reader).pieces
+  }
+}
 
 // `title` is the piece's.
 pub data OwnPart { student: Name, title: Title, name: Name, part: Part }
 
 pub fn OwnPart.version(self) -> Version { Version { part: @name, sha256: @part.file.sha256 } }
 
-// This is the part that the saved seating gives the student.
-pub spec fn OwnPart.is_for(self, state: State, band: Str, student: Name, piece_name: Str) -> Bool {
+// This is the part that the saved seating or plan gives the student.
+pub spec fn OwnPart.is_for(
+  self,
+  state: State,
+  band: Str,
+  occasion: Occasion,
+  student: Name,
+  piece_name: Str,
+) -> Bool {
   @student == student
     and state.saved_piece(band, piece_name) is some(piece)
-    and state.saved_seating(band, piece_name).parts.get(student) == @name
+    and state.seating_for(band, occasion, piece_name).parts.get(student) == @name
     and identical(piece.parts.get(@name), some(@part))
     and @title == piece.title
 }
 
 // Returns none if there's no such piece, or the student has no part in it.
-pub fn Player.own_part(self, state: State, piece_name: Str) -> OwnPart? {
+pub fn Player.own_part(self, state: State, occasion: Occasion, piece_name: Str) -> OwnPart? {
   claim if result is some(own) {
-    own.is_for(state, @band(), @name, piece_name)
+    own.is_for(state, @band(), occasion, @name, piece_name)
   } else {
     state.saved_piece(@band(), piece_name) is none
-      or not state.saved_seating(@band(), piece_name).parts.has(@name)
+      or not state.seating_for(@band(), occasion, piece_name).parts.has(@name)
   }
 
   piece = open(try state.pieces.get((@reader.owner, piece_name)), @reader)
-  seated = seating_of(state, @reader, piece_name)
+  seated = match occasion {
+    :today => seating_of(state, @reader, piece_name)
+    :event(event) => open(try state.plans.get((@band(), event, piece_name)), @reader)
+  }
+
   name = try seated.parts.get(@name)
   OwnPart { student: @name, title: piece.title, name, part: piece.parts[name] }
 }
 
-pub fn Player.downloads(self, state: State) -> Downloads {
-  open(state.downloads.get((@reader.owner, @name)) else return Downloads(), @reader)
+pub fn Player.held(self, state: State, occasion: Occasion) -> Held {
+  held_by(state, @reader, occasion, @name)
+}
+
+// Fails with 404 unless the piece is in the event.
+pub fn Player.record_event_receipt(
+  self,
+  edit state: State,
+  event: Name,
+  piece: Name,
+  version: Version,
+) {
+  if not error.found(@piece_names(state, :event(event))).has(piece) { fail error.not_found() }
+
+  var receipts = receipts_of(state, @reader, event, @name)
+  flags.record(edit receipts, piece, version)
+  state.receipts.put((@band(), event, @name), Private(@band(), receipts))
 }
 
 pub fn Player.record_download(self, edit state: State, piece_name: Name, version: Version) {
@@ -220,7 +263,7 @@ pub fn Player.record_download(self, edit state: State, piece_name: Name, version
 
   // The piece may have been deleted while its file was being sent.
   piece = open(state.pieces.get((band, piece_name)) else return, @reader)
-  var downloads = @downloads(state)
+  var downloads = downloads_of(state, @reader, @name)
   flags.record(edit downloads, piece_name, version)
   state.downloads.put((band, @name), Private(band, downloads))
 
@@ -254,6 +297,23 @@ fn piece_names_in(state: State, reader: Reader) -> List<Name> {
 
 fn seating_of(state: State, reader: Reader, piece: Str) -> Seating {
   open(state.seatings.get((reader.owner, piece)) else return Seating {}, reader)
+}
+
+fn held_by(state: State, reader: Reader, occasion: Occasion, student: Str) -> Held {
+  receipts = match occasion {
+    :today => Downloads()
+    :event(event) => receipts_of(state, reader, event, student)
+  }
+
+  Held { downloads: downloads_of(state, reader, student), receipts }
+}
+
+fn downloads_of(state: State, reader: Reader, student: Str) -> Downloads {
+  open(state.downloads.get((reader.owner, student)) else return Downloads(), reader)
+}
+
+fn receipts_of(state: State, reader: Reader, event: Str, student: Str) -> Downloads {
+  open(state.receipts.get((reader.owner, event, student)) else return Downloads(), reader)
 }
 
 fn open<T: Copy + Owned>(stored: Private<T>, reader: Reader) -> T {

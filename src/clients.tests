@@ -157,3 +157,8 @@ pub fn TestBand.download(self, student: TestClient, piece: Str) {
 pub fn TestBand.plan_report(self, event: Str, piece: Str) -> Reply {
   @get("/events/{event}/pieces/{piece}/assignments")
 }
+
+// Folders and reports have the same routes under an event as under its band.
+pub fn TestBand.at(self, event: Str) -> TestBand {
+  TestBand { ..self, path: "{@path}/events/{event}" }
+}

@@ -80,6 +80,7 @@ fn delete(caller: SignedIn<Text>, request: Request, band: Str, event: Name) -> R
     _ = error.found(access.arranger(state, tx.user_id, band).event(state, event))
     state.events.remove((band, event))
     _ = state.plans.remove_range(:under((band, event)))
+    _ = state.receipts.remove_range(:under((band, event)))
     http.empty(204)
   })
 }
@@ -106,11 +107,12 @@ pub fn remove_student(edit state: State, arranger: Arranger, student: Name) {
   }
 }
 
-// A piece that leaves the event takes its plan with it.
+// A piece that leaves the event takes its plan and its receipts with it.
 fn save(edit state: State, arranger: Arranger, name: Name, take event: Event) {
   for key in state.plans.keys_in(:under((arranger.band(), name))) {
     if not event.pieces.has(key.2) { state.plans.remove(key) }
   }
 
+  arranger.keep_receipts(edit state, name, event.pieces)
   state.events.put((arranger.band(), name), Private(arranger.band(), event))
 }

@@ -17,6 +17,14 @@ pub fn is_changed(downloads: Downloads, piece: Name, current: Version) -> Bool {
   downloads.get(piece) != current
 }
 
+// What counts as held in one of a student's folders: their everyday downloads, and in an event
+// their receipts there too.
+pub data Held { downloads: Downloads, receipts: Downloads }
+
+pub fn Held.lacks(self, piece: Name, current: Version) -> Bool {
+  is_changed(@downloads, piece, current) and is_changed(@receipts, piece, current)
+}
+
 pub fn record(edit downloads: Downloads, piece: Name, sent: Version) {
   // This clears the flag for just the version that was sent, and no other piece's.
   claim every version: Version { is_changed(downloads, piece, version) == (version != sent) }

@@ -1,4 +1,5 @@
-// A student's routes, for listing their own folder, getting its files and saying which they hold.
+// A student's routes, for listing their own folders, getting the files and saying which they hold.
+// They have an everyday folder, and one for each event.
 import error
 import json { Json }
 import tasks
@@ -7,8 +8,8 @@ import server/http { Request, Response, SignedIn }
 import server/rules
 import server/verbs { Verbs }
 import ./access { OwnPart }
-import ./flags { Downloads, Version }
-import ./music { Lines, Name }
+import ./flags { Held, Version }
+import ./music { Lines, Name, Occasion }
 import ./state { database, State }
 
 pub fn add_routes(edit router: http.Router<Text>) {
@@ -18,6 +19,10 @@ pub fn add_routes(edit router: http.Router<Text>) {
 
   // This clears a flag, so it isn't a GET, which a link preview or a prefetch could send.
   router.write_stream("POST /bands/:band/folder/:piece/download", download)
+
+  router.read("GET /bands/:band/events/:event/folder", list_for_event)
+  router.stream("GET /bands/:band/events/:event/folder/:piece/file", get_file_for_event)
+  router.write("POST /bands/:band/events/:event/folder/:piece/received", confirm_for_event)
 }
 
 data FileView is Json {
@@ -32,28 +37,39 @@ data FileView is Json {
 
 data Folder is Json { files: List<FileView>, pieces_without_part: List<Name> }
 
-// The file is the student's own part, and keeps rule 5 of NOTES.md.
-spec fn FileView.is_true_for(self, state: State, band: Str, student: Name) -> Bool {
+// The file is the student's own part, and keeps rules 5 and 11 of NOTES.md.
+spec fn FileView.is_true_for(
+  self,
+  state: State,
+  band: Str,
+  occasion: Occasion,
+  student: Name,
+) -> Bool {
   piece = state.saved_piece(band, @piece) else return false
   part = piece.parts.get(@part) else return false
-  is_own = state.saved_seating(band, @piece).parts.get(student) == @part
+  is_own = state.seating_for(band, occasion, @piece).parts.get(student) == @part
   is_described = @title == piece.title
     and @instrument == part.instrument
     and @lines == part.lines
     and @sha256 == part.file.sha256
-  is_downloaded = state.saved_download(band, student, @piece) is some(last)
-    and last.part == @part
-    and last.sha256 == part.file.sha256
-  is_own and is_described and @is_changed == not is_downloaded
+  is_held = state.holds(band, occasion, student, @piece, @part, part.file.sha256)
+  is_own and is_described and @is_changed == not is_held
 }
 
-spec fn Folder.is_true_for(self, state: State, band: Str, student: Name) -> Bool {
-  (every file in @files { file.is_true_for(state, band, student) })
-    and every piece in @pieces_without_part { not has_part(state, band, student, piece) }
+spec fn Folder.is_true_for(
+  self,
+  state: State,
+  band: Str,
+  occasion: Occasion,
+  student: Name,
+) -> Bool {
+  (every file in @files { file.is_true_for(state, band, occasion, student) })
+    and every piece in @pieces_without_part { not has_part(state, band, occasion, student, piece) }
 }
 
-spec fn has_part(state: State, band: Str, student: Name, piece: Name) -> Bool {
-  state.saved_piece(band, piece) is not none and state.saved_seating(band, piece).parts.has(student)
+spec fn has_part(state: State, band: Str, occasion: Occasion, student: Name, piece: Name) -> Bool {
+  state.saved_piece(band, piece) is not none
+    and state.seating_for(band, occasion, piece).parts.has(student)
 }
 
 spec fn Folder.lists(self, piece: Name) -> Bool {
@@ -62,37 +78,51 @@ spec fn Folder.lists(self, piece: Name) -> Bool {
 
 fn list(caller: SignedIn<Text>, request: Request, band: Str) -> Folder {
   claim if succeeds {
-    any folder_for(_, account, asked_band) returned folder {
-      account == caller.id and asked_band == band and folder == result
+    any folder_for(_, account, asked_band, occasion) returned folder {
+      account == caller.id and asked_band == band and occasion is :today and folder == result
     }
   }
 
-  database.read(request, state => folder_for(state, caller.id, band))
+  database.read(request, state => folder_for(state, caller.id, band, :today))
 }
 
-fn folder_for(state: State, account: Str, band: Str) -> Folder {
-  claim if state.roles.row((account, band)) is some(:student(name)) {
-    succeeds and result.is_true_for(state, band, name)
+fn list_for_event(caller: SignedIn<Text>, request: Request, band: Str, event: Name) -> Folder {
+  claim if succeeds {
+    any folder_for(_, account, asked_band, occasion) returned folder {
+      account == caller.id and asked_band == band and occasion == :event(event) and folder == result
+    }
+  }
+
+  database.read(request, state => folder_for(state, caller.id, band, :event(event)))
+}
+
+fn folder_for(state: State, account: Str, band: Str, occasion: Occasion) -> Folder {
+  spec is_unknown = occasion is :event(event) and state.events.row((band, event)) is none
+  claim if state.roles.row((account, band)) is some(:student(name)) and not is_unknown {
+    succeeds and result.is_true_for(state, band, occasion, name)
   } else {
     fails
   }
 
   claim if succeeds {
     every piece: Name {
-      result.lists(piece) == (state.pieces.row((band, piece)) is not none)
+      result.lists(piece) == match occasion {
+        :today => state.pieces.row((band, piece)) is not none
+        :event(event) => state.lists(band, event, piece)
+      }
     }
   }
 
   player = access.player(state, account, band)
-  downloads = player.downloads(state)
-  pieces = player.piece_names(state)
+  pieces = error.found(player.piece_names(state, occasion))
+  held = player.held(state, occasion)
   var folder = Folder { files: [], pieces_without_part: [] }
   for at, piece in pieces {
-    invariant folder.is_true_for(state, band, player.name)
+    invariant folder.is_true_for(state, band, occasion, player.name)
     invariant every name: Name { folder.lists(name) == pieces[..at].has(name) }
 
-    match player.own_part(state, piece) {
-      some(own) => folder.files.push(file_view(piece, own, downloads))
+    match player.own_part(state, occasion, piece) {
+      some(own) => folder.files.push(file_view(piece, own, held))
       none => folder.pieces_without_part.push(piece)
     }
   }
@@ -100,7 +130,7 @@ fn folder_for(state: State, account: Str, band: Str) -> Folder {
   folder
 }
 
-fn file_view(piece: Name, own: OwnPart, downloads: Downloads) -> FileView {
+fn file_view(piece: Name, own: OwnPart, held: Held) -> FileView {
   FileView {
     piece,
     title: own.title,
@@ -108,7 +138,7 @@ fn file_view(piece: Name, own: OwnPart, downloads: Downloads) -> FileView {
     instrument: own.part.instrument,
     lines: own.part.lines,
     sha256: own.part.file.sha256,
-    is_changed: flags.is_changed(downloads, piece, own.version()),
+    is_changed: held.lacks(piece, own.version()),
   }
 }
 
@@ -124,9 +154,10 @@ fn download(
 ) {
   // The file that's sent is the caller's own.
   claim before attachments.send(_, _, file, _, _, _) {
-    any part_to_send(_, account, asked_band, asked_piece) returned own {
+    any part_to_send(_, account, asked_band, occasion, asked_piece) returned own {
       account == caller.id
         and asked_band == band
+        and occasion is :today
         and asked_piece == piece
         and identical(file, own.part.file)
     }
@@ -137,7 +168,7 @@ fn download(
     player.band() == band
       and recorded_piece == piece
       and http.Stream.status returned 200
-      and any part_to_send(_, _, _, _) returned own {
+      and any part_to_send(_, _, _, _, _) returned own {
         player.name == own.student
           and version.part == own.name
           and version.sha256 == own.part.file.sha256
@@ -145,7 +176,7 @@ fn download(
       and any attachments.send(_, _, file, _, _, _) returned _ { file.sha256 == version.sha256 }
   }
 
-  own = send_own_part(caller, edit out, request, band, piece)
+  own = send_own_part(caller, edit out, request, band, :today, piece)
   if out.status() != 200 { return }  // Only a range was sent, or nothing.
 
   // A client may hang up as soon as it has the last byte.
@@ -167,15 +198,38 @@ fn get_file(
 ) {
   // The file that's sent is the caller's own.
   claim before attachments.send(_, _, file, _, _, _) {
-    any part_to_send(_, account, asked_band, asked_piece) returned own {
+    any part_to_send(_, account, asked_band, occasion, asked_piece) returned own {
       account == caller.id
         and asked_band == band
+        and occasion is :today
         and asked_piece == piece
         and identical(file, own.part.file)
     }
   }
 
-  _ = send_own_part(caller, edit out, request, band, piece)
+  _ = send_own_part(caller, edit out, request, band, :today, piece)
+}
+
+fn get_file_for_event(
+  caller: SignedIn<Text>,
+  edit out: http.Stream,
+  request: Request,
+  band: Str,
+  event: Name,
+  piece: Name,
+) {
+  // The file that's sent is the caller's own.
+  claim before attachments.send(_, _, file, _, _, _) {
+    any part_to_send(_, account, asked_band, occasion, asked_piece) returned own {
+      account == caller.id
+        and asked_band == band
+        and occasion == :event(event)
+        and asked_piece == piece
+        and identical(file, own.part.file)
+    }
+  }
+
+  _ = send_own_part(caller, edit out, request, band, :event(event), piece)
 }
 
 fn send_own_part(
@@ -183,9 +237,10 @@ fn send_own_part(
   edit out: http.Stream,
   request: Request,
   band: Str,
+  occasion: Occasion,
   piece: Name,
 ) -> OwnPart {
-  own = database.read(request, state => part_to_send(state, caller.id, band, piece))
+  own = database.read(request, state => part_to_send(state, caller.id, band, occasion, piece))
   name = "{piece}-{own.name}"
   attachments.send(
     request,
@@ -198,15 +253,15 @@ fn send_own_part(
   own
 }
 
-fn part_to_send(state: State, account: Str, band: Str, piece: Name) -> OwnPart {
+fn part_to_send(state: State, account: Str, band: Str, occasion: Occasion, piece: Name) -> OwnPart {
   claim if state.roles.row((account, band)) is some(:student(name))
-      and has_part(state, band, name, piece) {
-    succeeds and result.is_for(state, band, name, piece)
+      and has_part(state, band, occasion, name, piece) {
+    succeeds and result.is_for(state, band, occasion, name, piece)
   } else {
     fails
   }
 
-  error.found(access.player(state, account, band).own_part(state, piece))
+  error.found(access.player(state, account, band).own_part(state, occasion, piece))
 }
 
 type Sha256 = Text
@@ -246,4 +301,20 @@ fn record_receipt(edit state: State, account: Str, band: Str, piece: Name, recei
   player = access.player(state, account, band)
   if not state.pieces.has((band, piece)) { fail error.not_found() }
   player.record_download(edit state, piece, Version { part: receipt.part, sha256: receipt.sha256 })
+}
+
+fn confirm_for_event(
+  caller: SignedIn<Text>,
+  request: Request,
+  band: Str,
+  event: Name,
+  piece: Name,
+  receipt: Receipt,
+) -> Response {
+  database.write(request, caller, (state, tx) => {
+    tx.allow_when_full()
+    version = Version { part: receipt.part, sha256: receipt.sha256 }
+    access.player(state, tx.user_id, band).record_event_receipt(edit state, event, piece, version)
+    http.empty(204)
+  })
 }

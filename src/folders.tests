@@ -1,6 +1,6 @@
 import tasks
 import server/scenarios { Reply, TestClient, close, power_loss, start, wait, write, write_bytes }
-import ./clients { TestBand, band_with_cue, brass_band }
+import ./clients { TestBand, band_with_cue, brass_band, concert_band }
 import ./main
 
 with scenarios
@@ -338,5 +338,110 @@ test "receipts that overlap each other and an upload each count for their own st
     expect flagged(band, bo).is_empty() and flagged(band, cy).is_empty()
     expect [0, 1, 2].map(row => reported(band, row, "familiar_part"))
       == ["trumpet", "trumpet", "tuba"]
+  })
+}
+
+fn files(band: TestBand, student: TestClient) -> List<Text> {
+  folder = student.get("{band.path}/folder")
+  List.filled_by(folder.int_at("files.size"), at => {
+    "{folder.text_at("files.{at}.piece")} {folder.text_at("files.{at}.part")}"
+  })
+}
+
+test "a stand-in gets an event's part early, and his receipt counts only there" {
+  scenarios.run(main.main, () => {
+    (band, al, bo, cy) = concert_band()
+    today = views(band, [al, bo, cy])
+    band.put_event("spring", ["waltz", "march"], absent: ["cy"])
+    band.put_event("tryout", ["march"], absent: ["cy"])
+    spring = band.at("spring")
+    expect files(spring, bo) == ["waltz trumpet.pdf", "march cue.pdf"]
+    expect spring.get_file(bo, "march").body == "low" and flagged(spring, bo) == ["march"]
+
+    expect spring.confirm(bo, "march", "cue.pdf", "low").status() == 204
+    power_loss()
+    start([])
+    expect flagged(spring, bo).is_empty() and flagged(band.at("tryout"), bo) == ["march"]
+    expect views(band, [al, bo, cy]) == today
+
+    band.set_absent(["cy"])
+    expect flagged(band, bo) == ["march"]
+  })
+}
+
+test "an event's file is clear if either the everyday folder or its own receipt has it" {
+  scenarios.run(main.main, () => {
+    band = brass_band()
+    band.put_event("spring", ["march"])
+    (spring, cy) = (band.at("spring"), band.enroll("cy"))
+    expect spring.confirm(cy, "march", "tuba", "oom").status() == 204
+    expect flagged(spring, cy).is_empty() and flagged(band, cy) == ["march"]
+    expect reported(band, 2, "familiar_part") == "null"
+
+    band.put_part("march", "tuba", tuba, "oompah")
+    expect flagged(spring, cy) == ["march"]
+    band.download(cy, "march")
+    expect flagged(spring, cy).is_empty()
+    band.put_part("march", "tuba", tuba, "oom")
+    expect flagged(spring, cy).is_empty()
+    expect spring.confirm(cy, "march", "trumpet", "oom").status() == 204
+    expect flagged(spring, cy) == ["march"]
+  })
+}
+
+test "a receipt outlasts putting its event again, but not its piece, event or account" {
+  scenarios.run(main.main, () => {
+    (band, _, bo, _) = concert_band()
+    band.put_event("spring", ["waltz", "march"], absent: ["cy"])
+    expect band.at("spring").confirm(bo, "march", "cue.pdf", "low").status() == 204
+    band.put_event("spring", ["march"])
+    band.put_event("spring", ["march"], absent: ["cy"])
+    expect flagged(band.at("spring"), bo).is_empty()
+
+    match each(0..5) {
+      0 => band.put_event("spring", ["waltz"])
+      1 => expect band.delete("/events/spring").status() == 204
+      2 => expect clients.accept_code(bo, band.invite("bo")).status() == 201
+      3 => {
+        expect band.delete("/students/bo").status() == 204
+        band.put_student("bo", [("trumpet", 3)])
+        expect clients.accept_code(bo, band.invite("bo")).status() == 201
+      }
+      else => {
+        expect band.delete("/pieces/march").status() == 204
+        band.put_piece("march", ["bass"])
+        band.put_part("march", "cue.pdf", "instrument=trumpet&difficulty=3&line=bass", "low")
+      }
+    }
+
+    band.put_event("spring", ["march"], absent: ["cy"])
+    expect files(band.at("spring"), bo) == ["march cue.pdf"]
+    expect flagged(band.at("spring"), bo) == ["march"]
+  })
+}
+
+test "an event's folder is only for students and its own pieces, and has no download" {
+  scenarios.run(main.main, () => {
+    (band, _, bo, _) = concert_band()
+    band.put_event("tryout", ["march"])
+    (tryout, unknown, eve) = (band.at("tryout"), band.at("unknown"), clients.sign_up("eve"))
+    for (event, client, status) in [
+      (tryout, band.arranger, 403),
+      (tryout, eve, 404),
+      (unknown, bo, 404),
+    ] {
+      expect client.get("{event.path}/folder").status() == status
+      expect event.get_file(client, "march").status() == status
+      expect event.confirm(client, "march", "cue.pdf", "low").status() == status
+    }
+
+    expect tryout.get_file(bo, "waltz").status() == 404
+    expect tryout.confirm(bo, "waltz", "trumpet.pdf", "tra la").status() == 404
+    expect tryout.confirm(bo, "march", "Cue", "low").status() == 400
+    expect fetch(tryout, bo).status() == 404
+
+    band.put_student("bo", [("trumpet", 1)])
+    expect bo.get("{tryout.path}/folder").body == `{"files":[],"pieces_without_part":["march"]}`
+    expect tryout.get_file(bo, "march").status() == 404
   })
 }

@@ -44,10 +44,16 @@ fn set_up_customer(name: Str) -> Customer {
   (player, leaving) = (band.enroll(kid), band.enroll(leaver))
   _ = player.post("{band.path}/folder/march/download", "")
   _ = band.confirm(player, "march", "tuba-1", "an older draft")
+  _ = band.at("spring").confirm(player, "march", "tuba-1", "an older draft")
   spare = log_in(name)
   Customer {
     people: [band.arranger, player],
-    refused: [(player, "/bands/:band/* except /bands/:band/folder/* /bands/:band/events")],
+    refused: [
+      (
+        player,
+        "/bands/:band/* except /bands/:band/folder/* /bands/:band/events /bands/:band/events/:event/folder/*",
+      ),
+    ],
     leavers: [
       (spare, spare.new_request("POST", "/logout", "")),
       (leaving, band.arranger.new_request("DELETE", "{band.path}/students/{leaver}", "")),
@@ -81,7 +87,10 @@ test "nobody else can tell that Ann has another band" with scenarios {
     // The test can't make up a receipt's hash, or an event's date.
     jazz = clients.TestBand { arranger: ann, path: "/bands/{founded.text_at("id")}" }
     for outsider in [bo, anonymous()] {
-      _ = jazz.confirm(outsider, "march", "tuba", "oom")
+      for folder in [jazz, jazz.at("march")] {
+        _ = folder.confirm(outsider, "march", "tuba", "oom")
+      }
+
       _ = clients.TestBand { ..jazz, arranger: outsider }.try_event("march", "2027-03-12", [], [])
     }
   })
@@ -95,13 +104,16 @@ test "a student can't tell what's in another's folder, or what they've downloade
     band.put_student("cy", [("tuba", 1)])
     band.put_piece("march", [])
     band.put_part("march", "horn", "instrument=horn&difficulty=1")
+    band.put_event("march", ["march"])  // One name for both keeps the number of paths down.
     (bo, cy) = (band.enroll("bo"), band.enroll("cy"))
     _ = worlds.secretly(owner: cy, outsiders: [bo], () => {
       band.put_part("march", "tuba", "instrument=tuba&difficulty=1", "oom")
+      _ = band.at("march").confirm(cy, "march", "tuba", "oom")
       cy.post("{band.path}/folder/march/download", "")
     })
 
-    _ = band.confirm(bo, "march", "tuba", "oom")  // This would be a right guess.
+    // This would be a right guess.
+    for folder in [band, band.at("march")] { _ = folder.confirm(bo, "march", "tuba", "oom") }
   })
 }
 

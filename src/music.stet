@@ -75,3 +75,6 @@ pub fn Event.attendance(self, roster: Roster) -> Roster {
 
   marked
 }
+
+// Which of a student's folders is meant: the everyday one, or an event's.
+pub type Occasion = today | event(Name)

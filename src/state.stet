@@ -5,7 +5,7 @@ import server/saved_state { Tx }
 import server/store
 import ./access { Founder }
 import ./flags { Downloads, Version }
-import ./music { Event, Name, Piece, Roster, Student, Title }
+import ./music { Event, Name, Occasion, Piece, Roster, Student, Title }
 import ./seating { Seating }
 
 part validity
@@ -38,6 +38,9 @@ pub type State {
 
   // by band, event and piece. Each of an event's pieces has a row.
   pub plans: store.Table<(Text, Text, Text), Private<Seating>> = store.Table(),
+
+  // by band, event and student
+  pub receipts: store.Table<(Text, Text, Text), Private<Downloads>> = store.Table(),
 }
 
 pub State is store.Tables
@@ -72,10 +75,12 @@ pub fn State.is_arranger(self, account: Str, band: Str) -> Bool {
 }
 
 // Withdraws a student's code, and shuts out the account that they used. That may have been the
-// wrong person's, so its downloads are forgotten.
+// wrong person's, so its downloads and receipts are forgotten.
 pub fn State.end_access(edit self, band: Str, student: Str) {
   @invitations.remove((band, student))
   @downloads.remove((band, student))
+  for (_, event) in @events.keys_in(:under(band)) { @receipts.remove((band, event, student)) }
+
   if @roles.find(it => it.student, (band, student)) is some((key, _)) { @roles.remove(key) }
 }
 
@@ -96,6 +101,7 @@ pub fn State.remove_band(edit self, band: Str) {
     invitations: _,
     events: _,
     plans: _,
+    receipts: _,
   } = self
 
   @bands.remove(band)
@@ -107,6 +113,7 @@ pub fn State.remove_band(edit self, band: Str) {
   _ = @invitations.remove_range(:under(band))
   _ = @events.remove_range(:under(band))
   _ = @plans.remove_range(:under(band))
+  _ = @receipts.remove_range(:under(band))
 }
 
 // Takes a closed account out of one band, and deletes the band if the account was its arranger. The
@@ -125,8 +132,18 @@ pub State is saved_state.Stored {
   // This runs after every change, whichever route made it. If a rule is broken, nothing is saved.
   fn rules(before: State, after: State, edit tx: Tx) {
     // A new table won't compile until it's listed here. Give it a rule, or write `name: _`.
-    State { bands, roles, students, pieces, seatings, downloads, invitations, events, plans } =
-      after
+    State {
+      bands,
+      roles,
+      students,
+      pieces,
+      seatings,
+      downloads,
+      invitations,
+      events,
+      plans,
+      receipts,
+    } = after
 
     account = copy tx.user_id
     by_arranger = bands.all_changes(
@@ -169,6 +186,9 @@ pub State is saved_state.Stored {
     own_downloads = downloads.all_changes(before.downloads, ((band, name), _, _) => {
       before.is_arranger(account, band) or before.roles.get((account, band)) == Role.student(name)
     })
+      and receipts.all_changes(before.receipts, ((band, _, name), _, _) => {
+        before.is_arranger(account, band) or before.roles.get((account, band)) == Role.student(name)
+      })
 
     kept_own_downloads = tx.keeps_rule("a student can't change another's downloads", own_downloads)
     proved require kept_own_downloads
@@ -178,6 +198,10 @@ pub State is saved_state.Stored {
       before.roles.get((account, band)) == Role.student(name)
         or only_forgets(was, now, private_rows.read_as(band))
     })
+      and receipts.all_changes(before.receipts, ((band, _, name), was, now) => {
+        before.roles.get((account, band)) == Role.student(name)
+          or only_forgets(was, now, private_rows.read_as(band))
+      })
 
     tx.guard_rule("only a student records their own download", by_student)
 
@@ -211,6 +235,7 @@ pub State is saved_state.Stored {
       and downloads.all_changes(before.downloads, ((band, _), _, row) => is_owned_by(row, band))
       and events.all_changes(before.events, ((band, _), _, row) => is_owned_by(row, band))
       and plans.all_changes(before.plans, ((band, _, _), _, row) => is_owned_by(row, band))
+      and receipts.all_changes(before.receipts, ((band, _, _), _, row) => is_owned_by(row, band))
     kept_true_owner =
       tx.keeps_rule("a row belongs to the band that it's filed under", has_true_owner)
     proved require kept_true_owner

@@ -46,6 +46,11 @@ fn put_download(edit state: State, student: Str, piece: Name, sha256: Text) {
   state.downloads.put(("winds", student), Private("winds", downloads))
 }
 
+fn put_receipt(edit state: State, student: Str) {
+  receipts: Downloads = Map.of_pairs([("march", Version { part: "easy", sha256: "new" })])
+  state.receipts.put(("winds", "spring", student), Private("winds", receipts))
+}
+
 // Ann arranges for the band "winds", in which Bo plays the tuba and has been invited. Flo
 // has joined it, and downloaded the march.
 fn winds() -> State {
@@ -186,6 +191,17 @@ test "only a student records their own download" {
   expect is_allowed("ann", state => state.end_access("winds", "flo"))
 }
 
+test "only a student records their own receipt in an event" {
+  expect is_allowed("flo", state => put_receipt(edit state, "flo"))
+  expect not is_allowed("flo", state => put_receipt(edit state, "bo"))
+  expect not is_allowed("ann", state => put_receipt(edit state, "flo"))
+
+  var before = winds()
+  put_receipt(edit before, "bo")
+  expect is_allowed_from(before, "ann", state => state.receipts.clear())
+  expect not is_allowed_from(before, "flo", state => state.receipts.clear())
+}
+
 test "a band has at most 300 students" {
   expect is_allowed("ann", state => for i in 1..300 { add_student(edit state, "winds", "{i}") })
   expect not is_allowed("ann", state => for i in 1..301 { add_student(edit state, "winds", "{i}") })
@@ -207,11 +223,12 @@ test "a closed account's bands are deleted, and nobody else's are" {
   add_band(edit state, "ann", "strings")
   add_event(edit state, "spring")
   add_plan(edit state, "spring", "march")
+  put_receipt(edit state, "flo")
   while state.leave_one_band(edit tx, "ann") {}
   expect state.bands.all().keys() == ["jazz"] and state.roles.size() == 1
   expect state.students.size() == 0 and state.pieces.size() == 0
   expect state.seatings.size() == 0 and state.invitations.size() == 0
-  expect state.events.size() == 0 and state.plans.size() == 0
+  expect state.events.size() == 0 and state.plans.size() == 0 and state.receipts.size() == 0
 }
 
 test "a student who closes their account stays on the roster" {

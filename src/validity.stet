@@ -23,6 +23,56 @@ pub spec fn State.saved_download(self, band: Str, student: Str, piece: Name) -> 
   (try opened(@downloads.row((band, student)), band)).get(piece)
 }
 
+pub spec fn State.saved_event(self, band: Str, name: Str) -> Event? {
+  opened(@events.row((band, name)), band)
+}
+
+pub spec fn State.lists(self, band: Str, event: Str, piece: Name) -> Bool {
+  @saved_event(band, event) is some(saved) and saved.pieces.has(piece)
+}
+
+pub spec fn State.saved_plan(self, band: Str, event: Str, piece: Str) -> Seating? {
+  opened(@plans.row((band, event, piece)), band)
+}
+
+// What a student last confirmed of a piece in an event.
+pub spec fn State.saved_receipt(
+  self,
+  band: Str,
+  event: Str,
+  student: Str,
+  piece: Name,
+) -> Version? {
+  (try opened(@receipts.row((band, event, student)), band)).get(piece)
+}
+
+pub spec fn State.seating_for(self, band: Str, occasion: Occasion, piece: Str) -> Seating {
+  match occasion {
+    :today => @saved_seating(band, piece)
+    :event(event) => @saved_plan(band, event, piece) else Seating {}
+  }
+}
+
+// Whether the student holds this version, for rules 5 and 11 of NOTES.md.
+pub spec fn State.holds(
+  self,
+  band: Str,
+  occasion: Occasion,
+  student: Str,
+  piece: Name,
+  part: Name,
+  sha256: Text,
+) -> Bool {
+  is_downloaded = @saved_download(band, student, piece) is some(last)
+    and last.part == part
+    and last.sha256 == sha256
+  is_confirmed = occasion is :event(event)
+    and @saved_receipt(band, event, student, piece) is some(receipt)
+    and receipt.part == part
+    and receipt.sha256 == sha256
+  is_downloaded or is_confirmed
+}
+
 pub spec fn State.differs_only_in_students(self, before: State) -> Bool {
   identical(self, State { ..before, students: @students })
 }
