@@ -138,6 +138,10 @@ pub fn Arranger.plan(self, state: State, event: Str, piece: Str) -> Seating? {
   open(try state.plans.get((@band(), event, piece)), @reader)
 }
 
+pub fn Arranger.held(self, state: State, occasion: Occasion, student: Str) -> Held {
+  held_by(state, @reader, occasion, student)
+}
+
 pub fn Arranger.forget_downloads(self, edit state: State, piece: Name) {
   for (key, stored) in state.downloads.all().under(@band()).to_list() {
     var downloads = open(stored, @reader)

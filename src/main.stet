@@ -20,6 +20,7 @@ import ./folders
 import ./invitations
 import ./music
 import ./pieces
+import ./readiness
 import ./reports
 import ./roster
 import ./state { database }
@@ -48,6 +49,7 @@ fn add_routes(edit router: http.Router<Text>) {
   assignments.add_routes(edit router)
   events.add_routes(edit router)
   reports.add_routes(edit router)
+  readiness.add_routes(edit router)
   folders.add_routes(edit router)
   router.health("/healthz", () => true)
 }

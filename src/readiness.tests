@@ -1,0 +1,134 @@
+import server/scenarios { TestClient, power_loss, start }
+import ./clients { TestBand, band_with_cue, concert_band }
+import ./main
+
+with scenarios
+
+fn readiness(event: TestBand) -> Readiness { json.decode<Readiness>(event.get("/readiness").body) }
+
+fn words(seats: [Seat]) -> Text {
+  seats.map(seat => "{seat.piece} {seat.student} {seat.part}").join(", ")
+}
+
+fn covers(event: TestBand) -> Text { words(readiness(event).covers) }
+fn waiting(event: TestBand) -> Text { words(readiness(event).waiting) }
+
+data File is Json { piece: Text, part: Text, is_changed: Bool }
+data Folder is Json { files: List<File> }
+
+// A flagged file has a star.
+fn folder(band: TestBand, student: TestClient) -> Text {
+  files = json.decode<Folder>(student.get("{band.path}/folder").body).files
+  files.map(file => "{file.piece} {file.part}{if file.is_changed { "*" } else { "" }}").join(", ")
+}
+
+// The reports and folders, of today or of an event.
+fn views(band: TestBand, students: [TestClient]) -> List<Text> {
+  students.map(student => student.get("{band.path}/folder").body)
+    + [band.get("/pieces/march/assignments").body, band.get("/pieces/waltz/assignments").body]
+}
+
+test "a concert is made ready, while today goes its own way" {
+  scenarios.run(main.main, () => {
+    (band, al, bo, cy) = concert_band()
+    (spring, tryout, today) = (band.at("spring"), band.at("tryout"), views(band, [al, bo, cy]))
+    band.put_event("spring", ["waltz", "march"], absent: ["cy"])
+    expect spring.get("/readiness").body
+      == `{"uncovered":[{"piece":"waltz","line":"bass"}],`
+        + `"covers":[{"piece":"march","student":"bo","part":"cue.pdf"}],`
+        + `"waiting":[{"piece":"march","student":"bo","part":"cue.pdf"}],"is_best":true}`
+    expect folder(spring, bo) == "waltz trumpet.pdf, march cue.pdf*"
+
+    // Bo gets the cue early.
+    expect spring.get_file(bo, "march").body == "low" and waiting(spring) == "march bo cue.pdf"
+    expect spring.confirm(bo, "march", "cue.pdf", "low").status() == 204
+    power_loss()
+    start([])
+    expect folder(spring, bo) == "waltz trumpet.pdf, march cue.pdf" and waiting(spring) == ""
+    expect views(band, [al, bo, cy]) == today
+
+    planned = (views(spring, [al, bo, cy]), readiness(spring))
+    absences: List<List<Str>> = [["al", "bo"], ["cy"], []]
+    for absent in absences {
+      band.set_absent(absent)
+      expect (views(spring, [al, bo, cy]), readiness(spring)) == planned
+      if absent == ["cy"] {
+        expect folder(band, bo) == "march cue.pdf*, waltz trumpet.pdf"
+      }
+    }
+
+    // The arranger fills the gap, and revises the march.
+    band.put_part(
+      "waltz",
+      "low.pdf",
+      "instrument=trumpet&difficulty=3&line=bass&alternate=true",
+      "hum",
+    )
+    band.put_part("march", "trumpet.pdf", "instrument=trumpet&difficulty=2&line=melody", "tootle")
+    band.put_part("march", "tuba.pdf", "instrument=tuba&difficulty=2&line=bass", "oompah")
+    expect readiness(spring).uncovered.is_empty()
+    expect covers(spring) == "waltz bo low.pdf, march bo cue.pdf"
+    expect waiting(spring) == "waltz bo low.pdf, march al trumpet.pdf"
+    expect folder(spring, cy) == "waltz tuba.pdf, march tuba.pdf*"
+    band.download(al, "march")
+    expect waiting(spring) == "waltz bo low.pdf"
+
+    // Cy can come after all, and then can't.
+    band.put_event("spring", ["waltz", "march"])
+    expect covers(spring) == "" and waiting(spring) == "march bo trumpet.pdf, march cy tuba.pdf"
+    band.put_event("spring", ["waltz", "march"], absent: ["cy"])
+    expect folder(spring, bo) == "waltz low.pdf*, march cue.pdf"
+    expect waiting(spring) == "waltz bo low.pdf"
+    band.put_event("tryout", ["march"], absent: ["cy"], date: "2027-03-05")
+    expect folder(tryout, bo) == "march cue.pdf*"
+
+    // The waltz is dropped, and Cy leaves and joins again.
+    expect band.delete("/pieces/waltz").status() == 204
+    expect band.delete("/students/cy").status() == 204
+    band.put_student("cy", [("tuba", 2)])
+    expect clients.accept_code(cy, band.invite("cy")).status() == 201
+    for event in [spring, tryout] {
+      expect folder(event, bo) == "march trumpet.pdf*" and folder(event, cy) == "march tuba.pdf*"
+    }
+
+    band.download(cy, "march")
+    (report, familiar) = ("/pieces/march/assignments", "assignments.2.familiar_part")
+    expect band.get(report).text_at(familiar) == "tuba.pdf"
+    expect spring.get(report).json_at(familiar) == "null"
+    band.put_event("spring", ["march"])
+    expect spring.get(report).text_at(familiar) == "tuba.pdf"
+    expect band.delete("/events/tryout").status() == 204
+    expect bo.get("{tryout.path}/folder").status() == 404
+  })
+}
+
+test "a cover is moved or on an alternate, and a student waits even with no account" {
+  scenarios.run(main.main, () => {
+    band = band_with_cue()
+    band.put_student("abe", [("trumpet", 2), ("tuba", 2)])
+    band.put_student("di", [("flute", 1)])
+    expect band.set_familiar("march", "abe", "trumpet.pdf").status() == 204
+    expect band.set_familiar("march", "bo", "cue.pdf").status() == 204
+    band.put_event("spring", ["march"], absent: ["cy"])
+    band.put_event("tryout", ["march"], absent: ["bo", "cy"])
+    expect covers(band.at("spring")) == "march bo cue.pdf"
+    expect covers(band.at("tryout")) == "march abe tuba.pdf"
+    expect waiting(band.at("tryout")) == "march abe tuba.pdf, march al trumpet.pdf"
+  })
+}
+
+test "gaps go in playing order and then the piece's order, and are only for the arranger" {
+  scenarios.run(main.main, () => {
+    (band, _, bo, _) = concert_band()
+    band.put_event("spring", ["waltz", "march"], absent: ["al", "bo", "cy"])
+    expect readiness(band.at("spring")).uncovered.map(gap => "{gap.piece} {gap.line}")
+      == ["waltz melody", "waltz bass", "march melody", "march bass"]
+
+    band.put_event("spring", [])
+    expect band.get("/events/spring/readiness").body
+      == `{"uncovered":[],"covers":[],"waiting":[],"is_best":true}`
+    expect band.get("/events/tryout/readiness").status() == 404
+    expect bo.get("{band.path}/events/spring/readiness").status() == 403
+    expect clients.sign_up("eve").get("{band.path}/events/spring/readiness").status() == 404
+  })
+}
