@@ -169,6 +169,45 @@ test "an absence, an upload and a change of level at once leave the best seating
   })
 }
 
+test "whatever fails, an upload changes today and every event, or none of them" with scenarios {
+  with_server(() => {
+    band = brass_band()
+    band.set_absent(["cy"])
+    for name in ["spring", "tryout"] { band.put_event(name, ["march"], absent: ["cy"]) }
+
+    upload = simulate(
+      () => band.upload("march", "cue", "instrument=trumpet&difficulty=3&line=bass", "low")
+    )
+    gaps = band.get("/pieces/march/assignments").int_at("uncovered.size")
+    for name in ["spring", "tryout"] {
+      expect band.at(name).get("/readiness").int_at("uncovered.size") == gaps
+    }
+
+    if upload.end is :status(204) { expect gaps == 0 }
+  })
+}
+
+test "an event that's put during a receipt, a deletion and an absence has the right plan"
+    with scenarios {
+  with_server(() => {
+    (band, _, bo, _) = clients.concert_band()
+    band.put_event("spring", ["march", "waltz"])
+    simulate(only: [], () => {
+      _ = tasks.all(
+        () => band.put_event("spring", ["march"], absent: ["al", "cy"]),
+        () => expect band.at("spring").confirm(bo, "march", "cue.pdf", "low").status() == 204,
+        () => band.put_student("di", [("trumpet", 2)]),
+        () => band.set_absent(["bo"]),
+        () => expect band.delete("/pieces/waltz").status() == 204,
+      )
+    })
+
+    expect band.get("/events/spring/readiness").body
+      == `{"uncovered":[],"covers":[{"piece":"march","student":"bo","part":"cue.pdf"}],`
+        + `"waiting":[{"piece":"march","student":"di","part":"trumpet.pdf"}],"is_best":true}`
+  })
+}
+
 test "an old session needs the password to delete the account" with scenarios {
   with_server(() => {
     ann = sign_up("ann")

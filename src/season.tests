@@ -11,6 +11,7 @@ import ./samples { harm, least_harm, missing_lines, new_part, new_piece, new_ros
 
 const students: List<Name> = ["al", "bo", "cy"]
 const piece_names: List<Name> = ["march", "waltz"]
+const event_names: List<Name> = ["spring", "tryout"]
 const instruments: [Str; 2] = ["horn", "tuba"]
 const lines: [Str; 3] = ["a", "b", "c"]
 
@@ -37,11 +38,34 @@ data Score {
   downloaded: Map<Name, (Name, Text)> = Map(),  // each student's part, and its contents
 }
 
+data Gap is Json { piece: Name, line: Name }
+data Taken is Json { piece: Name, student: Name, part: Name }
+
+data Readiness is Json {
+  uncovered: List<Gap>,
+  covers: List<Taken>,
+  waiting: List<Taken>,
+  is_best: Bool,
+}
+
+data Listed is Json { pieces: List<Name>, absent: List<Name> }
+
+// One piece of an event. `is_due` says that the last step should have planned it again.
+data Plan {
+  seats: Map<Name, Name>,
+  familiar: Map<Name, Name> = Map(),
+  receipts: Map<Name, (Name, Text)> = Map(),
+  is_due: Bool = true,
+}
+
+data Concert { plans: Map<Name, Plan>, absent: List<Name> }
+
 data Season {
   band: TestBand,
   accounts: Map<Name, TestClient>,
   roster: Roster = Roster(),
   scores: Map<Name, Score> = Map(),
+  concerts: Map<Name, Concert> = Map(),
 }
 
 test "every report and folder agrees with a plain model" (seed: u64) with scenarios {
@@ -57,6 +81,30 @@ test "every report and folder agrees with a plain model" (seed: u64) with scenar
       for piece in season.scores.keys() { season.check_report(piece) }
 
       for name in season.roster.keys() { season.check_folder(name) }
+    }
+  })
+}
+
+test "so does every event, and nothing done in one shows outside it" (seed: u64) with scenarios {
+  set_time_limit(120s)
+  scenarios.run(main.main, () => {
+    var rng = random.new(seed)
+    accounts = Map.of(students, name => (name, sign_up(name)))
+    var season = Season { band: new_band("ann"), accounts }
+    for name in students { season.put_student(edit rng, name) }
+
+    for step in 0..45 {
+      if step < 10 or rng.below(2) == 0 {
+        season.take_step(edit rng)
+        for piece in season.scores.keys() { season.check_report(piece) }
+      } else {
+        season.take_event_step(edit rng)
+        for piece, score in season.scores { expect seats_in(season.report(piece)) == score.seats }
+      }
+
+      for name in season.roster.keys() { season.check_folder(name) }
+
+      for name in season.concerts.keys() { season.check_event(name) }
     }
   })
 }
@@ -88,6 +136,7 @@ fn Season.take_step(edit self, edit rng: random.Rng) {
     28 => {
       expect @band.delete("/pieces/{piece}").status() == 204
       _ = @scores.swap_remove(piece)
+      for _, edit concert in @concerts { concert.plans.retain((listed, _) => listed != piece) }
     }
     29..=30 => @get_file(piece, student)
     31..=32 => @confirm(piece, student, part, "draft {rng.below(2)}")
@@ -112,14 +161,25 @@ fn Season.put_student(edit self, edit rng: random.Rng, name: Name) {
   @roster[name] =
     new_roster(levels.map(((instrument, level)) => (name[..], instrument, level)))[name]
   @roster[name].is_absent = is_absent
+  @expect_planning(piece_names)
 }
 
 fn Season.delete_student(edit self, name: Name) {
   expect @band.delete("/students/{name}").status() == 204
   _ = @roster.swap_remove(name)
-  for _, edit score in @scores {
-    _ = score.familiar.swap_remove(name)
-    _ = score.downloaded.swap_remove(name)
+  for _, edit score in @scores { _ = score.familiar.swap_remove(name) }
+
+  for _, edit concert in @concerts { concert.absent.retain(listed => listed != name) }
+
+  @forget_downloads(name)
+  @expect_planning(piece_names)
+}
+
+fn Season.forget_downloads(edit self, student: Name) {
+  for _, edit score in @scores { _ = score.downloaded.swap_remove(student) }
+
+  for _, edit concert in @concerts {
+    for _, edit plan in concert.plans { _ = plan.receipts.swap_remove(student) }
   }
 }
 
@@ -134,6 +194,7 @@ fn Season.put_piece(edit self, edit rng: random.Rng, name: Name) {
   piece = new_piece(lines[..count], [], other_lines: lines[count..])
   edit score = @scores.get_or_insert(name, Score { piece })
   score.piece = Piece { ..piece, parts: score.piece.parts }
+  @expect_planning([name])
 }
 
 fn Season.put_part(edit self, piece: Name, name: Name, part: music.Part, contents: Str) {
@@ -142,17 +203,22 @@ fn Season.put_part(edit self, piece: Name, name: Name, part: music.Part, content
   @band.put_part(piece, name, query, contents)
   @scores[piece].piece.parts[name] = part
   @scores[piece].contents[name] = contents
+  @expect_planning([piece])
 }
 
 fn Season.delete_part(edit self, piece: Name, name: Name) {
   existed = @scores[piece].piece.parts.swap_remove(name) is not none
   expect @band.delete("/pieces/{piece}/parts/{name}").status() == if existed { 204 } else { 404 }
+  if existed { @expect_planning([piece]) }
 }
 
 fn Season.set_familiar(edit self, piece: Name, student: Name, part: Name) {
   is_suitable = suits(@scores[piece].piece, @roster[student], part)
   expect (@band.set_familiar(piece, student, part).status() == 204) == is_suitable
-  if is_suitable { @scores[piece].familiar[student] = part }
+  if is_suitable {
+    @scores[piece].familiar[student] = part
+    @expect_planning([piece])
+  }
 }
 
 fn Season.download(edit self, piece: Name, student: Name) {
@@ -214,31 +280,34 @@ fn Score.familiar_part(self, roster: Roster, student: Name) -> Name? {
 
 fn Season.check_report(edit self, name: Name) {
   report = @report(name)
-  edit score = @scores[name]
-  expect report.assignments.map(seat => seat.student) == @roster.keys().sorted()
+  judge(report, @roster, edit @scores[name])
+}
+
+fn judge(report: Report, roster: Roster, edit score: Score) {
+  expect report.assignments.map(seat => seat.student) == roster.keys().sorted()
   score.seats = Map()
   for Seat { student, is_absent, part, familiar_part, is_moved } in report.assignments {
-    expect is_absent == @roster[student].is_absent
-    expect familiar_part == score.familiar_part(@roster, student)
+    expect is_absent == roster[student].is_absent
+    expect familiar_part == score.familiar_part(roster, student)
     expect is_moved == (familiar_part is not none and familiar_part != part)
     playable =
-      score.piece.parts.keys().filter(each_part => suits(score.piece, @roster[student], each_part))
+      score.piece.parts.keys().filter(each_part => suits(score.piece, roster[student], each_part))
     expect if part is some(given) { playable.has(given) } else { playable.is_empty() }
     if part is some(given) { score.seats[student] = given }
   }
 
   expect report.is_best
-  expect harm(score.piece, @roster, score.familiar, score.seats)
-    == least_harm(score.piece, @roster, score.familiar)
+  expect harm(score.piece, roster, score.familiar, score.seats)
+    == least_harm(score.piece, roster, score.familiar)
 
   // Nobody is left on an alternate that no line needs, unless it's their familiar part.
-  movable = score.seats.keys().filter(student => score.familiar_part(@roster, student) is none)
+  movable = score.seats.keys().filter(student => score.familiar_part(roster, student) is none)
   expect samples.alternate_count(score.piece, score.seats)
-    == samples.fewest_alternates(score.piece, @roster, score.seats, movable)
+    == samples.fewest_alternates(score.piece, roster, score.seats, movable)
 
   expect report.uncovered.map(uncovered => uncovered.line)
-    == missing_lines(score.piece, @roster, score.seats)
-  is_anyone_here = @roster.any((_, student) => not student.is_absent)
+    == missing_lines(score.piece, roster, score.seats)
+  is_anyone_here = roster.any((_, student) => not student.is_absent)
   expect report.uncovered.all(uncovered => uncovered.suggestions.is_empty() != is_anyone_here)
 }
 
@@ -255,4 +324,136 @@ fn Season.check_folder(self, student: Name) {
   }
 
   expect json.decode<Folder>(@accounts[student].get("{@band.path}/folder").body) == expected
+}
+
+fn Season.expect_planning(edit self, pieces: [Name]) {
+  for _, edit concert in @concerts {
+    for piece, edit plan in concert.plans {
+      if pieces.has(piece) { plan.is_due = true }
+    }
+  }
+}
+
+fn Season.take_event_step(edit self, edit rng: random.Rng) {
+  (name, piece) = (event_names[rng.below(2)], piece_names[rng.below(5) / 4])
+  student = copy (rng.choice(@roster.keys()) else return)
+  if not @concerts.has(name) { return @put_event(edit rng, name) }
+
+  match rng.below(14) {
+    0..=3 => @put_event(edit rng, name)
+    4 => {
+      expect @band.delete("/events/{name}").status() == 204
+      _ = @concerts.swap_remove(name)
+    }
+    5 => {
+      expect clients.accept_code(@accounts[student], @band.invite(student)).status() == 201
+      @forget_downloads(student)
+    }
+    else => @fetch_and_confirm(edit rng, name, piece, student)
+  }
+}
+
+fn Season.put_event(edit self, edit rng: random.Rng, name: Name) {
+  var pieces = @scores.keys().filter(_ => rng.below(5) > 0)
+  rng.shuffle(edit pieces)
+  absent = @roster.keys().filter(_ => rng.below(3) == 0)
+  @band.put_event(name, pieces.map(piece => piece[..]), absent.map(student => student[..]))
+
+  earlier = @concerts.get(name)?.plans else Map<Name, Plan>()
+  plans = Map.of(pieces, piece => {
+    (piece, Plan { ..(earlier.get(piece) else Plan { seats: @scores[piece].seats }), is_due: true })
+  })
+
+  @concerts[name] = Concert { plans, absent }
+}
+
+// The receipt is for the student's own part, if they have one, but may be for another draft.
+fn Season.fetch_and_confirm(
+  edit self,
+  edit rng: random.Rng,
+  name: Name,
+  piece: Name,
+  student: Name,
+) {
+  seat: Name? = @concerts[name].plans.get(piece)?.seats.get(student)
+  fetched = @band.at(name).get_file(@accounts[student], piece)
+  expect if seat is some(part) {
+    fetched.body == @scores[piece].contents[part]
+  } else {
+    fetched.status() == 404
+  }
+
+  receipt: (Name, Text) = (seat else "p0", "draft {rng.below(2)}")
+  status = @band.at(name).confirm(@accounts[student], piece, receipt.0, receipt.1).status()
+  expect status == if @concerts[name].plans.has(piece) { 204 } else { 404 }
+  if edit @concerts[name].plans.get(piece) is some(plan) { plan.receipts[student] = receipt }
+}
+
+fn seats_in(report: Report) -> Map<Name, Name> {
+  Map.of_pairs(report.assignments.filter_map(seat => seat.part.map(part => (seat.student, part))))
+}
+
+fn Season.check_event(edit self, name: Name) {
+  event = @band.at(name)
+  var concert = @concerts[name], roster = copy @roster
+  expect json.decode<Listed>(event.get("").body)
+    == Listed { pieces: concert.plans.keys(), absent: concert.absent }
+  for student_name, edit student in roster { student.is_absent = concert.absent.has(student_name) }
+
+  var ready = Readiness { uncovered: [], covers: [], waiting: [], is_best: true }
+  var folders =
+    Map.of(roster.keys(), student => (student, Folder { files: [], pieces_without_part: [] }))
+  for piece, edit plan in concert.plans {
+    score = @scores[piece]
+    report = json.decode<Report>(event.get("/pieces/{piece}/assignments").body)
+    plan.check(report, roster, score)
+    ready.uncovered += report.uncovered.map(uncovered => Gap { piece, line: uncovered.line })
+    for seat in report.assignments {
+      student = seat.student
+      part = seat.part else {
+        folders[student].pieces_without_part.push(piece)
+        continue
+      }
+
+      file = (part, score.contents[part])
+      is_changed = score.downloaded.get(student) != file and plan.receipts.get(student) != file
+      folders[student].files.push(File { piece, part, is_changed })
+      if seat.is_absent { continue }
+      if seat.is_moved or score.piece.parts[part].is_alternate {
+        ready.covers.push(Taken { piece, student, part })
+      }
+
+      if is_changed { ready.waiting.push(Taken { piece, student, part }) }
+    }
+  }
+
+  expect json.decode<Readiness>(event.get("/readiness").body) == ready
+  for student, folder in folders {
+    expect json.decode<Folder>(@accounts[student].get("{event.path}/folder").body) == folder
+  }
+
+  @concerts[name] = concert
+}
+
+fn Plan.check(edit self, report: Report, roster: Roster, today: Score) {
+  if @is_due { @familiar = today.familiar } else { expect seats_in(report) == @seats }
+
+  var planned = Score { piece: today.piece, familiar: @familiar }
+  judge(report, roster, edit planned)
+
+  // If the last plan is still as good as any, only those with no familiar part are spread out.
+  is_still_best = @seats.size == planned.seats.size
+    and @seats.all(
+      (student, part) => roster.has(student) and suits(today.piece, roster[student], part)
+    )
+    and harm(today.piece, roster, @familiar, @seats)
+      == harm(today.piece, roster, @familiar, planned.seats)
+  for student, part in planned.seats {
+    if is_still_best and planned.familiar_part(roster, student) is not none {
+      expect @seats[student] == part
+    }
+  }
+
+  @seats = planned.seats
+  @is_due = false
 }
