@@ -14,11 +14,13 @@ import ./seating
 import ./state { database, seating_is_kept, State }
 
 pub fn add_routes(edit router: http.Router<Text>) {
-  router.write("PUT /bands/:band/pieces/:piece/familiar/:student", set_familiar)
+  router.with(plans.slow, group => {
+    group.write("PUT /bands/:band/pieces/:piece/familiar/:student", set_familiar)
+  })
 }
 
 // How much searching one change may do for today, and again for events. Other writers wait for it,
-// and the store stops a change after about a second. This much takes a few tenths.
+// and the store usually stops a change after about a second. This much takes a few tenths.
 pub const steps_per_change = 5_000_000
 
 // Call this after a change to one piece.

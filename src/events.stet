@@ -14,7 +14,7 @@ import ./state { database, State }
 pub fn add_routes(edit router: http.Router<Text>) {
   router.read("GET /bands/:band/events", list)
   router.read("GET /bands/:band/events/:event", show)
-  router.write("PUT /bands/:band/events/:event", put)
+  router.with(plans.slow, group => group.write("PUT /bands/:band/events/:event", put))
   router.write("DELETE /bands/:band/events/:event", delete)
 }
 
@@ -110,7 +110,7 @@ pub fn remove_student(edit state: State, arranger: Arranger, student: Name) {
 // A piece that leaves the event takes its plan and its receipts with it.
 fn save(edit state: State, arranger: Arranger, name: Name, take event: Event) {
   for key in state.plans.keys_in(:under((arranger.band(), name))) {
-    if not event.pieces.has(key.2) { state.plans.remove(key) }
+    if not event.pieces.has(Name(key.2)) { state.plans.remove(key) }
   }
 
   arranger.keep_receipts(edit state, name, event.pieces)

@@ -20,12 +20,14 @@ const max_parts = 200
 pub fn add_routes(edit router: http.Router<Text>) {
   router.read("GET /bands/:band/pieces", list)
   router.read("GET /bands/:band/pieces/:piece", show)
-  router.write("PUT /bands/:band/pieces/:piece", put)
   router.write("DELETE /bands/:band/pieces/:piece", delete)
   router.stream("GET /bands/:band/pieces/:piece/parts/:part", download_part)
-  router.write("DELETE /bands/:band/pieces/:piece/parts/:part", delete_part)
-  router.with(http.Options { max_body: max_file_bytes, stream_body: true }, group => {
-    group.write_stream("PUT /bands/:band/pieces/:piece/parts/:part", upload_part)
+  router.with(plans.slow, group => {
+    group.write("PUT /bands/:band/pieces/:piece", put)
+    group.write("DELETE /bands/:band/pieces/:piece/parts/:part", delete_part)
+    group.with(http.Options { max_body: max_file_bytes, stream_body: true }, uploads => {
+      uploads.write_stream("PUT /bands/:band/pieces/:piece/parts/:part", upload_part)
+    })
   })
 }
 

@@ -2,12 +2,18 @@
 //
 // A plan is a seating with its own copy of the familiar parts, as they were when it was made. So a
 // student who learns a part later doesn't change it, and nor does the report on it change.
+import server/http
 import server/private_rows { Private }
 import ./access { Arranger }
 import ./assignments { steps_per_change }
 import ./music { Name, Roster }
 import ./seating { Seating }
 import ./state { State }
+
+// For a route that plans. Putting a student in the largest band makes 200 plans as well as 100
+// seatings, which can take a second and a half. The usual limits would stop it after one, and an
+// upload after a quarter.
+pub const slow = http.Options { cpu: 10s }
 
 // One piece of one event.
 data Slot { event: Name, piece: Name }

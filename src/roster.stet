@@ -13,9 +13,11 @@ import ./state { database, State }
 
 pub fn add_routes(edit router: http.Router<Text>) {
   router.read("GET /bands/:band/students", list)
-  router.write("PUT /bands/:band/students/:student", put)
-  router.write("DELETE /bands/:band/students/:student", delete)
   router.write("PUT /bands/:band/absences", set_absences)
+  router.with(plans.slow, group => {
+    group.write("PUT /bands/:band/students/:student", put)
+    group.write("DELETE /bands/:band/students/:student", delete)
+  })
 }
 
 data StudentView is Json { student: Text, full_name: Text, instruments: Levels, is_absent: Bool }

@@ -1,5 +1,5 @@
-// Gives the built server the largest roster and the largest pieces, with lines scattered at random
-// so that the search is hard. No request may run out of time or memory.
+// Gives the built server the largest roster, the largest pieces and the most events, with lines
+// scattered at random so that the search is hard. No request may run out of time or memory.
 import json { Json }
 import random
 import tasks
@@ -37,13 +37,61 @@ pub fn try_band(piece_count: Size) {
     if here == 300 and not report.is_best { panic("an easy seating isn't known to be the best") }
   }
 
-  if band.folder(band.enroll(students[0])).size != piece_count { panic("the folder lacks a file") }
-  _ = band.api.request("/bands/{band.id}", web.Request { method: "DELETE" })
+  player = band.enroll(students[0])
+  if band.folder(player).size != piece_count { panic("the folder lacks a file") }
+
+  try_events(band, player, pieces)
+  band.delete("/bands/{band.id}")
   served.stop(server)
+}
+
+// Plans as many events of all the pieces as the limits allow, and then 20 that share a few.
+fn try_events(band: Band, player: web.Client, pieces: List<Text>) {
+  (students, instruments, lines) = (long_names(300), long_names(20), long_names(64))
+  events = long_names(min(20, 200 / pieces.size))
+  path: Url = "/bands/{band.id}/events/{events[0]}"
+  for here in [300, 7, 22] {
+    band.set_absent(copy students[here..])
+    for event in events { band.put_event(event, pieces, copy students[here..]) }
+
+    started = Clock.monotonic()
+    band.put_student(students[0], instruments)
+    Console.print("{here} coming: all planned again in {Clock.monotonic() - started}")
+
+    ready = band.api.get_json<Readiness>("{path}/readiness")
+    report = band.api.get_json<Report>("{path}/pieces/{pieces[0]}/assignments")
+    if report.uncovered.size < 64 - 3 * here { panic("a line is missing from the plan's report") }
+    if ready.uncovered.size > pieces.size * max(64 - 2 * here, 0) {
+      panic("too few lines are planned")
+    }
+
+    if ready.waiting.size != pieces.size * here { panic("someone isn't waiting") }
+    if here == 22 and ready.is_best { panic("a plan that ran out of steps isn't reported") }
+    if here == 300 and not ready.is_best { panic("an easy plan isn't known to be the best") }
+  }
+
+  if player.get_json<served.Folder>("{path}/folder").files.size != pieces.size {
+    panic("the event's folder lacks a file")
+  }
+
+  for event in events { band.delete("/bands/{band.id}/events/{event}") }
+
+  for event in long_names(20) {
+    band.put_event(event, copy pieces.first_items(10), copy students[22..])
+  }
+
+  band.put_piece(pieces[0], lines)
+  band.put_part(pieces[0], long_names(1)[0], instruments[0], lines[..3], "new notes")
+  band.delete("/bands/{band.id}/pieces/{pieces[0]}/parts/{long_names(1)[0]}")
+  band.delete("/bands/{band.id}/students/{students[299]}")
+  band.delete("/bands/{band.id}/pieces/{pieces[0]}")
 }
 
 data Uncovered is Json { line: Text }
 data Report is Json { uncovered: List<Uncovered>, is_best: Bool }
+
+data Waiting is Json { student: Text }
+data Readiness is Json { uncovered: List<Uncovered>, waiting: List<Waiting>, is_best: Bool }
 
 fn long_names(count: Size) -> List<Text> { List.filled_by(count, number => number.zero_pad(64)) }
 

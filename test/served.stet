@@ -56,6 +56,18 @@ pub fn Band.put_piece(self, name: Str, lines: List<Text>) {
   _ = @api.request("/bands/{@id}/pieces/{name}", web.Request { method: "PUT", body: :json(body) })
 }
 
+pub fn Band.put_event(self, name: Str, pieces: List<Text>, absent: List<Text>) {
+  body = json.object()
+    .put("title", name)
+    .put("date", "2027-03-12")
+    .put("pieces", pieces)
+    .put("absent", absent)
+    .finish()
+  _ = @api.request("/bands/{@id}/events/{name}", web.Request { method: "PUT", body: :json(body) })
+}
+
+pub fn Band.delete(self, path: Url) { _ = @api.request(path, web.Request { method: "DELETE" }) }
+
 // The part carries three lines.
 pub fn Band.put_part(
   self,
@@ -82,7 +94,7 @@ pub fn Band.enroll(self, student: Str) -> web.Client {
 }
 
 pub data File is Json { is_changed: Bool }
-data Folder is Json { files: List<File> }
+pub data Folder is Json { files: List<File> }
 
 pub fn Band.folder(self, student: web.Client) -> List<File> {
   student.get_json<Folder>("/bands/{@id}/folder").files
