@@ -9,7 +9,7 @@ import server/private_rows { Private, Reader }
 import ./flags { Downloads, Held, Version }
 import ./music { Event, Name, Occasion, Part, Piece, Roster, Student, Title }
 import ./seating { Seating }
-import ./state { seating_is_kept, State }
+import ./state { is_kept_or_own, seating_is_kept, State }
 
 // The operator's FOUNDING_CODE, if there is one.
 pub type FoundingCode { secret: Secret? }
@@ -143,6 +143,12 @@ pub fn Arranger.held(self, state: State, occasion: Occasion, student: Str) -> He
 }
 
 pub fn Arranger.forget_downloads(self, edit state: State, piece: Name) {
+  claim state.differs_only_in_downloads(old state)
+  claim every band: Text, student: Text {
+    key = (band, student)
+    is_kept_or_own(state.downloads.row(key), (old state).downloads.row(key), band, @band())
+  }
+
   for (key, stored) in state.downloads.all().under(@band()).to_list() {
     var downloads = open(stored, @reader)
     if downloads.swap_remove(piece) is not none {
@@ -153,8 +159,14 @@ pub fn Arranger.forget_downloads(self, edit state: State, piece: Name) {
 
 // Forgets the event's receipts for all but these pieces.
 pub fn Arranger.keep_receipts(self, edit state: State, event: Str, pieces: [Name]) {
+  claim state.differs_only_in_receipts(old state)
+    and state.differs_only_in_event(old state, @band(), event)
+
   kept = Set.of(pieces)
   for (key, stored) in state.receipts.all().under((@band(), event)).to_list() {
+    invariant state.differs_only_in_receipts(old state)
+      and state.differs_only_in_event(old state, @band(), event)
+
     receipts = open(stored, @reader)
     if not receipts.all((piece, _) => kept.has(piece)) {
       state.receipts.put(key, Private(@band(), receipts.filter((piece, _) => kept.has(piece))))
@@ -241,6 +253,20 @@ pub fn Player.record_event_receipt(
   piece: Name,
   version: Version,
 ) {
+  claim succeeds == (old state).lists(@band(), event, piece)
+  claim state.differs_only_in_receipts(old state)
+    and state.differs_only_in_event(old state, @band(), event)
+
+  // This records the version, and changes no other receipt of this student's or of anyone else's.
+  claim every student: Text, any_piece: Name {
+    state.saved_receipt(@band(), event, student, any_piece)
+      == if succeeds and student == @name and any_piece == piece {
+        some(version)
+      } else {
+        (old state).saved_receipt(@band(), event, student, any_piece)
+      }
+  }
+
   if not error.found(@piece_names(state, :event(event))).has(piece) { fail error.not_found() }
 
   var receipts = receipts_of(state, @reader, event, @name)

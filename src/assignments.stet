@@ -11,7 +11,7 @@ import ./access { Arranger }
 import ./music { Name, Piece, Roster }
 import ./plans
 import ./seating
-import ./state { database, seating_is_kept, State }
+import ./state { database, is_kept_or_own, plans_are_kept, seating_is_kept, State }
 
 pub fn add_routes(edit router: http.Router<Text>) {
   router.with(plans.slow, group => {
@@ -38,8 +38,12 @@ pub fn reseat_band(edit state: State, arranger: Arranger, max_steps: Int = steps
   claim if (old state).is_valid_but_for_roster(band) { state.is_valid() }
   claim state.differs_only_in_seatings(old state)
   claim every other: Text, piece: Text {
-    other == band
-      or identical(state.seatings.row((other, piece)), (old state).seatings.row((other, piece)))
+    is_kept_or_own(
+      state.seatings.row((other, piece)),
+      (old state).seatings.row((other, piece)),
+      other,
+      band,
+    )
   }
 
   spec was = state
@@ -65,8 +69,9 @@ spec fn is_right(state: State, band: Str, name: Str, roster: Roster) -> Bool {
 // Nothing has changed but the seatings of these pieces.
 pub spec fn has_only_reseated(before: State, after: State, band: Str, pieces: [Name]) -> Bool {
   after.differs_only_in_seatings(before) and every other: Text, piece: Text {
-    (other == band and any name in pieces { name == piece })
-      or identical(after.seatings.row((other, piece)), before.seatings.row((other, piece)))
+    (now, was) = (after.seatings.row((other, piece)), before.seatings.row((other, piece)))
+    is_kept_or_own(now, was, other, band)
+      and (identical(now, was) or any name in pieces { name == piece })
   }
 }
 
@@ -144,11 +149,14 @@ fn set_familiar(
       )
     }
 
+    spec was = state
     var seated = arranger.seating(state, piece)
     seated.familiar[student] = familiar.part
     state.seatings.put((band, piece), Private(band, seated))
     reseat_piece(edit state, arranger, piece)
+    proof plans_are_kept(was, state)
     plans.plan_piece(edit state, arranger, piece)
+    prove if was.has_valid_plans() { state.has_valid_plans() }
     http.empty(204)
   })
 }

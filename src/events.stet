@@ -9,7 +9,7 @@ import server/verbs { Verbs }
 import ./access { Arranger, CalendarEntry }
 import ./music { Event, Name, Title }
 import ./plans
-import ./state { database, State }
+import ./state { database, plan_is_kept, State }
 
 pub fn add_routes(edit router: http.Router<Text>) {
   router.read("GET /bands/:band/events", list)
@@ -48,10 +48,27 @@ fn put(
   database.write(request, caller, (state, tx) => {
     arranger = access.arranger(state, tx.user_id, band)
     name = music.chosen_name("event", event)
-    save(edit state, arranger, name, checked_event(state, band, body.read()))
-    plans.plan_event(edit state, arranger, name)
+    save_and_plan(edit state, arranger, name, checked_event(state, band, body.read()))
     http.empty(204)
   })
+}
+
+fn save_and_plan(edit state: State, arranger: Arranger, name: Name, take event: Event) {
+  claim state.differs_only_in_event(old state, arranger.band(), name)
+  claim if (old state).has_valid_plans() { state.has_valid_plans() }
+
+  spec (was, band) = (state, arranger.band())
+  save(edit state, arranger, name, event)
+  prove every other: Text, any_event: Name, piece: Name {
+    if was.is_planned(other, any_event, piece)
+        and not (other == band and any_event == name and state.lists(band, name, piece)) {
+      state.is_planned(other, any_event, piece)
+    }
+  } by {
+    plan_is_kept(was, state, other, any_event, piece)
+  }
+
+  plans.plan_event(edit state, arranger, name)
 }
 
 fn checked_event(state: State, band: Str, details: EventDetails) -> Event {
@@ -78,27 +95,63 @@ fn checked_event(state: State, band: Str, details: EventDetails) -> Event {
 fn delete(caller: SignedIn<Text>, request: Request, band: Str, event: Name) -> Response {
   database.write(request, caller, (state, tx) => {
     _ = error.found(access.arranger(state, tx.user_id, band).event(state, event))
-    state.events.remove((band, event))
-    _ = state.plans.remove_range(:under((band, event)))
-    _ = state.receipts.remove_range(:under((band, event)))
+    remove(edit state, band, event)
     http.empty(204)
   })
 }
 
-// Takes a deleted piece out of every event.
+fn remove(edit state: State, band: Str, event: Name) {
+  claim state.differs_only_in_event(old state, band, event)
+  claim if (old state).has_valid_plans() { state.has_valid_plans() }
+
+  state.events.remove((band, event))
+  _ = state.plans.remove_range(:under((band, event)))
+  _ = state.receipts.remove_range(:under((band, event)))
+}
+
+// Takes a piece that's about to be deleted out of every event.
 pub fn remove_piece(edit state: State, arranger: Arranger, piece: Name) {
-  for name in arranger.event_names(state) {
+  spec band = arranger.band()
+  claim every event: Name { not state.lists(band, event, piece) }
+  claim if (old state).has_valid_plans() { state.has_valid_plans() }
+  claim state.differs_only_in_events(old state, band)
+
+  names = arranger.event_names(state)
+  for at, name in names {
+    invariant every event: Name {
+      names[at..].has(event) or not state.lists(band, event, piece)
+    }
+
+    invariant if (old state).has_valid_plans() { state.has_valid_plans() }
+    invariant state.differs_only_in_events(old state, band)
+
     event = arranger.event(state, name) else panic("a listed event is saved")
     if event.pieces.has(piece) {
       pieces = event.pieces.filter(listed => listed != piece)
+      spec was = state
       save(edit state, arranger, name, Event { ..event, pieces })
+      prove every other: Text, any_event: Name, any_piece: Name {
+        if was.is_planned(other, any_event, any_piece) {
+          state.is_planned(other, any_event, any_piece)
+        }
+      } by {
+        plan_is_kept(was, state, other, any_event, any_piece)
+      }
     }
   }
 }
 
 // Takes a student who has left the roster out of every event's absences.
 pub fn remove_student(edit state: State, arranger: Arranger, student: Name) {
+  spec band = arranger.band()
+  spec was_valid = (old state).has_valid_plans_but_for_roster(band)
+  claim if was_valid { state.has_valid_plans_but_for_roster(band) }
+  claim state.differs_only_in_events(old state, band)
+
   for name in arranger.event_names(state) {
+    invariant if was_valid { state.has_valid_plans_but_for_roster(band) }
+    invariant state.differs_only_in_events(old state, band)
+
     event = arranger.event(state, name) else panic("a listed event is saved")
     if event.absent.has(student) {
       absent = event.absent.filter(listed => listed != student)
@@ -109,7 +162,31 @@ pub fn remove_student(edit state: State, arranger: Arranger, student: Name) {
 
 // A piece that leaves the event takes its plan and its receipts with it.
 fn save(edit state: State, arranger: Arranger, name: Name, take event: Event) {
-  for key in state.plans.keys_in(:under((arranger.band(), name))) {
+  spec band = arranger.band()
+  claim identical(state.saved_event(band, name), some(old event))
+  claim state.differs_only_in_event(old state, band, name)
+  claim every piece: Name {
+    key = (band, name, piece)
+    if (old event).pieces.has(piece) {
+      identical(state.plans.row(key), (old state).plans.row(key))
+    } else {
+      state.plans.row(key) is none
+    }
+  }
+
+  keys = state.plans.keys_in(:under((arranger.band(), name)))
+  for at, key in keys {
+    invariant state.differs_only_in_plans(old state)
+      and state.differs_only_in_event(old state, band, name)
+    invariant every piece: Name {
+      row = state.plans.row((band, name, piece))
+      if event.pieces.has(piece) {
+        identical(row, (old state).plans.row((band, name, piece)))
+      } else {
+        row is none or keys[at..].has((band, name, piece))
+      }
+    }
+
     if not event.pieces.has(Name(key.2)) { state.plans.remove(key) }
   }
 

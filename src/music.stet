@@ -67,13 +67,21 @@ pub data Piece { title: Title, essential_lines: Lines, other_lines: Lines, parts
 // A concert or a rehearsal. Its pieces are in playing order.
 pub data Event { title: Title, date: time.Date, pieces: List<Name>, absent: List<Name> }
 
+pub spec fn marked(student: Student?, is_absent: Bool) -> Student? {
+  Student { ..(try student), is_absent }
+}
+
 // The roster, as if exactly the event's `absent` were away.
 pub fn Event.attendance(self, roster: Roster) -> Roster {
-  absent = Set.of(@absent)
-  var marked = copy roster
-  for name, edit student in marked { student.is_absent = absent.has(name) }
+  claim every name: Name {
+    identical(result.get(name), marked(roster.get(name), @absent.has(name)))
+  }
 
-  marked
+  absent = Set.of(@absent)
+  var expected = copy roster
+  for name, edit student in expected { student.is_absent = absent.has(name) }
+
+  expected
 }
 
 // Which of a student's folders is meant: the everyday one, or an event's.

@@ -106,10 +106,10 @@ fn delete(caller: SignedIn<Text>, request: Request, band: Str, piece: Name) -> R
   database.write(request, caller, (state, tx) => {
     arranger = access.arranger(state, tx.user_id, band)
     _ = error.found(arranger.piece(state, piece))
+    events.remove_piece(edit state, arranger, piece)
     state.pieces.remove((band, piece))
     state.seatings.remove((band, piece))
     arranger.forget_downloads(edit state, piece)
-    events.remove_piece(edit state, arranger, piece)
     http.empty(204)
   })
 }

@@ -6,9 +6,9 @@ import server/http
 import server/private_rows { Private }
 import ./access { Arranger }
 import ./assignments { steps_per_change }
-import ./music { Name, Roster }
+import ./music { Name, Piece, Roster }
 import ./seating { Seating }
-import ./state { State }
+import ./state { is_kept_or_own, plan_is_kept, State }
 
 // For a route that plans. Putting a student in the largest band makes 200 plans as well as 100
 // seatings, which can take a second and a half. The usual limits would stop it after one, and an
@@ -25,6 +25,13 @@ pub fn plan_event(
   event: Name,
   max_steps: Int = steps_per_change,
 ) {
+  spec band = arranger.band()
+  claim every piece: Name {
+    if state.lists(band, event, piece) { state.is_planned(band, event, piece) }
+  }
+
+  claim keeps_plans(old state, state, band) and state.differs_only_in_event(old state, band, event)
+
   plan_all(
     edit state,
     arranger,
@@ -35,19 +42,60 @@ pub fn plan_event(
 
 // Call this after a change to one piece, once it's reseated.
 pub fn plan_piece(edit state: State, arranger: Arranger, piece: Name) {
+  spec band = arranger.band()
+  claim every event: Name {
+    if state.lists(band, event, piece) { state.is_planned(band, event, piece) }
+  }
+
+  claim keeps_plans(old state, state, band)
+
   plan_all(edit state, arranger, slots(state, arranger).filter(slot => slot.piece == piece))
 }
 
 // Call this after a student is put or deleted, once the band is reseated.
 pub fn plan_band(edit state: State, arranger: Arranger) {
+  spec band = arranger.band()
+  claim if (old state).has_valid_plans_but_for_roster(band) { state.has_valid_plans() }
+  claim keeps_plans(old state, state, band)
+
   plan_all(edit state, arranger, slots(state, arranger))
 }
 
+// Nothing has changed but one band's plans, and any that was right still is.
+spec fn keeps_plans(before: State, after: State, changed_band: Str) -> Bool {
+  after.differs_only_in_plans(before)
+    and (every band: Text, event: Text, piece: Text {
+      key = (band, event, piece)
+      is_kept_or_own(after.plans.row(key), before.plans.row(key), band, changed_band)
+    })
+    and every band: Text, event: Name, piece: Name {
+      if before.is_planned(band, event, piece) { after.is_planned(band, event, piece) }
+    }
+}
+
+// Nothing has changed but the plans for these slots.
+spec fn has_only_planned(before: State, after: State, changed_band: Str, slots: [Slot]) -> Bool {
+  after.differs_only_in_plans(before) and every band: Text, event: Text, piece: Text {
+    (band == changed_band and any slot in slots { slot.event == event and slot.piece == piece })
+      or identical(after.plans.row((band, event, piece)), before.plans.row((band, event, piece)))
+  }
+}
+
 fn slots(state: State, arranger: Arranger) -> List<Slot> {
+  claim every event: Name, piece: Name {
+    result.has(Slot { event, piece }) == state.lists(arranger.band(), event, piece)
+  }
+
+  names = arranger.event_names(state)
   var found = List<Slot>()
-  for name in arranger.event_names(state) {
+  for at, name in names {
+    invariant every event: Name, piece: Name {
+      found.has(Slot { event, piece })
+        == (names[..at].has(event) and state.lists(arranger.band(), event, piece))
+    }
+
     event = arranger.event(state, name) else panic("a listed event is saved")
-    for piece in event.pieces { found.push(Slot { event: name, piece }) }
+    found += event.pieces.map(piece => Slot { event: name, piece })
   }
 
   found
@@ -62,16 +110,35 @@ fn plan_all(
   slots: [Slot],
   max_steps: Int = steps_per_change,
 ) {
+  spec band = arranger.band()
+  proved require every slot in slots { state.lists(band, slot.event, slot.piece) }
+  claim every slot in slots { state.is_planned(band, slot.event, slot.piece) }
+  claim keeps_plans(old state, state, band) and has_only_planned(old state, state, band, slots)
+
   if slots.is_empty() { return }
 
   roster = arranger.roster(state)
   var unsettled = List<Slot>()
-  for slot in slots {
+  for at, slot in slots {
+    invariant keeps_plans(old state, state, band)
+      and has_only_planned(old state, state, band, slots)
+    invariant every done in slots[..at] {
+      unsettled.has(done) or state.is_planned(band, done.event, done.piece)
+    }
+
+    invariant every left in unsettled { slots.has(left) }
+
     plan = next_plan(state, arranger, roster, slot, max_steps / 4 / slots.size)
     if plan.is_best { save(edit state, arranger, slot, plan) } else { unsettled.push(slot) }
   }
 
-  for slot in unsettled {
+  for at, slot in unsettled {
+    invariant keeps_plans(old state, state, band)
+      and has_only_planned(old state, state, band, slots)
+    invariant every done in slots {
+      unsettled[at..].has(done) or state.is_planned(band, done.event, done.piece)
+    }
+
     plan = next_plan(state, arranger, roster, slot, (max_steps - max_steps / 4) / unsettled.size)
     save(edit state, arranger, slot, plan)
   }
@@ -84,16 +151,45 @@ fn next_plan(
   slot: Slot,
   max_steps: Int,
 ) -> Seating {
+  spec band = arranger.band()
+  proved require state.has_roster(band, roster)
+  claim state.is_plan_for(band, slot.event, slot.piece, result)
+
   event = arranger.event(state, slot.event) else panic("only a saved event is planned")
   piece = arranger.piece(state, slot.piece) else panic("an event's pieces are saved")
   today = arranger.seating(state, slot.piece)
   last_parts = arranger.plan(state, slot.event, slot.piece)?.parts else today.parts
   last = Seating { parts: last_parts, familiar: today.familiar }
-  seating.assign(piece, event.attendance(roster), last, max_steps)
+  attendance = event.attendance(roster)
+  prove state.has_attendance(band, event.absent, attendance)
+  seating.assign(piece, attendance, last, max_steps)
 }
 
 fn save(edit state: State, arranger: Arranger, slot: Slot, take plan: Seating) {
-  if arranger.plan(state, slot.event, slot.piece) != plan {
+  spec band = arranger.band()
+  proved require state.lists(band, slot.event, slot.piece)
+    and state.is_plan_for(band, slot.event, slot.piece, plan)
+  claim state.is_planned(band, slot.event, slot.piece)
+  claim keeps_plans(old state, state, band) and has_only_planned(old state, state, band, [slot])
+
+  spec was = state
+  last = arranger.plan(state, slot.event, slot.piece)
+  prove every piece: Piece, roster: Roster {
+    if last == plan and plan.is_right_for(piece, roster) {
+      (last else plan).is_right_for(piece, roster)
+    }
+  } by {
+    seating.equal_seating_is_right(plan, last else plan, piece, roster)
+  }
+
+  if last != plan {
     state.plans.put((arranger.band(), slot.event, slot.piece), Private(arranger.band(), plan))
+  }
+
+  prove state.is_planned(band, slot.event, slot.piece)
+  prove every other: Text, event: Name, piece: Name {
+    if was.is_planned(other, event, piece) { state.is_planned(other, event, piece) }
+  } by {
+    plan_is_kept(was, state, other, event, piece)
   }
 }

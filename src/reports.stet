@@ -107,17 +107,50 @@ fn show_plan(
   event: Name,
   piece: Name,
 ) -> Report {
+  claim if succeeds {
+    any plan_report_for(_, account, asked_band, asked_event, asked_piece) returned report {
+      account == caller.id
+        and asked_band == band
+        and asked_event == event
+        and asked_piece == piece
+        and report == result
+    }
+  }
+
   database.read(request, state => plan_report_for(state, caller.id, band, event, piece))
 }
 
 fn plan_report_for(state: State, account: Str, band: Str, event_name: Name, name: Name) -> Report {
+  claim succeeds
+    == (state.roles.row((account, band)) is some(:arranger) and state.lists(band, event_name, name))
+  claim if succeeds {
+    state.saved_event(band, event_name) is some(event)
+      and state.saved_piece(band, name) is some(piece)
+      and state.saved_plan(band, event_name, name) is some(plan)
+      and any roster: Roster {
+        state.has_attendance(band, event.absent, roster)
+          and result.shows(piece, roster, plan)
+          and (plan.is_right_for(piece, roster) or not state.has_valid_plans())
+      }
+  }
+
   arranger = access.arranger(state, account, band)
   event = error.found(arranger.event(state, event_name))
   if not event.pieces.has(name) { fail error.not_found() }
 
   piece = arranger.piece(state, name) else panic("an event's pieces are saved")
   plan = arranger.plan(state, event_name, name) else panic("an event's pieces are planned")
-  report(piece, event.attendance(arranger.roster(state)), plan)
+  roster = event.attendance(arranger.roster(state))
+  prove state.has_attendance(band, event.absent, roster)
+  prove every saved: Roster {
+    if state.has_attendance(band, event.absent, saved) and plan.is_right_for(piece, saved) {
+      plan.is_right_for(piece, roster)
+    }
+  } by {
+    seating.roster_order_is_ignored(plan, piece, saved, roster)
+  }
+
+  report(piece, roster, plan)
 }
 
 fn report(piece: Piece, roster: Roster, seated: Seating) -> Report {

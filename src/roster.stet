@@ -4,12 +4,12 @@ import json { Json }
 import server/http { Request, Response, SignedIn }
 import server/private_rows { Private }
 import server/verbs { Verbs }
-import ./access
+import ./access { Arranger }
 import ./assignments
 import ./events
 import ./music { Levels, Name, Roster, Student, Title }
 import ./plans
-import ./state { database, State }
+import ./state { database, other_plans_are_kept, plans_are_kept, seatings_are_kept, State }
 
 pub fn add_routes(edit router: http.Router<Text>) {
   router.read("GET /bands/:band/students", list)
@@ -48,11 +48,23 @@ fn put(
     name = music.chosen_name("student", student)
     is_absent = arranger.student(state, name)?.is_absent else false
     row = Student { full_name: details.full_name, instruments: details.instruments, is_absent }
-    state.students.put((band, name), Private(band, row))
-    assignments.reseat_band(edit state, arranger)
-    plans.plan_band(edit state, arranger)
+    save(edit state, arranger, name, row)
     http.empty(204)
   })
+}
+
+fn save(edit state: State, arranger: Arranger, name: Name, take student: Student) {
+  claim if (old state).is_valid() { state.is_valid() }
+  claim if (old state).has_valid_plans() { state.has_valid_plans() }
+  claim state.differs_only_by_roster(old state, arranger.band())
+
+  spec was = state
+  state.students.put((arranger.band(), name), Private(arranger.band(), student))
+  assignments.reseat_band(edit state, arranger)
+  proof other_plans_are_kept(was, state, arranger.band())
+  spec reseated = state
+  plans.plan_band(edit state, arranger)
+  proof seatings_are_kept(reseated, state)
 }
 
 fn delete(caller: SignedIn<Text>, request: Request, band: Str, student: Name) -> Response {
@@ -60,12 +72,24 @@ fn delete(caller: SignedIn<Text>, request: Request, band: Str, student: Name) ->
     arranger = access.arranger(state, tx.user_id, band)
     _ = error.found(arranger.student(state, student))
     state.end_access(band, student)
-    state.students.remove((band, student))
-    events.remove_student(edit state, arranger, student)
-    assignments.reseat_band(edit state, arranger)
-    plans.plan_band(edit state, arranger)
+    remove(edit state, arranger, student)
     http.empty(204)
   })
+}
+
+fn remove(edit state: State, arranger: Arranger, student: Name) {
+  claim if (old state).is_valid() { state.is_valid() }
+  claim if (old state).has_valid_plans() { state.has_valid_plans() }
+  claim state.differs_only_by_roster(old state, arranger.band())
+
+  spec was = state
+  state.students.remove((arranger.band(), student))
+  assignments.reseat_band(edit state, arranger)
+  proof other_plans_are_kept(was, state, arranger.band())
+  spec reseated = state
+  events.remove_student(edit state, arranger, student)
+  plans.plan_band(edit state, arranger)
+  proof seatings_are_kept(reseated, state)
 }
 
 data Absences is Json { students: List<Name> }
@@ -84,8 +108,11 @@ fn set_absences(
       fail error.bad_request("Someone on that list isn't on the roster.", code: "unknown_student")
     }
 
+    spec was = state
     mark_absent(edit state, arranger.band(), roster, Set.of(absences.students))
     assignments.reseat_band(edit state, arranger)
+    proof plans_are_kept(was, state)
+    prove if was.has_valid_plans() { state.has_valid_plans() }
     http.empty(204)
   })
 }
@@ -98,7 +125,11 @@ fn mark_absent(edit state: State, band: Str, roster: Roster, absent: Set<Name>) 
       or identical(state.students.row((other, name)), (old state).students.row((other, name)))
   }
 
+  claim if (old state).has_roster(band, roster) { state.has_same_players(old state, band) }
+
   for name, student in roster {
+    invariant if (old state).has_roster(band, roster) { state.has_same_players(old state, band) }
+
     is_absent = absent.has(name)
     if is_absent != student.is_absent {
       state.students.put((band, name), Private(band, Student { ..student, is_absent }))

@@ -77,11 +77,18 @@ pub fn State.is_arranger(self, account: Str, band: Str) -> Bool {
 // Withdraws a student's code, and shuts out the account that they used. That may have been the
 // wrong person's, so its downloads and receipts are forgotten.
 pub fn State.end_access(edit self, band: Str, student: Str) {
+  claim if (old self).is_valid() { @is_valid() }
+  claim if (old self).has_valid_plans() { @has_valid_plans() }
+  claim @has_only_lost_access(old self, band)
+
+  spec was = self
   @invitations.remove((band, student))
   @downloads.remove((band, student))
   for (_, event) in @events.keys_in(:under(band)) { @receipts.remove((band, event, student)) }
 
   if @roles.find(it => it.student, (band, student)) is some((key, _)) { @roles.remove(key) }
+  proof seatings_are_kept(was, self)
+  proof plans_are_kept(was, self)
 }
 
 pub fn State.found_band(edit self, _founder: Founder, account: Str, id: Str, title: Title) {
@@ -90,6 +97,11 @@ pub fn State.found_band(edit self, _founder: Founder, account: Str, id: Str, tit
 }
 
 pub fn State.remove_band(edit self, band: Str) {
+  claim if (old self).is_valid() { @is_valid() }
+  claim if (old self).has_valid_plans() { @has_valid_plans() }
+
+  spec was = self
+
   // A new table won't compile until it's listed here.
   State {
     bands: _,
@@ -114,6 +126,17 @@ pub fn State.remove_band(edit self, band: Str) {
   _ = @events.remove_range(:under(band))
   _ = @plans.remove_range(:under(band))
   _ = @receipts.remove_range(:under(band))
+  prove every other: Text, piece: Text {
+    if was.is_seated(other, piece) { @is_seated(other, piece) }
+  } by {
+    if other != band { seating_is_kept(was, self, other, piece) }
+  }
+
+  prove every other: Text, event: Name, piece: Name {
+    if was.is_planned(other, event, piece) { @is_planned(other, event, piece) }
+  } by {
+    if other != band { plan_is_kept(was, self, other, event, piece) }
+  }
 }
 
 // Takes a closed account out of one band, and deletes the band if the account was its arranger. The
@@ -277,9 +300,11 @@ pub State is saved_state.Stored {
       message: "An account can be in at most 10 bands.",
     )
 
-    // A route that changes a roster, a piece or a seating can't prove this unless it reseats.
+    // A route that changes a roster, a piece, an event or a seating can't prove these unless it
+    // reseats, and plans again.
     if not tx.skips_proof {
       proved require if before.is_valid() { after.is_valid() }
+      proved require if before.has_valid_plans() { after.has_valid_plans() }
     }
   }
 }

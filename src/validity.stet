@@ -118,4 +118,207 @@ pub proof fn seating_is_kept(before: State, after: State, band: Str, piece: Str)
   }
 }
 
+pub proof fn seatings_are_kept(before: State, after: State) {
+  require identical(after.students, before.students),
+    identical(after.pieces, before.pieces),
+    identical(after.seatings, before.seatings)
+  claim if before.is_valid() { after.is_valid() }
+
+  prove every band: Text, piece: Text {
+    if before.is_seated(band, piece) { after.is_seated(band, piece) }
+  } by {
+    seating_is_kept(before, after, band, piece)
+  }
+}
+
 pub proof fn new_state_is_valid() { claim State {}.is_valid() }
+
+pub spec fn State.differs_only_in_plans(self, before: State) -> Bool {
+  identical(self, State { ..before, plans: @plans })
+}
+
+// The roster is the saved one, except that exactly the `absent` are away.
+pub spec fn State.has_attendance(self, band: Str, absent: [Name], roster: Roster) -> Bool {
+  every name: Name {
+    identical(roster.get(name), music.marked(@saved_student(band, name), absent.has(name)))
+  }
+}
+
+// The plan is right for the piece, the roster and the event's absences as they are now.
+pub spec fn State.is_plan_for(self, band: Str, event: Name, name: Name, plan: Seating) -> Bool {
+  @saved_event(band, event) is some(saved)
+    and @saved_piece(band, name) is some(piece)
+    and any roster: Roster {
+      @has_attendance(band, saved.absent, roster) and plan.is_right_for(piece, roster)
+    }
+}
+
+// Each of an event's pieces has a plan that's right, and no other piece has one.
+pub spec fn State.is_planned(self, band: Str, event: Name, piece: Name) -> Bool {
+  if not @lists(band, event, piece) { return @plans.row((band, event, piece)) is none }
+  @saved_plan(band, event, piece) is some(plan) and @is_plan_for(band, event, piece, plan)
+}
+
+pub spec fn State.has_valid_plans(self) -> Bool {
+  every band: Text, event: Name, piece: Name { @is_planned(band, event, piece) }
+}
+
+// The plans are valid, except that one band's may be for another roster.
+pub spec fn State.has_valid_plans_but_for_roster(self, changed_band: Str) -> Bool {
+  every band: Text, event: Name, piece: Name {
+    (band == changed_band and @lists(band, event, piece)) or @is_planned(band, event, piece)
+  }
+}
+
+// The event, its plans and its receipts are as they were.
+pub spec fn State.has_same_event(self, before: State, band: Str, event: Str) -> Bool {
+  identical(@events.row((band, event)), before.events.row((band, event))) and every name: Text {
+    key = (band, event, name)
+    identical(@plans.row(key), before.plans.row(key))
+      and identical(@receipts.row(key), before.receipts.row(key))
+  }
+}
+
+// A row that's filed under `band` is as it was, or else it's the changed band's own.
+pub spec fn is_kept_or_own<T: Copy + Owned>(
+  now: Private<T>?,
+  was: Private<T>?,
+  band: Str,
+  changed_band: Str,
+) -> Bool {
+  identical(now, was) or (band == changed_band and is_owned_by(now, band))
+}
+
+pub spec fn State.differs_only_in_events(self, before: State, changed_band: Str) -> Bool {
+  identical(self, State { ..before, events: @events, plans: @plans, receipts: @receipts })
+    and (every band: Text, event: Text {
+      is_kept_or_own(
+        @events.row((band, event)),
+        before.events.row((band, event)),
+        band,
+        changed_band,
+      )
+    })
+    and every band: Text, event: Text, name: Text {
+      key = (band, event, name)
+      is_kept_or_own(@plans.row(key), before.plans.row(key), band, changed_band)
+        and is_kept_or_own(@receipts.row(key), before.receipts.row(key), band, changed_band)
+    }
+}
+
+// Nothing has changed but one band's students, and what follows from them.
+pub spec fn State.differs_only_by_roster(self, before: State, changed_band: Str) -> Bool {
+  State { ..self, students: before.students, seatings: before.seatings }.differs_only_in_events(
+    before, changed_band,
+  )
+    and every band: Text, name: Text {
+      key = (band, name)
+      is_kept_or_own(@students.row(key), before.students.row(key), band, changed_band)
+        and is_kept_or_own(@seatings.row(key), before.seatings.row(key), band, changed_band)
+    }
+}
+
+// Nothing has changed, except that one band may have lost roles, codes, downloads and receipts.
+pub spec fn State.has_only_lost_access(self, before: State, changed_band: Str) -> Bool {
+  identical(self, State {
+    ..before,
+    roles: @roles,
+    invitations: @invitations,
+    downloads: @downloads,
+    receipts: @receipts,
+  })
+    and (every band: Text, name: Text {
+      may_lose = band == changed_band
+      is_kept_or_lost(@roles.row((name, band)), before.roles.row((name, band)), may_lose)
+        and is_kept_or_lost(
+          @invitations.row((band, name)),
+          before.invitations.row((band, name)),
+          may_lose,
+        )
+        and is_kept_or_lost(
+          @downloads.row((band, name)),
+          before.downloads.row((band, name)),
+          may_lose,
+        )
+    })
+    and every band: Text, event: Text, name: Text {
+      key = (band, event, name)
+      is_kept_or_lost(@receipts.row(key), before.receipts.row(key), band == changed_band)
+    }
+}
+
+spec fn is_kept_or_lost<T: Exact>(now: T?, was: T?, may_lose: Bool) -> Bool {
+  identical(now, was) or (may_lose and now is none)
+}
+
+pub spec fn State.differs_only_in_downloads(self, before: State) -> Bool {
+  identical(self, State { ..before, downloads: @downloads })
+}
+
+pub spec fn State.differs_only_in_receipts(self, before: State) -> Bool {
+  identical(self, State { ..before, receipts: @receipts })
+}
+
+// Rule 10 of NOTES.md. Nothing has changed but this event, its plans and its receipts.
+pub spec fn State.differs_only_in_event(self, before: State, band: Str, event: Str) -> Bool {
+  @differs_only_in_events(before, band)
+    and every other: Text { other == event or @has_same_event(before, band, other) }
+}
+
+// The roster is as it was, but for who is away today.
+pub spec fn State.has_same_players(self, before: State, band: Str) -> Bool {
+  every name: Name {
+    identical(
+      music.marked(@saved_student(band, name), false),
+      music.marked(before.saved_student(band, name), false),
+    )
+  }
+}
+
+// A plan depends on neither today's absences nor the event's other pieces.
+pub proof fn plan_is_kept(before: State, after: State, band: Str, event: Name, piece: Name) {
+  claim if before.is_planned(band, event, piece)
+      and after.lists(band, event, piece) == before.lists(band, event, piece)
+      and identical(after.saved_event(band, event)?.absent, before.saved_event(band, event)?.absent)
+      and identical(after.pieces.row((band, piece)), before.pieces.row((band, piece)))
+      and identical(after.plans.row((band, event, piece)), before.plans.row((band, event, piece)))
+      and after.has_same_players(before, band) {
+    after.is_planned(band, event, piece)
+  }
+}
+
+pub proof fn plans_are_kept(before: State, after: State) {
+  require identical(after.events, before.events),
+    identical(after.plans, before.plans),
+    identical(after.pieces, before.pieces)
+  require every band: Text { after.has_same_players(before, band) }
+  claim if before.has_valid_plans() { after.has_valid_plans() }
+
+  prove every band: Text, event: Name, piece: Name {
+    if before.is_planned(band, event, piece) { after.is_planned(band, event, piece) }
+  } by {
+    plan_is_kept(before, after, band, event, piece)
+  }
+}
+
+pub proof fn other_plans_are_kept(before: State, after: State, changed_band: Str) {
+  require identical(after.events, before.events),
+    identical(after.plans, before.plans),
+    identical(after.pieces, before.pieces)
+  require every band: Text, name: Text {
+    band == changed_band
+      or identical(after.students.row((band, name)), before.students.row((band, name)))
+  }
+
+  claim if before.has_valid_plans() { after.has_valid_plans_but_for_roster(changed_band) }
+
+  prove every band: Text, event: Name, piece: Name {
+    if band != changed_band and before.is_planned(band, event, piece) {
+      after.is_planned(band, event, piece)
+    }
+  } by {
+    plan_is_kept(before, after, band, event, piece)
+  }
+}
+
+pub proof fn new_state_has_valid_plans() { claim State {}.has_valid_plans() }
