@@ -311,6 +311,16 @@ fn confirm_for_event(
   piece: Name,
   receipt: Receipt,
 ) -> Response {
+  claim before access.Player.record_event_receipt(
+    player, _, recorded_event, recorded_piece, version,
+  ) {
+    player.band() == band
+      and recorded_event == event
+      and recorded_piece == piece
+      and version.part == receipt.part
+      and version.sha256 == receipt.sha256
+  }
+
   database.write(request, caller, (state, tx) => {
     tx.allow_when_full()
     version = Version { part: receipt.part, sha256: receipt.sha256 }
