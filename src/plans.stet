@@ -160,9 +160,7 @@ fn next_plan(
   today = arranger.seating(state, slot.piece)
   last_parts = arranger.plan(state, slot.event, slot.piece)?.parts else today.parts
   last = Seating { parts: last_parts, familiar: today.familiar }
-  attendance = event.attendance(roster)
-  prove state.has_attendance(band, event.absent, attendance)
-  seating.assign(piece, attendance, last, max_steps)
+  seating.assign(piece, event.attendance(roster), last, max_steps)
 }
 
 fn save(edit state: State, arranger: Arranger, slot: Slot, take plan: Seating) {

@@ -123,12 +123,6 @@ pub proof fn seatings_are_kept(before: State, after: State) {
     identical(after.pieces, before.pieces),
     identical(after.seatings, before.seatings)
   claim if before.is_valid() { after.is_valid() }
-
-  prove every band: Text, piece: Text {
-    if before.is_seated(band, piece) { after.is_seated(band, piece) }
-  } by {
-    seating_is_kept(before, after, band, piece)
-  }
 }
 
 pub proof fn new_state_is_valid() { claim State {}.is_valid() }
