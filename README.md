@@ -3,7 +3,7 @@
 An HTTP sheet music store that fills each band member's folder from the available parts. When
 players are absent, it covers the essential lines first, and moves as few students from their
 familiar parts as it can. For a line that nobody can cover, it tells the arranger which version to
-write.
+write. Concerts and rehearsals can be planned ahead, each with its own absences and folders.
 
 ## Running it
 `stet build` writes the server to tmp/main. It listens on `HOST` (127.0.0.1) and `PORT` (8080), and
@@ -50,12 +50,17 @@ curl -s -H "$BO" $B/folder/march/received --json "{\"part\":\"cue.pdf\",\"sha256
 # Cy returns, and Bo's folder has trumpet.pdf, flagged.
 put absences --json '{"students":[]}'
 curl -s -H "$BO" $B/folder
+
+# Cy will miss the spring concert. Bo's folder for it has cue.pdf, and today's is as it was.
+put events/spring --json '{"title":"Spring","date":"2027-03-12","pieces":["march"],"absent":["cy"]}'
+curl -s -H "$BO" $B/events/spring/folder
+curl -s -H "$ANN" $B/events/spring/readiness
 ```
 
 ## Routes
-Students, instruments, pieces, parts and lines have names that you choose, of up to 64 lower-case
-letters, digits, `-`, `_` and `.`, starting with a letter or a digit. Levels and difficulties go from
-1 to 100, on a scale of your own.
+Students, instruments, pieces, parts, lines and events have names that you choose, of up to 64
+lower-case letters, digits, `-`, `_` and `.`, starting with a letter or a digit. Levels and
+difficulties go from 1 to 100, on a scale of your own.
 
 | Anyone | |
 |-|-|
@@ -74,6 +79,10 @@ letters, digits, `-`, `_` and `.`, starting with a letter or a digit. Levels and
 | `GET`, `PUT`, `DELETE /pieces/:piece/parts/:part` | The file. An upload takes `instrument`, `difficulty`, each `line`, and `alternate`. Any other name in its query gets 400 |
 | `PUT /pieces/:piece/familiar/:student` | Name the `part` that a student knows |
 | `GET /pieces/:piece/assignments` | Who plays what, and the `uncovered` lines with `suggestions` |
+| `GET /events` | The `events` by date and then name, each with `event`, `title` and `date` |
+| `GET`, `PUT`, `DELETE /events/:event` | `title`, `date` (YYYY-MM-DD), `pieces` in playing order, and who'll be `absent` |
+| `GET /events/:event/pieces/:piece/assignments` | The same report, for the event's plan |
+| `GET /events/:event/readiness` | What the event still lacks |
 
 | A student, under `/bands/:band` | |
 |-|-|
@@ -81,19 +90,40 @@ letters, digits, `-`, `_` and `.`, starting with a letter or a digit. Levels and
 | `GET /folder/:piece/file` | Their file for that piece. This records nothing |
 | `POST /folder/:piece/received` | Confirm the `part` and `sha256` that they hold. The file is then flagged exactly when it differs from that |
 | `POST /folder/:piece/download` | The same file, and its flag is cleared once it's sent |
+| `GET /events` | The same list as the arranger's |
+| `GET /events/:event/folder` | Their folder for that event, in playing order |
+| `GET /events/:event/folder/:piece/file` | Their file for that piece in the event |
+| `POST /events/:event/folder/:piece/received` | A receipt that counts only in that event, and makes no part familiar |
 
 A download clears its flag when the server has handed the whole file to the network. A small one, of
 100 KB say, is handed over at once, so its flag clears even if the phone never gets it. The sure way
 is to fetch the file and then confirm it, with the hash of the bytes that arrived.
 
+Each of an event's pieces is planned by today's rules, as if exactly its `absent` were away. A piece
+is planned again when you put the event, put or delete a student, change that piece or its parts, or
+name a familiar part in it. **A plan and its report go by the familiar parts as they were when it was
+last planned.** So a part that a student has learned since then doesn't count until, say, you put the
+event again. An event's file is flagged unless it matches the student's last download or receipt in
+the everyday folder, or their last receipt in that event.
+
+An event's readiness has these. Its lists go in playing order, and then by the piece's order of lines
+or the student's name.
+- `uncovered`: the `piece` and `line` of each uncovered essential line.
+- `covers`: the `piece`, `student` and `part` wherever someone who's coming is moved or on an alternate.
+- `waiting`: the same wherever someone who's coming has a flagged file, with or without an account.
+- `is_best`: whether every piece's plan is.
+
 Choosing parts is a set cover, so the search for the best choice has a limit. If it's reached, the
 report has `"is_best": false`. That's common with 30 essential lines, dozens of alternates in each
 piece, and dozens of pieces. The assignments are then the best that were found, which is still the
 best of all unless some part carries several essential lines. A change to the roster shares the
-limit among all pieces, so putting one piece again gives it a longer search.
+limit among all pieces, so putting one piece again gives it a longer search. The plans that a change
+makes share a second limit, so events never shorten today's search.
 
 An account can be in 10 bands, and store 1 GiB in 100,000 files. A band can have 300 students, with
-20 instruments each, and 100 pieces. A piece can have 64 lines and 200 parts, of 50 MiB each.
+20 instruments each, 100 pieces, and 20 events whose lists of pieces add up to 200. A piece can have
+64 lines and 200 parts, of 50 MiB each. With all of that, putting or deleting a student takes up to
+about a second and a half, and other changes wait for it.
 
 ## What's proved
 The proofs are about calls that return, so they don't rule out a panic or a time limit, which fails
@@ -110,39 +140,54 @@ That's proved from an empty store onward. Data that an earlier version saved isn
 check it. It's also proved that a search which is cut short does no worse than the assignments that
 it was given to start from.
 
-**The arranger's report.**
+**Events.**
+- After every change, each of an event's pieces has a plan, and no other piece does. The three rules
+  above hold of it, with exactly the event's `absent` away, and by the familiar parts that are saved
+  with it.
+- The functions that put an event, delete one or record a receipt in one change nothing outside that
+  event. Those that mark today's absences and reseat the band change nothing in any event. No change
+  by a student touches an event or its plans.
+- Readiness has exactly the essential lines that nobody who's coming plays, and is marked best
+  exactly when every plan is. `waiting` has exactly the files that are flagged in the folders of
+  those who are coming.
+
+**The arranger's report,** for today or for an event.
 - It has the saved roster, parts and `is_best`, and its uncovered lines are exactly the essential
-  ones that nobody who's here plays.
+  ones that nobody who's here plays. An event's goes by its own plan and absences.
 - If a report has `"is_best": true`, and one of its suggestions is uploaded under a new name with
   nothing else changed, then any assignments that are marked best cover that line, and more lines
   in all.
 
 **A student's folder.**
-- It lists each of the band's pieces, with the student's own saved part if they have one. A file is
-  flagged exactly when it differs from their recorded download of that piece.
+- It lists each of the band's pieces, or the event's, with the student's own saved part if they have
+  one. A file is flagged exactly when it differs from their recorded download of that piece, and in
+  an event from their recorded receipt there too.
 - A download or a fetch sends only the caller's own part, and a fetch saves nothing. A download is
   recorded only after the library has sent it with status 200, as the version that was sent and for
   the student whose part it was. That changes no other download.
 - Given a student's receipt for one of the band's pieces, the function that records it saves that
-  version as their download.
+  version as their download. The one for an event saves it as their receipt there, and changes no
+  other.
 
 **Who may do what.**
 - Outside src/state.stet, code can add a band only with a permission that one function gives. That
   function gives it exactly when the server has no founding code, or is passed the same code.
-- Only its arranger changes a band's roster or pieces, moves a student to another part, or makes an
-  invitation. A student can't change another's downloads or familiar parts, or make an alternate
-  familiar. An account gets into a band only by founding it or by using up an invitation. Given a
-  code's hash, the function that accepts it gives out only the place that was saved with that hash.
-- Apart from the store's own rules, a band's title, students, pieces, assignments and downloads can
-  be opened only through three functions, which refuse an account without the right place in the
-  band, and give an outsider 404. The report, the folder and the sending of a download are proved to
-  pass them the caller's account. This doesn't cover the names that rows are filed under, or which
-  accounts are in a band.
+- Only its arranger changes a band's roster, pieces or events, moves a student to another part, or
+  makes an invitation. A student can't change another's downloads, receipts or familiar parts, or
+  make an alternate familiar. An account gets into a band only by founding it or by using up an
+  invitation. Given a code's hash, the function that accepts it gives out only the place that was
+  saved with that hash.
+- Apart from the store's own rules, a band's title, students, pieces, events, assignments, downloads
+  and receipts can be opened only through four functions, which refuse an account without the right
+  place in the band, and give an outsider 404. The reports, readiness, the folders and the sending of
+  a student's file are proved to pass them the caller's account. This doesn't cover the names that
+  rows are filed under, or which accounts are in a band.
 
 ## What's checked as it runs
-No change is saved if it goes over the limits on students, pieces or bands, or if it records a
-download for anyone but the student who makes it. Each change is also checked for a part that
-doesn't suit its student, and for who may make it, though those are proved.
+No change is saved if it goes over the limits on students, pieces, events or bands, or if it records
+a download or a receipt for anyone but the student who makes it. Each change is also checked for a
+part in today's assignments that doesn't suit its student, and for who may make it, though those are
+proved.
 
 ## What's only tested
 - That the search finishes on bands of ordinary size, and that a piece which needs more steps gets a
@@ -156,9 +201,13 @@ doesn't suit its student, and for who may make it, though those are proved.
 - That each instrument that's here gets a suggestion, with no more lines than it needs.
 - That a finished download or a receipt is recorded, which receipts are refused, and that downloads
   are forgotten only with their piece or their student's account.
+- In an event: when a piece is planned again, that its plan takes the familiar parts of that moment,
+  how ties go, `covers`, the order of every list, which events are refused, that a student who has left
+  drops out of `absent`, and when receipts are forgotten. The model covers events too.
 - That the other routes pass the caller's account, that joining passes the hash of the code that was
-  sent, and that no reply tells a student about another's folder, or one band about another.
+  sent, and that no reply tells a student about another's folder or who'll be absent, or one band
+  about another.
 - That the founding code is read from its setting, that `POST /bands` passes the code that was sent,
   and that the code is in no reply or log.
 - That an upload's unknown names are refused, and that a name which isn't allowed gets the rule.
-- Crashes, disk faults, overlapping requests, and the largest band, piece and file.
+- Crashes, disk faults, overlapping requests, and the largest band, piece, file and set of events.
