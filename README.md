@@ -123,7 +123,7 @@ makes share a second limit, so events never shorten today's search.
 An account can be in 10 bands, and store 1 GiB in 100,000 files. A band can have 300 students, with
 20 instruments each, 100 pieces, and 20 events whose lists of pieces add up to 200. A piece can have
 64 lines and 200 parts, of 50 MiB each. With all of that, putting or deleting a student takes up to
-about a second and a half, and other changes wait for it.
+about two seconds, and other changes wait for it.
 
 ## What's proved
 The proofs are about calls that return, so they don't rule out a panic or a time limit, which fails

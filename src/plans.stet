@@ -1,7 +1,7 @@
 // Keeps the plan for each piece of each event up to date.
 //
 // A plan is a seating with its own copy of the familiar parts, as they were when it was made. So a
-// student who learns a part later doesn't change it, and nor does the report on it change.
+// student who learns a part later changes neither the plan nor its report.
 import server/http
 import server/private_rows { Private }
 import ./access { Arranger }
@@ -11,7 +11,7 @@ import ./seating { Seating }
 import ./state { is_kept_or_own, plan_is_kept, State }
 
 // For a route that plans. Putting a student in the largest band makes 200 plans as well as 100
-// seatings, which can take a second and a half. The usual limits would stop it after one, and an
+// seatings, which can take about two seconds. The usual limits would stop it after one, and an
 // upload after a quarter.
 pub const slow = http.Options { cpu: 10s }
 
