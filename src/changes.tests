@@ -1,0 +1,133 @@
+// Among assignments that are equally good, those that change the fewest folders win.
+import server/scenarios { TestClient }
+import ./clients { TestBand, new_band }
+import ./main
+
+with scenarios
+
+const bass_cue = "instrument=trumpet&difficulty=3&line=bass&alternate=true"
+const solo_cue = "instrument=trumpet&difficulty=2&line=solo&alternate=true"
+const easy_cue = "instrument=trumpet&difficulty=2&line=bass&alternate=true"
+
+// Al and Bo can cover for Cy's tuba and Di's oboe, while Ed holds the melody.
+fn band_with_two_cues(al_level: Int = 2, bo_level: Int = 3) -> TestBand {
+  band = new_band("ann")
+  band.put_student("al", [("trumpet", al_level)])
+  band.put_student("bo", [("trumpet", bo_level)])
+  band.put_student("ed", [("trumpet", 1)])
+  band.put_student("cy", [("tuba", 2)])
+  band.put_student("di", [("oboe", 2)])
+  band.put_piece("march", ["melody", "bass", "solo"])
+  band.put_part("march", "trumpet.pdf", "instrument=trumpet&difficulty=1&line=melody")
+  band.put_part("march", "tuba.pdf", "instrument=tuba&difficulty=2&line=bass")
+  band.put_part("march", "oboe.pdf", "instrument=oboe&difficulty=2&line=solo")
+  band.put_part("march", "bass-cue.pdf", bass_cue)
+  band.put_part("march", "solo-cue.pdf", solo_cue)
+  band
+}
+
+// Everyone downloads the march, which makes their part familiar.
+fn hand_out(band: TestBand) -> Map<Text, TestClient> {
+  names: List<Text> = ["al", "bo", "cy", "di", "ed"]
+  students = Map.of(names, name => (name, band.enroll(name)))
+  for _, student in students { band.download(student, "march") }
+
+  students
+}
+
+// Al's and Bo's parts. Everyone else keeps theirs, and the march is covered as well as it can be.
+fn trumpets(band: TestBand) -> List<Text> {
+  report = band.get("/pieces/march/assignments")
+  expect report.json_at("uncovered") == "[]" and report.json_at("is_best") == "true"
+
+  parts = List.filled_by(5, at => report.text_at("assignments.{at}.part"))
+  expect parts[2..] == ["tuba.pdf", "oboe.pdf", "trumpet.pdf"]
+  copy parts[..2]
+}
+
+// The part in a student's folder, and whether it's flagged.
+fn file_of(band: TestBand, student: TestClient) -> (Text, Bool) {
+  folder = student.get("{band.path}/folder")
+  (folder.text_at("files.0.part"), folder.json_at("files.0.is_changed") == "true")
+}
+
+test "a stand-in takes the next cue, so that nobody else has music to fetch" {
+  scenarios.run(main.main, () => {
+    band = band_with_two_cues()
+    students = hand_out(band)
+    band.set_absent(["cy"])
+    expect trumpets(band) == ["trumpet.pdf", "bass-cue.pdf"]
+
+    band.set_absent(["di"])
+    expect trumpets(band) == ["trumpet.pdf", "solo-cue.pdf"]
+    expect file_of(band, students["al"]) == ("trumpet.pdf", false)
+    expect file_of(band, students["bo"]) == ("solo-cue.pdf", true)
+  })
+}
+
+test "no line goes uncovered, and nobody stays off a familiar part, to save a change" {
+  scenarios.run(main.main, () => {
+    band = band_with_two_cues()
+    _ = hand_out(band)
+    band.set_absent(["cy"])
+    band.set_absent(["di"])
+
+    band.set_absent(["cy", "di"])
+    expect trumpets(band) == ["solo-cue.pdf", "bass-cue.pdf"]
+    band.set_absent(["di"])
+    expect trumpets(band) == ["solo-cue.pdf", "trumpet.pdf"]
+    band.set_absent([])
+    expect trumpets(band) == ["trumpet.pdf", "trumpet.pdf"]
+  })
+}
+
+test "the stand-in takes the next cue whatever their place on the roster" {
+  scenarios.run(main.main, () => {
+    band = band_with_two_cues(al_level: 3, bo_level: 2)
+    _ = hand_out(band)
+    band.set_absent(["cy"])
+    expect trumpets(band) == ["bass-cue.pdf", "trumpet.pdf"]
+    band.set_absent(["di"])
+    expect trumpets(band) == ["solo-cue.pdf", "trumpet.pdf"]
+  })
+}
+
+test "a stand-in whose cue is deleted gets the one that replaces it" {
+  scenarios.run(main.main, () => {
+    band = band_with_two_cues()
+    _ = hand_out(band)
+    band.set_absent(["cy"])
+    band.put_part("march", "easy-cue.pdf", easy_cue)
+    expect trumpets(band) == ["trumpet.pdf", "bass-cue.pdf"]
+
+    expect band.delete("/pieces/march/parts/bass-cue.pdf").status() == 204
+    expect trumpets(band) == ["trumpet.pdf", "easy-cue.pdf"]
+  })
+}
+
+test "an event's changes are counted from its last plan" {
+  scenarios.run(main.main, () => {
+    band = band_with_two_cues()
+    students = hand_out(band)
+    everyday = students.map((_, student) => file_of(band, student))
+    band.put_event("spring", ["march"], absent: ["cy"])
+    band.put_event("spring", ["march"], absent: ["di"])
+    expect trumpets(band.at("spring")) == ["trumpet.pdf", "solo-cue.pdf"]
+
+    ready = band.at("spring").get("/readiness")
+    only_bo = `[{"piece":"march","student":"bo","part":"solo-cue.pdf"}]`
+    expect ready.json_at("covers") == only_bo and ready.json_at("waiting") == only_bo
+    expect students.map((_, student) => file_of(band, student)) == everyday
+  })
+}
+
+test "a new event's changes are counted from today's assignments" {
+  scenarios.run(main.main, () => {
+    band = band_with_two_cues()
+    students = hand_out(band)
+    band.set_absent(["cy"])
+    band.put_event("spring", ["march"], absent: ["di"])
+    expect trumpets(band.at("spring")) == ["trumpet.pdf", "solo-cue.pdf"]
+    expect file_of(band, students["bo"]) == ("bass-cue.pdf", true)
+  })
+}
