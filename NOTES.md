@@ -24,9 +24,14 @@ None.
 11. An event's folder flags exactly the files that match neither the student's last download or
     receipt of that piece in the everyday folder, nor their last receipt for it in that event.
     `waiting` agrees with the folders.
+12. If every student who has a part also has a familiar one, no assignments that are as good by rule 2
+    would have given fewer students a different part from the one that they had before the request.
+    Going back to a familiar part is a change like any other. In an event, it's counted from the
+    piece's last plan, or from today's assignments if it's new to the event. Rule 2 never gives way
+    to save a change.
 
-Rules 2 and 4 may fall short only for a piece whose report says `"is_best": false`, and rule 2 only
-if one of its parts also carries several essential lines.
+Rules 2, 4 and 12 may fall short only for a piece whose report says `"is_best": false`, and rule 2
+only if one of its parts also carries several essential lines.
 
 ## Other rules
 - Every change is answered at once, so a hard piece may get `"is_best": false`. No search goes on in
@@ -38,7 +43,7 @@ if one of its parts also carries several essential lines.
   or for a line that isn't essential.
 - Several students may play the same part.
 - Among equally good assignments, the one that changes least wins, so whoever is covering a line goes
-  on doing so.
+  on doing so, or takes the next one that needs cover. A tie that's left may go either way.
 - Students with no familiar part take lines that nobody else plays, and then spread evenly over the
   regular parts. Between them they get as few alternates as will keep those lines played, even if
   that takes more changes. That choice is skipped or cut short if a piece has too few steps for it.
@@ -75,8 +80,7 @@ if one of its parts also carries several essential lines.
   absent is saved once. The 400 for unknown pieces or students names them all.
 - Nothing happens when an event's date passes, so it counts toward the limits until it's deleted.
 - A deleted piece leaves every event, and a student who is taken off the roster leaves every `absent`.
-- In a plan, ties go to what changes least from the last plan, or from today's assignments if the
-  piece is new to the event. A piece that left and came back is new.
+- A piece that left an event and came back is new to it.
 - A receipt in an event counts only there, and makes no part familiar. It outlasts putting the event
   again. It's forgotten when its piece leaves the event, when the event is deleted, and whenever the
   student's downloads are.

@@ -74,6 +74,18 @@ pub fn random_roster(edit rng: random.Rng) -> Roster {
   new_roster(entries, absent: students.filter(_ => rng.below(5) == 0))
 }
 
+// Four flutes with one regular part and four cues, so that many seatings are equally good.
+pub fn random_section(edit rng: random.Rng) -> (Piece, Roster) {
+  var piece = new_piece(all_lines, [("p0", new_part("flute", 1, ["a"]))])
+  for number in 1..5 {
+    piece.parts["p{number}"] = new_part("flute", 1 + rng.below(3), [all_lines[rng.below(3)]], true)
+  }
+
+  students: [Str; 4] = ["ann", "bo", "cy", "di"]
+  entries: List<(Str, Str, Int)> = students.map(name => (name, "flute", 1 + rng.below(3)))
+  (piece, new_roster(entries, absent: students.filter(_ => rng.below(5) == 0)))
+}
+
 // Six flutes for twenty lines that are scattered over their parts, which takes a long search.
 pub fn tangled_band() -> (Piece, Roster) {
   var rng = random.new(1), lines = List.filled_by(20, number => "line-{number}")
@@ -94,6 +106,17 @@ pub fn tangled_band() -> (Piece, Roster) {
 // Some of these parts don't exist, or can't be played by their students.
 pub fn random_seats(edit rng: random.Rng, roster: Roster) -> Map<Name, Name> {
   Map.of(roster.keys(), name => (name, "p{rng.below(7)}"))
+}
+
+// A part for each student who can play any.
+pub fn playable_seats(edit rng: random.Rng, piece: Piece, roster: Roster) -> Map<Name, Name> {
+  var parts = Map<Name, Name>()
+  for name, student in roster {
+    playable = piece.parts.keys().filter(part => suits(piece, student, part))
+    if rng.choice(playable) is some(part) { parts[name] = part }
+  }
+
+  parts
 }
 
 // The model. It's written from the spec's words, and calls none of the program's functions.
@@ -156,13 +179,13 @@ pub fn alternate_count(piece: Piece, parts: Map<Name, Name>) -> Int {
   parts.count((_, part) => piece.parts[part].is_alternate)
 }
 
-// Tries every part for each of the `movable` students, in every way that loses no line.
-pub fn fewest_alternates(
+// Every way to give each of the `movable` students a part that they can play.
+fn reseatings(
   piece: Piece,
   roster: Roster,
   parts: Map<Name, Name>,
   movable: [Name],
-) -> Int {
+) -> List<Map<Name, Name>> {
   var seatings: List<Map<Name, Name>> = [parts]
   for name in movable {
     playable = piece.parts.keys().filter(part => suits(piece, roster[name], part))
@@ -173,10 +196,41 @@ pub fn fewest_alternates(
     }))
   }
 
-  played = played_lines(piece, roster, parts)
   seatings
+}
+
+// Tries every part for each of the `movable` students, in every way that loses no line.
+pub fn fewest_alternates(
+  piece: Piece,
+  roster: Roster,
+  parts: Map<Name, Name>,
+  movable: [Name],
+) -> Int {
+  played = played_lines(piece, roster, parts)
+  reseatings(piece, roster, parts, movable)
       .filter(tried => played_lines(piece, roster, tried).has_all(played))
       .map(tried => alternate_count(piece, tried))
       .min()
     else panic("the given parts lose no line")
+}
+
+// How many students get a different part from the one that they had.
+pub fn change_count(earlier: Map<Name, Name>, parts: Map<Name, Name>) -> Int {
+  parts.count((name, part) => earlier.get(name) != part)
+}
+
+// Tries every way to hand out the parts that does just as much harm.
+pub fn fewest_changes(
+  piece: Piece,
+  roster: Roster,
+  familiar: Map<Name, Name>,
+  earlier: Map<Name, Name>,
+  parts: Map<Name, Name>,
+) -> Int {
+  done = harm(piece, roster, familiar, parts)
+  reseatings(piece, roster, parts, parts.keys())
+      .filter(tried => harm(piece, roster, familiar, tried) == done)
+      .map(tried => change_count(earlier, tried))
+      .min()
+    else panic("the given parts are among them")
 }

@@ -285,7 +285,7 @@ fn Season.check_report(edit self, name: Name) {
 
 fn judge(report: Report, roster: Roster, edit score: Score) {
   expect report.assignments.map(seat => seat.student) == roster.keys().sorted()
-  score.seats = Map()
+  earlier = replace(edit score.seats, Map())
   for Seat { student, is_absent, part, familiar_part, is_moved } in report.assignments {
     expect is_absent == roster[student].is_absent
     expect familiar_part == score.familiar_part(roster, student)
@@ -304,6 +304,12 @@ fn judge(report: Report, roster: Roster, edit score: Score) {
   movable = score.seats.keys().filter(student => score.familiar_part(roster, student) is none)
   expect samples.alternate_count(score.piece, score.seats)
     == samples.fewest_alternates(score.piece, roster, score.seats, movable)
+
+  // Unless such students had to be placed, no more parts have changed than had to.
+  if movable.is_empty() {
+    expect samples.change_count(earlier, score.seats)
+      == samples.fewest_changes(score.piece, roster, score.familiar, earlier, score.seats)
+  }
 
   expect report.uncovered.map(uncovered => uncovered.line)
     == missing_lines(score.piece, roster, score.seats)
@@ -438,7 +444,7 @@ fn Season.check_event(edit self, name: Name) {
 fn Plan.check(edit self, report: Report, roster: Roster, today: Score) {
   if @is_due { @familiar = today.familiar } else { expect seats_in(report) == @seats }
 
-  var planned = Score { piece: today.piece, familiar: @familiar }
+  var planned = Score { piece: today.piece, seats: @seats, familiar: @familiar }
   judge(report, roster, edit planned)
 
   // If the last plan is still as good as any, only those with no familiar part are spread out.

@@ -144,8 +144,48 @@ pub spec fn Seating.is_right_for(self, piece: Piece, roster: Roster) -> Bool {
   are_suitable and are_all_seated and is_unbeaten and has_no_leavers
 }
 
+spec fn is_changed(earlier: Map<Name, Name>, parts: Map<Name, Name>, name: Name) -> Bool {
+  parts.has(name) and parts.get(name) != earlier.get(name)
+}
+
+spec fn changed_count(roster: Roster, earlier: Map<Name, Name>, parts: Map<Name, Name>) -> Int {
+  roster.entry_list().count(entry => is_changed(earlier, parts, entry.key))
+}
+
+// Everyone who has a part in the seating has one in `others` too, and can play it.
+spec fn Seating.all_play_in(self, piece: Piece, roster: Roster, others: Map<Name, Name>) -> Bool {
+  every name, _ in @parts {
+    others.get(name) is some(part) and is_suitable(piece, roster, name, part)
+  }
+}
+
+spec fn Seating.is_matched_by(self, piece: Piece, roster: Roster, rival: Map<Name, Name>) -> Bool {
+  @all_play_in(piece, roster, rival)
+    and covered_count(piece, roster, rival) >= covered_count(piece, roster, @parts)
+    and moved_count(piece, roster, @familiar, rival)
+      <= moved_count(piece, roster, @familiar, @parts)
+}
+
+// Rule 12 of NOTES.md. `earlier` has the part that each student had before.
+pub spec fn Seating.changes_least(
+  self,
+  piece: Piece,
+  roster: Roster,
+  earlier: Map<Name, Name>,
+) -> Bool {
+  opaque
+
+  if not (@is_best and @all_play_in(piece, roster, @familiar)) { return true }
+  every rival: Map<Name, Name> {
+    if @is_matched_by(piece, roster, rival) {
+      changed_count(roster, earlier, @parts) <= changed_count(roster, earlier, rival)
+    }
+  }
+}
+
 pub fn assign(piece: Piece, roster: Roster, last: Seating, max_steps: Int) -> Seating {
   claim result.is_right_for(piece, roster)
+  claim result.changes_least(piece, roster, last.parts)
 
   // Even a search that's cut short is no worse than leaving everyone where they were.
   claim result.is_no_worse(piece, roster, last.parts)

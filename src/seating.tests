@@ -20,6 +20,23 @@ test "a seating is as good as the best of all seatings, and then stays as it is"
   }
 }
 
+test "if everyone has a familiar part, no seating that's as good changes fewer parts" (seed: u64) {
+  var rng = random.new(seed)
+  for round in 0..100 {
+    (piece, roster) = if round % 2 == 0 {
+      samples.random_section(edit rng)
+    } else {
+      (samples.random_piece(edit rng), samples.random_roster(edit rng))
+    }
+
+    familiar = samples.playable_seats(edit rng, piece, roster)
+    earlier = samples.random_seats(edit rng, roster)
+    parts = assign(piece, roster, Seating { parts: earlier, familiar }, plenty).parts
+    expect samples.change_count(earlier, parts)
+      == samples.fewest_changes(piece, roster, familiar, earlier, parts)
+  }
+}
+
 test "if no part carries two essential lines, even a search with no steps finds the best seating" (
   seed: u64,
 ) {
