@@ -220,6 +220,16 @@ pub fn assign(piece: Piece, roster: Roster, last: Seating, max_steps: Int) -> Se
     best_picks_beat_all(setup, answer.picks, picks, seated, rival)
   }
 
+  prove every rival: Map<Name, Name> {
+    if answer.is_best
+        and seated.all_play_in(piece, roster, seated.familiar)
+        and seated.is_matched_by(piece, roster, rival) {
+      changed_count(roster, last.parts, seated.parts) <= changed_count(roster, last.parts, rival)
+    }
+  } by {
+    best_picks_change_least(setup, answer.picks, picks, seated, last.parts, rival)
+  }
+
   seated
 }
 
@@ -347,13 +357,13 @@ fn Player.lines_on(self, sheet: Sheet) -> LineSet {
   if @is_absent { 0 } else { sheet.essential | sheet.other }
 }
 
-// A change of seat costs 1, and leaving a familiar part costs more than all of those together.
+// A change of seat costs 1, even back to a familiar part. Being off a familiar part costs more than
+// all of those together.
 fn Player.cost_of(self, part: Size, player_count: Size) -> u16 {
   claim result == cost(self, part, player_count)
 
-  if @familiar == part { return 0 }
-  disturbance = if @familiar is none { 0 } else { player_count + 1 }
-  u16(disturbance + if @last == part { 0 } else { 1 })
+  disturbance = if @familiar is none or @familiar == part { 0 } else { player_count + 1 }
+  u16(disturbance + Int(@last != part))
 }
 
 fn choices_for(players: [Player], sheets: [Sheet]) -> List<Choices> {

@@ -137,8 +137,7 @@ spec fn leaves_familiar(player: Player, part: Int) -> Bool {
 }
 
 spec fn cost(player: Player, part: Size, player_count: Int) -> Int {
-  change = if player.familiar == part or player.last == part { 0 } else { 1 }
-  change + if leaves_familiar(player, part) { player_count + 1 } else { 0 }
+  Int(player.last != part) + if leaves_familiar(player, part) { player_count + 1 } else { 0 }
 }
 
 spec fn is_choice(
@@ -451,6 +450,15 @@ spec fn moved_players(players: [Player], picks: [Size]) -> Int {
   range_list(0, players.size).count(at => is_player_moved(players, picks, at))
 }
 
+spec fn is_player_changed(players: [Player], picks: [Size], at: Int) -> Bool {
+  0 <= at < players.size
+    and not (players[at].last is some(part) and part == seat(players, picks, at))
+}
+
+spec fn changed_players(players: [Player], picks: [Size]) -> Int {
+  range_list(0, players.size).count(at => is_player_changed(players, picks, at))
+}
+
 proof fn seats_are_suitable(setup: Setup, picks: [Size], parts: Map<Name, Name>) {
   require setup.is_true(), are_parts_for(setup.piece, setup.players, picks, parts)
   claim every name, part in parts { is_suitable(setup.piece, setup.roster, name, part) }
@@ -517,6 +525,26 @@ proof fn lines_are_bits(lines: [Name], test: fn(Name) -> Bool) {
   prove range_list(0, 64) == range_list(0, lines.size) + range_list(lines.size, 64)
 }
 
+// A test that only players pass can be counted over them, in place of the roster.
+proof fn count_players(setup: Setup, test: fn(Name) -> Bool) {
+  require setup.is_true()
+  require every entry in setup.roster.entry_list() {
+    if test(entry.key) { has_a_part(setup.piece, entry.value) }
+  }
+
+  claim setup.roster.entry_list().count(entry => test(entry.key))
+    == range_list(0, setup.players.size)
+      .count(at => 0 <= at < setup.players.size and test(setup.players[at].name))
+
+  Setup { piece, roster, players, .. } = setup
+  prove roster.entry_list().count(entry => test(entry.key))
+    == names_of_players(piece, roster, roster.size).count(test)
+  prove every done in 0..players.size + 1 {
+    players.map(player => player.name)[..done].count(test)
+      == range_list(0, done).count(at => 0 <= at < players.size and test(players[at].name))
+  }
+}
+
 proof fn moved_are_players(setup: Setup, parts: Map<Name, Name>) {
   require setup.is_true()
   claim moved_count(setup.piece, setup.roster, setup.familiar, parts)
@@ -525,22 +553,7 @@ proof fn moved_are_players(setup: Setup, parts: Map<Name, Name>) {
         and is_moved(setup.piece, setup.roster, setup.familiar, parts, setup.players[at].name)
     )
 
-  Setup { piece, roster, familiar, players, .. } = setup
-  prove every entry in roster.entry_list() {
-    if is_moved(piece, roster, familiar, parts, entry.key) { has_a_part(piece, entry.value) }
-  }
-
-  prove moved_count(piece, roster, familiar, parts)
-    == names_of_players(piece, roster, roster.size)
-      .count(name => is_moved(piece, roster, familiar, parts, name))
-  prove every done in 0..players.size + 1 {
-    players
-        .map(player => player.name)[..done]
-        .count(name => is_moved(piece, roster, familiar, parts, name))
-      == range_list(0, done).count(
-        at => 0 <= at < players.size and is_moved(piece, roster, familiar, parts, players[at].name)
-      )
-  }
+  count_players(setup, name => is_moved(setup.piece, setup.roster, setup.familiar, parts, name))
 }
 
 proof fn picks_match_rival(setup: Setup, picks: [Size], rival: Map<Name, Name>) {
@@ -594,17 +607,16 @@ proof fn seating_matches_picks(setup: Setup, picks: [Size], parts: Map<Name, Nam
   }
 }
 
-proof fn cost_counts_the_moved(setup: Setup, picks: [Size], count: Int) {
+proof fn cost_adds_up(setup: Setup, picks: [Size], count: Int) {
   require setup.is_true(), search.are_picks(setup.choices, picks), 0 <= count <= setup.players.size
   decreases count
-  claim 0
-    <= range_list(0, count).sum(at => search.picked(setup.choices, picks, at).cost)
-      - (setup.players.size + 1) * range_list(0, count)
+  claim range_list(0, count).sum(at => search.picked(setup.choices, picks, at).cost)
+    == range_list(0, count).count(at => is_player_changed(setup.players, picks, at))
+      + (setup.players.size + 1) * range_list(0, count)
         .count(at => is_player_moved(setup.players, picks, at))
-    <= count
 
   if count > 0 {
-    cost_counts_the_moved(setup, picks, count - 1)
+    cost_adds_up(setup, picks, count - 1)
     at = count - 1
     prove search.picked(setup.choices, picks, at).cost
       == cost(setup.players[at], setup.players[at].playable[picks[at]], setup.players.size)
@@ -630,8 +642,8 @@ proof fn beats_what_picks_beat(
 
   seating_matches_picks(setup, picks, seated.parts)
   picks_match_rival(setup, rival_picks, rival)
-  cost_counts_the_moved(setup, found, setup.players.size)
-  cost_counts_the_moved(setup, rival_picks, setup.players.size)
+  cost_adds_up(setup, found, setup.players.size)
+  cost_adds_up(setup, rival_picks, setup.players.size)
   prove moved_players(setup.players, picks) == moved_players(setup.players, found)
 }
 
@@ -666,6 +678,94 @@ proof fn best_picks_beat_all(
   rival_picks: List<Size> = setup.players.map(player => pick_in(setup.piece, rival, player))
   prove setup.follows(rival_picks, rival)
   beats_what_picks_beat(setup, found, picks, seated, rival_picks, rival)
+}
+
+spec fn Setup.starts_from(self, earlier: Map<Name, Name>) -> Bool {
+  every player in @players { player.last == position_in(@piece, earlier, player.name) }
+}
+
+proof fn seating_changes_as_picks_do(
+  setup: Setup,
+  picks: [Size],
+  earlier: Map<Name, Name>,
+  parts: Map<Name, Name>,
+) {
+  require setup.is_true(), setup.starts_from(earlier)
+  require are_parts_for(setup.piece, setup.players, picks, parts)
+  claim changed_count(setup.roster, earlier, parts) <= changed_players(setup.players, picks)
+
+  seats_are_suitable(setup, picks, parts)
+  count_players(setup, name => is_changed(earlier, parts, name))
+  prove every at in 0..setup.players.size {
+    if is_changed(earlier, parts, setup.players[at].name) {
+      is_player_changed(setup.players, picks, at)
+    }
+  }
+}
+
+proof fn rival_changes_as_picks_do(
+  setup: Setup,
+  picks: [Size],
+  earlier: Map<Name, Name>,
+  rival: Map<Name, Name>,
+) {
+  require setup.is_true(), setup.starts_from(earlier), setup.follows(picks, rival)
+  require every player in setup.players {
+    rival.get(player.name) is some(part)
+      and is_suitable(setup.piece, setup.roster, player.name, part)
+  }
+
+  claim changed_players(setup.players, picks) <= changed_count(setup.roster, earlier, rival)
+
+  Setup { piece, roster, players, .. } = setup
+  count_players(
+    setup,
+    name => is_changed(earlier, rival, name) and is_suitable(piece, roster, name, rival[name]),
+  )
+  prove every at in 0..players.size {
+    if is_player_changed(players, picks, at) { is_changed(earlier, rival, players[at].name) }
+  }
+}
+
+// With nobody to spread out, the seating is the search's answer. A rival that covers as many lines
+// and moves no more students can't cost less, so it changes no fewer.
+proof fn best_picks_change_least(
+  setup: Setup,
+  found: [Size],
+  picks: [Size],
+  seated: Seating,
+  earlier: Map<Name, Name>,
+  rival: Map<Name, Name>,
+) {
+  require setup.is_true(), setup.starts_from(earlier), identical(seated.familiar, setup.familiar)
+  require search.are_picks(setup.choices, found),
+    is_spread_from(setup.players, setup.choices, found, picks),
+    are_parts_for(setup.piece, setup.players, picks, seated.parts)
+  require every other: List<Size> {
+    if search.are_picks(setup.choices, other) { search.is_no_worse(setup.choices, found, other) }
+  }
+
+  require seated.all_play_in(setup.piece, setup.roster, setup.familiar),
+    seated.is_matched_by(setup.piece, setup.roster, rival)
+  claim changed_count(setup.roster, earlier, seated.parts)
+    <= changed_count(setup.roster, earlier, rival)
+
+  Setup { piece, players, choices, .. } = setup
+  prove every at in 0..players.size {
+    seated.parts.has(players[at].name) and players[at].familiar is not none
+  }
+
+  prove picks == found
+  rival_picks: List<Size> = players.map(player => pick_in(piece, rival, player))
+  prove setup.follows(rival_picks, rival)
+  seating_matches_picks(setup, found, seated.parts)
+  picks_match_rival(setup, rival_picks, rival)
+  prove search.total_cost(choices, found) <= search.total_cost(choices, rival_picks)
+  cost_adds_up(setup, found, players.size)
+  cost_adds_up(setup, rival_picks, players.size)
+  prove changed_players(players, found) <= changed_players(players, rival_picks)
+  seating_changes_as_picks_do(setup, found, earlier, seated.parts)
+  rival_changes_as_picks_do(setup, rival_picks, earlier, rival)
 }
 
 // The student is on their new familiar part, so this moves nobody, and no rival moves fewer than it
