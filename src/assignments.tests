@@ -1,3 +1,5 @@
+import random
+import time
 import server/scenarios
 import ./clients { TestBand, brass_band, new_band }
 import ./main
@@ -152,4 +154,72 @@ test "a piece that needs more than its share of steps gets those that the others
   var (state, arranger) = unseated_band()
   reseat_band(edit state, arranger, max_steps: 2 * 50 * 200)
   expect arranger.seating(state, "tangle").is_best
+}
+
+// Ann's band, with everyone here and on a familiar part in every piece.
+fn hard_band(
+  edit rng: random.Rng,
+  section_count: Size,
+  piece_count: Size,
+  cue_count: Size,
+) -> (State, Arranger) {
+  var state = State()
+  state.roles.put(("ann", "winds"), :arranger)
+  roster = samples.random_sections(edit rng, section_count)
+  for name, student in roster {
+    state.students.put(("winds", name), Private("winds", student))
+  }
+
+  for number in 0..piece_count {
+    piece = samples.hard_piece(edit rng, section_count, cue_count)
+    parts = seating.assign(piece, roster, seating.Seating {}, steps_per_change).parts
+    seated = seating.Seating { parts, familiar: parts }
+    state.pieces.put(("winds", "piece-{number}"), Private("winds", piece))
+    state.seatings.put(("winds", "piece-{number}"), Private("winds", seated))
+  }
+
+  arranger = access.arranger(state, "ann", "winds")
+  (state, arranger)
+}
+
+// Marks a third of the roster as away and the rest as here, but reseats nobody.
+fn draw_absences(edit rng: random.Rng, edit state: State, arranger: Arranger) -> List<Name> {
+  roster = arranger.roster(state)
+  var absent = roster.keys()
+  rng.shuffle(edit absent)
+  absent.truncate(roster.size / 3)
+  for name, student in roster {
+    marked = music.Student { ..student, is_absent: absent.has(name) }
+    state.students.put(("winds", name), Private("winds", marked))
+  }
+
+  absent
+}
+
+// With this seed, some pieces need a second search, and one is too hard even for that.
+test "in 60 hard pieces, absences change as many parts today as they do in a new event" {
+  var rng = random.new(16)
+  var (state, arranger) = hard_band(edit rng, section_count: 15, piece_count: 60, cue_count: 40)
+  _ = draw_absences(edit rng, edit state, arranger)
+  reseat_band(edit state, arranger)
+
+  earlier = copy state
+  pieces = arranger.piece_names(state)
+  absent = draw_absences(edit rng, edit state, arranger)
+  event = music.Event { title: "Spring", date: time.date(Moment.epoch()), pieces, absent }
+  state.events.put(("winds", "spring"), Private("winds", event))
+  plans.plan_event(edit state, arranger, "spring")
+  reseat_band(edit state, arranger)
+
+  var compared = 0
+  for piece in pieces {
+    had = arranger.seating(earlier, piece).parts
+    today = arranger.seating(state, piece)
+    plan = arranger.plan(state, "spring", piece) else panic("each piece is planned")
+    if not (today.is_best and plan.is_best) { continue }
+    expect samples.change_count(had, today.parts) == samples.change_count(had, plan.parts)
+    compared += 1
+  }
+
+  expect compared >= 59
 }

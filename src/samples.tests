@@ -103,6 +103,33 @@ pub fn tangled_band() -> (Piece, Roster) {
   (piece, roster)
 }
 
+// Four players for each section.
+pub fn random_sections(edit rng: random.Rng, section_count: Size) -> Roster {
+  var roster = Roster()
+  for number in 0..4 * section_count {
+    instruments: music.Levels = Map.of_pairs([("{number % section_count}", 2 + rng.below(3))])
+    roster["s{number}"] = Student { full_name: "Student", instruments, is_absent: false }
+  }
+
+  roster
+}
+
+// Two essential lines for each section, with a regular part for each, and cues all over the band.
+pub fn hard_piece(edit rng: random.Rng, section_count: Size, cue_count: Size) -> Piece {
+  lines = List.filled_by(2 * section_count, number => "line-{number}")
+  var piece = new_piece(lines.map(line => line[..]), [])
+  for number, line in lines { piece.parts[line] = new_part("{number % section_count}", 2, [line]) }
+
+  for number in 0..cue_count {
+    first = rng.below(lines.size)
+    carried = List.filled_by(1 + rng.below(2), at => lines[(first + at) % lines.size][..])
+    piece.parts["cue-{number}"] =
+      new_part("{rng.below(section_count)}", 2 + rng.below(3), carried, is_alternate: true)
+  }
+
+  piece
+}
+
 // Some of these parts don't exist, or can't be played by their students.
 pub fn random_seats(edit rng: random.Rng, roster: Roster) -> Map<Name, Name> {
   Map.of(roster.keys(), name => (name, "p{rng.below(7)}"))
