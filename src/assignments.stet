@@ -27,6 +27,7 @@ pub const steps_per_change = 5_000_000
 pub fn reseat_piece(edit state: State, arranger: Arranger, piece: Name) {
   claim state.is_seated(arranger.band(), piece)
   claim has_only_reseated(old state, state, arranger.band(), [piece])
+  claim state.has_fewest_changes(old state)
 
   _ = reseat(edit state, arranger, arranger.roster(state), piece, steps_per_change)
 }
@@ -36,6 +37,7 @@ pub fn reseat_piece(edit state: State, arranger: Arranger, piece: Name) {
 pub fn reseat_band(edit state: State, arranger: Arranger, max_steps: Int = steps_per_change) {
   spec band = arranger.band()
   claim if (old state).is_valid_but_for_roster(band) { state.is_valid() }
+  claim state.has_fewest_changes(old state)
   claim state.differs_only_in_seatings(old state)
   claim every other: Text, piece: Text {
     is_kept_or_own(

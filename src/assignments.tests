@@ -196,6 +196,13 @@ fn draw_absences(edit rng: random.Rng, edit state: State, arranger: Arranger) ->
   absent
 }
 
+// Puts every piece in a new event, so that it's planned from today's assignments.
+fn add_event(edit state: State, arranger: Arranger, name: Name, take absent: List<Name>) {
+  pieces = arranger.piece_names(state)
+  event = music.Event { title: "Concert", date: time.date(Moment.epoch()), pieces, absent }
+  state.events.put(("winds", name), Private("winds", event))
+}
+
 // With this seed, some pieces need a second search, and one is too hard even for that.
 test "in 60 hard pieces, absences change as many parts today as they do in a new event" {
   var rng = random.new(16)
@@ -204,15 +211,13 @@ test "in 60 hard pieces, absences change as many parts today as they do in a new
   reseat_band(edit state, arranger)
 
   earlier = copy state
-  pieces = arranger.piece_names(state)
   absent = draw_absences(edit rng, edit state, arranger)
-  event = music.Event { title: "Spring", date: time.date(Moment.epoch()), pieces, absent }
-  state.events.put(("winds", "spring"), Private("winds", event))
+  add_event(edit state, arranger, "spring", absent)
   plans.plan_event(edit state, arranger, "spring")
   reseat_band(edit state, arranger)
 
   var compared = 0
-  for piece in pieces {
+  for piece in arranger.piece_names(state) {
     had = arranger.seating(earlier, piece).parts
     today = arranger.seating(state, piece)
     plan = arranger.plan(state, "spring", piece) else panic("each piece is planned")
@@ -222,4 +227,39 @@ test "in 60 hard pieces, absences change as many parts today as they do in a new
   }
 
   expect compared >= 59
+}
+
+test "however few steps it had, a seating or a plan that's marked best changes least" (seed: u64) {
+  var rng = random.new(seed)
+  var (state, arranger) = hard_band(edit rng, section_count: 4, piece_count: 10, cue_count: 40)
+
+  // These leave their share of the steps for the others' second searches.
+  for number in 0..40 {
+    state.pieces.put(("winds", "empty-{number}"), Private("winds", new_piece([], [])))
+  }
+
+  for round in 0..8 {
+    earlier = copy state
+    (event, steps): (Name, Int) = ("event-{round}", 5_000 + rng.below(30_000))
+    absent = draw_absences(edit rng, edit state, arranger)
+    add_event(edit state, arranger, event, absent)
+    plans.plan_event(edit state, arranger, event, steps)
+    reseat_band(edit state, arranger, steps)
+
+    roster = arranger.roster(state)
+    for name in arranger.piece_names(state) {
+      piece = arranger.piece(state, name) else panic("a listed piece is saved")
+      plan = arranger.plan(state, event, name) else panic("each piece is planned")
+      last = arranger.seating(earlier, name)
+      best = seating.assign(piece, roster, last, steps_per_change)
+      expect best.is_best
+
+      fewest = samples.change_count(last.parts, best.parts)
+      for seated in [arranger.seating(state, name), plan] {
+        if seated.is_best {
+          expect samples.change_count(last.parts, seated.parts) == fewest
+        }
+      }
+    }
+  }
 }

@@ -57,6 +57,7 @@ fn save(edit state: State, arranger: Arranger, name: Name, take student: Student
   claim if (old state).is_valid() { state.is_valid() }
   claim if (old state).has_valid_plans() { state.has_valid_plans() }
   claim state.differs_only_by_roster(old state, arranger.band())
+  claim state.has_fewest_changes(old state)
 
   spec was = state
   state.students.put((arranger.band(), name), Private(arranger.band(), student))
@@ -81,6 +82,7 @@ fn remove(edit state: State, arranger: Arranger, student: Name) {
   claim if (old state).is_valid() { state.is_valid() }
   claim if (old state).has_valid_plans() { state.has_valid_plans() }
   claim state.differs_only_by_roster(old state, arranger.band())
+  claim state.has_fewest_changes(old state)
 
   spec was = state
   state.students.remove((arranger.band(), student))

@@ -305,6 +305,9 @@ pub State is saved_state.Stored {
     if not tx.skips_proof {
       proved require if before.is_valid() { after.is_valid() }
       proved require if before.has_valid_plans() { after.has_valid_plans() }
+
+      // However many searches it takes, a request's changes are counted from where it began.
+      proved require after.has_fewest_changes(before)
     }
   }
 }

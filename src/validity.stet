@@ -107,6 +107,20 @@ pub spec fn State.is_valid_but_for_roster(self, changed_band: Str) -> Bool {
   }
 }
 
+// Rule 12 of NOTES.md, for today. The piece is gone, or its parts are as they were, or else as few
+// of them have changed as could.
+pub spec fn State.changes_least(self, before: State, band: Str, name: Str) -> Bool {
+  piece = @saved_piece(band, name) else return true
+  (seated, earlier) = (@saved_seating(band, name), before.saved_seating(band, name).parts)
+  identical(seated.parts, earlier) or any roster: Roster {
+    @has_roster(band, roster) and seated.changes_least(piece, roster, earlier)
+  }
+}
+
+pub spec fn State.has_fewest_changes(self, before: State) -> Bool {
+  every band: Text, piece: Text { @changes_least(before, band, piece) }
+}
+
 pub proof fn seating_is_kept(before: State, after: State, band: Str, piece: Str) {
   claim if before.is_seated(band, piece)
       and identical(after.pieces.row((band, piece)), before.pieces.row((band, piece)))
