@@ -10,8 +10,10 @@ import server/verbs { Verbs }
 import ./access { Arranger }
 import ./music { Name, Piece, Roster }
 import ./plans
-import ./seating
-import ./state { database, is_kept_or_own, plans_are_kept, seating_is_kept, State }
+import ./seating { Seating }
+import ./state {
+  database, fewest_changes_are_kept, is_kept_or_own, plans_are_kept, seating_is_kept, State,
+}
 
 pub fn add_routes(edit router: http.Router<Text>) {
   router.with(plans.slow, group => {
@@ -29,11 +31,12 @@ pub fn reseat_piece(edit state: State, arranger: Arranger, piece: Name) {
   claim has_only_reseated(old state, state, arranger.band(), [piece])
   claim state.has_fewest_changes(old state)
 
-  _ = reseat(edit state, arranger, arranger.roster(state), piece, steps_per_change)
+  roster = arranger.roster(state)
+  next = next_seating(state, arranger, roster, piece, steps_per_change)
+  save_all(edit state, arranger, proof_only(roster), [piece], [next])
 }
 
-// Call this after a change to the roster. The pieces share half of the steps, and those that
-// needed more then share the other half.
+// Call this after a change to the roster.
 pub fn reseat_band(edit state: State, arranger: Arranger, max_steps: Int = steps_per_change) {
   spec band = arranger.band()
   claim if (old state).is_valid_but_for_roster(band) { state.is_valid() }
@@ -51,8 +54,8 @@ pub fn reseat_band(edit state: State, arranger: Arranger, max_steps: Int = steps
   spec was = state
   roster = arranger.roster(state)
   pieces = arranger.piece_names(state)
-  unsettled = reseat_each(edit state, arranger, roster, pieces, max_steps / 2)
-  _ = reseat_each(edit state, arranger, roster, unsettled, max_steps / 2)
+  seatings = next_seatings(state, arranger, roster, pieces, max_steps)
+  save_all(edit state, arranger, proof_only(roster), pieces, seatings)
   prove has_only_reseated(was, state, band, pieces)
   prove every piece in pieces { is_right(state, band, piece, roster) }
   prove state.has_roster(band, roster)
@@ -77,56 +80,96 @@ pub spec fn has_only_reseated(before: State, after: State, band: Str, pieces: [N
   }
 }
 
-// Returns the pieces whose new seatings aren't known to be the best.
-fn reseat_each(
-  edit state: State,
+// The seating is right for the piece, and changes least from the one that's saved.
+spec fn is_next(state: State, band: Str, name: Str, roster: Roster, next: Seating) -> Bool {
+  state.saved_piece(band, name) is some(piece)
+    and next.is_right_for(piece, roster)
+    and next.changes_least(piece, roster, state.saved_seating(band, name).parts)
+}
+
+// The pieces share half of the steps, and those that needed more then share the other half. Nothing
+// is saved in between, so both searches count their changes from the parts that students have.
+fn next_seatings(
+  state: State,
   arranger: Arranger,
   roster: Roster,
   pieces: [Name],
   max_steps: Int,
-) -> List<Name> {
-  spec band = arranger.band()
-  claim every piece in pieces { is_right(state, band, piece, roster) }
-  claim has_only_reseated(old state, state, band, pieces)
-  claim every piece in result { pieces.has(piece) }
+) -> List<Seating> {
+  claim result.size == pieces.size
+    and every at, piece in pieces { is_next(state, arranger.band(), piece, roster, result[at]) }
 
-  var unsettled = List<Name>()
+  var seatings =
+    pieces.map(piece => next_seating(state, arranger, roster, piece, max_steps / 2 / pieces.size))
+  unsettled_count = seatings.count(seated => not seated.is_best)
   for at, piece in pieces {
-    invariant every done in pieces[..at] { is_right(state, band, done, roster) }
-    invariant has_only_reseated(old state, state, band, pieces)
-    invariant every left in unsettled { pieces.has(left) }
+    if seatings[at].is_best { continue }
 
-    if not reseat(edit state, arranger, roster, piece, max_steps / pieces.size) {
-      unsettled.push(piece)
-    }
+    head_start = copy seatings[at].parts
+    seatings[at] =
+      next_seating(state, arranger, roster, piece, max_steps / 2 / unsettled_count, head_start)
   }
 
-  unsettled
+  seatings
 }
 
-// Returns whether the new seating is known to be the best.
-fn reseat(
-  edit state: State,
+fn next_seating(
+  state: State,
   arranger: Arranger,
   roster: Roster,
   name: Name,
   max_steps: Int,
-) -> Bool {
-  claim is_right(state, arranger.band(), name, roster)
-  claim has_only_reseated(old state, state, arranger.band(), [name])
+  head_start: Map<Name, Name>? = none,
+) -> Seating {
+  claim is_next(state, arranger.band(), name, roster, result)
 
   piece = arranger.piece(state, name) else panic("only a saved piece is seated")
-  last = arranger.seating(state, name)
-  next = seating.assign(piece, roster, last, max_steps)
-  prove if next == last { last.is_right_for(piece, roster) } by {
-    seating.equal_seating_is_right(next, last, piece, roster)
-  }
+  seating.assign(piece, roster, arranger.seating(state, name), max_steps, head_start)
+}
 
-  if next != last {
-    state.seatings.put((arranger.band(), name), Private(arranger.band(), next))
-  }
+fn save_all(
+  edit state: State,
+  arranger: Arranger,
+  roster: ProofOnly<Roster>,
+  pieces: [Name],
+  seatings: [Seating],
+) {
+  spec band = arranger.band()
+  proved require state.has_roster(band, roster)
+  proved require seatings.size == pieces.size
+    and every at, piece in pieces { is_next(state, band, piece, roster, seatings[at]) }
 
-  next.is_best
+  claim every piece in pieces { is_right(state, band, piece, roster) }
+  claim has_only_reseated(old state, state, band, pieces)
+  claim state.has_fewest_changes(old state)
+
+  for at, piece in pieces {
+    invariant every done in pieces[..at] { is_right(state, band, done, roster) }
+    invariant has_only_reseated(old state, state, band, pieces)
+    invariant state.has_fewest_changes(old state)
+
+    spec was = state
+    last = arranger.seating(state, piece)
+    prove every saved: Piece {
+      if seatings[at] == last and seatings[at].is_right_for(saved, roster) {
+        last.is_right_for(saved, roster)
+      }
+    } by {
+      seating.equal_seating_is_right(seatings[at], last, saved, roster)
+    }
+
+    if seatings[at] != last {
+      state.seatings.put((arranger.band(), piece), Private(arranger.band(), seatings[at]))
+      prove state.has_roster(band, roster)
+        and is_next(old state, band, piece, roster, state.saved_seating(band, piece))
+      prove state.changes_least(old state, band, piece)
+      prove every other: Text, name: Text { state.changes_least(old state, other, name) } by {
+        if other != band or name != piece {
+          fewest_changes_are_kept(old state, was, state, other, name)
+        }
+      }
+    }
+  }
 }
 
 data FamiliarPart is Json { part: Name }

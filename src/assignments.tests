@@ -149,7 +149,7 @@ test "a piece that needs more than its share of steps gets those that the others
   // Two searches with its own share, of 200 steps, wouldn't settle it.
   (piece, roster) = samples.tangled_band()
   hurried = seating.assign(piece, roster, seating.Seating {}, 200)
-  expect not seating.assign(piece, roster, hurried, 200).is_best
+  expect not seating.assign(piece, roster, seating.Seating {}, 200, hurried.parts).is_best
 
   var (state, arranger) = unseated_band()
   reseat_band(edit state, arranger, max_steps: 2 * 50 * 200)

@@ -9,7 +9,9 @@ import ./assignments
 import ./events
 import ./music { Levels, Name, Roster, Student, Title }
 import ./plans
-import ./state { database, other_plans_are_kept, plans_are_kept, seatings_are_kept, State }
+import ./state {
+  database, is_kept_or_own, other_plans_are_kept, plans_are_kept, seatings_are_kept, State,
+}
 
 pub fn add_routes(edit router: http.Router<Text>) {
   router.read("GET /bands/:band/students", list)
@@ -123,8 +125,8 @@ fn mark_absent(edit state: State, band: Str, roster: Roster, absent: Set<Name>) 
   claim if (old state).is_valid() { state.is_valid_but_for_roster(band) }
   claim state.differs_only_in_students(old state)
   claim every other: Text, name: Text {
-    other == band
-      or identical(state.students.row((other, name)), (old state).students.row((other, name)))
+    key = (other, name)
+    is_kept_or_own(state.students.row(key), (old state).students.row(key), other, band)
   }
 
   claim if (old state).has_roster(band, roster) { state.has_same_players(old state, band) }

@@ -118,7 +118,9 @@ pub fn random_sections(edit rng: random.Rng, section_count: Size) -> Roster {
 pub fn hard_piece(edit rng: random.Rng, section_count: Size, cue_count: Size) -> Piece {
   lines = List.filled_by(2 * section_count, number => "line-{number}")
   var piece = new_piece(lines.map(line => line[..]), [])
-  for number, line in lines { piece.parts[line] = new_part("{number % section_count}", 2, [line]) }
+  for number, line in lines {
+    piece.parts[line] = new_part("{number % section_count}", 2, [line])
+  }
 
   for number in 0..cue_count {
     first = rng.below(lines.size)

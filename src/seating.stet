@@ -183,12 +183,20 @@ pub spec fn Seating.changes_least(
   }
 }
 
-pub fn assign(piece: Piece, roster: Roster, last: Seating, max_steps: Int) -> Seating {
+// A second search can go on from the parts that the first one found, as `head_start`. Changes are
+// still counted from `last`.
+pub fn assign(
+  piece: Piece,
+  roster: Roster,
+  last: Seating,
+  max_steps: Int,
+  head_start: Map<Name, Name>? = none,
+) -> Seating {
   claim result.is_right_for(piece, roster)
   claim result.changes_least(piece, roster, last.parts)
 
-  // Even a search that's cut short is no worse than leaving everyone where they were.
-  claim result.is_no_worse(piece, roster, last.parts)
+  // Even a search that's cut short is no worse than leaving everyone where it started.
+  claim result.is_no_worse(piece, roster, head_start else last.parts)
 
   // A familiar part is kept for just as long as its student is on the roster.
   claim every name: Name {
@@ -206,14 +214,15 @@ pub fn assign(piece: Piece, roster: Roster, last: Seating, max_steps: Int) -> Se
   spec setup = Setup { piece, roster, familiar, players, sheets, choices }
   prove setup.is_true()
 
-  start = players.map(player => player.starting_pick())
+  start_parts = head_start else last.parts
+  start = players.map(player => player.starting_pick(position_in(piece, start_parts, player.name)))
   answer = search.best_picks(choices, start, max_steps)
   picks = place_newcomers(answer.picks, players, sheets, proof_only(choices), max_steps)
   seated = Seating { parts: parts_for(piece, players, picks), familiar, is_best: answer.is_best }
 
   proof seats_are_suitable(setup, picks, seated.parts)
-  prove setup.follows(start, last.parts)
-  proof beats_what_picks_beat(setup, answer.picks, picks, seated, start, last.parts)
+  prove setup.follows(start, start_parts)
+  proof beats_what_picks_beat(setup, answer.picks, picks, seated, start, start_parts)
   prove every rival: Map<Name, Name> {
     if answer.is_best { seated.is_no_worse(piece, roster, rival) }
   } by {
@@ -390,12 +399,12 @@ fn Player.choices(self, sheets: [Sheet], player_count: Size) -> Choices {
   choices
 }
 
-// Starting from the last seating means that a hurried search can't do worse than leaving it alone.
-fn Player.starting_pick(self) -> Size {
+// Starting from a given seating means that a hurried search can't do worse than leaving it alone.
+fn Player.starting_pick(self, given: Size?) -> Size {
   claim @playable.is_empty() or result < @playable.size
-  claim if @last is some(part) and @playable.has(part) { @playable[result] == part }
+  claim if given is some(part) and @playable.has(part) { @playable[result] == part }
 
-  for known in [@last, @familiar] {
+  for known in [given, @familiar] {
     if known is some(part) and @playable.find(part) is some(pick) { return pick }
   }
 

@@ -209,7 +209,8 @@ test "a concert band with many alternates and a full library still gets the best
   best = assign(piece, roster, last, 5 * plenty)
   expect best.is_best
 
-  hurried = assign(piece, roster, assign(piece, roster, last, 25_000), 25_000)
+  first_try = assign(piece, roster, last, 25_000)
+  hurried = assign(piece, roster, last, 25_000, head_start: first_try.parts)
   expect samples.harm(piece, roster, familiar, hurried.parts)
     == samples.harm(piece, roster, familiar, best.parts)
 }
