@@ -131,3 +131,23 @@ test "a new event's changes are counted from today's assignments" {
     expect file_of(band, students["bo"]) == ("bass-cue.pdf", true)
   })
 }
+
+test "a stand-in takes the next cue even if nobody has a familiar part" {
+  scenarios.run(main.main, () => {
+    band = band_with_two_cues()
+    band.set_absent(["cy"])
+    expect trumpets(band) == ["trumpet.pdf", "bass-cue.pdf"]
+    band.set_absent(["di"])
+    expect trumpets(band) == ["trumpet.pdf", "solo-cue.pdf"]
+  })
+}
+
+test "a stand-in with no familiar part doesn't trade their cue for a harder one" {
+  scenarios.run(main.main, () => {
+    band = band_with_two_cues(al_level: 1)
+    band.put_part("march", "bass-cue.pdf", easy_cue)
+    band.set_absent(["cy"])
+    band.put_part("march", "hard-cue.pdf", bass_cue)
+    expect trumpets(band) == ["trumpet.pdf", "bass-cue.pdf"]
+  })
+}
