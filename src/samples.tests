@@ -228,18 +228,25 @@ fn reseatings(
   seatings
 }
 
-// Tries every part for each of the `movable` students, in every way that loses no line.
+// Every way to move the `movable` students that loses no line.
+pub fn rearrangements(
+  piece: Piece,
+  roster: Roster,
+  parts: Map<Name, Name>,
+  movable: [Name],
+) -> List<Map<Name, Name>> {
+  played = played_lines(piece, roster, parts)
+  reseatings(piece, roster, parts, movable)
+    .filter(tried => played_lines(piece, roster, tried).has_all(played))
+}
+
 pub fn fewest_alternates(
   piece: Piece,
   roster: Roster,
   parts: Map<Name, Name>,
   movable: [Name],
 ) -> Int {
-  played = played_lines(piece, roster, parts)
-  reseatings(piece, roster, parts, movable)
-      .filter(tried => played_lines(piece, roster, tried).has_all(played))
-      .map(tried => alternate_count(piece, tried))
-      .min()
+  rearrangements(piece, roster, parts, movable).map(tried => alternate_count(piece, tried)).min()
     else panic("the given parts lose no line")
 }
 

@@ -74,6 +74,25 @@ test "students with no familiar part get no more alternates than their lines tak
   }
 }
 
+// With one regular part, nobody has to change just to spread out.
+test "students with no familiar part change no more than their fewest alternates take" (seed: u64) {
+  var rng = random.new(seed)
+  for _ in 0..50 {
+    (piece, roster) = samples.random_section(edit rng)
+    newcomers = roster.keys().filter(_ => rng.below(4) > 0)
+    familiar =
+      seats(roster.keys().filter(name => not newcomers.has(name)).map(name => (name[..], "p0")))
+    earlier = samples.random_seats(edit rng, roster)
+    seated = assign(piece, roster, Seating { parts: earlier, familiar }, plenty)
+
+    rank =
+      (samples.alternate_count(piece, seated.parts), samples.change_count(earlier, seated.parts))
+    for rival in samples.rearrangements(piece, roster, seated.parts, newcomers) {
+      expect rank <= (samples.alternate_count(piece, rival), samples.change_count(earlier, rival))
+    }
+  }
+}
+
 fn march() -> Piece {
   new_piece(
     ["melody", "counter", "bass"],
