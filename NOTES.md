@@ -1,7 +1,9 @@
 # Notes
 
 ## Open questions about the spec
-None.
+- Should students with no familiar part still be spread over the parts when that takes more changes?
+  They are, since otherwise a section would stay on whichever of its parts was uploaded first. So in
+  a piece that has such students, the changes aren't always the fewest, even if it's marked best.
 
 ## Rules that must always hold
 1. A student has at most one part in a piece, for an instrument that they play and within their
@@ -47,6 +49,8 @@ only if one of its parts also carries several essential lines.
 - Students with no familiar part take lines that nobody else plays, and then spread evenly over the
   regular parts. Between them they get as few alternates as will keep those lines played, even if
   that takes more changes. That choice is skipped or cut short if a piece has too few steps for it.
+  Between parts that are otherwise as good, such a student keeps the one that they had, or else gets
+  the harder.
 - A student's familiar part is the first regular part that they download for a piece while it's
   theirs, unless the arranger names another. The arranger may name an alternate, and an alternate
   that's already saved as familiar stays so.

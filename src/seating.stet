@@ -1,8 +1,10 @@
 // Decides who plays which part of a piece. In order of importance, it:
 // 1. covers as many essential lines as the students who are here can,
 // 2. moves as few students as it can from their familiar parts,
-// 3. changes as little as it can from the last seating, and then
-// 4. spreads out the students who have no familiar part yet, with as few alternates as it can.
+// 3. gives as few students as it can a different part from the last seating's.
+//
+// It then spreads out the students who have no familiar part yet, with as few alternates as it can,
+// even if that takes more changes.
 import ./music { Name, Part, Piece, Roster, Student }
 import ./search { Choice, Choices, LineSet }
 
@@ -428,8 +430,9 @@ fn place_newcomers(
   var picks = spread_out(start, players, sheets, choices), steps = max_steps / 4
   while steps >= steps_per_pass and has_newcomer_on_alternate(picks, players, sheets) {
     fewer = with_fewest_alternates(picks, players, sheets, choices, steps)
-    if fewer == picks { break }
-    picks = spread_out(fewer, players, sheets, choices)
+    next = spread_out(fewer, players, sheets, choices)
+    if next == picks { break }
+    picks = next
     steps /= 4
   }
 
@@ -487,8 +490,8 @@ fn played_lines(picks: [Size], players: [Player], sheets: [Sheet]) -> LineSet {
   played
 }
 
-// A change of seat costs 1, and an alternate costs more than all of those together. A player who
-// has a familiar part stays where they are, whichever of these is picked.
+// A change from the last seating costs 1, and an alternate costs more than all of those together. A
+// player who has a familiar part stays where they are, whichever of these is picked.
 fn Player.options(
   self,
   current: Size,
@@ -499,9 +502,10 @@ fn Player.options(
   claim are_options_of(self, sheets, current, played, result)
 
   List.filled_by(@playable.size, pick => {
-    sheet = sheets[@playable[if @familiar is none { pick } else { current }]]
+    part = @playable[if @familiar is none { pick } else { current }]
+    sheet = sheets[part]
     surcharge = if sheet.is_alternate { player_count + 1 } else { 0 }
-    Choice { lines: @lines_on(sheet) & played, cost: u16(surcharge + Int(pick != current)) }
+    Choice { lines: @lines_on(sheet) & played, cost: u16(surcharge + Int(@last != part)) }
   })
 }
 
@@ -595,11 +599,11 @@ fn Player.most_useful_pick(
   claim (sheet_at(sheets, @playable[result]).essential & needed).count_ones()
     >= (sheet_at(sheets, @playable[current]).essential & needed).count_ones()
 
-  var best = current, best_use = usefulness(@playable[current], needed, sheets, others)
+  var best = current, best_use = @usefulness(@playable[current], needed, sheets, others)
   for pick, part in @playable {
     invariant best_use.0 == (sheet_at(sheets, @playable[best]).essential & needed).count_ones()
 
-    use = usefulness(part, needed, sheets, others)
+    use = @usefulness(part, needed, sheets, others)
     if use > best_use {
       best = pick
       best_use = use
@@ -610,19 +614,21 @@ fn Player.most_useful_pick(
 }
 
 // Lines that nobody else plays come first. After that a regular part beats an alternate, an emptier
-// one beats a fuller one, and a harder one beats an easier one.
-fn usefulness(
+// one beats a fuller one, the one that they had beats a change, and a harder one beats an easier.
+fn Player.usefulness(
+  self,
   part: Size,
   needed: LineSet,
   sheets: [Sheet],
   others: Tally,
-) -> (Int, Int, Bool, Int, Int) {
+) -> (Int, Int, Bool, Int, Bool, Int) {
   sheet = sheets[part]
   (
     (sheet.essential & needed).count_ones(),
     (sheet.other & needed).count_ones(),
     not sheet.is_alternate,
     -others.on_part[part],
+    @last == part,
     sheet.difficulty,
   )
 }
