@@ -155,6 +155,16 @@ fn next_plan(
   proved require state.has_roster(band, roster)
   claim state.is_plan_for(band, slot.event, slot.piece, result)
 
+  // Changes are counted from the last plan, or from today's seating if there's none.
+  claim state.saved_event(band, slot.event) is some(listed)
+    and state.saved_piece(band, slot.piece) is some(saved)
+    and any expected: Roster {
+      earlier =
+        state.saved_plan(band, slot.event, slot.piece) else state.saved_seating(band, slot.piece)
+      state.has_attendance(band, listed.absent, expected)
+        and result.changes_least(saved, expected, earlier.parts)
+    }
+
   event = arranger.event(state, slot.event) else panic("only a saved event is planned")
   piece = arranger.piece(state, slot.piece) else panic("an event's pieces are saved")
   today = arranger.seating(state, slot.piece)
