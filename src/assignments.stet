@@ -11,9 +11,7 @@ import ./access { Arranger }
 import ./music { Name, Piece, Roster }
 import ./plans
 import ./seating { Seating }
-import ./state {
-  database, fewest_changes_are_kept, is_kept_or_own, plans_are_kept, seating_is_kept, State,
-}
+import ./state { database, is_kept_or_own, plans_are_kept, seating_is_kept, State }
 
 pub fn add_routes(edit router: http.Router<Text>) {
   router.with(plans.slow, group => {
@@ -145,10 +143,7 @@ fn save_all(
 
   for at, piece in pieces {
     invariant every done in pieces[..at] { is_right(state, band, done, roster) }
-    invariant has_only_reseated(old state, state, band, pieces)
-    invariant state.has_fewest_changes(old state)
 
-    spec was = state
     last = arranger.seating(state, piece)
     prove every saved: Piece {
       if seatings[at] == last and seatings[at].is_right_for(saved, roster) {
@@ -162,12 +157,7 @@ fn save_all(
       state.seatings.put((arranger.band(), piece), Private(arranger.band(), seatings[at]))
       prove state.has_roster(band, roster)
         and is_next(old state, band, piece, roster, state.saved_seating(band, piece))
-      prove state.changes_least(old state, band, piece)
-      prove every other: Text, name: Text { state.changes_least(old state, other, name) } by {
-        if other != band or name != piece {
-          fewest_changes_are_kept(old state, was, state, other, name)
-        }
-      }
+      prove every other: Text, name: Text { state.changes_least(old state, other, name) }
     }
   }
 }

@@ -214,7 +214,6 @@ pub fn assign(
   sheets = sheets_of(piece)
   choices = choices_for(players, sheets)
   spec setup = Setup { piece, roster, familiar, players, sheets, choices }
-  prove setup.is_true()
 
   start_parts = head_start else last.parts
   start = players.map(player => player.starting_pick(position_in(piece, start_parts, player.name)))
@@ -223,7 +222,6 @@ pub fn assign(
   seated = Seating { parts: parts_for(piece, players, picks), familiar, is_best: answer.is_best }
 
   proof seats_are_suitable(setup, picks, seated.parts)
-  prove setup.follows(start, start_parts)
   proof beats_what_picks_beat(setup, answer.picks, picks, seated, start, start_parts)
   prove every rival: Map<Name, Name> {
     if answer.is_best { seated.is_no_worse(piece, roster, rival) }
@@ -390,9 +388,6 @@ fn Player.choices(self, sheets: [Sheet], player_count: Size) -> Choices {
   choices.reserve(@playable.size)
   for at, part in @playable {
     invariant choices.size == at
-    invariant every done in 0..at {
-      is_choice(self, sheets, player_count, @playable[done], choices[done])
-    }
 
     lines = @lines_on(sheets[part]) & sheets[part].essential
     choices.push(Choice { lines, cost: @cost_of(part, player_count) })

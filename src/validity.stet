@@ -121,21 +121,6 @@ pub spec fn State.has_fewest_changes(self, before: State) -> Bool {
   every band: Text, piece: Text { @changes_least(before, band, piece) }
 }
 
-pub proof fn fewest_changes_are_kept(
-  first: State,
-  before: State,
-  after: State,
-  band: Str,
-  piece: Str,
-) {
-  claim if before.changes_least(first, band, piece)
-      and identical(after.pieces, before.pieces)
-      and identical(after.students, before.students)
-      and identical(after.seatings.row((band, piece)), before.seatings.row((band, piece))) {
-    after.changes_least(first, band, piece)
-  }
-}
-
 pub proof fn seating_is_kept(before: State, after: State, band: Str, piece: Str) {
   claim if before.is_seated(band, piece)
       and identical(after.pieces.row((band, piece)), before.pieces.row((band, piece)))

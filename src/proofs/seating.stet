@@ -694,7 +694,6 @@ proof fn seating_changes_as_picks_do(
   require are_parts_for(setup.piece, setup.players, picks, parts)
   claim changed_count(setup.roster, earlier, parts) <= changed_players(setup.players, picks)
 
-  seats_are_suitable(setup, picks, parts)
   count_players(setup, name => is_changed(earlier, parts, name))
   prove every at in 0..setup.players.size {
     if is_changed(earlier, parts, setup.players[at].name) {
@@ -751,18 +750,15 @@ proof fn best_picks_change_least(
     <= changed_count(setup.roster, earlier, rival)
 
   Setup { piece, players, choices, .. } = setup
-  prove every at in 0..players.size {
-    seated.parts.has(players[at].name) and players[at].familiar is not none
-  }
-
   prove picks == found
   rival_picks: List<Size> = players.map(player => pick_in(piece, rival, player))
   prove setup.follows(rival_picks, rival)
   seating_matches_picks(setup, found, seated.parts)
   picks_match_rival(setup, rival_picks, rival)
-  prove search.total_cost(choices, found) <= search.total_cost(choices, rival_picks)
   cost_adds_up(setup, found, players.size)
   cost_adds_up(setup, rival_picks, players.size)
+
+  // The rival pays no more for moves, so it has to pay at least as much for changes.
   prove changed_players(players, found) <= changed_players(players, rival_picks)
   seating_changes_as_picks_do(setup, found, earlier, seated.parts)
   rival_changes_as_picks_do(setup, rival_picks, earlier, rival)
