@@ -2,8 +2,9 @@
 
 An HTTP sheet music store that fills each band member's folder from the available parts. When
 players are absent, it covers the essential lines first, and moves as few students from their
-familiar parts as it can. For a line that nobody can cover, it tells the arranger which version to
-write. Concerts and rehearsals can be planned ahead, each with its own absences and folders.
+familiar parts as it can. After that, it changes as few folders as it can. For a line that nobody can
+cover, it tells the arranger which version to write. Concerts and rehearsals can be planned ahead,
+each with its own absences and folders.
 
 ## Running it
 `stet build` writes the server to tmp/main. It listens on `HOST` (127.0.0.1) and `PORT` (8080), and
@@ -140,6 +141,14 @@ That's proved from an empty store onward. Data that an earlier version saved isn
 check it. It's also proved that a search which is cut short does no worse than the assignments that
 it was given to start from.
 
+**Fewest changes.** This is about a piece that's marked best, in which every student who has a part
+also has a familiar one.
+- If a change, by any route, alters its assignments for today, then no others that cover as many lines
+  with as few students off their familiar parts would have given fewer students a different part from
+  the one that they had before that change.
+- The function that makes a plan for an event does the same, counting from the piece's saved plan, or
+  from today's assignments if it has none. That a request saves only one plan for it is only tested.
+
 **Events.**
 - After every change, each of an event's pieces has a plan, and no other piece does. The three rules
   above hold of it, with exactly the event's `absent` away, and by the familiar parts that are saved
@@ -193,17 +202,18 @@ proved.
 - That the search finishes on bands of ordinary size, and that a piece which needs more steps gets a
   second search. The proofs would allow `"is_best": false` every time.
 - That a search which is cut short still finds the best, if no part has several essential lines.
-- That valid changes are accepted and save what was asked for, that reassigning starts from the saved
-  assignments, when a regular part becomes familiar, and the report's `familiar_part` and `is_moved`.
-  src/season.tests compares reports and folders with a plain model over random seasons.
-- The choice among equally good assignments, and that new students spread over the parts with as few
-  alternates as they can.
+- That valid changes are accepted and save what was asked for, that a search which is cut short
+  starts from the saved assignments, when a regular part becomes familiar, and the report's
+  `familiar_part` and `is_moved`. src/season.tests compares reports and folders with a plain model
+  over random seasons.
+- That students with no familiar part spread over the parts with as few alternates as they can, and
+  that with just one regular part to go to, they change no more than that takes.
 - That each instrument that's here gets a suggestion, with no more lines than it needs.
 - That a finished download or a receipt is recorded, which receipts are refused, and that downloads
   are forgotten only with their piece or their student's account.
 - In an event: when a piece is planned again, that its plan takes the familiar parts of that moment,
-  how ties go, `covers`, the order of every list, which events are refused, that a student who has left
-  drops out of `absent`, and when receipts are forgotten. The model covers events too.
+  `covers`, the order of every list, which events are refused, that a student who has left drops out
+  of `absent`, and when receipts are forgotten. The model covers events too.
 - That the other routes pass the caller's account, that joining passes the hash of the code that was
   sent, and that no reply tells a student about another's folder or who'll be absent, or one band
   about another.
