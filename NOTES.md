@@ -1,15 +1,17 @@
 # Notes
 
 ## Open questions about the spec
-- Should students with no familiar part still be spread over the parts when that takes more changes?
-  They are, since otherwise a section would stay on whichever of its parts was uploaded first. So in
-  a piece that has such students, the changes aren't always the fewest, even if it's marked best.
+- What should a pin do if its student can't play the part? The ticket says that a pinned student gets
+  that part, but rule 1 comes first. So setting such a pin gets 409 `cannot_play`, as naming a familiar
+  part does. If the student or the part changes later, the pin is kept but ignored, with `is_pinned`
+  false, and holds again once they can play it. Should it end instead?
 
 ## Rules that must always hold
 1. A student has at most one part in a piece, for an instrument that they play and within their
    level on that instrument.
 2. No essential line goes uncovered if the players who are here could cover more of them, and no
-   more students leave a familiar part than that takes.
+   more students leave a familiar part than that takes. Pinned students stay on their parts, even if
+   that leaves a line uncovered.
 3. Every essential line that nobody here plays is reported, and no other line is.
 4. A version that's suggested to the arranger really fills its line once it's uploaded.
 5. The everyday folder flags exactly the files that differ from what the student last downloaded or
@@ -26,11 +28,15 @@
 11. An event's folder flags exactly the files that match neither the student's last download or
     receipt of that piece in the everyday folder, nor their last receipt for it in that event.
     `waiting` agrees with the folders.
-12. If every student who has a part also has a familiar one, no assignments that are as good by rule 2
-    would have given fewer students a different part from the one that they had before the request.
-    Going back to a familiar part is a change like any other. In an event, it's counted from the
-    piece's last plan, or from today's assignments if it's new to the event. Rule 2 never gives way
-    to save a change.
+12. If every student who has a part also has a familiar one or is pinned, no assignments that keep the
+    pins and are as good by rule 2 would have given fewer students a different part from the one that
+    they had before the request. Going back to a familiar part is a change like any other. In an
+    event, it's counted from the piece's last plan, or from today's assignments if it's new to the
+    event. Rule 2 never gives way to save a change.
+13. A student who is pinned to a part that they can play has it, today and in every event that lists
+    the piece. No absence moves them.
+14. Only the arranger sets or removes a pin, and that changes no familiar part. A pin ends when its
+    part, piece or student is deleted.
 
 Rules 2, 4 and 12 may fall short only for a piece whose report says `"is_best": false`, and rule 2
 only if one of its parts also carries several essential lines.
@@ -46,11 +52,11 @@ only if one of its parts also carries several essential lines.
 - Several students may play the same part.
 - Among equally good assignments, the one that changes least wins, so whoever is covering a line goes
   on doing so, or takes the next one that needs cover. A tie that's left may go either way.
-- Students with no familiar part take lines that nobody else plays, and then spread evenly over the
-  regular parts. Between them they get as few alternates as will keep those lines played, even if
-  that takes more changes. That choice is skipped or cut short if a piece has too few steps for it.
-  Between parts that are otherwise as good, such a student keeps the one that they had, or else gets
-  the harder.
+- Students with no familiar part or pin take lines that nobody else plays, and then spread evenly
+  over the regular parts, counting those who are pinned there. Between them they get as few
+  alternates as will keep those lines played, even if that takes more changes. That choice is skipped
+  or cut short if a piece has too few steps for it. Between parts that are otherwise as good, such a
+  student keeps the one that they had, or else gets the harder.
 - A student's familiar part is the first regular part that they download for a piece while it's
   theirs, unless the arranger names another. The arranger may name an alternate, and an alternate
   that's already saved as familiar stays so.
@@ -58,14 +64,18 @@ only if one of its parts also carries several essential lines.
   that they download then replaces it.
 - A student who is taken off the roster loses their familiar parts, so a new one of the same name
   starts with none.
+- A pin outlasts putting its piece, its part or its student again. Removing a pin that isn't there
+  changes nothing, so no event is planned again.
+- A pinned student's download makes a part familiar just as anyone's does.
 - An absent student keeps a part to practice, but it covers nothing.
 - Putting a student, a piece, a part or an event under a name that isn't allowed gets 400 with the
   rule for names. Looking one up gets 404, unless the path is ambiguous, as with `..` or `%2F`, which
   gets 400 whoever sends it.
 - An upload may name only the piece's lines. If a line is later taken out of the piece, parts that
   list it stay as they are. An empty file is refused.
-- A line has up to 20 suggestions, one for each instrument that's here, with the least trouble first.
-  One lists further lines if its player has to keep them too. With nobody here, there are none.
+- A line has up to 20 suggestions, one for each instrument of the students who are here and aren't
+  pinned, with the least trouble first. One lists further lines if its player has to keep them too.
+  With no such student, there are none.
 - Each suggestion stands alone. Two lines may count on the same spare player, so look again after
   each upload. A piece that already has 200 parts still gets suggestions, though it has no room.
 - A file is flagged if it has never been downloaded, or if its bytes or its part's name differ from
