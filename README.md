@@ -114,6 +114,10 @@ or the student's name.
 - `waiting`: the same wherever someone who's coming has a flagged file, with or without an account.
 - `is_best`: whether every piece's plan is.
 
+Students with no familiar part are spread over the parts even when that takes more changes. So a
+piece that has such students doesn't always change as few folders as it could, even if it's marked
+best.
+
 Choosing parts is a set cover, so the search for the best choice has a limit. If it's reached, the
 report has `"is_best": false`. That's common with 30 essential lines, dozens of alternates in each
 piece, and dozens of pieces. The assignments are then the best that were found, which is still the
