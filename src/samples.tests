@@ -148,6 +148,16 @@ pub fn playable_seats(edit rng: random.Rng, piece: Piece, roster: Roster) -> Map
   parts
 }
 
+// Pins for about a third of the roster, some of which can't be played or don't exist.
+pub fn random_pins(edit rng: random.Rng, piece: Piece, roster: Roster) -> Map<Name, Name> {
+  var pins = random_seats(edit rng, roster).filter((_, _) => rng.below(6) == 0)
+  for name, part in playable_seats(edit rng, piece, roster) {
+    if rng.below(4) == 0 { pins[name] = part }
+  }
+
+  pins
+}
+
 // The model. It's written from the spec's words, and calls none of the program's functions.
 
 pub fn suits(piece: Piece, student: Student, part_name: Name) -> Bool {
@@ -155,6 +165,11 @@ pub fn suits(piece: Piece, student: Student, part_name: Name) -> Bool {
   student.instruments.any(
     (instrument, level) => instrument == part.instrument and level >= part.difficulty
   )
+}
+
+// The pins that hold, which are those that their students can play.
+pub fn held_pins(piece: Piece, roster: Roster, pins: Map<Name, Name>) -> Map<Name, Name> {
+  pins.filter((name, part) => suits(piece, roster[name], part))
 }
 
 fn played_lines(piece: Piece, roster: Roster, parts: Map<Name, Name>) -> Set<Name> {
@@ -183,7 +198,7 @@ pub fn harm(
   (missing_lines(piece, roster, parts).size, disturbed)
 }
 
-// Tries every part, and no part, for each student from `next` on.
+// Tries every part, and no part, for each student from `next` on who has none in `parts`.
 pub fn least_harm(
   piece: Piece,
   roster: Roster,
@@ -193,6 +208,7 @@ pub fn least_harm(
 ) -> (Int, Int) {
   if next == roster.size { return harm(piece, roster, familiar, parts) }
   var least = least_harm(piece, roster, familiar, parts, next + 1)
+  if parts.has(roster.key_at(next)) { return least }
   for part, _ in piece.parts {
     if not suits(piece, roster.value_at(next), part) { continue }
     var tried = copy parts
@@ -255,16 +271,17 @@ pub fn change_count(earlier: Map<Name, Name>, parts: Map<Name, Name>) -> Int {
   parts.count((name, part) => earlier.get(name) != part)
 }
 
-// Tries every way to hand out the parts that does just as much harm.
+// Tries every way to hand out the parts that leaves the `pinned` alone and does just as much harm.
 pub fn fewest_changes(
   piece: Piece,
   roster: Roster,
   familiar: Map<Name, Name>,
   earlier: Map<Name, Name>,
   parts: Map<Name, Name>,
+  pinned: Map<Name, Name> = Map(),
 ) -> Int {
   done = harm(piece, roster, familiar, parts)
-  reseatings(piece, roster, parts, parts.keys())
+  reseatings(piece, roster, parts, parts.keys().filter(name => not pinned.has(name)))
       .filter(tried => harm(piece, roster, familiar, tried) == done)
       .map(tried => change_count(earlier, tried))
       .min()

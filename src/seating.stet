@@ -1,4 +1,5 @@
-// Decides who plays which part of a piece. In order of importance, it:
+// Decides who plays which part of a piece. Pinned students get their parts, and then, in order of
+// importance, it:
 // 1. covers as many essential lines as the students who are here can,
 // 2. moves as few students as it can from their familiar parts,
 // 3. gives as few students as it can a different part from the last seating's.
@@ -10,11 +11,12 @@ import ./search { Choice, Choices, LineSet }
 
 part proofs/seating
 
-// Both maps go from a student to a part, so nobody can have two.
+// Each map goes from a student to a part, so nobody can have two.
 pub data Seating {
   parts: Map<Name, Name> = Map(),
   familiar: Map<Name, Name> = Map(),
   is_best: Bool = true,  // False if the search ran out of steps, so that 1 to 3 aren't certain.
+  pins: Map<Name, Name> = Map(),
 }
 
 pub fn can_play(student: Student, part: Part) -> Bool {
@@ -23,7 +25,15 @@ pub fn can_play(student: Student, part: Part) -> Bool {
 
 // A familiar part doesn't count while it's deleted, or is one that the student can't play.
 pub fn Seating.familiar_part(self, piece: Piece, name: Name, student: Student) -> Name? {
-  part = try @familiar.get(name)
+  if_playable(piece, student, try @familiar.get(name))
+}
+
+// Nor does a pin, since rule 1 of NOTES.md comes first.
+pub fn Seating.pinned_part(self, piece: Piece, name: Name, student: Student) -> Name? {
+  if_playable(piece, student, try @pins.get(name))
+}
+
+fn if_playable(piece: Piece, student: Student, part: Name) -> Name? {
   if can_play(student, try piece.parts.get(part)) { part } else { none }
 }
 
@@ -59,7 +69,8 @@ pub fn Seating.learn(edit self, piece: Piece, name: Name, student: Student, part
   true
 }
 
-// A student who can play some part. Parts are known by their positions in the piece.
+// A student who can play some part. Parts are known by their positions in the piece. If the student
+// is pinned, `playable` has only that part, so no search can move them.
 data Player { name: Name, is_absent: Bool, playable: List<Size>, familiar: Size?, last: Size? }
 
 pub spec fn is_suitable(piece: Piece, roster: Roster, name: Name, part_name: Name) -> Bool {
@@ -210,7 +221,8 @@ pub fn assign(
     familiar.get(name) == if roster.has(name) { last.familiar.get(name) } else { none }
   }
 
-  players = players_for(piece, roster, familiar, last.parts)
+  pins = last.pins.filter((name, part) => roster.has(name) and piece.parts.has(part))
+  players = players_for(piece, roster, familiar, pins, last.parts)
   sheets = sheets_of(piece)
   choices = choices_for(players, sheets)
   spec setup = Setup { piece, roster, familiar, players, sheets, choices }
@@ -219,7 +231,12 @@ pub fn assign(
   start = players.map(player => player.starting_pick(position_in(piece, start_parts, player.name)))
   answer = search.best_picks(choices, start, max_steps)
   picks = place_newcomers(answer.picks, players, sheets, proof_only(choices), max_steps)
-  seated = Seating { parts: parts_for(piece, players, picks), familiar, is_best: answer.is_best }
+  seated = Seating {
+    parts: parts_for(piece, players, picks),
+    familiar,
+    is_best: answer.is_best,
+    pins,
+  }
 
   proof seats_are_suitable(setup, picks, seated.parts)
   proof beats_what_picks_beat(setup, answer.picks, picks, seated, start, start_parts)
@@ -246,6 +263,7 @@ fn players_for(
   piece: Piece,
   roster: Roster,
   familiar: Map<Name, Name>,
+  pins: Map<Name, Name>,
   last: Map<Name, Name>,
 ) -> List<Player> {
   claim are_players(piece, roster, familiar, result)
@@ -271,7 +289,11 @@ fn players_for(
         none
       },
       last: position_in(piece, last, name),
-      playable,
+      playable: if position_in(piece, pins, name) is some(part) and playable.has(part) {
+        [part]
+      } else {
+        playable
+      },
     }
 
     prove is_player(piece, roster, familiar, player)

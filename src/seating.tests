@@ -93,6 +93,40 @@ test "students with no familiar part change no more than their fewest alternates
   }
 }
 
+test "pinned students get their parts, and the rest are seated as well as they can be" (seed: u64) {
+  var rng = random.new(seed)
+  for round in 0..60 {
+    (piece, roster) = if round % 2 == 0 {
+      samples.random_section(edit rng)
+    } else {
+      (samples.random_piece(edit rng), samples.random_roster(edit rng))
+    }
+
+    pins = samples.random_pins(edit rng, piece, roster)
+    familiar = samples.playable_seats(edit rng, piece, roster).filter((_, _) => rng.below(4) > 0)
+    last = Seating { parts: samples.random_seats(edit rng, roster), familiar, pins }
+    pinned = samples.held_pins(piece, roster, pins)
+    seated = assign(piece, roster, last, plenty)
+    for parts in [seated.parts, assign(piece, roster, last, 0).parts] {
+      expect pinned.all((name, part) => parts[name] == part)
+      expect parts.all((name, part) => samples.suits(piece, roster[name], part))
+    }
+
+    expect seated.is_best and seated.familiar == familiar
+    expect samples.harm(piece, roster, familiar, seated.parts)
+      == samples.least_harm(piece, roster, familiar, pinned)
+    expect assign(piece, roster, seated, plenty) == seated
+
+    newcomers = seated.parts.keys().filter(name => not familiar.has(name) and not pinned.has(name))
+    expect samples.alternate_count(piece, seated.parts)
+      == samples.fewest_alternates(piece, roster, seated.parts, newcomers)
+    if newcomers.is_empty() {
+      expect samples.change_count(last.parts, seated.parts)
+        == samples.fewest_changes(piece, roster, familiar, last.parts, seated.parts, pinned)
+    }
+  }
+}
+
 fn march() -> Piece {
   new_piece(
     ["melody", "counter", "bass"],
@@ -157,6 +191,18 @@ test "new players spread over the parts, but nobody is disturbed for a line that
 
   familiar = seats([("al", "first"), ("bo", "first"), ("cy", "first"), ("di", "first")])
   expect assign(piece, roster, Seating { familiar }, plenty).parts == familiar
+}
+
+test "new players spread around those who are pinned" {
+  piece = new_piece(
+    ["melody"],
+    [("first", new_part("flute", 1, ["melody"])), ("second", new_part("flute", 1, ["melody"]))],
+  )
+  roster =
+    new_roster([("al", "flute", 1), ("bo", "flute", 1), ("cy", "flute", 1), ("di", "flute", 1)])
+  pins = seats([("cy", "first"), ("di", "first")])
+  expect assign(piece, roster, Seating { pins }, plenty).parts
+    == seats([("al", "second"), ("bo", "second"), ("cy", "first"), ("di", "first")])
 }
 
 // Fifteen sections, each with its number of players and of lines.

@@ -183,7 +183,7 @@ pub State is saved_state.Stored {
     kept_by_arranger = tx.keeps_rule("only its arranger changes a band", by_arranger)
     proved require kept_by_arranger
 
-    // A student's download can make a part familiar.
+    // A student's download can make a part familiar, but changes no seat or pin.
     keeps_seats = seatings.all_changes(before.seatings, ((band, _), was, now) => {
       before.is_arranger(account, band)
         or (before.roles.has((account, band))
@@ -191,7 +191,7 @@ pub State is saved_state.Stored {
     })
 
     kept_seats =
-      tx.keeps_rule("only the arranger's changes move a student to another part", keeps_seats)
+      tx.keeps_rule("only the arranger's changes move, pin or unpin a student", keeps_seats)
     proved require kept_seats
 
     learns_own_part = seatings.all_changes(before.seatings, ((band, piece), was, now) => {
@@ -328,6 +328,7 @@ fn is_owned_by<T>(row: Private<T>?, band: Str) -> Bool {
 fn has_same_seats(was: Private<Seating>?, now: Private<Seating>?, reader: Reader) -> Bool {
   (some(before), some(after)) = (was, now) else return false
   before.read(reader)?.parts == after.read(reader)?.parts
+    and before.read(reader)?.pins == after.read(reader)?.pins
 }
 
 fn State.only_learns(

@@ -145,6 +145,19 @@ test "only the arranger's changes move a student to another part" {
   )
 }
 
+fn put_pins(edit state: State, pins: [(Str, Str)]) {
+  seated = Seating { parts: seats([("bo", "easy")]), pins: seats(pins) }
+  state.seatings.put(("winds", "march"), Private("winds", seated))
+}
+
+test "only the arranger sets or removes a pin" {
+  var before = winds()
+  put_pins(edit before, [("bo", "easy")])
+  pins = each<List<(Str, Str)>>([("bo", "easy"), ("flo", "easy")], [("bo", "hard")], [])
+  expect not is_allowed_from(before, each("flo", "eve"), state => put_pins(edit state, pins))
+  expect is_allowed_from(before, "ann", state => put_pins(edit state, pins))
+}
+
 fn put_familiar(edit state: State, familiar: [(Str, Str)]) {
   seated = Seating { parts: seats([("bo", "easy")]), familiar: seats(familiar) }
   state.seatings.put(("winds", "march"), Private("winds", seated))
