@@ -81,7 +81,7 @@ pub fn StandIn.suggestion(self, line: Name) -> Suggestion {
 }
 
 // Returns the best stand-in on each instrument, with the least trouble first. Any of them can fill
-// any one uncovered line, and every line that's covered now stays covered.
+// any one uncovered line, and every line that's covered now stays covered. None is pinned.
 pub fn stand_ins(piece: Piece, roster: Roster, seated: Seating, max_steps: Int) -> List<StandIn> {
   claim if seated.is_right_for(piece, roster) {
     every stand_in in result { stand_in.can_be_spared(piece, roster, seated.parts) }
@@ -103,7 +103,7 @@ pub fn stand_ins(piece: Piece, roster: Roster, seated: Seating, max_steps: Int) 
       every stand_in in found { stand_in.can_be_spared(piece, roster, seated.parts) }
     }
 
-    if student.is_absent { continue }
+    if student.is_absent or seated.pinned_part(piece, name, student) is not none { continue }
 
     (kept_lines, moved) = if needed.has(name) {
       without(name, covered, roster, seated, max_steps / needed.size)

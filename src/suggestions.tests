@@ -11,17 +11,20 @@ fn with_version(piece: Piece, instrument: Name, difficulty: Int, lines: [Name]) 
 
 test "each suggestion fills its line, and asks for no more lines than it has to" (seed: u64) {
   var rng = random.new(seed)
-  for _ in 0..5 {
+  for round in 0..10 {
     piece = samples.random_piece(edit rng)
     roster = samples.random_roster(edit rng)
+    pins = if round < 5 { Map<Name, Name>() } else { samples.random_pins(edit rng, piece, roster) }
+    pinned = samples.held_pins(piece, roster, pins)
     seated = seating.assign(
       piece,
       roster,
-      Seating { familiar: samples.random_seats(edit rng, roster) },
+      Seating { familiar: samples.random_seats(edit rng, roster), pins },
       plenty,
     )
     missing = missing_lines(piece, roster, seated.parts)
     found = stand_ins(piece, roster, seated, plenty)
+    expect found.all(stand_in => not pinned.has(stand_in.student))
     for line in missing {
       for stand_in in found {
         extended =
@@ -31,7 +34,8 @@ test "each suggestion fills its line, and asks for no more lines than it has to"
         expect not left.has(line) and left.size < missing.size
       }
 
-      // Every instrument that's here is offered, and for the line alone if that would do.
+      // Every instrument that's here and not pinned is offered, and for the line alone if that
+      // would do.
       others = Piece {
         ..piece,
         essential_lines: piece.essential_lines.filter(
@@ -39,11 +43,13 @@ test "each suggestion fills its line, and asks for no more lines than it has to"
         ),
       }
 
-      for _, student in roster.filter((_, student) => not student.is_absent) {
+      for _, student in roster.filter(
+        (name, student) => not student.is_absent and not pinned.has(name)
+      ) {
         for instrument, _ in student.instruments {
           offered = found.first_where(stand_in => stand_in.instrument == instrument)
             else panic("none offered")
-          if least_harm(with_version(others, instrument, 1, [line]), roster, Map()).0 == 0 {
+          if least_harm(with_version(others, instrument, 1, [line]), roster, Map(), pinned).0 == 0 {
             expect offered.kept_lines.is_empty()
           }
         }
@@ -66,4 +72,16 @@ test "a spare player comes before one who'd have to keep their own line too" {
     StandIn { student: "cy", instrument: "horn", level: 3, kept_lines: [], moved: 0 },
     StandIn { student: "al", instrument: "flute", level: 5, kept_lines: ["melody"], moved: 0 },
   ]
+}
+
+test "a stand-in keeps a line that only a pinned player could have taken over" {
+  piece = new_piece(
+    ["melody", "bass"],
+    [("first", new_part("flute", 1, ["melody"])), ("second", new_part("flute", 1, []))],
+  )
+  roster = new_roster([("al", "flute", 1), ("bo", "flute", 5)])
+  pins = samples.seats([("bo", "second")])
+  found = stand_ins(piece, roster, seating.assign(piece, roster, Seating { pins }, plenty), plenty)
+  expect found
+    == [StandIn { student: "al", instrument: "flute", level: 1, kept_lines: ["melody"], moved: 0 }]
 }
