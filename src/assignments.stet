@@ -16,6 +16,8 @@ import ./state { database, is_kept_or_own, plans_are_kept, seating_is_kept, Stat
 pub fn add_routes(edit router: http.Router<Text>) {
   router.with(plans.slow, group => {
     group.write("PUT /bands/:band/pieces/:piece/familiar/:student", set_familiar)
+    group.write("PUT /bands/:band/pieces/:piece/pins/:student", set_pin)
+    group.write("DELETE /bands/:band/pieces/:piece/pins/:student", remove_pin)
   })
 }
 
@@ -162,7 +164,7 @@ fn save_all(
   }
 }
 
-data FamiliarPart is Json { part: Name }
+data ChosenPart is Json { part: Name }
 
 fn set_familiar(
   caller: SignedIn<Text>,
@@ -170,28 +172,74 @@ fn set_familiar(
   band: Str,
   piece: Name,
   student: Name,
-  familiar: FamiliarPart,
+  chosen: ChosenPart,
 ) -> Response {
   database.write(request, caller, (state, tx) => {
     arranger = access.arranger(state, tx.user_id, band)
-    player = error.found(arranger.student(state, student))
-    found = error.found(arranger.piece(state, piece))
-    part = error.check_field("part", found.parts.get(familiar.part), "isn't a part of this piece")
-    if not seating.can_play(player, part) {
-      fail error.conflict(
-        "That part isn't for this student's instrument and level.",
-        code: "cannot_play",
-      )
-    }
-
-    spec was = state
+    check_playable(state, arranger, piece, student, chosen.part)
     var seated = arranger.seating(state, piece)
-    seated.familiar[student] = familiar.part
-    state.seatings.put((band, piece), Private(band, seated))
-    reseat_piece(edit state, arranger, piece)
-    proof plans_are_kept(was, state)
-    plans.plan_piece(edit state, arranger, piece)
-    prove if was.has_valid_plans() { state.has_valid_plans() }
+    seated.familiar[student] = chosen.part
+    reseat_and_plan(edit state, arranger, piece, seated)
     http.empty(204)
   })
+}
+
+fn set_pin(
+  caller: SignedIn<Text>,
+  request: Request,
+  band: Str,
+  piece: Name,
+  student: Name,
+  chosen: ChosenPart,
+) -> Response {
+  database.write(request, caller, (state, tx) => {
+    arranger = access.arranger(state, tx.user_id, band)
+    check_playable(state, arranger, piece, student, chosen.part)
+    var seated = arranger.seating(state, piece)
+    seated.pins[student] = chosen.part
+    reseat_and_plan(edit state, arranger, piece, seated)
+    http.empty(204)
+  })
+}
+
+fn remove_pin(
+  caller: SignedIn<Text>,
+  request: Request,
+  band: Str,
+  piece: Name,
+  student: Name,
+) -> Response {
+  database.write(request, caller, (state, tx) => {
+    arranger = access.arranger(state, tx.user_id, band)
+    _ = error.found(arranger.student(state, student))
+    _ = error.found(arranger.piece(state, piece))
+    var seated = arranger.seating(state, piece)
+    if seated.pins.swap_remove(student) is not none {
+      reseat_and_plan(edit state, arranger, piece, seated)
+    }
+
+    http.empty(204)
+  })
+}
+
+fn check_playable(state: State, arranger: Arranger, piece: Name, student: Name, part_name: Name) {
+  player = error.found(arranger.student(state, student))
+  found = error.found(arranger.piece(state, piece))
+  part = error.check_field("part", found.parts.get(part_name), "isn't a part of this piece")
+  if not seating.can_play(player, part) {
+    fail error.conflict(
+      "That part isn't for this student's instrument and level.",
+      code: "cannot_play",
+    )
+  }
+}
+
+// `seated` is the saved seating, with a change to its familiar parts or its pins.
+fn reseat_and_plan(edit state: State, arranger: Arranger, piece: Name, take seated: Seating) {
+  spec was = state
+  state.seatings.put((arranger.band(), piece), Private(arranger.band(), seated))
+  reseat_piece(edit state, arranger, piece)
+  proof plans_are_kept(was, state)
+  plans.plan_piece(edit state, arranger, piece)
+  prove if was.has_valid_plans() { state.has_valid_plans() }
 }

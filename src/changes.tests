@@ -6,11 +6,11 @@ import ./main
 with scenarios
 
 const bass_cue = "instrument=trumpet&difficulty=3&line=bass&alternate=true"
-const solo_cue = "instrument=trumpet&difficulty=2&line=solo&alternate=true"
+pub const solo_cue = "instrument=trumpet&difficulty=2&line=solo&alternate=true"
 const easy_cue = "instrument=trumpet&difficulty=2&line=bass&alternate=true"
 
 // Al and Bo can cover for Cy's tuba and Di's oboe, while Ed holds the melody.
-fn band_with_two_cues(al_level: Int = 2, bo_level: Int = 3) -> TestBand {
+pub fn band_with_two_cues(al_level: Int = 2, bo_level: Int = 3) -> TestBand {
   band = new_band("ann")
   band.put_student("al", [("trumpet", al_level)])
   band.put_student("bo", [("trumpet", bo_level)])
@@ -27,7 +27,7 @@ fn band_with_two_cues(al_level: Int = 2, bo_level: Int = 3) -> TestBand {
 }
 
 // Everyone downloads the march, which makes their part familiar.
-fn hand_out(band: TestBand) -> Map<Text, TestClient> {
+pub fn hand_out(band: TestBand) -> Map<Text, TestClient> {
   names: List<Text> = ["al", "bo", "cy", "di", "ed"]
   students = Map.of(names, name => (name, band.enroll(name)))
   for _, student in students { band.download(student, "march") }
@@ -36,7 +36,7 @@ fn hand_out(band: TestBand) -> Map<Text, TestClient> {
 }
 
 // Al's and Bo's parts. Everyone else keeps theirs, and the march is covered as well as it can be.
-fn trumpets(band: TestBand) -> List<Text> {
+pub fn trumpets(band: TestBand) -> List<Text> {
   report = band.get("/pieces/march/assignments")
   expect report.json_at("uncovered") == "[]" and report.json_at("is_best") == "true"
 
@@ -46,7 +46,7 @@ fn trumpets(band: TestBand) -> List<Text> {
 }
 
 // The part in a student's folder, and whether it's flagged.
-fn file_of(band: TestBand, student: TestClient) -> (Text, Bool) {
+pub fn file_of(band: TestBand, student: TestClient) -> (Text, Bool) {
   folder = student.get("{band.path}/folder")
   (folder.text_at("files.0.part"), folder.json_at("files.0.is_changed") == "true")
 }

@@ -74,6 +74,18 @@ pub fn TestBand.set_familiar(self, piece: Str, student: Str, part: Str) -> Reply
   @put("/pieces/{piece}/familiar/{student}", json.object().put("part", part).finish())
 }
 
+pub fn TestBand.try_pin(self, piece: Str, student: Str, part: Str) -> Reply {
+  @put("/pieces/{piece}/pins/{student}", json.object().put("part", part).finish())
+}
+
+pub fn TestBand.pin(self, piece: Str, student: Str, part: Str) {
+  expect @try_pin(piece, student, part).status() == 204
+}
+
+pub fn TestBand.unpin(self, piece: Str, student: Str) {
+  expect @delete("/pieces/{piece}/pins/{student}").status() == 204
+}
+
 pub fn TestBand.get_file(self, student: TestClient, piece: Str) -> Reply {
   student.get("{@path}/folder/{piece}/file")
 }

@@ -38,6 +38,7 @@ fn set_up_customer(name: Str) -> Customer {
   )
   band.put_part("march", "tuba-1", "instrument=tuba&difficulty=2&line=bass")
   _ = band.set_familiar("march", kid, "tuba-1")
+  band.pin("march", kid, "tuba-1")
   band.put_piece("waltz", [])
   band.put_event("spring", ["march", "waltz"], absent: [leaver])
 

@@ -1,7 +1,8 @@
 // Keeps the plan for each piece of each event up to date.
 //
 // A plan is a seating with its own copy of the familiar parts, as they were when it was made. So a
-// student who learns a part later changes neither the plan nor its report.
+// student who learns a part later changes neither the plan nor its report. It has a copy of the
+// pins too, and those are always today's.
 import server/http
 import server/private_rows { Private }
 import ./access { Arranger }
@@ -169,7 +170,7 @@ fn next_plan(
   piece = arranger.piece(state, slot.piece) else panic("an event's pieces are saved")
   today = arranger.seating(state, slot.piece)
   last_parts = arranger.plan(state, slot.event, slot.piece)?.parts else today.parts
-  last = Seating { parts: last_parts, familiar: today.familiar }
+  last = Seating { parts: last_parts, familiar: today.familiar, pins: today.pins }
   seating.assign(piece, event.attendance(roster), last, max_steps)
 }
 

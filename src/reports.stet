@@ -25,6 +25,7 @@ pub data Assignment {
   part: Name?,
   familiar_part: Name?,
   is_moved: Bool,
+  is_pinned: Bool,
 }
 
 pub Assignment is Json { writes_null = true }
@@ -173,5 +174,13 @@ fn assignment(piece: Piece, seated: Seating, name: Name, student: Student) -> As
   part: Name? = seated.parts.get(name)
   familiar_part = seated.familiar_part(piece, name, student)
   is_moved = familiar_part is not none and familiar_part != part
-  Assignment { student: name, is_absent: student.is_absent, part, familiar_part, is_moved }
+  is_pinned = seated.pinned_part(piece, name, student) is not none
+  Assignment {
+    student: name,
+    is_absent: student.is_absent,
+    part,
+    familiar_part,
+    is_moved,
+    is_pinned,
+  }
 }

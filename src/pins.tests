@@ -1,0 +1,139 @@
+// A student who is pinned to a part stays on it.
+import server/scenarios { TestClient, kill, start }
+import ./changes { band_with_two_cues, file_of, hand_out, solo_cue, trumpets }
+import ./clients { TestBand, sign_up }
+import ./main
+
+with scenarios
+
+fn with_band(scene: fn(TestBand, Map<Text, TestClient>)) {
+  scenarios.run(main.main, () => {
+    band = band_with_two_cues()
+    scene(band, hand_out(band))
+  })
+}
+
+// The students who are pinned in the march.
+fn pinned(band: TestBand) -> List<Text> {
+  report = band.get("/pieces/march/assignments")
+  List
+    .filled_by(report.int_at("assignments.size"), at => at)
+    .filter(at => report.json_at("assignments.{at}.is_pinned") != "false")
+    .map(at => report.text_at("assignments.{at}.student"))
+}
+
+test "someone else covers in place of a pinned student" {
+  with_band((band, students) => {
+    band.pin("march", "al", "trumpet.pdf")
+    band.set_absent(["di"])
+    expect trumpets(band) == ["trumpet.pdf", "solo-cue.pdf"] and pinned(band) == ["al"]
+    expect file_of(band, students["al"]) == ("trumpet.pdf", false)
+    expect file_of(band, students["bo"]) == ("solo-cue.pdf", true)
+  })
+}
+
+test "a pin takes a stand-in back at once, and removing it changes no part that it needn't" {
+  with_band((band, students) => {
+    band.set_absent(["cy"])
+    band.set_absent(["di"])
+    expect trumpets(band) == ["trumpet.pdf", "solo-cue.pdf"]
+
+    band.pin("march", "bo", "trumpet.pdf")
+    expect trumpets(band) == ["solo-cue.pdf", "trumpet.pdf"]
+    expect file_of(band, students["al"]) == ("solo-cue.pdf", true)
+    expect file_of(band, students["bo"]) == ("trumpet.pdf", false)
+
+    for _ in 0..2 {
+      band.unpin("march", "bo")
+      expect trumpets(band) == ["solo-cue.pdf", "trumpet.pdf"] and pinned(band).is_empty()
+    }
+  })
+}
+
+test "a student who is pinned to an alternate has it, here or away, and it isn't familiar" {
+  with_band((band, students) => {
+    band.pin("march", "al", "solo-cue.pdf")
+    expect trumpets(band) == ["solo-cue.pdf", "trumpet.pdf"]
+    expect file_of(band, students["al"]) == ("solo-cue.pdf", true)
+    expect band.get("/pieces/march/assignments").json_at("assignments.0")
+      == `{"student":"al","is_absent":false,"part":"solo-cue.pdf","familiar_part":"trumpet.pdf",`
+        + `"is_moved":true,"is_pinned":true}`
+
+    band.set_absent(["di"])
+    expect trumpets(band) == ["solo-cue.pdf", "trumpet.pdf"]
+    band.set_absent(["al", "di"])
+    expect trumpets(band) == ["solo-cue.pdf", "solo-cue.pdf"]
+
+    band.set_absent([])
+    band.unpin("march", "al")
+    expect trumpets(band) == ["trumpet.pdf", "trumpet.pdf"]
+  })
+}
+
+test "a pin replaces the student's last, may share a part, and outlasts a restart" {
+  with_band((band, _) => {
+    band.pin("march", "bo", "bass-cue.pdf")
+    band.pin("march", "bo", "solo-cue.pdf")
+    band.pin("march", "al", "solo-cue.pdf")
+    expect trumpets(band) == ["solo-cue.pdf", "solo-cue.pdf"] and pinned(band) == ["al", "bo"]
+
+    kill()
+    start([])
+    expect trumpets(band) == ["solo-cue.pdf", "solo-cue.pdf"] and pinned(band) == ["al", "bo"]
+  })
+}
+
+test "a pin plans the piece again in its events" {
+  with_band((band, students) => {
+    spring = band.at("spring")
+    band.put_event("spring", ["march"], absent: ["cy"])
+    band.put_event("spring", ["march"], absent: ["di"])
+    expect trumpets(spring) == ["trumpet.pdf", "solo-cue.pdf"]
+
+    band.pin("march", "bo", "trumpet.pdf")
+    expect trumpets(spring) == ["solo-cue.pdf", "trumpet.pdf"] and pinned(spring) == ["bo"]
+    ready = spring.get("/readiness")
+    only_al = `[{"piece":"march","student":"al","part":"solo-cue.pdf"}]`
+    expect ready.json_at("covers") == only_al and ready.json_at("waiting") == only_al
+    expect trumpets(band) == ["trumpet.pdf", "trumpet.pdf"]
+    for name in ["al", "bo"] {
+      expect file_of(band, students[name]) == ("trumpet.pdf", false)
+    }
+  })
+}
+
+test "a pin ends with its part, and doesn't come back with it" {
+  with_band((band, _) => {
+    band.pin("march", "al", "solo-cue.pdf")
+    expect band.delete("/pieces/march/parts/solo-cue.pdf").status() == 204
+    expect trumpets(band) == ["trumpet.pdf", "trumpet.pdf"] and pinned(band).is_empty()
+
+    band.put_part("march", "solo-cue.pdf", solo_cue)
+    expect trumpets(band) == ["trumpet.pdf", "trumpet.pdf"] and pinned(band).is_empty()
+  })
+}
+
+test "only the arranger sets a pin, and only for a piece, a student and a part that exist" {
+  with_band((band, students) => {
+    expect band.try_pin("march", "zed", "trumpet.pdf").status() == 404
+    expect band.try_pin("waltz", "al", "trumpet.pdf").status() == 404
+    expect band.try_pin("march", "al", "nope.pdf").status() == 400
+    for (caller, status) in [(students["bo"], 403), (sign_up("eve"), 404)] {
+      other = TestBand { ..band, arranger: caller }
+      expect other.try_pin("march", "bo", "trumpet.pdf").status() == status
+    }
+
+    expect trumpets(band) == ["trumpet.pdf", "trumpet.pdf"] and pinned(band).is_empty()
+  })
+}
+
+test "only the arranger removes a pin, and only for a piece and a student that exist" {
+  with_band((band, students) => {
+    band.pin("march", "bo", "trumpet.pdf")
+    expect band.delete("/pieces/march/pins/zed").status() == 404
+    expect band.delete("/pieces/waltz/pins/bo").status() == 404
+    expect students["bo"].delete("{band.path}/pieces/march/pins/bo").status() == 403
+    expect sign_up("eve").delete("{band.path}/pieces/march/pins/bo").status() == 404
+    expect pinned(band) == ["bo"]
+  })
+}
