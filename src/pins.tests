@@ -1,4 +1,5 @@
 // A student who is pinned to a part stays on it.
+import tasks
 import server/scenarios { TestClient, kill, start }
 import ./changes { band_with_two_cues, file_of, hand_out, solo_cue, trumpets }
 import ./clients { TestBand, sign_up }
@@ -135,5 +136,137 @@ test "only the arranger removes a pin, and only for a piece and a student that e
     expect students["bo"].delete("{band.path}/pieces/march/pins/bo").status() == 403
     expect sign_up("eve").delete("{band.path}/pieces/march/pins/bo").status() == 404
     expect pinned(band) == ["bo"]
+  })
+}
+
+test "a pinned student stays even if a line goes uncovered, and isn't suggested for it" {
+  with_band((band, _) => {
+    band.put_event("spring", ["march"], absent: ["cy"])
+    band.set_absent(["cy"])
+    band.pin("march", "bo", "trumpet.pdf")
+    for occasion in [band, band.at("spring")] {
+      report = occasion.get("/pieces/march/assignments")
+      expect report.text_at("assignments.1.part") == "trumpet.pdf"
+      expect report.json_at("is_best") == "true"
+      expect report.json_at("uncovered")
+        == `[{"line":"bass","suggestions":[`
+          + `{"instrument":"trumpet","max_difficulty":2,"lines":["bass"],"student":"al"},`
+          + `{"instrument":"oboe","max_difficulty":2,"lines":["bass"],"student":"di"}]}]`
+    }
+  })
+}
+
+test "a pin to a part that the student can't play is refused, and their last one stays" {
+  with_band((band, _) => {
+    band.pin("march", "al", "solo-cue.pdf")
+    expect band.try_pin("march", "al", each("bass-cue.pdf", "tuba.pdf")).status() == 409
+    expect trumpets(band) == ["solo-cue.pdf", "trumpet.pdf"] and pinned(band) == ["al"]
+  })
+}
+
+test "a pin is ignored while its student can't play the part, and can be removed meanwhile" {
+  with_band((band, _) => {
+    band.put_event("spring", ["march"])
+    band.pin("march", "al", "solo-cue.pdf")
+    if each(true, false) {
+      band.put_student("al", [("trumpet", 1)])
+    } else {
+      band.put_part("march", "solo-cue.pdf", "instrument=trumpet&difficulty=3&line=solo")
+    }
+
+    for occasion in [band, band.at("spring")] {
+      expect trumpets(occasion) == ["trumpet.pdf", "trumpet.pdf"] and pinned(occasion).is_empty()
+    }
+
+    is_removed = each(true, false)
+    if is_removed { band.unpin("march", "al") }
+    band.put_student("al", [("trumpet", 3)])
+    for occasion in [band, band.at("spring")] {
+      expect trumpets(occasion)[0] == if is_removed { "trumpet.pdf" } else { "solo-cue.pdf" }
+      expect pinned(occasion).has("al") != is_removed
+    }
+  })
+}
+
+test "a pin outlasts putting its piece, its part or its student again, and holds in a new event" {
+  with_band((band, _) => {
+    band.pin("march", "al", "solo-cue.pdf")
+    band.put_piece("march", ["melody", "bass"], other_lines: ["solo"])
+    band.put_part("march", "solo-cue.pdf", solo_cue, "a new draft")
+    band.put_student("al", [("trumpet", 3)])
+    band.put_event("spring", ["march"], absent: ["al"])
+    for occasion in [band, band.at("spring")] {
+      expect trumpets(occasion) == ["solo-cue.pdf", "trumpet.pdf"] and pinned(occasion) == ["al"]
+    }
+  })
+}
+
+test "a new student or piece doesn't inherit the pin of one that had the same name" {
+  with_band((band, _) => {
+    band.put_event("spring", ["march"])
+    band.pin("march", "al", "solo-cue.pdf")
+    if each(true, false) {
+      expect band.delete("/students/al").status() == 204
+      band.put_student("al", [("trumpet", 2)])
+    } else {
+      expect band.delete("/pieces/march").status() == 204
+      band.put_piece("march", ["solo"])
+      band.put_part("march", "solo-cue.pdf", solo_cue)
+      band.put_event("spring", ["march"])
+    }
+
+    expect pinned(band).is_empty() and pinned(band.at("spring")).is_empty()
+  })
+}
+
+test "a pin makes no part familiar, and removing one that isn't there plans nothing again" {
+  scenarios.run(main.main, () => {
+    band = band_with_two_cues()
+    band.put_event("spring", ["march"])
+    band.pin("march", "al", "trumpet.pdf")
+    planned = band.plan_report("spring", "march")
+    expect planned.json_at("assignments.0.familiar_part") == "null"
+
+    _ = hand_out(band)
+    band.unpin("march", "bo")
+    expect band.plan_report("spring", "march").body == planned.body
+    expect band.get("/pieces/march/assignments").text_at("assignments.0.familiar_part")
+      == "trumpet.pdf"
+  })
+}
+
+test "whatever fails, a pin holds today and in its event, or in neither" {
+  with_band((band, _) => {
+    band.put_event("spring", ["march"])
+    reply = simulate(() => band.try_pin("march", "al", "solo-cue.pdf"))
+    is_pinned = pinned(band) == ["al"]
+    for occasion in [band, band.at("spring")] {
+      expect trumpets(occasion)[0] == if is_pinned { "solo-cue.pdf" } else { "trumpet.pdf" }
+      expect pinned(occasion).has("al") == is_pinned
+    }
+
+    if reply.end is :status(204) { expect is_pinned }
+  })
+}
+
+test "no pin is lost among other pins, a download, an absence and a new event at once" {
+  scenarios.run(main.main, () => {
+    band = band_with_two_cues()
+    cy = band.enroll("cy")
+    band.pin("march", "ed", "trumpet.pdf")
+    simulate(only: [], () => {
+      _ = tasks.all(
+        () => band.pin("march", "al", "solo-cue.pdf"),
+        () => band.pin("march", "bo", "bass-cue.pdf"),
+        () => band.download(cy, "march"),
+        () => band.set_absent(["cy"]),
+        () => band.put_event("spring", ["march"], absent: ["di"]),
+      )
+    })
+
+    for occasion in [band, band.at("spring")] {
+      expect trumpets(occasion) == ["solo-cue.pdf", "bass-cue.pdf"]
+      expect pinned(occasion) == ["al", "bo", "ed"]
+    }
   })
 }
