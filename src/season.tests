@@ -21,6 +21,7 @@ data Seat is Json {
   part: Name?,
   familiar_part: Name?,
   is_moved: Bool,
+  is_pinned: Bool,
 }
 
 data Suggestion is Json { instrument: Text, max_difficulty: Int, lines: List<Text> }
@@ -35,6 +36,7 @@ data Score {
   contents: Map<Name, Text> = Map(),            // by part
   seats: Map<Name, Name> = Map(),               // by student
   familiar: Map<Name, Name> = Map(),            // by student
+  pins: Map<Name, Name> = Map(),                // by student
   downloaded: Map<Name, (Name, Text)> = Map(),  // each student's part, and its contents
 }
 
@@ -76,7 +78,7 @@ test "every report and folder agrees with a plain model" (seed: u64) with scenar
     var season = Season { band: new_band("ann"), accounts }
     for name in students { season.put_student(edit rng, name) }
 
-    for _ in 0..30 {
+    for _ in 0..35 {
       season.take_step(edit rng)
       for piece in season.scores.keys() { season.check_report(piece) }
 
@@ -93,7 +95,7 @@ test "so does every event, and nothing done in one shows outside it" (seed: u64)
     var season = Season { band: new_band("ann"), accounts }
     for name in students { season.put_student(edit rng, name) }
 
-    for step in 0..45 {
+    for step in 0..50 {
       if step < 10 or rng.below(2) == 0 {
         season.take_step(edit rng)
         for piece in season.scores.keys() { season.check_report(piece) }
@@ -115,7 +117,7 @@ fn Season.take_step(edit self, edit rng: random.Rng) {
   if not @roster.has(student) { return @put_student(edit rng, student) }
   if not @scores.has(piece) { return @put_piece(edit rng, piece) }
 
-  match rng.below(36) {
+  match rng.below(42) {
     0..=8 => {
       new = new_part(
         instruments[rng.below(2)],
@@ -142,6 +144,12 @@ fn Season.take_step(edit self, edit rng: random.Rng) {
     31..=32 => @confirm(piece, student, part, "draft {rng.below(2)}")
     33..=34 =>
       @confirm(piece, student, @scores[piece].seats.get(student) else part, "draft {rng.below(2)}")
+    35 => @pin(piece, student, part)
+    36..=39 => {
+      playable = samples.playable_seats(edit rng, @scores[piece].piece, @roster)
+      @pin(piece, student, playable.get(student) else part)
+    }
+    40 => @unpin(piece, student)
     else => {
       power_loss()
       start([])
@@ -167,7 +175,10 @@ fn Season.put_student(edit self, edit rng: random.Rng, name: Name) {
 fn Season.delete_student(edit self, name: Name) {
   expect @band.delete("/students/{name}").status() == 204
   _ = @roster.swap_remove(name)
-  for _, edit score in @scores { _ = score.familiar.swap_remove(name) }
+  for _, edit score in @scores {
+    _ = score.familiar.swap_remove(name)
+    _ = score.pins.swap_remove(name)
+  }
 
   for _, edit concert in @concerts { concert.absent.retain(listed => listed != name) }
 
@@ -209,6 +220,7 @@ fn Season.put_part(edit self, piece: Name, name: Name, part: music.Part, content
 fn Season.delete_part(edit self, piece: Name, name: Name) {
   existed = @scores[piece].piece.parts.swap_remove(name) is not none
   expect @band.delete("/pieces/{piece}/parts/{name}").status() == if existed { 204 } else { 404 }
+  @scores[piece].pins.retain((_, part) => part != name)
   if existed { @expect_planning([piece]) }
 }
 
@@ -219,6 +231,21 @@ fn Season.set_familiar(edit self, piece: Name, student: Name, part: Name) {
     @scores[piece].familiar[student] = part
     @expect_planning([piece])
   }
+}
+
+fn Season.pin(edit self, piece: Name, student: Name, part: Name) {
+  is_suitable = suits(@scores[piece].piece, @roster[student], part)
+  refusal = if @scores[piece].piece.parts.has(part) { 409 } else { 400 }
+  expect @band.try_pin(piece, student, part).status() == if is_suitable { 204 } else { refusal }
+  if is_suitable {
+    @scores[piece].pins[student] = part
+    @expect_planning([piece])
+  }
+}
+
+fn Season.unpin(edit self, piece: Name, student: Name) {
+  @band.unpin(piece, student)
+  if @scores[piece].pins.swap_remove(student) is not none { @expect_planning([piece]) }
 }
 
 fn Season.download(edit self, piece: Name, student: Name) {
@@ -286,7 +313,10 @@ fn Season.check_report(edit self, name: Name) {
 fn judge(report: Report, roster: Roster, edit score: Score) {
   expect report.assignments.map(seat => seat.student) == roster.keys().sorted()
   earlier = replace(edit score.seats, Map())
-  for Seat { student, is_absent, part, familiar_part, is_moved } in report.assignments {
+  pinned = samples.held_pins(score.piece, roster, score.pins)
+  for Seat { student, is_absent, part, familiar_part, is_moved, is_pinned } in report.assignments {
+    expect is_pinned == pinned.has(student)
+    if is_pinned { expect part == pinned[student] }
     expect is_absent == roster[student].is_absent
     expect familiar_part == score.familiar_part(roster, student)
     expect is_moved == (familiar_part is not none and familiar_part != part)
@@ -298,23 +328,25 @@ fn judge(report: Report, roster: Roster, edit score: Score) {
 
   expect report.is_best
   expect harm(score.piece, roster, score.familiar, score.seats)
-    == least_harm(score.piece, roster, score.familiar)
+    == least_harm(score.piece, roster, score.familiar, pinned)
 
-  // Nobody is left on an alternate that no line needs, unless it's their familiar part.
-  movable = score.seats.keys().filter(student => score.familiar_part(roster, student) is none)
+  // Nobody is left on an alternate that no line needs, unless it's their familiar part or their
+  // pin.
+  movable = score.seats.keys()
+    .filter(student => score.familiar_part(roster, student) is none and not pinned.has(student))
   expect samples.alternate_count(score.piece, score.seats)
     == samples.fewest_alternates(score.piece, roster, score.seats, movable)
 
   // Unless such students had to be placed, no more parts have changed than had to.
   if movable.is_empty() {
     expect samples.change_count(earlier, score.seats)
-      == samples.fewest_changes(score.piece, roster, score.familiar, earlier, score.seats)
+      == samples.fewest_changes(score.piece, roster, score.familiar, earlier, score.seats, pinned)
   }
 
   expect report.uncovered.map(uncovered => uncovered.line)
     == missing_lines(score.piece, roster, score.seats)
-  is_anyone_here = roster.any((_, student) => not student.is_absent)
-  expect report.uncovered.all(uncovered => uncovered.suggestions.is_empty() != is_anyone_here)
+  is_anyone_free = roster.any((name, student) => not student.is_absent and not pinned.has(name))
+  expect report.uncovered.all(uncovered => uncovered.suggestions.is_empty() != is_anyone_free)
 }
 
 fn Season.check_folder(self, student: Name) {
@@ -444,7 +476,7 @@ fn Season.check_event(edit self, name: Name) {
 fn Plan.check(edit self, report: Report, roster: Roster, today: Score) {
   if @is_due { @familiar = today.familiar } else { expect seats_in(report) == @seats }
 
-  var planned = Score { piece: today.piece, seats: @seats, familiar: @familiar }
+  var planned = Score { piece: today.piece, seats: @seats, familiar: @familiar, pins: today.pins }
   judge(report, roster, edit planned)
 
   // If the last plan is still as good as any, only those with no familiar part are spread out.
@@ -452,6 +484,8 @@ fn Plan.check(edit self, report: Report, roster: Roster, today: Score) {
     and @seats.all(
       (student, part) => roster.has(student) and suits(today.piece, roster[student], part)
     )
+    and samples.held_pins(today.piece, roster, today.pins)
+      .all((student, part) => @seats.get(student) == part)
     and harm(today.piece, roster, @familiar, @seats)
       == harm(today.piece, roster, @familiar, planned.seats)
   for student, part in planned.seats {
