@@ -41,6 +41,7 @@ pub fn try_band(piece_count: Size) {
   if band.folder(player).size != piece_count { panic("the folder lacks a file") }
 
   try_events(band, player, pieces)
+  try_pins(band, pieces[1])
   band.delete("/bands/{band.id}")
   served.stop(server)
 }
@@ -87,8 +88,36 @@ fn try_events(band: Band, player: web.Client, pieces: List<Text>) {
   band.delete("/bands/{band.id}/pieces/{pieces[0]}")
 }
 
+// Pins all but the 22 students who are here, and then changes pins with the piece in 20 events.
+fn try_pins(band: Band, piece: Text) {
+  (students, events, parts) = (long_names(300), long_names(20), long_names(200))
+  band.put_student(students[299], long_names(20))
+  for event in events { band.delete("/bands/{band.id}/events/{event}") }
+
+  band.set_absent(students)  // This keeps the pins quick.
+  for student in students[22..] { band.pin(piece, student, parts[199]) }
+
+  band.set_absent(copy students[22..])
+  for event in events { band.put_event(event, [piece], copy students[22..]) }
+
+  started = Clock.monotonic()
+  band.pin(piece, students[0], parts[198])
+  band.pin(piece, students[1], parts[198])
+  band.delete("/bands/{band.id}/pieces/{piece}/pins/{students[1]}")
+  Console.print("two pins set and one removed in {Clock.monotonic() - started}")
+
+  band.delete("/bands/{band.id}/students/{students[299]}")
+  paths: List<Url> = ["/bands/{band.id}", "/bands/{band.id}/events/{events[19]}"]
+  for path in paths {
+    report = band.api.get_json<Report>("{path}/pieces/{piece}/assignments")
+    pinned = report.assignments.filter(seat => seat.is_pinned).map(seat => seat.part)
+    if pinned != [parts[198]] + List.filled(277, parts[199]) { panic("a pin doesn't hold") }
+  }
+}
+
+data Assignment is Json { part: Text, is_pinned: Bool }
 data Uncovered is Json { line: Text }
-data Report is Json { uncovered: List<Uncovered>, is_best: Bool }
+data Report is Json { assignments: List<Assignment>, uncovered: List<Uncovered>, is_best: Bool }
 
 data Waiting is Json { student: Text }
 data Readiness is Json { uncovered: List<Uncovered>, waiting: List<Waiting>, is_best: Bool }

@@ -66,6 +66,14 @@ pub fn Band.put_event(self, name: Str, pieces: List<Text>, absent: List<Text>) {
   _ = @api.request("/bands/{@id}/events/{name}", web.Request { method: "PUT", body: :json(body) })
 }
 
+pub fn Band.pin(self, piece: Str, student: Str, part: Str) {
+  body = json.object().put("part", part).finish()
+  _ = @api.request("/bands/{@id}/pieces/{piece}/pins/{student}", web.Request {
+    method: "PUT",
+    body: :json(body),
+  })
+}
+
 pub fn Band.delete(self, path: Url) { _ = @api.request(path, web.Request { method: "DELETE" }) }
 
 // The part carries three lines.
