@@ -276,6 +276,7 @@ pub fn Player.record_event_receipt(
 
 pub fn Player.record_download(self, edit state: State, piece_name: Name, version: Version) {
   claim if (old state).is_valid() { state.is_valid() }
+  claim state.keeps_seats(old state)
 
   // This records the version, and changes no other download of this student's or of anyone else's.
   claim every any_band: Text, student: Text, piece: Name {

@@ -11,7 +11,9 @@ import ./access { Arranger }
 import ./music { Name, Piece, Roster }
 import ./plans
 import ./seating { Seating }
-import ./state { database, is_kept_or_own, plans_are_kept, seating_is_kept, State }
+import ./state {
+  database, is_kept_or_own, plans_are_kept, seating_is_kept, seatings_are_kept, State,
+}
 
 pub fn add_routes(edit router: http.Router<Text>) {
   router.with(plans.slow, group => {
@@ -236,10 +238,23 @@ fn check_playable(state: State, arranger: Arranger, piece: Name, student: Name, 
 
 // `seated` is the saved seating, with a change to its familiar parts or its pins.
 fn reseat_and_plan(edit state: State, arranger: Arranger, piece: Name, take seated: Seating) {
+  proved require identical(seated.parts, state.saved_seating(arranger.band(), piece).parts)
+  claim if (old state).is_valid() { state.is_valid() }
+  claim if (old state).has_valid_plans() { state.has_valid_plans() }
+  claim state.has_fewest_changes(old state)
+  claim state.differs_only_in_assignments(old state, arranger.band())
+
   spec was = state
   state.seatings.put((arranger.band(), piece), Private(arranger.band(), seated))
   reseat_piece(edit state, arranger, piece)
+  prove every band: Text, name: Text {
+    if was.is_seated(band, name) { state.is_seated(band, name) }
+  } by {
+    seating_is_kept(was, state, band, name)
+  }
+
   proof plans_are_kept(was, state)
+  spec reseated = state
   plans.plan_piece(edit state, arranger, piece)
-  prove if was.has_valid_plans() { state.has_valid_plans() }
+  proof seatings_are_kept(reseated, state)
 }

@@ -39,6 +39,7 @@ spec fn Report.shows(self, piece: Piece, roster: Roster, seated: Seating) -> Boo
     assignment.student == roster.key_at(at)
       and assignment.is_absent == roster.value_at(at).is_absent
       and assignment.part == seated.parts.get(assignment.student)
+      and assignment.is_pinned == seating.is_pinned(piece, roster, seated.pins, assignment.student)
   }
 
   has_every_gap = every line in piece.essential_lines {
@@ -53,9 +54,7 @@ spec fn Report.shows(self, piece: Piece, roster: Roster, seated: Seating) -> Boo
 
   has_true_suggestions = not (seated.is_best and seated.is_right_for(piece, roster))
     or every gap in @uncovered {
-      every suggestion in gap.suggestions {
-        suggestion.fills(gap.line, piece, roster, seated.parts)
-      }
+      every suggestion in gap.suggestions { suggestion.fills(gap.line, piece, roster, seated) }
     }
 
   lists_everyone

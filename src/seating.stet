@@ -41,7 +41,7 @@ fn if_playable(piece: Piece, student: Student, part: Name) -> Name? {
 // it's no alternate, and returns whether it did. The best seating is then still the best, so nobody
 // has to be reseated.
 pub fn Seating.learn(edit self, piece: Piece, name: Name, student: Student, part: Name) -> Bool {
-  claim identical(@parts, old @parts) and @is_best == old @is_best
+  claim identical(@parts, old @parts) and identical(@pins, old @pins) and @is_best == old @is_best
   claim if result { piece.parts.get(part)?.is_alternate == false }
   claim every other: Name {
     @familiar.get(other)
@@ -78,6 +78,22 @@ pub spec fn is_suitable(piece: Piece, roster: Roster, name: Name, part_name: Nam
     and piece.parts.get(part_name) is some(part)
     and student.instruments.get(part.instrument) is some(level)
     and level >= part.difficulty
+}
+
+pub spec fn is_pinned(piece: Piece, roster: Roster, pins: Map<Name, Name>, name: Name) -> Bool {
+  pins.get(name) is some(part) and is_suitable(piece, roster, name, part)
+}
+
+// Rule 13 of NOTES.md. Whoever is pinned to a part that they can play has it.
+pub spec fn keeps_pins(
+  piece: Piece,
+  roster: Roster,
+  pins: Map<Name, Name>,
+  parts: Map<Name, Name>,
+) -> Bool {
+  every name, part in pins {
+    if is_suitable(piece, roster, name, part) { parts.get(name) == part }
+  }
 }
 
 // Whether someone who's here has a part that they can play, and that carries the line.
@@ -130,7 +146,7 @@ pub spec fn Seating.is_no_worse(
         <= moved_count(piece, roster, @familiar, rival))
 }
 
-// Rules 1 and 2 of NOTES.md.
+// Rules 1, 2 and 13 of NOTES.md.
 pub spec fn Seating.is_right_for(self, piece: Piece, roster: Roster) -> Bool {
   opaque
 
@@ -144,9 +160,11 @@ pub spec fn Seating.is_right_for(self, piece: Piece, roster: Roster) -> Bool {
     }
   }
 
-  // Unless the search was cut short, no way to hand out the parts is better.
+  // Unless the search was cut short, no way to hand out the parts around the pins is better.
   is_unbeaten = if @is_best {
-    every rival: Map<Name, Name> { @is_no_worse(piece, roster, rival) }
+    every rival: Map<Name, Name> {
+      if keeps_pins(piece, roster, @pins, rival) { @is_no_worse(piece, roster, rival) }
+    }
   } else {
     true
   }
@@ -154,7 +172,15 @@ pub spec fn Seating.is_right_for(self, piece: Piece, roster: Roster) -> Bool {
   // A student who has left has no familiar part for a namesake to inherit.
   has_no_leavers = every name, _ in @familiar { roster.has(name) }
 
-  are_suitable and are_all_seated and is_unbeaten and has_no_leavers
+  // Nor does a pin outlast its student or its part.
+  has_no_loose_pins = every name, part in @pins { roster.has(name) and piece.parts.has(part) }
+
+  are_suitable
+    and are_all_seated
+    and keeps_pins(piece, roster, @pins, @parts)
+    and is_unbeaten
+    and has_no_leavers
+    and has_no_loose_pins
 }
 
 spec fn is_changed(earlier: Map<Name, Name>, parts: Map<Name, Name>, name: Name) -> Bool {
@@ -172,8 +198,17 @@ spec fn Seating.all_play_in(self, piece: Piece, roster: Roster, others: Map<Name
   }
 }
 
+// Everyone who has a part has a familiar one or is pinned, so there's nobody to spread out.
+spec fn Seating.has_no_newcomers(self, piece: Piece, roster: Roster) -> Bool {
+  every name, _ in @parts {
+    (@familiar.get(name) is some(part) and is_suitable(piece, roster, name, part))
+      or is_pinned(piece, roster, @pins, name)
+  }
+}
+
 spec fn Seating.is_matched_by(self, piece: Piece, roster: Roster, rival: Map<Name, Name>) -> Bool {
   @all_play_in(piece, roster, rival)
+    and keeps_pins(piece, roster, @pins, rival)
     and covered_count(piece, roster, rival) >= covered_count(piece, roster, @parts)
     and moved_count(piece, roster, @familiar, rival)
       <= moved_count(piece, roster, @familiar, @parts)
@@ -188,12 +223,17 @@ pub spec fn Seating.changes_least(
 ) -> Bool {
   opaque
 
-  if not (@is_best and @all_play_in(piece, roster, @familiar)) { return true }
+  if not (@is_best and @has_no_newcomers(piece, roster)) { return true }
   every rival: Map<Name, Name> {
     if @is_matched_by(piece, roster, rival) {
       changed_count(roster, earlier, @parts) <= changed_count(roster, earlier, rival)
     }
   }
+}
+
+pub spec fn Seating.lasting_pin(self, piece: Piece, name: Name, is_on_roster: Bool) -> Name? {
+  part = try @pins.get(name)
+  if is_on_roster and piece.parts.has(part) { part } else { none }
 }
 
 // A second search can go on from the parts that the first one found, as `head_start`. Changes are
@@ -208,12 +248,20 @@ pub fn assign(
   claim result.is_right_for(piece, roster)
   claim result.changes_least(piece, roster, last.parts)
 
-  // Even a search that's cut short is no worse than leaving everyone where it started.
-  claim result.is_no_worse(piece, roster, head_start else last.parts)
+  // Even a search that's cut short is no worse than leaving everyone where it started, if the
+  // pins allow that.
+  claim if keeps_pins(piece, roster, last.pins, head_start else last.parts) {
+    result.is_no_worse(piece, roster, head_start else last.parts)
+  }
 
   // A familiar part is kept for just as long as its student is on the roster.
   claim every name: Name {
     result.familiar.get(name) == if roster.has(name) { last.familiar.get(name) } else { none }
+  }
+
+  // So is a pin, while the piece has its part.
+  claim every name: Name {
+    result.pins.get(name) == last.lasting_pin(piece, name, roster.has(name))
   }
 
   familiar = last.familiar.filter((name, _) => roster.has(name))
@@ -222,10 +270,14 @@ pub fn assign(
   }
 
   pins = last.pins.filter((name, part) => roster.has(name) and piece.parts.has(part))
+  prove every name: Name {
+    pins.get(name) == last.lasting_pin(piece, name, roster.has(name))
+  }
+
   players = players_for(piece, roster, familiar, pins, last.parts)
   sheets = sheets_of(piece)
   choices = choices_for(players, sheets)
-  spec setup = Setup { piece, roster, familiar, players, sheets, choices }
+  spec setup = Setup { piece, roster, familiar, pins, players, sheets, choices }
 
   start_parts = head_start else last.parts
   start = players.map(player => player.starting_pick(position_in(piece, start_parts, player.name)))
@@ -239,16 +291,20 @@ pub fn assign(
   }
 
   proof seats_are_suitable(setup, picks, seated.parts)
-  proof beats_what_picks_beat(setup, answer.picks, picks, seated, start, start_parts)
+  proof pins_are_kept(setup, picks, seated.parts)
+  prove if setup.allows(start_parts) { seated.is_no_worse(piece, roster, start_parts) } by {
+    beats_what_picks_beat(setup, answer.picks, picks, seated, start, start_parts)
+  }
+
   prove every rival: Map<Name, Name> {
-    if answer.is_best { seated.is_no_worse(piece, roster, rival) }
+    if answer.is_best and setup.allows(rival) { seated.is_no_worse(piece, roster, rival) }
   } by {
     best_picks_beat_all(setup, answer.picks, picks, seated, rival)
   }
 
   prove every rival: Map<Name, Name> {
     if answer.is_best
-        and seated.all_play_in(piece, roster, seated.familiar)
+        and seated.has_no_newcomers(piece, roster)
         and seated.is_matched_by(piece, roster, rival) {
       changed_count(roster, last.parts, seated.parts) <= changed_count(roster, last.parts, rival)
     }
@@ -266,12 +322,12 @@ fn players_for(
   pins: Map<Name, Name>,
   last: Map<Name, Name>,
 ) -> List<Player> {
-  claim are_players(piece, roster, familiar, result)
+  claim are_players(piece, roster, familiar, pins, result)
   claim every player in result { player.last == position_in(piece, last, player.name) }
 
   var players = List<Player>()
   for at in 0..roster.size {
-    invariant every player in players { is_player(piece, roster, familiar, player) }
+    invariant every player in players { is_player(piece, roster, familiar, pins, player) }
     invariant every player in players { player.last == position_in(piece, last, player.name) }
     invariant players.map(player => player.name) == names_of_players(piece, roster, at)
 
@@ -296,7 +352,7 @@ fn players_for(
       },
     }
 
-    prove is_player(piece, roster, familiar, player)
+    prove is_player(piece, roster, familiar, pins, player)
     players.push(player)
   }
 

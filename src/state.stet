@@ -326,9 +326,10 @@ fn is_owned_by<T>(row: Private<T>?, band: Str) -> Bool {
 }
 
 fn has_same_seats(was: Private<Seating>?, now: Private<Seating>?, reader: Reader) -> Bool {
-  (some(before), some(after)) = (was, now) else return false
-  before.read(reader)?.parts == after.read(reader)?.parts
-    and before.read(reader)?.pins == after.read(reader)?.pins
+  (some(stored_before), some(stored_now)) = (was, now) else return false
+  (some(before), some(after)) =
+    (stored_before.read(reader), stored_now.read(reader)) else return false
+  before.parts == after.parts and before.pins == after.pins
 }
 
 fn State.only_learns(

@@ -2,7 +2,7 @@
 import json { Json }
 import ./coverage
 import ./music { Level, Name, Piece, Roster }
-import ./seating { covered_count, is_covered, is_suitable, Seating }
+import ./seating { covered_count, is_covered, is_pinned, is_suitable, keeps_pins, Seating }
 
 part proofs/suggestions
 
@@ -38,23 +38,25 @@ spec fn Suggestion.is_uploaded(self, piece: Piece, extended: Piece, name: Name) 
     }
 }
 
-// Rule 4 of NOTES.md. Once the version is uploaded, every best seating covers the line, and more
-// lines in all than `parts` does.
+// Rule 4 of NOTES.md. Once the version is uploaded, every best seating with the same pins covers
+// the line, and more lines in all than `seated` does.
 pub spec fn Suggestion.fills(
   self,
   line: Name,
   piece: Piece,
   roster: Roster,
-  parts: Map<Name, Name>,
+  seated: Seating,
 ) -> Bool {
   opaque
 
   every extended: Piece, name: Name, reseated: Seating {
     if @is_uploaded(piece, extended, name)
         and reseated.is_right_for(extended, roster)
-        and reseated.is_best {
+        and reseated.is_best
+        and reseated.pins == seated.pins {
       is_covered(extended, roster, reseated.parts, line)
-        and covered_count(extended, roster, reseated.parts) > covered_count(piece, roster, parts)
+        and covered_count(extended, roster, reseated.parts)
+          > covered_count(piece, roster, seated.parts)
     }
   }
 }
@@ -63,10 +65,10 @@ pub fn StandIn.suggestion(self, line: Name) -> Suggestion {
   claim every piece: Piece, roster: Roster, seated: Seating {
     if seated.is_right_for(piece, roster)
         and seated.is_best
-        and @can_be_spared(piece, roster, seated.parts)
+        and @can_be_spared(piece, roster, seated)
         and piece.essential_lines.has(line)
         and not coverage.is_heard(piece, roster, seated.parts, line) {
-      result.fills(line, piece, roster, seated.parts)
+      result.fills(line, piece, roster, seated)
     }
   } by {
     suggestion_fills(self, result, line, piece, roster, seated)
@@ -84,7 +86,7 @@ pub fn StandIn.suggestion(self, line: Name) -> Suggestion {
 // any one uncovered line, and every line that's covered now stays covered. None is pinned.
 pub fn stand_ins(piece: Piece, roster: Roster, seated: Seating, max_steps: Int) -> List<StandIn> {
   claim if seated.is_right_for(piece, roster) {
-    every stand_in in result { stand_in.can_be_spared(piece, roster, seated.parts) }
+    every stand_in in result { stand_in.can_be_spared(piece, roster, seated) }
   }
 
   uncovered = coverage.uncovered_lines(piece, roster, seated.parts)
@@ -100,7 +102,7 @@ pub fn stand_ins(piece: Piece, roster: Roster, seated: Seating, max_steps: Int) 
   var found = List<StandIn>()
   for name, student in roster {
     invariant if is_right {
-      every stand_in in found { stand_in.can_be_spared(piece, roster, seated.parts) }
+      every stand_in in found { stand_in.can_be_spared(piece, roster, seated) }
     }
 
     if student.is_absent or seated.pinned_part(piece, name, student) is not none { continue }
@@ -117,13 +119,13 @@ pub fn stand_ins(piece: Piece, roster: Roster, seated: Seating, max_steps: Int) 
       spare_player_keeps_nothing(covered, roster, seated.parts, name)
     }
 
-    prove if is_right { is_spared(piece, roster, seated.parts, name, kept_lines) } by {
-      leaving_spares(piece, roster, seated.parts, covered, name, kept_lines)
+    prove if is_right { is_spared(piece, roster, seated, name, kept_lines) } by {
+      leaving_spares(piece, roster, seated, covered, name, kept_lines)
     }
 
     for instrument, level in student.instruments {
       invariant if is_right {
-        every stand_in in found { stand_in.can_be_spared(piece, roster, seated.parts) }
+        every stand_in in found { stand_in.can_be_spared(piece, roster, seated) }
       }
 
       found.push(StandIn { student: name, instrument, level, kept_lines, moved })
@@ -176,13 +178,14 @@ fn without(
   seated: Seating,
   max_steps: Int,
 ) -> (List<Name>, Int) {
-  claim can_leave(piece, roster, name, result.0)
+  claim can_leave(piece, roster, seated.pins, name, result.0)
 
   var others = copy roster
   others[name].is_absent = true
   reseated = seating.assign(piece, others, seated, max_steps)
   lost = coverage.uncovered_lines(piece, others, reseated.parts)
   prove every other, part in reseated.parts { is_suitable(piece, roster, other, part) }
+  prove keeps_pins(piece, roster, seated.pins, reseated.parts)
   prove are_taken_over(piece, roster, reseated.parts, name, lost)
   (lost, count_moved(name, piece, roster, reseated))
 }

@@ -226,6 +226,20 @@ pub spec fn State.differs_only_by_roster(self, before: State, changed_band: Str)
     }
 }
 
+// Every seating has the parts and the pins that it had.
+pub spec fn State.keeps_seats(self, before: State) -> Bool {
+  every band: Text, piece: Text {
+    (now, was) = (@seatings.row((band, piece)), before.seatings.row((band, piece)))
+    identical(now, was) or has_same_seats(was, now, private_rows.read_as(band))
+  }
+}
+
+// Nothing has changed but one band's seatings and plans.
+pub spec fn State.differs_only_in_assignments(self, before: State, changed_band: Str) -> Bool {
+  identical(self, State { ..before, seatings: @seatings, plans: @plans })
+    and @differs_only_by_roster(before, changed_band)
+}
+
 // Nothing has changed, except that one band may have lost roles, codes, downloads and receipts.
 pub spec fn State.has_only_lost_access(self, before: State, changed_band: Str) -> Bool {
   identical(self, State {

@@ -17,15 +17,25 @@ spec fn names_of_players(piece: Piece, roster: Roster, count: Int) -> [Name] {
     .map(entry => entry.key)
 }
 
-spec fn is_player(piece: Piece, roster: Roster, familiar: Map<Name, Name>, player: Player) -> Bool {
+spec fn is_player(
+  piece: Piece,
+  roster: Roster,
+  familiar: Map<Name, Name>,
+  pins: Map<Name, Name>,
+  player: Player,
+) -> Bool {
   roster.get(player.name) is some(student)
     and player.is_absent == student.is_absent
     and not player.playable.is_empty()
     and (every part in player.playable {
       part < piece.parts.size and can_play(student, piece.parts.value_at(part))
     })
-    and (every part in 0..piece.parts.size {
-      if can_play(student, piece.parts.value_at(part)) { player.playable.has(part) }
+    and (if is_pinned(piece, roster, pins, player.name) {
+      player.playable.size == 1 and position_in(piece, pins, player.name) == player.playable[0]
+    } else {
+      every part in 0..piece.parts.size {
+        if can_play(student, piece.parts.value_at(part)) { player.playable.has(part) }
+      }
     })
     and player.familiar
       == if familiar.get(player.name) is some(part)
@@ -46,9 +56,10 @@ spec fn are_players(
   piece: Piece,
   roster: Roster,
   familiar: Map<Name, Name>,
+  pins: Map<Name, Name>,
   players: [Player],
 ) -> Bool {
-  (every player in players { is_player(piece, roster, familiar, player) })
+  (every player in players { is_player(piece, roster, familiar, pins, player) })
     and players.map(player => player.name) == names_of_players(piece, roster, roster.size)
     and have_different_names(players)
     and every name, student in roster {
@@ -422,15 +433,20 @@ spec data Setup {
   piece: Piece,
   roster: Roster,
   familiar: Map<Name, Name>,
+  pins: Map<Name, Name>,
   players: List<Player>,
   sheets: List<Sheet>,
   choices: List<Choices>,
 }
 
 spec fn Setup.is_true(self) -> Bool {
-  are_players(@piece, @roster, @familiar, @players)
+  are_players(@piece, @roster, @familiar, @pins, @players)
     and are_sheets(@piece, @sheets)
     and are_choices(@players, @sheets, @choices)
+}
+
+spec fn Setup.allows(self, parts: Map<Name, Name>) -> Bool {
+  keeps_pins(@piece, @roster, @pins, parts)
 }
 
 // Each player picks the part that `parts` gives them, if they can play it.
@@ -469,9 +485,19 @@ proof fn seats_are_suitable(setup: Setup, picks: [Size], parts: Map<Name, Name>)
   }
 }
 
-// A suitable part is one of some player's playable parts.
+proof fn pins_are_kept(setup: Setup, picks: [Size], parts: Map<Name, Name>) {
+  require setup.is_true(), are_parts_for(setup.piece, setup.players, picks, parts)
+  claim every name, part in setup.pins {
+    if is_suitable(setup.piece, setup.roster, name, part) { parts.get(name) == part }
+  } by {
+    player_of(setup, name, part)
+  }
+}
+
+// A suitable part is one of some player's playable parts, unless they're pinned to another.
 proof fn player_of(setup: Setup, name: Name, part: Name) {
   require setup.is_true(), is_suitable(setup.piece, setup.roster, name, part)
+  require if is_pinned(setup.piece, setup.roster, setup.pins, name) { setup.pins.get(name) == part }
   claim setup.piece.parts.position(part) is some(position) and any player in setup.players {
     player.name == name
       and player.playable.has(position)
@@ -480,7 +506,10 @@ proof fn player_of(setup: Setup, name: Name, part: Name) {
 }
 
 proof fn covered_line_is_carried(setup: Setup, picks: [Size], parts: Map<Name, Name>, bit: Int) {
-  require setup.is_true(), setup.follows(picks, parts), 0 <= bit < setup.piece.essential_lines.size
+  require setup.is_true(),
+    setup.allows(parts),
+    setup.follows(picks, parts),
+    0 <= bit < setup.piece.essential_lines.size
   require is_covered(setup.piece, setup.roster, parts, setup.piece.essential_lines[bit])
   claim search.is_carried(setup.choices, picks, bit)
 
@@ -505,14 +534,14 @@ proof fn carried_line_is_covered(setup: Setup, picks: [Size], parts: Map<Name, N
   claim bit < setup.piece.essential_lines.size
     and is_covered(setup.piece, setup.roster, parts, setup.piece.essential_lines[bit])
 
-  Setup { piece, roster, familiar, players, sheets, choices } = setup
+  Setup { piece, roster, familiar, pins, players, sheets, choices } = setup
   at = range_list(0, players.size)
       .first_where(at => has_bit(search.picked(choices, picks, at).lines, bit))
     else return
   picked_lines(players, sheets, choices, picks)
   position = seat(players, picks, at)
   prove is_seated(piece, players, picks, parts, at)
-    and is_player(piece, roster, familiar, players[at])
+    and is_player(piece, roster, familiar, pins, players[at])
   prove not players[at].is_absent
     and is_sheet(piece.essential_lines, piece.parts.value_at(position), sheets[position])
 }
@@ -557,7 +586,7 @@ proof fn moved_are_players(setup: Setup, parts: Map<Name, Name>) {
 }
 
 proof fn picks_match_rival(setup: Setup, picks: [Size], rival: Map<Name, Name>) {
-  require setup.is_true(), setup.follows(picks, rival)
+  require setup.is_true(), setup.allows(rival), setup.follows(picks, rival)
   claim search.line_count(setup.choices, picks) >= covered_count(setup.piece, setup.roster, rival)
   claim moved_players(setup.players, picks)
     <= moved_count(setup.piece, setup.roster, setup.familiar, rival)
@@ -637,7 +666,9 @@ proof fn beats_what_picks_beat(
     search.are_picks(setup.choices, found)
   require is_spread_from(setup.players, setup.choices, found, picks),
     are_parts_for(setup.piece, setup.players, picks, seated.parts)
-  require setup.follows(rival_picks, rival), search.is_no_worse(setup.choices, found, rival_picks)
+  require setup.allows(rival),
+    setup.follows(rival_picks, rival),
+    search.is_no_worse(setup.choices, found, rival_picks)
   claim seated.is_no_worse(setup.piece, setup.roster, rival)
 
   seating_matches_picks(setup, picks, seated.parts)
@@ -668,7 +699,7 @@ proof fn best_picks_beat_all(
     search.are_picks(setup.choices, found)
   require is_spread_from(setup.players, setup.choices, found, picks),
     are_parts_for(setup.piece, setup.players, picks, seated.parts)
-  require found.size <= 1 << 48
+  require setup.allows(rival), found.size <= 1 << 48
   require every other: List<Size> {
     if search.are_picks(setup.choices, other) { search.is_no_worse(setup.choices, found, other) }
   }
@@ -708,7 +739,10 @@ proof fn rival_changes_as_picks_do(
   earlier: Map<Name, Name>,
   rival: Map<Name, Name>,
 ) {
-  require setup.is_true(), setup.starts_from(earlier), setup.follows(picks, rival)
+  require setup.is_true(),
+    setup.starts_from(earlier),
+    setup.allows(rival),
+    setup.follows(picks, rival)
   require every player in setup.players {
     rival.get(player.name) is some(part)
       and is_suitable(setup.piece, setup.roster, player.name, part)
@@ -736,7 +770,10 @@ proof fn best_picks_change_least(
   earlier: Map<Name, Name>,
   rival: Map<Name, Name>,
 ) {
-  require setup.is_true(), setup.starts_from(earlier), identical(seated.familiar, setup.familiar)
+  require setup.is_true(),
+    setup.starts_from(earlier),
+    identical(seated.familiar, setup.familiar),
+    identical(seated.pins, setup.pins)
   require search.are_picks(setup.choices, found),
     is_spread_from(setup.players, setup.choices, found, picks),
     are_parts_for(setup.piece, setup.players, picks, seated.parts)
@@ -744,7 +781,7 @@ proof fn best_picks_change_least(
     if search.are_picks(setup.choices, other) { search.is_no_worse(setup.choices, found, other) }
   }
 
-  require seated.all_play_in(setup.piece, setup.roster, setup.familiar),
+  require seated.has_no_newcomers(setup.piece, setup.roster),
     seated.is_matched_by(setup.piece, setup.roster, rival)
   claim changed_count(setup.roster, earlier, seated.parts)
     <= changed_count(setup.roster, earlier, rival)
@@ -775,6 +812,7 @@ proof fn learning_keeps_it_right(
 ) {
   require was.is_right_for(piece, roster),
     identical(now.parts, was.parts),
+    identical(now.pins, was.pins),
     now.is_best == was.is_best
   require roster.has(name), now.familiar.get(name) == now.parts.get(name)
   require every other: Name {
@@ -792,6 +830,7 @@ pub proof fn equal_seating_is_right(right: Seating, other: Seating, piece: Piece
   prove every name: Name {
     other.parts.get(name) == right.parts.get(name)
       and other.familiar.get(name) == right.familiar.get(name)
+      and other.pins.get(name) == right.pins.get(name)
   }
 
   prove every line in piece.essential_lines {
@@ -802,7 +841,9 @@ pub proof fn equal_seating_is_right(right: Seating, other: Seating, piece: Piece
   prove moved_count(piece, roster, other.familiar, other.parts)
     == moved_count(piece, roster, right.familiar, right.parts)
   prove every rival: Map<Name, Name> {
-    if right.is_best { other.is_no_worse(piece, roster, rival) }
+    if right.is_best and keeps_pins(piece, roster, other.pins, rival) {
+      other.is_no_worse(piece, roster, rival)
+    }
   } by {
     prove right.is_no_worse(piece, roster, rival)
     prove moved_count(piece, roster, other.familiar, rival)
@@ -816,7 +857,9 @@ pub proof fn roster_order_is_ignored(seated: Seating, piece: Piece, roster: Rost
   claim seated.is_right_for(piece, other)
 
   prove every rival: Map<Name, Name> {
-    if seated.is_best { seated.is_no_worse(piece, other, rival) }
+    if seated.is_best and keeps_pins(piece, other, seated.pins, rival) {
+      seated.is_no_worse(piece, other, rival)
+    }
   } by {
     counts_ignore_roster_order(piece, roster, other, seated.familiar, seated.parts)
     counts_ignore_roster_order(piece, roster, other, seated.familiar, rival)

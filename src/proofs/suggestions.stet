@@ -31,8 +31,16 @@ spec fn are_taken_over(
   }
 }
 
-spec fn can_leave(piece: Piece, roster: Roster, student: Name, kept: [Name]) -> Bool {
-  any parts: Map<Name, Name> { are_taken_over(piece, roster, parts, student, kept) }
+spec fn can_leave(
+  piece: Piece,
+  roster: Roster,
+  pins: Map<Name, Name>,
+  student: Name,
+  kept: [Name],
+) -> Bool {
+  any parts: Map<Name, Name> {
+    keeps_pins(piece, roster, pins, parts) and are_taken_over(piece, roster, parts, student, kept)
+  }
 }
 
 // `covered` is the piece without its uncovered lines.
@@ -49,35 +57,32 @@ spec fn is_covered_part(
     }
 }
 
-// The others can cover all that `parts` does, apart from the lines that this student keeps.
+// The others can keep their pins and cover all that's covered, apart from the lines that this
+// student keeps.
 spec fn is_spared(
   piece: Piece,
   roster: Roster,
-  parts: Map<Name, Name>,
+  seated: Seating,
   student: Name,
   kept: [Name],
 ) -> Bool {
   opaque
 
   any others: Map<Name, Name> {
-    every line in piece.essential_lines {
-      if is_covered(piece, roster, parts, line) {
+    keeps_pins(piece, roster, seated.pins, others) and every line in piece.essential_lines {
+      if is_covered(piece, roster, seated.parts, line) {
         kept.has(line) or is_covered_without(piece, roster, others, student, line)
       }
     }
   }
 }
 
-pub spec fn StandIn.can_be_spared(
-  self,
-  piece: Piece,
-  roster: Roster,
-  parts: Map<Name, Name>,
-) -> Bool {
+pub spec fn StandIn.can_be_spared(self, piece: Piece, roster: Roster, seated: Seating) -> Bool {
   roster.get(@student) is some(student)
     and not student.is_absent
     and student.instruments.get(@instrument) == @level
-    and is_spared(piece, roster, parts, @student, @kept_lines)
+    and not is_pinned(piece, roster, seated.pins, @student)
+    and is_spared(piece, roster, seated, @student, @kept_lines)
 }
 
 // If the line is heard, then it's from one of `sole` or from two students.
@@ -115,13 +120,14 @@ proof fn spare_player_keeps_nothing(
 proof fn leaving_spares(
   piece: Piece,
   roster: Roster,
-  parts: Map<Name, Name>,
+  seated: Seating,
   covered: Piece,
   student: Name,
   kept: [Name],
 ) {
-  require is_covered_part(piece, roster, parts, covered), can_leave(covered, roster, student, kept)
-  claim is_spared(piece, roster, parts, student, kept)
+  require is_covered_part(piece, roster, seated.parts, covered),
+    can_leave(covered, roster, seated.pins, student, kept)
+  claim is_spared(piece, roster, seated, student, kept)
 }
 
 proof fn one_more_is_counted(
@@ -165,31 +171,61 @@ fn with_seat(roster: Roster, parts: Map<Name, Name>, student: Name, part: Name) 
   seats
 }
 
+// No pin names the new version, so the same students are pinned before and after it's uploaded.
+proof fn upload_keeps_pins(
+  suggestion: Suggestion,
+  piece: Piece,
+  roster: Roster,
+  seated: Seating,
+  extended: Piece,
+  name: Name,
+  reseated: Seating,
+  parts: Map<Name, Name>,
+) {
+  require suggestion.is_uploaded(piece, extended, name)
+  require seated.is_right_for(piece, roster), reseated.pins == seated.pins
+  claim every student: Name {
+    is_pinned(extended, roster, reseated.pins, student)
+      == is_pinned(piece, roster, seated.pins, student)
+  }
+
+  claim keeps_pins(extended, roster, reseated.pins, parts)
+    == keeps_pins(piece, roster, seated.pins, parts)
+
+  prove every student: Name { reseated.pins.get(student) == seated.pins.get(student) }
+  prove every student, part in seated.pins {
+    is_suitable(extended, roster, student, part) == is_suitable(piece, roster, student, part)
+  }
+}
+
 proof fn stand_in_covers_more(
   stand_in: StandIn,
   suggestion: Suggestion,
   line: Name,
   piece: Piece,
   roster: Roster,
-  parts: Map<Name, Name>,
+  seated: Seating,
   extended: Piece,
   name: Name,
   others: Map<Name, Name>,
   reseated: Seating,
 ) {
-  require stand_in.is_given_by(suggestion, line), stand_in.can_be_spared(piece, roster, parts)
+  require stand_in.is_given_by(suggestion, line), stand_in.can_be_spared(piece, roster, seated)
   require suggestion.is_uploaded(piece, extended, name),
     reseated.is_right_for(extended, roster),
     reseated.is_best
-  require piece.essential_lines.has(line), not is_covered(piece, roster, parts, line)
+  require seated.is_right_for(piece, roster),
+    reseated.pins == seated.pins,
+    keeps_pins(piece, roster, seated.pins, others)
+  require piece.essential_lines.has(line), not is_covered(piece, roster, seated.parts, line)
   require every each in piece.essential_lines {
-    if is_covered(piece, roster, parts, each) {
+    if is_covered(piece, roster, seated.parts, each) {
       stand_in.kept_lines.has(each)
         or is_covered_without(piece, roster, others, stand_in.student, each)
     }
   }
 
-  claim covered_count(extended, roster, reseated.parts) > covered_count(piece, roster, parts)
+  claim covered_count(extended, roster, reseated.parts) > covered_count(piece, roster, seated.parts)
 
   rival = with_seat(roster, others, stand_in.student, name)
 
@@ -203,9 +239,12 @@ proof fn stand_in_covers_more(
   one_more_is_counted(
     piece.essential_lines,
     line,
-    each => is_covered(piece, roster, parts, each),
+    each => is_covered(piece, roster, seated.parts, each),
     each => is_covered(extended, roster, rival, each),
   )
+  upload_keeps_pins(suggestion, piece, roster, seated, extended, name, reseated, others)
+  prove not is_pinned(extended, roster, reseated.pins, stand_in.student)
+  prove keeps_pins(extended, roster, reseated.pins, rival)
   prove reseated.is_no_worse(extended, roster, rival)
 }
 
@@ -227,7 +266,9 @@ proof fn new_version_is_played(
   parts: Map<Name, Name>,
 ) {
   require suggestion.is_uploaded(piece, extended, name), suggestion.lines.has(line)
-  require seated.is_right_for(piece, roster), seated.is_best
+  require seated.is_right_for(piece, roster),
+    seated.is_best,
+    keeps_pins(piece, roster, seated.pins, parts)
   require covered_count(extended, roster, parts) > covered_count(piece, roster, seated.parts)
   claim is_covered(extended, roster, parts, line)
 
@@ -245,23 +286,23 @@ proof fn suggestion_fills(
   roster: Roster,
   seated: Seating,
 ) {
-  require stand_in.is_given_by(suggestion, line),
-    stand_in.can_be_spared(piece, roster, seated.parts)
+  require stand_in.is_given_by(suggestion, line), stand_in.can_be_spared(piece, roster, seated)
   require seated.is_right_for(piece, roster), seated.is_best
   require piece.essential_lines.has(line), not coverage.is_heard(piece, roster, seated.parts, line)
-  claim suggestion.fills(line, piece, roster, seated.parts)
+  claim suggestion.fills(line, piece, roster, seated)
 
   prove every extended: Piece, name: Name, reseated: Seating {
     if suggestion.is_uploaded(piece, extended, name)
         and reseated.is_right_for(extended, roster)
-        and reseated.is_best {
+        and reseated.is_best
+        and reseated.pins == seated.pins {
       is_covered(extended, roster, reseated.parts, line)
         and covered_count(extended, roster, reseated.parts)
           > covered_count(piece, roster, seated.parts)
     }
   } by {
     prove every others: Map<Name, Name> {
-      if every each in piece.essential_lines {
+      if keeps_pins(piece, roster, seated.pins, others) and every each in piece.essential_lines {
         if is_covered(piece, roster, seated.parts, each) {
           stand_in.kept_lines.has(each)
             or is_covered_without(piece, roster, others, stand_in.student, each)
@@ -271,10 +312,11 @@ proof fn suggestion_fills(
       }
     } by {
       stand_in_covers_more(
-        stand_in, suggestion, line, piece, roster, seated.parts, extended, name, others, reseated,
+        stand_in, suggestion, line, piece, roster, seated, extended, name, others, reseated,
       )
     }
 
+    upload_keeps_pins(suggestion, piece, roster, seated, extended, name, reseated, reseated.parts)
     new_version_is_played(suggestion, line, piece, roster, seated, extended, name, reseated.parts)
   }
 }
