@@ -9,7 +9,7 @@ import server/private_rows { Private, Reader }
 import ./flags { Downloads, Held, Version }
 import ./music { Event, Name, Occasion, Part, Piece, Roster, Student, Title }
 import ./seating { Seating }
-import ./state { is_kept_or_own, seating_is_kept, State }
+import ./state { is_kept_or_own, plans_are_kept, seating_is_kept, State }
 
 // The operator's FOUNDING_CODE, if there is one.
 pub type FoundingCode { secret: Secret? }
@@ -276,6 +276,7 @@ pub fn Player.record_event_receipt(
 
 pub fn Player.record_download(self, edit state: State, piece_name: Name, version: Version) {
   claim if (old state).is_valid() { state.is_valid() }
+  claim if (old state).has_valid_plans() { state.has_valid_plans() }
   claim state.keeps_seats(old state)
 
   // This records the version, and changes no other download of this student's or of anyone else's.
@@ -302,6 +303,7 @@ pub fn Player.record_download(self, edit state: State, piece_name: Name, version
   var seated = seating_of(state, @reader, piece_name)
   if seated.learn(piece, @name, student, version.part) {
     state.seatings.put((band, piece_name), Private(band, seated))
+    prove state.keeps_seats(was)
     prove every roster: Roster {
       if was.has_roster(band, roster)
           and was.saved_seating(band, piece_name).is_right_for(piece, roster) {
@@ -320,6 +322,8 @@ pub fn Player.record_download(self, edit state: State, piece_name: Name, version
   } by {
     seating_is_kept(was, state, other, name)
   }
+
+  proof plans_are_kept(was, state)
 }
 
 fn piece_names_in(state: State, reader: Reader) -> List<Name> {

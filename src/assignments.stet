@@ -12,7 +12,7 @@ import ./music { Name, Piece, Roster }
 import ./plans
 import ./seating { Seating }
 import ./state {
-  database, is_kept_or_own, plans_are_kept, seating_is_kept, seatings_are_kept, State,
+  database, is_kept_or_own, other_pieces_keep_plans, seating_is_kept, seatings_are_kept, State,
 }
 
 pub fn add_routes(edit router: http.Router<Text>) {
@@ -44,6 +44,7 @@ pub fn reseat_band(edit state: State, arranger: Arranger, max_steps: Int = steps
   claim if (old state).is_valid_but_for_roster(band) { state.is_valid() }
   claim state.has_fewest_changes(old state)
   claim state.differs_only_in_seatings(old state)
+  claim every other: Text, piece: Text { state.has_same_pins(old state, other, piece) }
   claim every other: Text, piece: Text {
     is_kept_or_own(
       state.seatings.row((other, piece)),
@@ -82,10 +83,11 @@ pub spec fn has_only_reseated(before: State, after: State, band: Str, pieces: [N
   }
 }
 
-// The seating is right for the piece, and changes least from the one that's saved.
+// The seating is right for the piece and its pins, and changes least from the one that's saved.
 spec fn is_next(state: State, band: Str, name: Str, roster: Roster, next: Seating) -> Bool {
   state.saved_piece(band, name) is some(piece)
     and next.is_right_for(piece, roster)
+    and (if state.has_roster(band, roster) { state.has_pins(band, name, next.pins) })
     and next.changes_least(piece, roster, state.saved_seating(band, name).parts)
 }
 
@@ -143,10 +145,12 @@ fn save_all(
 
   claim every piece in pieces { is_right(state, band, piece, roster) }
   claim has_only_reseated(old state, state, band, pieces)
+  claim every other: Text, piece: Text { state.has_same_pins(old state, other, piece) }
   claim state.has_fewest_changes(old state)
 
   for at, piece in pieces {
     invariant every done in pieces[..at] { is_right(state, band, done, roster) }
+    invariant every other: Text, name: Text { state.has_same_pins(old state, other, name) }
 
     last = arranger.seating(state, piece)
     prove every saved: Piece {
@@ -253,7 +257,7 @@ fn reseat_and_plan(edit state: State, arranger: Arranger, piece: Name, take seat
     seating_is_kept(was, state, band, name)
   }
 
-  proof plans_are_kept(was, state)
+  proof other_pieces_keep_plans(was, state, arranger.band(), piece)
   spec reseated = state
   plans.plan_piece(edit state, arranger, piece)
   proof seatings_are_kept(reseated, state)

@@ -12,7 +12,7 @@ import ./assignments
 import ./events
 import ./music { Level, Lines, Name, Part, Piece, Title }
 import ./plans
-import ./state { database, State }
+import ./state { database, other_pieces_keep_plans, State }
 
 const max_file_bytes = 50 << 20
 const max_parts = 200
@@ -236,7 +236,10 @@ fn delete_part(
 }
 
 fn save(edit state: State, arranger: Arranger, name: Name, take piece: Piece) {
+  spec was = state
   state.pieces.put((arranger.band(), name), Private(arranger.band(), piece))
   assignments.reseat_piece(edit state, arranger, name)
+  proof other_pieces_keep_plans(was, state, arranger.band(), name)
   plans.plan_piece(edit state, arranger, name)
+  prove if was.has_valid_plans() { state.has_valid_plans() }
 }

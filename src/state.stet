@@ -143,6 +143,8 @@ pub fn State.remove_band(edit self, band: Str) {
 // library calls it as that account, until it returns false. Several full bands would be too much
 // for one change.
 pub fn State.leave_one_band(edit self, edit tx: Tx, _member_id: Str) -> Bool {
+  claim if (old self).has_valid_plans() { @has_valid_plans() }
+
   [(account, band), ..] = @roles.keys_in(:under(tx.user_id)) else return false
   if @is_arranger(account, band) { @remove_band(band) } else { @roles.remove((account, band)) }
   true

@@ -18,6 +18,22 @@ pub spec fn State.saved_student(self, band: Str, name: Str) -> Student? {
   opened(@students.row((band, name)), band)
 }
 
+// A pin lasts for as long as its piece, its part and its student do.
+pub spec fn State.saved_pin(self, band: Str, piece: Str, student: Name) -> Name? {
+  @saved_seating(band, piece)
+    .lasting_pin(try @saved_piece(band, piece), student, @saved_student(band, student) is not none)
+}
+
+pub spec fn State.has_pins(self, band: Str, piece: Str, pins: Map<Name, Name>) -> Bool {
+  every student: Name { pins.get(student) == @saved_pin(band, piece, student) }
+}
+
+pub spec fn State.has_same_pins(self, before: State, band: Str, piece: Str) -> Bool {
+  every student: Name {
+    @saved_pin(band, piece, student) == before.saved_pin(band, piece, student)
+  }
+}
+
 // What a student last downloaded or confirmed of a piece.
 pub spec fn State.saved_download(self, band: Str, student: Str, piece: Name) -> Version? {
   (try opened(@downloads.row((band, student)), band)).get(piece)
@@ -152,10 +168,11 @@ pub spec fn State.has_attendance(self, band: Str, absent: [Name], roster: Roster
   }
 }
 
-// The plan is right for the piece, the roster and the event's absences as they are now.
+// The plan is right for the piece, its pins, the roster and the event's absences as they are now.
 pub spec fn State.is_plan_for(self, band: Str, event: Name, name: Name, plan: Seating) -> Bool {
   @saved_event(band, event) is some(saved)
     and @saved_piece(band, name) is some(piece)
+    and @has_pins(band, name, plan.pins)
     and any roster: Roster {
       @has_attendance(band, saved.absent, roster) and plan.is_right_for(piece, roster)
     }
@@ -304,7 +321,8 @@ pub proof fn plan_is_kept(before: State, after: State, band: Str, event: Name, p
       and identical(after.saved_event(band, event)?.absent, before.saved_event(band, event)?.absent)
       and identical(after.pieces.row((band, piece)), before.pieces.row((band, piece)))
       and identical(after.plans.row((band, event, piece)), before.plans.row((band, event, piece)))
-      and after.has_same_players(before, band) {
+      and after.has_same_players(before, band)
+      and after.has_same_pins(before, band, piece) {
     after.is_planned(band, event, piece)
   }
 }
@@ -314,6 +332,7 @@ pub proof fn plans_are_kept(before: State, after: State) {
     identical(after.plans, before.plans),
     identical(after.pieces, before.pieces)
   require every band: Text { after.has_same_players(before, band) }
+  require every band: Text, piece: Text { after.has_same_pins(before, band, piece) }
   claim if before.has_valid_plans() { after.has_valid_plans() }
 
   prove every band: Text, event: Name, piece: Name {
@@ -329,7 +348,8 @@ pub proof fn other_plans_are_kept(before: State, after: State, changed_band: Str
     identical(after.pieces, before.pieces)
   require every band: Text, name: Text {
     band == changed_band
-      or identical(after.students.row((band, name)), before.students.row((band, name)))
+      or (identical(after.students.row((band, name)), before.students.row((band, name)))
+        and identical(after.seatings.row((band, name)), before.seatings.row((band, name))))
   }
 
   claim if before.has_valid_plans() { after.has_valid_plans_but_for_roster(changed_band) }
@@ -343,4 +363,46 @@ pub proof fn other_plans_are_kept(before: State, after: State, changed_band: Str
   }
 }
 
+// After a change to one piece or its seating, only that piece has to be planned again.
+pub proof fn other_pieces_keep_plans(
+  before: State,
+  after: State,
+  changed_band: Str,
+  changed_piece: Name,
+) {
+  require identical(after.events, before.events),
+    identical(after.plans, before.plans),
+    identical(after.students, before.students)
+  require every band: Text, piece: Text {
+    (band == changed_band and piece == changed_piece)
+      or (identical(after.pieces.row((band, piece)), before.pieces.row((band, piece)))
+        and identical(after.seatings.row((band, piece)), before.seatings.row((band, piece))))
+  }
+
+  claim every band: Text, event: Name, piece: Name {
+    is_due = band == changed_band and piece == changed_piece and after.lists(band, event, piece)
+    if before.is_planned(band, event, piece) and not is_due { after.is_planned(band, event, piece) }
+  } by {
+    plan_is_kept(before, after, band, event, piece)
+  }
+}
+
 pub proof fn new_state_has_valid_plans() { claim State {}.has_valid_plans() }
+
+// Rule 13 of NOTES.md, from the student's side. Whoever is away, they have the part that they were
+// pinned to, in every folder that has the piece.
+pub proof fn pin_holds(state: State, band: Text, occasion: Occasion, piece_name: Name, name: Name) {
+  require state.is_valid(), state.has_valid_plans()
+  require if occasion is :event(event) { state.lists(band, event, piece_name) }
+  claim if state.saved_seating(band, piece_name).pins.get(name) is some(pin) {
+    state.saved_student(band, name) is some(student)
+      and state.saved_piece(band, piece_name) is some(piece)
+      and piece.parts.get(pin) is some(part)
+      and (state.seating_for(band, occasion, piece_name).parts.get(name) == pin
+        or not seating.can_play(student, part))
+  }
+
+  prove state.is_seated(band, piece_name)
+
+  if occasion is :event(event) { prove state.is_planned(band, event, piece_name) }
+}
