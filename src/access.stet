@@ -277,7 +277,7 @@ pub fn Player.record_event_receipt(
 pub fn Player.record_download(self, edit state: State, piece_name: Name, version: Version) {
   claim if (old state).is_valid() { state.is_valid() }
   claim if (old state).has_valid_plans() { state.has_valid_plans() }
-  claim state.keeps_seats(old state)
+  claim state.has_only_learned(old state, @band(), @name)
 
   // This records the version, and changes no other download of this student's or of anyone else's.
   claim every any_band: Text, student: Text, piece: Name {
@@ -303,7 +303,7 @@ pub fn Player.record_download(self, edit state: State, piece_name: Name, version
   var seated = seating_of(state, @reader, piece_name)
   if seated.learn(piece, @name, student, version.part) {
     state.seatings.put((band, piece_name), Private(band, seated))
-    prove state.keeps_seats(was)
+    prove state.has_only_learned(was, band, @name)
     prove every roster: Roster {
       if was.has_roster(band, roster)
           and was.saved_seating(band, piece_name).is_right_for(piece, roster) {

@@ -243,11 +243,14 @@ pub spec fn State.differs_only_by_roster(self, before: State, changed_band: Str)
     }
 }
 
-// Every seating has the parts and the pins that it had.
-pub spec fn State.keeps_seats(self, before: State) -> Bool {
+// No seating has changed, except that this student may have learned a regular part.
+pub spec fn State.has_only_learned(self, before: State, changed_band: Str, student: Str) -> Bool {
   every band: Text, piece: Text {
     (now, was) = (@seatings.row((band, piece)), before.seatings.row((band, piece)))
-    identical(now, was) or has_same_seats(was, now, private_rows.read_as(band))
+    identical(now, was)
+      or (band == changed_band
+        and has_same_seats(was, now, private_rows.read_as(band))
+        and before.only_learns(private_rows.read_as(band), piece, student, was, now))
   }
 }
 
