@@ -149,7 +149,6 @@ fn save_all(
   claim state.has_fewest_changes(old state)
 
   for at, piece in pieces {
-    invariant every done in pieces[..at] { is_right(state, band, done, roster) }
     invariant every other: Text, name: Text { state.has_same_pins(old state, other, name) }
 
     last = arranger.seating(state, piece)

@@ -464,9 +464,7 @@ fn Player.choices(self, sheets: [Sheet], player_count: Size) -> Choices {
 
   var choices = List<Choice>()
   choices.reserve(@playable.size)
-  for at, part in @playable {
-    invariant choices.size == at
-
+  for part in @playable {
     lines = @lines_on(sheets[part]) & sheets[part].essential
     choices.push(Choice { lines, cost: @cost_of(part, player_count) })
   }

@@ -489,8 +489,6 @@ proof fn pins_are_kept(setup: Setup, picks: [Size], parts: Map<Name, Name>) {
   require setup.is_true(), are_parts_for(setup.piece, setup.players, picks, parts)
   claim every name, part in setup.pins {
     if is_suitable(setup.piece, setup.roster, name, part) { parts.get(name) == part }
-  } by {
-    player_of(setup, name, part)
   }
 }
 
@@ -793,7 +791,7 @@ proof fn best_picks_change_least(
   seating_matches_picks(setup, found, seated.parts)
   picks_match_rival(setup, rival_picks, rival)
   cost_adds_up(setup, found, players.size)
-  cost_adds_up(setup, rival_picks, players.size)
+  cost_adds_up(setup, rival_picks, players.size)  // Both costs split into moves and changes.
 
   // The rival pays no more for moves, so it has to pay at least as much for changes.
   prove changed_players(players, found) <= changed_players(players, rival_picks)

@@ -193,9 +193,6 @@ proof fn upload_keeps_pins(
     == keeps_pins(piece, roster, seated.pins, parts)
 
   prove every student: Name { reseated.pins.get(student) == seated.pins.get(student) }
-  prove every student, part in seated.pins {
-    is_suitable(extended, roster, student, part) == is_suitable(piece, roster, student, part)
-  }
 }
 
 proof fn stand_in_covers_more(
@@ -243,6 +240,8 @@ proof fn stand_in_covers_more(
     each => is_covered(extended, roster, rival, each),
   )
   upload_keeps_pins(suggestion, piece, roster, seated, extended, name, reseated, others)
+
+  // Only the stand-in has left the others' parts, and they aren't pinned.
   prove not is_pinned(extended, roster, reseated.pins, stand_in.student)
   prove keeps_pins(extended, roster, reseated.pins, rival)
   prove reseated.is_no_worse(extended, roster, rival)
