@@ -9,7 +9,7 @@ import server/private_rows { Private, Reader }
 import ./flags { Downloads, Held, Version }
 import ./music { Event, Name, Occasion, Part, Piece, Roster, Student, Title }
 import ./seating { Seating }
-import ./state { is_kept_or_own, opened, plans_are_kept, seating_is_kept, State }
+import ./state { is_kept_or_own, only_learned, plans_are_kept, seating_is_kept, State }
 
 // The operator's FOUNDING_CODE, if there is one.
 pub type FoundingCode { secret: Secret? }
@@ -303,10 +303,7 @@ pub fn Player.record_download(self, edit state: State, piece_name: Name, version
   var seated = seating_of(state, @reader, piece_name)
   if seated.learn(piece, @name, student, version.part) {
     state.seatings.put((band, piece_name), Private(band, seated))
-
-    // A piece with no saved seating has no part to learn.
-    prove opened(was.seatings.row((band, piece_name)), band) is not none
-    prove state.has_only_learned(was, band, @name)
+    proof only_learned(was, state, band, piece_name, @name)
     prove every roster: Roster {
       if was.has_roster(band, roster)
           and was.saved_seating(band, piece_name).is_right_for(piece, roster) {

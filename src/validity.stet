@@ -254,6 +254,27 @@ pub spec fn State.has_only_learned(self, before: State, changed_band: Str, stude
   }
 }
 
+pub proof fn only_learned(before: State, after: State, band: Str, piece_name: Str, student: Str) {
+  require every other: Text, name: Text {
+    (other == band and name == piece_name)
+      or identical(after.seatings.row((other, name)), before.seatings.row((other, name)))
+  }
+
+  require before.saved_piece(band, piece_name) is some(piece)
+    and opened(before.seatings.row((band, piece_name)), band) is some(was)
+    and opened(after.seatings.row((band, piece_name)), band) is some(now)
+    and identical(now.parts, was.parts)
+    and identical(now.pins, was.pins)
+    and every name: Name {
+      now.familiar.get(name) == was.familiar.get(name)
+        or (name == student
+          and now.familiar.get(name) is some(part)
+          and piece.parts.get(part)?.is_alternate == false)
+    }
+
+  claim after.has_only_learned(before, band, student)
+}
+
 // Nothing has changed but one band's seatings and plans.
 pub spec fn State.differs_only_in_assignments(self, before: State, changed_band: Str) -> Bool {
   identical(self, State { ..before, seatings: @seatings, plans: @plans })
