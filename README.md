@@ -2,9 +2,10 @@
 
 An HTTP sheet music store that fills each band member's folder from the available parts. When
 players are absent, it covers the essential lines first, and moves as few students from their
-familiar parts as it can. After that, it changes as few folders as it can. For a line that nobody can
-cover, it tells the arranger which version to write. Concerts and rehearsals can be planned ahead,
-each with its own absences and folders.
+familiar parts as it can. After that, it changes as few folders as it can. The arranger can pin a
+student to a part, and they're then left on it. For a line that nobody can cover, it tells the
+arranger which version to write. Concerts and rehearsals can be planned ahead, each with its own
+absences and folders.
 
 ## Running it
 `stet build` writes the server to tmp/main. It listens on `HOST` (127.0.0.1) and `PORT` (8080), and
@@ -79,7 +80,8 @@ difficulties go from 1 to 100, on a scale of your own.
 | `GET /pieces`; `GET`, `PUT`, `DELETE /pieces/:piece` | `title`, `essential_lines`, and any `other_lines` |
 | `GET`, `PUT`, `DELETE /pieces/:piece/parts/:part` | The file. An upload takes `instrument`, `difficulty`, each `line`, and `alternate`. Any other name in its query gets 400 |
 | `PUT /pieces/:piece/familiar/:student` | Name the `part` that a student knows |
-| `GET /pieces/:piece/assignments` | Who plays what, and the `uncovered` lines with `suggestions` |
+| `PUT`, `DELETE /pieces/:piece/pins/:student` | Pin a student to a `part`, in place of any earlier pin in the piece, or remove their pin |
+| `GET /pieces/:piece/assignments` | Who plays what, whether each `is_pinned`, and the `uncovered` lines with `suggestions` |
 | `GET /events` | The `events` by date and then name, each with `event`, `title` and `date` |
 | `GET`, `PUT`, `DELETE /events/:event` | `title`, `date` (YYYY-MM-DD), `pieces` in playing order, and who'll be `absent` |
 | `GET /events/:event/pieces/:piece/assignments` | The same report, for the event's plan |
@@ -100,12 +102,20 @@ A download clears its flag when the server has handed the whole file to the netw
 100 KB say, is handed over at once, so its flag clears even if the phone never gets it. The sure way
 is to fetch the file and then confirm it, with the hash of the bytes that arrived.
 
+A pinned student gets their part, regular or alternate, today and in every event that lists the
+piece, whether they're here or away. They don't cover for anyone, even if that leaves an essential
+line uncovered, and no suggestion counts on moving them. Everyone else is assigned around the pins,
+and `is_best` means the best with those pins. A pin changes no familiar part, and ends when its part,
+piece or student is deleted. **A pin never gives a student a part that they can't play.** Setting one
+gets 409 `cannot_play`. If the student or the part changes so that they can't, the pin is ignored,
+and `is_pinned` is false, until they can again or you remove it.
+
 Each of an event's pieces is planned by today's rules, as if exactly its `absent` were away. A piece
-is planned again when you put the event, put or delete a student, change that piece or its parts, or
-name a familiar part in it. **A plan and its report go by the familiar parts as they were when it was
-last planned.** So a part that a student has learned since then doesn't count until, say, you put the
-event again. An event's file is flagged unless it matches the student's last download or receipt in
-the everyday folder, or their last receipt in that event.
+is planned again when you put the event, put or delete a student, change that piece or its parts,
+name a familiar part in it, or set or remove one of its pins. **A plan and its report go by the
+familiar parts as they were when it was last planned.** So a part that a student has learned since
+then doesn't count until, say, you put the event again. An event's file is flagged unless it matches
+the student's last download or receipt in the everyday folder, or their last receipt in that event.
 
 An event's readiness has these. Its lists go in playing order, and then by the piece's order of lines
 or the student's name.
@@ -137,26 +147,28 @@ that request and saves nothing. They trust the libraries for the store, sign-in,
 **Saved assignments.** After every change, by any route, these hold of each piece as it's saved:
 - Each student has at most one part, for an instrument that they play and within their level, and
   has one if there's any that they could play.
-- Unless the piece is marked `"is_best": false`, no way to hand out its parts covers more essential
-  lines, or covers as many with fewer students off their familiar parts.
-- Nobody who has left the roster has a part or a familiar part.
+- A student who is pinned to a part that they can play has it, whoever is away.
+- Unless the piece is marked `"is_best": false`, no way to hand out its parts that keeps the pins
+  covers more essential lines, or covers as many with fewer students off their familiar parts.
+- Nobody who has left the roster has a part, a familiar part or a pin, and no pin is to a deleted part.
 
 That's proved from an empty store onward. Data that an earlier version saved isn't read again to
 check it. It's also proved that a search which is cut short does no worse than the assignments that
-it was given to start from.
+it was given to start from, if those keep the pins, and that reseating the band loses no pin whose
+student and part are still there.
 
 **Fewest changes.** This is about a piece that's marked best, in which every student who has a part
-also has a familiar one.
-- If a change, by any route, alters its assignments for today, then no others that cover as many lines
-  with as few students off their familiar parts would have given fewer students a different part from
-  the one that they had before that change.
+also has a familiar one or is pinned.
+- If a change, by any route, alters its assignments for today, then no others that keep the pins, and
+  cover as many lines with as few students off their familiar parts, would have given fewer students a
+  different part from the one that they had before that change.
 - The function that makes a plan for an event does the same, counting from the piece's saved plan, or
   from today's assignments if it has none. That a request saves only one plan for it is only tested.
 
 **Events.**
-- After every change, each of an event's pieces has a plan, and no other piece does. The three rules
-  above hold of it, with exactly the event's `absent` away, and by the familiar parts that are saved
-  with it.
+- After every change, each of an event's pieces has a plan, and no other piece does. The four rules
+  above hold of it, with exactly the event's `absent` away, with today's pins, and by the familiar
+  parts that are saved with it.
 - The functions that put an event, delete one or record a receipt in one change nothing outside that
   event. Those that mark today's absences and reseat the band change nothing in any event. No change
   by a student touches an event or its plans.
@@ -166,10 +178,11 @@ also has a familiar one.
 
 **The arranger's report,** for today or for an event.
 - It has the saved roster, parts and `is_best`, and its uncovered lines are exactly the essential
-  ones that nobody who's here plays. An event's goes by its own plan and absences.
+  ones that nobody who's here plays. An event's goes by its own plan and absences. `is_pinned` is
+  true exactly for those who are pinned to a part that they can play.
 - If a report has `"is_best": true`, and one of its suggestions is uploaded under a new name with
-  nothing else changed, then any assignments that are marked best cover that line, and more lines
-  in all.
+  nothing else changed, then any assignments that have the same pins and are marked best cover that
+  line, and more lines in all.
 
 **A student's folder.**
 - It lists each of the band's pieces, or the event's, with the student's own saved part if they have
@@ -185,11 +198,11 @@ also has a familiar one.
 **Who may do what.**
 - Outside src/state.stet, code can add a band only with a permission that one function gives. That
   function gives it exactly when the server has no founding code, or is passed the same code.
-- Only its arranger changes a band's roster, pieces or events, moves a student to another part, or
-  makes an invitation. A student can't change another's downloads, receipts or familiar parts, or
-  make an alternate familiar. An account gets into a band only by founding it or by using up an
-  invitation. Given a code's hash, the function that accepts it gives out only the place that was
-  saved with that hash.
+- Only its arranger changes a band's roster, pieces or events, moves a student to another part, sets
+  or removes a pin, or makes an invitation. A student can't change another's downloads, receipts or
+  familiar parts, or make an alternate familiar. An account gets into a band only by founding it or by
+  using up an invitation. Given a code's hash, the function that accepts it gives out only the place
+  that was saved with that hash.
 - Apart from the store's own rules, a band's title, students, pieces, events, assignments, downloads
   and receipts can be opened only through four functions, which refuse an account without the right
   place in the band, and give an outsider 404. The reports, readiness, the folders and the sending of
@@ -210,9 +223,12 @@ proved.
   starts from the saved assignments, when a regular part becomes familiar, and the report's
   `familiar_part` and `is_moved`. src/season.tests compares reports and folders with a plain model
   over random seasons.
+- That setting or removing a pin saves just that and changes no familiar part, which pins are refused,
+  and that a pin outlasts the arranger's other changes. The model covers pins too.
 - That students with no familiar part spread over the parts with as few alternates as they can, and
   that with just one regular part to go to, they change no more than that takes.
-- That each instrument that's here gets a suggestion, with no more lines than it needs.
+- That each instrument of an unpinned student who's here gets a suggestion, with no more lines than it
+  needs.
 - That a finished download or a receipt is recorded, which receipts are refused, and that downloads
   are forgotten only with their piece or their student's account.
 - In an event: when a piece is planned again, that its plan takes the familiar parts of that moment,
