@@ -144,34 +144,39 @@ about two seconds, and other changes wait for it.
 The proofs are about calls that return, so they don't rule out a panic or a time limit, which fails
 that request and saves nothing. They trust the libraries for the store, sign-in, files and JSON.
 
+They go by the roster, absences, parts, pins and familiar parts that are saved. That a request saves
+what you asked for, and that your pins and familiar parts outlast later changes, is only tested.
+
 **Saved assignments.** After every change, by any route, these hold of each piece as it's saved:
 - Each student has at most one part, for an instrument that they play and within their level, and
   has one if there's any that they could play.
 - A student who is pinned to a part that they can play has it, whoever is away.
 - Unless the piece is marked `"is_best": false`, no way to hand out its parts that keeps the pins
   covers more essential lines, or covers as many with fewer students off their familiar parts.
+  Nothing is proved about lines that aren't essential, or about how evenly new students are spread.
 - Nobody who has left the roster has a part, a familiar part or a pin, and no pin is to a deleted part.
 
 That's proved from an empty store onward. Data that an earlier version saved isn't read again to
-check it. It's also proved that a search which is cut short does no worse than the assignments that
-it was given to start from, if those keep the pins, and that reseating the band loses no pin whose
-student and part are still there.
+check it.
+
+Two things are also proved of the step that works the assignments out again. If its search is cut
+short, it does no worse than the assignments that it started from, provided that those keep the pins.
+And it loses no pin whose student and part are still there.
 
 **Fewest changes.** This is about a piece that's marked best, in which every student who has a part
 also has a familiar one or is pinned.
-- If a change, by any route, alters its assignments for today, then no others that keep the pins, and
-  cover as many lines with as few students off their familiar parts, would have given fewer students a
-  different part from the one that they had before that change.
+- Each change, by any route, gives as few students as it can a different part for today. Changing
+  fewer would break a pin, cover fewer essential lines, or take more students off their familiar parts.
 - The function that makes a plan for an event does the same, counting from the piece's saved plan, or
   from today's assignments if it has none. That a request saves only one plan for it is only tested.
 
 **Events.**
 - After every change, each of an event's pieces has a plan, and no other piece does. The four rules
-  above hold of it, with exactly the event's `absent` away, with today's pins, and by the familiar
-  parts that are saved with it.
+  under "Saved assignments" hold of each plan, with exactly the event's `absent` away and with today's
+  pins. They go by the familiar parts that were saved with the plan, which may be older than today's.
 - The functions that put an event, delete one or record a receipt in one change nothing outside that
-  event. Those that mark today's absences and reseat the band change nothing in any event. No change
-  by a student touches an event or its plans.
+  event. Those that mark today's absences and work out today's assignments change nothing in any
+  event. A student can't change an event's details or its plans.
 - Readiness has exactly the essential lines that nobody who's coming plays, and is marked best
   exactly when every plan is. `waiting` has exactly the files that are flagged in the folders of
   those who are coming.
@@ -180,9 +185,8 @@ also has a familiar one or is pinned.
 - It has the saved roster, parts and `is_best`, and its uncovered lines are exactly the essential
   ones that nobody who's here plays. An event's goes by its own plan and absences. `is_pinned` is
   true exactly for those who are pinned to a part that they can play.
-- If a report has `"is_best": true`, and one of its suggestions is uploaded under a new name with
-  nothing else changed, then any assignments that have the same pins and are marked best cover that
-  line, and more lines in all.
+- Uploading a suggested version under a new name covers its line, and more essential lines in all.
+  That's proved if the report is marked best both before and after, and nothing else has changed.
 
 **A student's folder.**
 - It lists each of the band's pieces, or the event's, with the student's own saved part if they have
@@ -226,7 +230,8 @@ proved.
 - That setting or removing a pin saves just that and changes no familiar part, which pins are refused,
   and that a pin outlasts the arranger's other changes. The model covers pins too.
 - That students with no familiar part spread over the parts with as few alternates as they can, and
-  that with just one regular part to go to, they change no more than that takes.
+  that with just one regular part to go to, they change no more than that takes. The spread can fall
+  short, and leave a line that isn't essential unplayed: see the bug in REVIEWS.md.
 - That each instrument of an unpinned student who's here gets a suggestion, with no more lines than it
   needs.
 - That a finished download or a receipt is recorded, which receipts are refused, and that downloads
