@@ -62,3 +62,67 @@ All of it was against the built server.
   invitation, and students and strangers on the pin routes.
 - Odd queries, JSON and dates; conditional, ranged and repeated downloads; an upload and a download
   that break off; a file replaced while it's sent; a stored file cut short; and a full quota.
+
+## 2027-01-09, a second look (b4a6b37)
+One small bug, in suggestions. The code hasn't changed, so the bug and the questions above still stand.
+
+### Bug: a report that's marked best suggests a version with a line that it doesn't need
+**Input.** In a new band, put these in order, with N counting from 0. Every level and difficulty is 1.
+Nobody is away or pinned, and nobody has a familiar part.
+- 21 students `sN`, who each play the instrument `i(N mod 12)`.
+- `march`, with the essential lines `l0` to `l23`, and then `solo`.
+- 24 regular parts `rN`, for `i(N mod 12)`, with the line `lN`.
+- 60 alternates `aN`, for `i(N mod 12)`, with the line `l(5 × (N + N div 12) mod 24)`. Where N is a
+  multiple of 7, it also has `l((4N + 1) mod 24)`.
+
+The report has `"is_best": true`, and only `solo` is uncovered.
+
+**The right answer** for `i9` is a version with just `solo`. Uploading one puts `s9` on it and leaves
+nothing uncovered. NOTES.md says that a suggestion lists further lines "if its player has to keep them
+too", and README.md that it has "no more lines than it needs".
+
+**What it did.** It suggested `"lines": ["solo", "l14"]` for `s9`, and listed that last of the 12.
+Putting the piece again changes nothing. That version would fill the line, so the harm is only that the
+arranger writes two lines into one part for nothing, or passes over a good choice.
+
+It's rare, and I saw it only with 24 or more essential lines and 60 alternates. In random hard pieces
+with familiar parts and absences, it was 2 of the 2,301 suggestions that had further lines in a report
+marked best.
+
+### For the owner to decide
+NOTES.md names each of these. The numbers go on from the last review's.
+
+7. **A stand-in never goes back if his first download is a regular part.** Bo plays trumpet and tuba,
+   and has the trumpet part. Cy, the tuba, is away, so Bo gets the regular tuba part and downloads it.
+   Cy returns, and Bo stays on tuba, with `is_moved` false. A pin that's removed after his first
+   download does the same. The cure is to name another familiar part, but nothing prompts it. Should a
+   part become familiar while its student is only covering, or pinned?
+8. **Inviting a student again shuts them out, and no route says who has joined.** An arranger who
+   makes new codes to reach the stragglers gets 201 for Bo, who has already joined. His folder is 404
+   until he uses the new code, and then his files are flagged again. Should the roster show who has an
+   account?
+9. **Two suggestions can count on the same spare player.** With two trumpets, and `bass` and `solo`
+   uncovered, each line gets a one-line suggestion for Al. After both are written and uploaded, `solo`
+   is still uncovered.
+10. **A piece that isn't marked best can leave a line uncovered for nothing,** which goes further than
+    6 above. With 36 students, 12 of them away, and 40 pieces of 30 essential lines and 60 alternates,
+    304 of 320 reports weren't marked best. Putting the piece again covered more lines in 10 of those.
+
+### What I tried
+All of it was against the built server, and none of it found anything else.
+- **Earlier versions.** With no pins, 24,000 random steps got the same answers as the version before
+  pins, apart from `is_pinned`. Data from four earlier versions, each killed and then upgraded, kept its
+  assignments, flags, sessions and files. Those versions refuse to start on the upgraded data.
+- **New students.** In 60,000 small cases, the same absences again changed nothing, a new event agreed
+  with today, and brute force found no way to use fewer alternates.
+- **Searches that are cut short.** With one line to a part, 240 reports, 164 of them not marked best,
+  agreed with a separate matching on lines covered and students moved. On hard pieces, nobody stayed
+  moved once everyone was back. All 4,236 suggestions that I uploaded from reports marked best filled
+  their line.
+- **Files.** The same bytes in several parts, pieces and bands, with some then deleted; getting the
+  quota back by deleting or replacing; and chunked, compressed, multipart and partial uploads.
+- **Accounts and repeats.** Closing an account just before a kill, taking its name again, old
+  invitations, and idempotency keys on uploads, downloads and invitations.
+- **Load.** Downloads were recorded while 100 changes to the roster were queued. In six more shapes of
+  the largest band, nothing ran out of time. But `PUT /absences` took up to 0.84 s there, and it has
+  the default limit of 1 s of CPU time, so a slower machine might refuse it.
