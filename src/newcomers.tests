@@ -1,0 +1,61 @@
+// Students with no familiar part or pin play as many lines as they can, and then spread evenly.
+import server/scenarios
+import ./clients { TestBand, new_band }
+import ./main
+
+with scenarios
+
+// The march's parts, from the easiest to the hardest, and their lines.
+const parts: [Str; 3] = ["third.pdf", "second.pdf", "first.pdf"]
+const lines: [Str; 3] = ["harmony", "melody", "descant"]
+
+const students: [Str; 6] = ["al", "bo", "cy", "di", "ed", "fi"]
+const orders = [[1, 2, 3], [1, 3, 2], [2, 1, 3], [2, 3, 1], [3, 1, 2], [3, 2, 1]]
+
+// `uploads` has the parts' difficulties, in the order that they're uploaded.
+fn trumpet_band(levels: [Int], uploads: [Int] = [1, 2, 3]) -> TestBand {
+  band = new_band("ann")
+  for at, level in levels { band.put_student(students[at], [("trumpet", level)]) }
+
+  band.put_piece("march", ["melody", "harmony"], other_lines: ["descant"])
+  for difficulty in uploads {
+    query = "instrument=trumpet&difficulty={difficulty}&line={lines[difficulty - 1]}"
+    band.put_part("march", parts[difficulty - 1], query)
+  }
+
+  band
+}
+
+// The difficulty of each student's part. Nothing is uncovered, and nobody is moved.
+fn difficulties(band: TestBand) -> List<Int> {
+  report = band.get("/pieces/march/assignments")
+  expect report.json_at("uncovered") == "[]" and report.json_at("is_best") == "true"
+
+  List.filled_by(report.int_at("assignments.size"), at => {
+    expect report.json_at("assignments.{at}.is_moved") == "false"
+    1 + (parts.find(report.text_at("assignments.{at}.part")) else panic("an unknown part"))
+  })
+}
+
+test "three trumpets get a part each, whatever the order of their levels and the uploads" {
+  scenarios.run(main.main, () => {
+    levels = orders[each(0..6)]
+    band = trumpet_band(levels, uploads: orders[each(0..6)])
+    band.put_event("spring", ["march"])
+    expect difficulties(band) == levels and difficulties(band.at("spring")) == levels
+  })
+}
+
+test "six trumpets are two to a part" {
+  scenarios.run(main.main, () => {
+    expect difficulties(trumpet_band([3, 3, 1, 2, 1, 2])) == [3, 3, 1, 2, 1, 2]
+  })
+}
+
+test "nobody leaves a familiar part for the descant" {
+  scenarios.run(main.main, () => {
+    band = trumpet_band([3, 2, 1])
+    expect band.set_familiar("march", "al", "second.pdf").status() == 204
+    expect difficulties(band) == [2, 2, 1]
+  })
+}
