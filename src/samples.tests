@@ -86,6 +86,31 @@ pub fn random_section(edit rng: random.Rng) -> (Piece, Roster) {
   (piece, new_roster(entries, absent: students.filter(_ => rng.below(5) == 0)))
 }
 
+// Up to six students at mixed levels, mostly on one instrument, so that they compete for its parts.
+pub fn random_crowd(edit rng: random.Rng) -> (Piece, Roster) {
+  (essential_count, has_cues, most_lines) = (rng.below(4), rng.below(2) == 0, 1 + rng.below(3))
+  var piece = new_piece(all_lines[..essential_count], [], other_lines: all_lines[essential_count..])
+  for number in 0..2 + rng.below(5) {
+    carried = Set.of(List.filled_by(1 + rng.below(most_lines), _ => rng.below(5))).keys()
+    piece.parts["p{number}"] = new_part(
+      all_instruments[rng.below(4) / 3],
+      1 + rng.below(3),
+      carried.map(line => all_lines[line]),
+      is_alternate: has_cues and rng.below(3) == 0,
+    )
+  }
+
+  var entries = List<(Str, Str, Int)>()
+  students: [Str; 6] = ["ann", "bo", "cy", "di", "ed", "fi"]
+  for name in students[..2 + rng.below(5)] {
+    for _ in 0..1 + rng.below(4) / 3 {
+      entries.push((name, all_instruments[rng.below(4) / 3], 1 + rng.below(3)))
+    }
+  }
+
+  (piece, new_roster(entries, absent: students.filter(_ => rng.below(5) == 0)))
+}
+
 // Six flutes for twenty lines that are scattered over their parts, which takes a long search.
 pub fn tangled_band() -> (Piece, Roster) {
   var rng = random.new(1), lines = List.filled_by(20, number => "line-{number}")
@@ -172,7 +197,7 @@ pub fn held_pins(piece: Piece, roster: Roster, pins: Map<Name, Name>) -> Map<Nam
   pins.filter((name, part) => suits(piece, roster[name], part))
 }
 
-fn played_lines(piece: Piece, roster: Roster, parts: Map<Name, Name>) -> Set<Name> {
+pub fn played_lines(piece: Piece, roster: Roster, parts: Map<Name, Name>) -> Set<Name> {
   var played = Set<Name>()
   for name, part in parts {
     if not roster[name].is_absent { played.extend(piece.parts[part].lines) }
@@ -225,7 +250,7 @@ pub fn alternate_count(piece: Piece, parts: Map<Name, Name>) -> Int {
 }
 
 // Every way to give each of the `movable` students a part that they can play.
-fn reseatings(
+pub fn reseatings(
   piece: Piece,
   roster: Roster,
   parts: Map<Name, Name>,
@@ -264,6 +289,29 @@ pub fn fewest_alternates(
 ) -> Int {
   rearrangements(piece, roster, parts, movable).map(tried => alternate_count(piece, tried)).min()
     else panic("the given parts lose no line")
+}
+
+// What new students are spread by, most important first, and lower is better: the essential lines
+// that nobody plays, all such lines, the alternates, and the pairs who share a regular part.
+pub fn spread(piece: Piece, roster: Roster, parts: Map<Name, Name>) -> (Int, Int, Int, Int) {
+  played = played_lines(piece, roster, parts)
+  regular = parts.values().filter(part => not piece.parts[part].is_alternate)
+  (
+    piece.essential_lines.count(line => not played.has(line)),
+    (piece.essential_lines + piece.other_lines).count(line => not played.has(line)),
+    alternate_count(piece, parts),
+    regular.sum(part => regular.count(other => other == part) - 1) / 2,
+  )
+}
+
+pub fn best_spread(
+  piece: Piece,
+  roster: Roster,
+  parts: Map<Name, Name>,
+  movable: [Name],
+) -> (Int, Int, Int, Int) {
+  reseatings(piece, roster, parts, movable).map(tried => spread(piece, roster, tried)).min()
+    else panic("the given parts are among them")
 }
 
 // How many students get a different part from the one that they had.

@@ -337,6 +337,10 @@ fn judge(report: Report, roster: Roster, edit score: Score) {
   expect samples.alternate_count(score.piece, score.seats)
     == samples.fewest_alternates(score.piece, roster, score.seats, movable)
 
+  // Nor could such students play more lines, or be spread more evenly.
+  expect samples.spread(score.piece, roster, score.seats)
+    == samples.best_spread(score.piece, roster, score.seats, movable)
+
   // Unless such students had to be placed, no more parts have changed than had to.
   if movable.is_empty() {
     expect samples.change_count(earlier, score.seats)

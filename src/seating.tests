@@ -1,3 +1,4 @@
+import graph
 import random
 import ./samples { new_part, new_piece, new_roster, seats }
 
@@ -72,6 +73,60 @@ test "students with no familiar part get no more alternates than their lines tak
       == samples.fewest_alternates(piece, roster, seated.parts, newcomers)
     expect assign(piece, roster, seated, plenty) == seated
   }
+}
+
+test "no way to place the new students plays more lines, or spreads them more evenly" (seed: u64) {
+  var rng = random.new(seed)
+  for _ in 0..40 {
+    (piece, roster) = samples.random_crowd(edit rng)
+    familiar = samples.playable_seats(edit rng, piece, roster).filter((_, _) => rng.below(5) == 0)
+    pins = samples.playable_seats(edit rng, piece, roster).filter((_, _) => rng.below(8) == 0)
+    last = Seating { parts: samples.random_seats(edit rng, roster), familiar, pins }
+    seated = assign(piece, roster, last, plenty)
+
+    newcomers = seated.parts.keys().filter(name => not familiar.has(name) and not pins.has(name))
+    expect samples.spread(piece, roster, seated.parts)
+      == samples.best_spread(piece, roster, seated.parts, newcomers)
+    expect samples.harm(piece, roster, familiar, seated.parts)
+      == samples.least_harm(piece, roster, familiar, pins)
+    expect assign(piece, roster, seated, plenty) == seated
+  }
+}
+
+// The most lines that these students can play, if each part carries one.
+fn most_lines(piece: Piece, roster: Roster) -> Int {
+  lines = piece.essential_lines + piece.other_lines
+  var edges = List<(Int, Int)>()
+  for at, student in roster.values() {
+    for name, part in piece.parts {
+      if not student.is_absent and samples.suits(piece, student, name) {
+        edges.push((lines.size + at, lines.find(part.lines[0]) else panic("an unknown line")))
+      }
+    }
+  }
+
+  network = graph.Network.undirected(lines.size + roster.size, edges) else panic("a bad edge")
+  network.maximum_matching().count(edge => edge is not none) / 2
+}
+
+test "if no part carries two lines, a new band plays all that it can even with no steps" (
+  seed: u64,
+) {
+  var rng = random.new(seed)
+  var (piece, roster) = concert_band(edit rng, alternate_count: rng.below(60))
+  lines = copy piece.essential_lines
+  piece = Piece {
+    ..piece,
+    essential_lines: lines.filter(line => line.ends_with("-0")),
+    other_lines: lines.filter(line => not line.ends_with("-0")),
+  }
+
+  for _, edit part in piece.parts { part.difficulty = 1 + rng.below(4) }
+
+  for _, edit student in roster { student.is_absent = rng.below(3) == 0 }
+
+  parts = assign(piece, roster, Seating {}, 0).parts
+  expect samples.played_lines(piece, roster, parts).size == most_lines(piece, roster)
 }
 
 // With one regular part, nobody has to change just to spread out.
