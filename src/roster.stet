@@ -15,8 +15,8 @@ import ./state {
 
 pub fn add_routes(edit router: http.Router<Text>) {
   router.read("GET /bands/:band/students", list)
-  router.write("PUT /bands/:band/absences", set_absences)
   router.with(plans.slow, group => {
+    group.write("PUT /bands/:band/absences", set_absences)
     group.write("PUT /bands/:band/students/:student", put)
     group.write("DELETE /bands/:band/students/:student", delete)
   })

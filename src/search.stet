@@ -98,6 +98,24 @@ pub fn best_picks(players: [Choices], start: [Size], max_steps: Int) -> Answer {
   }
 }
 
+pub fn count_lines(players: [Choices], picks: [Size]) -> Int {
+  proved require are_picks(players, picks)
+  claim result == line_count(players, picks)
+
+  var lines: LineSet = 0
+  for player, choices in players {
+    invariant every bit in 0..64 {
+      has_bit(lines, bit)
+        == any done in 0..player { has_bit(picked(players, picks, done).lines, bit) }
+    }
+
+    lines |= choices[picks[player]].lines
+  }
+
+  proof ones_are_counted(lines)
+  lines.count_ones()
+}
+
 // What the players from some turn onward can do between them.
 data Outlook {
   reachable: LineSet = 0,    // the lines that any of their choices carry

@@ -327,105 +327,6 @@ proof fn move_loses_no_lines(
   split_lines(players, sheets, choices, earlier, picks, at, needed)
 }
 
-// Giving up alternates
-
-spec fn are_played(players: [Player], sheets: [Sheet], picks: [Size], played: LineSet) -> Bool {
-  every bit in 0..64 {
-    has_bit(played, bit) == any at in 0..players.size { sounds(players, sheets, picks, at, bit) }
-  }
-}
-
-spec fn are_options_of(
-  player: Player,
-  sheets: [Sheet],
-  current: Int,
-  played: LineSet,
-  options: [Choice],
-) -> Bool {
-  options.size == player.playable.size and every pick in 0..options.size {
-    sheet = sheet_at(
-      sheets,
-      player.playable.get(if player.familiar is none { pick } else { current }) else -1,
-    )
-    options[pick].lines
-      == if player.is_absent { 0 } else { (sheet.essential | sheet.other) & played }
-  }
-}
-
-spec fn are_options(
-  players: [Player],
-  sheets: [Sheet],
-  start: [Size],
-  played: LineSet,
-  options: [Choices],
-) -> Bool {
-  options.size == players.size and start.size == players.size and every at in 0..players.size {
-    are_options_of(players[at], sheets, start[at], played, options[at])
-  }
-}
-
-// The options carry only lines that are played at the start, so picks that carry as many carry all.
-proof fn options_lose_no_lines(
-  players: [Player],
-  sheets: [Sheet],
-  choices: [Choices],
-  start: [Size],
-  played: LineSet,
-  options: [Choices],
-  found: [Size],
-  picks: [Size],
-) {
-  require are_choices(players, sheets, choices), are_apart(sheets), search.are_picks(choices, start)
-  require are_played(players, sheets, start, played),
-    are_options(players, sheets, start, played, options)
-  require search.are_picks(options, found), search.is_no_worse(options, found, start)
-  require picks.size == players.size,
-    every at in 0..players.size {
-      picks[at] == if players[at].familiar is none { found[at] } else { start[at] }
-    }
-
-  claim is_spread_from(players, choices, start, picks)
-
-  prove search.are_picks(choices, picks)
-  prove every at in 0..players.size {
-    every bit in 0..64 {
-      has_bit(search.picked(options, found, at).lines, bit)
-        == (has_bit(played, bit) and sounds(players, sheets, picks, at, bit))
-    }
-  }
-
-  prove every at in 0..players.size {
-    every bit in 0..64 {
-      has_bit(search.picked(options, start, at).lines, bit)
-        == (has_bit(played, bit) and sounds(players, sheets, start, at, bit))
-    }
-  }
-
-  prove every bit in 0..64 {
-    search.is_carried(options, start, bit) == has_bit(played, bit)
-  }
-
-  prove every bit in 0..64 {
-    if search.is_carried(options, found, bit) { has_bit(played, bit) }
-  }
-
-  prove search.line_count(options, start)
-    == search.line_count(options, found) + range_list(0, 64)
-      .count(bit => has_bit(played, bit) and not search.is_carried(options, found, bit))
-  prove every bit in 0..64 {
-    if has_bit(played, bit) { search.is_carried(options, found, bit) }
-  }
-
-  picked_lines(players, sheets, choices, start)
-  picked_lines(players, sheets, choices, picks)
-  prove every bit in 0..64 {
-    if search.is_carried(choices, start, bit) { search.is_carried(choices, picks, bit) }
-  } by {
-    prove has_bit(played, bit)
-    prove any at in 0..players.size { sounds(players, sheets, picks, at, bit) }
-  }
-}
-
 // From picks to a seating
 
 // A piece and a roster, and what the search is told about them.
