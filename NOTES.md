@@ -37,9 +37,12 @@
     the piece. No absence moves them.
 14. Only the arranger sets or removes a pin, and that changes no familiar part. A pin ends when its
     part, piece or student is deleted.
+15. Students with no familiar part or pin play as many lines as they can between them, essential ones
+    first. Nobody else moves for that.
 
 Rules 2, 4 and 12 may fall short only for a piece whose report says `"is_best": false`, and rule 2
-only if one of its parts also carries several essential lines.
+only if one of its parts also carries several essential lines. Rule 15 may fall short only if a part
+carries several lines and the search for it is cut short, which `is_best` doesn't show.
 
 ## Other rules
 - Every change is answered at once, so a hard piece may get `"is_best": false`. No search goes on in
@@ -52,11 +55,11 @@ only if one of its parts also carries several essential lines.
 - Several students may play the same part.
 - Among equally good assignments, the one that changes least wins, so whoever is covering a line goes
   on doing so, or takes the next one that needs cover. A tie that's left may go either way.
-- Students with no familiar part or pin take lines that nobody else plays, and then spread evenly
-  over the regular parts, counting those who are pinned there. Between them they get as few
-  alternates as will keep those lines played, even if that takes more changes. That choice is skipped
-  or cut short if a piece has too few steps for it. Between parts that are otherwise as good, such a
-  student keeps the one that they had, or else gets the harder.
+- After rule 15, students with no familiar part or pin get as few alternates as will keep that many
+  lines played, and then spread over the regular parts as evenly as their levels allow, even if those
+  take more changes. The most even spread has the fewest pairs of students on the same regular part,
+  counting those who are away, pinned or familiar with it. Between parts that are otherwise as good,
+  such a student keeps the one that they had, or else gets the harder.
 - A student's familiar part is the first regular part that they download for a piece while it's
   theirs, unless the arranger names another. The arranger may name an alternate, and an alternate
   that's already saved as familiar stays so.

@@ -124,9 +124,11 @@ or the student's name.
 - `waiting`: the same wherever someone who's coming has a flagged file, with or without an account.
 - `is_best`: whether every piece's plan is.
 
-Students with no familiar part are spread over the parts even when that takes more changes. So a
-piece that has such students doesn't always change as few folders as it could, even if it's marked
-best.
+New students, who have no familiar part or pin in a piece, play as many otherwise unplayed lines as
+they can between them, with as few alternates as that takes. Then they're spread over the regular
+parts as evenly as their levels allow. Nobody else moves for this, but they do even when it takes more
+changes. So a piece that has such students doesn't always change as few folders as it could, even if
+it's marked best.
 
 Choosing parts is a set cover, so the search for the best choice has a limit. If it's reached, the
 report has `"is_best": false`. That's common with 30 essential lines, dozens of alternates in each
@@ -134,6 +136,15 @@ piece, and dozens of pieces. The assignments are then the best that were found, 
 best of all unless some part carries several essential lines. A change to the roster shares the
 limit among all pieces, so putting one piece again gives it a longer search. The plans that a change
 makes share a second limit, so events never shorten today's search.
+
+**Placing new students has limits of the same kind, and `is_best` doesn't show when they're reached.**
+- They can leave a line unplayed that they could have played, but only if some part carries several
+  lines. In trials with 66 new students and 31 lines, that took 25 alternates in the piece and a band
+  with 100 pieces or plans, or else 60 alternates.
+- They can get an alternate too many, or be spread less evenly than they could be. That takes dozens
+  of alternates, or dozens of parts that each of them could play.
+
+Putting the piece again gives these a longer search too, and any later change may take them further.
 
 An account can be in 10 bands, and store 1 GiB in 100,000 files. A band can have 300 students, with
 20 instruments each, 100 pieces, and 20 events whose lists of pieces add up to 200. A piece can have
@@ -219,6 +230,10 @@ a download or a receipt for anyone but the student who makes it. Each change is 
 part in today's assignments that doesn't suit its student, and for who may make it, though those are
 proved.
 
+Whenever several new students are moved at once, a check makes sure that each can play their part,
+that nobody else has moved, and that no fewer essential lines are covered. The proofs about saved
+assignments rely on that check.
+
 ## What's only tested
 - That the search finishes on bands of ordinary size, and that a piece which needs more steps gets a
   second search. The proofs would allow `"is_best": false` every time.
@@ -229,9 +244,10 @@ proved.
   over random seasons.
 - That setting or removing a pin saves just that and changes no familiar part, which pins are refused,
   and that a pin outlasts the arranger's other changes. The model covers pins too.
-- That students with no familiar part spread over the parts with as few alternates as they can, and
-  that with just one regular part to go to, they change no more than that takes. The spread can fall
-  short, and leave a line that isn't essential unplayed: see the bug in REVIEWS.md.
+- That new students play as many lines as they can, with the fewest alternates and the most even
+  spread, and that with no alternates or just one regular part, they change no more than that takes.
+  Small sections are compared with every way to place them, and a whole band whose parts have one line
+  each with a maximum matching.
 - That each instrument of an unpinned student who's here gets a suggestion, with no more lines than it
   needs.
 - That a finished download or a receipt is recorded, which receipts are refused, and that downloads

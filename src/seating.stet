@@ -9,7 +9,7 @@
 import ./music { Name, Part, Piece, Roster, Student }
 import ./search { Choice, Choices, LineSet }
 
-part proofs/seating
+part balancing, proofs/seating
 
 // Each map goes from a student to a part, so nobody can have two.
 pub data Seating {
@@ -396,6 +396,8 @@ fn parts_for(piece: Piece, players: [Player], picks: [Size]) -> Map<Name, Name> 
 // A part, as the search sees it.
 data Sheet { essential: LineSet, other: LineSet, is_alternate: Bool, difficulty: Int }
 
+fn Sheet.lines(self) -> LineSet { @essential | @other }
+
 fn sheets_of(piece: Piece) -> List<Sheet> {
   claim are_sheets(piece, result)
 
@@ -441,7 +443,7 @@ fn sheet_of(part: Part, essential_lines: [Name], bits: Map<Name, Size>) -> Sheet
 
 // An absent student still gets a part to practice, but it covers nothing.
 fn Player.lines_on(self, sheet: Sheet) -> LineSet {
-  if @is_absent { 0 } else { sheet.essential | sheet.other }
+  if @is_absent { 0 } else { sheet.lines() }
 }
 
 // A change of seat costs 1, even back to a familiar part. Being off a familiar part costs more than
@@ -497,8 +499,9 @@ fn place_newcomers(
   proved require search.are_picks(choices, start)
   claim is_spread_from(players, choices, start, result)
 
-  picks = spread_out(start, players, sheets, proof_only(choices))
-  adopt(with_most_lines(picks, players, sheets, max_steps), picks, players, sheets, choices)
+  var picks = spread_out(start, players, sheets, proof_only(choices))
+  picks = adopt(with_most_lines(picks, players, sheets, max_steps), picks, players, sheets, choices)
+  adopt(balance(picks, players, sheets, max_steps), picks, players, sheets, choices)
 }
 
 // Checks a proposal for the newcomers, and then lets `spread_out` settle the ties that it leaves.
@@ -510,7 +513,8 @@ fn adopt(
   choices: [Choices],
 ) -> List<Size> {
   proved require are_choices(players, sheets, choices) and are_apart(sheets)
-  proved require search.are_picks(choices, current) and proposal.size == current.size
+  proved require search.are_picks(choices, current)
+  require proposal.size == current.size
   claim is_spread_from(players, choices, current, result)
 
   if proposal == current { return copy current }
@@ -572,7 +576,6 @@ fn with_most_lines(
 ) -> List<Size> {
   proved require start.size == players.size
     and every at, player in players { start[at] < player.playable.size }
-  claim result.size == start.size
 
   free = List.filled_by(players.size, at => Size(at)).filter(at => players[at].is_free())
   left = ~played_lines(start, players, sheets, player => not player.is_free())

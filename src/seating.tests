@@ -93,6 +93,21 @@ test "no way to place the new students plays more lines, or spreads them more ev
   }
 }
 
+test "with no alternates, no spread that's as good changes fewer parts" (seed: u64) {
+  var rng = random.new(seed)
+  for _ in 0..10 {
+    var (piece, roster) = samples.random_crowd(edit rng)
+    for _, edit part in piece.parts { part.is_alternate = false }
+
+    earlier = samples.playable_seats(edit rng, piece, roster)
+    parts = assign(piece, roster, Seating { parts: earlier }, plenty).parts
+    rank = (samples.spread(piece, roster, parts), samples.change_count(earlier, parts))
+    for rival in samples.reseatings(piece, roster, parts, parts.keys()) {
+      expect rank <= (samples.spread(piece, roster, rival), samples.change_count(earlier, rival))
+    }
+  }
+}
+
 // The most lines that these students can play, if each part carries one.
 fn most_lines(piece: Piece, roster: Roster) -> Int {
   lines = piece.essential_lines + piece.other_lines
@@ -127,6 +142,26 @@ test "if no part carries two lines, a new band plays all that it can even with n
 
   parts = assign(piece, roster, Seating {}, 0).parts
   expect samples.played_lines(piece, roster, parts).size == most_lines(piece, roster)
+}
+
+test "300 new students on a ladder of 20 parts are spread evenly even with no steps" {
+  var rng = random.new(each(1, 2, 3))
+  var levels = List.filled_by(300, at => 1 + at % 20), difficulties = copy levels[..20]
+  rng.shuffle(edit levels)
+  rng.shuffle(edit difficulties)
+
+  var piece = new_piece(["melody"], []), roster = Roster()
+  for difficulty in difficulties {
+    piece.parts["p{difficulty}"] = new_part("flute", difficulty, ["melody"])
+  }
+
+  for at, level in levels {
+    instruments: music.Levels = Map.of_pairs([("flute", level)])
+    roster["s{at}"] = Student { full_name: "Student", instruments, is_absent: false }
+  }
+
+  parts = assign(piece, roster, Seating {}, 0).parts
+  for at, level in levels { expect parts["s{at}"] == "p{level}" }
 }
 
 // With one regular part, nobody has to change just to spread out.

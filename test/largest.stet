@@ -40,10 +40,32 @@ pub fn try_band(piece_count: Size) {
   player = band.enroll(students[0])
   if band.folder(player).size != piece_count { panic("the folder lacks a file") }
 
+  try_other_lines(band, pieces)
   try_events(band, player, pieces)
   try_pins(band, pieces[1])
   band.delete("/bands/{band.id}")
   served.stop(server)
+}
+
+// With most lines not essential, everyone is a new student who has to be placed on them.
+fn try_other_lines(band: Band, pieces: List<Text>) {
+  (students, lines) = (long_names(300), long_names(64))
+  for piece in pieces { band.put_piece(piece, copy lines[..20], copy lines[20..]) }
+
+  for here in [7, 22, 300] {
+    started = Clock.monotonic()
+    band.set_absent(copy students[here..])
+    Console.print("{here} here: placed on other lines in {Clock.monotonic() - started}")
+  }
+
+  report = band.api.get_json<Report>("/bands/{band.id}/pieces/{pieces[0]}/assignments")
+  for part in long_names(40) {
+    if report.assignments.count(seat => seat.part == part) is not 7..=8 {
+      panic("the regular parts aren't shared evenly")
+    }
+  }
+
+  for piece in pieces { band.put_piece(piece, lines) }
 }
 
 // Plans as many events of all the pieces as the limits allow, and then 20 that share a few.

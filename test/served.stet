@@ -51,8 +51,12 @@ pub fn Band.set_absent(self, names: List<Text>) {
   _ = @api.request("/bands/{@id}/absences", web.Request { method: "PUT", body: :json(body) })
 }
 
-pub fn Band.put_piece(self, name: Str, lines: List<Text>) {
-  body = json.object().put("title", name).put("essential_lines", lines).finish()
+pub fn Band.put_piece(self, name: Str, lines: List<Text>, other_lines: List<Text> = []) {
+  body = json.object()
+    .put("title", name)
+    .put("essential_lines", lines)
+    .put("other_lines", other_lines)
+    .finish()
   _ = @api.request("/bands/{@id}/pieces/{name}", web.Request { method: "PUT", body: :json(body) })
 }
 
