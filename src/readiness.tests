@@ -117,6 +117,40 @@ test "a cover is moved or on an alternate, and a student waits even with no acco
   })
 }
 
+test "a stand-in shows once they've learned another part, though the event was put before that" {
+  scenarios.run(main.main, () => {
+    band = clients.new_band("ann")
+    band.put_student("bo", [("trumpet", 3)])
+    band.put_piece("march", ["melody"], other_lines: ["harmony"])
+    band.put_part("march", "first.pdf", "instrument=trumpet&difficulty=2&line=melody")
+    band.put_part("march", "second.pdf", "instrument=trumpet&difficulty=1&line=harmony")
+    band.put_student("al", [("trumpet", 2)])
+    band.put_event("spring", ["march"], absent: ["bo"])
+    (spring, al, bo) = (band.at("spring"), band.enroll("al"), band.enroll("bo"))
+    planned = band.plan_report("spring", "march")
+    expect folder(band, al) == "march second.pdf*" and folder(spring, al) == "march first.pdf*"
+    expect covers(spring) == ""
+
+    is_download = each(true, false)
+    for (student, part) in [(al, "second.pdf"), (bo, "first.pdf")] {
+      if is_download {
+        band.download(student, "march")
+      } else {
+        expect band.confirm(student, "march", part, "notes").status() == 204
+      }
+    }
+
+    expect covers(spring) == "march al first.pdf" and waiting(spring) == "march al first.pdf"
+    report = band.plan_report("spring", "march")
+    expect report.text_at("assignments.0.familiar_part") == "second.pdf"
+    expect report.json_at("assignments.0.is_moved") == "true"
+    expect report.json_at("is_best") == "true"
+    for part in ["assignments.0.part", "assignments.1.part"] {
+      expect report.text_at(part) == planned.text_at(part)
+    }
+  })
+}
+
 test "gaps go in playing order and then the piece's order, and are only for the arranger" {
   scenarios.run(main.main, () => {
     (band, _, bo, _) = concert_band()
