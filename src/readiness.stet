@@ -41,6 +41,16 @@ spec fn Seat.is_awaited(self, state: State, band: Str, event: Name) -> Bool {
     and not state.holds(band, :event(event), @student, @piece, @part, part.file.sha256)
 }
 
+// Rule 16 of NOTES.md. They're on an alternate, or off the part that's familiar to them today.
+spec fn Seat.is_standing_in(self, state: State, band: Str, event: Name, roster: Roster) -> Bool {
+  familiar = state.saved_seating(band, @piece).familiar
+  parts = state.seating_for(band, :event(event), @piece).parts
+  @is_taken(state, band, event)
+    and state.saved_piece(band, @piece) is some(piece)
+    and (piece.parts.get(@part)?.is_alternate == true
+      or seating.is_moved(piece, roster, familiar, parts, @student))
+}
+
 // Rule 3 of NOTES.md, given who is coming.
 spec fn Gap.is_open(self, state: State, band: Str, event: Name, roster: Roster) -> Bool {
   state.lists(band, event, @piece)
@@ -78,6 +88,14 @@ fn readiness_for(state: State, account: Str, band: Str, event_name: Name) -> Rea
     state.saved_event(band, event_name) is some(event) and any roster: Roster {
       state.has_attendance(band, event.absent, roster) and every gap: Gap {
         result.uncovered.has(gap) == gap.is_open(state, band, event_name, roster)
+      }
+    }
+  }
+
+  claim if succeeds {
+    state.saved_event(band, event_name) is some(event) and any roster: Roster {
+      state.has_attendance(band, event.absent, roster) and every seat: Seat {
+        result.covers.has(seat) == seat.is_standing_in(state, band, event_name, roster)
       }
     }
   }

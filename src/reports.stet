@@ -33,6 +33,22 @@ pub Assignment is Json { writes_null = true }
 pub data Uncovered is Json { line: Name, suggestions: List<Suggestion> }
 pub data Report is Json { assignments: List<Assignment>, uncovered: List<Uncovered>, is_best: Bool }
 
+// Whatever the report is for, `familiar` has to be today's.
+spec fn Report.goes_by(
+  self,
+  piece: Piece,
+  roster: Roster,
+  parts: Map<Name, Name>,
+  familiar: Map<Name, Name>,
+) -> Bool {
+  every assignment in @assignments {
+    name = assignment.student
+    counts = familiar.get(name) is some(part) and seating.is_suitable(piece, roster, name, part)
+    assignment.familiar_part == (if counts { familiar.get(name) } else { none })
+      and assignment.is_moved == seating.is_moved(piece, roster, familiar, parts, name)
+  }
+}
+
 // The report has the seating as it's saved, with its warning, and keeps rules 3 and 4 of NOTES.md.
 spec fn Report.shows(self, piece: Piece, roster: Roster, seated: Seating) -> Bool {
   lists_everyone = @assignments.size == roster.size and every at, assignment in @assignments {
@@ -80,9 +96,11 @@ pub fn report_for(state: State, account: Str, band: Str, name: Name) -> Report {
       and state.pieces.row((band, name)) is not none)
   claim if succeeds {
     state.saved_piece(band, name) is some(piece) and any roster: Roster {
+      today = state.saved_seating(band, name)
       state.has_roster(band, roster)
-        and result.shows(piece, roster, state.saved_seating(band, name))
-        and (state.saved_seating(band, name).is_right_for(piece, roster) or not state.is_valid())
+        and result.shows(piece, roster, today)
+        and result.goes_by(piece, roster, today.parts, today.familiar)
+        and (today.is_right_for(piece, roster) or not state.is_valid())
     }
   }
 
@@ -130,6 +148,7 @@ fn plan_report_for(state: State, account: Str, band: Str, event_name: Name, name
       and any roster: Roster {
         state.has_attendance(band, event.absent, roster)
           and result.shows(piece, roster, plan)
+          and result.goes_by(piece, roster, plan.parts, state.saved_seating(band, name).familiar)
           and (plan.is_right_for(piece, roster) or not state.has_valid_plans())
       }
   }
@@ -155,6 +174,7 @@ fn plan_report_for(state: State, account: Str, band: Str, event_name: Name, name
 
 fn report(piece: Piece, roster: Roster, seated: Seating) -> Report {
   claim result.shows(piece, roster, seated)
+  claim result.goes_by(piece, roster, seated.parts, seated.familiar)
 
   assignments = roster.map((name, student) => assignment(piece, seated, name, student))
   stand_ins = suggestions.stand_ins(piece, roster, seated, steps_per_report)

@@ -308,18 +308,25 @@ fn Score.familiar_part(self, roster: Roster, student: Name) -> Name? {
 fn Season.check_report(edit self, name: Name) {
   report = @report(name)
   judge(report, @roster, edit @scores[name])
+  judge_moves(report, @roster, @scores[name])
+}
+
+// An event's report goes by today's familiar parts too.
+fn judge_moves(report: Report, roster: Roster, today: Score) {
+  for Seat { student, part, familiar_part, is_moved, .. } in report.assignments {
+    expect familiar_part == today.familiar_part(roster, student)
+    expect is_moved == (familiar_part is not none and familiar_part != part)
+  }
 }
 
 fn judge(report: Report, roster: Roster, edit score: Score) {
   expect report.assignments.map(seat => seat.student) == roster.keys().sorted()
   earlier = replace(edit score.seats, Map())
   pinned = samples.held_pins(score.piece, roster, score.pins)
-  for Seat { student, is_absent, part, familiar_part, is_moved, is_pinned } in report.assignments {
+  for Seat { student, is_absent, part, is_pinned, .. } in report.assignments {
     expect is_pinned == pinned.has(student)
     if is_pinned { expect part == pinned[student] }
     expect is_absent == roster[student].is_absent
-    expect familiar_part == score.familiar_part(roster, student)
-    expect is_moved == (familiar_part is not none and familiar_part != part)
     playable =
       score.piece.parts.keys().filter(each_part => suits(score.piece, roster[student], each_part))
     expect if part is some(given) { playable.has(given) } else { playable.is_empty() }
@@ -482,6 +489,7 @@ fn Plan.check(edit self, report: Report, roster: Roster, today: Score) {
 
   var planned = Score { piece: today.piece, seats: @seats, familiar: @familiar, pins: today.pins }
   judge(report, roster, edit planned)
+  judge_moves(report, roster, today)
 
   // If the last plan is still as good as any, only those with no familiar part are spread out.
   is_still_best = @seats.size == planned.seats.size

@@ -109,7 +109,7 @@ pub spec fn covered_count(piece: Piece, roster: Roster, parts: Map<Name, Name>) 
   piece.essential_lines.count(line => is_covered(piece, roster, parts, line))
 }
 
-spec fn is_moved(
+pub spec fn is_moved(
   piece: Piece,
   roster: Roster,
   familiar: Map<Name, Name>,
