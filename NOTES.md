@@ -39,6 +39,9 @@
     part, piece or student is deleted.
 15. Students with no familiar part or pin play as many lines as they can between them, essential ones
     first. Nobody else moves for that.
+16. Whoever is coming to an event, and is off their familiar part there, is in its `covers`. That goes
+    by the familiar parts as they are now, as do `familiar_part` and `is_moved` in its reports.
+17. No download changes who plays what, today or in an event.
 
 Rules 2, 4 and 12 may fall short only for a piece whose report says `"is_best": false`, and rule 2
 only if one of its parts also carries several essential lines. Rule 15 may fall short only if a part
@@ -97,6 +100,7 @@ carries several lines and the search for it is cut short, which `is_best` doesn'
   absent is saved once. The 400 for unknown pieces or students names them all.
 - Nothing happens when an event's date passes, so it counts toward the limits until it's deleted.
 - A deleted piece leaves every event, and a student who is taken off the roster leaves every `absent`.
+- An event's suggestions are ranked by the familiar parts that its plan was made with.
 - A piece that left an event and came back is new to it.
 - A receipt in an event counts only there, and makes no part familiar. It outlasts putting the event
   again. It's forgotten when its piece leaves the event, when the event is deleted, and whenever the

@@ -112,10 +112,11 @@ and `is_pinned` is false, until they can again or you remove it.
 
 Each of an event's pieces is planned by today's rules, as if exactly its `absent` were away. A piece
 is planned again when you put the event, put or delete a student, change that piece or its parts,
-name a familiar part in it, or set or remove one of its pins. **A plan and its report go by the
+name a familiar part in it, or set or remove one of its pins. **Who plays what, and `is_best`, go by the
 familiar parts as they were when it was last planned.** So a part that a student has learned since
-then doesn't count until, say, you put the event again. An event's file is flagged unless it matches
-the student's last download or receipt in the everyday folder, or their last receipt in that event.
+then moves nobody until, say, you put the event again. But it shows at once in `familiar_part`,
+`is_moved` and `covers`. An event's file is flagged unless it matches the student's last download or
+receipt in the everyday folder, or their last receipt in that event.
 
 An event's readiness has these. Its lists go in playing order, and then by the piece's order of lines
 or the student's name.
@@ -190,12 +191,15 @@ also has a familiar one or is pinned.
   event. A student can't change an event's details or its plans.
 - Readiness has exactly the essential lines that nobody who's coming plays, and is marked best
   exactly when every plan is. `waiting` has exactly the files that are flagged in the folders of
-  those who are coming.
+  those who are coming. `covers` has exactly those who are coming and are on an alternate, or off
+  the part that's familiar to them today.
 
 **The arranger's report,** for today or for an event.
 - It has the saved roster, parts and `is_best`, and its uncovered lines are exactly the essential
   ones that nobody who's here plays. An event's goes by its own plan and absences. `is_pinned` is
   true exactly for those who are pinned to a part that they can play.
+- `familiar_part` is today's familiar part, if the student can play it, and `is_moved` is true
+  exactly when they have one and aren't on it.
 - Uploading a suggested version under a new name covers its line, and more essential lines in all.
   That's proved if the report is marked best both before and after, and nothing else has changed.
 
@@ -239,9 +243,8 @@ assignments rely on that check.
   second search. The proofs would allow `"is_best": false` every time.
 - That a search which is cut short still finds the best, if no part has several essential lines.
 - That valid changes are accepted and save what was asked for, that a search which is cut short
-  starts from the saved assignments, when a regular part becomes familiar, and the report's
-  `familiar_part` and `is_moved`. src/season.tests compares reports and folders with a plain model
-  over random seasons.
+  starts from the saved assignments, and when a regular part becomes familiar. src/season.tests
+  compares reports and folders with a plain model over random seasons.
 - That setting or removing a pin saves just that and changes no familiar part, which pins are refused,
   and that a pin outlasts the arranger's other changes. The model covers pins too.
 - That new students play as many lines as they can, with the fewest alternates and the most even
@@ -253,8 +256,8 @@ assignments rely on that check.
 - That a finished download or a receipt is recorded, which receipts are refused, and that downloads
   are forgotten only with their piece or their student's account.
 - In an event: when a piece is planned again, that its plan takes the familiar parts of that moment,
-  `covers`, the order of every list, which events are refused, that a student who has left drops out
-  of `absent`, and when receipts are forgotten. The model covers events too.
+  the order of every list, which events are refused, that a student who has left drops out of
+  `absent`, and when receipts are forgotten. The model covers events too.
 - That the other routes pass the caller's account, that joining passes the hash of the code that was
   sent, and that no reply tells a student about another's folder or who'll be absent, or one band
   about another.

@@ -222,16 +222,24 @@ test "a new student or piece doesn't inherit the pin of one that had the same na
 test "a pin makes no part familiar, and removing one that isn't there plans nothing again" {
   scenarios.run(main.main, () => {
     band = band_with_two_cues()
-    band.put_event("spring", ["march"])
+    band.put_event("spring", ["march"], absent: ["di"])
     band.pin("march", "al", "trumpet.pdf")
-    planned = band.plan_report("spring", "march")
-    expect planned.json_at("assignments.0.familiar_part") == "null"
+    expect band.plan_report("spring", "march").json_at("assignments.0.familiar_part") == "null"
 
-    _ = hand_out(band)
-    band.unpin("march", "bo")
-    expect band.plan_report("spring", "march").body == planned.body
+    band.download(band.enroll("al"), "march")
     expect band.get("/pieces/march/assignments").text_at("assignments.0.familiar_part")
       == "trumpet.pdf"
+
+    // Once Bo has learned the melody, a new plan has Ed cover instead.
+    band.put_student("ed", [("trumpet", 2)])
+    band.download(band.enroll("bo"), "march")
+    planned = band.plan_report("spring", "march")
+    expect planned.text_at("assignments.1.part") == "solo-cue.pdf"
+
+    band.unpin("march", "bo")
+    expect band.plan_report("spring", "march").body == planned.body
+    band.unpin("march", "al")
+    expect band.plan_report("spring", "march").text_at("assignments.4.part") == "solo-cue.pdf"
   })
 }
 

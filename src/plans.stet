@@ -1,8 +1,8 @@
 // Keeps the plan for each piece of each event up to date.
 //
 // A plan is a seating with its own copy of the familiar parts, as they were when it was made. So a
-// student who learns a part later changes neither the plan nor its report. It has a copy of the
-// pins too, and those are always today's.
+// student who learns a part later doesn't change the plan, though its report shows today's familiar
+// parts. It has a copy of the pins too, and those are always today's.
 import server/http
 import server/private_rows { Private }
 import ./access { Arranger }

@@ -53,30 +53,35 @@ test "only the arranger gets a report, and only for one of the event's pieces" {
 test "a plan keeps the familiar parts that it was made with, until its piece is planned again" {
   scenarios.run(main.main, () => {
     band = band_with_cue()
+    band.put_part("march", "oboe.pdf", "instrument=oboe&difficulty=1")
     band.put_piece("waltz", [])
     band.put_part("waltz", "cue.pdf", "instrument=trumpet&difficulty=1")
     band.put_student("di", [("flute", 1)])
-    band.put_event("spring", ["march", "waltz"])
-    before = band.plan_report("spring", "march").body
+    band.put_event("spring", ["march", "waltz"], absent: ["cy"])
+    band.put_student("al", [("trumpet", 3)])
+    before = march(band)
+    expect before[..2] == ["trumpet.pdf", "cue.pdf"]
 
-    band.download(band.enroll("cy"), "march")
+    // Once Bo has learned the melody, a new plan has Al cover instead.
+    band.download(band.enroll("bo"), "march")
     band.set_absent(["al", "cy"])
     band.put_event("tryout", ["march"])
     expect band.set_familiar("waltz", "al", "cue.pdf").status() == 204
     expect band.delete("/pieces/waltz").status() == 204
-    expect band.plan_report("spring", "march").body == before
+    expect march(band) == before
+    expect band.plan_report("spring", "march").json_at("is_best") == "true"
 
     match each(0..7) {
-      0 => band.put_event("spring", ["march"])
+      0 => band.put_event("spring", ["march"], absent: ["cy"])
       1 => band.put_student("di", [("flute", 1)])
       2 => expect band.delete("/students/di").status() == 204
       3 => band.put_piece("march", ["melody", "bass"])
       4 => band.put_part("march", "cue.pdf", cue)
-      5 => expect band.delete("/pieces/march/parts/cue.pdf").status() == 204
-      else => expect band.set_familiar("march", "al", "trumpet.pdf").status() == 204
+      5 => expect band.delete("/pieces/march/parts/oboe.pdf").status() == 204
+      else => expect band.set_familiar("march", "cy", "tuba.pdf").status() == 204
     }
 
-    expect column(band.plan_report("spring", "march"), "familiar_part")[2] == "tuba.pdf"
+    expect march(band)[..2] == ["cue.pdf", "trumpet.pdf"]
   })
 }
 

@@ -125,6 +125,12 @@ fn readiness_for(state: State, account: Str, band: Str, event_name: Name) -> Rea
         == (event.pieces[..at].has(gap.piece) and gap.is_open(state, band, event_name, roster))
     }
 
+    invariant every seat: Seat {
+      all.covers.has(seat)
+        == (event.pieces[..at].has(seat.piece)
+          and seat.is_standing_in(state, band, event_name, roster))
+    }
+
     invariant all.is_best == every done in event.pieces[..at] {
       state.seating_for(band, :event(event_name), done).is_best
     }
@@ -146,8 +152,15 @@ fn readiness_for(state: State, account: Str, band: Str, event_name: Name) -> Rea
       waiting.has(seat) == (seat.piece == name and seat.is_awaited(state, band, event_name))
     }
 
+    today = arranger.seating(state, name)
+    covers = seats.filter(seat => seat.is_cover(piece, roster, today))
+    prove every seat: Seat {
+      covers.has(seat)
+        == (seat.piece == name and seat.is_standing_in(state, band, event_name, roster))
+    }
+
     all.uncovered += new_gaps
-    all.covers += seats.filter(seat => seat.is_cover(piece, roster, plan))
+    all.covers += covers
     all.waiting += waiting
     if not plan.is_best { all.is_best = false }
   }
@@ -207,8 +220,8 @@ fn taken_seats(piece: Name, roster: Roster, plan: Seating) -> List<Seat> {
   seats
 }
 
-fn Seat.is_cover(self, piece: Piece, roster: Roster, plan: Seating) -> Bool {
-  familiar_part = plan.familiar_part(piece, @student, roster[@student])
+fn Seat.is_cover(self, piece: Piece, roster: Roster, today: Seating) -> Bool {
+  familiar_part = today.familiar_part(piece, @student, roster[@student])
   piece.parts[@part].is_alternate or (familiar_part is not none and familiar_part != @part)
 }
 

@@ -94,7 +94,7 @@ test "a concert is made ready, while today goes its own way" {
     band.download(cy, "march")
     (report, familiar) = ("/pieces/march/assignments", "assignments.2.familiar_part")
     expect band.get(report).text_at(familiar) == "tuba.pdf"
-    expect spring.get(report).json_at(familiar) == "null"
+    expect spring.get(report).text_at(familiar) == "tuba.pdf"
     band.put_event("spring", ["march"])
     expect spring.get(report).text_at(familiar) == "tuba.pdf"
     expect band.delete("/events/tryout").status() == 204

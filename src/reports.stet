@@ -115,7 +115,7 @@ pub fn report_for(state: State, account: Str, band: Str, name: Name) -> Report {
     seating.roster_order_is_ignored(seated, piece, saved, roster)
   }
 
-  report(piece, roster, seated)
+  report(piece, roster, seated, today: seated)
 }
 
 fn show_plan(
@@ -169,14 +169,15 @@ fn plan_report_for(state: State, account: Str, band: Str, event_name: Name, name
     seating.roster_order_is_ignored(plan, piece, saved, roster)
   }
 
-  report(piece, roster, plan)
+  report(piece, roster, plan, today: arranger.seating(state, name))
 }
 
-fn report(piece: Piece, roster: Roster, seated: Seating) -> Report {
+// `seated` is today's seating or an event's plan.
+fn report(piece: Piece, roster: Roster, seated: Seating, today: Seating) -> Report {
   claim result.shows(piece, roster, seated)
-  claim result.goes_by(piece, roster, seated.parts, seated.familiar)
+  claim result.goes_by(piece, roster, seated.parts, today.familiar)
 
-  assignments = roster.map((name, student) => assignment(piece, seated, name, student))
+  assignments = roster.map((name, student) => assignment(piece, seated, today, name, student))
   stand_ins = suggestions.stand_ins(piece, roster, seated, steps_per_report)
   uncovered = coverage.uncovered_lines(piece, roster, seated.parts).map(line => {
     Uncovered {
@@ -189,9 +190,9 @@ fn report(piece: Piece, roster: Roster, seated: Seating) -> Report {
   Report { assignments, uncovered, is_best: seated.is_best }
 }
 
-fn assignment(piece: Piece, seated: Seating, name: Name, student: Student) -> Assignment {
+fn assignment(piece: Piece, seated: Seating, today: Seating, name: Name, student: Student) -> Assignment {
   part: Name? = seated.parts.get(name)
-  familiar_part = seated.familiar_part(piece, name, student)
+  familiar_part = today.familiar_part(piece, name, student)
   is_moved = familiar_part is not none and familiar_part != part
   is_pinned = seated.pinned_part(piece, name, student) is not none
   Assignment {

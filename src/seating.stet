@@ -23,7 +23,8 @@ pub fn can_play(student: Student, part: Part) -> Bool {
   student.instruments.get(part.instrument) is some(level) and part.difficulty <= level
 }
 
-// A familiar part doesn't count while it's deleted, or is one that the student can't play.
+// A familiar part doesn't count while it's deleted, or is one that the student can't play. Ask
+// today's seating, since a plan has only those that it was made with.
 pub fn Seating.familiar_part(self, piece: Piece, name: Name, student: Student) -> Name? {
   if_playable(piece, student, try @familiar.get(name))
 }
