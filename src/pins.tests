@@ -188,6 +188,49 @@ test "a pin is ignored while its student can't play the part, and can be removed
   })
 }
 
+test "a pin shows in both reports for as long as it lasts, even while it's ignored" {
+  scenarios.run(main.main, () => {
+    band = clients.new_band("ann")
+    band.put_student("al", [("trumpet", 2)])
+    band.put_student("cy", [("tuba", 2)])
+    band.put_piece("march", ["melody"], other_lines: ["solo"])
+    band.put_part("march", "trumpet.pdf", "instrument=trumpet&difficulty=1&line=melody")
+    band.put_part("march", "solo.pdf", solo_cue)
+    band.put_event("spring", ["march"])
+
+    band.pin("march", "al", "solo.pdf")
+    expect_al(band, `"solo.pdf"`, pinned_part: `"solo.pdf"`, is_pinned: true)
+
+    band.put_part("march", "solo.pdf", "instrument=trumpet&difficulty=3&line=solo&alternate=true")
+    expect_al(band, `"trumpet.pdf"`, pinned_part: `"solo.pdf"`, is_pinned: false)
+    kill()
+    start([])
+    expect_al(band, `"trumpet.pdf"`, pinned_part: `"solo.pdf"`, is_pinned: false)
+
+    band.put_student("al", [("trumpet", 3)])
+    expect_al(band, `"solo.pdf"`, pinned_part: `"solo.pdf"`, is_pinned: true)
+    for occasion in [band, band.at("spring")] {
+      expect occasion.get("/pieces/march/assignments").text_at("uncovered.0.line") == "melody"
+    }
+
+    band.put_student("al", [])
+    expect_al(band, "null", pinned_part: `"solo.pdf"`, is_pinned: false)
+    expect band.delete("/pieces/march/parts/solo.pdf").status() == 204
+    expect_al(band, "null", pinned_part: "null", is_pinned: false)
+  })
+}
+
+// The parts are given as JSON. The other student is never pinned.
+fn expect_al(band: TestBand, part: Str, pinned_part: Str, is_pinned: Bool) {
+  for occasion in [band, band.at("spring")] {
+    report = occasion.get("/pieces/march/assignments")
+    expect report.json_at("assignments.0.part") == part
+    expect report.json_at("assignments.0.pinned_part") == pinned_part
+    expect report.json_at("assignments.0.is_pinned") == "{is_pinned}"
+    expect report.json_at("assignments.1.pinned_part") == "null"
+  }
+}
+
 test "a pin outlasts putting its piece, its part or its student again, and holds in a new event" {
   with_band((band, _) => {
     band.pin("march", "al", "solo-cue.pdf")
