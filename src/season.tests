@@ -22,6 +22,7 @@ data Seat is Json {
   familiar_part: Name?,
   is_moved: Bool,
   is_pinned: Bool,
+  pinned_part: Name?,
 }
 
 data Suggestion is Json { instrument: Text, max_difficulty: Int, lines: List<Text> }
@@ -323,7 +324,8 @@ fn judge(report: Report, roster: Roster, edit score: Score) {
   expect report.assignments.map(seat => seat.student) == roster.keys().sorted()
   earlier = replace(edit score.seats, Map())
   pinned = samples.held_pins(score.piece, roster, score.pins)
-  for Seat { student, is_absent, part, is_pinned, .. } in report.assignments {
+  for Seat { student, is_absent, part, is_pinned, pinned_part, .. } in report.assignments {
+    expect pinned_part == score.pins.get(student)
     expect is_pinned == pinned.has(student)
     if is_pinned { expect part == pinned[student] }
     expect is_absent == roster[student].is_absent
