@@ -1,10 +1,7 @@
 # Notes
 
 ## Open questions about the spec
-- What should a pin do if its student can't play the part? The ticket says that a pinned student gets
-  that part, but rule 1 comes first. So setting such a pin gets 409 `cannot_play`, as naming a familiar
-  part does. If the student or the part changes later, the pin is kept but ignored, with `is_pinned`
-  false, and holds again once they can play it. Should it end instead?
+None.
 
 ## Rules that must always hold
 1. A student has at most one part in a piece, for an instrument that they play and within their
@@ -36,7 +33,7 @@
 13. A student who is pinned to a part that they can play has it, today and in every event that lists
     the piece. No absence moves them.
 14. Only the arranger sets or removes a pin, and that changes no familiar part. A pin ends when its
-    part, piece or student is deleted.
+    part, piece or student is deleted. Until then every report shows it, even while it's ignored.
 15. Students with no familiar part or pin play as many lines as they can between them, essential ones
     first. Nobody else moves for that.
 16. Whoever is coming to an event, and is off their familiar part there, is in its `covers`. That goes

@@ -81,7 +81,7 @@ difficulties go from 1 to 100, on a scale of your own.
 | `GET`, `PUT`, `DELETE /pieces/:piece/parts/:part` | The file. An upload takes `instrument`, `difficulty`, each `line`, and `alternate`. Any other name in its query gets 400 |
 | `PUT /pieces/:piece/familiar/:student` | Name the `part` that a student knows |
 | `PUT`, `DELETE /pieces/:piece/pins/:student` | Pin a student to a `part`, in place of any earlier pin in the piece, or remove their pin |
-| `GET /pieces/:piece/assignments` | Who plays what, whether each `is_pinned`, and the `uncovered` lines with `suggestions` |
+| `GET /pieces/:piece/assignments` | Who plays what, any `pinned_part` and whether each `is_pinned`, and the `uncovered` lines with `suggestions` |
 | `GET /events` | The `events` by date and then name, each with `event`, `title` and `date` |
 | `GET`, `PUT`, `DELETE /events/:event` | `title`, `date` (YYYY-MM-DD), `pieces` in playing order, and who'll be `absent` |
 | `GET /events/:event/pieces/:piece/assignments` | The same report, for the event's plan |
@@ -108,7 +108,8 @@ line uncovered, and no suggestion counts on moving them. Everyone else is assign
 and `is_best` means the best with those pins. A pin changes no familiar part, and ends when its part,
 piece or student is deleted. **A pin never gives a student a part that they can't play.** Setting one
 gets 409 `cannot_play`. If the student or the part changes so that they can't, the pin is ignored,
-and `is_pinned` is false, until they can again or you remove it.
+and `is_pinned` is false, until they can again or you remove it. `pinned_part` still shows it, and is
+null only if there's no pin.
 
 Each of an event's pieces is planned by today's rules, as if exactly its `absent` were away. A piece
 is planned again when you put the event, put or delete a student, change that piece or its parts,
@@ -197,7 +198,8 @@ also has a familiar one or is pinned.
 **The arranger's report,** for today or for an event.
 - It has the saved roster, parts and `is_best`, and its uncovered lines are exactly the essential
   ones that nobody who's here plays. An event's goes by its own plan and absences. `is_pinned` is
-  true exactly for those who are pinned to a part that they can play.
+  true exactly for those who are pinned to a part that they can play, and `pinned_part` is the saved
+  pin, whether they can or not.
 - `familiar_part` is today's familiar part, if the student can play it, and `is_moved` is true
   exactly when they have one and aren't on it.
 - Uploading a suggested version under a new name covers its line, and more essential lines in all.

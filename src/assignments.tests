@@ -36,7 +36,8 @@ test "an absent player's line is reported until an alternate covers it" {
     band.put_part("march", "cue", "instrument=trumpet&difficulty=3&line=bass&alternate=true")
     expect parts(band) == ["trumpet", "cue", "tuba"] and uncovered(band).is_empty()
     expect band.get("/pieces/march/assignments").json_at("assignments.1")
-      == `{"student":"bo","is_absent":false,"part":"cue","familiar_part":"trumpet","is_moved":true,"is_pinned":false}`
+      == `{"student":"bo","is_absent":false,"part":"cue","familiar_part":"trumpet",`
+        + `"is_moved":true,"is_pinned":false,"pinned_part":null}`
 
     band.set_absent([])
     expect parts(band) == ["trumpet", "trumpet", "tuba"]

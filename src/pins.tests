@@ -58,7 +58,7 @@ test "a student who is pinned to an alternate has it, here or away, and it isn't
     expect file_of(band, students["al"]) == ("solo-cue.pdf", true)
     expect band.get("/pieces/march/assignments").json_at("assignments.0")
       == `{"student":"al","is_absent":false,"part":"solo-cue.pdf","familiar_part":"trumpet.pdf",`
-        + `"is_moved":true,"is_pinned":true}`
+        + `"is_moved":true,"is_pinned":true,"pinned_part":"solo-cue.pdf"}`
 
     band.set_absent(["di"])
     expect trumpets(band) == ["solo-cue.pdf", "trumpet.pdf"]

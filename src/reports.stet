@@ -18,7 +18,7 @@ pub fn add_routes(edit router: http.Router<Text>) {
 const steps_per_report = 5_000_000
 const max_suggestions = 20
 
-// `part` is null if the student can't play any.
+// `part` is null if the student can't play any. `pinned_part` shows a pin even while it's ignored.
 pub data Assignment {
   student: Name,
   is_absent: Bool,
@@ -26,6 +26,7 @@ pub data Assignment {
   familiar_part: Name?,
   is_moved: Bool,
   is_pinned: Bool,
+  pinned_part: Name?,
 }
 
 pub Assignment is Json { writes_null = true }
@@ -56,6 +57,7 @@ spec fn Report.shows(self, piece: Piece, roster: Roster, seated: Seating) -> Boo
       and assignment.is_absent == roster.value_at(at).is_absent
       and assignment.part == seated.parts.get(assignment.student)
       and assignment.is_pinned == seating.is_pinned(piece, roster, seated.pins, assignment.student)
+      and assignment.pinned_part == seated.pins.get(assignment.student)
   }
 
   has_every_gap = every line in piece.essential_lines {
@@ -194,7 +196,7 @@ fn assignment(piece: Piece, seated: Seating, today: Seating, name: Name, student
   part: Name? = seated.parts.get(name)
   familiar_part = today.familiar_part(piece, name, student)
   is_moved = familiar_part is not none and familiar_part != part
-  is_pinned = seated.pinned_part(piece, name, student) is not none
+  is_pinned = seated.active_pin(piece, name, student) is not none
   Assignment {
     student: name,
     is_absent: student.is_absent,
@@ -202,5 +204,6 @@ fn assignment(piece: Piece, seated: Seating, today: Seating, name: Name, student
     familiar_part,
     is_moved,
     is_pinned,
+    pinned_part: seated.pins.get(name),
   }
 }

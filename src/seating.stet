@@ -30,7 +30,7 @@ pub fn Seating.familiar_part(self, piece: Piece, name: Name, student: Student) -
 }
 
 // Nor does a pin, since rule 1 of NOTES.md comes first.
-pub fn Seating.pinned_part(self, piece: Piece, name: Name, student: Student) -> Name? {
+pub fn Seating.active_pin(self, piece: Piece, name: Name, student: Student) -> Name? {
   if_playable(piece, student, try @pins.get(name))
 }
 

@@ -105,7 +105,7 @@ pub fn stand_ins(piece: Piece, roster: Roster, seated: Seating, max_steps: Int) 
       every stand_in in found { stand_in.can_be_spared(piece, roster, seated) }
     }
 
-    if student.is_absent or seated.pinned_part(piece, name, student) is not none { continue }
+    if student.is_absent or seated.active_pin(piece, name, student) is not none { continue }
 
     (kept_lines, moved) = if needed.has(name) {
       without(name, covered, roster, seated, max_steps / needed.size)
