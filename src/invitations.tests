@@ -1,6 +1,7 @@
+import json { Json }
 import tasks
-import server/scenarios { count_writes_containing }
-import ./clients { accept_code, new_band, sign_up }
+import server/scenarios { becomes_true, count_writes_containing, kill, start }
+import ./clients { TestBand, accept_code, new_band, sign_up }
 import ./main
 
 with scenarios
@@ -42,5 +43,41 @@ test "when two accounts use one code at once, only one joins" {
     statuses =
       simulate(only: [], () => tasks.map(rivals, rival => accept_code(rival, code).status()))
     expect statuses.sorted() == [201, 404]
+  })
+}
+
+data Listed is Json { student: Text, has_joined: Bool }
+data Listing is Json { students: List<Listed> }
+
+fn joined(band: TestBand) -> List<Text> {
+  students = json.decode<Listing>(band.get("/students").body).students
+  students.filter(listed => listed.has_joined).map(listed => listed.student)
+}
+
+test "the roster shows who has joined" {
+  scenarios.run(main.main, () => {
+    band = new_band("ann")
+    for name in ["al", "bo", "cy"] { band.put_student(name, [("tuba", 2)]) }
+    al_code = band.invite("al")
+    bo = band.enroll("bo")
+    expect joined(band) == ["bo"]
+    band.put_student("bo", [("tuba", 3)])
+    expect joined(band) == ["bo"]
+    kill()
+    start([])
+    expect joined(band) == ["bo"]
+
+    bo_code = band.invite("bo")
+    expect joined(band).is_empty()
+    expect accept_code(bo, bo_code).status() == 201 and joined(band) == ["bo"]
+    expect band.delete("/students/bo").status() == 204
+    band.put_student("bo", [("tuba", 2)])
+    expect joined(band).is_empty()
+
+    al = sign_up("al")
+    expect accept_code(al, al_code).status() == 201 and joined(band) == ["al"]
+    expect al.delete("/me").status() == 204
+    expect becomes_true(3s, () => joined(band).is_empty())
+    expect band.get("/students").text_at("students.0.student") == "al"
   })
 }
