@@ -1,6 +1,7 @@
 import json { Json }
+import random
 import tasks
-import server/scenarios { becomes_true, count_writes_containing, kill, start }
+import server/scenarios { becomes_true, count_writes_containing, kill, start, wait }
 import ./clients { TestBand, accept_code, new_band, sign_up }
 import ./main
 
@@ -79,5 +80,39 @@ test "the roster shows who has joined" {
     expect al.delete("/me").status() == 204
     expect becomes_true(3s, () => joined(band).is_empty())
     expect band.get("/students").text_at("students.0.student") == "al"
+  })
+}
+
+data Place is Json { id: Text, student: Text }
+data Places is Json { bands: List<Place> }
+
+// Two bands have students of the same names, and any account may use any code.
+test "a student has joined exactly while some account holds their place" (seed: u64) {
+  scenarios.run(main.main, () => {
+    var rng = random.new(seed), codes = List<Text>()
+    var accounts = List.filled_by(3, number => sign_up("account{number}"))
+    bands = [new_band("ann"), new_band("eve")]
+    for step in 0..40 {
+      (band, name, at) = (bands[rng.below(2)], ["al", "bo"][rng.below(2)], rng.below(3))
+      match rng.below(10) {
+        0..=2 => {
+          band.put_student(name, [])
+          if rng.below(3) > 0 { codes.push(band.invite(name)) }
+        }
+        3 => _ = band.delete("/students/{name}")
+        4 => {
+          expect accounts[at].delete("/me").status() == 204
+          wait(3s)
+          accounts[at] = sign_up("account{3 + step}")
+        }
+        else => _ = accept_code(accounts[at], codes.pop() else continue)
+      }
+
+      places = accounts.flat_map(account => json.decode<Places>(account.get("/bands").body).bands)
+      for checked in bands {
+        held = places.filter(place => checked.path == "/bands/{place.id}")
+        expect joined(checked) == held.map(place => place.student).sorted()
+      }
+    }
   })
 }
