@@ -74,8 +74,8 @@ difficulties go from 1 to 100, on a scale of your own.
 | The arranger, under `/bands/:band` | |
 |-|-|
 | `DELETE` | Delete the band |
-| `GET /students`; `PUT`, `DELETE /students/:student` | The roster: `full_name`, and a level for each of `instruments` |
-| `POST /students/:student/invitation` | Make a `code` that works once |
+| `GET /students`; `PUT`, `DELETE /students/:student` | The roster: `full_name`, and a level for each of `instruments`. The list also has `is_absent` and `has_joined` |
+| `POST /students/:student/invitation` | Make a `code` that works once. This shuts out whoever used the last one |
 | `PUT /absences` | The `students` who are away. Everyone else is here |
 | `GET /pieces`; `GET`, `PUT`, `DELETE /pieces/:piece` | `title`, `essential_lines`, and any `other_lines` |
 | `GET`, `PUT`, `DELETE /pieces/:piece/parts/:part` | The file. An upload takes `instrument`, `difficulty`, each `line`, and `alternate`. Any other name in its query gets 400 |
@@ -97,6 +97,10 @@ difficulties go from 1 to 100, on a scale of your own.
 | `GET /events/:event/folder` | Their folder for that event, in playing order |
 | `GET /events/:event/folder/:piece/file` | Their file for that piece in the event |
 | `POST /events/:event/folder/:piece/received` | A receipt that counts only in that event, and makes no part familiar |
+
+A student's `has_joined` is true exactly while an account holds their place. It's false until their
+code is used, after a new invitation, and once their closed account has been cleared away, which takes
+a few seconds at most. To reach stragglers, invite only those for whom it's false.
 
 A download clears its flag when the server has handed the whole file to the network. A small one, of
 100 KB say, is handed over at once, so its flag clears even if the phone never gets it. The sure way
@@ -224,6 +228,8 @@ also has a familiar one or is pinned.
   familiar parts, or make an alternate familiar. An account gets into a band only by founding it or by
   using up an invitation. Given a code's hash, the function that accepts it gives out only the place
   that was saved with that hash.
+- The function behind `has_joined` is true exactly when some account has that student's place. That
+  the roster shows its answer, and when a place is lost, is only tested.
 - Apart from the store's own rules, a band's title, students, pieces, events, assignments, downloads
   and receipts can be opened only through four functions, which refuse an account without the right
   place in the band, and give an outsider 404. The reports, readiness, the folders and the sending of

@@ -96,6 +96,15 @@ pub fn Arranger.student(self, state: State, name: Str) -> Student? {
   open(try state.students.get((@band(), name)), @reader)
 }
 
+// Whether an account holds the student's place.
+pub fn Arranger.has_joined(self, state: State, name: Str) -> Bool {
+  claim result == any account: Text {
+    state.roles.row((account, @band())) is some(:student(student)) and student == name
+  }
+
+  state.roles.find(it => it.student, (@band(), name)) is not none
+}
+
 pub fn Arranger.roster(self, state: State) -> Roster {
   claim state.has_roster(@reader.owner, result)
 

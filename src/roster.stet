@@ -22,14 +22,23 @@ pub fn add_routes(edit router: http.Router<Text>) {
   })
 }
 
-data StudentView is Json { student: Text, full_name: Text, instruments: Levels, is_absent: Bool }
+data StudentView is Json {
+  student: Text,
+  full_name: Text,
+  instruments: Levels,
+  is_absent: Bool,
+  has_joined: Bool,
+}
+
 data StudentList is Json { students: List<StudentView> }
 
 fn list(caller: SignedIn<Text>, request: Request, band: Str) -> StudentList {
   database.read(request, state => {
-    roster = access.arranger(state, caller.id, band).roster(state)
+    arranger = access.arranger(state, caller.id, band)
+    roster = arranger.roster(state)
     students = roster.map((student, Student { full_name, instruments, is_absent }) => {
-      StudentView { student, full_name, instruments, is_absent }
+      has_joined = arranger.has_joined(state, student)
+      StudentView { student, full_name, instruments, is_absent, has_joined }
     })
 
     StudentList { students }
