@@ -106,6 +106,10 @@ A download clears its flag when the server has handed the whole file to the netw
 100 KB say, is handed over at once, so its flag clears even if the phone never gets it. The sure way
 is to fetch the file and then confirm it, with the hash of the bytes that arrived.
 
+The first regular part that a student downloads or confirms in their everyday folder becomes their
+familiar part. **That's so even if they only have it because they're covering or pinned,** and they
+then stay on it afterward, with `is_moved` false. The cure is to name another familiar part for them.
+
 A pinned student gets their part, regular or alternate, today and in every event that lists the
 piece, whether they're here or away. They don't cover for anyone, even if that leaves an essential
 line uncovered, and no suggestion counts on moving them. Everyone else is assigned around the pins,

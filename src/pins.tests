@@ -286,6 +286,24 @@ test "a pin makes no part familiar, and removing one that isn't there plans noth
   })
 }
 
+test "a regular part that's first downloaded while pinned or covering is kept until another is named" {
+  scenarios.run(main.main, () => {
+    band = band_with_two_cues()
+    band.put_student("al", [("trumpet", 1), ("tuba", 2)])
+    expect band.delete("/pieces/march/parts/bass-cue.pdf").status() == 204
+    if each(true, false) { band.pin("march", "al", "tuba.pdf") } else { band.set_absent(["cy"]) }
+    band.download(band.enroll("al"), "march")
+
+    band.unpin("march", "al")
+    band.set_absent([])
+    expect trumpets(band) == ["tuba.pdf", "trumpet.pdf"]
+    expect band.get("/pieces/march/assignments").json_at("assignments.0.is_moved") == "false"
+
+    expect band.set_familiar("march", "al", "trumpet.pdf").status() == 204
+    expect trumpets(band) == ["trumpet.pdf", "trumpet.pdf"]
+  })
+}
+
 test "whatever fails, a pin holds today and in its event, or in neither" {
   with_band((band, _) => {
     band.put_event("spring", ["march"])
