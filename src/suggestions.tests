@@ -1,4 +1,7 @@
 import random
+import server/scenarios
+import ./clients
+import ./main
 import ./samples { least_harm, missing_lines, new_part, new_piece, new_roster }
 
 const plenty = 1_000_000
@@ -84,4 +87,53 @@ test "a stand-in keeps a line that only a pinned player could have taken over" {
   found = stand_ins(piece, roster, seating.assign(piece, roster, Seating { pins }, plenty), plenty)
   expect found
     == [StandIn { student: "al", instrument: "flute", level: 1, kept_lines: ["melody"], moved: 0 }]
+}
+
+test "a hard piece that's marked best gets no suggestion with a line that it doesn't need"
+    with scenarios {
+  scenarios.run(main.main, () => {
+    band = clients.new_band("ann")
+    for n in 0..21 { band.put_student("s{n}", [("i{n % 12}", 1)]) }
+
+    lines = List.filled_by(24, n => "l{n}")
+    band.put_piece("march", lines.map(line => line[..]) + ["solo"])
+    for n in 0..24 {
+      band.put_part("march", "r{n}", "instrument=i{n % 12}&difficulty=1&line=l{n}")
+    }
+
+    for n in 0..60 {
+      second = if n % 7 == 0 { "&line=l{(4 * n + 1) % 24}" } else { "" }
+      carried = "line=l{5 * (n + n / 12) % 24}{second}"
+      band.put_part("march", "a{n}", "instrument=i{n % 12}&difficulty=1&{carried}&alternate=true")
+    }
+
+    report = band.get("/pieces/march/assignments")
+    expect report.json_at("is_best") == "true" and report.int_at("uncovered.size") == 1
+    expect report.int_at("uncovered.0.suggestions.size") == 12
+    for at in 0..12 {
+      expect report.json_at("uncovered.0.suggestions.{at}.lines") == `["solo"]`
+    }
+  })
+}
+
+test "a suggestion still lists a line that its player has to keep" with scenarios {
+  scenarios.run(main.main, () => {
+    band = clients.new_band("ann")
+    for name in ["al", "bo"] { band.put_student(name, [("trumpet", 2)]) }
+
+    band.put_piece("march", ["melody", "bass", "solo"])
+    band.put_part("march", "trumpet.pdf", "instrument=trumpet&difficulty=1&line=melody")
+    band.put_part(
+      "march",
+      "bass-cue.pdf",
+      "instrument=trumpet&difficulty=1&line=bass&alternate=true",
+    )
+
+    report = band.get("/pieces/march/assignments")
+    expect report.int_at("uncovered.size") == 1
+      and report.int_at("uncovered.0.suggestions.size") == 1
+    at = if report.text_at("uncovered.0.suggestions.0.student") == "al" { 0 } else { 1 }
+    own = if report.text_at("assignments.{at}.part") == "trumpet.pdf" { "melody" } else { "bass" }
+    expect report.json_at("uncovered.0.suggestions.0.lines") == "[\"solo\",\"{own}\"]"
+  })
 }
