@@ -61,6 +61,51 @@ test "each suggestion fills its line, and asks for no more lines than it has to"
   }
 }
 
+// A piece and a roster in which `rN` is the only regular part with its lines, and `sN` is to play
+// it. But hidden among the cues is a way to cover all those lines without s0, the only oboe.
+fn band_with_hidden_cover(edit rng: random.Rng, line_count: Size) -> (Piece, Roster) {
+  var lines: List<Name> = List.filled_by(line_count, n => "l{n}")
+  var piece = Piece { ..new_piece([], []), essential_lines: lines + ["solo"] }, roster = Roster()
+  instruments = List.filled_by(line_count * 2 / 3, n => if n == 0 { "oboe" } else { "i{n % 15}" })
+  for n, instrument in instruments {
+    levels: music.Levels = Map.of_pairs([(instrument, 1)])
+    roster["s{n}"] = music.Student { full_name: "Student", instruments: levels, is_absent: false }
+    piece.parts["r{n}"] = new_part(instrument, 1, share_of(lines, n, instruments.size))
+  }
+
+  rng.shuffle(edit lines)
+  others = instruments[1..]
+  var cues =
+    List.filled_by(others.size, n => new_part(others[n], 1, share_of(lines, n, others.size), true))
+  while cues.size < 100 {
+    rng.shuffle(edit lines)
+    carried = lines[..1 + rng.below(7) / 6].map(line => line[..])
+    cues.push(new_part(others[rng.below(others.size)], 1, carried, true))
+  }
+
+  rng.shuffle(edit cues)
+  for n, cue in cues { piece.parts["a{n}"] = cue }
+
+  (piece, roster)
+}
+
+// What one player gets when the lines are dealt out in turn.
+fn share_of(lines: [Name], player: Size, player_count: Size) -> List<Str> {
+  count = (lines.size - player).ceil_div(player_count)
+  List.filled_by(count, round => lines[player + round * player_count][..])
+}
+
+test "in a hard piece, a player whom the others could do without keeps no line" {
+  var rng = random.new(u64(each(0..10)))
+  (piece, roster) = band_with_hidden_cover(edit rng, line_count: each(24, 32, 40))
+  familiar: Map<Name, Name> = Map.of(roster.keys(), name => (name, name.replace("s", "r")))
+  seated = seating.assign(piece, roster, Seating { parts: familiar, familiar }, plenty)
+  expect seated.is_best
+
+  oboe = try stand_ins(piece, roster, seated, plenty).first_where(found => found.student == "s0")
+  expect oboe.kept_lines == []
+}
+
 test "a spare player comes before one who'd have to keep their own line too" {
   piece = new_piece(
     ["melody", "counter", "bass"],
