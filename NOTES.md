@@ -77,8 +77,8 @@ carries several lines and the search for it is cut short, which `is_best` doesn'
 - An upload may name only the piece's lines. If a line is later taken out of the piece, parts that
   list it stay as they are. An empty file is refused.
 - A line has up to 20 suggestions, one for each instrument of the students who are here and aren't
-  pinned, with the least trouble first. One lists further lines if its player has to keep them too.
-  With no such student, there are none.
+  pinned, with the least trouble first. With no such student, there are none. One lists further lines
+  only if its player has to keep them too, within the limit that README.md gives.
 - Each suggestion stands alone. Two lines may count on the same spare player, so look again after
   each upload. A piece that already has 200 parts still gets suggestions, though it has no room.
 - A file is flagged if it has never been downloaded, or if its bytes or its part's name differ from

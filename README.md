@@ -156,6 +156,12 @@ makes share a second limit, so events never shorten today's search.
 
 Putting the piece again gives these a longer search too, and any later change may take them further.
 
+A suggestion lists further lines only if its player has to keep them. **Finding that out has a limit
+too, even in a report that's marked best.** It matters only if some parts carry several essential
+lines, and the version still fills its line. In trials, no needless line was listed with up to 40
+essential lines and 120 alternates. It did happen with about 60 lines and dozens of alternates that
+carry two.
+
 An account can be in 10 bands, and store 1 GiB in 100,000 files. A band can have 300 students, with
 20 instruments each, 100 pieces, and 20 events whose lists of pieces add up to 200. A piece can have
 64 lines and 200 parts, of 50 MiB each. With all of that, putting or deleting a student takes up to
@@ -264,7 +270,7 @@ assignments rely on that check.
   Small sections are compared with every way to place them, and a whole band whose parts have one line
   each with a maximum matching.
 - That each instrument of an unpinned student who's here gets a suggestion, with no more lines than it
-  needs.
+  needs. Small pieces are compared with every seating, and hard ones are built with a known answer.
 - That a finished download or a receipt is recorded, which receipts are refused, and that downloads
   are forgotten only with their piece or their student's account.
 - In an event: when a piece is planned again, that its plan takes the familiar parts of that moment,

@@ -7,6 +7,7 @@
 // It then places the students who have no familiar part yet, even if that takes more changes. They
 // play as many lines as they can, with as few alternates as that takes, and then spread out.
 import ./music { Name, Part, Piece, Roster, Student }
+import ./repair
 import ./search { Choice, Choices, LineSet }
 
 part balancing, proofs/seating
@@ -314,6 +315,15 @@ pub fn assign(
   }
 
   seated
+}
+
+// Looks for parts that cover more essential lines than these, around the same pins but however many
+// students that moves. They're only meant as a head start for `assign`.
+pub fn Seating.cover_more(self, piece: Piece, roster: Roster, max_steps: Int) -> Map<Name, Name> {
+  players = players_for(piece, roster, @familiar, @pins, @parts)
+  start = players.map(player => player.starting_pick(player.last))
+  picks = repair.cover_more(choices_for(players, sheets_of(piece)), start, max_steps)
+  parts_for(piece, players, picks)
 }
 
 fn players_for(

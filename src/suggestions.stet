@@ -182,12 +182,30 @@ fn without(
 
   var others = copy roster
   others[name].is_absent = true
-  reseated = seating.assign(piece, others, seated, max_steps)
+  reseated = reseat(piece, others, seated, max_steps)
   lost = coverage.uncovered_lines(piece, others, reseated.parts)
   prove every other, part in reseated.parts { is_suitable(piece, roster, other, part) }
   prove keeps_pins(piece, roster, seated.pins, reseated.parts)
   prove are_taken_over(piece, roster, reseated.parts, name, lost)
   (lost, count_moved(name, piece, roster, reseated))
+}
+
+// A search that's cut short may lose a line that the players could have covered. The stand-in would
+// then be told to keep it, though the report is marked best, so such a search gets another try.
+fn reseat(piece: Piece, roster: Roster, seated: Seating, max_steps: Int) -> Seating {
+  claim result.is_right_for(piece, roster)
+  claim every name: Name {
+    result.pins.get(name) == seated.lasting_pin(piece, name, roster.has(name))
+  }
+
+  first = seating.assign(piece, roster, seated, max_steps)
+  if first.is_best or coverage.uncovered_lines(piece, roster, first.parts).is_empty() {
+    return first
+  }
+
+  head_start = first.cover_more(piece, roster, max_steps)
+  if head_start == first.parts { return first }
+  seating.assign(piece, roster, seated, max_steps, head_start)
 }
 
 // How many students are off their familiar parts, once `stand_in` has left theirs.
