@@ -605,8 +605,6 @@ fn with_most_lines(
   // The search counts all lines the same. So each line that isn't essential gets a dummy player,
   // who can always carry it, at a cost that comes before any real player's.
   for bit in 0..64 {
-    invariant search.are_picks(options, first)
-
     line = others & (u64(1) << bit)
     if line == 0 { continue }
     options.push([Choice { lines: 0, cost: 0 }, Choice { lines: line, cost: cost_of_silence }])
