@@ -18,8 +18,8 @@ None.
 7. Nothing that a student sends makes an alternate familiar, moves anyone to another part, or changes
    another student's flags or familiar parts.
 8. With a founding code set, no band is founded without it.
-9. Rules 1 to 4 hold in each event too, as if exactly its `absent` were away, and by the familiar
-   parts as they were when the piece was last planned.
+9. Rules 1 to 4 and 15 hold in each event too, as if exactly its `absent` were away, and by the
+   familiar parts as they were when the piece was last planned.
 10. Nothing done to or in an event changes today's assignments, flags or familiar parts, or another
     event. Neither today's absences nor anything that a student sends changes an event's assignments.
 11. An event's folder flags exactly the files that match neither the student's last download or

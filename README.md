@@ -121,8 +121,8 @@ null only if there's no pin.
 
 Each of an event's pieces is planned by today's rules, as if exactly its `absent` were away. A piece
 is planned again when you put the event, put or delete a student, change that piece or its parts,
-name a familiar part in it, or set or remove one of its pins. **Who plays what, and `is_best`, go by the
-familiar parts as they were when it was last planned.** So a part that a student has learned since
+name a familiar part in it, or set or remove one of its pins. **Who plays what, and `is_best`, go by
+the familiar parts as they were when it was last planned.** So a part that a student has learned since
 then moves nobody until, say, you put the event again. But it shows at once in `familiar_part`,
 `is_moved` and `covers`. An event's file is flagged unless it matches the student's last download or
 receipt in the everyday folder, or their last receipt in that event.
@@ -136,9 +136,8 @@ or the student's name.
 
 New students, who have no familiar part or pin in a piece, play as many otherwise unplayed lines as
 they can between them, with as few alternates as that takes. Then they're spread over the regular
-parts as evenly as their levels allow. Nobody else moves for this, but they do even when it takes more
-changes. So a piece that has such students doesn't always change as few folders as it could, even if
-it's marked best.
+parts as evenly as their levels allow. Nobody else moves for this, but new students may. So a piece
+that has any doesn't always change as few folders as it could, even if it's marked best.
 
 Choosing parts is a set cover, so the search for the best choice has a limit. If it's reached, the
 report has `"is_best": false`. That's common with 30 essential lines, dozens of alternates in each
@@ -149,12 +148,13 @@ makes share a second limit, so events never shorten today's search.
 
 **Placing new students has limits of the same kind, and `is_best` doesn't show when they're reached.**
 - They can leave a line unplayed that they could have played, but only if some part carries several
-  lines. In trials with 66 new students and 31 lines, that took 25 alternates in the piece and a band
-  with 100 pieces or plans, or else 60 alternates.
-- They can get an alternate too many, or be spread less evenly than they could be. That takes dozens
-  of alternates, or dozens of parts that each of them could play.
+  lines. In trials with 66 new students and 31 lines, it never happened to a piece with 10 alternates.
+  With 25 or more, it sometimes did, if dozens of pieces or plans shared the limit.
+- They can get an alternate too many, or be spread less evenly than they could be, if a piece has
+  dozens of alternates, or hundreds of new students with many parts to choose from.
 
 Putting the piece again gives these a longer search too, and any later change may take them further.
+It also places them afresh if an earlier version of the server placed them.
 
 A suggestion lists further lines only if its player has to keep them. **Finding that out has a limit
 too, even in a report that's marked best.** It matters only if some parts carry several essential
@@ -165,7 +165,7 @@ carry two.
 An account can be in 10 bands, and store 1 GiB in 100,000 files. A band can have 300 students, with
 20 instruments each, 100 pieces, and 20 events whose lists of pieces add up to 200. A piece can have
 64 lines and 200 parts, of 50 MiB each. With all of that, putting or deleting a student takes up to
-about two seconds, and other changes wait for it.
+about three seconds, and other changes wait for it.
 
 ## What's proved
 The proofs are about calls that return, so they don't rule out a panic or a time limit, which fails
@@ -252,9 +252,9 @@ a download or a receipt for anyone but the student who makes it. Each change is 
 part in today's assignments that doesn't suit its student, and for who may make it, though those are
 proved.
 
-Whenever several new students are moved at once, a check makes sure that each can play their part,
-that nobody else has moved, and that no fewer essential lines are covered. The proofs about saved
-assignments rely on that check.
+Each time that a search finds better places for new students, a check makes sure that each can play
+their part, that nobody else has moved, and that no fewer essential lines are covered. The proofs about
+saved assignments rely on that check.
 
 ## What's only tested
 - That the search finishes on bands of ordinary size, and that a piece which needs more steps gets a

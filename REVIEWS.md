@@ -1,4 +1,6 @@
 # Reviews
+Both bugs below have since been fixed, and so have questions 1, 2 and 8. The owner has decided that
+the other questions need no change.
 
 ## 2027-01-09, after pins (a07e9c1)
 One bug, in spreading new students. None in pins, essential lines, flags or access.

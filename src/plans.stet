@@ -12,8 +12,8 @@ import ./seating { Seating }
 import ./state { is_kept_or_own, plan_is_kept, State }
 
 // For a route that reseats or plans. Putting a student in the largest band makes 200 plans as well
-// as 100 seatings, which can take about two seconds. The usual limits would stop it after one, and
-// an upload after a quarter.
+// as 100 seatings, which can take about three seconds. The usual limits would stop it after one,
+// and an upload after a quarter.
 pub const slow = http.Options { cpu: 10s }
 
 // One piece of one event.

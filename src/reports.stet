@@ -192,7 +192,13 @@ fn report(piece: Piece, roster: Roster, seated: Seating, today: Seating) -> Repo
   Report { assignments, uncovered, is_best: seated.is_best }
 }
 
-fn assignment(piece: Piece, seated: Seating, today: Seating, name: Name, student: Student) -> Assignment {
+fn assignment(
+  piece: Piece,
+  seated: Seating,
+  today: Seating,
+  name: Name,
+  student: Student,
+) -> Assignment {
   part: Name? = seated.parts.get(name)
   familiar_part = today.familiar_part(piece, name, student)
   is_moved = familiar_part is not none and familiar_part != part
