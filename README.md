@@ -134,11 +134,12 @@ or the student's name.
 - `waiting`: the same wherever someone who's coming has a flagged file, with or without an account.
 - `is_best`: whether every piece's plan is.
 
-New students, who have no familiar part or pin in a piece, play as many otherwise unplayed lines as
+Newcomers, who have no familiar part or pin in a piece, play as many otherwise unplayed lines as
 they can between them, with as few alternates as that takes. Then they're spread over the regular
 parts as evenly as their levels allow. Nobody else moves for this, but new students may. So a piece
 that has any doesn't always change as few folders as it could, even if it's marked best.
 
+## Limits of the searches
 Choosing parts is a set cover, so the search for the best choice has a limit. If it's reached, the
 report has `"is_best": false`. That's common with 30 essential lines, dozens of alternates in each
 piece, and dozens of pieces. The assignments are then the best that were found, which is still the
@@ -156,6 +157,7 @@ makes share a second limit, so events never shorten today's search.
 Putting the piece again gives these a longer search too, and any later change may take them further.
 It also places them afresh if an earlier version of the server placed them.
 
+A line has up to 20 suggestions.
 A suggestion lists further lines only if its player has to keep them. **Finding that out has a limit
 too, even in a report that's marked best.** It matters only if some parts carry several essential
 lines, and the version still fills its line. In trials, no needless line was listed with up to 40

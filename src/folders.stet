@@ -37,7 +37,7 @@ data FileView is Json {
 
 data Folder is Json { files: List<FileView>, pieces_without_part: List<Name> }
 
-// The file is the student's own part, and keeps rules 5 and 11 of NOTES.md.
+// The file is the student's own part, and keeps rule 9 of NOTES.md.
 spec fn FileView.is_true_for(
   self,
   state: State,

@@ -33,7 +33,7 @@ spec fn Seat.is_taken(self, state: State, band: Str, event: Name) -> Bool {
     and state.seating_for(band, :event(event), @piece).parts.get(@student) == @part
 }
 
-// Rule 11 of NOTES.md. The folder's claim says when a file is flagged in the same words.
+// Rule 9 of NOTES.md. The folder's claim says when a file is flagged in the same words.
 spec fn Seat.is_awaited(self, state: State, band: Str, event: Name) -> Bool {
   @is_taken(state, band, event)
     and state.saved_piece(band, @piece) is some(piece)
@@ -41,7 +41,7 @@ spec fn Seat.is_awaited(self, state: State, band: Str, event: Name) -> Bool {
     and not state.holds(band, :event(event), @student, @piece, @part, part.file.sha256)
 }
 
-// Rule 16 of NOTES.md. They're on an alternate, or off the part that's familiar to them today.
+// Rule 8 of NOTES.md. They're on an alternate, or off the part that's familiar to them today.
 spec fn Seat.is_standing_in(self, state: State, band: Str, event: Name, roster: Roster) -> Bool {
   familiar = state.saved_seating(band, @piece).familiar
   parts = state.seating_for(band, :event(event), @piece).parts

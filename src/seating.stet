@@ -86,7 +86,7 @@ pub spec fn is_pinned(piece: Piece, roster: Roster, pins: Map<Name, Name>, name:
   pins.get(name) is some(part) and is_suitable(piece, roster, name, part)
 }
 
-// Rule 13 of NOTES.md. Whoever is pinned to a part that they can play has it.
+// The start of rule 2 of NOTES.md. Whoever is pinned to a part that they can play has it.
 pub spec fn keeps_pins(
   piece: Piece,
   roster: Roster,
@@ -148,7 +148,7 @@ pub spec fn Seating.is_no_worse(
         <= moved_count(piece, roster, @familiar, rival))
 }
 
-// Rules 1, 2 and 13 of NOTES.md.
+// Rules 1 and 2 of NOTES.md.
 pub spec fn Seating.is_right_for(self, piece: Piece, roster: Roster) -> Bool {
   opaque
 
@@ -216,7 +216,7 @@ spec fn Seating.is_matched_by(self, piece: Piece, roster: Roster, rival: Map<Nam
       <= moved_count(piece, roster, @familiar, @parts)
 }
 
-// Rule 12 of NOTES.md. `earlier` has the part that each student had before.
+// Rule 5 of NOTES.md. `earlier` has the part that each student had before.
 pub spec fn Seating.changes_least(
   self,
   piece: Piece,

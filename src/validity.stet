@@ -69,7 +69,7 @@ pub spec fn State.seating_for(self, band: Str, occasion: Occasion, piece: Str) -
   }
 }
 
-// Whether the student holds this version, for rules 5 and 11 of NOTES.md.
+// Whether the student holds this version, for rule 9 of NOTES.md.
 pub spec fn State.holds(
   self,
   band: Str,
@@ -123,7 +123,7 @@ pub spec fn State.is_valid_but_for_roster(self, changed_band: Str) -> Bool {
   }
 }
 
-// Rule 12 of NOTES.md, for today. The piece is gone, or its parts are as they were, or else as few
+// Rule 5 of NOTES.md, for today. The piece is gone, or its parts are as they were, or else as few
 // of them have changed as could.
 pub spec fn State.changes_least(self, before: State, band: Str, name: Str) -> Bool {
   piece = @saved_piece(band, name) else return true
@@ -322,7 +322,7 @@ pub spec fn State.differs_only_in_receipts(self, before: State) -> Bool {
   identical(self, State { ..before, receipts: @receipts })
 }
 
-// Rule 10 of NOTES.md. Nothing has changed but this event, its plans and its receipts.
+// Rule 11 of NOTES.md. Nothing has changed but this event, its plans and its receipts.
 pub spec fn State.differs_only_in_event(self, before: State, band: Str, event: Str) -> Bool {
   @differs_only_in_events(before, band)
     and every other: Text { other == event or @has_same_event(before, band, other) }
@@ -413,8 +413,8 @@ pub proof fn other_pieces_keep_plans(
 
 pub proof fn new_state_has_valid_plans() { claim State {}.has_valid_plans() }
 
-// Rule 13 of NOTES.md, from the student's side. Whoever is away, they have the part that they were
-// pinned to, in every folder that has the piece.
+// Rule 2 of NOTES.md, from a pinned student's side. Whoever is away, they have the part that they
+// were pinned to, in every folder that has the piece.
 pub proof fn pin_holds(state: State, band: Text, occasion: Occasion, piece_name: Name, name: Name) {
   require state.is_valid(), state.has_valid_plans()
   require if occasion is :event(event) { state.lists(band, event, piece_name) }
