@@ -8,39 +8,27 @@ import ./samples { new_piece }
 
 with scenarios
 
-// The march's parts for Al, Bo and Cy.
-fn parts(band: TestBand) -> List<Text> {
-  report = band.get("/pieces/march/assignments")
-  List.filled_by(
-    report.int_at("assignments.size"),
-    at => report.json_at("assignments.{at}.part").trim_chars("\""),
-  )
-}
-
-fn uncovered(band: TestBand) -> List<Text> {
-  report = band.get("/pieces/march/assignments")
-  List.filled_by(report.int_at("uncovered.size"), at => report.text_at("uncovered.{at}.line"))
-}
-
 test "an absent player's line is reported until an alternate covers it" {
   scenarios.run(main.main, () => {
     band = brass_band()
     expect band.set_familiar("march", "bo", "trumpet").status() == 204
-    expect parts(band) == ["trumpet", "trumpet", "tuba"] and uncovered(band).is_empty()
+    expect band.report().parts() == ["trumpet", "trumpet", "tuba"]
+      and band.report().uncovered_lines().is_empty()
 
     band.set_absent(["cy"])
-    expect uncovered(band) == ["bass"]
+    expect band.report().uncovered_lines() == ["bass"]
     expect band.get("/pieces/march/assignments").json_at("uncovered.0.suggestions")
       == `[{"instrument":"trumpet","max_difficulty":2,"lines":["bass"],"student":"al"}]`
 
     band.put_part("march", "cue", "instrument=trumpet&difficulty=3&line=bass&alternate=true")
-    expect parts(band) == ["trumpet", "cue", "tuba"] and uncovered(band).is_empty()
-    expect band.get("/pieces/march/assignments").json_at("assignments.1")
+    expect band.report().parts() == ["trumpet", "cue", "tuba"]
+      and band.report().uncovered_lines().is_empty()
+    expect json.encode(band.report().of("bo"))
       == `{"student":"bo","is_absent":false,"part":"cue","familiar_part":"trumpet",`
         + `"is_moved":true,"is_pinned":false,"pinned_part":null}`
 
     band.set_absent([])
-    expect parts(band) == ["trumpet", "trumpet", "tuba"]
+    expect band.report().parts() == ["trumpet", "trumpet", "tuba"]
   })
 }
 
@@ -55,7 +43,8 @@ test "a student loses a part at once when they can no longer play it" {
       else => expect band.delete("/pieces/march/parts/tuba").status() == 204
     }
 
-    expect parts(band) == ["trumpet", "trumpet", "null"] and uncovered(band) == ["bass"]
+    expect band.report().parts() == ["trumpet", "trumpet", "none"]
+      and band.report().uncovered_lines() == ["bass"]
   })
 }
 
@@ -63,9 +52,9 @@ test "a line is reported when its player is removed, or when it becomes essentia
   scenarios.run(main.main, () => {
     band = brass_band()
     expect band.delete("/students/cy").status() == 204
-    expect uncovered(band) == ["bass"]
+    expect band.report().uncovered_lines() == ["bass"]
     band.put_piece("march", ["solo"], other_lines: ["bass"])
-    expect uncovered(band) == ["solo"]
+    expect band.report().uncovered_lines() == ["solo"]
   })
 }
 
@@ -86,7 +75,7 @@ test "a suggestion lists the line that its player has to keep, and then fills bo
       == `[{"instrument":"trumpet","max_difficulty":2,"lines":["bass","melody"],"student":"al"}]`
 
     band.put_part("march", "both", "instrument=trumpet&difficulty=2&line=bass&line=melody")
-    expect uncovered(band).is_empty()
+    expect band.report().uncovered_lines().is_empty()
   })
 }
 
@@ -96,7 +85,7 @@ test "a new student doesn't inherit the familiar part of one who had the same na
     expect band.set_familiar("march", "bo", "trumpet").status() == 204
     expect band.delete("/students/bo").status() == 204
     band.put_student("bo", [("trumpet", 3)])
-    expect band.get("/pieces/march/assignments").json_at("assignments.1.familiar_part") == "null"
+    expect band.report().of("bo").familiar_part is none
   })
 }
 
@@ -110,7 +99,7 @@ test "with everyone here, two students aren't left covering for each other" {
     band.put_part("march", "flute", "instrument=flute&difficulty=1&line=melody")
     band.put_part("march", "tuba-cue", "instrument=tuba&difficulty=1&line=melody&alternate=true")
     band.put_part("march", "tuba", "instrument=tuba&difficulty=1&line=bass")
-    expect parts(band) == ["flute", "tuba"]
+    expect band.report().parts() == ["flute", "tuba"]
   })
 }
 

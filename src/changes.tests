@@ -37,18 +37,12 @@ pub fn hand_out(band: TestBand) -> Map<Text, TestClient> {
 
 // Al's and Bo's parts. Everyone else keeps theirs, and the march is covered as well as it can be.
 pub fn trumpets(band: TestBand) -> List<Text> {
-  report = band.get("/pieces/march/assignments")
-  expect report.json_at("uncovered") == "[]" and report.json_at("is_best") == "true"
+  report = band.report()
+  expect report.uncovered.is_empty() and report.is_best
 
-  parts = List.filled_by(5, at => report.text_at("assignments.{at}.part"))
+  parts = report.parts()
   expect parts[2..] == ["tuba.pdf", "oboe.pdf", "trumpet.pdf"]
   copy parts[..2]
-}
-
-// The part in a student's folder, and whether it's flagged.
-pub fn file_of(band: TestBand, student: TestClient) -> (Text, Bool) {
-  folder = student.get("{band.path}/folder")
-  (folder.text_at("files.0.part"), folder.json_at("files.0.is_changed") == "true")
 }
 
 test "a stand-in takes the next cue, so that nobody else has music to fetch" {
@@ -60,8 +54,8 @@ test "a stand-in takes the next cue, so that nobody else has music to fetch" {
 
     band.set_absent(["di"])
     expect trumpets(band) == ["trumpet.pdf", "solo-cue.pdf"]
-    expect file_of(band, students["al"]) == ("trumpet.pdf", false)
-    expect file_of(band, students["bo"]) == ("solo-cue.pdf", true)
+    expect band.folder(students["al"]).listing() == "march trumpet.pdf"
+    expect band.folder(students["bo"]).listing() == "march solo-cue.pdf*"
   })
 }
 
@@ -109,7 +103,7 @@ test "an event's changes are counted from its last plan" {
   scenarios.run(main.main, () => {
     band = band_with_two_cues()
     students = hand_out(band)
-    everyday = students.map((_, student) => file_of(band, student))
+    everyday = students.map((_, student) => band.folder(student))
     band.put_event("spring", ["march"], absent: ["cy"])
     band.put_event("spring", ["march"], absent: ["di"])
     expect trumpets(band.at("spring")) == ["trumpet.pdf", "solo-cue.pdf"]
@@ -117,7 +111,7 @@ test "an event's changes are counted from its last plan" {
     ready = band.at("spring").get("/readiness")
     only_bo = `[{"piece":"march","student":"bo","part":"solo-cue.pdf"}]`
     expect ready.json_at("covers") == only_bo and ready.json_at("waiting") == only_bo
-    expect students.map((_, student) => file_of(band, student)) == everyday
+    expect students.map((_, student) => band.folder(student)) == everyday
   })
 }
 
@@ -128,7 +122,7 @@ test "a new event's changes are counted from today's assignments" {
     band.set_absent(["cy"])
     band.put_event("spring", ["march"], absent: ["di"])
     expect trumpets(band.at("spring")) == ["trumpet.pdf", "solo-cue.pdf"]
-    expect file_of(band, students["bo"]) == ("bass-cue.pdf", true)
+    expect band.folder(students["bo"]).listing() == "march bass-cue.pdf*"
   })
 }
 

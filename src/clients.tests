@@ -3,6 +3,7 @@ import codec
 import json
 import sha256
 import server/scenarios { Reply, TestClient, anonymous, as_user }
+import ./views { Folder, Report }
 
 pub fn sign_up(name: Str) -> TestClient {
   as_user(name).with_login(anonymous().post("/join", "name={name}&password={name}+password", :form))
@@ -173,4 +174,22 @@ pub fn TestBand.plan_report(self, event: Str, piece: Str) -> Reply {
 // Folders and reports have the same routes under an event as under its band.
 pub fn TestBand.at(self, event: Str) -> TestBand {
   TestBand { ..self, path: "{@path}/events/{event}" }
+}
+
+// This also expects the students in order, and every field to be there even if it's null.
+pub fn TestBand.report(self, piece: Str = "march") -> Report {
+  body = @get("/pieces/{piece}/assignments").body
+  report = json.decode<Report>(body)
+  expect json.encode(report) == body and report.assignments.map(row => row.student).is_sorted()
+  report
+}
+
+pub fn TestBand.folder(self, student: TestClient) -> Folder {
+  json.decode<Folder>(student.get("{@path}/folder").body)
+}
+
+// These students' folders and every piece's report, to show later that nothing has changed.
+pub fn TestBand.snapshot(self, students: [TestClient], pieces: [Str] = ["march"]) -> List<Text> {
+  students.map(student => student.get("{@path}/folder").body)
+    + pieces.map(piece => @get("/pieces/{piece}/assignments").body)
 }

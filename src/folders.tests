@@ -34,15 +34,6 @@ fn finish_download() {
   expect write_bytes("phone", [], 5s).bytes().ends_with(large_file())
 }
 
-// The pieces whose files are flagged.
-fn flagged(band: TestBand, student: TestClient) -> List<Text> {
-  folder = student.get("{band.path}/folder")
-  List
-    .filled_by(folder.int_at("files.size"), at => at)
-    .filter(at => folder.json_at("files.{at}.is_changed") == "true")
-    .map(at => folder.text_at("files.{at}.piece"))
-}
-
 test "a file is flagged until its own student downloads it, and again when its bytes change" {
   scenarios.run(main.main, () => {
     band = brass_band()
@@ -50,20 +41,21 @@ test "a file is flagged until its own student downloads it, and again when its b
     band.put_part("waltz", "tuba", tuba, "pah pah")
     band.put_student("di", [("tuba", 2)])
     (cy, di) = (band.enroll("cy"), band.enroll("di"))
-    expect flagged(band, cy) == ["march", "waltz"]
+    expect band.folder(cy).flagged() == ["march", "waltz"]
 
     expect fetch(band, cy).body == "oom"
-    expect flagged(band, cy) == ["waltz"] and flagged(band, di) == ["march", "waltz"]
+    expect band.folder(cy).flagged() == ["waltz"]
+      and band.folder(di).flagged() == ["march", "waltz"]
 
     power_loss()
     start([])
     band.put_part("march", "tuba", "instrument=tuba&difficulty=1&line=bass", "oom")
     band.put_part("march", "trumpet", "instrument=trumpet&difficulty=2&line=melody", "tootle")
-    expect flagged(band, cy) == ["waltz"]
+    expect band.folder(cy).flagged() == ["waltz"]
     band.put_part("march", "tuba", tuba, "oompah")
-    expect flagged(band, cy) == ["march", "waltz"]
+    expect band.folder(cy).flagged() == ["march", "waltz"]
     band.put_part("march", "tuba", tuba, "oom")
-    expect flagged(band, cy) == ["waltz"]
+    expect band.folder(cy).flagged() == ["waltz"]
   })
 }
 
@@ -75,17 +67,12 @@ test "the first part that a student downloads becomes their familiar one" {
     expect fetch(band, bo).body == "toot"
 
     band.set_absent(["cy"])
-    expect flagged(band, bo) == ["march"] and fetch(band, bo).body == "low"
-    expect band.get("/pieces/march/assignments").text_at("assignments.1.familiar_part") == "trumpet"
+    expect band.folder(bo).flagged() == ["march"] and fetch(band, bo).body == "low"
+    expect band.report().of("bo").familiar_part == "trumpet"
 
     band.set_absent([])
-    expect flagged(band, bo) == ["march"] and fetch(band, bo).body == "toot"
+    expect band.folder(bo).flagged() == ["march"] and fetch(band, bo).body == "toot"
   })
-}
-
-// A field of a student's row in the march's report. Al's is row 0, and Bo's is row 1.
-fn reported(band: TestBand, row: Int, field: Str) -> Text {
-  band.get("/pieces/march/assignments").json_at("assignments.{row}.{field}").trim_chars("\"")
 }
 
 test "a stand-in whose first download was an alternate goes back when the player returns" {
@@ -93,24 +80,24 @@ test "a stand-in whose first download was an alternate goes back when the player
     band = band_with_cue()
     bo = band.enroll("bo")
     band.set_absent(["cy"])
-    expect fetch(band, bo).body == "low" and flagged(band, bo).is_empty()
-    expect reported(band, 1, "familiar_part") == "null"
+    expect fetch(band, bo).body == "low" and band.folder(bo).flagged().is_empty()
+    expect band.report().of("bo").familiar_part is none
 
     band.set_absent([])
-    expect reported(band, 1, "part") == "trumpet.pdf" and flagged(band, bo) == ["march"]
-    expect fetch(band, bo).body == "toot" and reported(band, 1, "familiar_part") == "trumpet.pdf"
+    expect band.report().of("bo").part == "trumpet.pdf" and band.folder(bo).flagged() == ["march"]
+    expect fetch(band, bo).body == "toot" and band.report().of("bo").familiar_part == "trumpet.pdf"
 
     band.set_absent(["cy"])
-    expect reported(band, 1, "part") == "cue.pdf" and flagged(band, bo) == ["march"]
-    expect reported(band, 1, "is_moved") == "true"
+    expect band.report().of("bo").part == "cue.pdf" and band.folder(bo).flagged() == ["march"]
+    expect band.report().of("bo").is_moved
 
     // The arranger may still make an alternate familiar, and a download leaves it so.
     band.set_absent([])
     expect band.set_familiar("march", "bo", "cue.pdf").status() == 204
     expect fetch(band, bo).body == "low"
-    expect reported(band, 1, "part") == "cue.pdf" and reported(band, 1, "is_moved") == "false"
-    expect reported(band, 1, "familiar_part") == "cue.pdf"
-    expect reported(band, 0, "part") == "trumpet.pdf"
+    expect band.report().of("bo").part == "cue.pdf" and not band.report().of("bo").is_moved
+    expect band.report().of("bo").familiar_part == "cue.pdf"
+    expect band.report().of("al").part == "trumpet.pdf"
   })
 }
 
@@ -140,7 +127,7 @@ test "a new account, or a piece that's added again, starts with no downloads" {
       band.put_part("march", "tuba", tuba, "oom")
     }
 
-    expect flagged(band, cy) == ["march"]
+    expect band.folder(cy).flagged() == ["march"]
   })
 }
 
@@ -154,7 +141,7 @@ test "a download that breaks off stays flagged" {
     if each(true, false) { close("phone") }  // It hangs up, or it just stops reading.
     wait(5m)
     expect since.was_logged("download")
-    expect flagged(band, cy) == ["march"]
+    expect band.folder(cy).flagged() == ["march"]
   })
 }
 
@@ -165,7 +152,7 @@ test "a file that's replaced during its download is flagged unless the new one w
     (reply, is_flagged) = simulate(only: [], () => {
       (sent, _) =
         tasks.all(() => fetch(band, cy), () => band.put_part("march", "tuba", tuba, "new"))
-      (sent, flagged(band, cy) == ["march"])
+      (sent, band.folder(cy).flagged() == ["march"])
     })
 
     expect is_flagged == (reply.body != "new")
@@ -178,7 +165,7 @@ test "a flag is clear as soon as its download ends, even on a slow disk" {
     cy = band.enroll("cy")
     scenarios.set_disk_fault(:slow(200ms))
     expect fetch(band, cy).body == "oom"
-    expect flagged(band, cy).is_empty()
+    expect band.folder(cy).flagged().is_empty()
   })
 }
 
@@ -189,12 +176,12 @@ test "a range or a condition can't clear a flag without the whole file being sen
     (cy, di) = (band.enroll("cy"), band.enroll("di"))
     etag = fetch(band, di).header("etag")
     expect fetch(band, cy.with_header("if-none-match", etag)).status() == 412
-    expect flagged(band, cy) == ["march"]
+    expect band.folder(cy).flagged() == ["march"]
 
     // HTTP ignores the range of a POST.
     expect fetch(band, cy.with_header("range", "bytes=1-").with_header("if-range", etag)).body
       == "oom"
-    expect flagged(band, cy).is_empty()
+    expect band.folder(cy).flagged().is_empty()
   })
 }
 
@@ -220,7 +207,7 @@ test "a download that overlaps the end of its piece or its account leaves no tra
       expect clients.accept_code(cy, band.invite("cy")).status() == 201
     }
 
-    expect flagged(band, cy) == ["march"]
+    expect band.folder(cy).flagged() == ["march"]
   })
 }
 
@@ -234,10 +221,10 @@ test "a download from one student's folder is never recorded as another's" {
     start_download(band, bo)
     _ = band.invite("cy")
     expect clients.accept_code(bo, band.invite("bo")).status() == 201
-    expect fetch(band, bo).body == "toot" and flagged(band, bo).is_empty()
+    expect fetch(band, bo).body == "toot" and band.folder(bo).flagged().is_empty()
 
     finish_download()
-    expect flagged(band, bo).is_empty()
+    expect band.folder(bo).flagged().is_empty()
   })
 }
 
@@ -250,43 +237,39 @@ test "a small file that never arrives stays flagged, until it's fetched again an
     start_download(band, cy, "GET", "file")
     close("phone")
     wait(5m)
-    expect flagged(band, cy) == ["march"]
+    expect band.folder(cy).flagged() == ["march"]
 
     expect band.get_file(cy, "march").body == file
     expect band.confirm(cy, "march", "tuba", file).status() == 204
-    expect flagged(band, cy).is_empty()
+    expect band.folder(cy).flagged().is_empty()
   })
-}
-
-// The students' folders, and the march's report.
-fn views(band: TestBand, students: [TestClient]) -> List<Text> {
-  students.map(student => student.get("{band.path}/folder").body)
-    + [band.get("/pieces/march/assignments").body]
 }
 
 test "a file is flagged exactly when it differs from what its student says they hold" {
   scenarios.run(main.main, () => {
     band = band_with_cue()
     al = band.enroll("al")
-    before = views(band, [al])
+    before = band.snapshot([al])
     expect band.get_file(al, "march").body == "toot"
-    expect flagged(band, al) == ["march"] and reported(band, 0, "familiar_part") == "null"
+    expect band.folder(al).flagged() == ["march"] and band.report().of("al").familiar_part is none
     expect band.confirm(al, "march", "tuba.pdf", "oom").status() == 204
-    expect views(band, [al]) == before
+    expect band.snapshot([al]) == before
 
     expect band.confirm(al, "march", "trumpet.pdf", "toot").status() == 204
-    expect flagged(band, al).is_empty() and reported(band, 0, "familiar_part") == "trumpet.pdf"
+    expect band.folder(al).flagged().is_empty()
+      and band.report().of("al").familiar_part == "trumpet.pdf"
     power_loss()
     start([])
-    expect flagged(band, al).is_empty() and reported(band, 0, "familiar_part") == "trumpet.pdf"
+    expect band.folder(al).flagged().is_empty()
+      and band.report().of("al").familiar_part == "trumpet.pdf"
 
     trumpet = "instrument=trumpet&difficulty=2&line=melody"
     band.put_part("march", "trumpet.pdf", trumpet, "tootle")
     expect band.get_file(al, "march").body == "tootle"
     band.put_part("march", "trumpet.pdf", trumpet, "toot")
-    expect flagged(band, al).is_empty()
+    expect band.folder(al).flagged().is_empty()
     expect band.confirm(al, "march", "trumpet.pdf", "tootle").status() == 204
-    expect flagged(band, al) == ["march"]
+    expect band.folder(al).flagged() == ["march"]
   })
 }
 
@@ -295,7 +278,7 @@ test "a bad receipt is refused, as are the arranger and an outsider, and no fold
     band = band_with_cue()
     (al, bo, eve) = (band.enroll("al"), band.enroll("bo"), clients.sign_up("eve"))
     expect band.confirm(al, "march", "trumpet.pdf", "toot").status() == 204
-    before = views(band, [al, bo])
+    before = band.snapshot([al, bo])
 
     for hash in ["abc", "", "a".repeat(63), "a".repeat(65), "A".repeat(64), "g".repeat(64)] {
       body = "\{\"part\":\"trumpet.pdf\",\"sha256\":\"{hash}\"}"
@@ -312,7 +295,7 @@ test "a bad receipt is refused, as are the arranger and an outsider, and no fold
       expect band.confirm(client, piece, "trumpet.pdf", "toot").status() == status
     }
 
-    expect views(band, [al, bo]) == before
+    expect band.snapshot([al, bo]) == before
   })
 }
 
@@ -334,38 +317,32 @@ test "receipts that overlap each other and an upload each count for their own st
       )
     })
 
-    expect flagged(band, al) == ["march"]
-    expect flagged(band, bo).is_empty() and flagged(band, cy).is_empty()
-    expect [0, 1, 2].map(row => reported(band, row, "familiar_part"))
+    expect band.folder(al).flagged() == ["march"]
+    expect band.folder(bo).flagged().is_empty() and band.folder(cy).flagged().is_empty()
+    expect band.report().assignments.map(row => row.familiar_part else "none")
       == ["trumpet", "trumpet", "tuba"]
-  })
-}
-
-fn files(band: TestBand, student: TestClient) -> List<Text> {
-  folder = student.get("{band.path}/folder")
-  List.filled_by(folder.int_at("files.size"), at => {
-    "{folder.text_at("files.{at}.piece")} {folder.text_at("files.{at}.part")}"
   })
 }
 
 test "a stand-in gets an event's part early, and his receipt counts only there" {
   scenarios.run(main.main, () => {
     (band, al, bo, cy) = concert_band()
-    today = views(band, [al, bo, cy])
+    today = band.snapshot([al, bo, cy])
     band.put_event("spring", ["waltz", "march"], absent: ["cy"])
     band.put_event("tryout", ["march"], absent: ["cy"])
     spring = band.at("spring")
-    expect files(spring, bo) == ["waltz trumpet.pdf", "march cue.pdf"]
-    expect spring.get_file(bo, "march").body == "low" and flagged(spring, bo) == ["march"]
+    expect spring.folder(bo).listing() == "waltz trumpet.pdf, march cue.pdf*"
+    expect spring.get_file(bo, "march").body == "low" and spring.folder(bo).flagged() == ["march"]
 
     expect spring.confirm(bo, "march", "cue.pdf", "low").status() == 204
     power_loss()
     start([])
-    expect flagged(spring, bo).is_empty() and flagged(band.at("tryout"), bo) == ["march"]
-    expect views(band, [al, bo, cy]) == today
+    expect spring.folder(bo).flagged().is_empty()
+      and band.at("tryout").folder(bo).flagged() == ["march"]
+    expect band.snapshot([al, bo, cy]) == today
 
     band.set_absent(["cy"])
-    expect flagged(band, bo) == ["march"]
+    expect band.folder(bo).flagged() == ["march"]
   })
 }
 
@@ -375,17 +352,17 @@ test "an event's file is clear if either the everyday folder or its own receipt 
     band.put_event("spring", ["march"])
     (spring, cy) = (band.at("spring"), band.enroll("cy"))
     expect spring.confirm(cy, "march", "tuba", "oom").status() == 204
-    expect flagged(spring, cy).is_empty() and flagged(band, cy) == ["march"]
-    expect reported(band, 2, "familiar_part") == "null"
+    expect spring.folder(cy).flagged().is_empty() and band.folder(cy).flagged() == ["march"]
+    expect band.report().of("cy").familiar_part is none
 
     band.put_part("march", "tuba", tuba, "oompah")
-    expect flagged(spring, cy) == ["march"]
+    expect spring.folder(cy).flagged() == ["march"]
     band.download(cy, "march")
-    expect flagged(spring, cy).is_empty()
+    expect spring.folder(cy).flagged().is_empty()
     band.put_part("march", "tuba", tuba, "oom")
-    expect flagged(spring, cy).is_empty()
+    expect spring.folder(cy).flagged().is_empty()
     expect spring.confirm(cy, "march", "trumpet", "oom").status() == 204
-    expect flagged(spring, cy) == ["march"]
+    expect spring.folder(cy).flagged() == ["march"]
   })
 }
 
@@ -396,7 +373,7 @@ test "a receipt outlasts putting its event again, but not its piece, event or ac
     expect band.at("spring").confirm(bo, "march", "cue.pdf", "low").status() == 204
     band.put_event("spring", ["march"])
     band.put_event("spring", ["march"], absent: ["cy"])
-    expect flagged(band.at("spring"), bo).is_empty()
+    expect band.at("spring").folder(bo).flagged().is_empty()
 
     match each(0..5) {
       0 => band.put_event("spring", ["waltz"])
@@ -415,8 +392,7 @@ test "a receipt outlasts putting its event again, but not its piece, event or ac
     }
 
     band.put_event("spring", ["march"], absent: ["cy"])
-    expect files(band.at("spring"), bo) == ["march cue.pdf"]
-    expect flagged(band.at("spring"), bo) == ["march"]
+    expect band.at("spring").folder(bo).listing() == "march cue.pdf*"
   })
 }
 

@@ -129,7 +129,7 @@ test "whatever fails, a flag is clear only if the student was sent the current f
 
     upload =
       simulate(() => band.upload("march", "tuba", "instrument=tuba&difficulty=2&line=bass", "new"))
-    is_changed = cy.get("{band.path}/folder").json_at("files.0.is_changed") == "true"
+    is_changed = band.folder(cy).files[0].is_changed
     contents = cy.post(download, "").body
     expect contents == if is_changed { "new" } else { "oom" }
     if upload.end is :status(204) { expect is_changed }
@@ -141,9 +141,9 @@ test "whatever fails, a receipt that was answered is kept, with its familiar par
     band = brass_band()
     cy = band.enroll("cy")
     receipt = simulate(() => band.confirm(cy, "march", "tuba", "oom"))
-    is_clear = cy.get("{band.path}/folder").json_at("files.0.is_changed") == "false"
-    familiar = band.get("/pieces/march/assignments").json_at("assignments.2.familiar_part")
-    expect familiar == if is_clear { `"tuba"` } else { "null" }
+    is_clear = not band.folder(cy).files[0].is_changed
+    familiar = band.report().of("cy").familiar_part
+    expect if is_clear { familiar == "tuba" } else { familiar is none }
     if receipt.end is :status(204) { expect is_clear }
   })
 }
@@ -164,9 +164,8 @@ test "an absence, an upload and a change of level at once leave the best seating
       )
     })
 
-    report = band.get("/pieces/march/assignments")
-    expect report.text_at("assignments.0.part") == "cue"
-      and report.text_at("assignments.1.part") == "trumpet"
+    report = band.report()
+    expect report.of("al").part == "cue" and report.of("bo").part == "trumpet"
   })
 }
 
@@ -179,7 +178,7 @@ test "whatever fails, an upload changes today and every event, or none of them" 
     upload = simulate(
       () => band.upload("march", "cue", "instrument=trumpet&difficulty=3&line=bass", "low")
     )
-    gaps = band.get("/pieces/march/assignments").int_at("uncovered.size")
+    gaps = band.report().uncovered.size
     for name in ["spring", "tryout"] {
       expect band.at(name).get("/readiness").int_at("uncovered.size") == gaps
     }

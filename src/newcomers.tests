@@ -28,13 +28,10 @@ fn trumpet_band(levels: [Int], uploads: [Int] = [1, 2, 3]) -> TestBand {
 
 // The difficulty of each student's part. Nothing is uncovered, and nobody is moved.
 fn difficulties(band: TestBand) -> List<Int> {
-  report = band.get("/pieces/march/assignments")
-  expect report.json_at("uncovered") == "[]" and report.json_at("is_best") == "true"
-
-  List.filled_by(report.int_at("assignments.size"), at => {
-    expect report.json_at("assignments.{at}.is_moved") == "false"
-    1 + (parts.find(report.text_at("assignments.{at}.part")) else panic("an unknown part"))
-  })
+  report = band.report()
+  expect report.uncovered.is_empty() and report.is_best
+  expect not report.assignments.any(row => row.is_moved)
+  report.parts().map(part => 1 + (parts.find(part) else panic("an unknown part")))
 }
 
 test "three trumpets get a part each, whatever the order of their levels and the uploads" {

@@ -1,9 +1,11 @@
 // A student who is pinned to a part stays on it.
+import json
 import tasks
 import server/scenarios { TestClient, kill, start }
-import ./changes { band_with_two_cues, file_of, hand_out, solo_cue, trumpets }
+import ./changes { band_with_two_cues, hand_out, solo_cue, trumpets }
 import ./clients { TestBand, sign_up }
 import ./main
+import ./views { Assignment }
 
 with scenarios
 
@@ -14,22 +16,13 @@ fn with_band(scene: fn(TestBand, Map<Text, TestClient>)) {
   })
 }
 
-// The students who are pinned in the march.
-fn pinned(band: TestBand) -> List<Text> {
-  report = band.get("/pieces/march/assignments")
-  List
-    .filled_by(report.int_at("assignments.size"), at => at)
-    .filter(at => report.json_at("assignments.{at}.is_pinned") != "false")
-    .map(at => report.text_at("assignments.{at}.student"))
-}
-
 test "someone else covers in place of a pinned student" {
   with_band((band, students) => {
     band.pin("march", "al", "trumpet.pdf")
     band.set_absent(["di"])
-    expect trumpets(band) == ["trumpet.pdf", "solo-cue.pdf"] and pinned(band) == ["al"]
-    expect file_of(band, students["al"]) == ("trumpet.pdf", false)
-    expect file_of(band, students["bo"]) == ("solo-cue.pdf", true)
+    expect trumpets(band) == ["trumpet.pdf", "solo-cue.pdf"] and band.report().pinned() == ["al"]
+    expect band.folder(students["al"]).listing() == "march trumpet.pdf"
+    expect band.folder(students["bo"]).listing() == "march solo-cue.pdf*"
   })
 }
 
@@ -41,12 +34,12 @@ test "a pin takes a stand-in back at once, and removing it changes no part that 
 
     band.pin("march", "bo", "trumpet.pdf")
     expect trumpets(band) == ["solo-cue.pdf", "trumpet.pdf"]
-    expect file_of(band, students["al"]) == ("solo-cue.pdf", true)
-    expect file_of(band, students["bo"]) == ("trumpet.pdf", false)
+    expect band.folder(students["al"]).listing() == "march solo-cue.pdf*"
+    expect band.folder(students["bo"]).listing() == "march trumpet.pdf"
 
     for _ in 0..2 {
       band.unpin("march", "bo")
-      expect trumpets(band) == ["solo-cue.pdf", "trumpet.pdf"] and pinned(band).is_empty()
+      expect trumpets(band) == ["solo-cue.pdf", "trumpet.pdf"] and band.report().pinned().is_empty()
     }
   })
 }
@@ -55,8 +48,8 @@ test "a student who is pinned to an alternate has it, here or away, and it isn't
   with_band((band, students) => {
     band.pin("march", "al", "solo-cue.pdf")
     expect trumpets(band) == ["solo-cue.pdf", "trumpet.pdf"]
-    expect file_of(band, students["al"]) == ("solo-cue.pdf", true)
-    expect band.get("/pieces/march/assignments").json_at("assignments.0")
+    expect band.folder(students["al"]).listing() == "march solo-cue.pdf*"
+    expect json.encode(band.report().of("al"))
       == `{"student":"al","is_absent":false,"part":"solo-cue.pdf","familiar_part":"trumpet.pdf",`
         + `"is_moved":true,"is_pinned":true,"pinned_part":"solo-cue.pdf"}`
 
@@ -76,11 +69,13 @@ test "a pin replaces the student's last, may share a part, and outlasts a restar
     band.pin("march", "bo", "bass-cue.pdf")
     band.pin("march", "bo", "solo-cue.pdf")
     band.pin("march", "al", "solo-cue.pdf")
-    expect trumpets(band) == ["solo-cue.pdf", "solo-cue.pdf"] and pinned(band) == ["al", "bo"]
+    expect trumpets(band) == ["solo-cue.pdf", "solo-cue.pdf"]
+      and band.report().pinned() == ["al", "bo"]
 
     kill()
     start([])
-    expect trumpets(band) == ["solo-cue.pdf", "solo-cue.pdf"] and pinned(band) == ["al", "bo"]
+    expect trumpets(band) == ["solo-cue.pdf", "solo-cue.pdf"]
+      and band.report().pinned() == ["al", "bo"]
   })
 }
 
@@ -92,13 +87,14 @@ test "a pin plans the piece again in its events" {
     expect trumpets(spring) == ["trumpet.pdf", "solo-cue.pdf"]
 
     band.pin("march", "bo", "trumpet.pdf")
-    expect trumpets(spring) == ["solo-cue.pdf", "trumpet.pdf"] and pinned(spring) == ["bo"]
+    expect trumpets(spring) == ["solo-cue.pdf", "trumpet.pdf"]
+      and spring.report().pinned() == ["bo"]
     ready = spring.get("/readiness")
     only_al = `[{"piece":"march","student":"al","part":"solo-cue.pdf"}]`
     expect ready.json_at("covers") == only_al and ready.json_at("waiting") == only_al
     expect trumpets(band) == ["trumpet.pdf", "trumpet.pdf"]
     for name in ["al", "bo"] {
-      expect file_of(band, students[name]) == ("trumpet.pdf", false)
+      expect band.folder(students[name]).listing() == "march trumpet.pdf"
     }
   })
 }
@@ -107,10 +103,10 @@ test "a pin ends with its part, and doesn't come back with it" {
   with_band((band, _) => {
     band.pin("march", "al", "solo-cue.pdf")
     expect band.delete("/pieces/march/parts/solo-cue.pdf").status() == 204
-    expect trumpets(band) == ["trumpet.pdf", "trumpet.pdf"] and pinned(band).is_empty()
+    expect trumpets(band) == ["trumpet.pdf", "trumpet.pdf"] and band.report().pinned().is_empty()
 
     band.put_part("march", "solo-cue.pdf", solo_cue)
-    expect trumpets(band) == ["trumpet.pdf", "trumpet.pdf"] and pinned(band).is_empty()
+    expect trumpets(band) == ["trumpet.pdf", "trumpet.pdf"] and band.report().pinned().is_empty()
   })
 }
 
@@ -124,7 +120,7 @@ test "only the arranger sets a pin, and only for a piece, a student and a part t
       expect other.try_pin("march", "bo", "trumpet.pdf").status() == status
     }
 
-    expect trumpets(band) == ["trumpet.pdf", "trumpet.pdf"] and pinned(band).is_empty()
+    expect trumpets(band) == ["trumpet.pdf", "trumpet.pdf"] and band.report().pinned().is_empty()
   })
 }
 
@@ -135,7 +131,7 @@ test "only the arranger removes a pin, and only for a piece and a student that e
     expect band.delete("/pieces/waltz/pins/bo").status() == 404
     expect students["bo"].delete("{band.path}/pieces/march/pins/bo").status() == 403
     expect sign_up("eve").delete("{band.path}/pieces/march/pins/bo").status() == 404
-    expect pinned(band) == ["bo"]
+    expect band.report().pinned() == ["bo"]
   })
 }
 
@@ -145,10 +141,9 @@ test "a pinned student stays even if a line goes uncovered, and isn't suggested 
     band.set_absent(["cy"])
     band.pin("march", "bo", "trumpet.pdf")
     for occasion in [band, band.at("spring")] {
-      report = occasion.get("/pieces/march/assignments")
-      expect report.text_at("assignments.1.part") == "trumpet.pdf"
-      expect report.json_at("is_best") == "true"
-      expect report.json_at("uncovered")
+      report = occasion.report()
+      expect report.of("bo").part == "trumpet.pdf" and report.is_best
+      expect json.encode(report.uncovered)
         == `[{"line":"bass","suggestions":[`
           + `{"instrument":"trumpet","max_difficulty":2,"lines":["bass"],"student":"al"},`
           + `{"instrument":"oboe","max_difficulty":2,"lines":["bass"],"student":"di"}]}]`
@@ -160,7 +155,7 @@ test "a pin to a part that the student can't play is refused, and their last one
   with_band((band, _) => {
     band.pin("march", "al", "solo-cue.pdf")
     expect band.try_pin("march", "al", each("bass-cue.pdf", "tuba.pdf")).status() == 409
-    expect trumpets(band) == ["solo-cue.pdf", "trumpet.pdf"] and pinned(band) == ["al"]
+    expect trumpets(band) == ["solo-cue.pdf", "trumpet.pdf"] and band.report().pinned() == ["al"]
   })
 }
 
@@ -175,7 +170,8 @@ test "a pin is ignored while its student can't play the part, and can be removed
     }
 
     for occasion in [band, band.at("spring")] {
-      expect trumpets(occasion) == ["trumpet.pdf", "trumpet.pdf"] and pinned(occasion).is_empty()
+      expect trumpets(occasion) == ["trumpet.pdf", "trumpet.pdf"]
+        and occasion.report().pinned().is_empty()
     }
 
     is_removed = each(true, false)
@@ -183,7 +179,7 @@ test "a pin is ignored while its student can't play the part, and can be removed
     band.put_student("al", [("trumpet", 3)])
     for occasion in [band, band.at("spring")] {
       expect trumpets(occasion)[0] == if is_removed { "trumpet.pdf" } else { "solo-cue.pdf" }
-      expect pinned(occasion).has("al") != is_removed
+      expect occasion.report().pinned().has("al") != is_removed
     }
   })
 }
@@ -199,35 +195,34 @@ test "a pin shows in both reports for as long as it lasts, even while it's ignor
     band.put_event("spring", ["march"])
 
     band.pin("march", "al", "solo.pdf")
-    expect_al(band, `"solo.pdf"`, pinned_part: `"solo.pdf"`, is_pinned: true)
+    al = band.report().of("al")
+    expect al.part == "solo.pdf" and al.pinned_part == "solo.pdf" and al.is_pinned
+    expect_in_both(band, al)
 
     band.put_part("march", "solo.pdf", "instrument=trumpet&difficulty=3&line=solo&alternate=true")
-    expect_al(band, `"trumpet.pdf"`, pinned_part: `"solo.pdf"`, is_pinned: false)
+    ignored = Assignment { ..al, part: "trumpet.pdf", is_pinned: false }
+    expect_in_both(band, ignored)
     kill()
     start([])
-    expect_al(band, `"trumpet.pdf"`, pinned_part: `"solo.pdf"`, is_pinned: false)
+    expect_in_both(band, ignored)
 
     band.put_student("al", [("trumpet", 3)])
-    expect_al(band, `"solo.pdf"`, pinned_part: `"solo.pdf"`, is_pinned: true)
+    expect_in_both(band, al)
     for occasion in [band, band.at("spring")] {
-      expect occasion.get("/pieces/march/assignments").text_at("uncovered.0.line") == "melody"
+      expect occasion.report().uncovered_lines() == ["melody"]
     }
 
     band.put_student("al", [])
-    expect_al(band, "null", pinned_part: `"solo.pdf"`, is_pinned: false)
+    expect_in_both(band, Assignment { ..ignored, part: none })
     expect band.delete("/pieces/march/parts/solo.pdf").status() == 204
-    expect_al(band, "null", pinned_part: "null", is_pinned: false)
+    expect_in_both(band, Assignment { ..ignored, part: none, pinned_part: none })
   })
 }
 
-// The parts are given as JSON. The other student is never pinned.
-fn expect_al(band: TestBand, part: Str, pinned_part: Str, is_pinned: Bool) {
-  for occasion in [band, band.at("spring")] {
-    report = occasion.get("/pieces/march/assignments")
-    expect report.json_at("assignments.0.part") == part
-    expect report.json_at("assignments.0.pinned_part") == pinned_part
-    expect report.json_at("assignments.0.is_pinned") == "{is_pinned}"
-    expect report.json_at("assignments.1.pinned_part") == "null"
+// Today's report and the spring's have this row, and Cy has no pin in either.
+fn expect_in_both(band: TestBand, row: Assignment) {
+  for report in [band.report(), band.at("spring").report()] {
+    expect report.of(row.student) == row and report.of("cy").pinned_part is none
   }
 }
 
@@ -239,7 +234,8 @@ test "a pin outlasts putting its piece, its part or its student again, and holds
     band.put_student("al", [("trumpet", 3)])
     band.put_event("spring", ["march"], absent: ["al"])
     for occasion in [band, band.at("spring")] {
-      expect trumpets(occasion) == ["solo-cue.pdf", "trumpet.pdf"] and pinned(occasion) == ["al"]
+      expect trumpets(occasion) == ["solo-cue.pdf", "trumpet.pdf"]
+        and occasion.report().pinned() == ["al"]
     }
   })
 }
@@ -258,31 +254,31 @@ test "a new student or piece doesn't inherit the pin of one that had the same na
       band.put_event("spring", ["march"])
     }
 
-    expect pinned(band).is_empty() and pinned(band.at("spring")).is_empty()
+    expect band.report().pinned().is_empty() and band.at("spring").report().pinned().is_empty()
   })
 }
 
 test "a pin makes no part familiar, and removing one that isn't there plans nothing again" {
   scenarios.run(main.main, () => {
     band = band_with_two_cues()
+    spring = band.at("spring")
     band.put_event("spring", ["march"], absent: ["di"])
     band.pin("march", "al", "trumpet.pdf")
-    expect band.plan_report("spring", "march").json_at("assignments.0.familiar_part") == "null"
+    expect spring.report().of("al").familiar_part is none
 
     band.download(band.enroll("al"), "march")
-    expect band.get("/pieces/march/assignments").text_at("assignments.0.familiar_part")
-      == "trumpet.pdf"
+    expect band.report().of("al").familiar_part == "trumpet.pdf"
 
     // Once Bo has learned the melody, a new plan has Ed cover instead.
     band.put_student("ed", [("trumpet", 2)])
     band.download(band.enroll("bo"), "march")
-    planned = band.plan_report("spring", "march")
-    expect planned.text_at("assignments.1.part") == "solo-cue.pdf"
+    planned = spring.report()
+    expect planned.of("bo").part == "solo-cue.pdf"
 
     band.unpin("march", "bo")
-    expect band.plan_report("spring", "march").body == planned.body
+    expect spring.report() == planned
     band.unpin("march", "al")
-    expect band.plan_report("spring", "march").text_at("assignments.4.part") == "solo-cue.pdf"
+    expect spring.report().of("ed").part == "solo-cue.pdf"
   })
 }
 
@@ -297,7 +293,7 @@ test "a regular part that's first downloaded while pinned or covering is kept un
     band.unpin("march", "al")
     band.set_absent([])
     expect trumpets(band) == ["tuba.pdf", "trumpet.pdf"]
-    expect band.get("/pieces/march/assignments").json_at("assignments.0.is_moved") == "false"
+    expect not band.report().of("al").is_moved
 
     expect band.set_familiar("march", "al", "trumpet.pdf").status() == 204
     expect trumpets(band) == ["trumpet.pdf", "trumpet.pdf"]
@@ -308,10 +304,10 @@ test "whatever fails, a pin holds today and in its event, or in neither" {
   with_band((band, _) => {
     band.put_event("spring", ["march"])
     reply = simulate(() => band.try_pin("march", "al", "solo-cue.pdf"))
-    is_pinned = pinned(band) == ["al"]
+    is_pinned = band.report().pinned() == ["al"]
     for occasion in [band, band.at("spring")] {
       expect trumpets(occasion)[0] == if is_pinned { "solo-cue.pdf" } else { "trumpet.pdf" }
-      expect pinned(occasion).has("al") == is_pinned
+      expect occasion.report().pinned().has("al") == is_pinned
     }
 
     if reply.end is :status(204) { expect is_pinned }
@@ -335,7 +331,7 @@ test "no pin is lost among other pins, a download, an absence and a new event at
 
     for occasion in [band, band.at("spring")] {
       expect trumpets(occasion) == ["solo-cue.pdf", "bass-cue.pdf"]
-      expect pinned(occasion) == ["al", "bo", "ed"]
+      expect occasion.report().pinned() == ["al", "bo", "ed"]
     }
   })
 }

@@ -1,5 +1,6 @@
+import json
 import time
-import server/scenarios { Reply }
+import server/scenarios
 import ./clients { TestBand, band_with_cue, concert_band }
 import ./main
 import ./music { Event }
@@ -9,32 +10,21 @@ with scenarios
 
 const cue = "instrument=trumpet&difficulty=3&line=bass&alternate=true"
 
-// One field of a report, for each student in turn.
-fn column(report: Reply, field: Str) -> List<Text> {
-  List.filled_by(
-    report.int_at("assignments.size"),
-    at => report.json_at("assignments.{at}.{field}").trim_chars("\""),
-  )
-}
-
-fn march(band: TestBand, event: Str = "spring") -> List<Text> {
-  column(band.plan_report(event, "march"), "part")
-}
-
 test "an event is planned as if exactly its absent were away, and today is as it was" {
   scenarios.run(main.main, () => {
     band = concert_band().0
+    spring = band.at("spring")
     band.set_absent(["bo"])
-    today = ["march", "waltz"].map(piece => band.get("/pieces/{piece}/assignments").body)
+    today = band.snapshot([], ["march", "waltz"])
     band.put_event("spring", ["waltz", "march"], absent: ["cy"])
-    expect march(band) == ["trumpet.pdf", "cue.pdf", "tuba.pdf"]
+    expect spring.report().parts() == ["trumpet.pdf", "cue.pdf", "tuba.pdf"]
 
-    waltz = band.plan_report("spring", "waltz")
-    expect column(waltz, "is_absent") == ["false", "false", "true"]
-    expect column(waltz, "part") == ["trumpet.pdf", "trumpet.pdf", "tuba.pdf"]
-    expect waltz.json_at("uncovered")
+    waltz = spring.report("waltz")
+    expect waltz.assignments.map(row => row.is_absent) == [false, false, true]
+    expect waltz.parts() == ["trumpet.pdf", "trumpet.pdf", "tuba.pdf"]
+    expect json.encode(waltz.uncovered)
       == `[{"line":"bass","suggestions":[{"instrument":"trumpet","max_difficulty":3,"lines":["bass"],"student":"bo"}]}]`
-    expect ["march", "waltz"].map(piece => band.get("/pieces/{piece}/assignments").body) == today
+    expect band.snapshot([], ["march", "waltz"]) == today
   })
 }
 
@@ -53,13 +43,14 @@ test "only the arranger gets a report, and only for one of the event's pieces" {
 test "a plan keeps the familiar parts that it was made with, until its piece is planned again" {
   scenarios.run(main.main, () => {
     band = band_with_cue()
+    spring = band.at("spring")
     band.put_part("march", "oboe.pdf", "instrument=oboe&difficulty=1")
     band.put_piece("waltz", [])
     band.put_part("waltz", "cue.pdf", "instrument=trumpet&difficulty=1")
     band.put_student("di", [("flute", 1)])
     band.put_event("spring", ["march", "waltz"], absent: ["cy"])
     band.put_student("al", [("trumpet", 3)])
-    before = march(band)
+    before = spring.report().parts()
     expect before[..2] == ["trumpet.pdf", "cue.pdf"]
 
     // Once Bo has learned the melody, a new plan has Al cover instead.
@@ -68,8 +59,8 @@ test "a plan keeps the familiar parts that it was made with, until its piece is 
     band.put_event("tryout", ["march"])
     expect band.set_familiar("waltz", "al", "cue.pdf").status() == 204
     expect band.delete("/pieces/waltz").status() == 204
-    expect march(band) == before
-    expect band.plan_report("spring", "march").json_at("is_best") == "true"
+    expect spring.report().parts() == before
+    expect spring.report().is_best
 
     match each(0..7) {
       0 => band.put_event("spring", ["march"], absent: ["cy"])
@@ -81,13 +72,14 @@ test "a plan keeps the familiar parts that it was made with, until its piece is 
       else => expect band.set_familiar("march", "cy", "tuba.pdf").status() == 204
     }
 
-    expect march(band)[..2] == ["cue.pdf", "trumpet.pdf"]
+    expect spring.report().parts()[..2] == ["cue.pdf", "trumpet.pdf"]
   })
 }
 
 test "a tie goes to the last plan, or to today's assignments if the piece is new to the event" {
   scenarios.run(main.main, () => {
     band = concert_band().0
+    spring = band.at("spring")
     band.put_student("al", [("trumpet", 3)])
     band.put_student("di", [("trumpet", 2)])
     al_covers: List<Text> = ["cue.pdf", "trumpet.pdf", "tuba.pdf", "trumpet.pdf"]
@@ -95,13 +87,13 @@ test "a tie goes to the last plan, or to today's assignments if the piece is new
 
     band.set_absent(["al", "cy"])
     band.put_event("spring", ["march"], absent: ["cy"])
-    expect march(band) == bo_covers
+    expect spring.report().parts() == bo_covers
 
     band.set_absent(["bo", "cy"])
     band.put_event("spring", ["march"], absent: ["cy"])
     band.put_event("tryout", ["march"], absent: ["cy"])
     band.put_student("di", [("trumpet", 2)])
-    expect march(band) == bo_covers and march(band, "tryout") == al_covers
+    expect spring.report().parts() == bo_covers and band.at("tryout").report().parts() == al_covers
 
     if each(true, false) {
       band.put_event("spring", [])
@@ -110,7 +102,7 @@ test "a tie goes to the last plan, or to today's assignments if the piece is new
     }
 
     band.put_event("spring", ["march"], absent: ["cy"])
-    expect march(band) == al_covers
+    expect spring.report().parts() == al_covers
   })
 }
 

@@ -1,4 +1,4 @@
-import server/scenarios { TestClient, power_loss, start }
+import server/scenarios { power_loss, start }
 import ./clients { TestBand, band_with_cue, concert_band }
 import ./main
 
@@ -13,47 +13,34 @@ fn words(seats: [Seat]) -> Text {
 fn covers(event: TestBand) -> Text { words(readiness(event).covers) }
 fn waiting(event: TestBand) -> Text { words(readiness(event).waiting) }
 
-data File is Json { piece: Text, part: Text, is_changed: Bool }
-data Folder is Json { files: List<File> }
-
-// A flagged file has a star.
-fn folder(band: TestBand, student: TestClient) -> Text {
-  files = json.decode<Folder>(student.get("{band.path}/folder").body).files
-  files.map(file => "{file.piece} {file.part}{if file.is_changed { "*" } else { "" }}").join(", ")
-}
-
-// The reports and folders, of today or of an event.
-fn views(band: TestBand, students: [TestClient]) -> List<Text> {
-  students.map(student => student.get("{band.path}/folder").body)
-    + [band.get("/pieces/march/assignments").body, band.get("/pieces/waltz/assignments").body]
-}
-
 test "a concert is made ready, while today goes its own way" {
   scenarios.run(main.main, () => {
     (band, al, bo, cy) = concert_band()
-    (spring, tryout, today) = (band.at("spring"), band.at("tryout"), views(band, [al, bo, cy]))
+    (spring, tryout, pieces) = (band.at("spring"), band.at("tryout"), ["march", "waltz"])
+    today = band.snapshot([al, bo, cy], pieces)
     band.put_event("spring", ["waltz", "march"], absent: ["cy"])
     expect spring.get("/readiness").body
       == `{"uncovered":[{"piece":"waltz","line":"bass"}],`
         + `"covers":[{"piece":"march","student":"bo","part":"cue.pdf"}],`
         + `"waiting":[{"piece":"march","student":"bo","part":"cue.pdf"}],"is_best":true}`
-    expect folder(spring, bo) == "waltz trumpet.pdf, march cue.pdf*"
+    expect spring.folder(bo).listing() == "waltz trumpet.pdf, march cue.pdf*"
 
     // Bo gets the cue early.
     expect spring.get_file(bo, "march").body == "low" and waiting(spring) == "march bo cue.pdf"
     expect spring.confirm(bo, "march", "cue.pdf", "low").status() == 204
     power_loss()
     start([])
-    expect folder(spring, bo) == "waltz trumpet.pdf, march cue.pdf" and waiting(spring) == ""
-    expect views(band, [al, bo, cy]) == today
+    expect spring.folder(bo).listing() == "waltz trumpet.pdf, march cue.pdf"
+      and waiting(spring) == ""
+    expect band.snapshot([al, bo, cy], pieces) == today
 
-    planned = (views(spring, [al, bo, cy]), readiness(spring))
+    planned = (spring.snapshot([al, bo, cy], pieces), readiness(spring))
     absences: List<List<Str>> = [["al", "bo"], ["cy"], []]
     for absent in absences {
       band.set_absent(absent)
-      expect (views(spring, [al, bo, cy]), readiness(spring)) == planned
+      expect (spring.snapshot([al, bo, cy], pieces), readiness(spring)) == planned
       if absent == ["cy"] {
-        expect folder(band, bo) == "march cue.pdf*, waltz trumpet.pdf"
+        expect band.folder(bo).listing() == "march cue.pdf*, waltz trumpet.pdf"
       }
     }
 
@@ -69,7 +56,7 @@ test "a concert is made ready, while today goes its own way" {
     expect readiness(spring).uncovered.is_empty()
     expect covers(spring) == "waltz bo low.pdf, march bo cue.pdf"
     expect waiting(spring) == "waltz bo low.pdf, march al trumpet.pdf"
-    expect folder(spring, cy) == "waltz tuba.pdf, march tuba.pdf*"
+    expect spring.folder(cy).listing() == "waltz tuba.pdf, march tuba.pdf*"
     band.download(al, "march")
     expect waiting(spring) == "waltz bo low.pdf"
 
@@ -77,10 +64,10 @@ test "a concert is made ready, while today goes its own way" {
     band.put_event("spring", ["waltz", "march"])
     expect covers(spring) == "" and waiting(spring) == "march bo trumpet.pdf, march cy tuba.pdf"
     band.put_event("spring", ["waltz", "march"], absent: ["cy"])
-    expect folder(spring, bo) == "waltz low.pdf*, march cue.pdf"
+    expect spring.folder(bo).listing() == "waltz low.pdf*, march cue.pdf"
     expect waiting(spring) == "waltz bo low.pdf"
     band.put_event("tryout", ["march"], absent: ["cy"], date: "2027-03-05")
-    expect folder(tryout, bo) == "march cue.pdf*"
+    expect tryout.folder(bo).listing() == "march cue.pdf*"
 
     // The waltz is dropped, and Cy leaves and joins again.
     expect band.delete("/pieces/waltz").status() == 204
@@ -88,15 +75,15 @@ test "a concert is made ready, while today goes its own way" {
     band.put_student("cy", [("tuba", 2)])
     expect clients.accept_code(cy, band.invite("cy")).status() == 201
     for event in [spring, tryout] {
-      expect folder(event, bo) == "march trumpet.pdf*" and folder(event, cy) == "march tuba.pdf*"
+      expect event.folder(bo).listing() == "march trumpet.pdf*"
+        and event.folder(cy).listing() == "march tuba.pdf*"
     }
 
     band.download(cy, "march")
-    (report, familiar) = ("/pieces/march/assignments", "assignments.2.familiar_part")
-    expect band.get(report).text_at(familiar) == "tuba.pdf"
-    expect spring.get(report).text_at(familiar) == "tuba.pdf"
+    expect band.report().of("cy").familiar_part == "tuba.pdf"
+    expect spring.report().of("cy").familiar_part == "tuba.pdf"
     band.put_event("spring", ["march"])
-    expect spring.get(report).text_at(familiar) == "tuba.pdf"
+    expect spring.report().of("cy").familiar_part == "tuba.pdf"
     expect band.delete("/events/tryout").status() == 204
     expect bo.get("{tryout.path}/folder").status() == 404
   })
@@ -127,8 +114,9 @@ test "a stand-in shows once they've learned another part, though the event was p
     band.put_student("al", [("trumpet", 2)])
     band.put_event("spring", ["march"], absent: ["bo"])
     (spring, al, bo) = (band.at("spring"), band.enroll("al"), band.enroll("bo"))
-    planned = band.plan_report("spring", "march")
-    expect folder(band, al) == "march second.pdf*" and folder(spring, al) == "march first.pdf*"
+    planned = spring.report()
+    expect band.folder(al).listing() == "march second.pdf*"
+      and spring.folder(al).listing() == "march first.pdf*"
     expect covers(spring) == ""
 
     is_download = each(true, false)
@@ -141,13 +129,9 @@ test "a stand-in shows once they've learned another part, though the event was p
     }
 
     expect covers(spring) == "march al first.pdf" and waiting(spring) == "march al first.pdf"
-    report = band.plan_report("spring", "march")
-    expect report.text_at("assignments.0.familiar_part") == "second.pdf"
-    expect report.json_at("assignments.0.is_moved") == "true"
-    expect report.json_at("is_best") == "true"
-    for part in ["assignments.0.part", "assignments.1.part"] {
-      expect report.text_at(part) == planned.text_at(part)
-    }
+    report = spring.report()
+    expect report.of("al").familiar_part == "second.pdf" and report.of("al").is_moved
+    expect report.is_best and report.parts() == planned.parts()
   })
 }
 

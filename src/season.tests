@@ -8,28 +8,13 @@ import ./clients { TestBand, new_band, sign_up }
 import ./main
 import ./music { Name, Piece, Roster }
 import ./samples { harm, least_harm, missing_lines, new_part, new_piece, new_roster, suits }
+import ./views { Assignment, File, Folder, Report }
 
 const students: List<Name> = ["al", "bo", "cy"]
 const piece_names: List<Name> = ["march", "waltz"]
 const event_names: List<Name> = ["spring", "tryout"]
 const instruments: [Str; 2] = ["horn", "tuba"]
 const lines: [Str; 3] = ["a", "b", "c"]
-
-data Seat is Json {
-  student: Name,
-  is_absent: Bool,
-  part: Name?,
-  familiar_part: Name?,
-  is_moved: Bool,
-  is_pinned: Bool,
-  pinned_part: Name?,
-}
-
-data Suggestion is Json { instrument: Text, max_difficulty: Int, lines: List<Text> }
-data Uncovered is Json { line: Name, suggestions: List<Suggestion> }
-data Report is Json { assignments: List<Seat>, uncovered: List<Uncovered>, is_best: Bool }
-data File is Json { piece: Name, part: Name, is_changed: Bool }
-data Folder is Json { files: List<File>, pieces_without_part: List<Name> }
 
 // `seats` is the server's choice, which the model judges and then remembers.
 data Score {
@@ -102,7 +87,9 @@ test "so does every event, and nothing done in one shows outside it" (seed: u64)
         for piece in season.scores.keys() { season.check_report(piece) }
       } else {
         season.take_event_step(edit rng)
-        for piece, score in season.scores { expect seats_in(season.report(piece)) == score.seats }
+        for piece, score in season.scores {
+          expect seats_in(season.band.report(piece)) == score.seats
+        }
       }
 
       for name in season.roster.keys() { season.check_folder(name) }
@@ -286,19 +273,15 @@ fn Score.hold(edit self, roster: Roster, student: Name, part: Name, contents: St
 }
 
 fn Season.follow_suggestion(edit self, edit rng: random.Rng, piece: Name) {
-  before = @report(piece).uncovered
+  before = @band.report(piece).uncovered
   uncovered = rng.choice(before) else return
   suggestion = rng.choice(uncovered.suggestions) else return
   carried = suggestion.lines.map(line => line[..])
   version = new_part(suggestion.instrument, suggestion.max_difficulty, carried, is_alternate: true)
   @put_part(piece, "cue{@scores[piece].contents.size}", version, "cue")
 
-  after = @report(piece).uncovered.map(left => left.line)
+  after = @band.report(piece).uncovered_lines()
   expect not after.has(uncovered.line) and after.size < before.size
-}
-
-fn Season.report(self, piece: Name) -> Report {
-  json.decode<Report>(@band.get("/pieces/{piece}/assignments").body)
 }
 
 fn Score.familiar_part(self, roster: Roster, student: Name) -> Name? {
@@ -307,14 +290,14 @@ fn Score.familiar_part(self, roster: Roster, student: Name) -> Name? {
 }
 
 fn Season.check_report(edit self, name: Name) {
-  report = @report(name)
+  report = @band.report(name)
   judge(report, @roster, edit @scores[name])
   judge_moves(report, @roster, @scores[name])
 }
 
 // An event's report goes by today's familiar parts too.
 fn judge_moves(report: Report, roster: Roster, today: Score) {
-  for Seat { student, part, familiar_part, is_moved, .. } in report.assignments {
+  for Assignment { student, part, familiar_part, is_moved, .. } in report.assignments {
     expect familiar_part == today.familiar_part(roster, student)
     expect is_moved == (familiar_part is not none and familiar_part != part)
   }
@@ -324,7 +307,7 @@ fn judge(report: Report, roster: Roster, edit score: Score) {
   expect report.assignments.map(seat => seat.student) == roster.keys().sorted()
   earlier = replace(edit score.seats, Map())
   pinned = samples.held_pins(score.piece, roster, score.pins)
-  for Seat { student, is_absent, part, is_pinned, pinned_part, .. } in report.assignments {
+  for Assignment { student, is_absent, part, is_pinned, pinned_part, .. } in report.assignments {
     expect pinned_part == score.pins.get(student)
     expect is_pinned == pinned.has(student)
     if is_pinned { expect part == pinned[student] }
@@ -356,8 +339,7 @@ fn judge(report: Report, roster: Roster, edit score: Score) {
       == samples.fewest_changes(score.piece, roster, score.familiar, earlier, score.seats, pinned)
   }
 
-  expect report.uncovered.map(uncovered => uncovered.line)
-    == missing_lines(score.piece, roster, score.seats)
+  expect report.uncovered_lines() == missing_lines(score.piece, roster, score.seats)
   is_anyone_free = roster.any((name, student) => not student.is_absent and not pinned.has(name))
   expect report.uncovered.all(uncovered => uncovered.suggestions.is_empty() != is_anyone_free)
 }
@@ -374,7 +356,7 @@ fn Season.check_folder(self, student: Name) {
     }
   }
 
-  expect json.decode<Folder>(@accounts[student].get("{@band.path}/folder").body) == expected
+  expect @band.folder(@accounts[student]) == expected
 }
 
 fn Season.expect_planning(edit self, pieces: [Name]) {
@@ -456,7 +438,7 @@ fn Season.check_event(edit self, name: Name) {
     Map.of(roster.keys(), student => (student, Folder { files: [], pieces_without_part: [] }))
   for piece, edit plan in concert.plans {
     score = @scores[piece]
-    report = json.decode<Report>(event.get("/pieces/{piece}/assignments").body)
+    report = event.report(piece)
     plan.check(report, roster, score)
     ready.uncovered += report.uncovered.map(uncovered => Gap { piece, line: uncovered.line })
     for seat in report.assignments {
@@ -479,9 +461,7 @@ fn Season.check_event(edit self, name: Name) {
   }
 
   expect json.decode<Readiness>(event.get("/readiness").body) == ready
-  for student, folder in folders {
-    expect json.decode<Folder>(@accounts[student].get("{event.path}/folder").body) == folder
-  }
+  for student, folder in folders { expect event.folder(@accounts[student]) == folder }
 
   @concerts[name] = concert
 }

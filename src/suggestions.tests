@@ -152,12 +152,10 @@ test "a hard piece that's marked best gets no suggestion with a line that it doe
       band.put_part("march", "a{n}", "instrument=i{n % 12}&difficulty=1&{carried}&alternate=true")
     }
 
-    report = band.get("/pieces/march/assignments")
-    expect report.json_at("is_best") == "true" and report.int_at("uncovered.size") == 1
-    expect report.int_at("uncovered.0.suggestions.size") == 12
-    for at in 0..12 {
-      expect report.json_at("uncovered.0.suggestions.{at}.lines") == `["solo"]`
-    }
+    report = band.report()
+    expect report.is_best and report.uncovered.size == 1
+    expect report.uncovered[0].suggestions.size == 12
+    for suggestion in report.uncovered[0].suggestions { expect suggestion.lines == ["solo"] }
   })
 }
 
@@ -174,11 +172,10 @@ test "a suggestion still lists a line that its player has to keep" with scenario
       "instrument=trumpet&difficulty=1&line=bass&alternate=true",
     )
 
-    report = band.get("/pieces/march/assignments")
-    expect report.int_at("uncovered.size") == 1
-      and report.int_at("uncovered.0.suggestions.size") == 1
-    at = if report.text_at("uncovered.0.suggestions.0.student") == "al" { 0 } else { 1 }
-    own = if report.text_at("assignments.{at}.part") == "trumpet.pdf" { "melody" } else { "bass" }
-    expect report.json_at("uncovered.0.suggestions.0.lines") == "[\"solo\",\"{own}\"]"
+    report = band.report()
+    expect report.uncovered.size == 1 and report.uncovered[0].suggestions.size == 1
+    suggestion = report.uncovered[0].suggestions[0]
+    own = if report.of(suggestion.student).part == "trumpet.pdf" { "melody" } else { "bass" }
+    expect suggestion.lines == ["solo", own]
   })
 }
