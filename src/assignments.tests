@@ -1,9 +1,9 @@
 import random
-import time
 import server/scenarios
-import ./clients { TestBand, brass_band, new_band }
+import ./clients { new_band }
 import ./main
 import ./reports
+import ./sample_bands { add_event, brass_band, unseated_band }
 import ./samples { new_piece }
 
 with scenarios
@@ -103,24 +103,6 @@ test "with everyone here, two students aren't left covering for each other" {
   })
 }
 
-// Ann's band has a piece called "tangle" and 49 empty ones, and nobody is seated yet.
-fn unseated_band() -> (State, Arranger) {
-  (piece, roster) = samples.tangled_band()
-  var state = State()
-  state.roles.put(("ann", "winds"), :arranger)
-  for name, student in roster {
-    state.students.put(("winds", name), Private("winds", student))
-  }
-
-  state.pieces.put(("winds", "tangle"), Private("winds", piece))
-  for number in 0..49 {
-    state.pieces.put(("winds", "empty-{number}"), Private("winds", new_piece([], [])))
-  }
-
-  arranger = access.arranger(state, "ann", "winds")
-  (state, arranger)
-}
-
 fn is_reported_best(state: State, piece: Name) -> Bool {
   reports.report_for(state, "ann", "winds", piece).is_best
 }
@@ -184,13 +166,6 @@ fn draw_absences(edit rng: random.Rng, edit state: State, arranger: Arranger) ->
   }
 
   absent
-}
-
-// Puts every piece in a new event, so that it's planned from today's assignments.
-fn add_event(edit state: State, arranger: Arranger, name: Name, take absent: List<Name>) {
-  pieces = arranger.piece_names(state)
-  event = music.Event { title: "Concert", date: time.date(Moment.epoch()), pieces, absent }
-  state.events.put(("winds", name), Private("winds", event))
 }
 
 // With this seed, some pieces need a second search, and one is too hard even for that.

@@ -1,8 +1,9 @@
 import json
 import random
 import server/scenarios { TestClient, start }
-import ./clients { brass_band, sign_up }
+import ./clients { sign_up }
 import ./main
+import ./sample_bands { brass_band }
 
 with scenarios
 

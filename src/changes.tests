@@ -1,49 +1,11 @@
 // Among assignments that are equally good, those that change the fewest folders win.
-import server/scenarios { TestClient }
-import ./clients { TestBand, new_band }
+import server/scenarios
 import ./main
+import ./sample_bands { band_with_two_cues, bass_cue, hand_out, trumpets }
 
 with scenarios
 
-const bass_cue = "instrument=trumpet&difficulty=3&line=bass&alternate=true"
-pub const solo_cue = "instrument=trumpet&difficulty=2&line=solo&alternate=true"
 const easy_cue = "instrument=trumpet&difficulty=2&line=bass&alternate=true"
-
-// Al and Bo can cover for Cy's tuba and Di's oboe, while Ed holds the melody.
-pub fn band_with_two_cues(al_level: Int = 2, bo_level: Int = 3) -> TestBand {
-  band = new_band("ann")
-  band.put_student("al", [("trumpet", al_level)])
-  band.put_student("bo", [("trumpet", bo_level)])
-  band.put_student("ed", [("trumpet", 1)])
-  band.put_student("cy", [("tuba", 2)])
-  band.put_student("di", [("oboe", 2)])
-  band.put_piece("march", ["melody", "bass", "solo"])
-  band.put_part("march", "trumpet.pdf", "instrument=trumpet&difficulty=1&line=melody")
-  band.put_part("march", "tuba.pdf", "instrument=tuba&difficulty=2&line=bass")
-  band.put_part("march", "oboe.pdf", "instrument=oboe&difficulty=2&line=solo")
-  band.put_part("march", "bass-cue.pdf", bass_cue)
-  band.put_part("march", "solo-cue.pdf", solo_cue)
-  band
-}
-
-// Everyone downloads the march, which makes their part familiar.
-pub fn hand_out(band: TestBand) -> Map<Text, TestClient> {
-  names: List<Text> = ["al", "bo", "cy", "di", "ed"]
-  students = Map.of(names, name => (name, band.enroll(name)))
-  for _, student in students { band.download(student, "march") }
-
-  students
-}
-
-// Al's and Bo's parts. Everyone else keeps theirs, and the march is covered as well as it can be.
-pub fn trumpets(band: TestBand) -> List<Text> {
-  report = band.report()
-  expect report.uncovered.is_empty() and report.is_best
-
-  parts = report.parts()
-  expect parts[2..] == ["tuba.pdf", "oboe.pdf", "trumpet.pdf"]
-  copy parts[..2]
-}
 
 test "a stand-in takes the next cue, so that nobody else has music to fetch" {
   scenarios.run(main.main, () => {

@@ -1,4 +1,4 @@
-// Helpers for the tests that call the server.
+// Helpers for the tests that call the server. sample_bands.tests has the bands that they share.
 import codec
 import json
 import sha256
@@ -97,38 +97,6 @@ pub fn TestBand.confirm(self, student: TestClient, piece: Str, part: Str, conten
   student.post("{@path}/folder/{piece}/received", receipt.finish())
 }
 
-// Al, Bo and Cy, and a march that has no parts yet.
-fn brass_roster() -> TestBand {
-  band = new_band("ann")
-  band.put_student("al", [("trumpet", 2)])
-  band.put_student("bo", [("trumpet", 3)])
-  band.put_student("cy", [("tuba", 2)])
-  band.put_piece("march", ["melody", "bass"])
-  band
-}
-
-// Al and Bo have the march's melody on trumpets, and Cy has its bass on the tuba.
-pub fn brass_band() -> TestBand {
-  band = brass_roster()
-  band.put_part("march", "trumpet", "instrument=trumpet&difficulty=2&line=melody", "toot")
-  band.put_part("march", "tuba", "instrument=tuba&difficulty=2&line=bass", "oom")
-  band
-}
-
-// The same band with file names for its parts, and a cue that lets Bo cover the bass.
-pub fn band_with_cue() -> TestBand {
-  band = brass_roster()
-  band.put_part("march", "trumpet.pdf", "instrument=trumpet&difficulty=2&line=melody", "toot")
-  band.put_part("march", "tuba.pdf", "instrument=tuba&difficulty=2&line=bass", "oom")
-  band.put_part(
-    "march",
-    "cue.pdf",
-    "instrument=trumpet&difficulty=3&line=bass&alternate=true",
-    "low",
-  )
-  band
-}
-
 pub fn TestBand.try_event(self, name: Str, date: Str, pieces: [Str], absent: [Str]) -> Reply {
   body = json.object()
     .put("title", "The {name}")
@@ -148,27 +116,12 @@ pub fn TestBand.put_event(
   expect @try_event(name, date, pieces, absent).status() == 204
 }
 
-// The band of the tests of events. Al, Bo and Cy have accounts, and have downloaded a march and a
-// waltz. Only the march has a cue.
-pub fn concert_band() -> (TestBand, TestClient, TestClient, TestClient) {
-  band = band_with_cue()
-  band.put_piece("waltz", ["melody", "bass"])
-  band.put_part("waltz", "trumpet.pdf", "instrument=trumpet&difficulty=2&line=melody", "tra la")
-  band.put_part("waltz", "tuba.pdf", "instrument=tuba&difficulty=2&line=bass", "pah pah")
-  (al, bo, cy) = (band.enroll("al"), band.enroll("bo"), band.enroll("cy"))
-  for student in [al, bo, cy] {
-    for piece in ["march", "waltz"] { band.download(student, piece) }
-  }
-
-  (band, al, bo, cy)
+pub fn TestBand.try_download(self, student: TestClient, piece: Str = "march") -> Reply {
+  student.post("{@path}/folder/{piece}/download", "")
 }
 
 pub fn TestBand.download(self, student: TestClient, piece: Str) {
-  expect student.post("{@path}/folder/{piece}/download", "").status() == 200
-}
-
-pub fn TestBand.plan_report(self, event: Str, piece: Str) -> Reply {
-  @get("/events/{event}/pieces/{piece}/assignments")
+  expect @try_download(student, piece).status() == 200
 }
 
 // Folders and reports have the same routes under an event as under its band.

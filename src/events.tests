@@ -1,6 +1,7 @@
 import server/scenarios { power_loss, start, wait }
-import ./clients { TestBand, brass_band, concert_band, sign_up }
+import ./clients { TestBand, sign_up }
 import ./main
+import ./sample_bands { brass_band, band_with_two_pieces }
 
 with scenarios
 
@@ -9,7 +10,7 @@ const spring =
 
 test "an event is kept as it was put, even after its date, until it's deleted" {
   scenarios.run(main.main, () => {
-    band = concert_band().0
+    band = band_with_two_pieces().0
     band.put_event("spring", ["march"], absent: ["cy", "al", "cy"])
     expect band.get("/events/spring").json_at("absent") == `["cy","al"]`
 
@@ -43,7 +44,7 @@ test "a student lists events by date and then name, with no word of who's absent
 
 test "only the arranger puts, reads or deletes an event" {
   scenarios.run(main.main, () => {
-    (band, _, bo, _) = concert_band()
+    (band, _, bo, _) = band_with_two_pieces()
     expect band.put("/events/spring", spring).status() == 204
     for (client, status) in [(bo, 403), (sign_up("eve"), 404)] {
       other = TestBand { ..band, arranger: client }
@@ -64,7 +65,7 @@ test "only the arranger puts, reads or deletes an event" {
 
 test "a bad event is refused, and the saved one is as it was" {
   scenarios.run(main.main, () => {
-    band = concert_band().0
+    band = band_with_two_pieces().0
     expect band.put("/events/spring", spring).status() == 204
     for date in [
       "2027-02-29", "2027-13-01", "2027-3-5", "20270312", "2027-03-12T00:00:00Z", " 2027-03-12", "",
@@ -123,7 +124,7 @@ test "a band's events list at most 200 pieces between them" {
 
 test "a deleted piece and a student who has left drop out of every event, and don't come back" {
   scenarios.run(main.main, () => {
-    band = concert_band().0
+    band = band_with_two_pieces().0
     for name in ["spring", "tryout"] {
       band.put_event(name, ["waltz", "march"], absent: ["cy", "al"])
     }

@@ -1,15 +1,12 @@
 import tasks
 import server/scenarios { Reply, TestClient, close, power_loss, start, wait, write, write_bytes }
-import ./clients { TestBand, band_with_cue, brass_band, concert_band }
+import ./clients { TestBand }
 import ./main
+import ./sample_bands { band_with_cue, brass_band, band_with_two_pieces }
 
 with scenarios
 
 const tuba = "instrument=tuba&difficulty=2&line=bass"
-
-fn fetch(band: TestBand, student: TestClient, piece: Str = "march") -> Reply {
-  student.post("{band.path}/folder/{piece}/download", "")
-}
 
 // More than the network holds, so its download lasts until the student reads it.
 fn large_file() -> Text { "oom ".repeat(250_000) }
@@ -43,7 +40,7 @@ test "a file is flagged until its own student downloads it, and again when its b
     (cy, di) = (band.enroll("cy"), band.enroll("di"))
     expect band.folder(cy).flagged() == ["march", "waltz"]
 
-    expect fetch(band, cy).body == "oom"
+    expect band.try_download(cy).body == "oom"
     expect band.folder(cy).flagged() == ["waltz"]
       and band.folder(di).flagged() == ["march", "waltz"]
 
@@ -64,14 +61,14 @@ test "the first part that a student downloads becomes their familiar one" {
     band = brass_band()
     band.put_part("march", "cue", "instrument=trumpet&difficulty=3&line=bass&alternate=true", "low")
     bo = band.enroll("bo")
-    expect fetch(band, bo).body == "toot"
+    expect band.try_download(bo).body == "toot"
 
     band.set_absent(["cy"])
-    expect band.folder(bo).flagged() == ["march"] and fetch(band, bo).body == "low"
+    expect band.folder(bo).flagged() == ["march"] and band.try_download(bo).body == "low"
     expect band.report().of("bo").familiar_part == "trumpet"
 
     band.set_absent([])
-    expect band.folder(bo).flagged() == ["march"] and fetch(band, bo).body == "toot"
+    expect band.folder(bo).flagged() == ["march"] and band.try_download(bo).body == "toot"
   })
 }
 
@@ -80,12 +77,13 @@ test "a stand-in whose first download was an alternate goes back when the player
     band = band_with_cue()
     bo = band.enroll("bo")
     band.set_absent(["cy"])
-    expect fetch(band, bo).body == "low" and band.folder(bo).flagged().is_empty()
+    expect band.try_download(bo).body == "low" and band.folder(bo).flagged().is_empty()
     expect band.report().of("bo").familiar_part is none
 
     band.set_absent([])
     expect band.report().of("bo").part == "trumpet.pdf" and band.folder(bo).flagged() == ["march"]
-    expect fetch(band, bo).body == "toot" and band.report().of("bo").familiar_part == "trumpet.pdf"
+    expect band.try_download(bo).body == "toot"
+      and band.report().of("bo").familiar_part == "trumpet.pdf"
 
     band.set_absent(["cy"])
     expect band.report().of("bo").part == "cue.pdf" and band.folder(bo).flagged() == ["march"]
@@ -94,7 +92,7 @@ test "a stand-in whose first download was an alternate goes back when the player
     // The arranger may still make an alternate familiar, and a download leaves it so.
     band.set_absent([])
     expect band.set_familiar("march", "bo", "cue.pdf").status() == 204
-    expect fetch(band, bo).body == "low"
+    expect band.try_download(bo).body == "low"
     expect band.report().of("bo").part == "cue.pdf" and not band.report().of("bo").is_moved
     expect band.report().of("bo").familiar_part == "cue.pdf"
     expect band.report().of("al").part == "trumpet.pdf"
@@ -109,7 +107,7 @@ test "a student gets no file but their own" {
     expect band.get("/folder").status() == 403
 
     band.put_student("cy", [("tuba", 1)])
-    expect fetch(band, cy).status() == 404
+    expect band.try_download(cy).status() == 404
     expect cy.get("{band.path}/folder").body == `{"files":[],"pieces_without_part":["march"]}`
   })
 }
@@ -118,7 +116,7 @@ test "a new account, or a piece that's added again, starts with no downloads" {
   scenarios.run(main.main, () => {
     band = brass_band()
     cy = band.enroll("cy")
-    _ = fetch(band, cy)
+    _ = band.try_download(cy)
     if each(true, false) {
       expect clients.accept_code(cy, band.invite("cy")).status() == 201
     } else {
@@ -151,7 +149,7 @@ test "a file that's replaced during its download is flagged unless the new one w
     cy = band.enroll("cy")
     (reply, is_flagged) = simulate(only: [], () => {
       (sent, _) =
-        tasks.all(() => fetch(band, cy), () => band.put_part("march", "tuba", tuba, "new"))
+        tasks.all(() => band.try_download(cy), () => band.put_part("march", "tuba", tuba, "new"))
       (sent, band.folder(cy).flagged() == ["march"])
     })
 
@@ -164,7 +162,7 @@ test "a flag is clear as soon as its download ends, even on a slow disk" {
     band = brass_band()
     cy = band.enroll("cy")
     scenarios.set_disk_fault(:slow(200ms))
-    expect fetch(band, cy).body == "oom"
+    expect band.try_download(cy).body == "oom"
     expect band.folder(cy).flagged().is_empty()
   })
 }
@@ -174,12 +172,12 @@ test "a range or a condition can't clear a flag without the whole file being sen
     band = brass_band()
     band.put_student("di", [("tuba", 2)])
     (cy, di) = (band.enroll("cy"), band.enroll("di"))
-    etag = fetch(band, di).header("etag")
-    expect fetch(band, cy.with_header("if-none-match", etag)).status() == 412
+    etag = band.try_download(di).header("etag")
+    expect band.try_download(cy.with_header("if-none-match", etag)).status() == 412
     expect band.folder(cy).flagged() == ["march"]
 
     // HTTP ignores the range of a POST.
-    expect fetch(band, cy.with_header("range", "bytes=1-").with_header("if-range", etag)).body
+    expect band.try_download(cy.with_header("range", "bytes=1-").with_header("if-range", etag)).body
       == "oom"
     expect band.folder(cy).flagged().is_empty()
   })
@@ -192,7 +190,7 @@ test "a download that overlaps the end of its piece or its account leaves no tra
     is_piece_deleted = each(true, false)
     simulate(only: [], () => {
       _ = tasks.all(
-        () => fetch(band, cy),
+        () => band.try_download(cy),
         () => {
           path = if is_piece_deleted { "/pieces/march" } else { "/students/cy" }
           expect band.delete(path).status() == 204
@@ -221,7 +219,7 @@ test "a download from one student's folder is never recorded as another's" {
     start_download(band, bo)
     _ = band.invite("cy")
     expect clients.accept_code(bo, band.invite("bo")).status() == 201
-    expect fetch(band, bo).body == "toot" and band.folder(bo).flagged().is_empty()
+    expect band.try_download(bo).body == "toot" and band.folder(bo).flagged().is_empty()
 
     finish_download()
     expect band.folder(bo).flagged().is_empty()
@@ -326,7 +324,7 @@ test "receipts that overlap each other and an upload each count for their own st
 
 test "a stand-in gets an event's part early, and his receipt counts only there" {
   scenarios.run(main.main, () => {
-    (band, al, bo, cy) = concert_band()
+    (band, al, bo, cy) = band_with_two_pieces()
     today = band.snapshot([al, bo, cy])
     band.put_event("spring", ["waltz", "march"], absent: ["cy"])
     band.put_event("tryout", ["march"], absent: ["cy"])
@@ -368,7 +366,7 @@ test "an event's file is clear if either the everyday folder or its own receipt 
 
 test "a receipt outlasts putting its event again, but not its piece, event or account" {
   scenarios.run(main.main, () => {
-    (band, _, bo, _) = concert_band()
+    (band, _, bo, _) = band_with_two_pieces()
     band.put_event("spring", ["waltz", "march"], absent: ["cy"])
     expect band.at("spring").confirm(bo, "march", "cue.pdf", "low").status() == 204
     band.put_event("spring", ["march"])
@@ -398,7 +396,7 @@ test "a receipt outlasts putting its event again, but not its piece, event or ac
 
 test "an event's folder is only for students and its own pieces, and has no download" {
   scenarios.run(main.main, () => {
-    (band, _, bo, _) = concert_band()
+    (band, _, bo, _) = band_with_two_pieces()
     band.put_event("tryout", ["march"])
     (tryout, unknown, eve) = (band.at("tryout"), band.at("unknown"), clients.sign_up("eve"))
     for (event, client, status) in [
@@ -414,7 +412,7 @@ test "an event's folder is only for students and its own pieces, and has no down
     expect tryout.get_file(bo, "waltz").status() == 404
     expect tryout.confirm(bo, "waltz", "trumpet.pdf", "tra la").status() == 404
     expect tryout.confirm(bo, "march", "Cue", "low").status() == 400
-    expect fetch(tryout, bo).status() == 404
+    expect tryout.try_download(bo).status() == 404
 
     band.put_student("bo", [("trumpet", 1)])
     expect bo.get("{tryout.path}/folder").body == `{"files":[],"pieces_without_part":["march"]}`

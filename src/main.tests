@@ -4,7 +4,8 @@ import server/access_test { Customer }
 import server/request_search
 import server/scenarios { anonymous, becomes_true, count_files_containing, day, kill, start, wait }
 import server/two_worlds
-import ./clients { brass_band, log_in, new_band, sign_up }
+import ./clients { log_in, new_band, sign_up }
+import ./sample_bands { brass_band }
 
 fn with_server(scenario: fn()) { scenarios.run(main, scenario) }
 
@@ -43,7 +44,7 @@ fn set_up_customer(name: Str) -> Customer {
   band.put_event("spring", ["march", "waltz"], absent: [leaver])
 
   (player, leaving) = (band.enroll(kid), band.enroll(leaver))
-  _ = player.post("{band.path}/folder/march/download", "")
+  _ = band.try_download(player)
   _ = band.confirm(player, "march", "tuba-1", "an older draft")
   _ = band.at("spring").confirm(player, "march", "tuba-1", "an older draft")
   spare = log_in(name)
@@ -110,7 +111,7 @@ test "a student can't tell what's in another's folder, or what they've downloade
     _ = worlds.secretly(owner: cy, outsiders: [bo], () => {
       band.put_part("march", "tuba", "instrument=tuba&difficulty=1", "oom")
       _ = band.at("march").confirm(cy, "march", "tuba", "oom")
-      cy.post("{band.path}/folder/march/download", "")
+      band.try_download(cy)
     })
 
     // This would be a right guess.
@@ -124,13 +125,12 @@ test "whatever fails, a flag is clear only if the student was sent the current f
   with_server(() => {
     band = brass_band()
     cy = band.enroll("cy")
-    download = "{band.path}/folder/march/download"
-    expect cy.post(download, "").body == "oom"
+    expect band.try_download(cy).body == "oom"
 
     upload =
       simulate(() => band.upload("march", "tuba", "instrument=tuba&difficulty=2&line=bass", "new"))
     is_changed = band.folder(cy).files[0].is_changed
-    contents = cy.post(download, "").body
+    contents = band.try_download(cy).body
     expect contents == if is_changed { "new" } else { "oom" }
     if upload.end is :status(204) { expect is_changed }
   })
@@ -190,7 +190,7 @@ test "whatever fails, an upload changes today and every event, or none of them" 
 test "an event that's put during a receipt, a deletion and an absence has the right plan"
     with scenarios {
   with_server(() => {
-    (band, _, bo, _) = clients.concert_band()
+    (band, _, bo, _) = sample_bands.band_with_two_pieces()
     band.put_event("spring", ["march", "waltz"])
     simulate(only: [], () => {
       _ = tasks.all(

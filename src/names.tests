@@ -1,8 +1,9 @@
 // What happens when something is put under a name that isn't allowed.
 import random
 import server/scenarios { Reply }
-import ./clients { TestBand, brass_band }
+import ./clients { TestBand }
 import ./main
+import ./sample_bands { brass_band }
 
 with scenarios
 

@@ -3,6 +3,7 @@ import tasks
 import server/scenarios { count_files_containing, becomes_true, power_loss, start }
 import ./clients { new_band }
 import ./main
+import ./sample_bands { band_with_cue }
 
 with scenarios
 
@@ -72,7 +73,7 @@ test "an upload that doesn't fit its piece is refused" {
 
 test "a mistyped upload is refused by name, and leaves its piece as it was" {
   scenarios.run(main.main, () => {
-    band = clients.band_with_cue()
+    band = band_with_cue()
     before = band.get("/pieces/march").body
     for (part, query, mistyped) in [
       ("tuba.pdf", "instrument=tuba&difficulty=2&lines=bass", "lines"),

@@ -2,9 +2,9 @@
 import json
 import tasks
 import server/scenarios { TestClient, kill, start }
-import ./changes { band_with_two_cues, hand_out, solo_cue, trumpets }
 import ./clients { TestBand, sign_up }
 import ./main
+import ./sample_bands { band_with_two_cues, hand_out, solo_cue, trumpets }
 import ./views { Assignment }
 
 with scenarios

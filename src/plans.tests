@@ -1,18 +1,15 @@
 import json
-import time
 import server/scenarios
-import ./clients { TestBand, band_with_cue, concert_band }
+import ./clients
 import ./main
-import ./music { Event }
+import ./sample_bands { add_event, band_with_cue, band_with_two_pieces, bass_cue, unseated_band }
 import ./samples
 
 with scenarios
 
-const cue = "instrument=trumpet&difficulty=3&line=bass&alternate=true"
-
 test "an event is planned as if exactly its absent were away, and today is as it was" {
   scenarios.run(main.main, () => {
-    band = concert_band().0
+    band = band_with_two_pieces().0
     spring = band.at("spring")
     band.set_absent(["bo"])
     today = band.snapshot([], ["march", "waltz"])
@@ -30,13 +27,13 @@ test "an event is planned as if exactly its absent were away, and today is as it
 
 test "only the arranger gets a report, and only for one of the event's pieces" {
   scenarios.run(main.main, () => {
-    (band, _, bo, _) = concert_band()
+    (band, _, bo, _) = band_with_two_pieces()
     band.put_event("spring", ["march"])
-    expect TestBand { ..band, arranger: bo }.plan_report("spring", "march").status() == 403
-    outsider = TestBand { ..band, arranger: clients.sign_up("eve") }
-    expect outsider.plan_report("spring", "march").status() == 404
-    expect band.plan_report("spring", "waltz").status() == 404
-    expect band.plan_report("tryout", "march").status() == 404
+    report = "{band.path}/events/spring/pieces/march/assignments"
+    expect bo.get(report).status() == 403
+    expect clients.sign_up("eve").get(report).status() == 404
+    expect band.get("/events/spring/pieces/waltz/assignments").status() == 404
+    expect band.get("/events/tryout/pieces/march/assignments").status() == 404
   })
 }
 
@@ -67,7 +64,7 @@ test "a plan keeps the familiar parts that it was made with, until its piece is 
       1 => band.put_student("di", [("flute", 1)])
       2 => expect band.delete("/students/di").status() == 204
       3 => band.put_piece("march", ["melody", "bass"])
-      4 => band.put_part("march", "cue.pdf", cue)
+      4 => band.put_part("march", "cue.pdf", bass_cue)
       5 => expect band.delete("/pieces/march/parts/oboe.pdf").status() == 204
       else => expect band.set_familiar("march", "cy", "tuba.pdf").status() == 204
     }
@@ -78,7 +75,7 @@ test "a plan keeps the familiar parts that it was made with, until its piece is 
 
 test "a tie goes to the last plan, or to today's assignments if the piece is new to the event" {
   scenarios.run(main.main, () => {
-    band = concert_band().0
+    band = band_with_two_pieces().0
     spring = band.at("spring")
     band.put_student("al", [("trumpet", 3)])
     band.put_student("di", [("trumpet", 2)])
@@ -108,21 +105,8 @@ test "a tie goes to the last plan, or to today's assignments if the piece is new
 
 test "a plan that needs more than its share of steps gets the rest, and warns if that's too few" {
   (piece, roster) = samples.tangled_band()
-  var state = State(), pieces: List<Name> = ["tangle"]
-  state.roles.put(("ann", "winds"), :arranger)
-  for name, student in roster {
-    state.students.put(("winds", name), Private("winds", student))
-  }
-
-  state.pieces.put(("winds", "tangle"), Private("winds", piece))
-  for number in 0..49 {
-    pieces.push("empty-{number}")
-    state.pieces.put(("winds", "empty-{number}"), Private("winds", samples.new_piece([], [])))
-  }
-
-  event = Event { title: "Spring", date: time.date(Moment.epoch()), pieces, absent: [] }
-  state.events.put(("winds", "spring"), Private("winds", event))
-  arranger = access.arranger(state, "ann", "winds")
+  var (state, arranger) = unseated_band()
+  add_event(edit state, arranger, "spring", absent: [])
   var hurried = copy state
   plan_event(edit hurried, arranger, "spring", max_steps: 100)
   expect arranger.plan(hurried, "spring", "tangle")?.is_best == false

@@ -1,6 +1,7 @@
 import server/scenarios { power_loss, start }
-import ./clients { TestBand, band_with_cue, concert_band }
+import ./clients { TestBand }
 import ./main
+import ./sample_bands { band_with_cue, band_with_two_pieces }
 
 with scenarios
 
@@ -15,7 +16,7 @@ fn waiting(event: TestBand) -> Text { words(readiness(event).waiting) }
 
 test "a concert is made ready, while today goes its own way" {
   scenarios.run(main.main, () => {
-    (band, al, bo, cy) = concert_band()
+    (band, al, bo, cy) = band_with_two_pieces()
     (spring, tryout, pieces) = (band.at("spring"), band.at("tryout"), ["march", "waltz"])
     today = band.snapshot([al, bo, cy], pieces)
     band.put_event("spring", ["waltz", "march"], absent: ["cy"])
@@ -137,7 +138,7 @@ test "a stand-in shows once they've learned another part, though the event was p
 
 test "gaps go in playing order and then the piece's order, and are only for the arranger" {
   scenarios.run(main.main, () => {
-    (band, _, bo, _) = concert_band()
+    (band, _, bo, _) = band_with_two_pieces()
     band.put_event("spring", ["waltz", "march"], absent: ["al", "bo", "cy"])
     expect readiness(band.at("spring")).uncovered.map(gap => "{gap.piece} {gap.line}")
       == ["waltz melody", "waltz bass", "march melody", "march bass"]

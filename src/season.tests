@@ -237,7 +237,7 @@ fn Season.unpin(edit self, piece: Name, student: Name) {
 }
 
 fn Season.download(edit self, piece: Name, student: Name) {
-  reply = @accounts[student].post("{@band.path}/folder/{piece}/download", "")
+  reply = @band.try_download(@accounts[student], piece)
   edit score = @scores[piece]
   part = score.seats.get(student) else {
     expect reply.status() == 404
