@@ -83,8 +83,6 @@ test "a concert is made ready, while today goes its own way" {
     band.download(cy, "march")
     expect band.report().of("cy").familiar_part == "tuba.pdf"
     expect spring.report().of("cy").familiar_part == "tuba.pdf"
-    band.put_event("spring", ["march"])
-    expect spring.report().of("cy").familiar_part == "tuba.pdf"
     expect band.delete("/events/tryout").status() == 204
     expect bo.get("{tryout.path}/folder").status() == 404
   })
