@@ -419,3 +419,45 @@ test "an event's folder is only for students and its own pieces, and has no down
     expect tryout.get_file(bo, "march").status() == 404
   })
 }
+
+test "a deleted familiar part comes back with its file, unless another is downloaded meanwhile" {
+  scenarios.run(main.main, () => {
+    band = clients.new_band("ann")
+    band.put_student("al", [("trumpet", 2)])
+    band.put_piece("march", ["melody"])
+    (melody, al) = ("instrument=trumpet&difficulty=1&line=melody", band.enroll("al"))
+    band.put_part("march", "first.pdf", melody)
+    band.download(al, "march")
+    band.put_part("march", "second.pdf", melody)
+    expect band.delete("/pieces/march/parts/first.pdf").status() == 204
+    expect band.report().parts() == ["second.pdf"] and band.report().of("al").familiar_part is none
+
+    band.put_part("march", "first.pdf", melody)
+    expect band.folder(al).listing() == "march first.pdf"
+    expect band.report().of("al").familiar_part == "first.pdf"
+
+    expect band.delete("/pieces/march/parts/first.pdf").status() == 204
+    band.download(al, "march")
+    band.put_part("march", "first.pdf", melody)
+    expect band.report().parts() == ["second.pdf"]
+    expect band.report().of("al").familiar_part == "second.pdf"
+  })
+}
+
+test "every route sends a file as an attachment that's named for its piece and part" {
+  scenarios.run(main.main, () => {
+    band = band_with_cue()
+    band.put_event("spring", ["march"])
+    al = band.enroll("al")
+    for reply in [
+      band.get("/pieces/march/parts/trumpet.pdf"),
+      band.get_file(al, "march"),
+      band.try_download(al),
+      band.at("spring").get_file(al, "march"),
+    ] {
+      expect reply.header("content-type") == "application/octet-stream"
+      expect reply.header("content-disposition")
+        == `attachment; filename="march-trumpet.pdf"; filename*=UTF-8''march-trumpet.pdf`
+    }
+  })
+}

@@ -56,3 +56,23 @@ test "nobody leaves a familiar part for the descant" {
     expect difficulties(band) == [2, 2, 1]
   })
 }
+
+test "a newcomer keeps the part that they had, or else gets the harder, unless it's fuller" {
+  scenarios.run(main.main, () => {
+    band = new_band("ann")
+    band.put_student("al", [("trumpet", 3)])
+    band.put_piece("march", ["melody"])
+    band.put_part("march", "easy.pdf", "instrument=trumpet&difficulty=1&line=melody")
+    band.put_part("march", "hard.pdf", "instrument=trumpet&difficulty=3&line=melody")
+    expect band.report().parts() == ["easy.pdf"]
+
+    band.put_student("al", [])
+    band.put_student("al", [("trumpet", 3)])
+    expect band.report().parts() == ["hard.pdf"]
+
+    band.set_absent(["al"])
+    expect band.set_familiar("march", "al", "hard.pdf").status() == 204
+    band.put_student("bo", [("trumpet", 3)])
+    expect band.report().parts() == ["hard.pdf", "easy.pdf"]
+  })
+}

@@ -162,3 +162,22 @@ test "when two uploads race for a piece's last place, only one gets it" {
     band.put_part("march", "1", tuba, "a part can still be replaced")
   })
 }
+
+test "a part keeps a line that's taken out of its piece, and covers it again when it's back" {
+  scenarios.run(main.main, () => {
+    band = new_band("ann")
+    band.put_student("cy", [("tuba", 2)])
+    band.put_piece("march", ["melody", "bass"])
+    tuba = "instrument=tuba&difficulty=1&line=bass"
+    band.put_part("march", "tuba.pdf", tuba)
+
+    band.put_piece("march", ["melody"])
+    expect band.get("/pieces/march").json_at("parts.0.lines") == `["bass"]`
+    expect band.report().parts() == ["tuba.pdf"]
+    refusal = band.upload("march", "tuba.pdf", tuba, "notes")
+    expect refusal.status() == 400 and refusal.text_at("error") == "unknown_line"
+
+    band.put_piece("march", ["melody", "bass"])
+    expect band.report().uncovered_lines() == ["melody"]
+  })
+}

@@ -3,6 +3,7 @@ import server/scenarios
 import ./clients
 import ./main
 import ./samples { least_harm, missing_lines, new_part, new_piece, new_roster }
+import ./views
 
 const plenty = 1_000_000
 
@@ -177,5 +178,69 @@ test "a suggestion still lists a line that its player has to keep" with scenario
     suggestion = report.uncovered[0].suggestions[0]
     own = if report.of(suggestion.student).part == "trumpet.pdf" { "melody" } else { "bass" }
     expect suggestion.lines == ["solo", own]
+  })
+}
+
+test "a line gets at most 20 suggestions, with the highest level first" with scenarios {
+  scenarios.run(main.main, () => {
+    band = clients.new_band("ann")
+    for n in 1..=21 { band.put_student("s{n}", [("i{n}", n)]) }
+
+    band.put_piece("march", ["solo"])
+    report = band.report()
+    expect report.uncovered_lines() == ["solo"]
+    expect report.uncovered[0].suggestions == List.filled_by(20, at => {
+      n = 21 - at
+      views.Suggestion { instrument: "i{n}", max_difficulty: n, lines: ["solo"], student: "s{n}" }
+    })
+  })
+}
+
+fn instruments_for_solo(report: views.Report) -> List<Text> {
+  expect report.uncovered_lines() == ["solo"]
+  report.uncovered[0].suggestions.map(suggestion => suggestion.instrument)
+}
+
+test "an event's suggestions are ranked by the familiar parts that its plan was made with"
+    with scenarios {
+  scenarios.run(main.main, () => {
+    band = clients.new_band("ann")
+    band.put_student("al", [("flute", 3)])
+    band.put_student("bo", [("horn", 2)])
+    band.put_piece("march", ["solo"], other_lines: ["tune"])
+    band.put_part("march", "flute.pdf", "instrument=flute&difficulty=1&line=tune")
+    band.put_part("march", "horn.pdf", "instrument=horn&difficulty=1&line=tune")
+    band.put_event("spring", ["march"])
+    spring = band.at("spring")
+    expect instruments_for_solo(band.report()) == ["flute", "horn"]
+    expect instruments_for_solo(spring.report()) == ["flute", "horn"]
+
+    band.download(band.enroll("al"), "march")
+    expect instruments_for_solo(band.report()) == ["horn", "flute"]
+    expect instruments_for_solo(spring.report()) == ["flute", "horn"]
+
+    band.put_event("spring", ["march"])
+    expect instruments_for_solo(spring.report()) == ["horn", "flute"]
+  })
+}
+
+test "a full piece still gets a suggestion, which can replace one of its parts" with scenarios {
+  scenarios.run(main.main, () => {
+    band = clients.new_band("ann")
+    band.put_student("al", [("trumpet", 2)])
+    band.put_piece("march", ["melody", "solo"])
+    for n in 0..200 {
+      band.put_part("march", "p{n}", "instrument=trumpet&difficulty=1&line=melody")
+    }
+
+    expect json.encode(band.report().uncovered)
+      == `[{"line":"solo","suggestions":[`
+        + `{"instrument":"trumpet","max_difficulty":2,"lines":["solo","melody"],"student":"al"}]}]`
+
+    both = "instrument=trumpet&difficulty=2&line=solo&line=melody"
+    refusal = band.upload("march", "both.pdf", both, "notes")
+    expect refusal.status() == 409 and refusal.text_at("error") == "too_many_parts"
+    band.put_part("march", "p199", both)
+    expect band.report().parts() == ["p199"] and band.report().uncovered.is_empty()
   })
 }
