@@ -1,4 +1,5 @@
-// Students with no familiar part or pin play as many lines as they can, and then spread evenly.
+// Newcomers, who have no familiar part or pin, play as many lines as they can, and then spread
+// evenly.
 import server/scenarios
 import ./clients { TestBand, new_band }
 import ./main

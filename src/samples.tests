@@ -291,7 +291,7 @@ pub fn fewest_alternates(
     else panic("the given parts lose no line")
 }
 
-// What new students are spread by, most important first, and lower is better: the essential lines
+// What newcomers are spread by, most important first, and lower is better: the essential lines
 // that nobody plays, all such lines, the alternates, and the pairs who share a regular part.
 pub fn spread(piece: Piece, roster: Roster, parts: Map<Name, Name>) -> (Int, Int, Int, Int) {
   played = played_lines(piece, roster, parts)

@@ -324,24 +324,24 @@ fn judge(report: Report, roster: Roster, edit score: Score) {
 
   // Nobody is left on an alternate that no line needs, unless it's their familiar part or their
   // pin.
-  movable = score.seats.keys()
+  newcomers = score.seats.keys()
     .filter(student => score.familiar_part(roster, student) is none and not pinned.has(student))
   expect samples.alternate_count(score.piece, score.seats)
-    == samples.fewest_alternates(score.piece, roster, score.seats, movable)
+    == samples.fewest_alternates(score.piece, roster, score.seats, newcomers)
 
-  // Nor could such students play more lines, or be spread more evenly.
+  // Nor could newcomers play more lines, or be spread more evenly.
   expect samples.spread(score.piece, roster, score.seats)
-    == samples.best_spread(score.piece, roster, score.seats, movable)
+    == samples.best_spread(score.piece, roster, score.seats, newcomers)
 
-  // Unless such students had to be placed, no more parts have changed than had to.
-  if movable.is_empty() {
+  // Unless newcomers had to be placed, no more parts have changed than had to.
+  if newcomers.is_empty() {
     expect samples.change_count(earlier, score.seats)
       == samples.fewest_changes(score.piece, roster, score.familiar, earlier, score.seats, pinned)
   }
 
   expect report.uncovered_lines() == missing_lines(score.piece, roster, score.seats)
-  is_anyone_free = roster.any((name, student) => not student.is_absent and not pinned.has(name))
-  expect report.uncovered.all(uncovered => uncovered.suggestions.is_empty() != is_anyone_free)
+  has_stand_in = roster.any((name, student) => not student.is_absent and not pinned.has(name))
+  expect report.uncovered.all(uncovered => uncovered.suggestions.is_empty() != has_stand_in)
 }
 
 fn Season.check_folder(self, student: Name) {
@@ -473,7 +473,7 @@ fn Plan.check(edit self, report: Report, roster: Roster, today: Score) {
   judge(report, roster, edit planned)
   judge_moves(report, roster, today)
 
-  // If the last plan is still as good as any, only those with no familiar part are spread out.
+  // If the last plan is still as good as any, only newcomers are moved.
   is_still_best = @seats.size == planned.seats.size
     and @seats.all(
       (student, part) => roster.has(student) and suits(today.piece, roster[student], part)

@@ -4,7 +4,12 @@ import ./music { Name, Part, Piece, Roster, Student }
 import ./repair
 import ./search { Choice, Choices, LineSet }
 
-part seating/assigning, seating/newcomers, seating/nudging, seating/balancing, proofs/seating
+part seating/assigning
+part seating/newcomers
+part seating/nudging
+part seating/most_lines
+part seating/balancing
+part proofs/seating
 
 // Each map goes from a student to a part, so nobody can have two.
 pub data Seating {
@@ -190,7 +195,7 @@ spec fn Seating.all_play_in(self, piece: Piece, roster: Roster, others: Map<Name
   }
 }
 
-// Everyone who has a part has a familiar one or is pinned, so there's nobody to spread out.
+// Everyone who has a part has a familiar one or is pinned, so there's nobody to place.
 spec fn Seating.has_no_newcomers(self, piece: Piece, roster: Roster) -> Bool {
   every name, _ in @parts {
     (@familiar.get(name) is some(part) and is_suitable(piece, roster, name, part))

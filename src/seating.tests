@@ -56,7 +56,7 @@ test "if no part carries two essential lines, even a search with no steps finds 
   }
 }
 
-test "students with no familiar part get no more alternates than their lines take" (seed: u64) {
+test "newcomers get no more alternates than their lines take" (seed: u64) {
   var rng = random.new(seed)
   for _ in 0..200 {
     piece = samples.random_piece(edit rng)
@@ -75,7 +75,7 @@ test "students with no familiar part get no more alternates than their lines tak
   }
 }
 
-test "no way to place the new students plays more lines, or spreads them more evenly" (seed: u64) {
+test "no way to place the newcomers plays more lines, or spreads them more evenly" (seed: u64) {
   var rng = random.new(seed)
   for _ in 0..40 {
     (piece, roster) = samples.random_crowd(edit rng)
@@ -144,7 +144,7 @@ test "if no part carries two lines, a new band plays all that it can even with n
   expect samples.played_lines(piece, roster, parts).size == most_lines(piece, roster)
 }
 
-test "300 new students on a ladder of 20 parts are spread evenly even with no steps" {
+test "300 newcomers on a ladder of 20 parts are spread evenly even with no steps" {
   var rng = random.new(each(1, 2, 3))
   var levels = List.filled_by(300, at => 1 + at % 20), difficulties = copy levels[..20]
   rng.shuffle(edit levels)
@@ -165,7 +165,7 @@ test "300 new students on a ladder of 20 parts are spread evenly even with no st
 }
 
 // With one regular part, nobody has to change just to spread out.
-test "students with no familiar part change no more than their fewest alternates take" (seed: u64) {
+test "newcomers change no more than their fewest alternates take" (seed: u64) {
   var rng = random.new(seed)
   for _ in 0..50 {
     (piece, roster) = samples.random_section(edit rng)
@@ -269,7 +269,7 @@ test "whoever is covering a line goes on doing so" {
   expect assign(march(), roster, Seating { parts, familiar }, plenty).parts == parts
 }
 
-test "new players spread over the parts, but nobody is disturbed for a line that isn't essential" {
+test "newcomers spread over the parts, but nobody is disturbed for a line that isn't essential" {
   piece = new_piece(
     ["melody"],
     [("first", new_part("flute", 1, ["melody"])), ("second", new_part("flute", 1, ["harmony"]))],
@@ -283,7 +283,7 @@ test "new players spread over the parts, but nobody is disturbed for a line that
   expect assign(piece, roster, Seating { familiar }, plenty).parts == familiar
 }
 
-test "new players spread around those who are pinned" {
+test "newcomers spread around those who are pinned" {
   piece = new_piece(
     ["melody"],
     [("first", new_part("flute", 1, ["melody"])), ("second", new_part("flute", 1, ["melody"]))],

@@ -47,7 +47,7 @@ pub fn try_band(piece_count: Size) {
   served.stop(server)
 }
 
-// With most lines not essential, everyone is a new student who has to be placed on them.
+// With most lines not essential, everyone is a newcomer who has to be placed on them.
 fn try_other_lines(band: Band, pieces: List<Text>) {
   (students, lines) = (long_names(300), long_names(64))
   for piece in pieces { band.put_piece(piece, copy lines[..20], copy lines[20..]) }

@@ -180,9 +180,9 @@ spec fn are_choices(players: [Player], sheets: [Sheet], choices: [Choices]) -> B
   }
 }
 
-// Spreading out
+// Placing newcomers
 
-spec fn is_spread_from(
+spec fn is_placed_from(
   players: [Player],
   choices: [Choices],
   start: [Size],
@@ -551,7 +551,7 @@ proof fn cost_adds_up(setup: Setup, picks: [Size], count: Int) {
   }
 }
 
-// `found` is the search's answer, and `picks` is that after spreading out.
+// `found` is the search's answer, and `picks` is that once the newcomers are placed.
 proof fn beats_what_picks_beat(
   setup: Setup,
   found: [Size],
@@ -563,7 +563,7 @@ proof fn beats_what_picks_beat(
   require setup.is_true(),
     identical(seated.familiar, setup.familiar),
     search.are_picks(setup.choices, found)
-  require is_spread_from(setup.players, setup.choices, found, picks),
+  require is_placed_from(setup.players, setup.choices, found, picks),
     are_parts_for(setup.piece, setup.players, picks, seated.parts)
   require setup.allows(rival),
     setup.follows(rival_picks, rival),
@@ -596,7 +596,7 @@ proof fn best_picks_beat_all(
   require setup.is_true(),
     identical(seated.familiar, setup.familiar),
     search.are_picks(setup.choices, found)
-  require is_spread_from(setup.players, setup.choices, found, picks),
+  require is_placed_from(setup.players, setup.choices, found, picks),
     are_parts_for(setup.piece, setup.players, picks, seated.parts)
   require setup.allows(rival), found.size <= 1 << 48
   require every other: List<Size> {
@@ -659,7 +659,7 @@ proof fn rival_changes_as_picks_do(
   }
 }
 
-// With nobody to spread out, the seating is the search's answer. A rival that covers as many lines
+// With no newcomers, the seating is the search's answer. A rival that covers as many lines
 // and moves no more students can't cost less, so it changes no fewer.
 proof fn best_picks_change_least(
   setup: Setup,
@@ -674,7 +674,7 @@ proof fn best_picks_change_least(
     identical(seated.familiar, setup.familiar),
     identical(seated.pins, setup.pins)
   require search.are_picks(setup.choices, found),
-    is_spread_from(setup.players, setup.choices, found, picks),
+    is_placed_from(setup.players, setup.choices, found, picks),
     are_parts_for(setup.piece, setup.players, picks, seated.parts)
   require every other: List<Size> {
     if search.are_picks(setup.choices, other) { search.is_no_worse(setup.choices, found, other) }

@@ -1,4 +1,4 @@
-// Spreads the free players evenly over the regular parts, without losing a line or adding an
+// Spreads the newcomers evenly over the regular parts, without losing a line or adding an
 // alternate. Among spreads that are as even, it takes one with the fewest changes.
 //
 // A part is *held* if someone who's here has to play it. Given which parts are held, the cheapest
@@ -25,8 +25,13 @@ type Balancer {
   steps_left: Int,
 }
 
-fn balance(start: [Size], players: [Player], sheets: [Sheet], max_steps: Int) -> List<Size> {
-  if not players.any(player => player.is_free()) { return copy start }
+fn with_even_spread(
+  start: [Size],
+  players: [Player],
+  sheets: [Sheet],
+  max_steps: Int,
+) -> List<Size> {
+  if not players.any(player => player.is_newcomer()) { return copy start }
 
   var balancer = Balancer {
     players,
@@ -38,7 +43,7 @@ fn balance(start: [Size], players: [Player], sheets: [Sheet], max_steps: Int) ->
   }
 
   // Holding the parts that carry the lines now is nearly always best, so that gets the first steps.
-  fixed = played_lines(start, players, sheets, player => not player.is_free())
+  fixed = played_lines(start, players, sheets, player => not player.is_newcomer())
   var held = List<Size>(), played = fixed
   for at, player in players {
     part = player.playable[start[at]]
@@ -158,7 +163,7 @@ fn Balancer.cheaper_chain(edit self, picks: [Size], held: [Size]) -> List<Move>?
     for at, player in @players {
       current = player.playable[picks[at]]
       from = node_of(current, player.is_absent)
-      if not player.is_free() or tried_at[at] == routes.costs[from] { continue }
+      if not player.is_newcomer() or tried_at[at] == routes.costs[from] { continue }
 
       tried_at[at] = routes.costs[from]
       @steps_left -= player.playable.size

@@ -26,9 +26,8 @@ fn Tally.unplayed_lines(self) -> LineSet {
   lines
 }
 
-// Moves each player who has no familiar part to where they're most use. Every move improves the
-// whole seating by the same measure, so this ends.
-fn spread_out(
+// Every move improves the whole seating by the same measure, so this ends.
+fn nudge(
   start: [Size],
   players: [Player],
   sheets: [Sheet],
@@ -36,7 +35,7 @@ fn spread_out(
 ) -> List<Size> {
   proved require are_choices(players, sheets, choices) and are_apart(sheets)
   proved require search.are_picks(choices, start)
-  claim is_spread_from(players, choices, start, result)
+  claim is_placed_from(players, choices, start, result)
 
   var picks = copy start, tally = Tally { on_part: List.filled(sheets.size, 0) }
   for at, player in players {
@@ -51,12 +50,12 @@ fn spread_out(
 
   var has_moved = true
   while has_moved {
-    invariant is_spread_from(players, choices, start, picks)
+    invariant is_placed_from(players, choices, start, picks)
       and tally.counts(players, sheets, picks)
 
     has_moved = false
     for at, player in players {
-      if player.familiar is not none { continue }
+      if not player.is_newcomer() { continue }
 
       spec earlier = picks
       from = player.playable[picks[at]]
