@@ -169,12 +169,12 @@ pub fn Arranger.forget_downloads(self, edit state: State, piece: Name) {
 // Forgets the event's receipts for all but these pieces.
 pub fn Arranger.keep_receipts(self, edit state: State, event: Str, pieces: [Name]) {
   claim state.differs_only_in_receipts(old state)
-    and state.differs_only_in_event(old state, @band(), event)
+    and state.differs_only_by_one_event(old state, @band(), event)
 
   kept = Set.of(pieces)
   for (key, stored) in state.receipts.all().under((@band(), event)).to_list() {
     invariant state.differs_only_in_receipts(old state)
-      and state.differs_only_in_event(old state, @band(), event)
+      and state.differs_only_by_one_event(old state, @band(), event)
 
     receipts = open(stored, @reader)
     if not receipts.all((piece, _) => kept.has(piece)) {
@@ -264,7 +264,7 @@ pub fn Player.record_event_receipt(
 ) {
   claim succeeds == (old state).lists(@band(), event, piece)
   claim state.differs_only_in_receipts(old state)
-    and state.differs_only_in_event(old state, @band(), event)
+    and state.differs_only_by_one_event(old state, @band(), event)
 
   // This records the version, and changes no other receipt of this student's or of anyone else's.
   claim every student: Text, any_piece: Name {
@@ -286,7 +286,7 @@ pub fn Player.record_event_receipt(
 pub fn Player.record_download(self, edit state: State, piece_name: Name, version: Version) {
   claim if (old state).is_valid() { state.is_valid() }
   claim if (old state).has_valid_plans() { state.has_valid_plans() }
-  claim state.has_only_learned(old state, @band(), @name)
+  claim state.seatings_differ_only_by_learning(old state, @band(), @name)
 
   // This records the version, and changes no other download of this student's or of anyone else's.
   claim every any_band: Text, student: Text, piece: Name {

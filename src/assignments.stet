@@ -245,7 +245,7 @@ fn reseat_and_plan(edit state: State, arranger: Arranger, piece: Name, take seat
   claim if (old state).is_valid() { state.is_valid() }
   claim if (old state).has_valid_plans() { state.has_valid_plans() }
   claim state.has_fewest_changes(old state)
-  claim state.differs_only_in_assignments(old state, arranger.band())
+  claim state.differs_only_by_assignments(old state, arranger.band())
 
   spec was = state
   state.seatings.put((arranger.band(), piece), Private(arranger.band(), seated))

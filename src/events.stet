@@ -54,7 +54,7 @@ fn put(
 }
 
 fn save_and_plan(edit state: State, arranger: Arranger, name: Name, take event: Event) {
-  claim state.differs_only_in_event(old state, arranger.band(), name)
+  claim state.differs_only_by_one_event(old state, arranger.band(), name)
   claim if (old state).has_valid_plans() { state.has_valid_plans() }
 
   spec (was, band) = (state, arranger.band())
@@ -101,7 +101,7 @@ fn delete(caller: SignedIn<Text>, request: Request, band: Str, event: Name) -> R
 }
 
 fn remove(edit state: State, band: Str, event: Name) {
-  claim state.differs_only_in_event(old state, band, event)
+  claim state.differs_only_by_one_event(old state, band, event)
   claim if (old state).has_valid_plans() { state.has_valid_plans() }
 
   state.events.remove((band, event))
@@ -114,7 +114,7 @@ pub fn remove_piece(edit state: State, arranger: Arranger, piece: Name) {
   spec band = arranger.band()
   claim every event: Name { not state.lists(band, event, piece) }
   claim if (old state).has_valid_plans() { state.has_valid_plans() }
-  claim state.differs_only_in_events(old state, band)
+  claim state.differs_only_by_calendar(old state, band)
 
   names = arranger.event_names(state)
   for at, name in names {
@@ -123,7 +123,7 @@ pub fn remove_piece(edit state: State, arranger: Arranger, piece: Name) {
     }
 
     invariant if (old state).has_valid_plans() { state.has_valid_plans() }
-    invariant state.differs_only_in_events(old state, band)
+    invariant state.differs_only_by_calendar(old state, band)
 
     event = arranger.event(state, name) else panic("a listed event is saved")
     if event.pieces.has(piece) {
@@ -146,11 +146,11 @@ pub fn remove_student(edit state: State, arranger: Arranger, student: Name) {
   spec band = arranger.band()
   spec was_valid = (old state).has_valid_plans_but_for_roster(band)
   claim if was_valid { state.has_valid_plans_but_for_roster(band) }
-  claim state.differs_only_in_events(old state, band)
+  claim state.differs_only_by_calendar(old state, band)
 
   for name in arranger.event_names(state) {
     invariant if was_valid { state.has_valid_plans_but_for_roster(band) }
-    invariant state.differs_only_in_events(old state, band)
+    invariant state.differs_only_by_calendar(old state, band)
 
     event = arranger.event(state, name) else panic("a listed event is saved")
     if event.absent.has(student) {
@@ -164,7 +164,7 @@ pub fn remove_student(edit state: State, arranger: Arranger, student: Name) {
 fn save(edit state: State, arranger: Arranger, name: Name, take event: Event) {
   spec band = arranger.band()
   claim identical(state.saved_event(band, name), some(old event))
-  claim state.differs_only_in_event(old state, band, name)
+  claim state.differs_only_by_one_event(old state, band, name)
   claim every piece: Name {
     key = (band, name, piece)
     if (old event).pieces.has(piece) {
@@ -177,7 +177,7 @@ fn save(edit state: State, arranger: Arranger, name: Name, take event: Event) {
   keys = state.plans.keys_in(:under((arranger.band(), name)))
   for at, key in keys {
     invariant state.differs_only_in_plans(old state)
-      and state.differs_only_in_event(old state, band, name)
+      and state.differs_only_by_one_event(old state, band, name)
     invariant every piece: Name {
       row = state.plans.row((band, name, piece))
       if event.pieces.has(piece) {

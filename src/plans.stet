@@ -31,7 +31,8 @@ pub fn plan_event(
     if state.lists(band, event, piece) { state.is_planned(band, event, piece) }
   }
 
-  claim keeps_plans(old state, state, band) and state.differs_only_in_event(old state, band, event)
+  claim keeps_plans(old state, state, band)
+    and state.differs_only_by_one_event(old state, band, event)
 
   plan_all(
     edit state,

@@ -9,7 +9,12 @@ import ./limits { Limit }
 import ./music { Event, Name, Occasion, Piece, Roster, Student, Title }
 import ./seating { Seating }
 
-part state/access_rules, state/row_rules, validity
+part state/access_rules
+part state/row_rules
+part state/saved_rows
+part state/validity
+part state/differences
+part proofs/state
 
 pub data Band { title: Title }
 
@@ -80,7 +85,7 @@ pub fn State.is_arranger(self, account: Str, band: Str) -> Bool {
 pub fn State.end_access(edit self, band: Str, student: Str) {
   claim if (old self).is_valid() { @is_valid() }
   claim if (old self).has_valid_plans() { @has_valid_plans() }
-  claim @has_only_lost_access(old self, band)
+  claim @differs_only_by_lost_access(old self, band)
 
   spec was = self
   @invitations.remove((band, student))
