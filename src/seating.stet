@@ -1,11 +1,13 @@
 // A seating says who plays which part of a piece. This file defines one, and what makes it right.
 // seating/assigning.stet works one out, and seating/newcomers.stet then places its newcomers.
+import ./limits
 import ./music { Name, Part, Piece, Roster, Student }
 import ./repair
 import ./search { Choice, Choices, LineSet }
 
 part seating/assigning
 part seating/newcomers
+part seating/preferences
 part seating/nudging
 part seating/most_lines
 part seating/balancing

@@ -1,16 +1,11 @@
 // Spreads the newcomers evenly over the regular parts, without losing a line or adding an
 // alternate. Among spreads that are as even, it takes one with the fewest changes.
 //
-// A part is *held* if someone who's here has to play it. Given which parts are held, the cheapest
-// spread is a minimum-cost flow, which `settle` finds by making chains of moves. The hard part is
-// choosing which to hold so that enough lines are played, and `explore` tries each way in turn.
+// A part is *held* if someone who's here has to play it, and leaving one empty costs as much as an
+// unplayed line. Given which parts are held, the cheapest spread is a minimum-cost flow, which
+// `settle` finds by making chains of moves. The hard part is choosing which to hold so that enough
+// lines are played, and `explore` tries each way in turn.
 part of seating
-
-// A change of seat costs 1. With up to 300 players, each of these is more than all the lesser ones
-// can add up to.
-const cost_of_pair = 1 << 10  // for each two players on the same regular part
-const cost_of_alternate = 1 << 30
-const cost_of_unheld_part = 1 << 40
 
 // A step here is a look at one move, which is far quicker than a step of the search. These are
 // enough to settle a band of ordinary size, however small the piece's share is.
@@ -107,16 +102,14 @@ fn Balancer.loads(self, picks: [Size]) -> List<Load> {
   loads
 }
 
-fn Sheet.cost_of_players(self, count: Int) -> Int {
-  if @is_alternate { cost_of_alternate * count } else { cost_of_pair * count * (count - 1) / 2 }
-}
-
 fn Balancer.cost_of(self, picks: [Size], held: [Size]) -> Int {
   loads = @loads(picks)
-  var cost = cost_of_unheld_part * held.count(part => loads[part].here == 0)
-  for part, load in loads { cost += @sheets[part].cost_of_players(load.all) }
+  var cost = full_costs.unplayed_line * held.count(part => loads[part].here == 0)
+  for part, load in loads { cost += full_costs.of_players(@sheets[part], load.all) }
 
-  for at, player in @players { cost += Int(player.last != player.playable[picks[at]]) }
+  for at, player in @players {
+    cost += full_costs.of_change(player, player.playable[picks[at]])
+  }
 
   cost
 }
@@ -150,11 +143,12 @@ fn Balancer.cheaper_chain(edit self, picks: [Size], held: [Size]) -> List<Move>?
     for part, sheet in @sheets {
       (everyone, present, Load { all, here }) =
         (node_of(part, true), node_of(part, false), loads[part])
-      reward = if is_held[part] { cost_of_unheld_part } else { 0 }
+      reward = if is_held[part] { full_costs.unplayed_line } else { 0 }
+      now = full_costs.of_players(sheet, all)
       routes.add(present, everyone, if here == 0 { -reward } else { 0 })
-      routes.add(everyone, last_node, sheet.cost_of_players(all + 1) - sheet.cost_of_players(all))
+      routes.add(everyone, last_node, full_costs.of_players(sheet, all + 1) - now)
       if all == 0 { continue }
-      routes.add(last_node, everyone, sheet.cost_of_players(all - 1) - sheet.cost_of_players(all))
+      routes.add(last_node, everyone, full_costs.of_players(sheet, all - 1) - now)
       if here > 0 {
         routes.add(everyone, present, if here == 1 { reward } else { 0 })
       }
@@ -168,7 +162,7 @@ fn Balancer.cheaper_chain(edit self, picks: [Size], held: [Size]) -> List<Move>?
       tried_at[at] = routes.costs[from]
       @steps_left -= player.playable.size
       for pick, part in player.playable {
-        cost = Int(player.last != part) - Int(player.last != current)
+        cost = full_costs.of_change(player, part) - full_costs.of_change(player, current)
         routes.add(from, node_of(part, player.is_absent), cost, Move { player: at, pick })
       }
     }

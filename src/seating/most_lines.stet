@@ -2,9 +2,6 @@
 // most others, with the fewest alternates and then the fewest changes.
 part of seating
 
-// This is more than an alternate and a change for each of 64 lines, even with 300 players.
-const cost_of_silence: u16 = 65_535
-
 fn with_most_lines(
   start: [Size],
   players: [Player],
@@ -25,32 +22,36 @@ fn with_most_lines(
     and newcomers.any(at => sheets[players[at].playable[start[at]]].is_alternate)
   if unplayed == 0 and not may_drop_alternate { return copy start }
 
-  var options: List<Choices> = newcomers.map(at => players[at].options(left, sheets, players.size))
+  costs = search_costs(players.size)
+  var choices: List<Choices> =
+    newcomers.map(at => players[at].newcomer_choices(left, sheets, costs))
   var first: List<Size> = newcomers.map(at => start[at])
 
   // The search counts all lines the same. So each line that isn't essential gets a dummy player,
-  // who can always carry it, at a cost that comes before any real player's.
+  // who carries it when no newcomer does, at the cost of an unplayed line.
   for bit in 0..64 {
     line = others & (u64(1) << bit)
     if line == 0 { continue }
-    options.push([Choice { lines: 0, cost: 0 }, Choice { lines: line, cost: cost_of_silence }])
+    choices.push([
+      Choice { lines: 0, cost: 0 },
+      Choice { lines: line, cost: u16(costs.unplayed_line) },
+    ])
     first.push(if (line & unplayed) == 0 { 0 } else { 1 })
   }
 
-  found = search.best_picks(options, first, steps).picks
+  found = search.best_picks(choices, first, steps).picks
   var picks = copy start
   for turn, at in newcomers { picks[at] = found[turn] }
 
   picks
 }
 
-// A change from the last seating costs 1, and an alternate costs more than all of those together.
-fn Player.options(self, left: LineSet, sheets: [Sheet], player_count: Size) -> Choices {
+// `left` has the lines that are left for the newcomers, since nobody else plays them.
+fn Player.newcomer_choices(self, left: LineSet, sheets: [Sheet], costs: Costs) -> Choices {
   claim result.size == @playable.size
 
   @playable.map(part => {
-    sheet = sheets[part]
-    surcharge = if sheet.is_alternate { player_count + 1 } else { 0 }
-    Choice { lines: @lines_on(sheet) & left, cost: u16(surcharge + Int(@last != part)) }
+    cost = costs.of_players(sheets[part], 1) + costs.of_change(self, part)
+    Choice { lines: @lines_on(sheets[part]) & left, cost: u16(cost) }
   })
 }

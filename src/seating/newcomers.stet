@@ -1,7 +1,7 @@
 // Places the newcomers, who have no familiar part or pin in the piece. The search gives them parts
-// like anyone else, but it only looks at essential lines and changes. This then moves them to where
-// they're most use, even if that takes more changes. It moves nobody else, and covers no fewer
-// essential lines.
+// like anyone else, but it only looks at essential lines and changes. This then moves them to the
+// places that preferences.stet ranks best, even if that takes more changes. It moves nobody else,
+// and covers no fewer essential lines.
 //
 // That takes three steps, since each finds what the others can't:
 // - `nudge` moves one newcomer at a time, until no single move helps. It's quick, always finishes

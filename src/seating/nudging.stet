@@ -104,22 +104,19 @@ fn Player.most_useful_pick(
   best
 }
 
-// Lines that nobody else plays come first. After that a regular part beats an alternate, an emptier
-// one beats a fuller one, the one that they had beats a change, and a harder one beats an easier.
+// Ranks a part by the essential lines that the player would add, and then by `Costs`. Here pairs
+// count on an alternate too, so the emptier of two wins, and the harder part settles a tie.
 fn Player.usefulness(
   self,
   part: Size,
   needed: LineSet,
   sheets: [Sheet],
   others: Tally,
-) -> (Int, Int, Bool, Int, Bool, Int) {
+) -> (Int, Int, Int) {
   sheet = sheets[part]
-  (
-    (sheet.essential & needed).count_ones(),
-    (sheet.other & needed).count_ones(),
-    not sheet.is_alternate,
-    -others.on_part[part],
-    @last == part,
-    sheet.difficulty,
-  )
+  saving = full_costs.unplayed_line * (sheet.other & needed).count_ones()
+  cost = full_costs.of_players(sheet, 1)
+    + full_costs.pair * others.on_part[part]
+    + full_costs.of_change(self, part)
+  ((sheet.essential & needed).count_ones(), saving - cost, sheet.difficulty)
 }
