@@ -2,6 +2,7 @@
 // the search hard. If those are left as they are, the rest is a matching of lines to players, which
 // can be solved exactly in little time.
 import graph
+import ./line_sets
 import ./search { are_picks, Choice, Choices }
 
 // This is more than the extra costs of all 64 lines together, so covering a line comes first.
@@ -14,7 +15,7 @@ pub fn rematch(players: [Choices], picks: [Size]) -> List<Size> {
   claim are_picks(players, result)
 
   carried = List.filled_by(players.size, player => players[player][picks[player]].lines)
-  open = ~search.union(carried.filter(lines => lines.count_ones() > 1))
+  open = ~line_sets.union(carried.filter(lines => lines.count_ones() > 1))
 
   // Each player starts on their cheapest choice. `extra_costs` has a row for each line and a column
   // for each player, and says how much more it would cost for them to carry that line.
@@ -37,7 +38,7 @@ pub fn rematch(players: [Choices], picks: [Size]) -> List<Size> {
     matched[player] = cheapest_pick(
       players[player],
       picks[player],
-      choice => (choice.lines & open) == (u64(1) << line),
+      choice => (choice.lines & open) == line_sets.only(line),
     )
   }
 

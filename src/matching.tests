@@ -2,14 +2,14 @@ import random
 import ./search { Choice }
 
 fn random_choice(edit rng: random.Rng) -> Choice {
-  lines = search.union(List.filled_by(rng.below(3), _ => u64(1) << (9 * rng.below(8))))
+  lines = line_sets.union(List.filled_by(rng.below(3), _ => u64(1) << (9 * rng.below(8))))
   Choice { lines, cost: u16(rng.below(4)) }
 }
 
 // How many lines these choices cover, negated so that lower is better, and what they cost.
 fn rank(picked: [Choice]) -> (Int, Int) {
   (
-    -search.union(picked.map(choice => choice.lines)).count_ones(),
+    -line_sets.union(picked.map(choice => choice.lines)).count_ones(),
     picked.sum(choice => Int(choice.cost)),
   )
 }

@@ -5,9 +5,8 @@
 // This can't show that there's nothing better, but if there is, it's far quicker than the search to
 // find it.
 import random
-import ./search { Choices, LineSet }
-
-data Move { player: Size, pick: Size }
+import ./line_sets { LineSet, lines_in }
+import ./search { Choices, Move }
 
 // Returns `start` unless it finds picks that cover more. A step is one try of one choice.
 pub fn cover_more(players: [Choices], start: [Size], max_steps: Int) -> List<Size> {
@@ -15,7 +14,7 @@ pub fn cover_more(players: [Choices], start: [Size], max_steps: Int) -> List<Siz
   for player, choices in players {
     for pick, choice in choices {
       reachable |= choice.lines
-      each_line(choice.lines, line => carriers[line].push(Move { player, pick }))
+      for line in lines_in(choice.lines) { carriers[line].push(Move { player, pick }) }
     }
   }
 
@@ -33,8 +32,7 @@ pub fn cover_more(players: [Choices], start: [Size], max_steps: Int) -> List<Siz
       most_covered = covered.count_ones()
     }
 
-    var uncovered = List<Size>()
-    each_line(reachable & ~covered, line => uncovered.push(line))
+    uncovered = lines_in(reachable & ~covered).list()
     for line in uncovered { weights[line] += 1 }
 
     moves = carriers[rng.choice(uncovered) else break]
@@ -55,14 +53,7 @@ pub fn cover_more(players: [Choices], start: [Size], max_steps: Int) -> List<Siz
 
 fn weight_of(lines: LineSet, weights: [Int]) -> Int {
   var total = 0
-  each_line(lines, line => total += weights[line])
-  total
-}
+  for line in lines_in(lines) { total += weights[line] }
 
-fn each_line(lines: LineSet, visit: fn(Size)) {
-  var left = lines
-  while left != 0 {
-    visit(left.trailing_zeros())
-    left &= left - 1
-  }
+  total
 }

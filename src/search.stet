@@ -8,15 +8,16 @@
 // A pass keeps only so many of those sets at a time. Each pass is wider than the last, until one
 // drops nothing, which shows that its answer is the best, or until the steps run out. Then
 // matching.stet gets a last try.
+import ./line_sets { LineSet, lines_in, union }
 import ./matching
 
 part proofs/search
 
-// A set of lines, with a bit for each.
-pub type LineSet = u64
-
 pub data Choice { lines: LineSet, cost: u16 }
 pub type Choices = List<Choice> where not it.is_empty()
+
+// One player takes another of their choices.
+pub data Move { player: Size, pick: Size }
 
 // `picks` has an index into each player's choices. `is_best` is false if the search ran out of
 // steps before it could rule out a better answer.
@@ -386,10 +387,9 @@ fn turn_order(reaches: [LineSet]) -> List<Size> {
 // Repeatedly chooses the line whose players bring in the fewest new ones.
 fn line_order(reaches: [LineSet]) -> List<LineSet> {
   var lines = List<(LineSet, LineSet)>()  // each line, and all that its players can carry
-  for bit in 0..64 {
-    line = u64(1) << bit
-    neighbors = union(reaches.filter(reach => (reach & line) != 0))
-    if neighbors != 0 { lines.push((line, neighbors)) }
+  for number in lines_in(union(reaches)) {
+    line = line_sets.only(number)
+    lines.push((line, union(reaches.filter(reach => (reach & line) != 0))))
   }
 
   var order = List<LineSet>(), in_play: LineSet = 0
@@ -400,15 +400,6 @@ fn line_order(reaches: [LineSet]) -> List<LineSet> {
   }
 
   order
-}
-
-pub fn union(sets: [LineSet]) -> LineSet {
-  claim every set in sets { (set & ~result) == 0 }
-
-  var all: LineSet = 0
-  for set in sets { all |= set }
-
-  all
 }
 
 fn highest(choices: Choices, measure: fn(Choice) -> Int) -> Int {

@@ -1,9 +1,10 @@
 // A seating says who plays which part of a piece. This file defines one, and what makes it right.
 // seating/assigning.stet works one out, and seating/newcomers.stet then places its newcomers.
 import ./limits
+import ./line_sets { LineSet, lines_in }
 import ./music { Name, Part, Piece, Roster, Student }
 import ./repair
-import ./search { Choice, Choices, LineSet }
+import ./search { Choice, Choices, Move }
 
 part seating/assigning
 part seating/newcomers

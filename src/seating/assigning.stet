@@ -220,7 +220,8 @@ fn sheet_of(part: Part, essential_lines: [Name], bits: Map<Name, Size>) -> Sheet
 
     // The part may list a line that has since been taken out of the piece.
     bit = bits.get(line) else continue
-    if bit < essential_lines.size { essential |= u64(1) << bit } else { other |= u64(1) << bit }
+    only = line_sets.only(bit)
+    if bit < essential_lines.size { essential |= only } else { other |= only }
   }
 
   Sheet { essential, other, is_alternate: part.is_alternate, difficulty: part.difficulty }

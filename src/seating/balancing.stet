@@ -32,7 +32,7 @@ fn with_even_spread(
     players,
     sheets,
     open_parts: open_parts(players, sheets.size),
-    essential: search.union(sheets.map(sheet => sheet.essential)),
+    essential: line_sets.union(sheets.map(sheet => sheet.essential)),
     best: start,
     steps_left: max_steps + extra_balancing_steps,
   }
@@ -48,7 +48,7 @@ fn with_even_spread(
 
   settled = balancer.settle(start, held)
   balancer.best = settled
-  reachable = search.union(balancer.open_parts.map(part => sheets[part].lines()))
+  reachable = line_sets.union(balancer.open_parts.map(part => sheets[part].lines()))
   held.clear()
   balancer.explore(settled, edit held, fixed | reachable)
   balancer.best
@@ -72,7 +72,7 @@ fn Balancer.explore(edit self, start: [Size], edit held: List<Size>, wanted: Lin
   }
 
   // Either some part carries this line, or the spread does without it.
-  line = u64(1) << (wanted & ~played).trailing_zeros()
+  line = line_sets.only((wanted & ~played).trailing_zeros())
   for part in @open_parts.filter(part => (@sheets[part].lines() & line) != 0) {
     held.push(part)
 
@@ -123,8 +123,6 @@ fn Balancer.settle(edit self, start: [Size], held: [Size]) -> List<Size> {
 
   picks
 }
-
-data Move { player: Size, pick: Size }
 
 // Finds moves that together lower the cost, as a cycle of negative cost in a graph.
 //

@@ -13,7 +13,7 @@ fn with_most_lines(
 
   newcomers = List.filled_by(players.size, at => Size(at)).filter(at => players[at].is_newcomer())
   left = ~played_lines(start, players, sheets, player => not player.is_newcomer())
-  others = left & search.union(open_parts(players, sheets.size).map(part => sheets[part].other))
+  others = left & line_sets.union(open_parts(players, sheets.size).map(part => sheets[part].other))
   unplayed = others & ~played_lines(start, players, sheets, _ => true)
 
   // A line is always worth a search. An alternate gets fewer steps, and needs enough for a pass.
@@ -29,9 +29,8 @@ fn with_most_lines(
 
   // The search counts all lines the same. So each line that isn't essential gets a dummy player,
   // who carries it when no newcomer does, at the cost of an unplayed line.
-  for bit in 0..64 {
-    line = others & (u64(1) << bit)
-    if line == 0 { continue }
+  for number in lines_in(others) {
+    line = line_sets.only(number)
     choices.push([
       Choice { lines: 0, cost: 0 },
       Choice { lines: line, cost: u16(costs.unplayed_line) },

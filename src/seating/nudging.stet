@@ -10,8 +10,14 @@ fn Tally.add(edit self, part: Size, lines: LineSet, amount: Int) {
   }
 
   @on_part[part] += amount
-  for bit in 0..64 {
-    if ((lines >> bit) & 1) == 1 { @on_line[bit] += amount }
+  for line in lines_in(lines) {
+    invariant every bit in 0..64 {
+      is_done = has_bit(lines, bit) and not has_bit(_rest.left, bit)
+      (has_bit(lines, bit) or not has_bit(_rest.left, bit))
+        and @on_line[bit] == (old @on_line)[bit] + if is_done { amount } else { 0 }
+    }
+
+    @on_line[line] += amount
   }
 }
 
@@ -20,7 +26,7 @@ fn Tally.unplayed_lines(self) -> LineSet {
 
   var lines: LineSet = 0
   for bit, players in @on_line {
-    if players == 0 { lines |= u64(1) << bit }
+    if players == 0 { lines |= line_sets.only(bit) }
   }
 
   lines
