@@ -183,11 +183,11 @@ pub fn Arranger.keep_receipts(self, edit state: State, event: Str, pieces: [Name
   }
 }
 
-// A student in a band, who may see only their own part of each piece.
-pub check Player { reader: Reader, pub readonly name: Name }
+// The account that holds a student's place in a band. It may see only their own part of each piece.
+pub check StudentAccount { reader: Reader, pub readonly name: Name }
 
 // Inside a change, `account` is `tx.user_id`.
-pub fn player(state: State, account: Str, band: Str) -> Player {
+pub fn student_account(state: State, account: Str, band: Str) -> StudentAccount {
   claim if succeeds {
     state.roles.row((account, result.reader.owner)) is some(:student(name)) and name == result.name
   }
@@ -197,13 +197,13 @@ pub fn player(state: State, account: Str, band: Str) -> Player {
   :student(name) = error.found(state.roles.get((account, band)))
     else fail error.forbidden("Only a student has a folder.", code: "not_student")
 
-  Player { reader: private_rows.read_as(band), name }
+  StudentAccount { reader: private_rows.read_as(band), name }
 }
 
-pub fn Player.band(self) -> Str { @reader.owner }
+pub fn StudentAccount.band(self) -> Str { @reader.owner }
 
 // An event's pieces are in playing order. Returns none if there's no such event.
-pub fn Player.piece_names(self, state: State, occasion: Occasion) -> List<Name>? {
+pub fn StudentAccount.piece_names(self, state: State, occasion: Occasion) -> List<Name>? {
   match occasion {
     :today => piece_names_in(state, @reader)
     :event(event) => open(try state.events.get((@band(), event)), @reader).pieces
@@ -232,7 +232,12 @@ pub spec fn OwnPart.is_for(
 }
 
 // Returns none if there's no such piece, or the student has no part in it.
-pub fn Player.own_part(self, state: State, occasion: Occasion, piece_name: Str) -> OwnPart? {
+pub fn StudentAccount.own_part(
+  self,
+  state: State,
+  occasion: Occasion,
+  piece_name: Str,
+) -> OwnPart? {
   claim if result is some(own) {
     own.is_for(state, @band(), occasion, @name, piece_name)
   } else {
@@ -250,12 +255,12 @@ pub fn Player.own_part(self, state: State, occasion: Occasion, piece_name: Str) 
   OwnPart { student: @name, title: piece.title, name, part: piece.parts[name] }
 }
 
-pub fn Player.held(self, state: State, occasion: Occasion) -> Held {
+pub fn StudentAccount.held(self, state: State, occasion: Occasion) -> Held {
   held_by(state, @reader, occasion, @name)
 }
 
 // Fails with 404 unless the piece is in the event.
-pub fn Player.record_event_receipt(
+pub fn StudentAccount.record_event_receipt(
   self,
   edit state: State,
   event: Name,
@@ -283,7 +288,7 @@ pub fn Player.record_event_receipt(
   state.receipts.put((@band(), event, @name), Private(@band(), receipts))
 }
 
-pub fn Player.record_download(self, edit state: State, piece_name: Name, version: Version) {
+pub fn StudentAccount.record_download(self, edit state: State, piece_name: Name, version: Version) {
   claim if (old state).is_valid() { state.is_valid() }
   claim if (old state).has_valid_plans() { state.has_valid_plans() }
   claim state.seatings_differ_only_by_learning(old state, @band(), @name)
@@ -308,7 +313,10 @@ pub fn Player.record_download(self, edit state: State, piece_name: Name, version
   flags.record(edit downloads, piece_name, version)
   state.downloads.put((band, @name), Private(band, downloads))
 
-  student = open(state.students.get((band, @name)) else panic("a player is on the roster"), @reader)
+  student = open(
+    state.students.get((band, @name)) else panic("an account's student is on the roster"),
+    @reader,
+  )
   var seated = seating_of(state, @reader, piece_name)
   if seated.learn(piece, @name, student, version.part) {
     state.seatings.put((band, piece_name), Private(band, seated))

@@ -227,11 +227,11 @@ fn remove_pin(
   })
 }
 
-fn check_playable(state: State, arranger: Arranger, piece: Name, student: Name, part_name: Name) {
-  player = error.found(arranger.student(state, student))
+fn check_playable(state: State, arranger: Arranger, piece: Name, name: Name, part_name: Name) {
+  student = error.found(arranger.student(state, name))
   found = error.found(arranger.piece(state, piece))
   part = error.check_field("part", found.parts.get(part_name), "isn't a part of this piece")
-  if not seating.can_play(player, part) {
+  if not seating.can_play(student, part) {
     fail error.conflict(
       "That part isn't for this student's instrument and level.",
       code: "cannot_play",

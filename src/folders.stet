@@ -113,15 +113,15 @@ fn folder_for(state: State, account: Str, band: Str, occasion: Occasion) -> Fold
     }
   }
 
-  player = access.player(state, account, band)
-  pieces = error.found(player.piece_names(state, occasion))
-  held = player.held(state, occasion)
+  student = access.student_account(state, account, band)
+  pieces = error.found(student.piece_names(state, occasion))
+  held = student.held(state, occasion)
   var folder = Folder { files: [], pieces_without_part: [] }
   for at, piece in pieces {
-    invariant folder.is_true_for(state, band, occasion, player.name)
+    invariant folder.is_true_for(state, band, occasion, student.name)
     invariant every name: Name { folder.lists(name) == pieces[..at].has(name) }
 
-    match player.own_part(state, occasion, piece) {
+    match student.own_part(state, occasion, piece) {
       some(own) => folder.files.push(file_view(piece, own, held))
       none => folder.pieces_without_part.push(piece)
     }
@@ -164,12 +164,12 @@ fn download(
   }
 
   // Nothing is recorded but what has been sent, and only for the student whose part it was.
-  claim before access.Player.record_download(player, _, recorded_piece, version) {
-    player.band() == band
+  claim before access.StudentAccount.record_download(student, _, recorded_piece, version) {
+    student.band() == band
       and recorded_piece == piece
       and http.Stream.status returned 200
       and any part_to_send(_, _, _, _, _) returned own {
-        player.name == own.student
+        student.name == own.student
           and version.part == own.name
           and version.sha256 == own.part.file.sha256
       }
@@ -184,8 +184,8 @@ fn download(
     tx.allow_when_full()
 
     // The account may have become another student's while the file was being sent.
-    player = access.player(state, tx.user_id, band)
-    if player.name == own.student { player.record_download(edit state, piece, own.version()) }
+    student = access.student_account(state, tx.user_id, band)
+    if student.name == own.student { student.record_download(edit state, piece, own.version()) }
   }))
 }
 
@@ -261,7 +261,7 @@ fn part_to_send(state: State, account: Str, band: Str, occasion: Occasion, piece
     fails
   }
 
-  error.found(access.player(state, account, band).own_part(state, occasion, piece))
+  error.found(access.student_account(state, account, band).own_part(state, occasion, piece))
 }
 
 type Sha256 = Text
@@ -298,9 +298,9 @@ fn record_receipt(edit state: State, account: Str, band: Str, piece: Name, recei
       and last.sha256 == receipt.sha256
   }
 
-  player = access.player(state, account, band)
+  student = access.student_account(state, account, band)
   if not state.pieces.has((band, piece)) { fail error.not_found() }
-  player.record_download(edit state, piece, Version { part: receipt.part, sha256: receipt.sha256 })
+  student.record_download(edit state, piece, Version { part: receipt.part, sha256: receipt.sha256 })
 }
 
 fn confirm_for_event(
@@ -311,10 +311,10 @@ fn confirm_for_event(
   piece: Name,
   receipt: Receipt,
 ) -> Response {
-  claim before access.Player.record_event_receipt(
-    player, _, recorded_event, recorded_piece, version,
+  claim before access.StudentAccount.record_event_receipt(
+    student, _, recorded_event, recorded_piece, version,
   ) {
-    player.band() == band
+    student.band() == band
       and recorded_event == event
       and recorded_piece == piece
       and version.part == receipt.part
@@ -324,7 +324,8 @@ fn confirm_for_event(
   database.write(request, caller, (state, tx) => {
     tx.allow_when_full()
     version = Version { part: receipt.part, sha256: receipt.sha256 }
-    access.player(state, tx.user_id, band).record_event_receipt(edit state, event, piece, version)
+    access.student_account(state, tx.user_id, band)
+      .record_event_receipt(edit state, event, piece, version)
     http.empty(204)
   })
 }

@@ -31,14 +31,14 @@ claim never uses private_rows.read_as except [
   access.band_title,
   access.calendar,
   access.arranger,
-  access.player,
+  access.student_account,
   state.State.rules,
 ]
 
 // Only a download or a receipt is recorded as one. State.rules keeps the arranger's routes from
 // writing one directly.
-claim never uses access.Player.record_download except [folders.download, folders.confirm]
-claim never uses access.Player.record_event_receipt except [folders.confirm_for_event]
+claim never uses access.StudentAccount.record_download except [folders.download, folders.confirm]
+claim never uses access.StudentAccount.record_event_receipt except [folders.confirm_for_event]
 
 fn add_routes(edit router: http.Router<Text>) {
   accounts.add_routes(edit router)

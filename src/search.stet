@@ -66,29 +66,30 @@ pub fn best_picks(players: [Choices], start: [Size], max_steps: Int) -> Answer {
     }
   }
 
-  plan = Plan(players, start)
+  survey = Survey(players, start)
   var search = Search {
     best: start,
-    best_score: plan.score_of(players, start),
+    best_score: survey.score_of(players, start),
     steps_left: max_steps,
   }
 
   var width = 1
   loop {
     // A pass can only improve on the start.
-    invariant search.is_scored(plan, players) and search.best_score <= plan.score(players, start)
+    invariant search.is_scored(survey, players)
+      and search.best_score <= survey.score(players, start)
 
-    end = search.run_pass(plan, players, width)
+    end = search.run_pass(survey, players, width)
     if end is :out_of_steps {
-      search.consider(plan, players, matching.rematch(players, search.best))
+      search.consider(survey, players, matching.rematch(players, search.best))
     }
 
     prove every rival: List<Size> {
-      if are_picks(players, rival) and search.best_score <= plan.score(players, rival) {
+      if are_picks(players, rival) and search.best_score <= survey.score(players, rival) {
         is_no_worse(players, search.best, rival)
       }
     } by {
-      lower_score_is_no_worse(plan, players, search.best, rival)
+      lower_score_is_no_worse(survey, players, search.best, rival)
     }
 
     match end {
@@ -125,15 +126,15 @@ data Outlook {
   least_cost: Int = 0,
 }
 
-// What every pass shares. A score is a total cost, plus `line_penalty` for each line that could be
-// covered and isn't.
-type Plan {
+// What's worked out about the players once, for every pass to share. A score is a total cost, plus
+// `line_penalty` for each line that could be covered and isn't.
+type Survey {
   order: List<Size>,        // the player whose turn it is
   outlooks: List<Outlook>,  // one for each turn, and an empty one for the end
   line_penalty: Int,        // more than all of the costs together
 }
 
-fn Plan.new(players: [Choices], start: [Size]) -> Plan {
+fn Survey.new(players: [Choices], start: [Size]) -> Survey {
   require start.size == players.size
   claim result.fits(players)
 
@@ -149,7 +150,7 @@ fn Plan.new(players: [Choices], start: [Size]) -> Plan {
     outlooks[turn] = outlooks[turn + 1].with_player(players[player], start[player])
   }
 
-  Plan { order, outlooks, line_penalty: 1 + highest_total_cost(players) }
+  Survey { order, outlooks, line_penalty: 1 + highest_total_cost(players) }
 }
 
 fn highest_total_cost(players: [Choices]) -> Int {
@@ -178,7 +179,7 @@ fn Outlook.with_player(self, choices: Choices, start: Size) -> Outlook {
   }
 }
 
-fn Plan.score_of(self, players: [Choices], picks: [Size]) -> Int {
+fn Survey.score_of(self, players: [Choices], picks: [Size]) -> Int {
   proved require @fits(players) and are_picks(players, picks)
   claim result == @score(players, picks)
 
@@ -196,11 +197,11 @@ fn Plan.score_of(self, players: [Choices], picks: [Size]) -> Int {
 
 type Search { best: List<Size>, best_score: Int, steps_left: Int }
 
-fn Search.consider(edit self, plan: Plan, players: [Choices], take picks: List<Size>) {
-  proved require plan.fits(players) and @is_scored(plan, players) and are_picks(players, picks)
-  claim @is_scored(plan, players) and @best_score <= old @best_score
+fn Search.consider(edit self, survey: Survey, players: [Choices], take picks: List<Size>) {
+  proved require survey.fits(players) and @is_scored(survey, players) and are_picks(players, picks)
+  claim @is_scored(survey, players) and @best_score <= old @best_score
 
-  score = plan.score_of(players, picks)
+  score = survey.score_of(players, picks)
   if score < @best_score {
     @best = picks
     @best_score = score
@@ -216,29 +217,29 @@ const max_steps_per_turn = 250_000
 
 type PassEnd = complete | too_narrow | out_of_steps
 
-fn Search.run_pass(edit self, plan: Plan, players: [Choices], width: Int) -> PassEnd {
-  proved require plan.fits(players) and @is_scored(plan, players)
-  claim @is_scored(plan, players) and @best_score <= old @best_score
+fn Search.run_pass(edit self, survey: Survey, players: [Choices], width: Int) -> PassEnd {
+  proved require survey.fits(players) and @is_scored(survey, players)
+  claim @is_scored(survey, players) and @best_score <= old @best_score
   claim if result is :complete {
     every rival: List<Size> {
-      if are_picks(players, rival) { @best_score <= plan.score(players, rival) }
+      if are_picks(players, rival) { @best_score <= survey.score(players, rival) }
     }
   }
 
   var turns: List<List<Path>> = [[Path {}]]
   var end = PassEnd.complete
-  for turn in 0..plan.order.size {
+  for turn in 0..survey.order.size {
     invariant turns.size == turn + 1 and turns[0] == [Path {}]
 
     // Every path is a real one, and until some are dropped, none that could win is missing.
     invariant every done in 0..turn {
-      plan.are_steps(players[plan.order[done]], done, turns[done], turns[done + 1])
+      survey.are_steps(players[survey.order[done]], done, turns[done], turns[done + 1])
     }
 
     invariant if end is :complete {
       every done in 0..turn {
-        plan.misses_nothing(
-          players[plan.order[done]],
+        survey.misses_nothing(
+          players[survey.order[done]],
           done,
           turns[done],
           turns[done + 1],
@@ -247,14 +248,14 @@ fn Search.run_pass(edit self, plan: Plan, players: [Choices], width: Int) -> Pas
       }
     }
 
-    choices = players[plan.order[turn]]
+    choices = players[survey.order[turn]]
     steps = turns[turn].size * choices.size
     @steps_left -= steps
     if width > 1 and (@steps_left < 0 or steps > max_steps_per_turn) { return :out_of_steps }
 
-    var paths = plan.extend(turns[turn], choices, turn, @best_score)
+    var paths = survey.extend(turns[turn], choices, turn, @best_score)
     if paths.size > width {
-      paths = plan.most_likely(paths, turn + 1, width)
+      paths = survey.most_likely(paths, turn + 1, width)
       end = :too_narrow
     }
 
@@ -264,17 +265,17 @@ fn Search.run_pass(edit self, plan: Plan, players: [Choices], width: Int) -> Pas
   if end is :complete {
     prove every rival: List<Size> {
       if are_picks(players, rival) {
-        plan.is_matched(players, rival, plan.order.size, turns[plan.order.size], @best_score)
+        survey.is_matched(players, rival, survey.order.size, turns[survey.order.size], @best_score)
       }
     } by {
-      rival_is_matched(plan, players, rival, turns, @best_score, plan.order.size)
+      rival_is_matched(survey, players, rival, turns, @best_score, survey.order.size)
     }
   }
 
   // After the last turn every line is forgotten, so only a path's score is left.
-  if turns[plan.order.size].min_by(path => path.score) is some(winner)
+  if turns[survey.order.size].min_by(path => path.score) is some(winner)
       and winner.score < @best_score {
-    @best = plan.picks_along(winner, turns, proof_only(players))
+    @best = survey.picks_along(winner, turns, proof_only(players))
     @best_score = winner.score
   }
 
@@ -282,7 +283,7 @@ fn Search.run_pass(edit self, plan: Plan, players: [Choices], width: Int) -> Pas
 }
 
 // Adds each choice to each path, and returns those that might still score less than `to_beat`.
-fn Plan.extend(self, paths: [Path], choices: Choices, turn: Size, to_beat: Int) -> List<Path> {
+fn Survey.extend(self, paths: [Path], choices: Choices, turn: Size, to_beat: Int) -> List<Path> {
   require turn + 1 < @outlooks.size
   claim @are_steps(choices, turn, paths, result)
   claim @misses_nothing(choices, turn, paths, result, to_beat)
@@ -322,13 +323,13 @@ fn Plan.extend(self, paths: [Path], choices: Choices, turn: Size, to_beat: Int) 
 }
 
 // No way to finish the path scores less than this.
-fn Plan.lowest_score(self, path: Path, later: Outlook) -> Int {
+fn Survey.lowest_score(self, path: Path, later: Outlook) -> Int {
   missing = (later.reachable & ~path.covered).count_ones()
   path.score + later.least_cost + @line_penalty * max(missing - later.most_lines, 0)
 }
 
 // Ranks paths by how they'd do if the players from this turn on stayed as they started.
-fn Plan.most_likely(self, take paths: List<Path>, turn: Size, count: Int) -> List<Path> {
+fn Survey.most_likely(self, take paths: List<Path>, turn: Size, count: Int) -> List<Path> {
   claim every path in result { (old paths).has(path) }
 
   later = @outlooks[turn]
@@ -341,7 +342,7 @@ fn Plan.most_likely(self, take paths: List<Path>, turn: Size, count: Int) -> Lis
 }
 
 // Follows one of the last turn's paths back to the first turn.
-fn Plan.picks_along(
+fn Survey.picks_along(
   self,
   winner: Path,
   turns: [List<Path>],

@@ -35,7 +35,7 @@ spec fn allows(now: Outlook, choices: [Choice], later: Outlook) -> Bool {
   }
 }
 
-spec fn Plan.fits(self, players: [Choices]) -> Bool {
+spec fn Survey.fits(self, players: [Choices]) -> Bool {
   is_order(@order, players.size)
     and @outlooks.size == players.size + 1
     and @outlooks[players.size] == Outlook {}
@@ -60,47 +60,47 @@ spec fn cost_from(players: [Choices], order: [Size], picks: [Size], turn: Int) -
   cost_from(players, order, picks, turn + 1) + picked(players, picks, order[turn]).cost
 }
 
-spec fn Plan.outlook(self, turn: Int) -> Outlook {
+spec fn Survey.outlook(self, turn: Int) -> Outlook {
   if 0 <= turn < @outlooks.size { @outlooks[turn] } else { Outlook {} }
 }
 
 // What a path scores in the end, if the players from this turn on take these picks.
-spec fn Plan.final_score(self, players: [Choices], picks: [Size], turn: Int, path: Path) -> Int {
+spec fn Survey.final_score(self, players: [Choices], picks: [Size], turn: Int, path: Path) -> Int {
   lost = @outlook(turn).reachable & ~(path.covered | lines_from(players, @order, picks, turn))
   path.score + cost_from(players, @order, picks, turn) + @line_penalty * lost.count_ones()
 }
 
-spec fn Plan.score(self, players: [Choices], picks: [Size]) -> Int {
+spec fn Survey.score(self, players: [Choices], picks: [Size]) -> Int {
   @final_score(players, picks, 0, Path {})
 }
 
-spec fn Search.is_scored(self, plan: Plan, players: [Choices]) -> Bool {
-  are_picks(players, @best) and @best_score == plan.score(players, @best)
+spec fn Search.is_scored(self, survey: Survey, players: [Choices]) -> Bool {
+  are_picks(players, @best) and @best_score == survey.score(players, @best)
 }
 
-spec fn Plan.covered_after(self, path: Path, choice: Choice, turn: Int) -> LineSet {
+spec fn Survey.covered_after(self, path: Path, choice: Choice, turn: Int) -> LineSet {
   (path.covered | choice.lines) & @outlook(turn + 1).reachable
 }
 
-spec fn Plan.score_after(self, path: Path, choice: Choice, turn: Int) -> Int {
+spec fn Survey.score_after(self, path: Path, choice: Choice, turn: Int) -> Int {
   last_chance = @outlook(turn).reachable & ~@outlook(turn + 1).reachable
   path.score
     + choice.cost
     + @line_penalty * (last_chance & ~(path.covered | choice.lines)).count_ones()
 }
 
-spec fn Plan.is_step(self, choices: [Choice], turn: Int, paths: [Path], next: Path) -> Bool {
+spec fn Survey.is_step(self, choices: [Choice], turn: Int, paths: [Path], next: Path) -> Bool {
   next.previous < paths.size
     and next.pick < choices.size
     and next.covered == @covered_after(paths[next.previous], choices[next.pick], turn)
     and next.score == @score_after(paths[next.previous], choices[next.pick], turn)
 }
 
-spec fn Plan.are_steps(self, choices: [Choice], turn: Int, paths: [Path], nexts: [Path]) -> Bool {
+spec fn Survey.are_steps(self, choices: [Choice], turn: Int, paths: [Path], nexts: [Path]) -> Bool {
   every next in nexts { @is_step(choices, turn, paths, next) }
 }
 
-spec fn Plan.is_hopeless(self, path: Path, choice: Choice, turn: Int, to_beat: Int) -> Bool {
+spec fn Survey.is_hopeless(self, path: Path, choice: Choice, turn: Int, to_beat: Int) -> Bool {
   later = @outlook(turn + 1)
   missing = (later.reachable & ~@covered_after(path, choice, turn)).count_ones()
   @score_after(path, choice, turn)
@@ -109,7 +109,7 @@ spec fn Plan.is_hopeless(self, path: Path, choice: Choice, turn: Int, to_beat: I
     >= to_beat
 }
 
-spec fn Plan.is_dealt_with(
+spec fn Survey.is_dealt_with(
   self,
   path: Path,
   choice: Choice,
@@ -123,7 +123,7 @@ spec fn Plan.is_dealt_with(
 }
 
 // Each step that isn't hopeless is among `nexts`, or else one that's as good is.
-spec fn Plan.misses_nothing(
+spec fn Survey.misses_nothing(
   self,
   choices: [Choice],
   turn: Int,
@@ -142,7 +142,7 @@ spec fn Plan.misses_nothing(
 }
 
 // The rival can't beat the best answer, or one of these paths can be finished to do as well.
-spec fn Plan.is_matched(
+spec fn Survey.is_matched(
   self,
   players: [Choices],
   rival: [Size],
@@ -174,20 +174,21 @@ proof fn union_is_within(a: LineSet, b: LineSet, later: LineSet, now: LineSet) {
   claim (a | b).count_ones() <= a.count_ones() + b.count_ones()
 }
 
-proof fn outlook_is_true(plan: Plan, players: [Choices], picks: [Size], turn: Int) {
-  require plan.fits(players), are_picks(players, picks), 0 <= turn <= players.size
+proof fn outlook_is_true(survey: Survey, players: [Choices], picks: [Size], turn: Int) {
+  require survey.fits(players), are_picks(players, picks), 0 <= turn <= players.size
   decreases players.size - turn
-  claim (lines_from(players, plan.order, picks, turn) & ~plan.outlook(turn).reachable) == 0
-  claim lines_from(players, plan.order, picks, turn).count_ones() <= plan.outlook(turn).most_lines
-  claim cost_from(players, plan.order, picks, turn) >= plan.outlook(turn).least_cost
+  claim (lines_from(players, survey.order, picks, turn) & ~survey.outlook(turn).reachable) == 0
+  claim lines_from(players, survey.order, picks, turn).count_ones()
+    <= survey.outlook(turn).most_lines
+  claim cost_from(players, survey.order, picks, turn) >= survey.outlook(turn).least_cost
 
   if turn < players.size {
-    outlook_is_true(plan, players, picks, turn + 1)
+    outlook_is_true(survey, players, picks, turn + 1)
     union_is_within(
-      lines_from(players, plan.order, picks, turn + 1),
-      picked(players, picks, plan.order[turn]).lines,
-      plan.outlook(turn + 1).reachable,
-      plan.outlook(turn).reachable,
+      lines_from(players, survey.order, picks, turn + 1),
+      picked(players, picks, survey.order[turn]).lines,
+      survey.outlook(turn + 1).reachable,
+      survey.outlook(turn).reachable,
     )
   }
 }
@@ -212,30 +213,30 @@ proof fn losses_add_up(
 }
 
 proof fn step_keeps_final_score(
-  plan: Plan,
+  survey: Survey,
   players: [Choices],
   picks: [Size],
   turn: Int,
   path: Path,
   next: Path,
 ) {
-  require plan.fits(players), are_picks(players, picks), 0 <= turn < players.size
+  require survey.fits(players), are_picks(players, picks), 0 <= turn < players.size
 
-  spec choice = picked(players, picks, plan.order[turn])
+  spec choice = picked(players, picks, survey.order[turn])
 
-  require next.covered == plan.covered_after(path, choice, turn)
+  require next.covered == survey.covered_after(path, choice, turn)
 
-  claim plan.final_score(players, picks, turn + 1, next) - next.score
-    == plan.final_score(players, picks, turn, path) - plan.score_after(path, choice, turn)
+  claim survey.final_score(players, picks, turn + 1, next) - next.score
+    == survey.final_score(players, picks, turn, path) - survey.score_after(path, choice, turn)
 
-  outlook_is_true(plan, players, picks, turn + 1)
+  outlook_is_true(survey, players, picks, turn + 1)
   losses_add_up(
-    plan.outlook(turn).reachable,
-    plan.outlook(turn + 1).reachable,
+    survey.outlook(turn).reachable,
+    survey.outlook(turn + 1).reachable,
     path.covered,
     choice.lines,
-    lines_from(players, plan.order, picks, turn + 1),
-    plan.line_penalty,
+    lines_from(players, survey.order, picks, turn + 1),
+    survey.line_penalty,
   )
 }
 
@@ -252,66 +253,66 @@ proof fn missing_lines_are_lost(
 }
 
 proof fn hopeless_is_true(
-  plan: Plan,
+  survey: Survey,
   players: [Choices],
   picks: [Size],
   turn: Int,
   path: Path,
   to_beat: Int,
 ) {
-  require plan.fits(players), are_picks(players, picks), 0 <= turn < players.size
+  require survey.fits(players), are_picks(players, picks), 0 <= turn < players.size
 
-  spec choice = picked(players, picks, plan.order[turn])
+  spec choice = picked(players, picks, survey.order[turn])
 
-  require plan.is_hopeless(path, choice, turn, to_beat)
+  require survey.is_hopeless(path, choice, turn, to_beat)
 
-  claim plan.final_score(players, picks, turn, path) >= to_beat
+  claim survey.final_score(players, picks, turn, path) >= to_beat
 
-  covered = plan.covered_after(path, choice, turn)
-  later = plan.outlook(turn + 1)
-  outlook_is_true(plan, players, picks, turn + 1)
-  step_keeps_final_score(plan, players, picks, turn, path, Path { covered })
+  covered = survey.covered_after(path, choice, turn)
+  later = survey.outlook(turn + 1)
+  outlook_is_true(survey, players, picks, turn + 1)
+  step_keeps_final_score(survey, players, picks, turn, path, Path { covered })
   missing_lines_are_lost(
     later.reachable,
     covered,
-    lines_from(players, plan.order, picks, turn + 1),
+    lines_from(players, survey.order, picks, turn + 1),
     later.most_lines,
-    plan.line_penalty,
+    survey.line_penalty,
   )
 }
 
 proof fn rival_is_matched(
-  plan: Plan,
+  survey: Survey,
   players: [Choices],
   rival: [Size],
   turns: [List<Path>],
   to_beat: Int,
   turn: Int,
 ) {
-  require plan.fits(players), are_picks(players, rival), 0 <= turn <= players.size
+  require survey.fits(players), are_picks(players, rival), 0 <= turn <= players.size
   require turns.size == players.size + 1, turns[0] == [Path {}]
   require every done in 0..players.size {
-    plan.misses_nothing(players[plan.order[done]], done, turns[done], turns[done + 1], to_beat)
+    survey.misses_nothing(players[survey.order[done]], done, turns[done], turns[done + 1], to_beat)
   }
 
   decreases turn
-  claim plan.is_matched(players, rival, turn, turns[turn], to_beat)
+  claim survey.is_matched(players, rival, turn, turns[turn], to_beat)
 
   if turn == 0 { return }
 
   last = turn - 1
-  rival_is_matched(plan, players, rival, turns, to_beat, last)
-  choice = picked(players, rival, plan.order[last])
+  rival_is_matched(survey, players, rival, turns, to_beat, last)
+  choice = picked(players, rival, survey.order[last])
   path = turns[last].first_where(
-    path => plan.final_score(players, rival, last, path) <= plan.score(players, rival)
+    path => survey.final_score(players, rival, last, path) <= survey.score(players, rival)
   ) else return
-  if plan.is_hopeless(path, choice, last, to_beat) {
-    hopeless_is_true(plan, players, rival, last, path, to_beat)
+  if survey.is_hopeless(path, choice, last, to_beat) {
+    hopeless_is_true(survey, players, rival, last, path, to_beat)
   } else if turns[turn].first_where(
-    next => next.covered == plan.covered_after(path, choice, last)
-      and next.score <= plan.score_after(path, choice, last)
+    next => next.covered == survey.covered_after(path, choice, last)
+      and next.score <= survey.score_after(path, choice, last)
   ) is some(next) {
-    step_keeps_final_score(plan, players, rival, last, path, next)
+    step_keeps_final_score(survey, players, rival, last, path, next)
   }
 }
 
@@ -337,37 +338,38 @@ proof fn rest_is_lost(all: LineSet, some_lines: LineSet) {
   claim (all & ~(0 | some_lines)).count_ones() == all.count_ones() - some_lines.count_ones()
 }
 
-proof fn score_is_cost_and_lines(plan: Plan, players: [Choices], picks: [Size]) {
-  require plan.fits(players), are_picks(players, picks)
-  claim plan.score(players, picks)
-    == total_cost(players, picks)
-      + plan.line_penalty * (plan.outlook(0).reachable.count_ones() - line_count(players, picks))
+proof fn score_is_cost_and_lines(survey: Survey, players: [Choices], picks: [Size]) {
+  require survey.fits(players), are_picks(players, picks)
+  claim survey.score(players, picks)
+    == total_cost(players, picks) + survey.line_penalty * (
+      survey.outlook(0).reachable.count_ones() - line_count(players, picks)
+    )
 
-  lines = lines_from(players, plan.order, picks, 0)
-  turns_add_up(players, plan.order, picks, 0)
+  lines = lines_from(players, survey.order, picks, 0)
+  turns_add_up(players, survey.order, picks, 0)
   permutation_sum(
-    plan.order.map(player => Int(player)),
+    survey.order.map(player => Int(player)),
     range_list(0, players.size),
     player => picked(players, picks, player).cost,
   )
-  prove cost_from(players, plan.order, picks, 0) == total_cost(players, picks)
+  prove cost_from(players, survey.order, picks, 0) == total_cost(players, picks)
   prove every line in 0..64 { has_bit(lines, line) == is_carried(players, picks, line) }
   ones_are_counted(lines)
   prove lines.count_ones() == line_count(players, picks)
-  outlook_is_true(plan, players, picks, 0)
-  rest_is_lost(plan.outlook(0).reachable, lines)
+  outlook_is_true(survey, players, picks, 0)
+  rest_is_lost(survey.outlook(0).reachable, lines)
 }
 
 proof fn lower_score_is_no_worse(
-  plan: Plan,
+  survey: Survey,
   players: [Choices],
   picks: List<Size>,
   rival: List<Size>,
 ) {
-  require plan.fits(players), are_picks(players, picks), are_picks(players, rival)
-  require plan.score(players, picks) <= plan.score(players, rival)
+  require survey.fits(players), are_picks(players, picks), are_picks(players, rival)
+  require survey.score(players, picks) <= survey.score(players, rival)
   claim is_no_worse(players, picks, rival)
 
-  score_is_cost_and_lines(plan, players, picks)
-  score_is_cost_and_lines(plan, players, rival)
+  score_is_cost_and_lines(survey, players, picks)
+  score_is_cost_and_lines(survey, players, rival)
 }
