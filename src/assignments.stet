@@ -10,6 +10,7 @@ import server/verbs { Verbs }
 import ./access { Arranger }
 import ./music { Name, Piece, Roster }
 import ./plans
+import ./retries { steps_per_change }
 import ./seating { Seating }
 import ./state {
   database, is_kept_or_own, other_pieces_keep_plans, seating_is_kept, seatings_are_kept, State,
@@ -22,10 +23,6 @@ pub fn add_routes(edit router: http.Router<Text>) {
     group.write("DELETE /bands/:band/pieces/:piece/pins/:student", remove_pin)
   })
 }
-
-// How much searching one change may do for today, and again for events. Other writers wait for it,
-// and the store usually stops a change after about a second. This much takes a few tenths.
-pub const steps_per_change = 5_000_000
 
 // Call this after a change to one piece.
 pub fn reseat_piece(edit state: State, arranger: Arranger, piece: Name) {
@@ -57,7 +54,10 @@ pub fn reseat_band(edit state: State, arranger: Arranger, max_steps: Int = steps
   spec was = state
   roster = arranger.roster(state)
   pieces = arranger.piece_names(state)
-  seatings = next_seatings(state, arranger, roster, pieces, max_steps)
+  seatings = retries.share_steps(:today, pieces.size, max_steps, (at, steps, head_start) => {
+    next_seating(state, arranger, roster, pieces[at], steps, head_start)
+  })
+
   save_all(edit state, arranger, proof_only(roster), pieces, seatings)
   prove has_only_reseated(was, state, band, pieces)
   prove every piece in pieces { is_right(state, band, piece, roster) }
@@ -89,32 +89,6 @@ spec fn is_next(state: State, band: Str, name: Str, roster: Roster, next: Seatin
     and next.is_right_for(piece, roster)
     and (if state.has_roster(band, roster) { state.has_pins(band, name, next.pins) })
     and next.changes_least(piece, roster, state.saved_seating(band, name).parts)
-}
-
-// The pieces share half of the steps, and those that needed more then share the other half. Nothing
-// is saved in between, so both searches count their changes from the parts that students have.
-fn next_seatings(
-  state: State,
-  arranger: Arranger,
-  roster: Roster,
-  pieces: [Name],
-  max_steps: Int,
-) -> List<Seating> {
-  claim result.size == pieces.size
-    and every at, piece in pieces { is_next(state, arranger.band(), piece, roster, result[at]) }
-
-  var seatings =
-    pieces.map(piece => next_seating(state, arranger, roster, piece, max_steps / 2 / pieces.size))
-  unsettled_count = seatings.count(seated => not seated.is_best)
-  for at, piece in pieces {
-    if seatings[at].is_best { continue }
-
-    head_start = copy seatings[at].parts
-    seatings[at] =
-      next_seating(state, arranger, roster, piece, max_steps / 2 / unsettled_count, head_start)
-  }
-
-  seatings
 }
 
 fn next_seating(

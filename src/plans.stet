@@ -6,8 +6,8 @@
 import server/http
 import server/private_rows { Private }
 import ./access { Arranger }
-import ./assignments { steps_per_change }
 import ./music { Name, Piece, Roster }
+import ./retries { steps_per_change }
 import ./seating { Seating }
 import ./state { is_kept_or_own, plan_is_kept, State }
 
@@ -34,7 +34,7 @@ pub fn plan_event(
   claim keeps_plans(old state, state, band)
     and state.differs_only_by_one_event(old state, band, event)
 
-  plan_all(
+  plan_slots(
     edit state,
     arranger,
     slots(state, arranger).filter(slot => slot.event == event),
@@ -51,7 +51,7 @@ pub fn plan_piece(edit state: State, arranger: Arranger, piece: Name) {
 
   claim keeps_plans(old state, state, band)
 
-  plan_all(edit state, arranger, slots(state, arranger).filter(slot => slot.piece == piece))
+  plan_slots(edit state, arranger, slots(state, arranger).filter(slot => slot.piece == piece))
 }
 
 // Call this after a student is put or deleted, once the band is reseated.
@@ -60,7 +60,7 @@ pub fn plan_band(edit state: State, arranger: Arranger) {
   claim if (old state).has_valid_plans_but_for_roster(band) { state.has_valid_plans() }
   claim keeps_plans(old state, state, band)
 
-  plan_all(edit state, arranger, slots(state, arranger))
+  plan_slots(edit state, arranger, slots(state, arranger))
 }
 
 // Nothing has changed but one band's plans, and any that was right still is.
@@ -103,10 +103,7 @@ fn slots(state: State, arranger: Arranger) -> List<Slot> {
   found
 }
 
-// Plans have steps of their own, so that today's seatings are the same with events or without. They
-// share a quarter, and those that needed more then share the rest. A first try that was cut short
-// isn't saved, or the second would break its ties by that and not by the last plan.
-fn plan_all(
+fn plan_slots(
   edit state: State,
   arranger: Arranger,
   slots: [Slot],
@@ -120,29 +117,20 @@ fn plan_all(
   if slots.is_empty() { return }
 
   roster = arranger.roster(state)
-  var unsettled = List<Slot>()
-  for at, slot in slots {
+  plans = retries.share_steps(:plans, slots.size, max_steps, (at, steps, head_start) => {
+    next_plan(state, arranger, roster, slots[at], steps, head_start)
+  })
+
+  spec made = plans
+  prove made.size == slots.size
+    and every at, slot in slots { state.is_plan_for(band, slot.event, slot.piece, made[at]) }
+  for at, plan in take plans {
     invariant keeps_plans(old state, state, band)
       and has_only_planned(old state, state, band, slots)
-    invariant every done in slots[..at] {
-      unsettled.has(done) or state.is_planned(band, done.event, done.piece)
-    }
+    invariant every done in slots[..at] { state.is_planned(band, done.event, done.piece) }
 
-    invariant every left in unsettled { slots.has(left) }
-
-    plan = next_plan(state, arranger, roster, slot, max_steps / 4 / slots.size)
-    if plan.is_best { save(edit state, arranger, slot, plan) } else { unsettled.push(slot) }
-  }
-
-  for at, slot in unsettled {
-    invariant keeps_plans(old state, state, band)
-      and has_only_planned(old state, state, band, slots)
-    invariant every done in slots {
-      unsettled[at..].has(done) or state.is_planned(band, done.event, done.piece)
-    }
-
-    plan = next_plan(state, arranger, roster, slot, (max_steps - max_steps / 4) / unsettled.size)
-    save(edit state, arranger, slot, plan)
+    prove (old state).is_plan_for(band, slots[at].event, slots[at].piece, plan)
+    save(edit state, arranger, slots[at], plan)
   }
 }
 
@@ -152,6 +140,7 @@ fn next_plan(
   roster: Roster,
   slot: Slot,
   max_steps: Int,
+  head_start: Map<Name, Name>?,
 ) -> Seating {
   spec band = arranger.band()
   proved require state.has_roster(band, roster)
@@ -172,7 +161,7 @@ fn next_plan(
   today = arranger.seating(state, slot.piece)
   last_parts = arranger.plan(state, slot.event, slot.piece)?.parts else today.parts
   last = Seating { parts: last_parts, familiar: today.familiar, pins: today.pins }
-  seating.assign(piece, event.attendance(roster), last, max_steps)
+  seating.assign(piece, event.attendance(roster), last, max_steps, head_start)
 }
 
 fn save(edit state: State, arranger: Arranger, slot: Slot, take plan: Seating) {

@@ -1,4 +1,5 @@
 // Looks for picks that cover more lines, whatever they cost, after a search has run out of steps.
+// Only suggestions use this, as retries.stet says.
 //
 // Each move gives an uncovered line to whoever loses least by taking it, even if that uncovers
 // others. A line weighs more the longer it has gone uncovered, so the moves don't go in circles.
@@ -9,7 +10,7 @@ import ./line_sets { LineSet, lines_in }
 import ./search { Choices, Move }
 
 // Returns `start` unless it finds picks that cover more. A step is one try of one choice.
-pub fn cover_more(players: [Choices], start: [Size], max_steps: Int) -> List<Size> {
+pub fn repaired_picks(players: [Choices], start: [Size], max_steps: Int) -> List<Size> {
   var carriers = List.filled(64, List<Move>()), reachable: LineSet = 0
   for player, choices in players {
     for pick, choice in choices {

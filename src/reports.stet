@@ -6,6 +6,7 @@ import server/verbs { Verbs }
 import ./access
 import ./coverage
 import ./music { Name, Piece, Roster, Student }
+import ./retries { steps_per_report }
 import ./seating { Seating }
 import ./state { database, State }
 import ./suggestions { Suggestion }
@@ -15,7 +16,6 @@ pub fn add_routes(edit router: http.Router<Text>) {
   router.read("GET /bands/:band/events/:event/pieces/:piece/assignments", show_plan)
 }
 
-const steps_per_report = 5_000_000
 const max_suggestions = 20
 
 // `part` is null if the student can't play any. `pinned_part` shows a pin even while it's ignored.

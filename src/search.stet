@@ -7,7 +7,7 @@
 //
 // A pass keeps only so many of those sets at a time. Each pass is wider than the last, until one
 // drops nothing, which shows that its answer is the best, or until the steps run out. Then
-// matching.stet gets a last try.
+// matching.stet improves the answer, and retries.stet says what may follow.
 import ./line_sets { LineSet, lines_in, union }
 import ./matching
 

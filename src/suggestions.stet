@@ -2,6 +2,7 @@
 import json { Json }
 import ./coverage
 import ./music { Level, Name, Piece, Roster }
+import ./retries
 import ./seating { covered_count, is_covered, is_pinned, is_suitable, keeps_pins, Seating }
 
 part proofs/suggestions
@@ -107,10 +108,10 @@ pub fn stand_ins(piece: Piece, roster: Roster, seated: Seating, max_steps: Int) 
 
     if student.is_absent or seated.active_pin(piece, name, student) is not none { continue }
 
-    (kept_lines, moved) = if needed.has(name) {
-      without(name, covered, roster, seated, max_steps / needed.size)
+    Loss { lines: kept_lines, moved } = if needed.has(name) {
+      loss_without(name, covered, roster, seated, max_steps / needed.size)
     } else {
-      (List<Name>(), count_moved(name, piece, roster, seated))
+      Loss { lines: [], moved: count_moved(name, piece, roster, seated) }
     }
 
     prove if is_right and not needed.has(name) {
@@ -169,43 +170,22 @@ fn sole_players(piece: Piece, roster: Roster, seated: Seating) -> Set<Name> {
   sole
 }
 
-// Reseats everyone as if one student were absent. Returns the lines that are lost, and how many
-// students are moved.
-fn without(
-  name: Name,
-  piece: Piece,
-  roster: Roster,
-  seated: Seating,
-  max_steps: Int,
-) -> (List<Name>, Int) {
-  claim can_leave(piece, roster, seated.pins, name, result.0)
+// What it costs for a student to leave their part: the essential lines that nobody else can take
+// over, and how many students are then off their familiar parts.
+data Loss { lines: List<Name>, moved: Int }
+
+// Works out a seating as if one student were absent, and saves nothing.
+fn loss_without(name: Name, piece: Piece, roster: Roster, seated: Seating, max_steps: Int) -> Loss {
+  claim can_leave(piece, roster, seated.pins, name, result.lines)
 
   var others = copy roster
   others[name].is_absent = true
-  reseated = reseat(piece, others, seated, max_steps)
+  reseated = retries.assign_with_repair(piece, others, seated, max_steps)
   lost = coverage.uncovered_lines(piece, others, reseated.parts)
   prove every other, part in reseated.parts { is_suitable(piece, roster, other, part) }
   prove keeps_pins(piece, roster, seated.pins, reseated.parts)
   prove are_taken_over(piece, roster, reseated.parts, name, lost)
-  (lost, count_moved(name, piece, roster, reseated))
-}
-
-// A search that's cut short may lose a line that the players could have covered. The stand-in would
-// then be told to keep it, though the report is marked best, so such a search gets another try.
-fn reseat(piece: Piece, roster: Roster, seated: Seating, max_steps: Int) -> Seating {
-  claim result.is_right_for(piece, roster)
-  claim every name: Name {
-    result.pins.get(name) == seated.lasting_pin(piece, name, roster.has(name))
-  }
-
-  first = seating.assign(piece, roster, seated, max_steps)
-  if first.is_best or coverage.uncovered_lines(piece, roster, first.parts).is_empty() {
-    return first
-  }
-
-  head_start = first.cover_more(piece, roster, max_steps)
-  if head_start == first.parts { return first }
-  seating.assign(piece, roster, seated, max_steps, head_start)
+  Loss { lines: lost, moved: count_moved(name, piece, roster, reseated) }
 }
 
 // How many students are off their familiar parts, once `stand_in` has left theirs.

@@ -13,7 +13,7 @@ part of seating
 data Player { name: Name, is_absent: Bool, playable: List<Size>, familiar: Size?, last: Size? }
 
 // A second search can go on from the parts that the first one found, as `head_start`. Changes are
-// still counted from `last`.
+// still counted from `last`. retries.stet says when there is one.
 pub fn assign(
   piece: Piece,
   roster: Roster,
@@ -93,10 +93,15 @@ pub fn assign(
 
 // Looks for parts that cover more essential lines than these, around the same pins but however many
 // students that moves. They're only meant as a head start for `assign`.
-pub fn Seating.cover_more(self, piece: Piece, roster: Roster, max_steps: Int) -> Map<Name, Name> {
+pub fn Seating.repaired_parts(
+  self,
+  piece: Piece,
+  roster: Roster,
+  max_steps: Int,
+) -> Map<Name, Name> {
   players = players_for(piece, roster, @familiar, @pins, @parts)
   start = players.map(player => player.starting_pick(player.last))
-  picks = repair.cover_more(choices_for(players, sheets_of(piece)), start, max_steps)
+  picks = repair.repaired_picks(choices_for(players, sheets_of(piece)), start, max_steps)
   parts_for(piece, players, picks)
 }
 
