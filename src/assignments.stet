@@ -153,14 +153,7 @@ fn set_familiar(
   student: Name,
   chosen: ChosenPart,
 ) -> Response {
-  database.write(request, caller, (state, tx) => {
-    arranger = access.arranger(state, tx.user_id, band)
-    check_playable(state, arranger, piece, student, chosen.part)
-    var seated = arranger.seating(state, piece)
-    seated.familiar[student] = chosen.part
-    reseat_and_plan(edit state, arranger, piece, seated)
-    http.empty(204)
-  })
+  choose_part(caller, request, band, piece, student, chosen.part, :familiar)
 }
 
 fn set_pin(
@@ -171,11 +164,29 @@ fn set_pin(
   student: Name,
   chosen: ChosenPart,
 ) -> Response {
+  choose_part(caller, request, band, piece, student, chosen.part, :pinned)
+}
+
+type ChosenAs = familiar | pinned
+
+fn choose_part(
+  caller: SignedIn<Text>,
+  request: Request,
+  band: Str,
+  piece: Name,
+  student: Name,
+  part: Name,
+  chosen_as: ChosenAs,
+) -> Response {
   database.write(request, caller, (state, tx) => {
     arranger = access.arranger(state, tx.user_id, band)
-    check_playable(state, arranger, piece, student, chosen.part)
+    check_playable(state, arranger, piece, student, part)
     var seated = arranger.seating(state, piece)
-    seated.pins[student] = chosen.part
+    match chosen_as {
+      :familiar => seated.familiar[student] = part
+      :pinned => seated.pins[student] = part
+    }
+
     reseat_and_plan(edit state, arranger, piece, seated)
     http.empty(204)
   })

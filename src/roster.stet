@@ -59,24 +59,9 @@ fn put(
     name = music.chosen_name("student", student)
     is_absent = arranger.student(state, name)?.is_absent else false
     row = Student { full_name: details.full_name, instruments: details.instruments, is_absent }
-    save(edit state, arranger, name, row)
+    change_student(edit state, arranger, name, row)
     http.empty(204)
   })
-}
-
-fn save(edit state: State, arranger: Arranger, name: Name, take student: Student) {
-  claim if (old state).is_valid() { state.is_valid() }
-  claim if (old state).has_valid_plans() { state.has_valid_plans() }
-  claim state.differs_only_by_roster(old state, arranger.band())
-  claim state.has_fewest_changes(old state)
-
-  spec was = state
-  state.students.put((arranger.band(), name), Private(arranger.band(), student))
-  assignments.reseat_band(edit state, arranger)
-  proof other_plans_are_kept(was, state, arranger.band())
-  spec reseated = state
-  plans.plan_band(edit state, arranger)
-  proof seatings_are_kept(reseated, state)
 }
 
 fn delete(caller: SignedIn<Text>, request: Request, band: Str, student: Name) -> Response {
@@ -84,23 +69,29 @@ fn delete(caller: SignedIn<Text>, request: Request, band: Str, student: Name) ->
     arranger = access.arranger(state, tx.user_id, band)
     _ = error.found(arranger.student(state, student))
     state.end_access(band, student)
-    remove(edit state, arranger, student)
+    change_student(edit state, arranger, student, none)
     http.empty(204)
   })
 }
 
-fn remove(edit state: State, arranger: Arranger, student: Name) {
+// Saves a student, or takes them off the roster if `row` is none, and then reseats and plans.
+fn change_student(edit state: State, arranger: Arranger, name: Name, take row: Student?) {
   claim if (old state).is_valid() { state.is_valid() }
   claim if (old state).has_valid_plans() { state.has_valid_plans() }
   claim state.differs_only_by_roster(old state, arranger.band())
   claim state.has_fewest_changes(old state)
 
   spec was = state
-  state.students.remove((arranger.band(), student))
+  is_leaving = row is none
+  match take row {
+    some(student) => state.students.put((arranger.band(), name), Private(arranger.band(), student))
+    none => state.students.remove((arranger.band(), name))
+  }
+
   assignments.reseat_band(edit state, arranger)
   proof other_plans_are_kept(was, state, arranger.band())
   spec reseated = state
-  events.remove_student(edit state, arranger, student)
+  if is_leaving { events.remove_student(edit state, arranger, name) }
   plans.plan_band(edit state, arranger)
   proof seatings_are_kept(reseated, state)
 }
