@@ -8,7 +8,7 @@ import time
 import server/private_rows { Private, Reader }
 import ./flags { Downloads, Held, Version }
 import ./music { Event, Name, Occasion, Part, Piece, Roster, Student, Title }
-import ./seating { Seating }
+import ./seating { FamiliarToday, Seating }
 import ./state { is_kept_or_own, only_learned, plans_are_kept, seating_is_kept, State }
 
 // The operator's FOUNDING_CODE, if there is one.
@@ -132,6 +132,13 @@ pub fn Arranger.piece_names(self, state: State) -> List<Name> { piece_names_in(s
 
 pub fn Arranger.seating(self, state: State, piece: Str) -> Seating {
   seating_of(state, @reader, piece)
+}
+
+// This copies less than `seating` does.
+pub fn Arranger.familiar_today(self, state: State, piece: Str) -> FamiliarToday {
+  stored = state.seatings.get((@band(), piece)) else return FamiliarToday { parts: Map() }
+  seated = stored.read(@reader) else panic("a row is filed under another band")
+  FamiliarToday { parts: seated.familiar }
 }
 
 pub fn Arranger.event(self, state: State, name: Str) -> Event? {

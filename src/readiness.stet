@@ -7,7 +7,7 @@ import ./access { Arranger }
 import ./coverage
 import ./flags { Held, Version }
 import ./music { Name, Piece, Roster }
-import ./seating { Seating }
+import ./seating { FamiliarToday, Seating }
 import ./state { database, State }
 
 pub fn add_routes(edit router: http.Router<Text>) {
@@ -152,8 +152,8 @@ fn readiness_for(state: State, account: Str, band: Str, event_name: Name) -> Rea
       waiting.has(seat) == (seat.piece == name and seat.is_awaited(state, band, event_name))
     }
 
-    today = arranger.seating(state, name)
-    covers = seats.filter(seat => seat.is_cover(piece, roster, today))
+    familiar = arranger.familiar_today(state, name)
+    covers = seats.filter(seat => seat.is_cover(piece, roster, familiar))
     prove every seat: Seat {
       covers.has(seat)
         == (seat.piece == name and seat.is_standing_in(state, band, event_name, roster))
@@ -220,9 +220,9 @@ fn taken_seats(piece: Name, roster: Roster, plan: Seating) -> List<Seat> {
   seats
 }
 
-fn Seat.is_cover(self, piece: Piece, roster: Roster, today: Seating) -> Bool {
-  familiar_part = today.familiar_part(piece, @student, roster[@student])
-  piece.parts[@part].is_alternate or (familiar_part is not none and familiar_part != @part)
+fn Seat.is_cover(self, piece: Piece, roster: Roster, familiar: FamiliarToday) -> Bool {
+  familiar_part = familiar.part_of(piece, @student, roster[@student])
+  piece.parts[@part].is_alternate or seating.is_off_familiar(familiar_part, @part)
 }
 
 fn waiting_seats(seats: [Seat], piece: Piece, held: Map<Name, Held>) -> List<Seat> {

@@ -7,7 +7,7 @@ import ./access
 import ./coverage
 import ./music { Name, Piece, Roster, Student }
 import ./retries { steps_per_report }
-import ./seating { Seating }
+import ./seating { FamiliarToday, Seating }
 import ./state { database, State }
 import ./suggestions { Suggestion }
 
@@ -117,7 +117,7 @@ pub fn report_for(state: State, account: Str, band: Str, name: Name) -> Report {
     seating.roster_order_is_ignored(seated, piece, saved, roster)
   }
 
-  report(piece, roster, seated, today: seated)
+  report(piece, roster, seated, arranger.familiar_today(state, name))
 }
 
 fn show_plan(
@@ -171,15 +171,15 @@ fn plan_report_for(state: State, account: Str, band: Str, event_name: Name, name
     seating.roster_order_is_ignored(plan, piece, saved, roster)
   }
 
-  report(piece, roster, plan, today: arranger.seating(state, name))
+  report(piece, roster, plan, arranger.familiar_today(state, name))
 }
 
 // `seated` is today's seating or an event's plan.
-fn report(piece: Piece, roster: Roster, seated: Seating, today: Seating) -> Report {
+fn report(piece: Piece, roster: Roster, seated: Seating, familiar: FamiliarToday) -> Report {
   claim result.shows(piece, roster, seated)
-  claim result.goes_by(piece, roster, seated.parts, today.familiar)
+  claim result.goes_by(piece, roster, seated.parts, familiar.parts)
 
-  assignments = roster.map((name, student) => assignment(piece, seated, today, name, student))
+  assignments = roster.map((name, student) => assignment(piece, seated, familiar, name, student))
   stand_ins = suggestions.stand_ins(piece, roster, seated, steps_per_report)
   uncovered = coverage.uncovered_lines(piece, roster, seated.parts).map(line => {
     Uncovered {
@@ -195,13 +195,13 @@ fn report(piece: Piece, roster: Roster, seated: Seating, today: Seating) -> Repo
 fn assignment(
   piece: Piece,
   seated: Seating,
-  today: Seating,
+  familiar: FamiliarToday,
   name: Name,
   student: Student,
 ) -> Assignment {
   part: Name? = seated.parts.get(name)
-  familiar_part = today.familiar_part(piece, name, student)
-  is_moved = familiar_part is not none and familiar_part != part
+  familiar_part = familiar.part_of(piece, name, student)
+  is_moved = seating.is_off_familiar(familiar_part, part)
   is_pinned = seated.active_pin(piece, name, student) is not none
   Assignment {
     student: name,

@@ -26,8 +26,8 @@ pub fn can_play(student: Student, part: Part) -> Bool {
   student.instruments.get(part.instrument) is some(level) and part.difficulty <= level
 }
 
-// A familiar part doesn't count while it's deleted, or is one that the student can't play. Ask
-// today's seating, since a plan has only those that it was made with.
+// The familiar part that this seating goes by, so for a plan, the one that it was made with. It
+// doesn't count while it's deleted, or is one that the student can't play.
 pub fn Seating.familiar_part(self, piece: Piece, name: Name, student: Student) -> Name? {
   if_playable(piece, student, try @familiar.get(name))
 }
@@ -39,6 +39,19 @@ pub fn Seating.active_pin(self, piece: Piece, name: Name, student: Student) -> N
 
 fn if_playable(piece: Piece, student: Student, part: Name) -> Name? {
   if can_play(student, try piece.parts.get(part)) { part } else { none }
+}
+
+// A piece's familiar parts as they are now. Reports and `covers` show these, even for an event
+// whose plan was made with older ones.
+pub data FamiliarToday { parts: Map<Name, Name> }
+
+pub fn FamiliarToday.part_of(self, piece: Piece, name: Name, student: Student) -> Name? {
+  if_playable(piece, student, try @parts.get(name))
+}
+
+// Whether a student who has `part` counts as moved.
+pub fn is_off_familiar(familiar_part: Str?, part: Str?) -> Bool {
+  familiar_part is not none and familiar_part != part
 }
 
 // Makes a downloaded part the student's familiar one, if they have none, it's still their part and

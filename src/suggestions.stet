@@ -188,10 +188,11 @@ fn loss_without(name: Name, piece: Piece, roster: Roster, seated: Seating, max_s
   Loss { lines: lost, moved: count_moved(name, piece, roster, reseated) }
 }
 
-// How many students are off their familiar parts, once `stand_in` has left theirs.
+// How many students are off their familiar parts, once `stand_in` has left theirs. In an event this
+// goes by the plan's familiar parts, as the seatings that it compares do.
 fn count_moved(stand_in: Name, piece: Piece, roster: Roster, seated: Seating) -> Int {
   roster.count((name, student) => {
-    seated.familiar_part(piece, name, student) is some(part)
-      and (name == stand_in or seated.parts.get(name) != part)
+    part: Str? = if name == stand_in { none } else { seated.parts.get(name) }
+    seating.is_off_familiar(seated.familiar_part(piece, name, student), part)
   })
 }
