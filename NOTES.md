@@ -56,13 +56,17 @@ a pinned student has their part.
   that they download while it's theirs then replaces it.
 - A student who is taken off the roster loses their familiar parts, so a new one of the same name
   starts with none.
-- Removing a pin that isn't there changes nothing, so no event is planned again.
+- A pin may be to a regular part or an alternate, and replaces the student's last in that piece.
+  Removing a pin that isn't there changes nothing, so no event is planned again.
+- Pinning a student to a part that they can't play, or naming it as familiar, gets 409 `cannot_play`.
+  If they later can't play it, the pin is ignored until they can, and `is_pinned` is false meanwhile.
 
 **Pieces and suggestions**
 - An upload may name only the piece's lines. If a line is later taken out of the piece, parts that
-  list it stay as they are. An empty file is refused.
+  list it stay as they are. An empty file is refused, and so is a query with an unknown name.
 - A line has one suggestion for each instrument of the students who are here and aren't pinned, with
-  the least trouble first. An event's are ranked by the familiar parts that its plan was made with.
+  the least trouble first. None counts on moving a pinned student. An event's are ranked by the
+  familiar parts that its plan was made with.
 - Each suggestion stands alone. Two lines may count on the same spare player, so look again after
   each upload. A piece that already has 200 parts still gets suggestions, though it has no room.
 
@@ -77,6 +81,10 @@ a pinned student has their part.
 - A download or a fetch that starts just as its file is replaced may get 503, and can be tried again.
 
 **Events**
+- A piece is planned again when its event is put, a student is put or deleted, the piece or its parts
+  change, a familiar part is named in it, or one of its pins is set or removed.
+- Readiness's lists go in playing order, and then by the piece's order of lines or the student's name.
+  A student is in `waiting` even if they have no account.
 - Putting an event takes all four fields, even if a list is empty. A student who is listed twice as
   absent is saved once. The 400 for unknown pieces or students names them all.
 - An event counts toward the limits until it's deleted, even after its date.
@@ -89,6 +97,8 @@ a pinned student has their part.
 **Accounts and names**
 - An invitation's code doesn't expire. A new one ends the last, and forgets that student's downloads.
   That's also the cure for a student's forgotten password.
+- `has_joined` is true exactly while an account holds the student's place. A closed account is cleared
+  away within a few seconds.
 - A band has one arranger, who can't also be one of its students, and whose password can't be reset.
   Closing that account deletes the band. A student who closes theirs stays on the roster.
 - The founding code has to match exactly, is never used up, and never shows in a reply or a log.
