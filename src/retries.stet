@@ -1,7 +1,7 @@
 // How many steps a search for a seating gets, and what follows if it's cut short.
 //
-// Every such search ends with matching.stet, which makes its answer the best if no part carries
-// several lines. Whether it then gets a second try depends on what it was for:
+// A search that's cut short always ends with matching.stet, which makes its answer the best if no
+// part carries several lines. Whether it then gets a second try depends on what it was for:
 // - One piece's seating for today gets none, since it had all of the change's steps.
 // - All of today's seatings, after a change to the roster or the absences, go through
 //   `share_steps`. The second try goes on from the first one's parts.
@@ -10,6 +10,7 @@
 //   second try only if it lost a line that repair.stet can win back.
 //
 // Nothing is saved between the tries, so both count their changes from the parts that students had.
+// Each try also places the newcomers. If only that is cut short, it keeps the best that it found.
 import ./coverage
 import ./music { Name, Piece, Roster }
 import ./seating { Seating }

@@ -21,7 +21,7 @@ fn search_costs(player_count: Size) -> Costs {
   Costs { unplayed_line: 65_535, alternate: player_count + 1, pair: 0, change: 1 }
 }
 
-// These keep their order too, since the search moves at most one player for each of 64 lines.
+// These keep their order too, since winning a line takes at most one move for each of the 64 lines.
 claim every player_count in 0..=limits.students.most {
   Costs { unplayed_line, alternate, change, .. } = search_costs(player_count)
   alternate > player_count * change and unplayed_line > 64 * (alternate + change)
