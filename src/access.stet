@@ -334,17 +334,13 @@ pub fn StudentAccount.record_download(self, edit state: State, piece_name: Name,
         state.has_roster(band, roster)
           and state.saved_seating(band, piece_name).is_right_for(piece, roster)
       }
-    } by {
-      prove identical(roster.get(@name), some(student))
     }
-
-    prove if was.is_seated(band, piece_name) { state.is_seated(band, piece_name) }
   }
 
   prove every other: Text, name: Text {
     if was.is_seated(other, name) { state.is_seated(other, name) }
   } by {
-    seating_is_kept(was, state, other, name)
+    seating_is_kept(was, state, other, name)  // No other piece's rows have changed.
   }
 
   proof plans_are_kept(was, state)
